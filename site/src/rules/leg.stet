@@ -1,0 +1,91 @@
+// A leg is a chain of segments that hangs from the hip, each turned by the joint at its top. An
+// angle of 0 points the first segment straight down, and lines any other up with the one above it.
+// A positive angle turns counterclockwise, which swings a hanging leg forward.
+import json { Json }
+import ./point { Point }
+
+pub const fewest_segments = 2
+pub const most_segments = 4
+
+// Angles are counted in ticks, so that a joint is exactly at its limit or exactly inside it.
+pub const ticks_per_degree = 1000
+
+pub type Mm = Decimal(1)
+pub type Length = Mm where 5.0 <= it <= 1000.0, "Enter a length from 5 to 1000 mm."
+pub type Degrees = Int where -180 <= it <= 180, "Enter whole degrees from -180 to 180."
+
+// `low` and `high` are the limits of the segment's joint.
+pub data Segment { length: Length, low: Degrees, high: Degrees } where low <= high
+pub Segment is Json
+
+pub fn Segment.allows(self, ticks: Int) -> Bool {
+  @low * ticks_per_degree <= ticks <= @high * ticks_per_degree
+}
+
+fn Segment.nearest_allowed(self, ticks: Int) -> Int {
+  ticks.clamp(@low * ticks_per_degree, @high * ticks_per_degree)
+}
+
+// A leg in one pose. Every pose that the page draws is a Leg, so none can break a limit.
+pub type Leg { pub readonly segments: List<Segment>, pub readonly ticks: List<Int> }
+  claim fewest_segments <= @segments.size <= most_segments
+  claim @ticks.size == @segments.size
+  claim every joint in 0..@segments.size { @segments[joint].allows(@ticks[joint]) }
+
+pub Leg is Json
+
+// A joint that's asked to go past a limit stops there.
+pub fn Leg.new(segments: [Segment], ticks: [Int]) -> Leg {
+  require fewest_segments <= segments.size <= most_segments, ticks.size == segments.size
+  claim result.segments == segments
+  claim every joint in 0..ticks.size {
+    if segments[joint].allows(ticks[joint]) { result.ticks[joint] == ticks[joint] }
+  }
+
+  Leg {
+    segments,
+    ticks: List.filled_by(ticks.size, joint => segments[joint].nearest_allowed(ticks[joint])),
+  }
+}
+
+pub fn Leg.from_degrees(segments: [Segment], angles: [Int]) -> Leg {
+  Leg(segments, angles.map(angle => angle * ticks_per_degree))
+}
+
+pub fn Leg.joint_count(self) -> Int { @segments.size }
+
+pub fn Leg.degrees(self, joint: Int) -> F64 { to_degrees(@ticks[joint]) }
+
+// Turns each joint by a number of ticks, or as far as its limit lets it.
+pub fn Leg.turned(self, turns: [Int]) -> Leg {
+  require turns.size == @joint_count()
+  claim result.segments == @segments
+  claim every joint in 0..turns.size {
+    if turns[joint] == 0 { result.ticks[joint] == @ticks[joint] }
+  }
+
+  Leg(@segments, List.filled_by(turns.size, joint => @ticks[joint] + turns[joint]))
+}
+
+// The way that a joint's segment points.
+pub fn Leg.bearing(self, joint: Int) -> F64 { to_degrees(@ticks[..joint + 1].sum()) }
+
+// Where each joint is, and then the foot, in millimeters from the hip.
+pub fn Leg.points(self) -> List<Point> {
+  var points: List<Point> = [Point {}]
+  for joint, segment in @segments {
+    points.push(points[joint] + Point.polar(to_float(segment.length), @bearing(joint)))
+  }
+
+  points
+}
+
+pub fn Leg.foot(self) -> Point { @points()[@joint_count()] }
+
+pub fn to_degrees(ticks: Int) -> F64 { F64(ticks) / F64(ticks_per_degree) }
+
+pub fn to_ticks(degrees: F64) -> Int {
+  (degrees * F64(ticks_per_degree)).round().to_int() else panic("an angle isn't finite")
+}
+
+pub fn to_float(distance: Mm) -> F64 { F64(distance.units) / 10.0 }
