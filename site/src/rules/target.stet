@@ -1,0 +1,15 @@
+import json { Json }
+import ./leg { Leg, Mm, to_float }
+import ./point { Point }
+
+pub type Offset = Mm where -5000.0 <= it <= 5000.0, "Enter a distance from -5000 to 5000 mm."
+pub type Tolerance = Mm where 0.1 <= it <= 50.0, "Enter a tolerance from 0.1 to 50 mm."
+
+// A foothold, measured from the hip, and how near to it the foot has to come.
+pub data Target { forward: Offset, down: Offset, tolerance: Tolerance }
+pub Target is Json
+
+pub fn Target.point(self) -> Point { Point { x: to_float(@forward), y: to_float(@down) } }
+
+// The error that a method sees, in millimeters, before its angles are rounded for the servos.
+pub fn Target.error(self, pose: Leg) -> F64 { (@point() - pose.foot()).length() }
