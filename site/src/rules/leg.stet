@@ -84,8 +84,12 @@ pub fn Leg.foot(self) -> Point { @points()[@joint_count()] }
 
 pub fn to_degrees(ticks: Int) -> F64 { F64(ticks) / F64(ticks_per_degree) }
 
-pub fn to_ticks(degrees: F64) -> Int {
-  (degrees * F64(ticks_per_degree)).round().to_int() else panic("an angle isn't finite")
-}
+pub fn to_ticks(degrees: F64) -> Int { nearest_int(degrees * F64(ticks_per_degree)) }
 
 pub fn to_float(distance: Mm) -> F64 { F64(distance.units) / 10.0 }
+
+pub fn to_mm(distance: F64) -> Mm { Mm.units(nearest_int(distance * 10.0)) }
+
+pub fn nearest_int(number: F64) -> Int {
+  number.round().to_int() else panic("a number isn't finite")
+}
