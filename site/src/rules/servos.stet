@@ -26,13 +26,31 @@ pub spec fn carry(segments: [Segment], angles: [Int], joint: Int, bearing: Int) 
     + carry(segments, angles, joint + 1, turned)
 }
 
+// How far the foot is from the target along an axis, in grains.
+pub spec fn gap(segments: [Segment], angles: [Int], target: Target, axis: Int) -> Int {
+  wanted = if axis == forward_axis { target.forward } else { target.down }
+  carry(segments, angles, 0, axis) - wanted.units * sines.one
+}
+
 // What the page means by "the foot is within tolerance".
 pub spec fn is_within_tolerance(segments: [Segment], angles: [Int], target: Target) -> Bool {
-  across = carry(segments, angles, 0, forward_axis) - target.forward.units * sines.one
-  down = carry(segments, angles, 0, down_axis) - target.down.units * sines.one
-  radius = target.tolerance.units * sines.one
+  across = gap(segments, angles, target, forward_axis)
+  down = gap(segments, angles, target, down_axis)
+  is_in_circle(across, down, tolerance_grains(target))
+}
+
+pub spec fn is_in_circle(across: Int, down: Int, radius: Int) -> Bool {
   across * across + down * down <= radius * radius
 }
+
+pub proof fn circle_fits_in_square(across: Int, down: Int, radius: Int) {
+  require radius >= 0
+  claim if is_in_circle(across, down, radius) {
+    -radius <= across <= radius and -radius <= down <= radius
+  }
+}
+
+pub fn tolerance_grains(target: Target) -> Int { target.tolerance.units * sines.one }
 
 // The angles to export for a pose. Each is the nearest whole degree, and is still within its
 // limits.
@@ -58,7 +76,7 @@ fn foot_along(axis: Int, segments: [Segment], angles: [Int]) -> Int {
   total
 }
 
-// How far the foot is from the target along each axis, in grains.
+// The gap along each axis.
 pub fn gaps(segments: [Segment], angles: [Int], target: Target) -> (Int, Int) {
   (
     foot_along(forward_axis, segments, angles) - target.forward.units * sines.one,
@@ -67,10 +85,10 @@ pub fn gaps(segments: [Segment], angles: [Int], target: Target) -> (Int, Int) {
 }
 
 pub fn is_small_gap(across: Int, down: Int, target: Target) -> Bool {
-  spec limit = target.tolerance.units * sines.one
-  claim result == (across * across + down * down <= limit * limit)
+  claim result == is_in_circle(across, down, tolerance_grains(target))
 
-  radius = target.tolerance.units * sines.one
+  radius = tolerance_grains(target)
+  proof circle_fits_in_square(across, down, radius)
 
   // Wide numbers are slow in a browser, and most gaps are too large to need them.
   if across.abs() > radius or down.abs() > radius { return false }

@@ -14,5 +14,34 @@ fn rounded_sine(degrees: Int) -> Sine {
 
 pub fn sine(degrees: Int) -> Sine { sines[degrees.floor_mod(360)] }
 
+// No sine is further than this from the next degree's. It's π / 180, rounded up.
+pub const steepest = 17_453_293
+
+const is_smooth: Bool = has_no_jump(sines)
+
+fn has_no_jump(table: [Sine]) -> Bool {
+  claim if result {
+    every at in 0..360 { -steepest <= table[(at + 1) % 360] - table[at] <= steepest }
+  }
+
+  for at in 0..360 {
+    if (table[(at + 1) % 360] - table[at]).abs() > steepest { return false }
+  }
+
+  true
+}
+
+// Turning by some degrees changes a sine by no more than that many of the steepest steps.
+pub proof fn changes_slowly(from: Int, turn: Int) {
+  require turn >= 0
+  claim -steepest * turn
+    <= sine((from + turn).floor_mod(360)) - sine(from.floor_mod(360))
+    <= steepest * turn
+
+  prove is_smooth
+
+  if turn > 0 { changes_slowly(from, turn - 1) }
+}
+
 expect [0, 30, 45, 90, 180, -90, 750].map(degrees => Int(sine(degrees)))
   == [0, one / 2, 707_106_781, one, 0, -one, one / 2]
