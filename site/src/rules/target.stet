@@ -2,7 +2,9 @@ import json { Json }
 import ./leg { Leg, Mm, to_float }
 import ./point { Point }
 
-pub type Offset = Mm where -5000.0 <= it <= 5000.0, "Enter a distance from -5000 to 5000 mm."
+const farthest: Mm = 5000.0
+
+pub type Offset = Mm where -farthest <= it <= farthest, "Enter a distance from -5000 to 5000 mm."
 pub type Tolerance = Mm where 0.1 <= it <= 50.0, "Enter a tolerance from 0.1 to 50 mm."
 
 // A foothold, measured from the hip, and how near to it the foot has to come.
@@ -13,3 +15,9 @@ pub fn Target.point(self) -> Point { Point { x: to_float(@forward), y: to_float(
 
 // The error that a method sees, in millimeters, before its angles are rounded for the servos.
 pub fn Target.error(self, pose: Leg) -> F64 { (@point() - pose.foot()).length() }
+
+pub fn Target.moved_to(self, place: Point) -> Target {
+  Target { ..self, forward: to_offset(place.x), down: to_offset(place.y) }
+}
+
+fn to_offset(distance: F64) -> Offset { max(-farthest, min(leg.to_mm(distance), farthest)) }

@@ -1,0 +1,51 @@
+// Setups that each show one thing that can happen to a leg.
+import ./leg { Leg, Segment }
+import ./methods { Damping }
+import ./setup { Setup }
+import ./target { Offset, Target, Tolerance }
+
+pub table Example  | title: Str {
+  easy_step        | "An easy step"
+  straight_knee    | "Straight knee"
+  against_limits   | "Against the limits"
+  lost_in_rounding | "Lost in rounding"
+  twitching        | "Twitching"
+}
+
+const walker: List<Segment> = [
+  Segment { length: 90.0, low: -60, high: 90 },
+  Segment { length: 90.0, low: -140, high: 0 },
+  Segment { length: 45.0, low: -45, high: 75 },
+]
+
+// Its knee can bend a little the wrong way, which lets a method overshoot or take a dead end.
+const loose_kneed: List<Segment> = [
+  Segment { length: 90.0, low: -30, high: 90 },
+  Segment { length: 90.0, low: -140, high: 40 },
+  Segment { length: 45.0, low: -45, high: 45 },
+]
+
+pub fn Example.setup(self) -> Setup {
+  match self {
+    :easy_step => reaching(walker, [-10, -50, 30], 130.0, 170.0)
+    :straight_knee => reaching(walker, [0, 0, 0], 0.0, 190.0)
+    :against_limits => reaching(loose_kneed, [10, 25, 15], 30.0, 160.0)
+    :lost_in_rounding => reaching(walker, [-10, -50, 30], 120.0, 160.0, tolerance: 0.3)
+    :twitching => reaching(loose_kneed, [30, -60, 20], 170.0, 190.0, damping: 5)
+  }
+}
+
+fn reaching(
+  segments: [Segment],
+  angles: [Int],
+  forward: Offset,
+  down: Offset,
+  tolerance: Tolerance = 2.0,
+  damping: Damping = 30,
+) -> Setup {
+  Setup {
+    start: Leg.from_degrees(segments, angles),
+    target: Target { forward, down, tolerance },
+    damping,
+  }
+}

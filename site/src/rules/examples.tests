@@ -1,0 +1,23 @@
+import ./attempt { Attempt, Outcome }
+import ./methods { Method }
+import ./search
+
+fn outcomes(example: Example) -> List<Outcome> {
+  given = example.setup()
+  Method.all.map(method => Attempt(method, given.start, given.target, given.damping).outcome)
+}
+
+test "each example ends as its title says" {
+  expect outcomes(:easy_step) == [:landed, :landed]
+  expect outcomes(:straight_knee) == [:stalled(:in_line), :stalled(:in_line)]
+  expect outcomes(:against_limits)
+    == [:stalled(:at_limits([1, 2])), :stalled(:at_limits([0, 1, 2]))]
+  expect outcomes(:lost_in_rounding) == [:stalled(:rounding), :stalled(:rounding)]
+  expect outcomes(:twitching) == [:stalled(:in_line), :stalled(:twitching)]
+}
+
+test "only the twitching leg's target is really out of reach" (example: Example) {
+  given = example.setup()
+  finding = search.find_pose(given.start.segments, given.target)
+  expect if example == :twitching { finding == :unreachable } else { finding is :reachable(_) }
+}
