@@ -2,6 +2,7 @@
 // rewound.
 import ./leg { Leg }
 import ./methods { Damping, Method }
+import ./point { Point }
 import ./servos
 import ./stall { Cause, Move }
 import ./target { Target }
@@ -73,4 +74,9 @@ pub fn Attempt.outcome_at(self, step: Size) -> Outcome? {
   claim if result is some(:landed) { exports_land(@pose_at(step), @target) }
 
   if step < @moves.size { none } else { @outcome }
+}
+
+// Where the foot has been, up to this step.
+pub fn Attempt.footprints(self, step: Size) -> List<Point> {
+  List.filled_by(min(step, @step_count()) + 1, earlier => @pose_at(earlier).foot())
 }

@@ -56,6 +56,11 @@ pub fn Leg.joint_count(self) -> Int { @segments.size }
 
 pub fn Leg.degrees(self, joint: Int) -> F64 { to_degrees(@ticks[joint]) }
 
+pub fn Leg.is_at_limit(self, joint: Int) -> Bool {
+  segment = @segments[joint]
+  not segment.allows(@ticks[joint] - 1) or not segment.allows(@ticks[joint] + 1)
+}
+
 // Turns each joint by a number of ticks, or as far as its limit lets it.
 pub fn Leg.turned(self, turns: [Int]) -> Leg {
   require turns.size == @joint_count()

@@ -1,0 +1,20 @@
+/* The two panels share their rows, so that their parts line up whatever the text's length. */
+.panel {
+  display: grid;
+  grid-row: span 4;
+  grid-template: subgrid / minmax(0, 1fr);
+  gap: 0;
+  padding: 0;
+  overflow: hidden;
+  border-top: 3px solid var(--method);
+}
+
+header {
+  display: flex;
+  align-items: center;
+  justify-content: space-between;
+  gap: 0.5rem;
+  padding: 0.55rem 1rem;
+}
+h2 { color: var(--method); }
+hgroup p { margin: 0; font-size: 0.8rem; }

@@ -1,0 +1,44 @@
+// The side view of one attempt.
+import ../drawing/camera { Camera, height, width }
+import ../drawing/paths { placement, polyline }
+import ../rules/attempt { Attempt }
+import ../rules/leg
+import ../rules/target { Target }
+import ./robot
+
+pub view Scene(run: Attempt, step: Size, camera: Camera) {
+  live pose = run.pose_at(step)
+
+  <svg viewBox="0 0 {width} {height}" role="img" aria-label="Side view of the leg">
+    <Grid camera={camera}/>
+    <robot.Body camera={camera}/>
+    <polyline class="start" points={camera.trace(run.start.points())}/>
+    <Trail run={run} step={step} camera={camera}/>
+    <robot.PosedLeg pose={@pose} camera={camera}/>
+    <polyline class="error" points={camera.trace([@pose.foot(), run.target.point()])}/>
+    <Foothold target={run.target} camera={camera}/>
+  </svg>
+}
+
+view Grid(camera: Camera) {
+  live spacing = F64(camera.grid_step()) * camera.scale
+
+  <path class="grid" d={paths.grid(camera.hip, @spacing, width, height)}/>
+  <path class="ruler" d="M14 {height - 18.0} v5 h{@spacing} v-5"/>
+  <text x="14" y={height - 24.0}>"{camera.grid_step()} mm"</text>
+}
+
+view Trail(run: Attempt, step: Size, camera: Camera) {
+  live points = run.footprints(step).map(place => camera.to_picture(place))
+
+  <polyline class="trail" points={polyline(@points)}/>
+  <path class="footprints" d={paths.dots(@points)}/>
+}
+
+view Foothold(target: Target, camera: Camera) {
+  <g class="foothold" transform={placement(camera.to_picture(target.point()))}>
+    <circle class="tolerance" r={leg.to_float(target.tolerance) * camera.scale}/>
+    <circle r="13"/>
+    <path d="M0 -19 v10 M0 19 v-10 M-19 0 h10 M19 0 h-10"/>
+  </g>
+}
