@@ -1,6 +1,8 @@
+import widgets/tooltips
 import ./rules/examples { Example }
 import ./state/bench
 import ./views/panel { Panel }
+import ./views/transport { Transport }
 
 view Page() {
   <div class="page">
@@ -12,10 +14,12 @@ view Page() {
       <Examples/>
     </header>
     <main>
+      <Transport/>
       <div class="panels">
         for run in bench.attempts key run.method { <Panel run={run}/> }
       </div>
     </main>
+    <tooltips.Tooltips/>
   </div>
 }
 

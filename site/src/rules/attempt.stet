@@ -69,6 +69,18 @@ pub fn Attempt.pose_at(self, step: Size) -> Leg {
   if @moves.get(step) is some(move) { move.from } else { @end }
 }
 
+// The pose that's drawn when a fraction of the next move has been played.
+pub fn Attempt.pose_during(self, step: Size, fraction: F64) -> Leg {
+  claim result.segments == @start.segments
+
+  @pose_at(step).toward(@pose_at(step + 1), fraction)
+}
+
+// The moves by which a stall's cause was judged.
+pub fn Attempt.last_round(self) -> List<Move> {
+  @moves[max(@moves.size - @method.steps_per_round(@start), 0)..]
+}
+
 // What the page declares after this many steps, which is nothing while there's a move to come.
 pub fn Attempt.outcome_at(self, step: Size) -> Outcome? {
   claim if result is some(:landed) { exports_land(@pose_at(step), @target) }

@@ -72,6 +72,18 @@ pub fn Leg.turned(self, turns: [Int]) -> Leg {
   Leg(@segments, List.filled_by(turns.size, joint => @ticks[joint] + turns[joint]))
 }
 
+// A pose on the way to another, for the frames between two steps.
+pub fn Leg.toward(self, other: Leg, fraction: F64) -> Leg {
+  claim result.segments == @segments
+
+  @turned(
+    List.filled_by(
+      @joint_count(),
+      joint => nearest_int(F64(other.ticks[joint] - @ticks[joint]) * fraction),
+    )
+  )
+}
+
 // The way that a joint's segment points.
 pub fn Leg.bearing(self, joint: Int) -> F64 { to_degrees(@ticks[..joint + 1].sum()) }
 

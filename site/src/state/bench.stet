@@ -4,6 +4,7 @@ import ../rules/attempt { Attempt }
 import ../rules/examples { Example }
 import ../rules/methods { Method }
 import ../rules/setup { Setup }
+import ./playback
 
 pub var current = Example.easy_step.setup()
 
@@ -12,4 +13,7 @@ pub live attempts =
 
 pub live framing = Camera(@current.start.segments, @current.target.point())
 
-pub fn apply(next: Setup) { @current = next }
+pub fn apply(next: Setup) {
+  @current = next
+  playback.follow_new_setup()
+}

@@ -1,6 +1,7 @@
 // All that's shown of one method.
 import ../rules/attempt { Attempt }
 import ../state/bench
+import ../state/playback
 import ./scene { Scene }
 
 pub view Panel(run: Attempt) {
@@ -8,6 +9,6 @@ pub view Panel(run: Attempt) {
     <header>
       <hgroup><h2>{run.method.title}</h2><p>{run.method.habit}</p></hgroup>
     </header>
-    <Scene run={run} step={run.step_count()} camera={bench.framing}/>
+    <Scene run={run} step={playback.step} progress={playback.progress} camera={bench.framing}/>
   </section>
 }

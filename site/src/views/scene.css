@@ -7,7 +7,7 @@ text { fill: var(--muted-foreground); font-size: 12px; }
 .start { stroke: var(--casing-edge); stroke-width: 5; opacity: 0.7; }
 .trail { stroke: var(--method); stroke-width: 1.25; opacity: 0.6; }
 .footprints { stroke: var(--method); stroke-width: 5; }
-.error { stroke: var(--blocked); stroke-width: 2; stroke-dasharray: 1 5; }
+.error { stroke: var(--ink); stroke-width: 2; stroke-dasharray: 1 5; }
 
 .foothold { fill: none; stroke: var(--goal); stroke-width: 2; }
 .tolerance { fill: var(--goal); fill-opacity: 0.35; stroke-width: 1; }

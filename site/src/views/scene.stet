@@ -4,10 +4,11 @@ import ../drawing/paths { placement, polyline }
 import ../rules/attempt { Attempt }
 import ../rules/leg
 import ../rules/target { Target }
+import ./intent
 import ./robot
 
-pub view Scene(run: Attempt, step: Size, camera: Camera) {
-  live pose = run.pose_at(step)
+pub view Scene(run: Attempt, step: Size, progress: F64, camera: Camera) {
+  live pose = run.pose_during(step, progress)
 
   <svg viewBox="0 0 {width} {height}" role="img" aria-label="Side view of the leg">
     <Grid camera={camera}/>
@@ -15,6 +16,10 @@ pub view Scene(run: Attempt, step: Size, camera: Camera) {
     <polyline class="start" points={camera.trace(run.start.points())}/>
     <Trail run={run} step={step} camera={camera}/>
     <robot.PosedLeg pose={@pose} camera={camera}/>
+    <intent.NextMove run={run} step={step} camera={camera}/>
+    if run.outcome_at(step) is some(:stalled(cause)) {
+      <intent.Obstacle run={run} cause={cause} camera={camera}/>
+    }
     <polyline class="error" points={camera.trace([@pose.foot(), run.target.point()])}/>
     <Foothold target={run.target} camera={camera}/>
   </svg>

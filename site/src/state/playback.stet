@@ -1,0 +1,58 @@
+// Which step of the attempts is showing. Both methods go through their steps together.
+import ./bench
+
+// The end is a place of its own, so that the legs can stay there as the target is dragged about.
+type Playhead = at(Size) | end
+
+var playhead = Playhead.end
+pub var is_playing = false
+
+// How much of the coming move has been played, from 0 to 1.
+pub var progress = 0.0
+
+pub live last_step: Size = bench.attempts.map(run => run.step_count()).max() else 0
+pub live step: Size = if @playhead is :at(chosen) { min(chosen, @last_step) } else { @last_step }
+
+pub fn go_to(chosen: Size) {
+  stop_at(if chosen >= @last_step { :end } else { :at(chosen) })
+}
+
+pub fn rewind() { stop_at(:at(0)) }
+pub fn step_back() { stop_at(:at(max(@step - 1, 0))) }
+pub fn step_forward() { go_to(@step + 1) }
+pub fn skip_to_end() { stop_at(:end) }
+
+pub fn play_or_pause() {
+  if @is_playing {
+    go_to(@step)
+  } else {
+    if @step == @last_step { rewind() }
+    @is_playing = true
+  }
+}
+
+// A step in the middle of the old attempts means nothing in the new ones.
+pub fn follow_new_setup() {
+  if @playhead != :end { rewind() }
+}
+
+fn stop_at(place: Playhead) { (@playhead, @progress, @is_playing) = (place, 0.0, false) }
+
+task play {
+  run while @is_playing
+
+  var last_frame = await Window.next_frame()
+  while @step < @last_step {
+    now = await Window.next_frame()
+
+    // A hidden tab gets no frames, so a long gap counts as a short one.
+    @progress += min(now - last_frame, 50.0) / step_milliseconds(@step)
+    last_frame = now
+    if @progress >= 1.0 { (@playhead, @progress) = (:at(@step + 1), 0.0) }
+  }
+
+  skip_to_end()
+}
+
+// The first moves are large and worth watching. A long tail of small ones goes by faster.
+fn step_milliseconds(number: Size) -> F64 { 900.0 / (1.0 + F64(number) / 6.0) }

@@ -1,0 +1,54 @@
+// The controls that step, play and rewind the attempts.
+import icons { Icon }
+import ../state/playback
+
+pub view Transport() {
+  live is_at_start = playback.step == 0 and not playback.is_playing
+  live is_at_end = playback.step == playback.last_step
+
+  <section class="transport tile" aria-label="Playback">
+    <div class="buttons">
+      <button class="ghost" disabled={@is_at_start} on.click={playback.rewind()}>
+        <Icon name={icons.rotate_ccw}/>"Rewind"
+      </button>
+      <button
+        class="ghost icon"
+        aria-label="Step back"
+        data-tip="Step back"
+        disabled={@is_at_start}
+        on.click={playback.step_back()}
+      >
+        <Icon name={icons.step_back}/>
+      </button>
+      <button
+        class="primary"
+        disabled={playback.last_step == 0}
+        on.click={playback.play_or_pause()}
+      >
+        <Icon name={if playback.is_playing { icons.pause } else { icons.play }}/>
+        if playback.is_playing { "Pause" } else { "Play" }
+      </button>
+      <button class="ghost" disabled={@is_at_end} on.click={playback.step_forward()}>
+        <Icon name={icons.step_forward}/>"Step"
+      </button>
+      <button
+        class="ghost icon"
+        aria-label="Skip to the end"
+        data-tip="Skip to the end"
+        disabled={@is_at_end}
+        on.click={playback.skip_to_end()}
+      >
+        <Icon name={icons.fast_forward}/>
+      </button>
+    </div>
+    <input
+      type="range"
+      aria-label="Step shown"
+      min="0"
+      max={playback.last_step}
+      value={playback.step}
+      on.input={playback.go_to(value)}
+    />
+    <p class="count number">"Step {playback.step} of {playback.last_step}"</p>
+  </section>
+}
