@@ -1,3 +1,4 @@
+import widgets/toasts
 import widgets/tooltips
 import ./rules/examples { Example }
 import ./state/bench
@@ -19,6 +20,7 @@ view Page() {
         for run in bench.attempts key run.method { <Panel run={run}/> }
       </div>
     </main>
+    <toasts.ToastList/>
     <tooltips.Tooltips/>
   </div>
 }

@@ -45,3 +45,5 @@ pub fn rounded_places(tab: BrowserTab, selector: Str, name: Str = "points") -> L
   places(tab, selector, name)
     .map(place => (place.x.round().to_int_clamped(), place.y.round().to_int_clamped()))
 }
+
+pub fn clipboard(tab: BrowserTab) -> Text { tab.copied() else panic("nothing was copied") }

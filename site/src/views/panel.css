@@ -18,3 +18,7 @@ header {
 }
 h2 { color: var(--method); }
 hgroup p { margin: 0; font-size: 0.8rem; }
+
+.remark { min-height: 6.4rem; padding: 0.55rem 1rem; border-top: 1px solid var(--border); }
+.remark h3 { margin: 0; font-size: 0.95rem; font-variant-numeric: tabular-nums; }
+.remark p { margin: 0; font-size: 0.83rem; }

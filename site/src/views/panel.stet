@@ -1,14 +1,37 @@
 // All that's shown of one method.
-import ../rules/attempt { Attempt }
+import ../drawing/commentary
+import ../rules/attempt { Attempt, Outcome }
 import ../state/bench
 import ../state/playback
+import ./readout { Readout }
 import ./scene { Scene }
 
 pub view Panel(run: Attempt) {
+  live outcome = run.outcome_at(playback.step)
+  live remark = commentary.remark(run, playback.step)
+
   <section class="panel tile {run.method.name}" aria-label={run.method.title}>
     <header>
       <hgroup><h2>{run.method.title}</h2><p>{run.method.habit}</p></hgroup>
+      <Badge outcome={@outcome}/>
     </header>
     <Scene run={run} step={playback.step} progress={playback.progress} camera={bench.framing}/>
+    <div class="remark" aria-live={if playback.is_playing { "off" } else { "polite" }}>
+      <h3>{@remark.headline}</h3>
+      <p class="detail">{@remark.detail}</p>
+      if @outcome is some(:stalled(_) | :out_of_steps) {
+        <p class="caveat muted">"This doesn’t show that the target is out of reach."</p>
+      }
+    </div>
+    <Readout pose={run.pose_at(playback.step)} target={run.target}/>
   </section>
+}
+
+view Badge(outcome: Outcome?) {
+  match outcome {
+    none => <span class="badge">"Reaching"</span>
+    some(:landed) => <span class="badge success">"Landed"</span>
+    some(:stalled(_)) => <span class="badge danger">"Stalled"</span>
+    some(:out_of_steps) => <span class="badge warning">"Stopped"</span>
+  }
 }

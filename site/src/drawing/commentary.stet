@@ -1,0 +1,103 @@
+// What the page says about an attempt at each step.
+import ../rules/attempt { Attempt }
+import ../rules/leg { Leg }
+import ../rules/methods
+import ../rules/servos
+import ../rules/stall { Cause, Move }
+import ./words { joint_name }
+
+pub data Remark { headline: Text, detail: Text }
+
+pub fn remark(run: Attempt, step: Size) -> Remark {
+  outcome = run.outcome_at(step) else return on_move(run, step)
+  match outcome {
+    :landed => Remark {
+      headline: "Landed in {run.step_count().with_noun("step", "steps")}",
+      detail: "Rounded to whole degrees, these angles put the foot {miss(run)} from the target, within the tolerance of {run.target.tolerance} mm.",
+    }
+    :stalled(cause) => on_stall(run, cause)
+    :out_of_steps => Remark {
+      headline: "Stopped after {run.step_count()} steps",
+      detail: "It was still moving, but hadn’t landed. {advice(run)}",
+    }
+  }
+}
+
+fn on_move(run: Attempt, step: Size) -> Remark {
+  move = run.moves[step]
+  var turns = List<Text>(), refusals = List<Text>()
+  for joint, wanted in move.wanted {
+    if move.made(joint) != 0 {
+      turns.push("{joint_name(joint)} {words.turn(move.made(joint))}")
+    }
+
+    if move.is_blocked(joint) {
+      refusals.push(
+        "The {joint_name(joint)} wants {words.turn(wanted)}, but its limit is at {angle(move.to, joint)}."
+      )
+    }
+  }
+
+  Remark {
+    headline: "Next: {if turns.is_empty() { "no turn" } else { turns.join(", ") }}",
+    detail: if refusals.is_empty() { reasoning(run, step) } else { refusals.join(" ") },
+  }
+}
+
+fn reasoning(run: Attempt, step: Size) -> Text {
+  match run.method {
+    :ccd => "It looks from the {joint_name(methods.ccd_joint(run.start, step))}, and lines the foot up with the target."
+    :dls => "It shares the error among the joints, by how well each one’s arc carries the foot toward the target."
+  }
+}
+
+fn on_stall(run: Attempt, cause: Cause) -> Remark {
+  match cause {
+    :in_line => Remark {
+      headline: if is_straight(run.end) {
+        "Stalled by a straight knee"
+      } else {
+        "Stalled with the leg folded flat"
+      },
+      detail: "The leg lies along the line to the target, so every joint can only swing the foot sideways. Try bending the starting pose off that line.",
+    }
+    :at_limits(joints) => Remark {
+      headline: if joints.size == 1 {
+        "Stalled by a joint limit"
+      } else {
+        "Stalled by joint limits"
+      },
+      detail: "It’s pushing against {limits(run.end, joints)}, and never backs off to find another way. Try another starting pose.",
+    }
+    :rounding => Remark {
+      headline: "Stalled by rounding",
+      detail: "Its exact angles are within tolerance, but the servos take whole degrees, and those miss by {miss(run)}. Try another starting pose.",
+    }
+    :twitching => Remark {
+      headline: "Stalled in a twitch",
+      detail: "It overshoots, and keeps coming back to the same poses. {advice(run)}",
+    }
+    :faded => Remark {
+      headline: "Stalled as its moves faded",
+      detail: "Its turns have shrunk until they get it almost nowhere. {advice(run)}",
+    }
+  }
+}
+
+fn advice(run: Attempt) -> Str {
+  if run.method == :ccd { return "Try another starting pose." }
+  if run.outcome == :stalled(:twitching) { return "Try more damping." }
+  "Try another starting pose, or change the damping."
+}
+
+// A leg that's in line has each lower joint either open or doubled back.
+fn is_straight(pose: Leg) -> Bool {
+  pose.ticks[1..].all(ticks => leg.to_degrees(ticks).abs() < 90.0)
+}
+
+fn limits(pose: Leg, joints: [Int]) -> Text {
+  words.listed(joints.map(joint => "the {joint_name(joint)}’s {angle(pose, joint)}"))
+}
+
+fn angle(pose: Leg, joint: Int) -> Text { "{servos.angles_for(pose)[joint]}°" }
+fn miss(run: Attempt) -> Text { words.distance(servos.miss(run.end, run.target)) }

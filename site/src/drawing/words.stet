@@ -1,0 +1,29 @@
+// How the page writes names and numbers.
+import ../rules/leg
+
+const joint_titles: List<Text> = ["Hip", "Knee", "Ankle", "Toe"]
+
+pub fn joint_title(joint: Int) -> Text { joint_titles[joint] }
+pub fn joint_name(joint: Int) -> Text { joint_titles[joint].lower_ascii() }
+
+// Rounds up, so that a miss of 2.04 mm doesn't seem to be within a tolerance of 2.0. The tiny
+// allowance is for the noise in a float that should be a round number.
+pub fn distance(mm: F64) -> Text {
+  tenths = (mm * 10.0 - 1e-9).ceil().abs()
+  "{(tenths / 10.0).to_fixed(1)} mm"
+}
+
+// A small turn gets more decimals, so that it doesn't read as no turn at all.
+pub fn turn(ticks: Int) -> Text {
+  sign = if ticks > 0 { "+" } else { "" }
+  "{sign}{leg.to_degrees(ticks).to_fixed(if ticks.abs() < 100 { 3 } else { 1 })}°"
+}
+
+pub fn listed(items: [Text]) -> Text {
+  if items.size <= 1 { return items.join("") }
+  "{items[..items.size - 1].join(", ")} and {items[items.size - 1]}"
+}
+
+expect [0.0, 2.0, 2.04].map(distance) == ["0.0 mm", "2.0 mm", "2.1 mm"]
+expect [45_000, -1260, 20].map(turn) == ["+45.0°", "-1.3°", "+0.020°"]
+expect listed(["hip"]) == "hip" and listed(["hip", "knee", "toe"]) == "hip, knee and toe"

@@ -1,0 +1,31 @@
+.readout {
+  display: flex;
+  flex-wrap: wrap;
+  align-items: center;
+  gap: 0.5rem 1rem;
+  padding: 0.6rem 1rem;
+  border-top: 1px solid var(--border);
+  font-variant-numeric: tabular-nums;
+}
+
+.errors { display: block; width: 7.25rem; margin: 0; }
+dt { color: var(--muted-foreground); font-size: 0.75rem; white-space: nowrap; }
+dd { margin: 0; font-weight: 600; white-space: nowrap; }
+.miss { margin-bottom: 0.3rem; font-size: 1.4rem; line-height: 1.2; }
+
+.servos { display: grid; flex: 1 1 9rem; gap: 0.1rem; }
+.servos .copy { margin-top: 0.3rem; }
+
+.gauge { display: grid; grid-template-columns: 2.6rem 1fr 2.6rem; align-items: center; gap: 0.4rem; }
+.gauge b { text-align: end; }
+.gauge.at-limit { --method: var(--blocked); color: var(--blocked); }
+.track { position: relative; height: 4px; border-radius: 2px; background: var(--casing); }
+.needle {
+  position: absolute;
+  top: -4px;
+  width: 6px;
+  height: 12px;
+  margin-left: -3px;
+  border-radius: 3px;
+  background: var(--method);
+}

@@ -1,0 +1,63 @@
+// The servo angles for a pose, and how far from the target they leave the foot.
+import icons { Icon }
+import widgets/toasts
+import ../drawing/words
+import ../rules/leg { Leg, Segment }
+import ../rules/servos
+import ../rules/target { Target }
+
+pub view Readout(pose: Leg, target: Target) {
+  <div class="readout">
+    <dl class="errors">
+      <dt>"Servos miss by"</dt>
+      <dd class="miss">{words.distance(servos.miss(pose, target))}</dd>
+      <dt>"Before rounding"</dt>
+      <dd class="exact">{words.distance(target.error(pose))}</dd>
+    </dl>
+    <div class="servos">
+      for joint, angle in servos.angles_for(pose) key joint {
+        <div class="gauge" class.at-limit={pose.is_at_limit(joint)}>
+          <span>{words.joint_title(joint)}</span>
+          <span class="track">
+            <span
+              class="needle"
+              style.left="{percent_of_range(pose.segments[joint], angle)}%"
+            ></span>
+          </span>
+          <b>"{angle}°"</b>
+        </div>
+      }
+      <CopyButton pose={pose} target={target}/>
+    </div>
+  </div>
+}
+
+fn percent_of_range(segment: Segment, angle: Int) -> Int {
+  if segment.low == segment.high { return 50 }
+  (angle - segment.low) * 100 / (segment.high - segment.low)
+}
+
+pub view CopyButton(pose: Leg, target: Target) {
+  <button class="small copy" on.click={copy_angles(pose, target)}>
+    <Icon name={icons.clipboard_copy}/>"Copy angles"
+  </button>
+}
+
+action copy_angles(pose: Leg, target: Target) {
+  queue if running
+
+  angles = servos.angles_for(pose)
+  text = servos.export_text(angles)
+  if not await Clipboard.write(text) {
+    toasts.show(
+      "This browser wouldn’t copy the angles. They are {text}.",
+      kind: :error,
+      duration: 0s,
+    )
+  } else if servos.lands(pose.segments, angles, target) {
+    toasts.show("Copied {text}. These angles land.", kind: :success)
+  } else {
+    miss = words.distance(servos.miss(pose, target))
+    toasts.show("Copied {text}. These angles miss by {miss}.", kind: :warning)
+  }
+}
