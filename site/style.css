@@ -22,7 +22,7 @@ h2 { margin: 0; font-size: 1rem; }
 
 .page {
   display: grid;
-  grid-template: "masthead masthead" auto "editor main" 1fr / 18rem minmax(0, 1fr);
+  grid-template: "masthead masthead" auto "editor main" 1fr / 19rem minmax(0, 1fr);
   align-items: start;
   gap: 0.75rem;
   max-width: 104rem;

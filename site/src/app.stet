@@ -2,6 +2,7 @@ import widgets/toasts
 import widgets/tooltips
 import ./rules/examples { Example }
 import ./state/bench
+import ./views/editor { Editor }
 import ./views/panel { Panel }
 import ./views/transport { Transport }
 
@@ -20,6 +21,7 @@ view Page() {
         for run in bench.attempts key run.method { <Panel run={run}/> }
       </div>
     </main>
+    <Editor/>
     <toasts.ToastList/>
     <tooltips.Tooltips/>
   </div>

@@ -47,3 +47,8 @@ pub fn rounded_places(tab: BrowserTab, selector: Str, name: Str = "points") -> L
 }
 
 pub fn clipboard(tab: BrowserTab) -> Text { tab.copied() else panic("nothing was copied") }
+
+pub fn enter(tab: BrowserTab, field: Str, entry: Str) {
+  tab.type(field, entry)
+  tab.press("enter")
+}

@@ -6,13 +6,16 @@ import ./point { Point }
 
 pub const fewest_segments = 2
 pub const most_segments = 4
+pub const shortest: Mm = 5.0
+pub const longest: Mm = 1000.0
+pub const half_turn = 180
 
 // Angles are counted in ticks, so that a joint is exactly at its limit or exactly inside it.
 pub const ticks_per_degree = 1000
 
 pub type Mm = Decimal(1)
-pub type Length = Mm where 5.0 <= it <= 1000.0, "Enter a length from 5 to 1000 mm."
-pub type Degrees = Int where -180 <= it <= 180, "Enter whole degrees from -180 to 180."
+pub type Length = Mm where shortest <= it <= longest
+pub type Degrees = Int where -half_turn <= it <= half_turn
 
 // `low` and `high` are the limits of the segment's joint.
 pub data Segment { length: Length, low: Degrees, high: Degrees } where low <= high

@@ -8,8 +8,11 @@ pub table Method | title: Str                  | habit: Str {
   dls            | "Damped least squares"      | "Turns all the joints together"
 }
 
+pub const least_damping = 1
+pub const most_damping = 1000
+
 // The λ of damped least squares, in millimeters.
-pub type Damping = Int where 1 <= it <= 200, "Enter a damping from 1 to 200 mm."
+pub type Damping = Int where least_damping <= it <= most_damping
 
 // Damped least squares treats each arc as a straight line, which only holds for a modest turn.
 const largest_dls_turn = 20.0

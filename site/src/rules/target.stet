@@ -2,10 +2,12 @@ import json { Json }
 import ./leg { Leg, Mm, to_float }
 import ./point { Point }
 
-const farthest: Mm = 5000.0
+pub const farthest: Mm = 5000.0
+pub const tightest: Mm = 0.1
+pub const loosest: Mm = 50.0
 
-pub type Offset = Mm where -farthest <= it <= farthest, "Enter a distance from -5000 to 5000 mm."
-pub type Tolerance = Mm where 0.1 <= it <= 50.0, "Enter a tolerance from 0.1 to 50 mm."
+pub type Offset = Mm where -farthest <= it <= farthest
+pub type Tolerance = Mm where tightest <= it <= loosest
 
 // A foothold, measured from the hip, and how near to it the foot has to come.
 pub data Target { forward: Offset, down: Offset, tolerance: Tolerance }

@@ -1,0 +1,71 @@
+import test_tabs { css, open_tab }
+import ./reading { enter, rounded_places, text }
+
+with test_tabs
+
+test "a leg that's entered is the one that's drawn, solved and copied" {
+  tab = open_tab("/")
+  tab.click("Remove the ankle")
+  expect tab.is_disabled("Remove the knee")
+  enter(tab, "Hip segment length", "100")
+  enter(tab, "Knee segment length", "62.2")
+  enter(tab, "Forward", "103")
+  enter(tab, "Down", "66.2")
+  tab.type("Hip starts at", "90")
+  tab.type("Knee starts at", "-90")
+  expect rounded_places(tab, ".ccd .bones") == [(0, 0), (100, 0), (100, 62)]
+  expect text(tab, ".ccd .miss") == "5.0 mm" and text(tab, ".ccd .badge") == "Reaching"
+
+  enter(tab, "Tolerance", "5")
+  expect text(tab, ".panel .badge") == "Landed | Landed" and tab.is_disabled("Play")
+  tab.click(css(".ccd .copy"))
+  expect tab.copied() == "90, -90"
+}
+
+test "a tighter limit moves the starting pose inside it, and is drawn" {
+  tab = open_tab("/")
+  tab.click("Rewind")
+  enter(tab, "Knee minimum", "10")
+  expect tab.value("Knee maximum") == "10"
+  enter(tab, "Knee maximum", "100")
+  expect text(tab, ".dls .gauge b") == "-10° | 10° | 30°" and tab.value("Knee starts at") == "10"
+
+  // The thigh is at -10°, so the knee's wedge runs from straight down to straight ahead.
+  wedge = reading.places(tab, ".dls .range:nth-of-type(2)", name: "d")
+  expect (wedge[0] - wedge[3]).bearing().is_near(0.0, 0.1)
+  expect (wedge[2] - wedge[3]).bearing().is_near(90.0, 0.1)
+}
+
+test "an entry that makes no sense leaves the leg as it was" {
+  tab = open_tab("/")
+  before = rounded_places(tab, ".dls .bones")
+  for entry in ["", "0", "-40", "1001"] { enter(tab, "Hip segment length", entry) }
+  for entry in ["181", "2.5"] { enter(tab, "Hip maximum", entry) }
+  enter(tab, "Tolerance", "0")
+  enter(tab, "Damping λ", "0")
+  tab.focus("Forward")
+  expect rounded_places(tab, ".dls .bones") == before
+  expect tab.value("Hip segment length") == "90.0" and tab.value("Damping λ") == "30"
+  expect tab.is_visible("Damping λ has to be a whole number from 1 to 1000.")
+  expect tab.is_visible("Tolerance has to be from 0.1 to 50.0 mm.")
+}
+
+test "a leg can have up to four joints" {
+  tab = open_tab("/")
+  tab.click("Add a joint")
+  expect tab.is_disabled("Add a joint") and tab.count(css(".ccd .gauge")) == 4
+}
+
+test "the advice for a straight knee and for a twitch works" {
+  tab = open_tab("/")
+  tab.click("Straight knee")
+  tab.type("Hip starts at", "20")
+  tab.type("Knee starts at", "-40")
+  expect text(tab, ".count").starts_with("Step 0 of")
+  tab.click("Skip to the end")
+  expect text(tab, ".panel .badge") == "Landed | Landed"
+
+  tab.click("Twitching")
+  enter(tab, "Damping λ", "30")
+  expect text(tab, ".dls .remark h3") == "Stalled by a straight knee"
+}

@@ -1,0 +1,32 @@
+.editor {
+  grid-area: editor;
+  display: grid;
+  grid-template-columns: repeat(auto-fit, minmax(16rem, 1fr));
+  align-items: start;
+  gap: 1.1rem 2rem;
+}
+
+section { display: grid; gap: 0.4rem; }
+p { margin: 0; color: var(--muted-foreground); font-size: 0.78rem; }
+h3 { margin: 0 0 0.4rem; font-size: 0.9rem; }
+
+.joint {
+  display: grid;
+  grid-template-columns: 3rem 1.25fr 1fr 1fr;
+  align-items: end;
+  gap: 0.3rem 0.35rem;
+  padding-block: 0.45rem 0.1rem;
+  border-top: 1px solid var(--border);
+}
+
+.start-angle {
+  grid-column: 1 / -1;
+  display: flex;
+  align-items: center;
+  gap: 0.5rem;
+  color: var(--muted-foreground);
+  font-size: 0.72rem;
+}
+.start-angle input { flex: 1; min-width: 0; }
+.start-angle b { width: 2.3rem; color: var(--foreground); font-size: 0.85rem; text-align: end; }
+.three { display: grid; grid-template-columns: repeat(3, 1fr); gap: 0.35rem; }
