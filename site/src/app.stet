@@ -2,12 +2,13 @@ import widgets/toasts
 import widgets/tooltips
 import ./rules/examples { Example }
 import ./state/bench
+import ./state/dragging
 import ./views/editor { Editor }
 import ./views/panel { Panel }
 import ./views/transport { Transport }
 
 view Page() {
-  <div class="page">
+  <div class="page" on.keydown.escape={dragging.call_off()}>
     <header class="masthead">
       <hgroup>
         <h1>"Reaching for a Foothold"</h1>

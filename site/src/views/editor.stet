@@ -7,7 +7,6 @@ import ../rules/servos
 import ../rules/setup { Setup }
 import ../rules/target { Target }
 import ../state/bench
-import ../state/playback
 import ./number_field { MmField, WholeField }
 
 const any_angle = (-leg.half_turn, leg.half_turn)
@@ -89,16 +88,12 @@ view JointFields(joint: Int, segment: Segment, angle: Int) {
         min={segment.low}
         max={segment.high}
         value={angle}
-        on.input={bend(joint, value)}
+        on.input={bench.preview_bend(bench.current.with_start_angle(joint, value))}
+        on.change={bench.keep_draft()}
       />
       <b>"{angle}°"</b>
     </label>
   </div>
-}
-
-fn bend(joint: Int, degrees: Int) {
-  playback.rewind()
-  bench.apply(bench.current.with_start_angle(joint, degrees))
 }
 
 view TargetFields(aim: Target) {

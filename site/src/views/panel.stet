@@ -3,6 +3,7 @@ import ../drawing/commentary
 import ../rules/attempt { Attempt, Outcome }
 import ../state/bench
 import ../state/playback
+import ./handles { Handles }
 import ./readout { Readout }
 import ./scene { Scene }
 
@@ -15,7 +16,9 @@ pub view Panel(run: Attempt) {
       <hgroup><h2>{run.method.title}</h2><p>{run.method.habit}</p></hgroup>
       <Badge outcome={@outcome}/>
     </header>
-    <Scene run={run} step={playback.step} progress={playback.progress} camera={bench.framing}/>
+    <Handles>
+      <Scene run={run} step={playback.step} progress={playback.progress} camera={bench.framing}/>
+    </Handles>
     <div class="remark" aria-live={if playback.is_playing { "off" } else { "polite" }}>
       <h3>{@remark.headline}</h3>
       <p class="detail">{@remark.detail}</p>

@@ -1,0 +1,86 @@
+import test_tabs { BrowserTab, css, open_blank_tab, open_tab }
+import ./drawing/camera
+import ./reading { number, rounded_places, text }
+import ./rules/point { Point }
+
+with test_tabs
+
+const stage = css(".ccd .stage")
+
+// The pixel of the side view that shows a place.
+fn pixel(tab: BrowserTab, x: F64, y: F64) -> Point {
+  drawn = reading.hip(tab) + Point { x, y } * reading.units_per_mm(tab)
+  drawn * (tab.bounding_box(stage).width / camera.width)
+}
+
+fn point_at(tab: BrowserTab, x: F64, y: F64) {
+  at = pixel(tab, x, y)
+  tab.point_at(stage, at.x, at.y)
+}
+
+// A pixel is more than a millimeter.
+fn is_target_near(tab: BrowserTab, x: F64, y: F64) -> Bool {
+  number(tab.value("Forward")).is_near(x, 2.0) and number(tab.value("Down")).is_near(y, 2.0)
+}
+
+test "both legs follow the target while it's dragged, and it stays where it's dropped" {
+  tab = open_tab("/")
+  point_at(tab, 60.0, 60.0)
+  tab.pointer_down()
+  expect is_target_near(tab, 60.0, 60.0)
+  point_at(tab, 150.0, 150.0)
+  expect text(tab, ".panel .badge") == "Landed | Landed"
+  expect (reading.places(tab, ".dls .bones")[3] - Point { x: 150.0, y: 150.0 }).length() < 5.0
+
+  tab.pointer_up()
+  point_at(tab, 0.0, 100.0)
+  expect is_target_near(tab, 150.0, 150.0)
+}
+
+test "a target that's taken by its edge doesn't jump, and Escape puts it back" {
+  tab = open_tab("/")
+  point_at(tab, 140.0, 170.0)
+  tab.pointer_down()
+  expect tab.value("Forward") == "130.0"
+  point_at(tab, 60.0, 120.0)
+  expect is_target_near(tab, 50.0, 120.0)
+
+  tab.press("escape")
+  point_at(tab, 20.0, 120.0)
+  tab.pointer_up()
+  expect (tab.value("Forward"), tab.value("Down")) == ("130.0", "170.0")
+}
+
+test "dragging a handle rewinds, and bends just that joint, as far as its limit" {
+  tab = open_tab("/")
+  point_at(tab, -15.6, 88.6)
+  tab.pointer_down()
+  point_at(tab, 100.0, -60.0)
+  tab.pointer_up()
+  expect text(tab, ".dls .gauge b") == "90° | -50° | 30°"
+  expect text(tab, ".count").starts_with("Step 0 of") and tab.value("Forward") == "130.0"
+}
+
+test "a second finger doesn't take over a drag, and an interrupted one is called off" {
+  tab = open_blank_tab()
+  tab.add_touch_screen()
+  tab.visit("/")
+  (from, to, elsewhere) =
+    (pixel(tab, 130.0, 170.0), pixel(tab, 60.0, 120.0), pixel(tab, -15.6, 88.6))
+  tab.finger_down(stage, from.x, from.y)
+  tab.finger_move(stage, to.x, to.y)
+  tab.finger_down(stage, elsewhere.x, elsewhere.y, finger: 2)
+  tab.finger_move(stage, from.x, from.y, finger: 2)
+  tab.finger_up(finger: 2)
+  expect is_target_near(tab, 60.0, 120.0) and tab.value("Hip starts at") == "-10"
+
+  tab.cancel_touch()
+  expect tab.value("Forward") == "130.0"
+}
+
+test "the arrow keys move the target" {
+  tab = open_tab("/")
+  tab.press_in(css(".ccd .aim"), "left")
+  tab.press_in(css(".ccd .aim"), "shift+up")
+  expect rounded_places(tab, ".dls .foothold", name: "transform") == [(129, 160)]
+}

@@ -1,0 +1,64 @@
+// Dragging the target, or a segment of the starting pose, in either side view.
+import ../drawing/camera
+import ../rules/point { Point }
+import ./bench
+
+pub type Part = target | segment(Int)
+
+// `offset` is from the pointer to the part, so that a part that's taken by its edge doesn't jump.
+type Grip { part: Part, pointer: Int, offset: Point }
+
+var grip: Grip? = none
+
+// Where a part's handle is in the picture. A segment's is at its lower end.
+pub fn position(part: Part) -> Point {
+  bench.framing.to_picture(match part {
+    :target => bench.current.target.point()
+    :segment(joint) => bench.current.start.points()[joint + 1]
+  })
+}
+
+// A press that's on no handle brings the target there, unless it's a finger, which may be
+// scrolling.
+pub fn press(handle: Part?, event: PointerEvent) {
+  if @grip is not none or event.button != 0 { return }
+  if handle is none and event.touch { return }
+
+  offset = if handle is some(part) { position(part) - in_picture(event) } else { Point {} }
+  @grip = Grip { part: handle else :target, pointer: event.id, offset }
+  bench.preview(bench.current)
+  if handle is none { move(event) }
+}
+
+pub fn move(event: PointerEvent) {
+  held = @grip else return
+
+  // Any other change to the setup ends the draft, and the drag with it.
+  if held.pointer != event.id or not bench.has_draft { return }
+
+  place = bench.framing.to_place(in_picture(event) + held.offset)
+  match held.part {
+    :target => bench.preview(bench.current.with_target_at(place))
+    :segment(joint) => bench.preview_bend(bench.current.with_segment_aimed(joint, place))
+  }
+}
+
+pub fn release(event: PointerEvent) {
+  if @grip?.pointer != event.id { return }
+  @grip = none
+  bench.keep_draft()
+}
+
+pub fn interrupt(event: PointerEvent) {
+  if @grip?.pointer == event.id { call_off() }
+}
+
+pub fn call_off() {
+  if @grip is none { return }
+  @grip = none
+  bench.drop_draft()
+}
+
+fn in_picture(event: PointerEvent) -> Point {
+  Point { x: event.x, y: event.y } * (camera.width / event.width)
+}

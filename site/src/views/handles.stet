@@ -1,0 +1,62 @@
+// The handles that lie over a side view. They're HTML, so that they stay the size of a fingertip
+// however small the picture gets.
+import ../drawing/camera
+import ../drawing/words
+import ../rules/point { Point }
+import ../state/bench
+import ../state/dragging { Part }
+
+pub view Handles(children: view()) {
+  // A handle hears a press first, but only the stage knows where that is in the picture.
+  var pressed: Part? = none
+
+  <div
+    class="stage"
+    on.pointerdown={dragging.press(@pressed.take(), event)}
+    on.pointermove={dragging.move(event)}
+    on.pointerup={dragging.release(event)}
+    on.pointercancel={dragging.interrupt(event)}
+  >
+    children()
+    for joint in 0..bench.current.start.joint_count() {
+      <Handle
+        at={dragging.position(:segment(joint))}
+        class="bend bend-{joint}"
+        title="Drag to bend the starting pose’s {words.joint_name(joint)}"
+        on.pointerdown={@pressed = :segment(joint)}
+      />
+    }
+    <Handle
+      at={dragging.position(:target)}
+      class="aim"
+      role="application"
+      tabindex="0"
+      aria-label="Target. The arrow keys move it."
+      on.pointerdown={@pressed = :target}
+      on.keydown={nudge(event)}
+    />
+  </div>
+}
+
+view Handle(at: Point, ...div) {
+  <div
+    class="handle"
+    style.left="{at.x / camera.width * 100.0}%"
+    style.top="{at.y / camera.height * 100.0}%"
+    ...
+  ></div>
+}
+
+fn nudge(event: KeyEvent) {
+  direction = match event.key {
+    "ArrowLeft" => Point { x: -1.0 }
+    "ArrowRight" => Point { x: 1.0 }
+    "ArrowUp" => Point { y: -1.0 }
+    "ArrowDown" => Point { y: 1.0 }
+    else => return
+  }
+
+  event.prevent_default()
+  distance = if event.shift { 10.0 } else { 1.0 }
+  bench.apply(bench.current.with_target_at(bench.current.target.point() + direction * distance))
+}
