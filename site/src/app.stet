@@ -5,6 +5,7 @@ import ./state/bench
 import ./state/dragging
 import ./views/editor { Editor }
 import ./views/panel { Panel }
+import ./views/reach_report { ReachReport }
 import ./views/transport { Transport }
 
 view Page() {
@@ -21,6 +22,7 @@ view Page() {
       <div class="panels">
         for run in bench.attempts key run.method { <Panel run={run}/> }
       </div>
+      <ReachReport/>
     </main>
     <Editor/>
     <toasts.ToastList/>

@@ -88,6 +88,10 @@ pub fn Attempt.outcome_at(self, step: Size) -> Outcome? {
   if step < @moves.size { none } else { @outcome }
 }
 
+pub fn Attempt.has_failed_at(self, step: Size) -> Bool {
+  @outcome_at(step) is some(:stalled(_) | :out_of_steps)
+}
+
 // Where the foot has been, up to this step.
 pub fn Attempt.footprints(self, step: Size) -> List<Point> {
   List.filled_by(min(step, @step_count()) + 1, earlier => @pose_at(earlier).foot())

@@ -3,26 +3,32 @@ import ../drawing/commentary
 import ../rules/attempt { Attempt, Outcome }
 import ../state/bench
 import ../state/playback
+import ../state/reach
 import ./handles { Handles }
 import ./readout { Readout }
 import ./scene { Scene }
 
 pub view Panel(run: Attempt) {
-  live outcome = run.outcome_at(playback.step)
   live remark = commentary.remark(run, playback.step)
 
   <section class="panel tile {run.method.name}" aria-label={run.method.title}>
     <header>
       <hgroup><h2>{run.method.title}</h2><p>{run.method.habit}</p></hgroup>
-      <Badge outcome={@outcome}/>
+      <Badge outcome={run.outcome_at(playback.step)}/>
     </header>
     <Handles>
-      <Scene run={run} step={playback.step} progress={playback.progress} camera={bench.framing}/>
+      <Scene
+        run={run}
+        step={playback.step}
+        progress={playback.progress}
+        solution={reach.solution}
+        camera={bench.framing}
+      />
     </Handles>
     <div class="remark" aria-live={if playback.is_playing { "off" } else { "polite" }}>
       <h3>{@remark.headline}</h3>
       <p class="detail">{@remark.detail}</p>
-      if @outcome is some(:stalled(_) | :out_of_steps) {
+      if run.has_failed_at(playback.step) {
         <p class="caveat muted">"This doesn’t show that the target is out of reach."</p>
       }
     </div>

@@ -5,6 +5,7 @@ text { fill: var(--muted-foreground); font-size: 12px; }
 .grid { stroke: var(--grid); }
 .ruler { stroke: var(--muted-foreground); }
 .start { stroke: var(--casing-edge); stroke-width: 5; opacity: 0.7; }
+.solution { stroke: var(--goal); stroke-width: 7; opacity: 0.4; }
 .trail { stroke: var(--method); stroke-width: 1.25; opacity: 0.6; }
 .footprints { stroke: var(--method); stroke-width: 5; }
 .error { stroke: var(--ink); stroke-width: 2; stroke-dasharray: 1 5; }

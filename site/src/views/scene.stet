@@ -2,18 +2,22 @@
 import ../drawing/camera { Camera, height, width }
 import ../drawing/paths { placement, polyline }
 import ../rules/attempt { Attempt }
-import ../rules/leg
+import ../rules/leg { Leg }
 import ../rules/target { Target }
 import ./intent
 import ./robot
 
-pub view Scene(run: Attempt, step: Size, progress: F64, camera: Camera) {
+// `solution` is a pose that lands, which is drawn if the attempt ends without finding one.
+pub view Scene(run: Attempt, step: Size, progress: F64, solution: Leg?, camera: Camera) {
   live pose = run.pose_during(step, progress)
 
   <svg viewBox="0 0 {width} {height}" role="img" aria-label="Side view of the leg">
     <Grid camera={camera}/>
     <robot.Body camera={camera}/>
     <polyline class="start" points={camera.trace(run.start.points())}/>
+    if run.has_failed_at(step) and solution is some(landing) {
+      <polyline class="solution" points={camera.trace(landing.points())}/>
+    }
     <Trail run={run} step={step} camera={camera}/>
     <robot.PosedLeg pose={@pose} camera={camera}/>
     <intent.NextMove run={run} step={step} camera={camera}/>

@@ -1,0 +1,43 @@
+import test_tabs { css, open_tab }
+import ./reading { enter, rounded_places, text }
+
+with test_tabs
+
+test "a target that stalls both methods is shown to be within reach" {
+  tab = open_tab("/")
+  expect tab.count(css(".solution")) == 0
+  for example in ["Against the limits", "Lost in rounding", "Straight knee"] {
+    tab.click(example)
+    expect text(tab, ".panel .badge") == "Stalled | Stalled"
+    expect text(tab, ".reach h2") == "The target is within reach"
+  }
+
+  // These angles give the segments bearings of 34°, -38° and 4°.
+  tab.click(css(".reach .copy"))
+  expect tab.copied() == "34, -72, 42" and text(tab, ".reach b") == "34, -72, 42"
+  expect rounded_places(tab, ".ccd .solution") == [(0, 0), (50, 75), (-5, 146), (-2, 190)]
+
+  tab.click("Start from this pose")
+  expect text(tab, ".panel .badge") == "Landed | Landed" and tab.value("Knee starts at") == "-72"
+}
+
+test "a target that's out of reach gets the right reason" {
+  tab = open_tab("/")
+  tab.click("Twitching")
+  expect text(tab, ".reach h2") == "The target is out of reach" and tab.count(css(".solution")) == 0
+  expect text(tab, ".reach p")
+    .ends_with("The leg is 225.0 mm long, and the target is 255.0 mm from the hip.")
+
+  enter(tab, "Forward", "0")
+  enter(tab, "Down", "-200")
+  expect text(tab, ".reach p").ends_with("none of those poses comes within 2.0 mm of it.")
+}
+
+test "the old answer isn't shown for a target that's being dragged" {
+  tab = open_tab("/")
+  tab.point_at(css(".dls .stage"), 5.0, 5.0)
+  tab.pointer_down()
+  expect text(tab, ".reach h2") == "Is it within reach?" and tab.count(css(".solution")) == 0
+  tab.pointer_up()
+  expect text(tab, ".reach h2") == "The target is out of reach"
+}

@@ -1,0 +1,9 @@
+.reach { display: flex; flex-wrap: wrap; align-items: center; gap: 0.5rem 1rem; padding-block: 0.55rem; }
+
+.verdict { flex: 1 1 22rem; }
+h2 { display: flex; align-items: center; gap: 0.4rem; }
+p { margin: 0; font-size: 0.83rem; }
+b { white-space: nowrap; }
+
+.yes h2 { color: var(--goal); }
+.no h2 { color: var(--blocked); }

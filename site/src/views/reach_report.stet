@@ -1,0 +1,62 @@
+// Says whether the target can be reached at all.
+import icons { Icon }
+import ../drawing/words
+import ../rules/leg { Leg }
+import ../rules/servos
+import ../rules/setup { Setup }
+import ../rules/target { Target }
+import ../state/bench
+import ../state/reach
+import ./readout { CopyButton }
+
+pub view ReachReport() {
+  <section class="reach tile" aria-label="Can the target be reached?">
+    match reach.finding {
+      none => <Verdict headline="Is it within reach?">
+        "Let go of the target, and a search will find out."
+      </Verdict>
+      some(:reachable(_)) => if reach.solution is some(pose) {
+        <Reachable pose={pose} aim={bench.current.target}/>
+      }
+      some(:unreachable) => <Unreachable start={bench.current.start} aim={bench.current.target}/>
+      some(:undecided) => <Verdict headline="Reach is undecided">
+        "The search stopped before it had covered every pose, so there may still be one that lands."
+      </Verdict>
+    }
+  </section>
+}
+
+view Reachable(pose: Leg, aim: Target) {
+  <Verdict headline="The target is within reach" class="yes">
+    "A separate search found "
+    <b>{servos.export_text(servos.angles_for(pose))}</b>
+    ", which lands {words.distance(servos.miss(pose, aim))} from it. Where a method fails, that pose is drawn in green."
+  </Verdict>
+  <div class="row">
+    <button class="small" on.click={bench.apply(Setup { ..bench.current, start: pose })}>
+      "Start from this pose"
+    </button>
+    <CopyButton pose={pose} target={aim}/>
+  </div>
+}
+
+view Unreachable(start: Leg, aim: Target) {
+  live length = start.segments.sum(segment => leg.to_float(segment.length))
+  live distance = aim.point().length()
+
+  <Verdict headline="The target is out of reach" class="no">
+    "A separate search ruled out every whole-degree pose within the limits. "
+    if @distance > @length + leg.to_float(aim.tolerance) {
+      "The leg is {words.distance(@length)} long, and the target is {words.distance(@distance)} from the hip."
+    } else {
+      "It isn’t too far, but none of those poses comes within {aim.tolerance} mm of it."
+    }
+  </Verdict>
+}
+
+view Verdict(headline: Str, children: view(), ...div) {
+  <div class="verdict" ...>
+    <h2><Icon name={icons.radar}/>{headline}</h2>
+    <p>children()</p>
+  </div>
+}
