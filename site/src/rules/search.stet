@@ -7,6 +7,7 @@
 import ./leg { Degrees, Segment }
 import ./servos { are_within_limits, carry, down_axis, forward_axis, gap, is_within_tolerance }
 import ./sines
+import ./stretch
 import ./target { Target }
 
 pub type Finding = reachable(angles: List<Int>) | unreachable | undecided
@@ -27,6 +28,8 @@ pub fn find_pose(segments: [Segment], target: Target, most_boxes: Int = 200_000)
       not (are_within_limits(segments, angles) and is_within_tolerance(segments, angles, target))
     }
   }
+
+  if stretch.is_too_far(segments, target) { return :unreachable }
 
   var budget = most_boxes
   box = segments.map(segment => Span { low: segment.low, high: segment.high })

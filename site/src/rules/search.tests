@@ -13,8 +13,15 @@ test "the edge of reach is exact" {
   expect find_pose([thigh, shin], Target { ..edge, down: 182.1 }) == :unreachable
 }
 
+test "a target that's just too far is settled even for a leg with billions of poses" {
+  free = Segment { length: 90.0, low: -180, high: 180 }
+  target = Target { forward: 0.0, down: 362.1, tolerance: 2.0 }
+  expect find_pose([free, free, free, free], target) == :unreachable
+}
+
 test "a search that's cut short is undecided" {
-  target = Target { forward: 0.0, down: 182.1, tolerance: 2.0 }
+  target = Target { forward: 0.0, down: 30.0, tolerance: 2.0 }
+  expect find_pose([thigh, shin], target) == :unreachable
   expect find_pose([thigh, shin], target, most_boxes: 20) == :undecided
 }
 

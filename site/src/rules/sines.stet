@@ -43,5 +43,30 @@ pub proof fn changes_slowly(from: Int, turn: Int) {
   if turn > 0 { changes_slowly(from, turn - 1) }
 }
 
+// Rounding can leave a sine and its cosine just outside the unit circle, but no further than this.
+pub const generous_one = one + 1
+
+const is_round: Bool = has_no_bulge(sines)
+
+fn has_no_bulge(table: [Sine]) -> Bool {
+  claim if result {
+    every at in 0..360 { fits_circle(table[at], table[(at + 90) % 360]) }
+  }
+
+  for at in 0..360 {
+    if not fits_circle(table[at], table[(at + 90) % 360]) { return false }
+  }
+
+  true
+}
+
+pub fn fits_circle(x: Sine, y: Sine) -> Bool { x * x + y * y <= generous_one * generous_one }
+
+pub proof fn stays_in_circle(degrees: Int) {
+  claim fits_circle(sine(degrees.floor_mod(360)), sine((degrees + 90).floor_mod(360)))
+
+  prove is_round
+}
+
 expect [0, 30, 45, 90, 180, -90, 750].map(degrees => Int(sine(degrees)))
   == [0, one / 2, 707_106_781, one, 0, -one, one / 2]

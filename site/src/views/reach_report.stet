@@ -4,6 +4,7 @@ import ../drawing/words
 import ../rules/leg { Leg }
 import ../rules/servos
 import ../rules/setup { Setup }
+import ../rules/stretch
 import ../rules/target { Target }
 import ../state/bench
 import ../state/reach
@@ -46,7 +47,7 @@ view Unreachable(start: Leg, aim: Target) {
 
   <Verdict headline="The target is out of reach" class="no">
     "A separate search ruled out every whole-degree pose within the limits. "
-    if @distance > @length + leg.to_float(aim.tolerance) {
+    if stretch.is_too_far(start.segments, aim) {
       "The leg is {words.distance(@length)} long, and the target is {words.distance(@distance)} from the hip."
     } else {
       "It isn’t too far, but none of those poses comes within {aim.tolerance} mm of it."
