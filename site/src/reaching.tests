@@ -41,3 +41,13 @@ test "the old answer isn't shown for a target that's being dragged" {
   tab.pointer_up()
   expect text(tab, ".reach h2") == "The target is out of reach"
 }
+
+test "the shaded region follows the leg that's entered" {
+  tab = open_tab("/")
+  tab.click("Remove the ankle")
+  enter(tab, "Knee minimum", "-90")
+
+  // A square knee leaves the foot 127 mm from the hip, and a straight one 180. A ring is 3 mm wide.
+  radii = reading.places(tab, ".dls .region", name: "d").map(place => place.length()).sorted()
+  expect 127.0 < radii[0] < 131.0 and 176.0 < radii[radii.size - 1] < 180.0
+}

@@ -1,4 +1,5 @@
 // What the search says of the target. It doesn't read the attempts, so no stall can sway it.
+import ../drawing/workspace { Workspace }
 import ../rules/leg { Leg }
 import ../rules/search { Finding }
 import ./bench
@@ -21,3 +22,5 @@ pub live solution: Leg? = if @finding is some(:reachable(angles)) {
 } else {
   none
 }
+
+pub live region = Workspace(@segments)

@@ -3,7 +3,6 @@ import ../drawing/commentary
 import ../rules/attempt { Attempt, Outcome }
 import ../state/bench
 import ../state/playback
-import ../state/reach
 import ./handles { Handles }
 import ./readout { Readout }
 import ./scene { Scene }
@@ -17,13 +16,7 @@ pub view Panel(run: Attempt) {
       <Badge outcome={run.outcome_at(playback.step)}/>
     </header>
     <Handles>
-      <Scene
-        run={run}
-        step={playback.step}
-        progress={playback.progress}
-        solution={reach.solution}
-        camera={bench.framing}
-      />
+      <Scene run={run} step={playback.step} progress={playback.progress} camera={bench.framing}/>
     </Handles>
     <div class="remark" aria-live={if playback.is_playing { "off" } else { "polite" }}>
       <h3>{@remark.headline}</h3>

@@ -3,6 +3,7 @@ polyline, path { fill: none; stroke-linecap: round; stroke-linejoin: round; }
 text { fill: var(--muted-foreground); font-size: 12px; }
 
 .grid { stroke: var(--grid); }
+.region { stroke: var(--goal); opacity: 0.09; }
 .ruler { stroke: var(--muted-foreground); }
 .start { stroke: var(--casing-edge); stroke-width: 5; opacity: 0.7; }
 .solution { stroke: var(--goal); stroke-width: 7; opacity: 0.4; }

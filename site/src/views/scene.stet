@@ -2,20 +2,21 @@
 import ../drawing/camera { Camera, height, width }
 import ../drawing/paths { placement, polyline }
 import ../rules/attempt { Attempt }
-import ../rules/leg { Leg }
+import ../rules/leg
 import ../rules/target { Target }
+import ../state/reach
 import ./intent
 import ./robot
 
-// `solution` is a pose that lands, which is drawn if the attempt ends without finding one.
-pub view Scene(run: Attempt, step: Size, progress: F64, solution: Leg?, camera: Camera) {
+pub view Scene(run: Attempt, step: Size, progress: F64, camera: Camera) {
   live pose = run.pose_during(step, progress)
 
   <svg viewBox="0 0 {width} {height}" role="img" aria-label="Side view of the leg">
     <Grid camera={camera}/>
+    <Region camera={camera}/>
     <robot.Body camera={camera}/>
     <polyline class="start" points={camera.trace(run.start.points())}/>
-    if run.has_failed_at(step) and solution is some(landing) {
+    if run.has_failed_at(step) and reach.solution is some(landing) {
       <polyline class="solution" points={camera.trace(landing.points())}/>
     }
     <Trail run={run} step={step} camera={camera}/>
@@ -35,6 +36,17 @@ view Grid(camera: Camera) {
   <path class="grid" d={paths.grid(camera.hip, @spacing, width, height)}/>
   <path class="ruler" d="M14 {height - 18.0} v5 h{@spacing} v-5"/>
   <text x="14" y={height - 24.0}>"{camera.grid_step()} mm"</text>
+}
+
+view Region(camera: Camera) {
+  live arcs =
+    reach.region.arcs.map(arc => paths.arc(camera.hip, arc.radius * camera.scale, arc.from, arc.to))
+
+  <path
+    class="region"
+    d={@arcs.join(" ")}
+    stroke-width={reach.region.ring_width * camera.scale * 1.5}
+  />
 }
 
 view Trail(run: Attempt, step: Size, camera: Camera) {

@@ -1,0 +1,70 @@
+// The region that the foot can be put in, as arcs round the hip. It's a guide for the eye, and the
+// page never decides reach by it.
+import ../rules/leg { Segment, to_float }
+import ../rules/point { Point, shortest_turn }
+
+const ring_count = 56
+
+// How many parts the range of each joint below the knee is sampled in.
+const sample_count = 20
+
+// `from` and `to` are bearings.
+pub data Arc { radius: F64, from: F64, to: F64 }
+
+pub data Workspace { arcs: List<Arc>, ring_width: F64 }
+
+pub fn Workspace.new(segments: [Segment]) -> Workspace {
+  ring_width = segments.sum(segment => to_float(segment.length)) / F64(ring_count)
+  lower_legs = ends_from(segments, 1)
+  var arcs = List<Arc>()
+  for ring in 0..ring_count {
+    radius = (F64(ring) + 0.5) * ring_width
+    bearings = lower_legs.flat_map(lower_leg => bearings_at(radius, segments, lower_leg))
+    arcs.append(swept_by_hip(segments[0], radius, bearings))
+  }
+
+  Workspace { arcs, ring_width }
+}
+
+// Some of the places where the foot can be, seen from a joint whose segment points straight down.
+fn ends_from(segments: [Segment], joint: Int) -> List<Point> {
+  tip = Point { y: to_float(segments[joint].length) }
+  next = segments.get(joint + 1) else return [tip]
+
+  var ends = List<Point>()
+  for rest in ends_from(segments, joint + 1) {
+    for sample in 0..=sample_count {
+      angle = F64(next.low) + F64((next.high - next.low) * sample) / F64(sample_count)
+      ends.push(tip + Point.polar(rest.length(), rest.bearing() + angle))
+    }
+  }
+
+  ends
+}
+
+// With the hip at 0° and all below the knee held rigid, the law of cosines gives up to two bends of
+// the knee that put the foot at this radius. These are the foot's bearings for those it allows.
+fn bearings_at(radius: F64, segments: [Segment], lower_leg: Point) -> List<F64> {
+  (upper, lower) = (to_float(segments[0].length), lower_leg.length())
+  cosine = (radius * radius - upper * upper - lower * lower) / (2.0 * upper * lower)
+  if not (cosine.abs() <= 1.0) { return [] }
+
+  opening = cosine.acos().to_degrees()
+  [opening, -opening]
+    .filter(bend => segments[1].allows(leg.to_ticks(shortest_turn(bend - lower_leg.bearing()))))
+    .map(bend => (Point { y: upper } + Point.polar(lower, bend)).bearing())
+}
+
+fn swept_by_hip(hip: Segment, radius: F64, bearings: [F64]) -> List<Arc> {
+  var arcs = List<Arc>()
+  for bearing in bearings.sorted() {
+    (from, to) = (bearing + F64(hip.low), bearing + F64(hip.high))
+    if edit arcs.last() is some(last) and from <= last.to {
+      last.to = min(to, last.from + 360.0)
+    } else {
+      arcs.push(Arc { radius, from, to })
+    }
+  }
+
+  arcs
+}
