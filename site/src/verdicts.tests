@@ -69,3 +69,16 @@ test "each stall gives its cause, and says that it proves nothing about reach" {
   tab.click("Twitching")
   expect text(tab, ".dls .remark h3") == "Stalled in a twitch" and tab.count(css(".caveat")) == 2
 }
+
+test "the loupe shows the foot inside the tolerance before rounding, and outside it after" {
+  tab = open_tab("/")
+  tab.click("Lost in rounding")
+  reading.enter(tab, "Tolerance", "0.5")
+  tab.click(css(".dls .copy"))
+
+  ring = number(reading.attribute(tab, ".dls .allowed", "r"))
+  exact = reading.pairs(reading.attribute(tab, ".dls .exact-foot", "transform"))[0]
+  rounded = reading.pairs(reading.attribute(tab, ".dls .servo-foot", "transform"))[0]
+  expect exact.length() < ring < rounded.length()
+  expect (rounded.length() / ring * 0.5).is_near(miss_of(clipboard(tab), 120.0, 160.0), 0.01)
+}

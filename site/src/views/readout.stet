@@ -5,11 +5,13 @@ import ../drawing/words
 import ../rules/leg { Leg, Segment }
 import ../rules/servos
 import ../rules/target { Target }
+import ./loupe { Loupe }
 
 pub view Readout(pose: Leg, target: Target) {
   <div class="readout">
+    <Loupe pose={pose} target={target}/>
     <dl class="errors">
-      <dt>"Servos miss by"</dt>
+      <dt>"Whole-degree error"</dt>
       <dd class="miss">{words.distance(servos.miss(pose, target))}</dd>
       <dt>"Before rounding"</dt>
       <dd class="exact">{words.distance(target.error(pose))}</dd>
