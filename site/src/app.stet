@@ -3,6 +3,7 @@ import widgets/tooltips
 import ./rules/examples { Example }
 import ./state/bench
 import ./state/dragging
+import ./views/chart { Chart }
 import ./views/editor { Editor }
 import ./views/panel { Panel }
 import ./views/reach_report { ReachReport }
@@ -23,6 +24,7 @@ view Page() {
         for run in bench.attempts key run.method { <Panel run={run}/> }
       </div>
       <ReachReport/>
+      <Chart/>
     </main>
     <Editor/>
     <toasts.ToastList/>

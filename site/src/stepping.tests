@@ -1,5 +1,5 @@
 import test_tabs { BrowserTab, css, open_tab, wait }
-import ./reading { places, rounded_places, text }
+import ./reading { attribute, number, pairs, places, rounded_places, text }
 
 with test_tabs
 
@@ -83,4 +83,25 @@ test "choosing another example while playing stops at its start" {
   expect text(tab, ".count") == "Step 0 of 3" and tab.count(css(".leeway")) == 0
   tab.click("Skip to the end")
   expect tab.count(css(".leeway")) == 2
+}
+
+// The first example's chart runs from 1000 mm at the top, down through five powers of ten.
+fn charted_mm(y: F64) -> F64 { F64(10).pow(3.0 - y / 20.0) }
+
+test "the chart plots each method's error at each step, above the tolerance until the last" {
+  tab = open_tab("/")
+  expect text(tab, ".tick") == "0.01 | 0.1 | 1 | 10 | 100 | 1000"
+  expect charted_mm(number(attribute(tab, ".band", "y"))).is_near(2.0, 0.01)
+
+  tab.type("Step shown", "4")
+  for (method, steps) in [(".ccd", 13), (".dls", 9)] {
+    line = pairs(attribute(tab, ".line{method} polyline", "points"))
+    expect line.size == steps + 1 and line[steps].x.is_near(100.0 * F64(steps) / 13.0, 0.01)
+    expect charted_mm(line[0].y).is_near(246.1, 0.2)
+    expect line.find_where(point => charted_mm(point.y) <= 2.0) == steps
+
+    expect pairs(attribute(tab, ".line{method} .now", "d")) == [line[4]]
+    expect charted_mm(line[4].y)
+      .is_near(number(text(tab, "{method} .miss").replace(" mm", "")), 0.2)
+  }
 }
