@@ -30,26 +30,6 @@ h2 { margin: 0; font-size: 1rem; }
   padding: 0.75rem 1rem 2rem;
 }
 
-.masthead {
-  grid-area: masthead;
-  display: flex;
-  flex-wrap: wrap;
-  align-items: center;
-  gap: 0.5rem 1rem;
-
-  hgroup { margin-inline-end: auto; }
-  p { margin: 0; }
-}
-
-.examples {
-  display: flex;
-  flex-wrap: wrap;
-  gap: 0.35rem;
-
-  button { border: 1px solid var(--border); border-radius: 1rem; background: var(--card); }
-  [aria-pressed="true"] { background: var(--ink); color: var(--paper); }
-}
-
 main { grid-area: main; display: grid; grid-template-columns: minmax(0, 1fr); gap: 0.75rem; }
 .panels { display: grid; grid-template-columns: repeat(2, minmax(0, 1fr)); gap: 0.75rem; }
 

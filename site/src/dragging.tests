@@ -84,3 +84,13 @@ test "the arrow keys move the target" {
   tab.press_in(css(".ccd .aim"), "shift+up")
   expect rounded_places(tab, ".dls .foothold", name: "transform") == [(129, 160)]
 }
+
+test "a whole drag is one step to undo" {
+  tab = open_tab("/")
+  point_at(tab, 60.0, 60.0)
+  tab.pointer_down()
+  point_at(tab, 90.0, 90.0)
+  tab.pointer_up()
+  tab.click("Undo")
+  expect tab.value("Forward") == "130.0" and tab.is_disabled("Undo")
+}

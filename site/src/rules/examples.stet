@@ -35,6 +35,10 @@ pub fn Example.setup(self) -> Setup {
   }
 }
 
+pub fn has_example_leg(given: Setup) -> Bool {
+  Example.all.any(example => example.setup().start.segments == given.start.segments)
+}
+
 fn reaching(
   segments: [Segment],
   angles: [Int],

@@ -1,4 +1,6 @@
 // The setup that's on the bench, and what follows from it.
+import storage
+import extra/undo { History }
 import ../drawing/camera { Camera }
 import ../rules/attempt { Attempt }
 import ../rules/examples { Example }
@@ -6,7 +8,16 @@ import ../rules/methods { Method }
 import ../rules/setup { Setup }
 import ./playback
 
-pub var settled = Example.easy_step.setup()
+const first_setup = Example.easy_step.setup()
+
+live saved = storage.slot("setup", first_setup, on.outside_change: follow_other_tab())
+pub live settled = @saved.value
+pub var history = History<Setup>.new()
+
+// The latest setup whose leg the person entered is kept apart, so that trying examples can't lose
+// it.
+live saved_own = storage.slot("own-setup", first_setup)
+pub live own = @saved_own.found
 
 // The setup in the middle of a drag, which may yet be called off.
 var draft: Setup? = none
@@ -32,8 +43,10 @@ pub fn preview_bend(next: Setup) {
 }
 
 pub fn keep_draft() {
-  @settled = @current
-  drop_draft()
+  next = @draft.take() else return
+  if next == @settled { return }
+  @history.record(@settled)
+  save(next)
 }
 
 pub fn drop_draft() { @draft = none }
@@ -41,4 +54,31 @@ pub fn drop_draft() { @draft = none }
 pub fn apply(next: Setup) {
   preview(next)
   keep_draft()
+}
+
+pub fn undo_change() {
+  var restored = copy @settled
+  if @history.undo(edit restored) { restore(restored) }
+}
+
+pub fn redo_change() {
+  var restored = copy @settled
+  if @history.redo(edit restored) { restore(restored) }
+}
+
+fn restore(restored: Setup) {
+  drop_draft()
+  playback.follow_new_setup()
+  save(restored)
+}
+
+fn save(next: Setup) {
+  @saved.set(next)
+  if not examples.has_example_leg(next) { @saved_own.set(next) }
+}
+
+fn follow_other_tab() {
+  drop_draft()
+  playback.follow_new_setup()
+  @history.clear()
 }

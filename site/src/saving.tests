@@ -1,0 +1,54 @@
+import test_tabs { open_tab }
+import ./reading { enter, text }
+
+with test_tabs
+
+test "a setup outlasts a reload, and shows in another tab" {
+  tab = open_tab("/")
+  enter(tab, "Knee segment length", "82.5")
+  tab.type("Hip starts at", "33")
+  tab.reload()
+  expect tab.value("Knee segment length") == "82.5" and tab.value("Hip starts at") == "33"
+
+  enter(tab, "Forward", "40")
+  enter(open_tab("/"), "Down", "120")
+  expect (tab.value("Forward"), tab.value("Down")) == ("40.0", "120.0") and tab.is_disabled("Undo")
+}
+
+test "playing with an example doesn't lose the leg that was entered" {
+  tab = open_tab("/")
+  expect not tab.is_visible("My leg")
+  enter(tab, "Knee segment length", "82.5")
+  tab.click("Twitching")
+  enter(tab, "Forward", "40")
+  tab.reload()
+  tab.click("My leg")
+  expect tab.value("Knee segment length") == "82.5" and tab.value("Forward") == "130.0"
+}
+
+test "a change can be undone and redone, and choosing an example twice is one change" {
+  tab = open_tab("/")
+  tab.click("Twitching")
+  tab.click("Twitching")
+  tab.click("Undo")
+  expect tab.value("Damping λ") == "30" and tab.is_disabled("Undo")
+  tab.click("Redo")
+  expect tab.value("Damping λ") == "5" and tab.is_disabled("Redo")
+}
+
+test "a saved pose that breaks a limit is never shown" {
+  tab = open_tab("/")
+  tab.type("Hip starts at", "33")
+  saved = tab.stored(:local, "setup") else panic("nothing was saved")
+  tab.store(:local, "setup", saved.replace("33000", "133000"))
+  tab.reload()
+  tab.click("Rewind")
+  expect text(tab, ".ccd .gauge b") == "-10° | -50° | 30°"
+}
+
+test "the page still works when nothing can be saved" {
+  tab = open_tab("/")
+  tab.set_storage_full(true)
+  tab.click("Straight knee")
+  expect text(tab, ".panel .badge") == "Stalled | Stalled"
+}

@@ -1,0 +1,11 @@
+header { grid-area: masthead; display: flex; flex-wrap: wrap; align-items: center; gap: 0.5rem; }
+hgroup { margin-inline-end: auto; }
+p { margin: 0; }
+
+.examples { display: flex; flex-wrap: wrap; gap: 0.35rem; }
+.examples button { border: 1px solid var(--border); border-radius: 1rem; background: var(--card); }
+.examples button[aria-pressed="true"] { background: var(--ink); color: var(--paper); }
+
+@media (width < 46rem) {
+  .examples { flex: 1 1 15rem; }
+}

@@ -1,0 +1,46 @@
+// The page's title, and the buttons that replace the whole setup.
+import icons { Icon }
+import ../rules/examples { Example }
+import ../rules/setup { Setup }
+import ../state/bench
+
+pub view Masthead() {
+  <header>
+    <hgroup>
+      <h1>"Reaching for a Foothold"</h1>
+      <p>"Watch two ways of aiming a robot’s leg, and see what stalls them."</p>
+    </hgroup>
+    <div class="examples" role="group" aria-label="Examples">
+      for example in Example.all {
+        <Choice title={example.title} offered={example.setup()}/>
+      }
+      if bench.own is some(own) { <Choice title="My leg" offered={own}/> }
+    </div>
+    <div>
+      <button
+        class="ghost icon"
+        aria-label="Undo"
+        data-tip="Undo"
+        disabled={not bench.history.can_undo()}
+        on.click={bench.undo_change()}
+      >
+        <Icon name={icons.undo_2}/>
+      </button>
+      <button
+        class="ghost icon"
+        aria-label="Redo"
+        data-tip="Redo"
+        disabled={not bench.history.can_redo()}
+        on.click={bench.redo_change()}
+      >
+        <Icon name={icons.redo_2}/>
+      </button>
+    </div>
+  </header>
+}
+
+view Choice(title: Str, offered: Setup) {
+  <button class="small" aria-pressed={bench.current == offered} on.click={bench.apply(offered)}>
+    {title}
+  </button>
+}
