@@ -12,3 +12,10 @@ test "an example's leg, target and error are drawn to scale" {
   expect rounded_places(tab, ".dls .foothold", name: "transform") == [(0, 190)]
   expect tab.count(css(".dls .servo.at-limit")) == 1
 }
+
+test "the close-up draws the same leg larger" {
+  tab = open_tab("/")
+  (scale, drawn) = (reading.units_per_mm(tab), rounded_places(tab, ".ccd .bones"))
+  tab.click("Close-up")
+  expect reading.units_per_mm(tab) > 1.3 * scale and rounded_places(tab, ".ccd .bones") == drawn
+}

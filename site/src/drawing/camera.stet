@@ -10,6 +10,8 @@ pub const height = 410.0
 const margin = 24.0
 const edge = 10.0
 
+const body_corner = Point { x: -85.0, y: -60.0 }
+
 // `hip` is in the picture's units, and `scale` is how many of those make a millimeter.
 pub data Camera { hip: Point, scale: F64 }
 
@@ -21,6 +23,14 @@ pub fn Camera.new(segments: [Segment], target: Point) -> Camera {
   camera = fit(bounds)
   drawn = camera.to_picture(target)
   if inside(drawn, edge / 2.0) == drawn { camera } else { fit(bounds.including(target)) }
+}
+
+// Shows just the hip and these places, with room for the robot's body.
+pub fn Camera.close_up(places: [Point]) -> Camera {
+  var bounds = Bounds {}
+  for place in places { bounds = bounds.including(place) }
+
+  fit(bounds.including(body_corner / fit(bounds).scale))
 }
 
 pub fn Camera.to_picture(self, place: Point) -> Point { @hip + place * @scale }

@@ -96,3 +96,8 @@ pub fn Attempt.has_failed_at(self, step: Size) -> Bool {
 pub fn Attempt.footprints(self, step: Size) -> List<Point> {
   List.filled_by(min(step, @step_count()) + 1, earlier => @pose_at(earlier).foot())
 }
+
+// The target, and everywhere that a joint or the foot stops.
+pub fn Attempt.places(self) -> List<Point> {
+  @moves.flat_map(move => move.from.points()) + @end.points() + [@target.point()]
+}

@@ -1,10 +1,8 @@
-import ./attempt { Attempt, Outcome }
-import ./methods { Method }
+import ./attempt { Outcome }
 import ./search
 
 fn outcomes(example: Example) -> List<Outcome> {
-  given = example.setup()
-  Method.all.map(method => Attempt(method, given.start, given.target, given.damping).outcome)
+  example.setup().attempts().map(run => run.outcome)
 }
 
 test "each example ends as its title says" {

@@ -1,7 +1,8 @@
 // All that a person enters, and the ways to change it.
 import json { Json }
+import ./attempt { Attempt }
 import ./leg { Degrees, Leg, Length, Segment, ticks_per_degree }
-import ./methods { Damping }
+import ./methods { Damping, Method }
 import ./point { Point, shortest_turn }
 import ./target { Target }
 
@@ -9,6 +10,10 @@ pub data Setup { start: Leg, target: Target, damping: Damping }
 pub Setup is Json
 
 const new_segment = Segment { length: 40.0, low: -60, high: 60 }
+
+pub fn Setup.attempts(self) -> List<Attempt> {
+  Method.all.map(method => Attempt(method, @start, @target, @damping))
+}
 
 pub fn Setup.with_length(self, joint: Int, length: Length) -> Setup {
   @with_segment(joint, Segment { ..@start.segments[joint], length })

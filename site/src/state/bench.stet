@@ -2,9 +2,7 @@
 import storage
 import extra/undo { History }
 import ../drawing/camera { Camera }
-import ../rules/attempt { Attempt }
 import ../rules/examples { Example }
-import ../rules/methods { Method }
 import ../rules/setup { Setup }
 import ./playback
 
@@ -25,11 +23,18 @@ var draft: Setup? = none
 pub live current = @draft else @settled
 pub live has_draft = @draft is not none
 
-pub live attempts =
-  Method.all.map(method => Attempt(method, @current.start, @current.target, @current.damping))
+pub live attempts = @current.attempts()
+
+pub var is_close_up = false
 
 // The view doesn't follow a draft, or it would shift under the pointer.
-pub live framing = Camera(@settled.start.segments, @settled.target.point())
+pub live framing = if @is_close_up {
+  Camera.close_up(@settled.attempts().flat_map(run => run.places()))
+} else {
+  Camera(@settled.start.segments, @settled.target.point())
+}
+
+pub fn toggle_close_up() { @is_close_up = not @is_close_up }
 
 pub fn preview(next: Setup) {
   if next != @current { playback.follow_new_setup() }

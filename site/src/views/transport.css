@@ -12,5 +12,6 @@
 
 .buttons { display: flex; gap: 0.15rem; }
 .primary { min-width: 5.5rem; }
-input { flex: 1 1 9rem; width: auto; }
-.count { min-width: 7.5rem; margin: 0 0.5rem 0 0; font-weight: 600; text-align: end; }
+label { margin-inline-end: 0.5rem; }
+input[type="range"] { flex: 1 1 9rem; width: auto; }
+.count { min-width: 7.5rem; margin: 0; font-weight: 600; text-align: end; }

@@ -1,5 +1,6 @@
 // The controls that step, play and rewind the attempts.
 import icons { Icon }
+import ../state/bench
 import ../state/playback
 
 pub view Transport() {
@@ -50,5 +51,14 @@ pub view Transport() {
       on.input={playback.go_to(value)}
     />
     <p class="count number">"Step {playback.step} of {playback.last_step}"</p>
+    <label>
+      <input
+        type="checkbox"
+        role="switch"
+        checked={bench.is_close_up}
+        on.change={bench.toggle_close_up()}
+      />
+      "Close-up"
+    </label>
   </section>
 }
