@@ -11,10 +11,13 @@
   --casing-edge: light-dark(#93a2b3, #64788e);
   --goal: light-dark(#0c8050, #45d695);
   --blocked: light-dark(#d41f4d, #ff6b8b);
+  --ccd: light-dark(#a36400, #f7b440);
+  --dls: light-dark(#2a63d4, #72a7ff);
+  --both-methods: linear-gradient(90deg, var(--ccd) 50%, var(--dls) 50%);
 }
 
-.ccd { --method: light-dark(#b06d00, #f7b440); }
-.dls { --method: light-dark(#2a63d4, #72a7ff); }
+.ccd { --method: var(--ccd); }
+.dls { --method: var(--dls); }
 
 html, body { background: var(--desk); }
 h1 { margin: 0; font-size: 1.45rem; letter-spacing: -0.02em; }
@@ -32,6 +35,7 @@ h2 { margin: 0; font-size: 1rem; }
 
 main { grid-area: main; display: grid; grid-template-columns: minmax(0, 1fr); gap: 0.75rem; }
 .panels { display: grid; grid-template-columns: repeat(2, minmax(0, 1fr)); gap: 0.75rem; }
+.appendix { display: grid; grid-template-columns: minmax(0, 1fr) 20rem; gap: 0.75rem; }
 
 .tile {
   padding: 0.75rem 1rem;
@@ -46,5 +50,5 @@ main { grid-area: main; display: grid; grid-template-columns: minmax(0, 1fr); ga
 
 @media (width < 46rem) {
   .page { padding-inline: 0.5rem; }
-  .panels { grid-template-columns: minmax(0, 1fr); }
+  .panels, .appendix { grid-template-columns: minmax(0, 1fr); }
 }

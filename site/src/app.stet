@@ -2,15 +2,17 @@ import widgets/toasts
 import widgets/tooltips
 import ./state/bench
 import ./state/dragging
+import ./state/keys
 import ./views/chart { Chart }
 import ./views/editor { Editor }
+import ./views/guide { Guide }
 import ./views/masthead { Masthead }
 import ./views/panel { Panel }
 import ./views/reach_report { ReachReport }
 import ./views/transport { Transport }
 
 view Page() {
-  <div class="page" on.keydown.escape={dragging.call_off()}>
+  <div class="page" on.keydown={keys.press(event)} on.keydown.escape={dragging.call_off()}>
     <Masthead/>
     <main>
       <Transport/>
@@ -18,7 +20,7 @@ view Page() {
         for run in bench.attempts key run.method { <Panel run={run}/> }
       </div>
       <ReachReport/>
-      <Chart/>
+      <div class="appendix"><Chart/><Guide/></div>
     </main>
     <Editor/>
     <toasts.ToastList/>

@@ -19,3 +19,30 @@ test "the close-up draws the same leg larger" {
   tab.click("Close-up")
   expect reading.units_per_mm(tab) > 1.3 * scale and rounded_places(tab, ".ccd .bones") == drawn
 }
+
+test "the shortcuts do what the guide says" {
+  tab = open_tab("/")
+  for key in ["r", "l", "l", "j"] { tab.press(key) }
+  expect text(tab, ".count") == "Step 1 of 13"
+  tab.press("k")
+  expect tab.is_visible("Pause")
+
+  tab.click("Twitching")
+  tab.press("ctrl+z")
+  expect tab.value("Damping λ") == "30"
+  tab.press("ctrl+shift+z")
+  expect tab.value("Damping λ") == "5"
+}
+
+test "the page fits a phone, a tablet and a laptop" {
+  tab = open_tab("/")
+  for width in [340, 760, 1160] {
+    tab.resize(width, 800)
+    expect not tab.overflows_horizontally(css("html, .panel, .editor"))
+  }
+}
+
+test "nothing that's clicked or typed at random breaks the page" {
+  set_time_limit(120s)
+  open_tab("/").run_random_steps(150)
+}
