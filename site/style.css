@@ -25,7 +25,7 @@ h2 { margin: 0; font-size: 1rem; }
 
 .page {
   display: grid;
-  grid-template: "masthead masthead" auto "editor main" 1fr / 19rem minmax(0, 1fr);
+  grid-template: "masthead masthead" "editor main" "editor appendix" 1fr / 19rem minmax(0, 1fr);
   align-items: start;
   gap: 0.75rem;
   max-width: 104rem;
@@ -35,7 +35,13 @@ h2 { margin: 0; font-size: 1rem; }
 
 main { grid-area: main; display: grid; grid-template-columns: minmax(0, 1fr); gap: 0.75rem; }
 .panels { display: grid; grid-template-columns: repeat(2, minmax(0, 1fr)); gap: 0.75rem; }
-.appendix { display: grid; grid-template-columns: minmax(0, 1fr) 20rem; gap: 0.75rem; }
+
+.appendix {
+  grid-area: appendix;
+  display: grid;
+  grid-template-columns: minmax(0, 1fr) 20rem;
+  gap: 0.75rem;
+}
 
 .tile {
   padding: 0.75rem 1rem;
@@ -45,7 +51,7 @@ main { grid-area: main; display: grid; grid-template-columns: minmax(0, 1fr); ga
 }
 
 @media (width < 72rem) {
-  .page { grid-template: "masthead" "main" "editor" / minmax(0, 1fr); }
+  .page { grid-template: "masthead" "main" "editor" "appendix" / minmax(0, 1fr); }
 }
 
 @media (width < 46rem) {

@@ -20,9 +20,9 @@ view Page() {
         for run in bench.attempts key run.method { <Panel run={run}/> }
       </div>
       <ReachReport/>
-      <div class="appendix"><Chart/><Guide/></div>
     </main>
     <Editor/>
+    <div class="appendix"><Chart/><Guide/></div>
     <toasts.ToastList/>
     <tooltips.Tooltips/>
   </div>

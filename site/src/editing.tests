@@ -42,12 +42,12 @@ test "an entry that makes no sense leaves the leg as it was" {
   for entry in ["", "0", "-40", "1001"] { enter(tab, "Hip segment length", entry) }
   for entry in ["181", "2.5"] { enter(tab, "Hip maximum", entry) }
   enter(tab, "Tolerance", "0")
+  expect tab.is_visible("Tolerance has to be from 0.1 to 50.0 mm.")
   enter(tab, "Damping λ", "0")
   tab.focus("Forward")
   expect rounded_places(tab, ".dls .bones") == before
   expect tab.value("Hip segment length") == "90.0" and tab.value("Damping λ") == "30"
   expect tab.is_visible("Damping λ has to be a whole number from 1 to 1000.")
-  expect tab.is_visible("Tolerance has to be from 0.1 to 50.0 mm.")
 }
 
 test "a leg can have up to four joints" {

@@ -47,7 +47,7 @@ test "the shaded region follows the leg that's entered" {
   tab.click("Remove the ankle")
   enter(tab, "Knee minimum", "-90")
 
-  // A square knee leaves the foot 127 mm from the hip, and a straight one 180. A ring is 3 mm wide.
+  // A square knee leaves the foot 127 mm from the hip, and a straight one 180. A ring is 2 mm wide.
   radii = reading.places(tab, ".dls .region", name: "d").map(place => place.length()).sorted()
   expect 127.0 < radii[0] < 131.0 and 176.0 < radii[radii.size - 1] < 180.0
 }

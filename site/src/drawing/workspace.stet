@@ -3,10 +3,7 @@
 import ../rules/leg { Segment, to_float }
 import ../rules/point { Point, shortest_turn }
 
-const ring_count = 56
-
-// How many parts the range of each joint below the knee is sampled in.
-const sample_count = 20
+const ring_count = 90
 
 // `from` and `to` are bearings.
 pub data Arc { radius: F64, from: F64, to: F64 }
@@ -30,6 +27,9 @@ pub fn Workspace.new(segments: [Segment]) -> Workspace {
 fn ends_from(segments: [Segment], joint: Int) -> List<Point> {
   tip = Point { y: to_float(segments[joint].length) }
   next = segments.get(joint + 1) else return [tip]
+
+  // The samples of an ankle and a toe multiply, so a leg that has both gets fewer of each.
+  sample_count = if segments.size > 3 { 24 } else { 180 }
 
   var ends = List<Point>()
   for rest in ends_from(segments, joint + 1) {

@@ -2,11 +2,13 @@
   grid-area: editor;
   display: grid;
   grid-template-columns: repeat(auto-fit, minmax(16rem, 1fr));
+  grid-template-rows: auto 1fr;
   align-items: start;
   gap: 1.1rem 2rem;
 }
 
 section { display: grid; gap: 0.4rem; }
+section:first-child { grid-row: span 2; }
 p { margin: 0; color: var(--muted-foreground); font-size: 0.78rem; }
 h3 { margin: 0 0 0.4rem; font-size: 0.9rem; }
 
@@ -30,3 +32,4 @@ h3 { margin: 0 0 0.4rem; font-size: 0.9rem; }
 .start-angle input { flex: 1; min-width: 0; }
 .start-angle b { width: 2.3rem; color: var(--foreground); font-size: 0.85rem; text-align: end; }
 .three { display: grid; grid-template-columns: repeat(3, 1fr); gap: 0.35rem; }
+.joint, .three { position: relative; }

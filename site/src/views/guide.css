@@ -9,6 +9,11 @@ li { display: grid; grid-template-columns: 1.6rem 1fr; align-items: center; gap:
 .swatch-error { border-top: 2px dotted var(--ink); }
 .swatch-region { height: 14px; border-radius: 4px; background: var(--goal); opacity: 0.15; }
 
-.swatch-exact, .swatch-rounded { justify-self: center; aspect-ratio: 1; border-radius: 50%; }
+.swatch-limit, .swatch-exact, .swatch-rounded {
+  justify-self: center;
+  aspect-ratio: 1;
+  border-radius: 50%;
+}
+.swatch-limit { width: 16px; border: 3px solid var(--blocked); }
 .swatch-exact { width: 12px; border: 1px solid var(--ink); }
 .swatch-rounded { width: 8px; background: var(--both-methods); }

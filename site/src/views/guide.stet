@@ -7,6 +7,7 @@ table Mark | meaning: Str {
   next     | "The pose after the next step"
   made     | "Where one joint’s turn swings the foot"
   blocked  | "The part of a turn that a limit refuses"
+  limit    | "A joint that’s at its limit"
   error    | "The error that remains"
   region   | "Roughly where the foot can go"
   exact    | "Magnified: the foot before rounding"

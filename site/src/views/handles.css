@@ -21,13 +21,3 @@
   border-radius: 2px;
   background: var(--paper);
 }
-
-.hint {
-  position: absolute;
-  inset: 0.35rem 0.75rem auto;
-  margin: 0;
-  color: var(--muted-foreground);
-  font-size: 0.78rem;
-  text-align: end;
-  pointer-events: none;
-}

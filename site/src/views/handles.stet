@@ -18,7 +18,6 @@ pub view Handles(children: view()) {
     on.pointercancel={dragging.interrupt(event)}
   >
     children()
-    <p class="hint">"Drag the green target, or a square to bend the starting pose."</p>
     for joint in 0..bench.current.start.joint_count() {
       <Handle
         at={dragging.position(:segment(joint))}

@@ -7,5 +7,6 @@ p { margin: 0; }
 .examples button[aria-pressed="true"] { background: var(--ink); color: var(--paper); }
 
 @media (width < 46rem) {
-  .examples { flex: 1 1 15rem; }
+  hgroup { flex: 1 1 12rem; }
+  .examples { order: 1; width: 100%; }
 }

@@ -15,3 +15,17 @@ input {
   appearance: textfield;
 }
 input::-webkit-inner-spin-button { display: none; }
+
+/* It floats under the field's row, so that it doesn't move whatever is being clicked next. */
+[role="alert"] {
+  position: absolute;
+  inset: 3.6rem 0 auto;
+  z-index: 1;
+  margin: 0;
+  padding: 0.3rem 0.6rem;
+  border-radius: 0.4rem;
+  background: var(--blocked);
+  color: var(--paper);
+  font-size: 0.8rem;
+  pointer-events: none;
+}

@@ -1,7 +1,18 @@
 // Fields whose number takes effect once it's entered, since a half-typed limit would push the
 // starting pose about. An entry that's out of bounds is turned down, and the old number comes back.
-import widgets/toasts
 import ../rules/leg { Mm, to_float }
+
+type Refusal { field: Text, wanted: Text }
+
+var refusal: Refusal? = none
+
+action refuse(field: Text, wanted: Text) {
+  restart if running
+
+  @refusal = Refusal { field, wanted }
+  await sleep(6s)
+  @refusal = none
+}
 
 // `name` is for a field whose label alone doesn't say which one it is.
 pub view MmField(label: Str, shown: Mm, bounds: (Mm, Mm), name: Str? = none, on.enter: Mm) {
@@ -10,11 +21,11 @@ pub view MmField(label: Str, shown: Mm, bounds: (Mm, Mm), name: Str? = none, on.
     if entry.to_float() is some(number) and to_float(least) <= number <= to_float(most) {
       on.enter(leg.to_mm(number))
     } else {
-      toasts.show("{name else label} has to be from {least} to {most} mm.", kind: :warning)
+      refuse(name else label, "from {least} to {most} mm")
     }
   }
 
-  <Field label={label} name={name} shown="{shown}" step="any" on.enter={enter(value)}/>
+  <Field label={label} name={name else label} shown="{shown}" step="any" on.enter={enter(value)}/>
 }
 
 pub view WholeField(label: Str, name: Str, shown: Int, bounds: (Int, Int), on.enter: Int) {
@@ -23,16 +34,19 @@ pub view WholeField(label: Str, name: Str, shown: Int, bounds: (Int, Int), on.en
     if entry.to_int() is some(number) and least <= number <= most {
       on.enter(number)
     } else {
-      toasts.show("{name} has to be a whole number from {least} to {most}.", kind: :warning)
+      refuse(name, "a whole number from {least} to {most}")
     }
   }
 
   <Field label={label} name={name} shown="{shown}" on.enter={enter(value)}/>
 }
 
-view Field(label: Str, name: Str?, shown: Str, on.enter: Text, ...input) {
-  <label>
+view Field(label: Str, name: Str, shown: Str, on.enter: Text, ...input) {
+  <label on.input={@refusal = none}>
     {label}
     <input type="number" aria-label={name} value={shown} on.change={on.enter(value)} .../>
   </label>
+  if @refusal is some(refused) and refused.field == name {
+    <p role="alert">"{name} has to be {refused.wanted}."</p>
+  }
 }

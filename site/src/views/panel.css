@@ -1,7 +1,7 @@
 /* The two panels share their rows, so that their parts line up whatever the text's length. */
 .panel {
   display: grid;
-  grid-row: span 4;
+  grid-row: span 5;
   grid-template: subgrid / minmax(0, 1fr);
   gap: 0;
   padding: 0;
@@ -19,6 +19,15 @@ header {
 h2 { color: var(--method); }
 hgroup p { margin: 0; font-size: 0.8rem; }
 
-.remark { min-height: 6.4rem; padding: 0.55rem 1rem; border-top: 1px solid var(--border); }
+.hint {
+  margin: 0;
+  padding: 0.2rem 1rem;
+  border-top: 1px solid var(--border);
+  background: var(--paper);
+  color: var(--goal);
+  font-size: 0.78rem;
+}
+
+.remark { min-height: 6.1rem; padding: 0.55rem 1rem; border-top: 1px solid var(--border); }
 .remark h3 { margin: 0; font-size: 0.95rem; font-variant-numeric: tabular-nums; }
 .remark p { margin: 0; font-size: 0.83rem; }

@@ -15,6 +15,7 @@ pub view Panel(run: Attempt) {
       <hgroup><h2>{run.method.title}</h2><p>{run.method.habit}</p></hgroup>
       <Badge outcome={run.outcome_at(playback.step)}/>
     </header>
+    <p class="hint">"Drag the green target, or a square to bend the starting pose."</p>
     <Handles>
       <Scene run={run} step={playback.step} progress={playback.progress} camera={bench.framing}/>
     </Handles>
