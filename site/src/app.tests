@@ -8,8 +8,8 @@ test "an example's leg, target and error are drawn to scale" {
   tab.click("Straight knee")
   expect text(tab, ".examples [aria-pressed=true]") == "Straight knee"
   expect rounded_places(tab, ".dls .bones") == [(0, 0), (0, 90), (0, 180), (0, 225)]
-  expect rounded_places(tab, ".dls .error") == [(0, 225), (0, 190)]
-  expect rounded_places(tab, ".dls .foothold", name: "transform") == [(0, 190)]
+  expect rounded_places(tab, ".dls .error") == [(0, 225), (0, 200)]
+  expect rounded_places(tab, ".dls .foothold", name: "transform") == [(0, 200)]
   expect tab.count(css(".dls .servo.at-limit")) == 1
 }
 

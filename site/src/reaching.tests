@@ -12,13 +12,13 @@ test "a target that stalls both methods is shown to be within reach" {
     expect text(tab, ".reach h2") == "The target is within reach"
   }
 
-  // These angles give the segments bearings of 34°, -38° and 4°.
+  // These angles give the segments bearings of 13°, -32° and 37°.
   tab.click(css(".reach .copy"))
-  expect tab.copied() == "34, -72, 42" and text(tab, ".reach b") == "34, -72, 42"
-  expect rounded_places(tab, ".ccd .solution") == [(0, 0), (50, 75), (-5, 146), (-2, 190)]
+  expect tab.copied() == "13, -45, 69" and text(tab, ".reach b") == "13, -45, 69"
+  expect rounded_places(tab, ".ccd .solution") == [(0, 0), (20, 88), (-27, 164), (0, 200)]
 
   tab.click("Start from this pose")
-  expect text(tab, ".panel .badge") == "Landed | Landed" and tab.value("Knee starts at") == "-72"
+  expect text(tab, ".panel .badge") == "Landed | Landed" and tab.value("Knee starts at") == "-45"
 }
 
 test "a target that's out of reach gets the right reason" {

@@ -59,7 +59,7 @@ test "each stall gives its cause, and says that it proves nothing about reach" {
   tab = open_tab("/")
   tab.click("Straight knee")
   expect text(tab, ".remark h3") == "Stalled by a straight knee | Stalled by a straight knee"
-  expect text(tab, ".miss") == "35.0 mm | 35.0 mm" and tab.count(css(".caveat")) == 2
+  expect text(tab, ".miss") == "25.0 mm | 25.0 mm" and tab.count(css(".caveat")) == 2
 
   tab.click("Against the limits")
   expect text(tab, ".ccd .detail")

@@ -28,7 +28,7 @@ const loose_kneed: List<Segment> = [
 pub fn Example.setup(self) -> Setup {
   match self {
     :easy_step => reaching(walker, [-10, -50, 30], 130.0, 170.0)
-    :straight_knee => reaching(walker, [0, 0, 0], 0.0, 190.0)
+    :straight_knee => reaching(walker, [0, 0, 0], 0.0, 200.0)
     :against_limits => reaching(loose_kneed, [10, 25, 15], 30.0, 160.0)
     :lost_in_rounding => reaching(walker, [-10, -50, 30], 120.0, 160.0, tolerance: 0.3)
     :twitching => reaching(loose_kneed, [30, -60, 20], 170.0, 190.0, damping: 5)

@@ -33,7 +33,16 @@ pub fn find_pose(segments: [Segment], target: Target, most_boxes: Int = 200_000)
 
   var budget = most_boxes
   box = segments.map(segment => Span { low: segment.low, high: segment.high })
-  search(segments, target, box, edit budget)
+  finding = search(segments, target, box, edit budget)
+  if finding is not :reachable(_) { return finding }
+
+  // The first pose to turn up tends to be on the tolerance's edge, so look for a surer one.
+  surer = search(segments, target.tightened(), box, edit budget)
+  if surer is :reachable(angles) and servos.lands(segments, angles, target) {
+    surer
+  } else {
+    finding
+  }
 }
 
 spec fn is_in_box(box: [Span], angles: [Int]) -> Bool {

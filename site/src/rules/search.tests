@@ -5,6 +5,15 @@ test "it finds a pose for the target that stalls a straight leg" {
   target = Target { forward: 0.0, down: 150.0, tolerance: 2.0 }
   :reachable(angles) = find_pose([thigh, shin], target) else panic("no pose was found")
   expect target.error(Leg.from_degrees([thigh, shin], angles)) <= 2.0
+
+  // No pose of this leg is within a quarter of the tolerance, so the first one had to be kept.
+  expect find_pose([thigh, shin], target.tightened()) == :unreachable
+}
+
+test "it offers a pose that's well within tolerance, if there is one" {
+  (segments, target) = ([thigh, shin, shin], Target { forward: 0.0, down: 150.0, tolerance: 2.0 })
+  :reachable(angles) = find_pose(segments, target) else panic("no pose was found")
+  expect target.error(Leg.from_degrees(segments, angles)) <= 0.5
 }
 
 test "the edge of reach is exact" {

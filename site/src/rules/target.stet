@@ -22,4 +22,8 @@ pub fn Target.moved_to(self, place: Point) -> Target {
   Target { ..self, forward: to_offset(place.x), down: to_offset(place.y) }
 }
 
+pub fn Target.tightened(self) -> Target {
+  Target { ..self, tolerance: max(tightest, Mm.units(@tolerance.units / 4)) }
+}
+
 fn to_offset(distance: F64) -> Offset { max(-farthest, min(leg.to_mm(distance), farthest)) }
