@@ -51,3 +51,19 @@ test "the shaded region follows the leg that's entered" {
   radii = reading.places(tab, ".dls .region", name: "d").map(place => place.length()).sorted()
   expect 127.0 < radii[0] < 131.0 and 176.0 < radii[radii.size - 1] < 180.0
 }
+
+test "a search that runs out of budget doesn't call the target out of reach" {
+  set_time_limit(120s)
+  tab = open_tab("/")
+  tab.click("Add a joint")
+  for joint in ["Hip", "Knee", "Ankle", "Toe"] {
+    enter(tab, "{joint} minimum", "-180")
+    enter(tab, "{joint} maximum", "180")
+  }
+
+  // Folded flat, this leg brings its foot to 45 mm from the hip, which only just misses.
+  enter(tab, "Hip segment length", "220")
+  enter(tab, "Forward", "0")
+  enter(tab, "Down", "42.9")
+  expect text(tab, ".reach h2") == "Reach is undecided" and tab.count(css(".caveat")) == 2
+}

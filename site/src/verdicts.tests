@@ -82,3 +82,36 @@ test "the loupe shows the foot inside the tolerance before rounding, and outside
   expect exact.length() < ring < rounded.length()
   expect (rounded.length() / ring * 0.5).is_near(miss_of(clipboard(tab), 120.0, 160.0), 0.01)
 }
+
+test "heavy damping fades to a stall, or creeps on until the steps run out" {
+  tab = open_tab("/")
+  reading.enter(tab, "Damping λ", "1000")
+  expect text(tab, ".dls .remark h3") == "Stalled as its moves faded"
+
+  reading.enter(tab, "Damping λ", "500")
+  expect text(tab, ".dls .remark h3") == "Stopped after 300 steps"
+  expect text(tab, ".panel .badge") == "Landed | Stopped" and tab.count(css(".dls .caveat")) == 1
+}
+
+test "a leg that's doubled back isn't called straight" {
+  tab = open_tab("/")
+  tab.click("Straight knee")
+  tab.click("Remove the ankle")
+  for (field, entry) in [("Knee segment length", "60"), ("Knee minimum", "-180"), ("Down", "10")] {
+    reading.enter(tab, field, entry)
+  }
+
+  tab.type("Knee starts at", "-180")
+  tab.click("Skip to the end")
+  expect text(tab, ".dls .remark h3") == "Stalled with the leg folded flat"
+  expect text(tab, ".miss") == "20.0 mm | 20.0 mm"
+}
+
+test "each gauge's needle shows where its angle is between the limits" {
+  tab = open_tab("/")
+  tab.click("Rewind")
+  for joint, percent in [33, 64, 62] {
+    style = reading.attribute(tab, ".ccd .gauge:nth-child({joint + 1}) .needle", "style")
+    expect style.contains(" {percent}%")
+  }
+}

@@ -22,6 +22,7 @@ pub type Attempt {
 }
   claim @end.segments == @start.segments
   claim every move in @moves { keeps_segments(move, @start) }
+  claim every move in @moves { not exports_land(move.from, @target) }
   claim (@outcome == :landed) == exports_land(@end, @target)
 
 spec fn keeps_segments(move: Move, start: Leg) -> Bool {
@@ -83,7 +84,7 @@ pub fn Attempt.last_round(self) -> List<Move> {
 
 // What the page declares after this many steps, which is nothing while there's a move to come.
 pub fn Attempt.outcome_at(self, step: Size) -> Outcome? {
-  claim if result is some(:landed) { exports_land(@pose_at(step), @target) }
+  claim (result is some(:landed)) == exports_land(@pose_at(step), @target)
 
   if step < @moves.size { none } else { @outcome }
 }

@@ -18,7 +18,7 @@ fn Span.middle(self) -> Int { (@low + @high).floor_div(2) }
 fn Span.radius(self) -> Int { @high - @middle() }
 
 // It's undecided if that would take more than `most_boxes`.
-pub fn find_pose(segments: [Segment], target: Target, most_boxes: Int = 200_000) -> Finding {
+pub fn find_pose(segments: [Segment], target: Target, most_boxes: Int = 500_000) -> Finding {
   claim if result is :reachable(angles) {
     are_within_limits(segments, angles) and is_within_tolerance(segments, angles, target)
   }
