@@ -12,8 +12,7 @@ live saved = storage.slot("setup", first_setup, on.outside_change: follow_other_
 pub live settled = @saved.value
 pub var history = History<Setup>.new()
 
-// The latest setup whose leg the person entered is kept apart, so that trying examples can't lose
-// it.
+// The latest setup with the person's own leg is kept apart, so that an example can't replace it.
 live saved_own = storage.slot("own-setup", first_setup)
 pub live own = @saved_own.found
 
