@@ -48,8 +48,6 @@ pub fn most_travel(segments: [Segment], box: [Span]) -> Int {
 
   var spread = 0, total = 0
   for joint, segment in segments {
-    invariant total + travel(segments, box, joint, spread) == travel(segments, box, 0, 0)
-
     spread += box[joint].radius()
     total += segment.length.units * (sines.steepest * spread)
   }

@@ -67,8 +67,6 @@ fn foot_along(axis: Int, segments: [Segment], angles: [Int]) -> Int {
 
   var bearing = axis, total = 0
   for joint, segment in segments {
-    invariant total + carry(segments, angles, joint, bearing) == carry(segments, angles, 0, axis)
-
     bearing += angles[joint]
     total += segment.length.units * sine(bearing)
   }

@@ -85,6 +85,8 @@ proof fn triangle_inequality(x: Int, y: Int, r: Int, u: Int, v: Int, s: Int) {
   claim is_in_circle(x + u, y + v, r + s)
 
   (dot, cross) = (x * u + y * v, x * v - y * u)
+
+  // Lagrange's identity shows that the dot product is at most r * s.
   prove dot * dot + cross * cross == (x * x + y * y) * (u * u + v * v)
   products_keep_order(x * x + y * y, r * r, u * u + v * v, s * s)
   servos.circle_fits_in_square(dot, cross, r * s)
