@@ -94,3 +94,14 @@ test "a whole drag is one step to undo" {
   tab.click("Undo")
   expect tab.value("Forward") == "130.0" and tab.is_disabled("Undo")
 }
+
+test "an undo in the middle of a drag ends the drag" {
+  tab = open_tab("/")
+  tab.click("Twitching")
+  point_at(tab, -100.0, 60.0)
+  tab.pointer_down()
+  tab.press("ctrl+z")
+  point_at(tab, 90.0, 90.0)
+  tab.pointer_up()
+  expect text(tab, ".examples [aria-pressed=true]") == "An easy step"
+}

@@ -1,5 +1,5 @@
 import test_tabs { css, open_tab }
-import ./reading { enter, rounded_places, text }
+import ./reading { attribute, enter, rounded_places, text }
 
 with test_tabs
 
@@ -20,6 +20,11 @@ test "a leg that's entered is the one that's drawn, solved and copied" {
   expect text(tab, ".panel .badge") == "Landed | Landed" and tab.is_disabled("Play")
   tab.click(css(".ccd .copy"))
   expect tab.copied() == "90, -90"
+
+  // The foot is 3 mm behind the target and 4 above it, and the loupe draws 5 mm as 16 units.
+  expect attribute(tab, ".ccd .servo-foot", "transform").starts_with("translate(-9.60,-12.80)")
+  ring = reading.number(attribute(tab, ".ccd .tolerance", "r"))
+  expect (ring / reading.units_per_mm(tab)).is_near(5.0, 0.001)
 }
 
 test "a tighter limit moves the starting pose inside it, and is drawn" {

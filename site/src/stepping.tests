@@ -17,6 +17,7 @@ test "the attempts can be rewound, stepped and scrubbed" {
   tab.click("Step")
   expect rounded_places(tab, ".dls .bones") == promised and promised != start
   expect rounded_places(tab, ".dls .trail") == [start[3], promised[3]]
+  expect rounded_places(tab, ".dls .error") == [promised[3], (130, 170)]
   expect rounded_places(tab, ".dls .start") == start
   tab.click("Step back")
   expect rounded_places(tab, ".dls .bones") == start

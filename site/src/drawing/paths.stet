@@ -19,6 +19,10 @@ pub fn arc(center: Point, radius: F64, from: F64, to: F64) -> Text {
   "M{start} {curve} {middle} {curve} {end}"
 }
 
+// From straight down to straight up is counterclockwise, which is SVG's sweep flag of 0.
+expect arc(Point { x: 5.0, y: 5.0 }, 2.0, 0.0, 180.0)
+  == "M5.00,7.00 A2.00,2.00 0 0 0 7.00,5.00 A2.00,2.00 0 0 0 5.00,3.00"
+
 pub fn wedge(center: Point, radius: F64, from: F64, to: F64) -> Text {
   "{arc(center, radius, from, to)} L{pair(center)} Z"
 }
