@@ -17,7 +17,7 @@ test "a setup outlasts a reload, and shows in another tab" {
 
 test "playing with an example doesn't lose the leg that was entered" {
   tab = open_tab("/")
-  expect not tab.is_visible("My leg")
+  expect tab.is_disabled("My leg")
   enter(tab, "Knee segment length", "82.5")
   tab.click("Twitching")
   enter(tab, "Forward", "40")

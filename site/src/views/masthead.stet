@@ -14,7 +14,7 @@ pub view Masthead() {
       for example in Example.all {
         <Choice title={example.title} offered={example.setup()}/>
       }
-      if bench.own is some(own) { <Choice title="My leg" offered={own}/> }
+      <Choice title="My leg" offered={bench.own}/>
     </div>
     <div>
       <button
@@ -39,8 +39,14 @@ pub view Masthead() {
   </header>
 }
 
-view Choice(title: Str, offered: Setup) {
-  <button class="small" aria-pressed={bench.current == offered} on.click={bench.apply(offered)}>
+// One with nothing to offer keeps its place, so that entering a length doesn't shift the others.
+view Choice(title: Str, offered: Setup?) {
+  <button
+    class="small"
+    aria-pressed={offered == bench.current}
+    disabled={offered is none}
+    on.click={if offered is some(chosen) { bench.apply(chosen) }}
+  >
     {title}
   </button>
 }
