@@ -15,6 +15,7 @@ pub type Outcome = landed | stalled(Cause) | out_of_steps
 pub type Attempt {
   pub readonly method: Method,
   pub readonly target: Target,
+  pub readonly damping: Damping,
   pub readonly start: Leg,
   pub readonly moves: List<Move>,
   pub readonly end: Leg,
@@ -24,6 +25,18 @@ pub type Attempt {
   claim every move in @moves { keeps_segments(move, @start) }
   claim every move in @moves { not exports_land(move.from, @target) }
   claim (@outcome == :landed) == exports_land(@end, @target)
+  // The moves are a chain from the starting pose to the end, and each is the method's own.
+  claim every step in 0..@moves.size { @moves[step].from == pose_after(@start, @moves, step) }
+  claim @end == pose_after(@start, @moves, @moves.size)
+  claim every step, move in @moves {
+    move.wanted == @method.propose(move.from, @target.point(), @damping, step)
+  }
+  claim every move in @moves { leg.is_turned_by(move.from, move.wanted, move.to) }
+
+// Where this many of the moves leave the leg.
+spec fn pose_after(start: Leg, moves: [Move], count: Int) -> Leg {
+  if count == 0 { start } else { moves[count - 1].to }
+}
 
 spec fn keeps_segments(move: Move, start: Leg) -> Bool {
   move.from.segments == start.segments and move.to.segments == start.segments
@@ -35,11 +48,12 @@ spec fn exports_land(pose: Leg, target: Target) -> Bool {
 
 pub fn Attempt.new(method: Method, start: Leg, target: Target, damping: Damping) -> Attempt {
   claim result.start == start and result.target == target and result.method == method
+  claim result.damping == damping
 
   var moves = List<Move>(), pose = start
   loop {
     if judge(pose, moves, method, target) is some(outcome) {
-      return Attempt { method, target, start, moves, end: pose, outcome }
+      return Attempt { method, target, damping, start, moves, end: pose, outcome }
     }
 
     wanted = method.propose(pose, target.point(), damping, moves.size)
@@ -66,8 +80,34 @@ pub fn Attempt.step_count(self) -> Size { @moves.size }
 // The pose after this many steps. The leg stays where it ended while the other method goes on.
 pub fn Attempt.pose_at(self, step: Size) -> Leg {
   claim result.segments == @start.segments
+  claim if step == 0 { result == @start }
+  claim if step >= @step_count() { result == @end }
 
   if @moves.get(step) is some(move) { move.from } else { @end }
+}
+
+// The move that's drawn at a step leads from the pose that's shown there to the next one.
+pub proof fn shown_poses_form_a_chain(run: Attempt, step: Size) {
+  require step < run.step_count()
+
+  spec pose = run.pose_at(step)
+  spec next = run.pose_at(step + 1)
+  claim run.moves[step].from == pose and run.moves[step].to == next
+  claim leg.is_turned_by(
+    pose,
+    run.method.propose(pose, run.target.point(), run.damping, step),
+    next,
+  )
+}
+
+// Coordinate descent takes the joints in turn from the foot up, and the others hold still.
+pub proof fn ccd_shows_one_joint_turning(run: Attempt, step: Size, joint: Size) {
+  spec count = run.start.joint_count()
+
+  require run.method == :ccd, step < run.step_count()
+  require joint < count, joint != count - 1 - step % count
+
+  claim run.pose_at(step + 1).ticks[joint] == run.pose_at(step).ticks[joint]
 }
 
 // The pose that's drawn when a fraction of the next move has been played.

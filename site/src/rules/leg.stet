@@ -29,6 +29,12 @@ fn Segment.nearest_allowed(self, ticks: Int) -> Int {
   ticks.clamp(@low * ticks_per_degree, @high * ticks_per_degree)
 }
 
+// Where a joint ends up if it's sent to an angle.
+pub spec fn stopping_place(segment: Segment, ticks: Int) -> Int {
+  (low, high) = (segment.low * 1000, segment.high * 1000)
+  if ticks < low { low } else if ticks > high { high } else { ticks }
+}
+
 // A leg in one pose. Every pose that the page draws is a Leg, so none can break a limit.
 pub type Leg { pub readonly segments: List<Segment>, pub readonly ticks: List<Int> }
   claim fewest_segments <= @segments.size <= most_segments
@@ -43,6 +49,10 @@ pub fn Leg.new(segments: [Segment], ticks: [Int]) -> Leg {
   claim result.segments == segments
   claim every joint in 0..ticks.size {
     if segments[joint].allows(ticks[joint]) { result.ticks[joint] == ticks[joint] }
+  }
+
+  claim every joint in 0..ticks.size {
+    result.ticks[joint] == stopping_place(segments[joint], ticks[joint])
   }
 
   Leg {
@@ -64,10 +74,17 @@ pub fn Leg.is_at_limit(self, joint: Int) -> Bool {
   not segment.allows(@ticks[joint] - 1) or not segment.allows(@ticks[joint] + 1)
 }
 
+pub spec fn is_turned_by(from: Leg, turns: [Int], to: Leg) -> Bool {
+  to.segments == from.segments and turns.size == from.ticks.size and every joint in 0..turns.size {
+    to.ticks[joint] == stopping_place(from.segments[joint], from.ticks[joint] + turns[joint])
+  }
+}
+
 // Turns each joint by a number of ticks, or as far as its limit lets it.
 pub fn Leg.turned(self, turns: [Int]) -> Leg {
   require turns.size == @joint_count()
   claim result.segments == @segments
+  claim is_turned_by(self, turns, result)
   claim every joint in 0..turns.size {
     if turns[joint] == 0 { result.ticks[joint] == @ticks[joint] }
   }
