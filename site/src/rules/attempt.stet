@@ -1,6 +1,6 @@
 // A method's whole run at a target, which is worked out at once so that it can be played and
 // rewound.
-import ./leg { Leg }
+import ./leg { Fraction, Leg }
 import ./methods { Damping, Method }
 import ./point { Point }
 import ./servos
@@ -111,8 +111,14 @@ pub proof fn ccd_shows_one_joint_turning(run: Attempt, step: Size, joint: Size) 
 }
 
 // The pose that's drawn when a fraction of the next move has been played.
-pub fn Attempt.pose_during(self, step: Size, fraction: F64) -> Leg {
+pub fn Attempt.pose_during(self, step: Size, fraction: Fraction) -> Leg {
   claim result.segments == @start.segments
+  claim leg.is_between(result, @pose_at(step), @pose_at(step + 1))
+  claim if fraction == 0.0 { result == @pose_at(step) }
+  claim if fraction == 1.0 { result == @pose_at(step + 1) }
+
+  // So a leg that has landed or stalled holds still while the other plays on.
+  claim if step >= @step_count() { result == @end }
 
   @pose_at(step).toward(@pose_at(step + 1), fraction)
 }

@@ -16,6 +16,7 @@ pub const ticks_per_degree = 1000
 pub type Mm = Decimal(1)
 pub type Length = Mm where shortest <= it <= longest
 pub type Degrees = Int where -half_turn <= it <= half_turn
+pub type Fraction = F64 where 0.0 <= it <= 1.0
 
 // `low` and `high` are the limits of the segment's joint.
 pub data Segment { length: Length, low: Degrees, high: Degrees } where low <= high
@@ -92,16 +93,33 @@ pub fn Leg.turned(self, turns: [Int]) -> Leg {
   Leg(@segments, List.filled_by(turns.size, joint => @ticks[joint] + turns[joint]))
 }
 
+// Whether each joint of a pose is between its angles in two others.
+pub spec fn is_between(pose: Leg, one: Leg, other: Leg) -> Bool {
+  every joint, ticks in pose.ticks {
+    min(one.ticks[joint], other.ticks[joint]) <= ticks <= max(one.ticks[joint], other.ticks[joint])
+  }
+}
+
 // A pose on the way to another, for the frames between two steps.
-pub fn Leg.toward(self, other: Leg, fraction: F64) -> Leg {
+pub fn Leg.toward(self, other: Leg, fraction: Fraction) -> Leg {
+  proved require other.segments == @segments
   claim result.segments == @segments
+  claim is_between(result, self, other)
+  claim if fraction == 0.0 { result == self }
+  claim if fraction == 1.0 { result == other }
 
   @turned(
-    List.filled_by(
-      @joint_count(),
-      joint => nearest_int(F64(other.ticks[joint] - @ticks[joint]) * fraction),
-    )
+    List.filled_by(@joint_count(), joint => part_of(other.ticks[joint] - @ticks[joint], fraction))
   )
+}
+
+fn part_of(turn: Int, fraction: Fraction) -> Int {
+  proved require turn.abs() <= 2 * half_turn * ticks_per_degree
+  claim min(0, turn) <= result <= max(0, turn)
+  claim if fraction == 0.0 { result == 0 }
+  claim if fraction == 1.0 { result == turn }
+
+  nearest_int(F64(turn) * fraction)
 }
 
 // The way that a joint's segment points.

@@ -9,6 +9,13 @@ test "a joint stops at its limit, and the others still turn" {
   expect simple_leg(80, -10).turned([-500, -200_000]).ticks == [79_500, -150_000]
 }
 
+test "a frame turns each joint by the same share, and doesn't cut through the gap in its range" {
+  wide = Segment { length: 50.0, low: -170, high: 170 }
+  from = Leg.from_degrees([wide, wide], [-160, 30])
+  to = Leg.from_degrees([wide, wide], [160, 20])
+  expect from.toward(to, 0.25).ticks == [-80_000, 27_500]
+}
+
 test "neighboring joints are always a segment's length apart" (sample: AnyLeg) {
   posed = sample.build()
   points = posed.points()

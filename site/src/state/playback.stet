@@ -1,4 +1,5 @@
 // Which step of the attempts is showing. Both methods go through their steps together.
+import ../rules/leg { Fraction }
 import ./bench
 
 // The end is a place of its own, so that the legs can stay there as the target is dragged about.
@@ -7,8 +8,8 @@ type Playhead = at(Size) | end
 var playhead = Playhead.end
 pub var is_playing = false
 
-// How much of the coming move has been played, from 0 to 1.
-pub var progress = 0.0
+// How much of the coming move has been played.
+pub var progress: Fraction = 0.0
 
 pub live last_step: Size = bench.attempts.map(run => run.step_count()).max() else 0
 pub live step: Size = if @playhead is :at(chosen) { min(chosen, @last_step) } else { @last_step }
@@ -46,9 +47,9 @@ task play {
     now = await Window.next_frame()
 
     // A hidden tab gets no frames, so a long gap counts as a short one.
-    @progress += min(now - last_frame, 50.0) / step_milliseconds(@step)
+    played = @progress + (now - last_frame).clamp(0.0, 50.0) / step_milliseconds(@step)
     last_frame = now
-    if @progress >= 1.0 { (@playhead, @progress) = (:at(@step + 1), 0.0) }
+    if played >= 1.0 { (@playhead, @progress) = (:at(@step + 1), 0.0) } else { @progress = played }
   }
 
   skip_to_end()

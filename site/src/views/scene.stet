@@ -8,7 +8,7 @@ import ../state/reach
 import ./intent
 import ./robot
 
-pub view Scene(run: Attempt, step: Size, progress: F64, camera: Camera) {
+pub view Scene(run: Attempt, step: Size, progress: leg.Fraction, camera: Camera) {
   live pose = run.pose_during(step, progress)
 
   <svg viewBox="0 0 {width} {height}" role="img" aria-label="Side view of the leg">
