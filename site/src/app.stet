@@ -9,7 +9,11 @@ import ./views/guide { Guide }
 import ./views/masthead { Masthead }
 import ./views/panel { Panel }
 import ./views/reach_report { ReachReport }
+import ./views/readout
 import ./views/transport { Transport }
+
+// Only one action copies anything, so its claims cover all that's copied.
+claim never uses Clipboard except [readout.copy_angles]
 
 view Page() {
   <div class="page" on.keydown={keys.press(event)} on.keydown.escape={dragging.call_off()}>

@@ -61,6 +61,12 @@ pub fn angles_for(pose: Leg) -> List<Int> {
   pose.ticks.map(ticks => (ticks + ticks_per_degree / 2).floor_div(ticks_per_degree))
 }
 
+// The search's answer is made into a pose to be shown and copied, and that doesn't change it.
+pub proof fn whole_degrees_are_exported_unchanged(segments: [Segment], angles: [Int]) {
+  require are_within_limits(segments, angles)
+  claim if Leg.from_degrees(segments, angles) returns pose { angles_for(pose) == angles }
+}
+
 fn foot_along(axis: Int, segments: [Segment], angles: [Int]) -> Int {
   require angles.size == segments.size
   claim result == carry(segments, angles, 0, axis)
@@ -106,5 +112,15 @@ pub fn miss(pose: Leg, target: Target) -> F64 {
   (Point { x: F64(across), y: F64(down) } / F64(grains_per_mm)).length()
 }
 
+// Whether someone who cuts a text at each ", " and reads the pieces gets just these angles.
+pub spec fn reads_as(text: [u8], angles: [Int]) -> Bool {
+  pieces = text.text_parts(", ")
+  pieces.size == angles.size and every joint, piece in pieces { parsed_int(piece) == angles[joint] }
+}
+
 // The text that's copied, with the hip first.
-pub fn export_text(angles: [Int]) -> Text { angles.map(angle => "{angle}").join(", ") }
+pub fn export_text(angles: [Int]) -> Text {
+  claim if not angles.is_empty() { reads_as(result, angles) }
+
+  angles.map(angle => "{angle}").join(", ")
+}

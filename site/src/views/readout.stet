@@ -48,6 +48,13 @@ pub view CopyButton(pose: Leg, target: Target) {
 action copy_angles(pose: Leg, target: Target) {
   queue if running
 
+  spec exported = servos.angles_for(pose)
+  claim before Clipboard.write(copied) { servos.reads_as(copied, exported) }
+  claim before toasts.show(_, kind: kind) {
+    kind == :error
+      or (kind == :success) == servos.is_within_tolerance(pose.segments, exported, target)
+  }
+
   angles = servos.angles_for(pose)
   text = servos.export_text(angles)
   if not await Clipboard.write(text) {
