@@ -32,6 +32,15 @@ pub type Attempt {
     move.wanted == @method.propose(move.from, @target.point(), @damping, step)
   }
   claim every move in @moves { leg.is_turned_by(move.from, move.wanted, move.to) }
+  // Short of a landing, it ends at the first stall, or else after 300 steps.
+  claim if @outcome != :landed {
+    (@outcome is :stalled(_))
+      == stall.has_come_back(@moves, @moves.size, @method.steps_per_round(@start))
+  }
+  claim every count in 0..@moves.size {
+    not stall.has_come_back(@moves, count, @method.steps_per_round(@start))
+  }
+  claim @moves.size <= 300 and (@outcome != :out_of_steps or @moves.size == 300)
 
 // Where this many of the moves leave the leg.
 spec fn pose_after(start: Leg, moves: [Move], count: Int) -> Leg {
@@ -146,6 +155,8 @@ pub proof fn copied_text_does_as_declared(run: Attempt, step: Size, sent: [Int])
 }
 
 pub fn Attempt.has_failed_at(self, step: Size) -> Bool {
+  claim result == (step >= @step_count() and not exports_land(@end, @target))
+
   @outcome_at(step) is some(:stalled(_) | :out_of_steps)
 }
 

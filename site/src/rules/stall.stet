@@ -25,9 +25,27 @@ pub fn Move.is_blocked(self, joint: Int) -> Bool {
   (@wanted[joint] - @made(joint)).abs() > same_pose_ticks
 }
 
+// What the page means by a stall: after this many of the moves, every joint is within 0.005° of
+// where it was one to four rounds earlier.
+pub spec fn has_come_back(moves: [Move], count: Int, steps_per_round: Int) -> Bool {
+  any rounds in 1..=4 {
+    rounds * steps_per_round <= count
+      and is_same_pose(moves[count - rounds * steps_per_round].from, moves[count - 1].to)
+  }
+}
+
+spec fn is_same_pose(one: Leg, other: Leg) -> Bool {
+  every joint, ticks in one.ticks {
+    other.ticks.get(joint) is some(others) and -5 <= ticks - others <= 5
+  }
+}
+
 // Whether the leg is back where it was a few whole rounds ago, from where it would do the same
 // again.
 pub fn has_stalled(moves: [Move], steps_per_round: Int) -> Bool {
+  require steps_per_round >= 1
+  claim result == has_come_back(moves, moves.size, steps_per_round)
+
   latest = moves.last() else return false
   for rounds in 1..=min(longest_cycle_rounds, moves.size / steps_per_round) {
     earlier = moves[moves.size - rounds * steps_per_round].from
@@ -49,6 +67,8 @@ pub fn find_cause(pose: Leg, last_round: [Move], target: Target) -> Cause {
 }
 
 fn largest_difference(one: Leg, other: Leg) -> Int {
+  claim (result <= same_pose_ticks) == is_same_pose(one, other)
+
   var largest = 0
   for joint, ticks in one.ticks { largest = max(largest, (ticks - other.ticks[joint]).abs()) }
 
