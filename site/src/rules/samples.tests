@@ -1,5 +1,8 @@
-// Legs for the tests of the rules.
-import ./leg { Leg, Segment }
+// Legs and setups for the tests.
+import random
+import ./leg { Leg, Mm, Segment }
+import ./setup { Setup }
+import ./target { Target }
 
 pub const thigh = Segment { length: 100.0, low: -90, high: 90 }
 pub const shin = Segment { length: 80.0, low: -150, high: 0 }
@@ -25,4 +28,36 @@ pub fn AnyLeg.build(self) -> Leg {
   })
 
   Leg.from_degrees(segments, joints.map(joint => Int(joint.angle)))
+}
+
+// A quarter of these are at one end of the range or the other.
+fn draw(edit source: random.Rng, least: Int, most: Int) -> Int {
+  match source.below(8) {
+    0 => least
+    1 => most
+    else => least + source.below(most - least + 1)
+  }
+}
+
+fn random_pose(edit source: random.Rng, segments: [Segment]) -> Leg {
+  Leg.from_degrees(segments, segments.map(segment => draw(edit source, segment.low, segment.high)))
+}
+
+// A setup whose target some whole-degree pose lands on. Page tests take a few of these, since
+// they're too slow for the hundreds of runs that a test with parameters gets.
+pub fn random_setup(seed: Int) -> Setup {
+  var source = random.new(seed), segments = List<Segment>()
+  for _ in 0..2 + seed % 3 {
+    (one, other) = (draw(edit source, -180, 180), draw(edit source, -180, 180))
+    length = Mm.units(draw(edit source, 50, 10_000))
+    segments.push(Segment { length, low: min(one, other), high: max(one, other) })
+  }
+
+  foot = random_pose(edit source, segments).foot()
+  tolerance = Mm.units(draw(edit source, 1, 100))
+  Setup {
+    start: random_pose(edit source, segments),
+    target: Target { forward: leg.to_mm(foot.x), down: leg.to_mm(foot.y), tolerance },
+    damping: draw(edit source, 1, 1000),
+  }
 }

@@ -1,0 +1,68 @@
+// Reads the page back while it plays, for each example and for random legs.
+import test_tabs { BrowserTab, wait }
+import ./auditing { DrawnJoint, drawn_joints, gauges, open_with, panels }
+import ./reading { text }
+import ./rules/examples { Example }
+import ./rules/samples { random_setup }
+import ./rules/setup { Setup }
+
+with test_tabs
+
+type Frame { panel: Text, step: Int, joints: List<DrawnJoint> }
+
+// The two numbers in "Step 3 of 13".
+fn step_and_last(tab: BrowserTab) -> (Int, Int) {
+  numbers = text(tab, ".count").words().list().filter_map(word => word.to_int())
+  (numbers[0], numbers[1])
+}
+
+fn audit(tab: BrowserTab, given: Setup) {
+  for panel in panels { auditing.audit_legs(tab, panel, given.start.segments) }
+}
+
+// Scrubs to the steps on either side of a frame. Their gauges may be half a degree off.
+fn expect_between_steps(tab: BrowserTab, frame: Frame) {
+  (_, last) = step_and_last(tab)
+  tab.type("Step shown", "{frame.step}")
+  from = gauges(tab, frame.panel)
+  tab.type("Step shown", "{min(frame.step + 1, last)}")
+  to = gauges(tab, frame.panel)
+  for joint, drawn in frame.joints {
+    expect drawn.is_within(min(from[joint], to[joint]) - 0.5, max(from[joint], to[joint]) + 0.5)
+  }
+}
+
+// Looks at the end, the start, and frames of the first few moves, which are the largest.
+fn watch(given: Setup) {
+  tab = open_with(given)
+  tab.set_frame_rate(20)
+  audit(tab, given)
+
+  tab.press("r")
+  audit(tab, given)
+  for panel in panels {
+    expect gauges(tab, panel) == given.start.ticks.map(ticks => F64(ticks) / 1000.0)
+  }
+
+  if tab.is_disabled("Play") {
+    expect text(tab, ".panel .badge") == "Landed | Landed"
+    return
+  }
+
+  tab.click("Play")
+  var frames = List<Frame>()
+  for _ in 0..5 {
+    wait(650ms)
+    audit(tab, given)
+    (step, _) = step_and_last(tab)
+    for panel in panels {
+      frames.push(Frame { panel, step, joints: drawn_joints(tab, "{panel} .bones") })
+    }
+  }
+
+  for frame in frames { expect_between_steps(tab, frame) }
+}
+
+test "each example keeps the rules as it plays" { watch(each(Example.all).setup()) }
+
+test "a random leg keeps the rules as it plays" { watch(random_setup(each(0..16))) }
