@@ -2,11 +2,14 @@
 // trigonometry, so that a mistake in the rules' isn't made here too.
 import json
 import test_tabs { BrowserTab, css, open_blank_tab }
-import ./reading { attribute, number, pairs }
+import ./reading { attribute, number, pairs, text }
 import ./rules/leg { Segment }
 import ./rules/setup { Setup }
+import ./rules/target { Target }
 
 pub const panels: List<Text> = [".ccd", ".dls"]
+
+const caveat = "This doesn’t show that the target is out of reach."
 
 // Coordinates are written to two places, so a line may be this many of the picture's units off.
 const drawing_error = 0.015
@@ -17,6 +20,8 @@ pub fn open_with(given: Setup) -> BrowserTab {
   tab.visit("/")
   tab
 }
+
+fn millimeters(distance: leg.Mm) -> F64 { number("{distance}") }
 
 // A joint as it's drawn. The picture only gives its angle to within `doubt` degrees.
 pub data DrawnJoint { length: F64, angle: F64, doubt: F64 }
@@ -58,15 +63,76 @@ fn drawn_legs(tab: BrowserTab, panel: Str) -> List<Text> {
 }
 
 // Every leg that's drawn has these lengths, and is within these limits.
-pub fn audit_legs(tab: BrowserTab, panel: Str, segments: [Segment]) {
+fn audit_legs(tab: BrowserTab, panel: Str, segments: [Segment]) {
   (scale, legs) = (reading.units_per_mm(tab), drawn_legs(tab, panel))
   expect legs.size >= 2
   for selector in legs {
     joints = drawn_joints(tab, selector)
     expect joints.size == segments.size
     for joint, segment in segments {
-      expect joints[joint].length.is_near(number("{segment.length}") * scale, drawing_error)
+      expect joints[joint].length.is_near(millimeters(segment.length) * scale, drawing_error)
       expect joints[joint].is_within(F64(segment.low), F64(segment.high))
     }
+  }
+}
+
+fn miss_of(segments: [Segment], angles: [Int], aim: Target) -> F64 {
+  var forward = 0.0, down = 0.0, bearing = 0
+  for joint, segment in segments {
+    bearing += angles[joint]
+    forward += millimeters(segment.length) * F64(bearing).to_radians().sin()
+    down += millimeters(segment.length) * F64(bearing).to_radians().cos()
+  }
+
+  (forward - millimeters(aim.forward)).hypot(down - millimeters(aim.down))
+}
+
+type Copied { angles: List<Int>, miss: F64, lands: Bool }
+
+// Presses a section's Copy button. That has to give a whole angle within each joint's limits, and a
+// notice that says truly whether they land. It uses the keyboard, since the pointer may be
+// dragging.
+fn audit_copy(tab: BrowserTab, section: Str, segments: [Segment], aim: Target) -> Copied {
+  tab.set_clipboard("")
+  tab.press_in(css("{section} .copy"), "enter")
+  copied = reading.clipboard(tab)
+  angles = copied.split_text(", ").map(piece => piece.to_int() else panic("{copied} isn't angles"))
+  expect angles.size == segments.size
+  for joint, segment in segments { expect segment.low <= angles[joint] <= segment.high }
+
+  miss = miss_of(segments, angles, aim)
+  lands = miss <= millimeters(aim.tolerance)
+  newest_notice = tab.texts(css(".toast"))[0]
+  expect newest_notice.starts_with(
+    "Copied {copied}. These angles {if lands { "land" } else { "miss" }}"
+  )
+  Copied { angles, miss, lands }
+}
+
+// Whatever a panel says of its angles is true of the ones that it copies.
+fn audit_verdict(tab: BrowserTab, panel: Str, segments: [Segment], aim: Target) {
+  copied = audit_copy(tab, panel, segments, aim)
+  expect gauges(tab, panel) == copied.angles.map(angle => F64(angle))
+
+  // The error is rounded up to a tenth of a millimeter, from a table that's good to 3 nanometers.
+  printed = number(text(tab, "{panel} .miss").replace(" mm", ""))
+  expect printed - 0.1 - 3e-6 < copied.miss < printed + 3e-6
+
+  badge = text(tab, "{panel} .badge")
+  expect (badge == "Landed") == copied.lands
+  expect text(tab, "{panel} .remark h3").starts_with("Landed") == copied.lands
+  expect text(tab, "{panel} .caveat") == (if badge is "Stalled" | "Stopped" { caveat } else { "" })
+}
+
+// Holds the whole page to its rules, for this leg and this target.
+pub fn audit(tab: BrowserTab, segments: [Segment], aim: Target) {
+  for panel in panels {
+    audit_legs(tab, panel, segments)
+    audit_verdict(tab, panel, segments, aim)
+  }
+
+  if text(tab, ".reach h2") == "The target is within reach" {
+    expect audit_copy(tab, ".reach", segments, aim).lands
+    expect text(tab, ".reach b") == reading.clipboard(tab)
   }
 }

@@ -1,7 +1,12 @@
 import test_tabs { BrowserTab, css, open_blank_tab, open_tab }
+import ./auditing { audit, open_with }
 import ./drawing/camera
 import ./reading { number, rounded_places, text }
+import ./rules/leg
 import ./rules/point { Point }
+import ./rules/samples { random_setup }
+import ./rules/setup { Setup }
+import ./rules/target { Target }
 
 with test_tabs
 
@@ -104,4 +109,53 @@ test "an undo in the middle of a drag ends the drag" {
   point_at(tab, 90.0, 90.0)
   tab.pointer_up()
   expect text(tab, ".examples [aria-pressed=true]") == "An easy step"
+}
+
+// In a shorter window, reaching the Copy buttons would scroll the side view away from the pointer.
+fn open_tall(given: Setup) -> BrowserTab {
+  tab = open_with(given)
+  tab.resize(1280, 1400)
+  tab
+}
+
+test "what's drawn, declared and copied in the middle of a drag is for where the target is now" {
+  set_time_limit(120s)
+  given = random_setup(each(9..15))
+  tab = open_tall(given)
+  (home, foot) = (given.target.point(), given.start.foot())
+  point_at(tab, home.x, home.y)
+  tab.pointer_down()
+  for place in [(home + foot) / 2.0, Point {}, foot] {
+    point_at(tab, place.x, place.y)
+    held = Target {
+      ..given.target,
+      forward: leg.to_mm(number(tab.value("Forward"))),
+      down: leg.to_mm(number(tab.value("Down"))),
+    }
+
+    expect (held.point() - place).length() * reading.units_per_mm(tab) < 3.0
+    audit(tab, given.start.segments, held)
+  }
+
+  tab.press("escape")
+  audit(tab, given.start.segments, given.target)
+}
+
+test "a starting pose that's dragged right round the hip keeps the rules all the way" {
+  set_time_limit(120s)
+  given = random_setup(each(9..15))
+  tab = open_tall(given)
+  knee = given.start.points()[1]
+  point_at(tab, knee.x, knee.y)
+  tab.pointer_down()
+  var hip_angles = Set<Text>()
+  for bearing in [0.0, 90.0, 180.0, 270.0] {
+    place = Point.polar(knee.length(), bearing)
+    point_at(tab, place.x, place.y)
+    hip_angles.add(tab.value("Hip starts at"))
+    expect auditing.gauges(tab, ".dls")[0] == number(tab.value("Hip starts at"))
+    audit(tab, given.start.segments, given.target)
+  }
+
+  expect hip_angles.size > 1
 }

@@ -16,9 +16,7 @@ fn step_and_last(tab: BrowserTab) -> (Int, Int) {
   (numbers[0], numbers[1])
 }
 
-fn audit(tab: BrowserTab, given: Setup) {
-  for panel in panels { auditing.audit_legs(tab, panel, given.start.segments) }
-}
+fn audit(tab: BrowserTab, given: Setup) { auditing.audit(tab, given.start.segments, given.target) }
 
 // Scrubs to the steps on either side of a frame. Their gauges may be half a degree off.
 fn expect_between_steps(tab: BrowserTab, frame: Frame) {
@@ -33,8 +31,7 @@ fn expect_between_steps(tab: BrowserTab, frame: Frame) {
 }
 
 // Looks at the end, the start, and frames of the first few moves, which are the largest.
-fn watch(given: Setup) {
-  tab = open_with(given)
+fn watch(tab: BrowserTab, given: Setup) {
   tab.set_frame_rate(20)
   audit(tab, given)
 
@@ -63,6 +60,21 @@ fn watch(given: Setup) {
   for frame in frames { expect_between_steps(tab, frame) }
 }
 
-test "each example keeps the rules as it plays" { watch(each(Example.all).setup()) }
+test "each example keeps the rules as it plays" {
+  set_time_limit(120s)
+  given = each(Example.all).setup()
+  watch(open_with(given), given)
+}
 
-test "a random leg keeps the rules as it plays" { watch(random_setup(each(0..16))) }
+test "a random leg keeps the rules as it plays, and no stall puts its target out of reach" {
+  set_time_limit(120s)
+  seed = each(0..16)
+  given = random_setup(seed)
+  tab = open_with(given)
+
+  // One leg has four joints, is 3 m long and has to land within 0.1 mm, which uses up the search's
+  // budget.
+  finding = if seed == 14 { "Reach is undecided" } else { "The target is within reach" }
+  expect text(tab, ".reach h2") == finding
+  watch(tab, given)
+}
