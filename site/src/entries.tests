@@ -1,0 +1,136 @@
+// The edits are proved in rules/setup.stet, but not that each control makes the right one. So this
+// makes random entries, in two tabs by turns, and compares every field with a plain model.
+import random
+import test_tabs { BrowserTab, css, open_tab }
+import ./auditing
+import ./reading { enter, text }
+import ./rules/leg { Mm, Segment }
+import ./rules/target { Target }
+
+with test_tabs
+
+const names: List<Text> = ["Hip", "Knee", "Ankle", "Toe"]
+
+type Entry =
+  | length
+  | minimum
+  | maximum
+  | start
+  | add_joint
+  | remove_joint
+  | forward
+  | down
+  | tolerance
+  | nudge
+  | damping
+  | take_offer
+  | reload
+
+type Joint { length: Mm, low: Int, high: Int, start: Int }
+
+// It starts as the first example.
+type Model {
+  joints: List<Joint> = [
+    Joint { length: 90.0, low: -60, high: 90, start: -10 },
+    Joint { length: 90.0, low: -140, high: 0, start: -50 },
+    Joint { length: 45.0, low: -45, high: 75, start: 30 },
+  ],
+  aim: Target = Target { forward: 130.0, down: 170.0, tolerance: 2.0 },
+  damping: Int = 30,
+}
+
+// Makes an entry in both the page and the model.
+fn Model.make(edit self, entry: Entry, tab: BrowserTab, edit source: random.Rng) {
+  at = source.below(@joints.size)
+  (angle, distance) = (source.below(361) - 180, Mm.units(50 + source.below(1500)))
+  match entry {
+    :length => {
+      enter(tab, "{names[at]} segment length", "{distance}")
+      @joints[at].length = distance
+    }
+    :minimum => {
+      enter(tab, "{names[at]} minimum", "{angle}")
+      edit joint = @joints[at]
+      (joint.low, joint.high, joint.start) =
+        (angle, max(joint.high, angle), max(joint.start, angle))
+    }
+    :maximum => {
+      enter(tab, "{names[at]} maximum", "{angle}")
+      edit joint = @joints[at]
+      (joint.low, joint.high, joint.start) = (min(joint.low, angle), angle, min(joint.start, angle))
+    }
+    :start => {
+      edit joint = @joints[at]
+      joint.start = joint.low + source.below(joint.high - joint.low + 1)
+      tab.type("{names[at]} starts at", "{joint.start}")
+    }
+    :add_joint => {
+      tab.click("Add a joint")
+      @joints.push(Joint { length: 40.0, low: -60, high: 60, start: 0 })
+    }
+    :remove_joint => {
+      _ = @joints.pop()
+      tab.click("Remove the {names[@joints.size].lower_ascii()}")
+    }
+    :forward => {
+      enter(tab, "Forward", "{distance}")
+      @aim.forward = distance
+    }
+    :down => {
+      enter(tab, "Down", "{distance}")
+      @aim.down = distance
+    }
+    :tolerance => {
+      @aim.tolerance = Mm.units(1 + source.below(500))
+      enter(tab, "Tolerance", "{@aim.tolerance}")
+    }
+    :nudge => {
+      tab.press_in(css(".dls .aim"), "right")
+      @aim.forward += 1.0
+    }
+    :damping => {
+      @damping = 1 + source.below(100)
+      enter(tab, "Damping λ", "{@damping}")
+    }
+    :take_offer => if tab.is_visible("Start from this pose") {
+      for joint, offered in text(tab, ".reach b").split_text(", ") {
+        @joints[joint].start = offered.to_int() else panic("{offered} isn't an angle")
+      }
+
+      tab.click("Start from this pose")
+      expect text(tab, ".panel .badge") == "Landed | Landed"
+    }
+    :reload => tab.reload()
+  }
+}
+
+fn Model.expect_in_fields(self, tab: BrowserTab) {
+  expect tab.count(css(".editor .joint")) == @joints.size
+  for at, joint in @joints {
+    fields = ["segment length", "minimum", "maximum", "starts at"]
+    expect fields.map(field => tab.value("{names[at]} {field}")).join(" ")
+      == "{joint.length} {joint.low} {joint.high} {joint.start}"
+  }
+
+  expect ["Forward", "Down", "Tolerance", "Damping λ"].map(field => tab.value(field)).join(" ")
+    == "{@aim.forward} {@aim.down} {@aim.tolerance} {@damping}"
+}
+
+fn Model.segments(self) -> List<Segment> {
+  @joints.map(joint => Segment { length: joint.length, low: joint.low, high: joint.high })
+}
+
+test "each entry changes just what it names, whatever came before it and in either tab" {
+  set_time_limit(120s)
+  var source = random.new(each(0..6)), model = Model {}, entries: List<Entry> = Entry.all
+  source.shuffle(edit entries)
+
+  tabs = [open_tab("/"), open_tab("/")]
+  for turn, entry in entries {
+    tab = tabs[turn % 2]
+    model.make(entry, tab, edit source)
+    for either in tabs { model.expect_in_fields(either) }
+
+    auditing.audit(tab, model.segments(), model.aim)
+  }
+}
