@@ -15,23 +15,31 @@ It's written in Stet, whose pages are experimental. It has only been tried in Ch
 2. Drag the green target in either view, and both legs follow. Escape calls a drag off.
 3. Rewind, and step or play. The pale leg is the next pose, a solid arrow is one joint's turn, and a red dashed one is the part that a limit refuses.
 4. If a method stalls, drag the squares to bend the starting pose, and play again. The strip under the views says whether any pose could land, and offers one.
-5. Copy the angles, as in `54, -40, 37`. They're hip first. Any step can be copied, and the page says whether those angles land.
+5. Copy the angles, as in `54, -40, 37`. They're hip first. Any step can be copied, and the page says whether those angles land. During play you get the angles on the gauges, which are those of the last step that was reached.
 
 The browser remembers the setup. "My leg" brings back the latest one whose lengths or limits weren't an example's.
 
 ## The rules that it keeps
 
-**Segments never change length.** Proved: every pose of an attempt, including the frames between steps, has the starting pose's lengths and limits, and bending the starting pose doesn't change them.
+**Segments never change length.** Proved: every pose of an attempt, including the frames between steps, has the starting pose's lengths and limits.
 
-**No shown pose breaks a joint limit.** Proved: a `Leg` can't be made with a joint outside its limits, and its exported angles are the nearest whole degrees and are within them too. Every pose is drawn from a `Leg`. A saved one is checked as it's read.
+**No shown pose breaks a joint limit.** Proved: a `Leg` can't be made with a joint outside its limits, and its exported angles are the nearest whole degrees and are within them too. A saved one is checked as it's read. That the page draws its legs faithfully is only tested.
 
-**Success is declared only if the exported angles land.** Proved: at every step, an attempt says that it has landed exactly when that pose's whole-degree angles put the foot within tolerance.
+**Success is declared only if the exported angles land.** Proved: at every step, an attempt says that it has landed exactly when that pose's whole-degree angles put the foot within tolerance. The text that a Copy button writes reads back as just those angles of its pose, and the page writes nothing else to the clipboard. The notice after a copy is marked as a success only if they land. That each button is given the pose and target that are showing is only tested, as is the wording of the badges and notices.
 
-**A stall is never presented as proof that the target is unreachable.** An attempt has no such outcome, and each stall says that it shows nothing about reach. "Out of reach" comes only from a separate search. Proved: if the search says so, no whole-degree pose within the limits lands, and any pose that it offers is within the limits and lands. That it reaches an answer is only tested. It has a budget, which a leg with four joints can use up near the edge of its reach, and the page then says "undecided".
+**A stall is never presented as proof that the target is unreachable.** An attempt has no such outcome, and "out of reach" comes only from a separate search. Proved: if the search says so, no whole-degree pose within the limits lands, and any pose that it offers is within the limits, lands, and is exported unchanged. It's only tested that the search reaches an answer, that the page shows the answer for the present target, and that each stall says it shows nothing about reach. The search has a budget, and the page says "undecided" if that runs out. A leg with four joints can use it up near the edge of its reach, or well inside it if the tolerance is tiny beside the leg.
 
-It's also proved that coordinate descent asks to turn at most one joint in a step.
+These are proved too:
 
-The proofs find the foot with a table of sines to nine places. That this is within 3 nanometers of ordinary trigonometry is only tested. So are the two methods' arithmetic, the cause that's given for a stall, the shaded region, the distances that are printed, and all that the page draws, says, copies and saves. The page tests read the drawings back into millimeters.
+- **An attempt's poses form a chain.** Step 0 is the starting pose. Each later one is the pose before it, turned as the method asked and stopped at the limits. Coordinate descent changes at most one joint from each pose to the next, and takes them in turn from the foot up.
+- **A frame lies between its two steps,** at every joint, and a leg whose attempt is over holds still. That it moves evenly is only tested.
+- **An attempt that doesn't land ends at its first stall,** as that's defined below, or else after 300 steps.
+- **An edit changes only what it names.** Entering a length or a limit, bending a joint, adding or removing one, or dragging or nudging the target leaves the rest of the setup alone, except that a limit pushes its own joint's other limit and starting angle ahead of it. That each control makes the right edit is only tested, as are the fields for the target and the damping, and "Start from this pose".
+- **A setup has an attempt for each method,** and both use its leg, starting pose, target and damping.
+
+The proofs find the foot with a table of sines to nine places. That this is within 3 nanometers of ordinary trigonometry is only tested. So are the two methods' arithmetic, the cause that's given for a stall, the shaded region, the distances that are printed, and all that the page draws, says and saves. It isn't proved that the code never panics: indexes, and the ranges of the numbers that come from the page, are checked as it runs. The proofs about the Copy button rely on Stet's experimental model of a page.
+
+The page tests read the drawings back into millimeters and degrees, press each Copy button, and judge what they get by their own trigonometry (auditing.tests). They do that during play, for each example and 16 random legs, in the middle of drags, and after random entries in two tabs.
 
 ## Where the brief was silent
 
