@@ -159,3 +159,13 @@ test "a starting pose that's dragged right round the hip keeps the rules all the
 
   expect hip_angles.size > 1
 }
+
+test "a length that's typed without Enter is taken, and so is the drag that follows it" {
+  tab = open_tab("/")
+  tab.type("Knee segment length", "91")
+  point_at(tab, 130.0, 170.0)
+  tab.pointer_down()
+  point_at(tab, 60.0, 120.0)
+  tab.pointer_up()
+  expect tab.value("Knee segment length") == "91.0" and is_target_near(tab, 60.0, 120.0)
+}
