@@ -169,3 +169,47 @@ test "a length that's typed without Enter is taken, and so is the drag that foll
   tab.pointer_up()
   expect tab.value("Knee segment length") == "91.0" and is_target_near(tab, 60.0, 120.0)
 }
+
+type Grab = target | square | slider
+
+// Drags something 40 pixels to the right, and gives the field that should change with it.
+fn drag_right(tab: BrowserTab, grab: Grab, is_finger: Bool) -> Text {
+  (handle, field) = match grab {
+    :target => (css(".ccd .aim"), "Forward")
+    :square => (css(".ccd .bend-0"), "Hip starts at")
+    :slider => ("Knee starts at", "Knee starts at")
+  }
+
+  (box, page) = (tab.bounding_box(handle), tab.bounding_box(css(".page")))
+  (x, y) = (box.x - page.x + box.width / 2.0, box.y - page.y + box.height / 2.0)
+  if is_finger {
+    tab.finger_down(css(".page"), x, y)
+    tab.finger_move(css(".page"), x + 40.0, y)
+    tab.finger_up()
+  } else {
+    tab.point_at(css(".page"), x, y)
+    tab.pointer_down()
+    tab.point_at(css(".page"), x + 40.0, y)
+    tab.pointer_up()
+  }
+
+  field
+}
+
+test "any drag works straight after typing in any kind of field, and both changes are kept" {
+  set_time_limit(120s)
+  (grab, is_finger) = (each(Grab.all), each(false, true))
+  tab = open_tab("/")
+  for (typed, entry) in [("Hip segment length", "95.5"), ("Hip maximum", "80"), ("Down", "160.5")] {
+    tab.click("An easy step")
+    before = Map.of(["Forward", "Hip starts at", "Knee starts at"], name => (name, tab.value(name)))
+    tab.type(typed, entry)
+    dragged = drag_right(tab, grab, is_finger)
+
+    // Another tab shows only what has taken effect.
+    other = open_tab("/")
+    expect other.value(typed) == entry and other.value(dragged) == tab.value(dragged)
+    expect before.get(dragged) is some(was) and number(other.value(dragged)) > number(was) + 10.0
+    other.close()
+  }
+}
