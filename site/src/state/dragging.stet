@@ -1,4 +1,5 @@
 // Dragging the target, or a segment of the starting pose, in either side view.
+import browser
 import ../drawing/camera
 import ../rules/point { Point }
 import ./bench
@@ -20,14 +21,25 @@ pub fn position(part: Part) -> Point {
 
 // A press that's on no handle brings the target there, unless it's a finger, which may be
 // scrolling.
-pub fn press(handle: Part?, event: PointerEvent) {
+pub action press(handle: Part?, event: PointerEvent) {
+  queue if running
+
   if @grip is not none or event.button != 0 { return }
   if handle is none and event.touch { return }
+
+  finish_typing()
+  await next_draw()
 
   offset = if handle is some(part) { position(part) - in_picture(event) } else { Point {} }
   @grip = Grip { part: handle else :target, pointer: event.id, offset }
   bench.preview(bench.current)
   if handle is none { move(event) }
+}
+
+// A number takes effect when its field loses the focus. A mouse would take that only after the
+// press, when the entry would end the drag, and a finger wouldn't take it at all.
+pub fn finish_typing() {
+  if document.query_selector("input[type=number]:focus") is some(field) { field.blur() }
 }
 
 pub fn move(event: PointerEvent) {

@@ -7,6 +7,7 @@ import ../rules/servos
 import ../rules/setup { Setup }
 import ../rules/target { Target }
 import ../state/bench
+import ../state/dragging
 import ./number_field { MmField, WholeField }
 
 const any_angle = (-leg.half_turn, leg.half_turn)
@@ -88,6 +89,7 @@ view JointFields(joint: Int, segment: Segment, angle: Int) {
         min={segment.low}
         max={segment.high}
         value={angle}
+        on.pointerdown={dragging.finish_typing()}
         on.input={bench.preview_bend(bench.current.with_start_angle(joint, value))}
         on.change={bench.keep_draft()}
       />
