@@ -213,3 +213,15 @@ test "any drag works straight after typing in any kind of field, and both change
     other.close()
   }
 }
+
+test "a slider whose touch is interrupted doesn't leave an angle that a reload would lose" {
+  tab = open_tab("/")
+  tab.finger_down("Hip starts at", 60.0, 8.0)
+  tab.finger_move("Hip starts at", 120.0, 8.0)
+  expect tab.value("Hip starts at") != "-10"
+
+  tab.cancel_touch()
+  shown = tab.value("Hip starts at")
+  tab.reload()
+  expect tab.value("Hip starts at") == shown
+}
