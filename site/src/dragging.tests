@@ -172,8 +172,8 @@ test "a length that's typed without Enter is taken, and so is the drag that foll
 
 type Grab = target | square | slider
 
-// Drags something 40 pixels to the right, and gives the field that should change with it.
-fn drag_right(tab: BrowserTab, grab: Grab, is_finger: Bool) -> Text {
+// Drags something 40 pixels to the right, without letting go. Gives the field that it changes.
+fn hold_to_the_right(tab: BrowserTab, grab: Grab, is_finger: Bool) -> Text {
   (handle, field) = match grab {
     :target => (css(".ccd .aim"), "Forward")
     :square => (css(".ccd .bend-0"), "Hip starts at")
@@ -185,12 +185,10 @@ fn drag_right(tab: BrowserTab, grab: Grab, is_finger: Bool) -> Text {
   if is_finger {
     tab.finger_down(css(".page"), x, y)
     tab.finger_move(css(".page"), x + 40.0, y)
-    tab.finger_up()
   } else {
     tab.point_at(css(".page"), x, y)
     tab.pointer_down()
     tab.point_at(css(".page"), x + 40.0, y)
-    tab.pointer_up()
   }
 
   field
@@ -204,7 +202,8 @@ test "any drag works straight after typing in any kind of field, and both change
     tab.click("An easy step")
     before = Map.of(["Forward", "Hip starts at", "Knee starts at"], name => (name, tab.value(name)))
     tab.type(typed, entry)
-    dragged = drag_right(tab, grab, is_finger)
+    dragged = hold_to_the_right(tab, grab, is_finger)
+    if is_finger { tab.finger_up() } else { tab.pointer_up() }
 
     // Another tab shows only what has taken effect.
     other = open_tab("/")
@@ -224,4 +223,16 @@ test "a slider whose touch is interrupted doesn't leave an angle that a reload w
   shown = tab.value("Hip starts at")
   tab.reload()
   expect tab.value("Hip starts at") == shown
+}
+
+test "any drag that's interrupted is called off, and leaves nothing to undo" {
+  set_time_limit(120s)
+  tab = open_tab("/")
+  field = hold_to_the_right(tab, each(Grab.all), true)
+  before = open_tab("/").value(field)
+  expect tab.value(field) != before
+
+  tab.cancel_touch()
+  expect tab.value(field) == before and tab.is_disabled("Undo")
+  expect text(tab, ".examples [aria-pressed=true]") == "An easy step"
 }
