@@ -92,6 +92,7 @@ view JointFields(joint: Int, segment: Segment, angle: Int) {
         on.pointerdown={dragging.finish_typing()}
         on.input={bench.preview_bend(bench.current.with_start_angle(joint, value))}
         on.change={bench.keep_draft()}
+        on.pointercancel={bench.drop_draft()}
       />
       <b>"{angle}°"</b>
     </label>
