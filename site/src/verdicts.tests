@@ -115,3 +115,12 @@ test "each gauge's needle shows where its angle is between the limits" {
     expect style.contains(" {percent}%")
   }
 }
+
+test "a miss of 0.2 mm isn't a landing for someone who typed a tolerance of 0.15" {
+  tab = open_tab("/")
+  tab.click("Straight knee")
+  reading.enter(tab, "Down", "224.8")
+  reading.enter(tab, "Tolerance", "0.15")
+  expect text(tab, ".miss") == "0.2 mm | 0.2 mm"
+  expect text(tab, ".panel .badge") == "Stalled | Stalled"
+}
