@@ -74,3 +74,12 @@ test "the advice for a straight knee and for a twitch works" {
   enter(tab, "Damping λ", "30")
   expect text(tab, ".dls .remark h3") == "Stalled by a straight knee"
 }
+
+test "the tolerance in force is the most tenths of a millimeter that are within what was typed" {
+  set_time_limit(120s)
+  tab = open_tab("/")
+  for hundredths in 10..=5000 by 97 {
+    enter(tab, "Tolerance", "{hundredths / 100}.{(hundredths % 100).zero_pad(2)}")
+    expect tab.value("Tolerance") == "{hundredths / 100}.{hundredths / 10 % 10}"
+  }
+}
