@@ -46,7 +46,7 @@ The page tests read the drawings back into millimeters and degrees, press each C
 - **Angles are the joints' own.** At 0° the hip points straight down and any other joint is straight, and positive is counterclockwise. A servo whose center is 90°, or that's mounted backward, needs that allowed for in the firmware.
 - **Both methods are the plain ones,** which clamp at a limit and don't plan round it, since their stalls are the point. Damped least squares scales a step down until no joint turns more than 20°.
 - **An attempt stalls** when every joint is back within 0.005° of where it was one to four rounds earlier. Otherwise it's stopped after 300 steps.
-- **Lengths are kept to 0.1 mm,** and limits to whole degrees. A limit that's moved past the other pushes it along. Errors are rounded up, so that a miss doesn't read as within tolerance.
+- **Lengths are kept to the nearest 0.1 mm,** a tolerance is rounded down to that, and limits are whole degrees. A number takes effect at Enter, when you leave its field, or when you start a drag. A limit that's moved past the other pushes it along. Errors are rounded up, so that a miss doesn't read as within tolerance.
 - **Nothing collides.** The leg can pass through itself and the body.
 
 ## The code

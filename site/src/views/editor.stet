@@ -116,10 +116,12 @@ view TargetFields(aim: Target) {
         bounds={any_offset}
         on.enter={set_target(Target { ..aim, down: value })}
       />
+      // Rounding this up would declare a landing that's outside the tolerance that was typed.
       <MmField
         label="Tolerance"
         shown={aim.tolerance}
         bounds={(target.tightest, target.loosest)}
+        rounding={:down}
         on.enter={set_target(Target { ..aim, tolerance: value })}
       />
     </div>

@@ -15,11 +15,11 @@ action refuse(field: Text, wanted: Text) {
 }
 
 // `name` is for a field whose label alone doesn't say which one it is.
-pub view MmField(label: Str, shown: Mm, bounds: (Mm, Mm), name: Str? = none, on.enter: Mm) {
+pub view MmField(label: Str, shown: Mm, bounds: (Mm, Mm), name: Str? = none, rounding: Round = :half_up, on.enter: Mm) {
   fn enter(entry: Str) {
     (least, most) = bounds
     if entry.to_float() is some(number) and to_float(least) <= number <= to_float(most) {
-      on.enter(leg.to_mm(number))
+      on.enter(Mm.from_float(number, rounding) else panic("a number within bounds fits"))
     } else {
       refuse(name else label, "from {least} to {most} mm")
     }
