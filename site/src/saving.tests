@@ -1,4 +1,4 @@
-import test_tabs { open_tab }
+import test_tabs { BrowserTab, css, open_tab }
 import ./reading { enter, text }
 
 with test_tabs
@@ -24,6 +24,34 @@ test "playing with an example doesn't lose the leg that was entered" {
   tab.reload()
   tab.click("My leg")
   expect tab.value("Knee segment length") == "82.5" and tab.value("Forward") == "130.0"
+}
+
+// The length and the limits of each joint, as the fields have them.
+fn leg_in_fields(tab: BrowserTab) -> Text {
+  joints = ["Hip", "Knee", "Ankle", "Toe"][..tab.count(css(".editor .joint"))]
+  joints
+    .flat_map(
+      joint => ["{joint} segment length", "{joint} minimum", "{joint} maximum"].map(
+        field => tab.value(field)
+      )
+    )
+    .join(" ")
+}
+
+// Brings back each leg that the page has kept.
+fn kept_legs(tab: BrowserTab) -> List<Text> {
+  tab.click("My leg")
+  [leg_in_fields(tab)]
+}
+
+test "loosening an example's limit doesn't lose the leg that was entered" {
+  tab = open_tab("/")
+  enter(tab, "Knee segment length", "82.5")
+  entered = leg_in_fields(tab)
+  tab.click("Against the limits")
+  enter(tab, "Knee maximum", "60")
+  tab.reload()
+  expect kept_legs(tab).has(entered)
 }
 
 test "a change can be undone and redone, and choosing an example twice is one change" {
