@@ -1,5 +1,7 @@
+import random
 import test_tabs { BrowserTab, css, open_tab }
 import ./reading { enter, text }
+import ./rules/examples { Example }
 
 with test_tabs
 
@@ -52,6 +54,35 @@ test "loosening an example's limit doesn't lose the leg that was entered" {
   enter(tab, "Knee maximum", "60")
   tab.reload()
   expect kept_legs(tab).has(entered)
+}
+
+test "every leg that's made and left for an example can be brought back, and no half-made one is" {
+  set_time_limit(120s)
+  var source = random.new(each(0..4)), left = List<Text>()
+  tabs = [open_tab("/"), open_tab("/")]
+  for round in 0..4 {
+    tab = tabs[source.below(2)]
+    tab.click(Example.all[source.below(Example.all.size)].title)
+    match source.below(4) {
+      0 => tab.click("Add a joint")
+      1 => tab.click("Remove the ankle")
+      2 => enter(tab, "Knee minimum", "-100")
+      else => enter(tab, "Knee segment length", "70")
+    }
+
+    enter(tab, "Hip segment length", "{100 + round}")
+    if source.below(2) == 0 {
+      enter(tab, "Hip maximum", "45")
+      tab.click("Undo")
+    }
+
+    left.push(leg_in_fields(tab))
+    if source.below(2) == 0 { tab.reload() }
+  }
+
+  tabs[0].click("Twitching")
+  tabs[0].reload()
+  expect kept_legs(tabs[0]) == left.reversed()
 }
 
 test "a change can be undone and redone, and choosing an example twice is one change" {
