@@ -17,7 +17,7 @@ It's written in Stet, whose pages are experimental. It has only been tried in Ch
 4. If a method stalls, drag the squares to bend the starting pose, and play again. The strip under the views says whether any pose could land, and offers one.
 5. Copy the angles, as in `54, -40, 37`. They're hip first. Any step can be copied, and the page says whether those angles land. During play you get the angles on the gauges, which are those of the last step that was reached.
 
-The browser remembers the setup. "My leg" brings back the latest one whose lengths or limits weren't an example's.
+The browser remembers the setup. "My leg" brings back the latest one whose lengths or limits weren't an example's. Changing an example's lengths or limits starts a new leg, and the ones before it stay under "Earlier legs".
 
 ## The rules that it keeps
 
@@ -35,6 +35,7 @@ These are proved too:
 - **A frame lies between its two steps,** at every joint, and a leg whose attempt is over holds still. That it moves evenly is only tested.
 - **An attempt that doesn't land ends at its first stall,** as that's defined below, or else after 300 steps.
 - **An edit changes only what it names.** Entering a length or a limit, bending a joint, adding or removing one, or dragging or nudging the target leaves the rest of the setup alone, except that a limit pushes its own joint's other limit and starting angle ahead of it. That each control makes the right edit is only tested, as are the fields for the target and the damping, and "Start from this pose".
+- **A kept leg is replaced only by a change that starts from it.** Going to an example, changing one, or going to another kept leg loses none. That the page saves them and offers them is only tested.
 - **A setup has an attempt for each method,** and both use its leg, starting pose, target and damping.
 
 The proofs find the foot with a table of sines to nine places. That this is within 3 nanometers of ordinary trigonometry is only tested. So are the two methods' arithmetic, the cause that's given for a stall, the shaded region, the distances that are printed, and all that the page draws, says and saves. It isn't proved that the code never panics: indexes, and the ranges of the numbers that come from the page, are checked as it runs. The proofs about the Copy button rely on Stet's experimental model of a page.
@@ -59,7 +60,7 @@ The page tests read the drawings back into millimeters and degrees, press each C
 | views/ | The markup, each file with its own styles. |
 | *.tests | The page tests. |
 
-It uses Stet's look, icons, toasts, tooltips, shortcuts and extra/undo. These parts were left:
+It uses Stet's look, icons, menus, toasts, tooltips, shortcuts and extra/undo. These parts were left:
 
 - widgets/range_slider, since limits are exact numbers from a datasheet, and 361 degrees don't fit a sidebar's slider.
 - extra/zoomable, since a drag in the picture has to move the target and not pan. The Close-up switch and the magnifier do that job.

@@ -1,7 +1,9 @@
+import json
 import random
-import test_tabs { BrowserTab, css, open_tab }
+import test_tabs { BrowserTab, css, open_tab, role }
 import ./reading { enter, text }
 import ./rules/examples { Example }
+import ./rules/shelf { Shelf }
 
 with test_tabs
 
@@ -43,7 +45,19 @@ fn leg_in_fields(tab: BrowserTab) -> Text {
 // Brings back each leg that the page has kept.
 fn kept_legs(tab: BrowserTab) -> List<Text> {
   tab.click("My leg")
-  [leg_in_fields(tab)]
+  var legs: List<Text> = [leg_in_fields(tab)]
+  if tab.is_disabled("Earlier legs") { return legs }
+
+  tab.click("Earlier legs")
+  offered = tab.texts(role(:menuitem))
+  tab.press("escape")
+  for item in offered {
+    tab.click("Earlier legs")
+    tab.click(item)
+    legs.push(leg_in_fields(tab))
+  }
+
+  legs
 }
 
 test "loosening an example's limit doesn't lose the leg that was entered" {
@@ -83,6 +97,36 @@ test "every leg that's made and left for an example can be brought back, and no 
   tabs[0].click("Twitching")
   tabs[0].reload()
   expect kept_legs(tabs[0]) == left.reversed()
+}
+
+test "going from one kept leg to another, and undoing that, keeps both" {
+  tab = open_tab("/")
+  tab.click("Remove the ankle")
+  tab.click("Twitching")
+  enter(tab, "Hip segment length", "70")
+  both = kept_legs(tab)
+  tab.click("Undo")
+  expect both.size == 2 and kept_legs(tab) == both
+
+  tab.click("Earlier legs")
+  expect tab.texts(role(:menuitem))
+    == ["70.0 mm (-30° to 90°), 90.0 mm (-140° to 40°), 45.0 mm (-45° to 45°)"]
+}
+
+test "the one leg that an earlier version of the page kept is still there" {
+  (tab, old_leg) = (open_tab("/"), Example.easy_step.setup().without_last_segment())
+  tab.store(:local, "own-setup", json.encode(old_leg))
+  tab.reload()
+  enter(tab, "Hip segment length", "70")
+  tab.reload()
+  expect kept_legs(tab) == ["70.0 -60 90 90.0 -140 0 45.0 -45 75", "90.0 -60 90 90.0 -140 0"]
+}
+
+test "a tab that slept through another's work doesn't write over its leg" {
+  (tab, other_leg) = (open_tab("/"), Example.easy_step.setup().without_last_segment())
+  tab.store(:local, "shelf", json.encode(Shelf { setups: [other_leg] }), is_heard: false)
+  enter(tab, "Hip segment length", "70")
+  expect kept_legs(tab) == ["70.0 -60 90 90.0 -140 0 45.0 -45 75", "90.0 -60 90 90.0 -140 0"]
 }
 
 test "a change can be undone and redone, and choosing an example twice is one change" {

@@ -1,5 +1,5 @@
 // How the page writes names and numbers.
-import ../rules/leg
+import ../rules/leg { Segment }
 
 const joint_titles: List<Text> = ["Hip", "Knee", "Ankle", "Toe"]
 
@@ -17,6 +17,11 @@ pub fn distance(mm: F64) -> Text {
 pub fn turn(ticks: Int) -> Text {
   sign = if ticks > 0 { "+" } else { "" }
   "{sign}{leg.to_degrees(ticks).to_fixed(if ticks.abs() < 100 { 3 } else { 1 })}°"
+}
+
+// Enough to tell one leg from another.
+pub fn dimensions(segments: [Segment]) -> Text {
+  segments.map(segment => "{segment.length} mm ({segment.low}° to {segment.high}°)").join(", ")
 }
 
 pub fn listed(items: [Text]) -> Text {

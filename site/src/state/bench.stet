@@ -4,6 +4,7 @@ import extra/undo { History }
 import ../drawing/camera { Camera }
 import ../rules/examples { Example }
 import ../rules/setup { Setup }
+import ../rules/shelf { Shelf }
 import ./playback
 
 const first_setup = Example.easy_step.setup()
@@ -12,9 +13,11 @@ live saved = storage.slot("setup", first_setup, on.outside_change: follow_other_
 pub live settled = @saved.value
 pub var history = History<Setup>.new()
 
-// The latest setup with the person's own leg is kept apart, so that an example can't replace it.
+// A browser that has no shelf yet may have one setup from an earlier version of the page.
 live saved_own = storage.slot("own-setup", first_setup)
-pub live own = @saved_own.found
+live first_shelf = Shelf { setups: if @saved_own.found is some(only) { [only] } else { [] } }
+live saved_shelf = storage.slot("shelf", @first_shelf)
+pub live own = @saved_shelf.value
 
 // The setup in the middle of a drag, which may yet be called off.
 var draft: Setup? = none
@@ -77,8 +80,9 @@ fn restore(restored: Setup) {
 }
 
 fn save(next: Setup) {
+  previous = @settled
+  @saved_shelf.change(it => it = it.after_change(previous, next))
   @saved.set(next)
-  if not examples.has_example_leg(next) { @saved_own.set(next) }
 }
 
 fn follow_other_tab() {

@@ -5,6 +5,7 @@ p { margin: 0; }
 .examples { display: flex; flex-wrap: wrap; gap: 0.35rem; }
 .examples button { border: 1px solid var(--border); border-radius: 1rem; background: var(--card); }
 .examples button[aria-pressed="true"] { background: var(--ink); color: var(--paper); }
+.dimensions { white-space: normal; }
 
 @media (width < 46rem) {
   hgroup { flex: 1 1 12rem; }

@@ -1,5 +1,7 @@
 // The page's title, and the buttons that replace the whole setup.
 import icons { Icon }
+import widgets/menus
+import ../drawing/words
 import ../rules/examples { Example }
 import ../rules/setup { Setup }
 import ../state/bench
@@ -14,7 +16,8 @@ pub view Masthead() {
       for example in Example.all {
         <Choice title={example.title} offered={example.setup()}/>
       }
-      <Choice title="My leg" offered={bench.own}/>
+      <Choice title="My leg" offered={bench.own.setups.first()}/>
+      <EarlierLegs/>
     </div>
     <div>
       <button
@@ -37,6 +40,18 @@ pub view Masthead() {
       </button>
     </div>
   </header>
+}
+
+view EarlierLegs() {
+  <menus.Menu class="small" disabled={bench.own.setups.size < 2}>
+    view label() { "Earlier legs" }
+    for place, kept in bench.own.setups key place {
+      if place == 0 { continue }
+      <menus.MenuItem on.click={bench.apply(kept)}>
+        <span class="dimensions">{words.dimensions(kept.start.segments)}</span>
+      </menus.MenuItem>
+    }
+  </menus.Menu>
 }
 
 // One with nothing to offer keeps its place, so that entering a length doesn't shift the others.

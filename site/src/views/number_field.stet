@@ -15,7 +15,14 @@ action refuse(field: Text, wanted: Text) {
 }
 
 // `name` is for a field whose label alone doesn't say which one it is.
-pub view MmField(label: Str, shown: Mm, bounds: (Mm, Mm), name: Str? = none, rounding: Round = :half_up, on.enter: Mm) {
+pub view MmField(
+  label: Str,
+  shown: Mm,
+  bounds: (Mm, Mm),
+  name: Str? = none,
+  rounding: Round = :half_up,
+  on.enter: Mm,
+) {
   fn enter(entry: Str) {
     (least, most) = bounds
     if entry.to_float() is some(number) and to_float(least) <= number <= to_float(most) {

@@ -1,0 +1,23 @@
+// The setups with a person's own legs, latest first. They're kept apart from the one on the bench,
+// so that neither an example nor an edit of one can replace them.
+import json { Json }
+import ./examples { has_example_leg }
+import ./setup { Setup }
+
+pub data Shelf { setups: List<Setup> = [] }
+pub Shelf is Json
+
+// Follows a change of the setup on the bench. An edit takes the place of the setup that it was made
+// to, but going to one that's on the shelf already only brings that to the front.
+pub fn Shelf.after_change(self, from: Setup, to: Setup) -> Shelf {
+  claim if has_example_leg(to) { result == self } else { result.setups.first() == to }
+
+  // Nothing is lost but the setup that was being edited.
+  claim every kept in @setups {
+    result.setups.has(kept) or (kept == from and not @setups.has(to))
+  }
+
+  if has_example_leg(to) { return self }
+  replaced = if @setups.has(to) { to } else { from }
+  Shelf { setups: [to] + @setups.filter(kept => kept != replaced) }
+}
