@@ -67,3 +67,15 @@ test "a search that runs out of budget doesn't call the target out of reach" {
   enter(tab, "Down", "42.9")
   expect text(tab, ".reach h2") == "Reach is undecided" and tab.count(css(".caveat")) == 2
 }
+
+test "a target that a bent knee can't stretch to isn't said to be near enough" {
+  tab = open_tab("/")
+
+  // With its knee at -60°, this leg reaches less than 200 mm.
+  for (field, entry) in [("Knee maximum", "-60"), ("Forward", "0"), ("Down", "220")] {
+    enter(tab, field, entry)
+  }
+
+  expect text(tab, ".reach h2") == "The target is out of reach"
+  expect not text(tab, ".reach p").contains("isn’t too far")
+}
