@@ -71,11 +71,28 @@ test "a search that runs out of budget doesn't call the target out of reach" {
 test "a target that a bent knee can't stretch to isn't said to be near enough" {
   tab = open_tab("/")
 
-  // With its knee at -60°, this leg reaches less than 200 mm.
+  // With its knee at -60°, this leg reaches only 201 mm.
   for (field, entry) in [("Knee maximum", "-60"), ("Forward", "0"), ("Down", "220")] {
     enter(tab, field, entry)
   }
 
   expect text(tab, ".reach h2") == "The target is out of reach"
   expect not text(tab, ".reach p").contains("isn’t too far")
+}
+
+test "whatever keeps a leg from a target within its length, the page says only what was proved" {
+  // They're too far for the knee, too near, behind the hip's limit, and between whole degrees.
+  (forward, down) = each(("0", "220"), ("0", "5"), ("-150", "-60"), ("0", "199"))
+  tab = open_tab("/")
+  for (field, entry) in [
+    ("Knee maximum", "-60"),
+    ("Tolerance", "0.1"),
+    ("Forward", forward),
+    ("Down", down),
+  ] {
+    enter(tab, field, entry)
+  }
+
+  expect text(tab, ".reach p")
+    == "A separate search ruled out every whole-degree pose within the limits. None of those poses comes within 0.1 mm of it."
 }
