@@ -30,7 +30,7 @@ test "a target that's out of reach gets the right reason" {
 
   enter(tab, "Forward", "0")
   enter(tab, "Down", "-200")
-  expect text(tab, ".reach p").ends_with("none of those poses comes within 2.0 mm of it.")
+  expect text(tab, ".reach p").ends_with("None of those poses comes within 2.0 mm of it.")
 }
 
 test "the old answer isn't shown for a target that's being dragged" {
@@ -81,8 +81,8 @@ test "a target that a bent knee can't stretch to isn't said to be near enough" {
 }
 
 test "whatever keeps a leg from a target within its length, the page says only what was proved" {
-  // They're too far for the knee, too near, behind the hip's limit, and between whole degrees.
-  (forward, down) = each(("0", "220"), ("0", "5"), ("-150", "-60"), ("0", "199"))
+  // They're too far for the knee, too near, past the hip's limits, and between whole degrees.
+  (forward, down) = each(("0", "220"), ("0", "5"), ("0", "-180"), ("0", "199"))
   tab = open_tab("/")
   for (field, entry) in [
     ("Knee maximum", "-60"),

@@ -50,7 +50,7 @@ view Unreachable(start: Leg, aim: Target) {
     if stretch.is_too_far(start.segments, aim) {
       "The leg is {words.distance(@length)} long, and the target is {words.distance(@distance)} from the hip."
     } else {
-      "It isn’t too far, but none of those poses comes within {aim.tolerance} mm of it."
+      "None of those poses comes within {aim.tolerance} mm of it."
     }
   </Verdict>
 }
