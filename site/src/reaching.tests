@@ -96,3 +96,13 @@ test "whatever keeps a leg from a target within its length, the page says only w
   expect text(tab, ".reach p")
     == "A separate search ruled out every whole-degree pose within the limits. None of those poses comes within 0.1 mm of it."
 }
+
+test "a leg whose knee is locked still has a shaded region" {
+  tab = open_tab("/")
+  for field in ["Knee minimum", "Knee maximum"] { enter(tab, field, "-40") }
+
+  // The ankle alone moves the foot between 192.5 and 214.1 mm from the hip.
+  radii = reading.places(tab, ".dls .region", name: "d").map(place => place.length()).sorted()
+  expect radii.size > 0
+  expect radii[0].is_near(192.5, 2.5) and radii[radii.size - 1].is_near(214.1, 2.5)
+}
