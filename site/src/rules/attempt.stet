@@ -41,6 +41,8 @@ pub type Attempt {
     not stall.has_come_back(@moves, count, @method.steps_per_round(@start))
   }
   claim @moves.size <= 300 and (@outcome != :out_of_steps or @moves.size == 300)
+  // Coordinate descent isn't called stalled before every joint has had its turn.
+  claim if @method == :ccd and @outcome is :stalled(_) { @moves.size >= @start.joint_count() }
 
 // Where this many of the moves leave the leg.
 spec fn pose_after(start: Leg, moves: [Move], count: Int) -> Leg {

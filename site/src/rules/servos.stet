@@ -36,7 +36,7 @@ pub spec fn gap(segments: [Segment], angles: [Int], target: Target, axis: Int) -
 pub spec fn is_within_tolerance(segments: [Segment], angles: [Int], target: Target) -> Bool {
   across = gap(segments, angles, target, forward_axis)
   down = gap(segments, angles, target, down_axis)
-  is_in_circle(across, down, tolerance_grains(target))
+  is_in_circle(across, down, target.tolerance.units * sines.one)
 }
 
 pub spec fn is_in_circle(across: Int, down: Int, radius: Int) -> Bool {

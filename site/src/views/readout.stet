@@ -55,6 +55,9 @@ action copy_angles(pose: Leg, target: Target) {
       or (kind == :success) == servos.is_within_tolerance(pose.segments, exported, target)
   }
 
+  // If the browser refuses, the clipboard still has older angles, so no notice may say otherwise.
+  claim before toasts.show(_, kind: kind) { kind == :error or Clipboard.write returned true }
+
   angles = servos.angles_for(pose)
   text = servos.export_text(angles)
   if not await Clipboard.write(text) {
