@@ -9,6 +9,11 @@ It's written in Stet, whose pages are experimental. It has only been tried in Ch
     stet test --thorough --scripts     # runs its tests, some of them in Chromium
     stet release                       # writes the site to site/dist
 
+## Open questions
+
+- **Should a limit that's typed past the other one be refused?** Today it pushes the other along, so that a new pair can be typed in either order. But type 140 for a knee's minimum of -140, and then correct it, and its maximum has gone from 0 to 140 with no notice. The page can then say "Landed" for angles that the real knee can't make. Undo puts it right, if you notice.
+- **Should "Earlier legs" have a way to forget one?** Today it keeps them all.
+
 ## Using it
 
 1. Pick an example, or enter your own leg: two to four joints, each with its limits and the length of the segment below it.
@@ -25,7 +30,7 @@ The browser remembers the setup. "My leg" brings back the latest one whose lengt
 
 **No shown pose breaks a joint limit.** Proved: a `Leg` can't be made with a joint outside its limits, and its exported angles are the nearest whole degrees and are within them too. A saved one is checked as it's read. That the page draws its legs faithfully is only tested.
 
-**Success is declared only if the exported angles land.** Proved: at every step, an attempt says that it has landed exactly when that pose's whole-degree angles put the foot within tolerance. The text that a Copy button writes reads back as just those angles of its pose, and the page writes nothing else to the clipboard. The notice after a copy is marked as a success only if they land. That each button is given the pose and target that are showing is only tested, as is the wording of the badges and notices.
+**Success is declared only if the exported angles land.** Proved: at every step, an attempt says that it has landed exactly when that pose's whole-degree angles put the foot within tolerance. The text that a Copy button writes reads back as just those angles of its pose, and the page writes nothing else to the clipboard. The notice after a copy is marked as a success only if they land, and as an error if the browser refused to copy. That each button is given the pose and target that are showing is only tested, as are the rounding of a typed tolerance and the wording of the badges and notices. The wording for a refused copy isn't tested.
 
 **A stall is never presented as proof that the target is unreachable.** An attempt has no such outcome, and "out of reach" comes only from a separate search. Proved: if the search says so, no whole-degree pose within the limits lands, and any pose that it offers is within the limits, lands, and is exported unchanged. It's only tested that the search reaches an answer, that the page shows the answer for the present target, and that each stall says it shows nothing about reach. The search has a budget, and the page says "undecided" if that runs out. A leg with four joints can use it up near the edge of its reach, or well inside it if the tolerance is tiny beside the leg.
 
@@ -33,9 +38,9 @@ These are proved too:
 
 - **An attempt's poses form a chain.** Step 0 is the starting pose. Each later one is the pose before it, turned as the method asked and stopped at the limits. Coordinate descent changes at most one joint from each pose to the next, and takes them in turn from the foot up.
 - **A frame lies between its two steps,** at every joint, and a leg whose attempt is over holds still. That it moves evenly is only tested.
-- **An attempt that doesn't land ends at its first stall,** as that's defined below, or else after 300 steps.
+- **An attempt that doesn't land ends at its first stall,** as that's defined below, or else after 300 steps. Coordinate descent doesn't stall before every joint has had a turn.
 - **An edit changes only what it names.** Entering a length or a limit, bending a joint, adding or removing one, or dragging or nudging the target leaves the rest of the setup alone, except that a limit pushes its own joint's other limit and starting angle ahead of it. That each control makes the right edit is only tested, as are the fields for the target and the damping, and "Start from this pose".
-- **A kept leg is replaced only by a change that starts from it.** Going to an example, changing one, or going to another kept leg loses none. That the page saves them and offers them is only tested.
+- **A kept leg is replaced only by a change that starts from it.** Going to an example, changing one, or going to another kept leg loses none. Which legs count as your own is only tested, as is that the page saves them and offers them.
 - **A setup has an attempt for each method,** and both use its leg, starting pose, target and damping.
 
 The proofs find the foot with a table of sines to nine places. That this is within 3 nanometers of ordinary trigonometry is only tested. So are the two methods' arithmetic, the cause that's given for a stall, the shaded region, the distances that are printed, and all that the page draws, says and saves. It isn't proved that the code never panics: indexes, and the ranges of the numbers that come from the page, are checked as it runs. The proofs about the Copy button rely on Stet's experimental model of a page.
@@ -54,7 +59,7 @@ The page tests read the drawings back into millimeters and degrees, press each C
 
 | In site/src | |
 |-|-|
-| rules/ | The leg, the methods, attempts and the search, with all the claims. Start at leg.stet and attempt.stet. |
+| rules/ | The leg, the methods, attempts, the search and the kept legs, with all the claims but those about copying. Start at leg.stet and attempt.stet. |
 | drawing/ | Plain functions that turn those into shapes and words. |
 | state/ | The setup and its history, playback, dragging and keys. |
 | views/ | The markup, each file with its own styles. |
