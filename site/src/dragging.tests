@@ -170,6 +170,22 @@ test "a length that's typed without Enter is taken, and so is the drag that foll
   expect tab.value("Knee segment length") == "91.0" and is_target_near(tab, 60.0, 120.0)
 }
 
+test "a limit that crosses the other is refused when a drag ends the typing, and the drag works" {
+  tab = open_tab("/")
+  tab.type("Hip maximum", "-61")
+  point_at(tab, 130.0, 170.0)
+  tab.pointer_down()
+  point_at(tab, 60.0, 120.0)
+  tab.pointer_up()
+  expect (tab.value("Hip minimum"), tab.value("Hip maximum")) == ("-60", "90")
+  expect text(tab, ".joint [role=alert]").contains("the hip’s minimum of -60°")
+  expect is_target_near(tab, 60.0, 120.0)
+
+  tab.reload()
+  expect (tab.value("Hip minimum"), tab.value("Hip maximum")) == ("-60", "90")
+  expect is_target_near(tab, 60.0, 120.0)
+}
+
 type Grab = target | square | slider
 
 // Drags something 40 pixels to the right, without letting go. Gives the field that it changes.
