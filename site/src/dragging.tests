@@ -229,6 +229,22 @@ test "any drag works straight after typing in any kind of field, and both change
   }
 }
 
+test "any drag works straight after typing a limit that's refused, and is the only change" {
+  set_time_limit(120s)
+  (grab, is_finger) = (each(Grab.all), each(false, true))
+  tab = open_tab("/")
+  tab.type("Knee minimum", "1")
+  dragged = hold_to_the_right(tab, grab, is_finger)
+  if is_finger { tab.finger_up() } else { tab.pointer_up() }
+  expect (tab.value("Knee minimum"), tab.value("Knee maximum")) == ("-140", "0")
+  expect text(tab, ".joint [role=alert]").contains("the knee’s maximum of 0°")
+
+  after = number(tab.value(dragged))
+  tab.click("Undo")
+  expect after > number(tab.value(dragged)) + 10.0 and tab.is_disabled("Undo")
+  expect text(tab, ".examples [aria-pressed=true]") == "An easy step"
+}
+
 test "a slider whose touch is interrupted doesn't leave an angle that a reload would lose" {
   tab = open_tab("/")
   tab.finger_down("Hip starts at", 60.0, 8.0)

@@ -51,13 +51,12 @@ fn Model.make(edit self, entry: Entry, tab: BrowserTab, edit source: random.Rng)
     :minimum => {
       enter(tab, "{names[at]} minimum", "{angle}")
       edit joint = @joints[at]
-      (joint.low, joint.high, joint.start) =
-        (angle, max(joint.high, angle), max(joint.start, angle))
+      if angle <= joint.high { (joint.low, joint.start) = (angle, max(joint.start, angle)) }
     }
     :maximum => {
       enter(tab, "{names[at]} maximum", "{angle}")
       edit joint = @joints[at]
-      (joint.low, joint.high, joint.start) = (min(joint.low, angle), angle, min(joint.start, angle))
+      if angle >= joint.low { (joint.high, joint.start) = (angle, min(joint.start, angle)) }
     }
     :start => {
       edit joint = @joints[at]

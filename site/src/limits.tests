@@ -1,7 +1,11 @@
 import test_tabs { BrowserTab, css, open_tab }
+import ./auditing
 import ./reading { enter, text }
+import ./rules/samples { random_setup }
 
 with test_tabs
+
+const titles: List<Text> = ["Hip", "Knee", "Ankle", "Toe"]
 
 // A joint's minimum, maximum and starting angle.
 fn joint(tab: BrowserTab, title: Str) -> Text {
@@ -67,4 +71,47 @@ test "a range that's beyond the old one is entered from its far end" {
   expect joint(tab, "Knee") == "10 100 10" and notice(tab, "Knee") == ""
   expect ending(tab, ".ccd") == "Landed in 96 steps at 16, 43, -21"
   expect ending(tab, ".dls") == "Landed in 4 steps at 19, 20, 33"
+}
+
+// What's in the fields, what's shown beside them, and what's saved.
+fn snapshot(tab: BrowserTab) -> List<Text> {
+  titles.map(title => joint(tab, title))
+    + [text(tab, "main")]
+    + tab.stored_keys(:local).filter_map(key => tab.stored(:local, key))
+}
+
+test "any limit that crosses the other changes nothing, and the notice names the one in its way" {
+  set_time_limit(120s)
+  (seed, last_key) = each((2, "enter"), (5, "enter"), (8, "tab"), (11, "tab"))
+  given = random_setup(seed)
+  tab = auditing.open_with(given)
+
+  // This leaves a kept leg, one change to undo and one to redo, and the attempts at their start.
+  for length in ["71", "72"] { enter(tab, "Hip segment length", length) }
+  tab.click("Undo")
+  tab.press_in("Close-up", "r")
+  before = snapshot(tab)
+
+  for at, segment in given.start.segments {
+    title = titles[at]
+    for (field, entry, obstacle) in [
+      ("minimum", segment.high + 1, "maximum of {segment.high}°"),
+      ("minimum", 180, "maximum of {segment.high}°"),
+      ("maximum", segment.low - 1, "minimum of {segment.low}°"),
+      ("maximum", -180, "minimum of {segment.low}°"),
+    ] {
+      // A limit that's at the end of the scale can't be crossed.
+      if entry.abs() > 180 or segment.low <= entry <= segment.high { continue }
+      tab.type("{title} {field}", "{entry}")
+      tab.press(last_key)
+      expect snapshot(tab) == before
+      expect notice(tab, title).contains("the {title.lower_ascii()}’s {obstacle}")
+    }
+  }
+
+  tab.click("Redo")
+  expect tab.value("Hip segment length") == "72.0"
+  for _ in 0..2 { tab.click("Undo") }
+  expect tab.value("Hip segment length") == "{given.start.segments[0].length}"
+  expect tab.is_disabled("Undo")
 }

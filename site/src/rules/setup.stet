@@ -46,7 +46,7 @@ pub fn Setup.with_low_limit(self, joint: Int, low: Degrees) -> Setup {
   spec now = result.start.segments[joint]
   claim differ_only_at(joint, self, result)
   claim now.low == low and now.length == was.length
-  claim now.high == (if low <= was.high { was.high } else { low })
+  claim now.high == was.high
   claim result.start.ticks[joint] == stopping_place(now, @start.ticks[joint])
 
   segment = @start.segments[joint]
@@ -58,7 +58,7 @@ pub fn Setup.with_high_limit(self, joint: Int, high: Degrees) -> Setup {
   spec now = result.start.segments[joint]
   claim differ_only_at(joint, self, result)
   claim now.high == high and now.length == was.length
-  claim now.low == (if was.low <= high { was.low } else { high })
+  claim now.low == was.low
   claim result.start.ticks[joint] == stopping_place(now, @start.ticks[joint])
 
   segment = @start.segments[joint]
