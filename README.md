@@ -9,11 +9,6 @@ It's written in Stet, whose pages are experimental. It has only been tried in Ch
     stet test --thorough --scripts     # runs its tests, some of them in Chromium
     stet release                       # writes the site to site/dist
 
-## Open questions
-
-- **Should a limit that's typed past the other one be refused?** Today it pushes the other along, so that a new pair can be typed in either order. But type 140 for a knee's minimum of -140, and then correct it, and its maximum has gone from 0 to 140 with no notice. The page can then say "Landed" for angles that the real knee can't make. Undo puts it right, if you notice.
-- **Should "Earlier legs" have a way to forget one?** Today it keeps them all.
-
 ## Using it
 
 1. Pick an example, or enter your own leg: two to four joints, each with its limits and the length of the segment below it.
@@ -22,7 +17,7 @@ It's written in Stet, whose pages are experimental. It has only been tried in Ch
 4. If a method stalls, drag the squares to bend the starting pose, and play again. The strip under the views says whether any pose could land, and offers one.
 5. Copy the angles, as in `54, -40, 37`. They're hip first. Any step can be copied, and the page says whether those angles land. During play you get the angles on the gauges, which are those of the last step that was reached.
 
-The browser remembers the setup. "My leg" brings back the latest one whose lengths or limits weren't an example's. Changing an example's lengths or limits starts a new leg, and the ones before it stay under "Earlier legs".
+The browser remembers the setup. "My leg" brings back the latest one whose lengths or limits weren't an example's. Changing an example's lengths or limits starts a new leg, and the ones before it all stay under "Earlier legs".
 
 ## The rules that it keeps
 
@@ -34,12 +29,14 @@ The browser remembers the setup. "My leg" brings back the latest one whose lengt
 
 **A stall is never presented as proof that the target is unreachable.** An attempt has no such outcome, and "out of reach" comes only from a separate search. Proved: if the search says so, no whole-degree pose within the limits lands, and any pose that it offers is within the limits, lands, and is exported unchanged. It's only tested that the search reaches an answer, that the page shows the answer for the present target, and that each stall says it shows nothing about reach. The search has a budget, and the page says "undecided" if that runs out. A leg with four joints can use it up near the edge of its reach, or well inside it if the tolerance is tiny beside the leg.
 
+**Entering one limit never changes the other, and an entry that's refused changes nothing.** Proved: a minimum is refused exactly when it's above its joint's maximum, a maximum exactly when it's below the minimum, and one that's taken leaves the other as it was. It's only tested that the page then leaves the fields, the kept legs and Undo alone, and that its notice names the limit that's in the way.
+
 These are proved too:
 
 - **An attempt's poses form a chain.** Step 0 is the starting pose. Each later one is the pose before it, turned as the method asked and stopped at the limits. Coordinate descent changes at most one joint from each pose to the next, and takes them in turn from the foot up.
 - **A frame lies between its two steps,** at every joint, and a leg whose attempt is over holds still. That it moves evenly is only tested.
 - **An attempt that doesn't land ends at its first stall,** as that's defined below, or else after 300 steps. Coordinate descent doesn't stall before every joint has had a turn.
-- **An edit changes only what it names.** Entering a length or a limit, bending a joint, adding or removing one, or dragging or nudging the target leaves the rest of the setup alone, except that a limit pushes its own joint's other limit and starting angle ahead of it. That each control makes the right edit is only tested, as are the fields for the target and the damping, and "Start from this pose".
+- **An edit changes only what it names.** Entering a length or a limit, bending a joint, adding or removing one, or dragging or nudging the target leaves the rest of the setup alone, except that a limit moves its own joint's starting angle inside it. That each control makes the right edit is only tested, as are the fields for the target and the damping, and "Start from this pose".
 - **A kept leg is replaced only by a change that starts from it.** Going to an example, changing one, or going to another kept leg loses none. Which legs count as your own is only tested, as is that the page saves them and offers them.
 - **A setup has an attempt for each method,** and both use its leg, starting pose, target and damping.
 
@@ -52,7 +49,7 @@ The page tests read the drawings back into millimeters and degrees, press each C
 - **Angles are the joints' own.** At 0° the hip points straight down and any other joint is straight, and positive is counterclockwise. A servo whose center is 90°, or that's mounted backward, needs that allowed for in the firmware.
 - **Both methods are the plain ones,** which clamp at a limit and don't plan round it, since their stalls are the point. Damped least squares scales a step down until no joint turns more than 20°.
 - **An attempt stalls** when every joint is back within 0.005° of where it was one to four rounds earlier. Otherwise it's stopped after 300 steps.
-- **Lengths are kept to the nearest 0.1 mm,** a tolerance is rounded down to that, and limits are whole degrees. A number takes effect at Enter, when you leave its field, or when you start a drag. A limit that's moved past the other pushes it along. Errors are rounded up, so that a miss doesn't read as within tolerance.
+- **Lengths are kept to the nearest 0.1 mm,** a tolerance is rounded down to that, and limits are whole degrees. A number takes effect at Enter, when you leave its field, or when you start a drag. A limit that crosses the other is refused, with a notice for six seconds, and the old number comes back. Equal limits lock the joint. Errors are rounded up, so that a miss doesn't read as within tolerance.
 - **Nothing collides.** The leg can pass through itself and the body.
 
 ## The code

@@ -30,9 +30,9 @@ test "a leg that's entered is the one that's drawn, solved and copied" {
 test "a tighter limit moves the starting pose inside it, and is drawn" {
   tab = open_tab("/")
   tab.click("Rewind")
-  enter(tab, "Knee minimum", "10")
-  expect tab.value("Knee maximum") == "10"
   enter(tab, "Knee maximum", "100")
+  enter(tab, "Knee minimum", "10")
+  expect tab.value("Knee maximum") == "100"
   expect text(tab, ".dls .gauge b") == "-10° | 10° | 30°" and tab.value("Knee starts at") == "10"
 
   // The thigh is at -10°, so the knee's wedge runs from straight down to straight ahead.

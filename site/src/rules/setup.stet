@@ -40,29 +40,40 @@ pub fn Setup.with_length(self, joint: Int, length: Length) -> Setup {
   @with_segment(joint, Segment { ..@start.segments[joint], length })
 }
 
-// One limit pushes the other ahead of it, so that a new pair can be typed in either order.
-pub fn Setup.with_low_limit(self, joint: Int, low: Degrees) -> Setup {
+// Returns none for a minimum that's above the joint's maximum.
+pub fn Setup.with_low_limit(self, joint: Int, low: Degrees) -> Setup? {
   spec was = @start.segments[joint]
-  spec now = result.start.segments[joint]
-  claim differ_only_at(joint, self, result)
-  claim now.low == low and now.length == was.length
-  claim now.high == was.high
-  claim result.start.ticks[joint] == stopping_place(now, @start.ticks[joint])
+  claim (result is none) == (low > was.high)
+  claim if result is some(next) { differ_only_at(joint, self, next) }
+  claim if result is some(next) { next.start.segments[joint].high == was.high }
+  claim if result is some(next) {
+    now = next.start.segments[joint]
+    now.low == low
+      and now.length == was.length
+      and next.start.ticks[joint] == stopping_place(now, @start.ticks[joint])
+  }
 
   segment = @start.segments[joint]
-  @with_segment(joint, Segment { ..segment, low, high: max(low, segment.high) })
+  if low > segment.high { return none }
+  @with_segment(joint, Segment { ..segment, low })
 }
 
-pub fn Setup.with_high_limit(self, joint: Int, high: Degrees) -> Setup {
+// Returns none for a maximum that's below the joint's minimum.
+pub fn Setup.with_high_limit(self, joint: Int, high: Degrees) -> Setup? {
   spec was = @start.segments[joint]
-  spec now = result.start.segments[joint]
-  claim differ_only_at(joint, self, result)
-  claim now.high == high and now.length == was.length
-  claim now.low == was.low
-  claim result.start.ticks[joint] == stopping_place(now, @start.ticks[joint])
+  claim (result is none) == (high < was.low)
+  claim if result is some(next) { differ_only_at(joint, self, next) }
+  claim if result is some(next) { next.start.segments[joint].low == was.low }
+  claim if result is some(next) {
+    now = next.start.segments[joint]
+    now.high == high
+      and now.length == was.length
+      and next.start.ticks[joint] == stopping_place(now, @start.ticks[joint])
+  }
 
   segment = @start.segments[joint]
-  @with_segment(joint, Segment { ..segment, low: min(segment.low, high), high })
+  if high < segment.low { return none }
+  @with_segment(joint, Segment { ..segment, high })
 }
 
 fn Setup.with_segment(self, joint: Int, segment: Segment) -> Setup {

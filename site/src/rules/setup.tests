@@ -6,12 +6,14 @@ const sample = Setup {
   damping: 20,
 }
 
-test "a limit pushes the other limit and the starting angle ahead of it" {
-  raised = sample.with_low_limit(1, 10).start
-  expect (raised.segments[1].low, raised.segments[1].high, raised.ticks[1]) == (10, 10, 10_000)
+test "a limit pushes the starting angle ahead of it, as far as the other limit and no further" {
+  raised = sample.with_low_limit(1, 0)?.start else panic("equal limits were refused")
+  expect (raised.segments[1].low, raised.segments[1].high, raised.ticks[1]) == (0, 0, 0)
 
-  lowered = sample.with_high_limit(1, -160).start
-  expect (lowered.segments[1].low, lowered.ticks[1]) == (-160, -160_000)
+  lowered = sample.with_high_limit(1, -150)?.start else panic("equal limits were refused")
+  expect (lowered.segments[1].low, lowered.ticks[1]) == (-150, -150_000)
+
+  expect sample.with_low_limit(1, 1) is none and sample.with_high_limit(1, -151) is none
 }
 
 test "adding a segment and removing it changes nothing" {

@@ -1,7 +1,7 @@
 // The fields for the leg, the target and the damping.
 import icons { Icon }
 import ../drawing/words
-import ../rules/leg { Segment }
+import ../rules/leg { Degrees, Segment }
 import ../rules/methods
 import ../rules/servos
 import ../rules/setup { Setup }
@@ -58,6 +58,26 @@ view LegFields() {
 view JointFields(joint: Int, segment: Segment, angle: Int) {
   live title = words.joint_title(joint)
 
+  fn enter_minimum(low: Degrees) {
+    match bench.current.with_low_limit(joint, low) {
+      some(next) => bench.apply(next)
+      none => number_field.refuse(
+        "{@title} minimum",
+        "can’t be above the {words.joint_name(joint)}’s maximum of {segment.high}°. Change that one first.",
+      )
+    }
+  }
+
+  fn enter_maximum(high: Degrees) {
+    match bench.current.with_high_limit(joint, high) {
+      some(next) => bench.apply(next)
+      none => number_field.refuse(
+        "{@title} maximum",
+        "can’t be below the {words.joint_name(joint)}’s minimum of {segment.low}°. Change that one first.",
+      )
+    }
+  }
+
   <div class="joint" role="group" aria-label={@title}>
     <h3>{@title}</h3>
     <MmField
@@ -72,14 +92,14 @@ view JointFields(joint: Int, segment: Segment, angle: Int) {
       name="{@title} minimum"
       shown={segment.low}
       bounds={any_angle}
-      on.enter={bench.apply(bench.current.with_low_limit(joint, value))}
+      on.enter={enter_minimum(value)}
     />
     <WholeField
       label="Max °"
       name="{@title} maximum"
       shown={segment.high}
       bounds={any_angle}
-      on.enter={bench.apply(bench.current.with_high_limit(joint, value))}
+      on.enter={enter_maximum(value)}
     />
     <label class="start-angle">
       "Starts at"

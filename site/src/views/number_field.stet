@@ -2,14 +2,15 @@
 // starting pose about. An entry that's out of bounds is turned down, and the old number comes back.
 import ../rules/leg { Mm, to_float }
 
-type Refusal { field: Text, wanted: Text }
+type Refusal { field: Text, reason: Text }
 
 var refusal: Refusal? = none
 
-action refuse(field: Text, wanted: Text) {
+// Puts a notice by a field. `reason` carries on from the field's name, to make a sentence.
+pub action refuse(field: Text, reason: Text) {
   restart if running
 
-  @refusal = Refusal { field, wanted }
+  @refusal = Refusal { field, reason }
   await sleep(6s)
   @refusal = none
 }
@@ -28,7 +29,7 @@ pub view MmField(
     if entry.to_float() is some(number) and to_float(least) <= number <= to_float(most) {
       on.enter(Mm.from_float(number, rounding) else panic("a number within bounds fits"))
     } else {
-      refuse(name else label, "from {least} to {most} mm")
+      refuse(name else label, "has to be from {least} to {most} mm.")
     }
   }
 
@@ -41,7 +42,7 @@ pub view WholeField(label: Str, name: Str, shown: Int, bounds: (Int, Int), on.en
     if entry.to_int() is some(number) and least <= number <= most {
       on.enter(number)
     } else {
-      refuse(name, "a whole number from {least} to {most}")
+      refuse(name, "has to be a whole number from {least} to {most}.")
     }
   }
 
@@ -54,6 +55,6 @@ view Field(label: Str, name: Str, shown: Str, on.enter: Text, ...input) {
     <input type="number" aria-label={name} value={shown} on.change={on.enter(value)} .../>
   </label>
   if @refusal is some(refused) and refused.field == name {
-    <p role="alert">"{name} has to be {refused.wanted}."</p>
+    <p role="alert">"{name} {refused.reason}"</p>
   }
 }
