@@ -124,11 +124,21 @@ fn audit_verdict(tab: BrowserTab, panel: Str, segments: [Segment], aim: Target) 
   expect text(tab, "{panel} .caveat") == (if badge is "Stalled" | "Stopped" { caveat } else { "" })
 }
 
+// A failure comes with something to try, unless the search has shown that nothing can help.
+fn audit_advice(tab: BrowserTab, panel: Str) {
+  has_failed = text(tab, "{panel} .badge") is "Stalled" | "Stopped"
+  is_ruled_out = text(tab, ".reach h2") == "The target is out of reach"
+  remark = text(tab, "{panel} .remark")
+  expect ["Try", "starting pose", "damping"].any(word => remark.contains(word))
+    == (has_failed and not is_ruled_out)
+}
+
 // Holds the whole page to its rules, for this leg and this target.
 pub fn audit(tab: BrowserTab, segments: [Segment], aim: Target) {
   for panel in panels {
     audit_legs(tab, panel, segments)
     audit_verdict(tab, panel, segments, aim)
+    audit_advice(tab, panel)
   }
 
   if text(tab, ".reach h2") == "The target is within reach" {

@@ -66,6 +66,7 @@ test "a search that runs out of budget doesn't call the target out of reach" {
   enter(tab, "Forward", "0")
   enter(tab, "Down", "42.9")
   expect text(tab, ".reach h2") == "Reach is undecided" and tab.count(css(".caveat")) == 2
+  expect tab.texts(css(".detail")).all(detail => detail.contains(". Try "))
 }
 
 test "a target that a bent knee can't stretch to isn't said to be near enough" {
