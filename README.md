@@ -29,6 +29,8 @@ The browser remembers the setup. "My leg" brings back the latest one whose lengt
 
 **A stall is never presented as proof that the target is unreachable.** An attempt has no such outcome, and "out of reach" comes only from a separate search. Proved: if the search says so, no whole-degree pose within the limits lands, and any pose that it offers is within the limits, lands, and is exported unchanged. It's only tested that the search reaches an answer, that the page shows the answer for the present target, and that each stall says it shows nothing about reach. The search has a budget, and the page says "undecided" if that runs out. A leg with four joints can use it up near the edge of its reach, or well inside it if the tolerance is tiny beside the leg.
 
+**A failure comes with advice, unless the search has ruled the target out.** Proved: there's advice exactly when an attempt has stalled or been stopped, and the search hasn't said "out of reach". So it stays while the target is undecided or not yet searched. Its words are only tested, as is that the page passes on the search's present answer and advises nothing in a stall's cause.
+
 **Entering one limit never changes the other, and an entry that's refused changes nothing.** Proved: a minimum is refused exactly when it's above its joint's maximum, a maximum exactly when it's below the minimum, and one that's taken leaves the other as it was. It's only tested that the page then leaves the fields, the kept legs and Undo alone, and that its notice names the limit that's in the way.
 
 These are proved too:
@@ -56,7 +58,7 @@ The page tests read the drawings back into millimeters and degrees, press each C
 
 | In site/src | |
 |-|-|
-| rules/ | The leg, the methods, attempts, the search and the kept legs, with all the claims but those about copying. Start at leg.stet and attempt.stet. |
+| rules/ | The leg, the methods, attempts, the search and the kept legs, with all the claims but those about copying and advice. Start at leg.stet and attempt.stet. |
 | drawing/ | Plain functions that turn those into shapes and words. |
 | state/ | The setup and its history, playback, dragging and keys. |
 | views/ | The markup, each file with its own styles. |

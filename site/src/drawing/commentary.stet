@@ -1,7 +1,8 @@
 // What the page says about an attempt at each step.
-import ../rules/attempt { Attempt }
+import ../rules/attempt { Attempt, Outcome }
 import ../rules/leg { Leg }
-import ../rules/methods
+import ../rules/methods { Method }
+import ../rules/search { Finding }
 import ../rules/servos
 import ../rules/stall { Cause, Move }
 import ./words { joint_name }
@@ -18,7 +19,7 @@ pub fn remark(run: Attempt, step: Size) -> Remark {
     :stalled(cause) => on_stall(run, cause)
     :out_of_steps => Remark {
       headline: "Stopped after {run.step_count()} steps",
-      detail: "It was still moving, but hadn’t landed. {advice(run)}",
+      detail: "It was still moving, but hadn’t landed.",
     }
   }
 }
@@ -59,7 +60,7 @@ fn on_stall(run: Attempt, cause: Cause) -> Remark {
       } else {
         "Stalled with the leg folded flat"
       },
-      detail: "The leg lies along the line to the target, so every joint can only swing the foot sideways. Try bending the starting pose off that line.",
+      detail: "The leg lies along the line to the target, so every joint can only swing the foot sideways.",
     }
     :at_limits(joints) => Remark {
       headline: if joints.size == 1 {
@@ -67,27 +68,37 @@ fn on_stall(run: Attempt, cause: Cause) -> Remark {
       } else {
         "Stalled by joint limits"
       },
-      detail: "It’s pushing against {limits(run.end, joints)}, and never backs off to find another way. Try another starting pose.",
+      detail: "It’s pushing against {limits(run.end, joints)}, and never backs off to find another way.",
     }
     :rounding => Remark {
       headline: "Stalled by rounding",
-      detail: "Its exact angles are within tolerance, but the servos take whole degrees, and those miss by {miss(run)}. Try another starting pose.",
+      detail: "Its exact angles are within tolerance, but the servos take whole degrees, and those miss by {miss(run)}.",
     }
     :twitching => Remark {
       headline: "Stalled in a twitch",
-      detail: "It overshoots, and keeps coming back to the same poses. {advice(run)}",
+      detail: "It overshoots, and keeps coming back to the same poses.",
     }
     :faded => Remark {
       headline: "Stalled as its moves faded",
-      detail: "Its turns have shrunk until they get it almost nowhere. {advice(run)}",
+      detail: "Its turns have shrunk until they get it almost nowhere.",
     }
   }
 }
 
-fn advice(run: Attempt) -> Str {
-  if run.method == :ccd { return "Try another starting pose." }
-  if run.outcome == :stalled(:twitching) { return "Try more damping." }
-  "Try another starting pose, or change the damping."
+// What to try after a failure. `finding` is none if the target hasn't been searched yet.
+pub fn advice(run: Attempt, step: Size, finding: Finding?) -> Str? {
+  // No starting pose or damping can land on a target that the search has ruled out.
+  claim (result is not none) == (run.has_failed_at(step) and finding is not some(:unreachable))
+
+  if not run.has_failed_at(step) or finding is some(:unreachable) { return none }
+  remedy(run.outcome, run.method)
+}
+
+table remedy(outcome: Outcome, method: Method) -> Str {
+  :stalled(:in_line)                | _    => "Try bending the starting pose off that line."
+  :stalled(:twitching)              | :dls => "Try more damping."
+  :stalled(:faded) or :out_of_steps | :dls => "Try another starting pose, or change the damping."
+  _                                 | _    => "Try another starting pose."
 }
 
 // A leg that's in line has each lower joint either open or doubled back.

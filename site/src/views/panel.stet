@@ -3,6 +3,7 @@ import ../drawing/commentary
 import ../rules/attempt { Attempt, Outcome }
 import ../state/bench
 import ../state/playback
+import ../state/reach
 import ./handles { Handles }
 import ./readout { Readout }
 import ./scene { Scene }
@@ -21,7 +22,10 @@ pub view Panel(run: Attempt) {
     </Handles>
     <div class="remark" aria-live={if playback.is_playing { "off" } else { "polite" }}>
       <h3>{@remark.headline}</h3>
-      <p class="detail">{@remark.detail}</p>
+      <p class="detail">
+        {@remark.detail}
+        if commentary.advice(run, playback.step, reach.finding) is some(advice) { " {advice}" }
+      </p>
       if run.has_failed_at(playback.step) {
         <p class="caveat muted">"This doesn’t show that the target is out of reach."</p>
       }
