@@ -1,6 +1,8 @@
-import test_tabs { BrowserTab, css, open_tab }
-import ./reading { text }
+import test_tabs { BrowserTab, css, open_tab, wait }
+import ./auditing { open_with }
+import ./reading { enter, text }
 import ./rules/examples { Example }
+import ./rules/samples { random_setup }
 
 with test_tabs
 
@@ -42,4 +44,79 @@ test "each example's answer is in sight on a laptop" {
 test "the key explains the green pose" {
   tab = open_tab("/")
   expect text(tab, ".guide li:has(.swatch-solution)") == "A pose that lands, found by the search"
+}
+
+test "any leg of up to three joints has its answer in sight, and its side views hold still" {
+  set_time_limit(120s)
+
+  // None of these seeds gives four joints.
+  given = random_setup(each(0, 1, 3, 4, 6, 7, 142, 181))
+  tab = open_with(given)
+  tab.resize(laptop_width, laptop_height)
+  stages = tab.bounding_boxes(css(".stage"))
+
+  // The words change with the step and with the verdict, and a drag can't have the picture move.
+  for (field, entry) in [("Step shown", "0"), ("Step shown", "300"), ("Down", "-5000")] {
+    enter(tab, field, entry)
+    expect_answer_in_sight(tab, given.start.joint_count())
+    expect tab.bounding_boxes(css(".stage")) == stages
+  }
+}
+
+test "the answer is in sight with the widest numbers, beside a scroll bar" {
+  tab = open_tab("/")
+  tab.resize(laptop_width - 17, laptop_height)
+  for joint in ["Hip", "Knee", "Ankle"] {
+    enter(tab, "{joint} minimum", "-180")
+    enter(tab, "{joint} maximum", "-100")
+  }
+
+  for (forward, down, verdict) in [("28", "-51", "within"), ("-5000", "-5000", "out of")] {
+    enter(tab, "Forward", forward)
+    enter(tab, "Down", down)
+    expect text(tab, ".reach h2") == "The target is {verdict} reach"
+    for step in ["0", "300"] {
+      tab.type("Step shown", step)
+      expect_answer_in_sight(tab, 3)
+    }
+  }
+}
+
+test "the notice after a copy doesn't cover the answer" {
+  tab = open_tab("/")
+  tab.resize(laptop_width, laptop_height)
+  tab.click(css(".dls .copy"))
+  wait(1s)
+  notice = tab.bounding_box(css(".toast"))
+  expect not tab.bounding_boxes(css(".panel, .reach")).any(part => part.overlaps(notice))
+}
+
+test "a side view stays large on a laptop, and fills its panel on a phone or a tall screen" {
+  tab = open_tab("/")
+  tab.resize(laptop_width, laptop_height)
+  expect tab.bounding_box(css(".ccd .stage")).height >= 320.0
+
+  for (width, height) in [(390, 660), (840, 390), (1920, 1080)] {
+    tab.resize(width, height)
+    expect tab.bounding_box(css(".ccd .stage")).width == tab.bounding_box(css(".ccd .remark")).width
+  }
+}
+
+test "every pale leg that's drawn is in the key" {
+  tab = open_tab("/")
+  tab.click("Against the limits")
+  var drawn = Set<Text>()
+  for step in ["0", "42"] {
+    tab.type("Step shown", step)
+    for place in 1..=tab.count(css(".dls .stage > svg > polyline")) {
+      line = ".dls .stage > svg > polyline:nth-of-type({place})"
+      name = reading.attribute(tab, line, "class")
+
+      // A leg starts at the hip.
+      if reading.rounded_places(tab, line)[0] == (0, 0) { drawn.add(name.replace("-pose", "")) }
+    }
+  }
+
+  expect drawn.size == 3
+  for name in drawn { expect tab.count(css(".guide .swatch-{name}")) == 1 }
 }
