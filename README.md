@@ -14,7 +14,7 @@ It's written in Stet, whose pages are experimental. It has only been tried in Ch
 1. Pick an example, or enter your own leg: two to four joints, each with its limits and the length of the segment below it.
 2. Drag the green target in either view, and both legs follow. Escape calls a drag off.
 3. Rewind, and step or play. The pale leg is the next pose, a solid arrow is one joint's turn, and a red dashed one is the part that a limit refuses.
-4. If a method stalls, drag the squares to bend the starting pose, and play again. The strip under the views says whether any pose could land, and offers one.
+4. If a method stalls, drag the squares to bend the starting pose, and play again. The strip under the views says whether any pose could land, and offers one, which is drawn in green.
 5. Copy the angles, as in `54, -40, 37`. They're hip first. Any step can be copied, and the page says whether those angles land. During play you get the angles on the gauges, which are those of the last step that was reached.
 
 The browser remembers the setup. "My leg" brings back the latest one whose lengths or limits weren't an example's. Changing an example's lengths or limits starts a new leg, and the ones before it all stay under "Earlier legs".
@@ -52,6 +52,7 @@ The page tests read the drawings back into millimeters and degrees, press each C
 - **Both methods are the plain ones,** which clamp at a limit and don't plan round it, since their stalls are the point. Damped least squares scales a step down until no joint turns more than 20°.
 - **An attempt stalls** when every joint is back within 0.005° of where it was one to four rounds earlier. Otherwise it's stopped after 300 steps.
 - **Lengths are kept to the nearest 0.1 mm,** a tolerance is rounded down to that, and limits are whole degrees. A number takes effect at Enter, when you leave its field, or when you start a drag. A limit that crosses the other is refused, with a notice for six seconds, and the old number comes back. Equal limits lock the joint. Errors are rounded up, so that a miss doesn't read as within tolerance.
+- **The answer is in sight on a laptop.** In a window of 1366 by 768, a leg of up to three joints shows both side views, outcomes and sets of angles, and the search's verdict, without scrolling. A shorter window shrinks the side views until it's about 700 pixels high, and then scrolls. In such windows, the notice after a copy is at the bottom left, clear of the verdict.
 - **Nothing collides.** The leg can pass through itself and the body.
 
 ## The code

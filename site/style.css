@@ -50,6 +50,16 @@ main { grid-area: main; display: grid; grid-template-columns: minmax(0, 1fr); ga
   background: var(--card);
 }
 
+/* A laptop's window is short, so the page tightens to keep the search's verdict in sight. The views
+   that are in <main> have their own rules for the same sizes. */
+@media (width >= 72rem) and (height < 62rem) {
+  .page { row-gap: 0.4rem; padding-top: 0.4rem; }
+  main, .panels { row-gap: 0.4rem; }
+
+  /* In their usual corner they'd cover the verdict's buttons. */
+  .toasts { --toasts-inset: auto auto 0.5rem 1rem; width: 19rem; }
+}
+
 @media (width < 72rem) {
   .page { grid-template: "masthead" "main" "editor" "appendix" / minmax(0, 1fr); }
 }

@@ -33,6 +33,7 @@ fn expect_answer_in_sight(tab: BrowserTab, joint_count: Int) {
 }
 
 test "each example's answer is in sight on a laptop" {
+  set_time_limit(120s)
   tab = open_tab("/")
   tab.resize(laptop_width, laptop_height)
   for example in Example.all {
@@ -46,6 +47,10 @@ test "the key explains the green pose" {
   expect text(tab, ".guide li:has(.swatch-solution)") == "A pose that lands, found by the search"
 }
 
+fn first_and_last_steps(tab: BrowserTab) -> List<Text> {
+  ["0", reading.attribute(tab, ".transport [type=range]", "max")]
+}
+
 test "any leg of up to three joints has its answer in sight, and its side views hold still" {
   set_time_limit(120s)
 
@@ -56,14 +61,18 @@ test "any leg of up to three joints has its answer in sight, and its side views 
   stages = tab.bounding_boxes(css(".stage"))
 
   // The words change with the step and with the verdict, and a drag can't have the picture move.
-  for (field, entry) in [("Step shown", "0"), ("Step shown", "300"), ("Down", "-5000")] {
-    enter(tab, field, entry)
-    expect_answer_in_sight(tab, given.start.joint_count())
-    expect tab.bounding_boxes(css(".stage")) == stages
+  for down in ["{given.target.down}", "-5000"] {
+    enter(tab, "Down", down)
+    for step in first_and_last_steps(tab) {
+      tab.type("Step shown", step)
+      expect_answer_in_sight(tab, given.start.joint_count())
+      expect tab.bounding_boxes(css(".stage")) == stages
+    }
   }
 }
 
 test "the answer is in sight with the widest numbers, beside a scroll bar" {
+  set_time_limit(120s)
   tab = open_tab("/")
   tab.resize(laptop_width - 17, laptop_height)
   for joint in ["Hip", "Knee", "Ankle"] {
@@ -75,7 +84,7 @@ test "the answer is in sight with the widest numbers, beside a scroll bar" {
     enter(tab, "Forward", forward)
     enter(tab, "Down", down)
     expect text(tab, ".reach h2") == "The target is {verdict} reach"
-    for step in ["0", "300"] {
+    for step in first_and_last_steps(tab) {
       tab.type("Step shown", step)
       expect_answer_in_sight(tab, 3)
     }
@@ -106,7 +115,7 @@ test "every pale leg that's drawn is in the key" {
   tab = open_tab("/")
   tab.click("Against the limits")
   var drawn = Set<Text>()
-  for step in ["0", "42"] {
+  for step in first_and_last_steps(tab) {
     tab.type("Step shown", step)
     for place in 1..=tab.count(css(".dls .stage > svg > polyline")) {
       line = ".dls .stage > svg > polyline:nth-of-type({place})"

@@ -4,6 +4,7 @@ li { display: grid; grid-template-columns: 1.6rem 1fr; align-items: center; gap:
 
 .swatch-start { height: 5px; border-radius: 3px; background: var(--casing-edge); }
 .swatch-next { height: 10px; border-radius: 5px; background: var(--both-methods); opacity: 0.3; }
+.swatch-solution { height: 7px; border-radius: 4px; background: var(--goal); opacity: 0.4; }
 .swatch-made { border-top: 2px solid var(--ink); }
 .swatch-blocked { border-top: 2px dashed var(--blocked); }
 .swatch-error { border-top: 2px dotted var(--ink); }

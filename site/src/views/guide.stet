@@ -5,6 +5,7 @@ import ../state/keys
 table Mark | meaning: Str {
   start    | "The starting pose"
   next     | "The pose after the next step"
+  solution | "A pose that lands, found by the search"
   made     | "Where one joint’s turn swings the foot"
   blocked  | "The part of a turn that a limit refuses"
   limit    | "A joint that’s at its limit"

@@ -21,3 +21,13 @@
   border-radius: 2px;
   background: var(--paper);
 }
+
+/* The side view gets the height that the rest of the answer leaves at its wordiest. That doesn't
+   follow the words themselves, or the picture would change size in the middle of a drag. */
+@media (width >= 72rem) and (height < 62rem) {
+  .stage {
+    --height: max(100dvh - 27rem, 17rem);
+    max-width: calc(var(--height) * 560 / 410);
+    margin-inline: auto;
+  }
+}

@@ -16,10 +16,12 @@ pub view Panel(run: Attempt) {
       <hgroup><h2>{run.method.title}</h2><p>{run.method.habit}</p></hgroup>
       <Badge outcome={run.outcome_at(playback.step)}/>
     </header>
-    <p class="hint">"Drag the green target, or a square to bend the starting pose."</p>
-    <Handles>
-      <Scene run={run} step={playback.step} progress={playback.progress} camera={bench.framing}/>
-    </Handles>
+    <div class="picture">
+      <p class="hint">"Drag the green target, or a square to bend the starting pose."</p>
+      <Handles>
+        <Scene run={run} step={playback.step} progress={playback.progress} camera={bench.framing}/>
+      </Handles>
+    </div>
     <div class="remark" aria-live={if playback.is_playing { "off" } else { "polite" }}>
       <h3>{@remark.headline}</h3>
       <p class="detail">

@@ -7,3 +7,9 @@ b { white-space: nowrap; }
 
 .yes h2 { color: var(--goal); }
 .no h2 { color: var(--blocked); }
+
+@media (width >= 72rem) and (height < 62rem) {
+  .reach { padding-block: 0.3rem; }
+  .verdict { display: flex; align-items: center; gap: 1rem; min-height: 2.4rem; }
+  h2 { flex: none; }
+}

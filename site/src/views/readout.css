@@ -29,3 +29,7 @@ dd { margin: 0; font-weight: 600; white-space: nowrap; }
   border-radius: 3px;
   background: var(--method);
 }
+
+@media (width >= 72rem) and (height < 62rem) {
+  .readout { padding-block: 0.3rem; }
+}
