@@ -25,7 +25,7 @@ The browser remembers the setup. "My leg" brings back the latest one whose lengt
 
 **No shown pose breaks a joint limit.** Proved: a `Leg` can't be made with a joint outside its limits, and its exported angles are the nearest whole degrees and are within them too. A saved one is checked as it's read. That the page draws its legs faithfully is only tested.
 
-**Success is declared only if the exported angles land.** Proved: at every step, an attempt says that it has landed exactly when that pose's whole-degree angles put the foot within tolerance. The text that a Copy button writes reads back as just those angles of its pose, and the page writes nothing else to the clipboard. The notice after a copy is marked as a success only if they land, and as an error if the browser refused to copy. That each button is given the pose and target that are showing is only tested, as are the rounding of a typed tolerance and the wording of the badges and notices. The wording for a refused copy isn't tested.
+**Success is declared only if the exported angles land.** Proved: at every step, an attempt says that it has landed exactly when that pose's whole-degree angles put the foot within tolerance. The text that a Copy button writes reads back as just those angles of its pose, and the page writes nothing else to the clipboard. The notice after a copy is marked as a success only if they land, and as an error if the browser refused to copy. A refusal's notice has the angles in it, and doesn't begin with "Copied". That each button is given the pose and target that are showing is only tested, as are the rounding of a typed tolerance and the rest of the badges' and notices' wording. The test of a refusal uses a stand-in for the clipboard.
 
 **A stall is never presented as proof that the target is unreachable.** An attempt has no such outcome, and "out of reach" comes only from a separate search. Proved: if the search says so, no whole-degree pose within the limits lands, and any pose that it offers is within the limits, lands, and is exported unchanged. It's only tested that the search reaches an answer, that the page shows the answer for the present target, and that each stall says it shows nothing about reach. The search has a budget, and the page says "undecided" if that runs out. A leg with four joints can use it up near the edge of its reach, or well inside it if the tolerance is tiny beside the leg.
 
@@ -61,7 +61,7 @@ The page tests read the drawings back into millimeters and degrees, press each C
 |-|-|
 | rules/ | The leg, the methods, attempts, the search and the kept legs, with all the claims but those about copying and advice. Start at leg.stet and attempt.stet. |
 | drawing/ | Plain functions that turn those into shapes and words. |
-| state/ | The setup and its history, playback, dragging and keys. |
+| state/ | The setup and its history, playback, dragging, keys and the clipboard. |
 | views/ | The markup, each file with its own styles. |
 | *.tests | The page tests. |
 

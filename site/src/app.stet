@@ -1,6 +1,7 @@
 import widgets/toasts
 import widgets/tooltips
 import ./state/bench
+import ./state/copier { BrowserCopier, Copier }
 import ./state/dragging
 import ./state/keys
 import ./views/chart { Chart }
@@ -12,8 +13,11 @@ import ./views/reach_report { ReachReport }
 import ./views/readout
 import ./views/transport { Transport }
 
+with Copier = BrowserCopier {}
+
 // Only one action copies anything, so its claims cover all that's copied.
-claim never uses Clipboard except [readout.copy_angles]
+claim never uses Copier except [readout.copy_angles]
+claim never uses Clipboard except [Copier.write]
 
 view Page() {
   <div class="page" on.keydown={keys.press(event)} on.keydown.escape={dragging.call_off()}>

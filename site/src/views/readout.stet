@@ -5,6 +5,7 @@ import ../drawing/words
 import ../rules/leg { Leg, Segment }
 import ../rules/servos
 import ../rules/target { Target }
+import ../state/copier { Copier }
 import ./loupe { Loupe }
 
 pub view Readout(pose: Leg, target: Target) {
@@ -49,18 +50,22 @@ action copy_angles(pose: Leg, target: Target) {
   queue if running
 
   spec exported = servos.angles_for(pose)
-  claim before Clipboard.write(copied) { servos.reads_as(copied, exported) }
+  claim before Copier.write(copied) { servos.reads_as(copied, exported) }
   claim before toasts.show(_, kind: kind) {
     kind == :error
       or (kind == :success) == servos.is_within_tolerance(pose.segments, exported, target)
   }
 
   // If the browser refuses, the clipboard still has older angles, so no notice may say otherwise.
-  claim before toasts.show(_, kind: kind) { kind == :error or Clipboard.write returned true }
+  claim before toasts.show(_, kind: kind) { kind == :error or Copier.write returned :copied }
+  claim before toasts.show(notice) {
+    Copier.write returned :copied
+      or (not notice.starts_with("Copied") and notice.contains(servos.export_text(exported)))
+  }
 
   angles = servos.angles_for(pose)
   text = servos.export_text(angles)
-  if not await Clipboard.write(text) {
+  if await Copier.write(text) is not :copied {
     toasts.show(
       "This browser wouldn’t copy the angles. They are {text}.",
       kind: :error,
