@@ -51,7 +51,7 @@ The page tests read the drawings back into millimeters and degrees, press each C
 - **Angles are the joints' own.** At 0° the hip points straight down and any other joint is straight, and positive is counterclockwise. A servo whose center is 90°, or that's mounted backward, needs that allowed for in the firmware.
 - **Both methods are the plain ones,** which clamp at a limit and don't plan round it, since their stalls are the point. Damped least squares scales a step down until no joint turns more than 20°.
 - **An attempt stalls** when every joint is back within 0.005° of where it was one to four rounds earlier. Otherwise it's stopped after 300 steps.
-- **Lengths are kept to the nearest 0.1 mm,** a tolerance is rounded down to that, and limits are whole degrees. A number takes effect at Enter, when you leave its field, or when you start a drag. A limit that crosses the other is refused, with a notice for six seconds, and the old number comes back. Equal limits lock the joint. Errors are rounded up, so that a miss doesn't read as within tolerance.
+- **Lengths are kept to the nearest 0.1 mm,** a tolerance is rounded down to that, and limits are whole degrees. A number takes effect at Enter, when you leave its field, or when you start a drag. A limit that crosses the other is refused, and the old number comes back. Its notice stays for six seconds, or until that joint's limits change. Equal limits lock the joint. Errors are rounded up, so that a miss doesn't read as within tolerance.
 - **The answer is in sight on a laptop.** In a window of 1366 by 768, a leg of up to three joints shows both side views, outcomes and sets of angles, and the search's verdict, without scrolling. A shorter window shrinks the side views until it's about 700 pixels high, and then scrolls. In such windows, the notice after a copy is at the bottom left, clear of the verdict.
 - **Nothing collides.** The leg can pass through itself and the body.
 

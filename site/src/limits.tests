@@ -73,6 +73,16 @@ test "a range that's beyond the old one is entered from its far end" {
   expect ending(tab, ".dls") == "Landed in 4 steps at 19, 20, 33"
 }
 
+test "the notice goes once the limit that it names has changed" {
+  tab = open_tab("/")
+  for button in ["Against the limits", "Undo"] {
+    enter(tab, "Knee minimum", "140")
+    expect notice(tab, "Knee") != ""
+    tab.click(button)
+    expect notice(tab, "Knee") == ""
+  }
+}
+
 // What's in the fields, what's shown beside them, and what's saved.
 fn snapshot(tab: BrowserTab) -> List<Text> {
   titles.map(title => joint(tab, title))

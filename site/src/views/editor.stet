@@ -78,6 +78,13 @@ view JointFields(joint: Int, segment: Segment, angle: Int) {
     }
   }
 
+  // A notice quotes a limit, which Undo or an example may replace.
+  task withdraw_stale_notice {
+    restart on segment.low, segment.high
+
+    for limit in ["minimum", "maximum"] { number_field.withdraw_notice("{@title} {limit}") }
+  }
+
   <div class="joint" role="group" aria-label={@title}>
     <h3>{@title}</h3>
     <MmField

@@ -15,6 +15,10 @@ pub action refuse(field: Text, reason: Text) {
   @refusal = none
 }
 
+pub fn withdraw_notice(field: Str) {
+  if @refusal is some(refused) and refused.field == field { @refusal = none }
+}
+
 // `name` is for a field whose label alone doesn't say which one it is.
 pub view MmField(
   label: Str,
