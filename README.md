@@ -19,6 +19,18 @@ It's written in Stet, whose pages are experimental. It has only been tried in Ch
 
 The browser remembers the setup. "My leg" brings back the latest one whose lengths or limits weren't an example's. Changing an example's lengths or limits starts a new leg, and the ones before it all stay under "Earlier legs".
 
+## Planning a stride
+
+A setup has one to twelve footholds, which share the tolerance. The fields, dragging, playback, chart, verdict and "Copy angles" concern the selected one. Select one from the list beside the playback controls, in a side view, or in the table. That isn't an edit.
+
+- **Each method follows on** from its own last whole-degree angles at the foothold before, landed or not. Bending the starting pose at a later foothold, or "Start from this pose", gives it one of its own, for both methods, and "Follow on" takes that away. A bend begins from the pose in the view that you drag, and the sliders show least squares'.
+- **"Add a foothold"** puts one after the selected one, in the same place. If you remove the first, the next inherits its starting pose, unless it has its own. A change to the leg applies to every starting pose.
+- **The table** has a row for each foothold, when there are several. A row's turn is the largest plain difference of any joint from the row before, and the first row's is from the last. A tie goes to the joint that's nearest the hip.
+- **"Copy stride"** copies a method's rows, one to a line, whichever step is showing. Its notice is a success if they all land, and otherwise names the footholds that miss.
+- **Walk** loops both legs through their rows and traces the foot's whole path, until you stop it, edit, select or use playback. Meanwhile no single pose is called landed or offered for copying.
+
+Undo, a reload and the kept legs cover the whole stride. A setup that was saved before there were strides opens as one foothold.
+
 ## The rules that it keeps
 
 **Segments never change length.** Proved: every pose of an attempt, including the frames between steps, has the starting pose's lengths and limits.
@@ -32,6 +44,10 @@ The browser remembers the setup. "My leg" brings back the latest one whose lengt
 **A failure comes with advice, unless the search has ruled the target out.** Proved: there's advice exactly when an attempt has stalled or been stopped, and the search hasn't said "out of reach". So it stays while the target is undecided or not yet searched. Its words are only tested, as is that the page passes on the search's present answer and advises nothing in a stall's cause.
 
 **Entering one limit never changes the other, and an entry that's refused changes nothing.** Proved: a minimum is refused exactly when it's above its joint's maximum, a maximum exactly when it's below the minimum, and one that's taken leaves the other as it was. It's only tested that the page then leaves the fields, the kept legs and Undo alone, and that its notice names the limit that's in the way.
+
+**Changing a foothold's place or starting pose never changes the angles at an earlier one,** and an attempt that follows on starts at exactly the row before.
+
+**A stride is called a success only if every row that it copies lands on its own foothold.**
 
 These are proved too:
 
