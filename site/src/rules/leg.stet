@@ -2,7 +2,7 @@
 // angle of 0 points the first segment straight down, and lines any other up with the one above it.
 // A positive angle turns counterclockwise, which swings a hanging leg forward.
 import json { Json }
-import ./point { Point }
+import ./point { Point, shortest_turn }
 
 pub const fewest_segments = 2
 pub const most_segments = 4
@@ -91,6 +91,33 @@ pub fn Leg.turned(self, turns: [Int]) -> Leg {
   }
 
   Leg(@segments, List.filled_by(turns.size, joint => @ticks[joint] + turns[joint]))
+}
+
+spec fn is_bent_only_at(joint: Int, from: Leg, to: Leg) -> Bool {
+  to.segments == from.segments
+    and every kept in 0..from.ticks.size { kept == joint or to.ticks[kept] == from.ticks[kept] }
+}
+
+pub fn Leg.with_angle(self, joint: Int, degrees: Int) -> Leg {
+  claim is_bent_only_at(joint, self, result)
+  claim result.ticks[joint] == stopping_place(@segments[joint], degrees * 1000)
+
+  var ticks = copy @ticks
+  ticks[joint] = degrees * ticks_per_degree
+  Leg(@segments, ticks)
+}
+
+// Bends one joint, so that its segment points as nearly as it can at a place.
+pub fn Leg.with_segment_aimed(self, joint: Int, place: Point) -> Leg {
+  claim is_bent_only_at(joint, self, result)
+
+  turn = (place - @points()[joint]).bearing() - @bearing(joint)
+
+  // Measuring from the middle of the range sends a place that's outside it to the nearer limit.
+  segment = @segments[joint]
+  middle = F64(segment.low + segment.high) / 2.0
+  angle = middle + shortest_turn(@degrees(joint) + turn - middle)
+  @with_angle(joint, nearest_int(angle))
 }
 
 // Whether each joint of a pose is between its angles in two others.

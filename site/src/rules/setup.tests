@@ -1,3 +1,4 @@
+import json
 import ./samples { simple_leg }
 
 const sample = Setup {
@@ -23,12 +24,57 @@ test "adding a segment and removing it changes nothing" {
 
 test "a segment is aimed from its own joint, and stops at the nearer limit" {
   // The knee is at (100, 0).
-  expect sample.with_segment_aimed(1, Point { x: 100.0, y: 500.0 }).start == simple_leg(90, -90)
-  expect sample.with_segment_aimed(1, Point { x: 150.0, y: -10.0 }).start == simple_leg(90, 0)
-  expect sample.with_segment_aimed(1, Point { x: 50.0, y: -10.0 }).start == simple_leg(90, -150)
+  expect sample.start.with_segment_aimed(1, Point { x: 100.0, y: 500.0 }) == simple_leg(90, -90)
+  expect sample.start.with_segment_aimed(1, Point { x: 150.0, y: -10.0 }) == simple_leg(90, 0)
+  expect sample.start.with_segment_aimed(1, Point { x: 50.0, y: -10.0 }) == simple_leg(90, -150)
 }
 
 test "a target goes to the nearest tenth of a millimeter, and no further than can be typed" {
-  moved = sample.with_target_at(Point { x: -12.36, y: 9000.0 })
+  moved = sample.with_target_at(0, Point { x: -12.36, y: 9000.0 })
   expect moved.target == Target { forward: -12.4, down: 5000.0, tolerance: 2.0 }
+}
+
+// The second foothold follows on, and the third has its own starting pose.
+const three = Setup {
+  ..sample,
+  later: [
+    LaterFoothold { forward: 10.0, down: 140.0 },
+    LaterFoothold { forward: 20.0, down: 130.0, own_start: simple_leg(5, -100) },
+  ],
+}
+
+fn forwards(given: Setup) -> List<Offset> { given.targets().map(aim => aim.forward) }
+
+test "a foothold is added after another, in the same place, and follows on" {
+  expect forwards(three.with_foothold_after(0)) == [0.0, 0.0, 10.0, 20.0]
+  added = three.with_foothold_after(2)
+  expect added.target_at(3) == Target { forward: 20.0, down: 130.0, tolerance: 2.0 }
+  expect added.own_start(3) is none and added.without_foothold(3) == three
+}
+
+test "a foothold that becomes the first inherits the starting pose, unless it has its own" {
+  two = three.without_foothold(0)
+  expect forwards(two) == [10.0, 20.0] and two.start == sample.start
+  expect two.without_foothold(0).start == simple_leg(5, -100)
+}
+
+test "a change to the leg applies to every starting pose" {
+  raised = three.with_low_limit(1, -60) else panic("the limit was refused")
+  expect raised.start.ticks == [90_000, -40_000] and raised.own_start(1) is none
+  expect raised.own_start(2)?.ticks == [5000, -60_000]
+  expect three.with_extra_segment().own_start(2)?.ticks == [5000, -100_000, 0]
+  expect three.with_extra_segment().without_last_segment() == three
+}
+
+test "a saved stride is refused if it has too many footholds, or a pose of another leg" {
+  saved = json.encode(three)
+  expect json.try_decode<Setup>(saved) == three
+
+  (first, some(rest)) = saved.cut_text(`"later":[`) else panic("no later footholds were saved")
+  for (extra, is_read) in [(9, true), (10, false)] {
+    padded = first + `"later":[` + `{"forward":1,"down":2},`.repeat(extra) + rest
+    expect (json.try_decode<Setup>(padded) is not none) == is_read
+  }
+
+  expect json.try_decode<Setup>(first + `"later":[` + rest.replace("-150", "-149")) is none
 }

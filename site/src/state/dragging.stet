@@ -50,8 +50,10 @@ pub fn move(event: PointerEvent) {
 
   place = bench.framing.to_place(in_picture(event) + held.offset)
   match held.part {
-    :target => bench.preview(bench.current.with_target_at(place))
-    :segment(joint) => bench.preview_bend(bench.current.with_segment_aimed(joint, place))
+    :target => bench.preview(bench.current.with_target_at(0, place))
+    :segment(joint) => bench.preview_bend(
+      bench.current.with_start(0, bench.current.start.with_segment_aimed(joint, place))
+    )
   }
 }
 

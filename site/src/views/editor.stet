@@ -117,7 +117,9 @@ view JointFields(joint: Int, segment: Segment, angle: Int) {
         max={segment.high}
         value={angle}
         on.pointerdown={dragging.finish_typing()}
-        on.input={bench.preview_bend(bench.current.with_start_angle(joint, value))}
+        on.input={bench.preview_bend(
+          bench.current.with_start(0, bench.current.start.with_angle(joint, value))
+        )}
         on.change={bench.keep_draft()}
         on.pointercancel={bench.drop_draft()}
       />

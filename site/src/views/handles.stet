@@ -58,5 +58,5 @@ fn nudge(event: KeyEvent) {
 
   event.prevent_default()
   distance = if event.shift { 10.0 } else { 1.0 }
-  bench.apply(bench.current.with_target_at(bench.current.target.point() + direction * distance))
+  bench.apply(bench.current.with_target_at(0, bench.current.target.point() + direction * distance))
 }

@@ -3,7 +3,6 @@ import icons { Icon }
 import ../drawing/words
 import ../rules/leg { Leg }
 import ../rules/servos
-import ../rules/setup { Setup }
 import ../rules/stretch
 import ../rules/target { Target }
 import ../state/bench
@@ -34,7 +33,7 @@ view Reachable(pose: Leg, aim: Target) {
     ", which lands {words.distance(servos.miss(pose, aim))} from it. Where a method fails, that pose is drawn in green."
   </Verdict>
   <div class="row">
-    <button class="small" on.click={bench.apply(Setup { ..bench.current, start: pose })}>
+    <button class="small" on.click={bench.apply(bench.current.with_start(0, pose))}>
       "Start from this pose"
     </button>
     <CopyButton pose={pose} target={aim}/>
