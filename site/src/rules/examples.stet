@@ -1,7 +1,7 @@
 // Setups that each show one thing that can happen to a leg.
 import ./leg { Leg, Segment }
 import ./methods { Damping }
-import ./setup { Setup }
+import ./setup { LaterFoothold, Setup }
 import ./target { Offset, Target, Tolerance }
 
 pub table Example  | title: Str {
@@ -10,6 +10,7 @@ pub table Example  | title: Str {
   against_limits   | "Against the limits"
   lost_in_rounding | "Lost in rounding"
   twitching        | "Twitching"
+  stride           | "A stride"
 }
 
 const walker: List<Segment> = [
@@ -32,6 +33,14 @@ pub fn Example.setup(self) -> Setup {
     :against_limits => reaching(loose_kneed, [10, 25, 15], 30.0, 160.0)
     :lost_in_rounding => reaching(walker, [-10, -50, 30], 120.0, 160.0, tolerance: 0.3)
     :twitching => reaching(loose_kneed, [30, -60, 20], 170.0, 190.0, damping: 5)
+    :stride => Setup {
+      ..reaching(walker, [-10, -50, 30], 60.0, 190.0),
+      later: [
+        LaterFoothold { forward: 0.0, down: 190.0 },
+        LaterFoothold { forward: -60.0, down: 190.0 },
+        LaterFoothold { forward: 0.0, down: 160.0 },
+      ],
+    }
   }
 }
 

@@ -1,8 +1,9 @@
 import ./attempt { Outcome }
 import ./search
+import ./stride
 
 fn outcomes(example: Example) -> List<Outcome> {
-  example.setup().attempts().map(run => run.outcome)
+  stride.for_each_method(example.setup()).flat_map(plan => plan.attempts.map(run => run.outcome))
 }
 
 test "each example ends as its title says" {

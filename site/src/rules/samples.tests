@@ -1,7 +1,7 @@
 // Legs and setups for the tests.
 import random
 import ./leg { Leg, Mm, Segment }
-import ./setup { Setup }
+import ./setup { LaterFoothold, Setup }
 import ./target { Target }
 
 pub const thigh = Segment { length: 100.0, low: -90, high: 90 }
@@ -60,4 +60,23 @@ pub fn random_setup(seed: Int) -> Setup {
     target: Target { forward: leg.to_mm(foot.x), down: leg.to_mm(foot.y), tolerance },
     damping: draw(edit source, 1, 1000),
   }
+}
+
+// The same, with one to eleven more footholds. Some are beyond the leg's reach, and some have their
+// own starting pose.
+pub fn random_stride(seed: Int) -> Setup {
+  first = random_setup(seed)
+  var source = random.new(seed + 1000), later = List<LaterFoothold>()
+  for _ in 0..draw(edit source, 1, 11) {
+    stretch = if source.below(4) == 0 { 1.2 } else { 1.0 }
+    place = random_pose(edit source, first.start.segments).foot() * stretch
+    pose = random_pose(edit source, first.start.segments)
+    later.push(LaterFoothold {
+      forward: leg.to_mm(place.x),
+      down: leg.to_mm(place.y),
+      own_start: if source.below(4) == 0 { pose } else { none },
+    })
+  }
+
+  Setup { ..first, later }
 }

@@ -61,6 +61,14 @@ pub fn angles_for(pose: Leg) -> List<Int> {
   pose.ticks.map(ticks => (ticks + ticks_per_degree / 2).floor_div(ticks_per_degree))
 }
 
+// The pose that the servos take when they're sent those angles.
+pub fn rounded(pose: Leg) -> Leg {
+  claim result.segments == pose.segments
+  claim every joint, angle in angles_for(pose) { result.ticks[joint] == angle * 1000 }
+
+  Leg.from_degrees(pose.segments, angles_for(pose))
+}
+
 // The search's answer is made into a pose to be shown and copied, and that doesn't change it.
 pub proof fn whole_degrees_are_exported_unchanged(segments: [Segment], angles: [Int]) {
   require are_within_limits(segments, angles)

@@ -1,9 +1,8 @@
 // All that a person enters, and the ways to change it. Footholds are counted from 0 in the code,
 // and from 1 on the page.
 import json { Json }
-import ./attempt { Attempt }
 import ./leg { Degrees, Leg, Length, Segment, stopping_place }
-import ./methods { Damping, Method }
+import ./methods { Damping }
 import ./point { Point }
 import ./target { Offset, Target }
 
@@ -40,15 +39,6 @@ pub fn Setup.targets(self) -> List<Target> {
 // Returns none for a foothold that follows on, which the first never does.
 pub fn Setup.own_start(self, foothold: Size) -> Leg? {
   if foothold == 0 { @start } else { @later[foothold - 1].own_start }
-}
-
-pub fn Setup.attempts(self) -> List<Attempt> {
-  claim result.size == 2 and result[0].method == :ccd and result[1].method == :dls
-  claim every run in result {
-    run.start == @start and run.target == @target and run.damping == @damping
-  }
-
-  Method.all.map(method => Attempt(method, @start, @target, @damping))
 }
 
 // Changes to the leg

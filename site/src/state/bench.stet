@@ -5,6 +5,7 @@ import ../drawing/camera { Camera }
 import ../rules/examples { Example }
 import ../rules/setup { Setup }
 import ../rules/shelf { Shelf }
+import ../rules/stride
 import ./playback
 
 const first_setup = Example.easy_step.setup()
@@ -25,13 +26,14 @@ var draft: Setup? = none
 pub live current = @draft else @settled
 pub live has_draft = @draft is not none
 
-pub live attempts = @current.attempts()
+pub live strides = stride.for_each_method(@current)
+pub live attempts = @strides.map(plan => plan.attempts[0])
 
 pub var is_close_up = false
 
 // The view doesn't follow a draft, or it would shift under the pointer.
 pub live framing = if @is_close_up {
-  Camera.close_up(@settled.attempts().flat_map(run => run.places()))
+  Camera.close_up(stride.for_each_method(@settled).flat_map(plan => plan.attempts[0].places()))
 } else {
   Camera(@settled.start.segments, @settled.target.point())
 }

@@ -10,7 +10,7 @@ const view_radius = 42.0
 
 pub view Loupe(pose: Leg, target: Target) {
   live exact = magnified(pose, target)
-  live rounded = magnified(Leg.from_degrees(pose.segments, servos.angles_for(pose)), target)
+  live rounded = magnified(servos.rounded(pose), target)
 
   <svg
     class="loupe"
