@@ -52,3 +52,24 @@ pub fn enter(tab: BrowserTab, field: Str, entry: Str) {
   tab.type(field, entry)
   tab.press("enter")
 }
+
+pub fn select(tab: BrowserTab, number: Int) {
+  tab.type("Selected foothold", "Foothold {number}")
+}
+
+pub fn selected(tab: BrowserTab) -> Int {
+  (tab.value("Selected foothold").to_int() else panic("nothing is selected")) + 1
+}
+
+// What the fields say of each foothold, as in "60.0 190.0". It leaves the selection as it was.
+pub fn foothold_fields(tab: BrowserTab) -> List<Text> {
+  var found = List<Text>()
+  was = selected(tab)
+  for number in 1..=tab.count(css(".transport option")) {
+    select(tab, number)
+    found.push("{tab.value("Forward")} {tab.value("Down")}")
+  }
+
+  select(tab, was)
+  found
+}

@@ -155,3 +155,26 @@ test "the page still works when nothing can be saved" {
   tab.click("Straight knee")
   expect text(tab, ".panel .badge") == "Stalled | Stalled"
 }
+
+// A setup as the page wrote it before there were strides.
+fn single_setup(hip_length: Int) -> Text {
+  `{"start":{"segments":[{"length":HIP.0,"low":-60,"high":90},{"length":90.0,"low":-140,"high":0}],"ticks":[-10000,-50000]},"target":{"forward":40.0,"down":120.0,"tolerance":3.0},"damping":25}`.replace(
+    "HIP",
+    "{hip_length}",
+  )
+}
+
+test "each setup that was saved before there were strides opens as one foothold" {
+  tab = open_tab("/")
+  tab.store(:local, "setup", single_setup(71))
+  tab.store(:local, "shelf", `{"setups":[` + single_setup(71) + "," + single_setup(72) + "]}")
+  tab.reload()
+  expect reading.foothold_fields(tab) == ["40.0 120.0"]
+  expect (tab.value("Tolerance"), tab.value("Damping λ")) == ("3.0", "25")
+
+  tab.click("Add a foothold")
+  tab.click("A stride")
+  tab.reload()
+  expect kept_legs(tab) == ["71.0 -60 90 90.0 -140 0", "72.0 -60 90 90.0 -140 0"]
+  expect reading.foothold_fields(tab) == ["40.0 120.0"]
+}

@@ -18,11 +18,15 @@ pub data Camera { hip: Point, scale: F64 }
 type Bounds { least: Point = Point {}, most: Point = Point {} }
 
 // Shows every pose that the limits allow, so that the view holds still while the target is moved.
-pub fn Camera.new(segments: [Segment], target: Point) -> Camera {
-  bounds = bounds_of(segments)
+pub fn Camera.new(segments: [Segment], targets: [Point]) -> Camera {
+  var bounds = bounds_of(segments)
   camera = fit(bounds)
-  drawn = camera.to_picture(target)
-  if inside(drawn, edge / 2.0) == drawn { camera } else { fit(bounds.including(target)) }
+  drawn = targets.map(target => camera.to_picture(target))
+  if drawn.all(point => inside(point, edge / 2.0) == point) { return camera }
+
+  for target in targets { bounds = bounds.including(target) }
+
+  fit(bounds)
 }
 
 // Shows just the hip and these places, with room for the robot's body.

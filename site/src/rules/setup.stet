@@ -4,7 +4,7 @@ import json { Json }
 import ./leg { Degrees, Leg, Length, Segment, stopping_place }
 import ./methods { Damping }
 import ./point { Point }
-import ./target { Offset, Target }
+import ./target { Offset, Target, Tolerance }
 
 pub const most_footholds = 12
 
@@ -39,6 +39,16 @@ pub fn Setup.targets(self) -> List<Target> {
 // Returns none for a foothold that follows on, which the first never does.
 pub fn Setup.own_start(self, foothold: Size) -> Leg? {
   if foothold == 0 { @start } else { @later[foothold - 1].own_start }
+}
+
+pub fn Setup.with_tolerance(self, tolerance: Tolerance) -> Setup {
+  claim share_leg_and_damping(self, result) and result.foothold_count() == @foothold_count()
+  claim every foothold in 0..@foothold_count() {
+    result.target_at(foothold) == Target { ..@target_at(foothold), tolerance }
+      and result.own_start(foothold) == @own_start(foothold)
+  }
+
+  Setup { ..self, target: Target { ..@target, tolerance } }
 }
 
 // Changes to the leg

@@ -3,6 +3,7 @@
 import ./attempt { Attempt }
 import ./leg { Leg }
 import ./methods { Method }
+import ./point { Point }
 import ./servos
 import ./setup { Setup }
 
@@ -111,3 +112,6 @@ pub fn Stride.largest_turn(self) -> Int {
 
   largest
 }
+
+// Every foothold, and everywhere that a joint or the foot stops.
+pub fn Stride.places(self) -> List<Point> { @attempts.flat_map(run => run.places()) }

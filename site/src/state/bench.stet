@@ -3,6 +3,8 @@ import storage
 import extra/undo { History }
 import ../drawing/camera { Camera }
 import ../rules/examples { Example }
+import ../rules/leg { Leg }
+import ../rules/methods { Method }
 import ../rules/setup { Setup }
 import ../rules/shelf { Shelf }
 import ../rules/stride
@@ -24,21 +26,37 @@ pub live own = @saved_shelf.value
 var draft: Setup? = none
 
 pub live current = @draft else @settled
+pub live has_several = @current.foothold_count() > 1
 pub live has_draft = @draft is not none
 
 pub live strides = stride.for_each_method(@current)
-pub live attempts = @strides.map(plan => plan.attempts[0])
+
+// Selecting isn't an edit, so it's neither saved nor undone. Undo may take away the one chosen.
+var chosen: Size = 0
+pub live selected: Size = min(@chosen, @current.later.size)
+
+pub live target = @current.target_at(@selected)
+pub live attempts = @strides.map(plan => plan.attempts[@selected])
+
+// At a foothold that follows on, each method has a different one.
+pub fn starting_pose(method: Method) -> Leg { @attempts[Int(method)].start }
 
 pub var is_close_up = false
 
-// The view doesn't follow a draft, or it would shift under the pointer.
+// The view doesn't follow a draft or the selection, or it would shift under the pointer.
 pub live framing = if @is_close_up {
-  Camera.close_up(stride.for_each_method(@settled).flat_map(plan => plan.attempts[0].places()))
+  Camera.close_up(stride.for_each_method(@settled).flat_map(plan => plan.places()))
 } else {
-  Camera(@settled.start.segments, @settled.target.point())
+  Camera(@settled.start.segments, @settled.targets().map(aim => aim.point()))
 }
 
 pub fn toggle_close_up() { @is_close_up = not @is_close_up }
+
+pub fn select(foothold: Size) {
+  drop_draft()
+  if foothold != @selected { playback.follow_new_setup() }
+  @chosen = foothold
+}
 
 pub fn preview(next: Setup) {
   if next != @current { playback.follow_new_setup() }
@@ -46,9 +64,10 @@ pub fn preview(next: Setup) {
 }
 
 // Bending rewinds, so that the leg that moves is the one that's being bent.
-pub fn preview_bend(next: Setup) {
+// A bend that turns nothing leaves a foothold following on.
+pub fn preview_bend(from: Leg, to: Leg) {
   playback.rewind()
-  preview(next)
+  preview(if to == from { @current } else { @current.with_start(@selected, to) })
 }
 
 pub fn keep_draft() {
@@ -63,6 +82,23 @@ pub fn drop_draft() { @draft = none }
 pub fn apply(next: Setup) {
   preview(next)
   keep_draft()
+}
+
+// Puts an example or a kept leg on the bench.
+pub fn open(next: Setup) {
+  apply(next)
+  select(0)
+}
+
+pub fn add_foothold() {
+  apply(@current.with_foothold_after(@selected))
+  select(@selected + 1)
+}
+
+// The one that takes its number is selected, or else the last.
+pub fn remove_foothold() {
+  apply(@current.without_foothold(@selected))
+  select(@selected)
 }
 
 pub fn undo_change() {

@@ -1,10 +1,11 @@
 // Dragging the target, or a segment of the starting pose, in either side view.
 import browser
 import ../drawing/camera
+import ../rules/methods { Method }
 import ../rules/point { Point }
 import ./bench
 
-pub type Part = target | segment(Int)
+pub type Part = target | segment(Method, Int)
 
 // `offset` is from the pointer to the part, so that a part that's taken by its edge doesn't jump.
 type Grip { part: Part, pointer: Int, offset: Point }
@@ -14,8 +15,8 @@ var grip: Grip? = none
 // Where a part's handle is in the picture. A segment's is at its lower end.
 pub fn position(part: Part) -> Point {
   bench.framing.to_picture(match part {
-    :target => bench.current.target.point()
-    :segment(joint) => bench.current.start.points()[joint + 1]
+    :target => bench.target.point()
+    :segment(method, joint) => bench.starting_pose(method).points()[joint + 1]
   })
 }
 
@@ -50,10 +51,11 @@ pub fn move(event: PointerEvent) {
 
   place = bench.framing.to_place(in_picture(event) + held.offset)
   match held.part {
-    :target => bench.preview(bench.current.with_target_at(0, place))
-    :segment(joint) => bench.preview_bend(
-      bench.current.with_start(0, bench.current.start.with_segment_aimed(joint, place))
-    )
+    :target => bench.preview(bench.current.with_target_at(bench.selected, place))
+    :segment(method, joint) => {
+      pose = bench.starting_pose(method)
+      bench.preview_bend(pose, pose.with_segment_aimed(joint, place))
+    }
   }
 }
 

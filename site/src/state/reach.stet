@@ -6,12 +6,12 @@ import ./bench
 
 // A search can take too long to repeat at every move of a drag, so it waits for the drop.
 live segments = bench.settled.start.segments
-live target = bench.settled.target
+live target = bench.settled.target_at(bench.selected)
 live searched = search.find_pose(@segments, @target)
 
 // It's none while the page shows something other than what was searched.
 pub live finding: Finding? = if bench.current.start.segments == @segments
-    and bench.current.target == @target {
+    and bench.target == @target {
   @searched
 } else {
   none

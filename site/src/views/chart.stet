@@ -9,7 +9,7 @@ import ../state/playback
 
 pub view Chart() {
   live series = bench.attempts.map(plot.errors)
-  live tolerance = leg.to_float(bench.current.target.tolerance)
+  live tolerance = leg.to_float(bench.target.tolerance)
   live largest = @series.filter_map(errors => errors.max()).max() else 0.0
   live axes = Plot(playback.last_step, max(@largest, @tolerance))
 

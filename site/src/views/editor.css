@@ -33,3 +33,12 @@ h3 { margin: 0 0 0.4rem; font-size: 0.9rem; }
 .start-angle b { width: 2.3rem; color: var(--foreground); font-size: 0.85rem; text-align: end; }
 .three { display: grid; grid-template-columns: repeat(3, 1fr); gap: 0.35rem; }
 .joint, .three { position: relative; }
+
+.footholds { --gap: 0.2rem; }
+.footholds button { padding-inline: 0.5rem; }
+.origin { display: grid; grid-template-columns: 1fr auto; align-items: center; gap: 0.5rem; }
+
+/* On a laptop, the damping stays in sight below the footholds' buttons. */
+@media (width >= 72rem) and (height < 62rem) {
+  .editor { row-gap: 0.6rem; padding-block: 0.5rem; }
+}

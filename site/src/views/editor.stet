@@ -5,7 +5,7 @@ import ../rules/leg { Degrees, Segment }
 import ../rules/methods
 import ../rules/servos
 import ../rules/setup { Setup }
-import ../rules/target { Target }
+import ../rules/target { Offset, Target }
 import ../state/bench
 import ../state/dragging
 import ./number_field { MmField, WholeField }
@@ -16,7 +16,7 @@ const any_offset = (-target.farthest, target.farthest)
 pub view Editor() {
   <aside class="editor tile" aria-label="Setup">
     <LegFields/>
-    <TargetFields aim={bench.current.target}/>
+    <TargetFields aim={bench.target}/>
     <DampingField/>
   </aside>
 }
@@ -33,7 +33,7 @@ view LegFields() {
       <JointFields
         joint={joint}
         segment={segment}
-        angle={servos.angles_for(bench.current.start)[joint]}
+        angle={servos.angles_for(bench.starting_pose(:dls))[joint]}
       />
     }
     <div class="row">
@@ -78,6 +78,11 @@ view JointFields(joint: Int, segment: Segment, angle: Int) {
     }
   }
 
+  fn bend_to(degrees: Int) {
+    pose = bench.starting_pose(:dls)
+    bench.preview_bend(pose, pose.with_angle(joint, degrees))
+  }
+
   // A notice quotes a limit, which Undo or an example may replace.
   task withdraw_stale_notice {
     restart on segment.low, segment.high
@@ -117,9 +122,7 @@ view JointFields(joint: Int, segment: Segment, angle: Int) {
         max={segment.high}
         value={angle}
         on.pointerdown={dragging.finish_typing()}
-        on.input={bench.preview_bend(
-          bench.current.with_start(0, bench.current.start.with_angle(joint, value))
-        )}
+        on.input={bend_to(value)}
         on.change={bench.keep_draft()}
         on.pointercancel={bench.drop_draft()}
       />
@@ -130,20 +133,20 @@ view JointFields(joint: Int, segment: Segment, angle: Int) {
 
 view TargetFields(aim: Target) {
   <section>
-    <h2>"Target"</h2>
+    <h2>if bench.has_several { "Target: foothold {bench.selected + 1}" } else { "Target" }</h2>
     <p>"In millimeters, measured from the hip."</p>
     <div class="three">
       <MmField
         label="Forward"
         shown={aim.forward}
         bounds={any_offset}
-        on.enter={set_target(Target { ..aim, forward: value })}
+        on.enter={set_place(value, aim.down)}
       />
       <MmField
         label="Down"
         shown={aim.down}
         bounds={any_offset}
-        on.enter={set_target(Target { ..aim, down: value })}
+        on.enter={set_place(aim.forward, value)}
       />
       // Rounding this up would declare a landing that's outside the tolerance that was typed.
       <MmField
@@ -151,13 +154,51 @@ view TargetFields(aim: Target) {
         shown={aim.tolerance}
         bounds={(target.tightest, target.loosest)}
         rounding={:down}
-        on.enter={set_target(Target { ..aim, tolerance: value })}
+        on.enter={bench.apply(bench.current.with_tolerance(value))}
       />
     </div>
+    <FootholdButtons/>
   </section>
 }
 
-fn set_target(aim: Target) { bench.apply(Setup { ..bench.current, target: aim }) }
+fn set_place(forward: Offset, down: Offset) {
+  bench.apply(bench.current.with_place(bench.selected, forward, down))
+}
+
+view FootholdButtons() {
+  live has_own_start = bench.current.own_start(bench.selected) is not none
+
+  <div class="row footholds">
+    <button
+      class="small"
+      disabled={bench.current.foothold_count() == setup.most_footholds}
+      on.click={bench.add_foothold()}
+    >
+      "Add a foothold"
+    </button>
+    <button class="small ghost" disabled={not bench.has_several} on.click={bench.remove_foothold()}>
+      "Remove this foothold"
+    </button>
+  </div>
+  if bench.has_several {
+    <div class="origin">
+      <p>
+        if @has_own_start {
+          "It has its own starting pose, for both methods."
+        } else {
+          "It follows on. The sliders show least squares’ starting pose."
+        }
+      </p>
+      <button
+        class="small"
+        disabled={bench.selected == 0 or not @has_own_start}
+        on.click={bench.apply(bench.current.following_on(bench.selected))}
+      >
+        "Follow on"
+      </button>
+    </div>
+  }
+}
 
 view DampingField() {
   <section>

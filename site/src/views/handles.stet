@@ -2,11 +2,12 @@
 // however small the picture gets.
 import ../drawing/camera
 import ../drawing/words
+import ../rules/methods { Method }
 import ../rules/point { Point }
 import ../state/bench
 import ../state/dragging { Part }
 
-pub view Handles(children: view()) {
+pub view Handles(method: Method, children: view()) {
   // A handle hears a press first, but only the stage knows where that is in the picture.
   var pressed: Part? = none
 
@@ -20,10 +21,10 @@ pub view Handles(children: view()) {
     children()
     for joint in 0..bench.current.start.joint_count() {
       <Handle
-        at={dragging.position(:segment(joint))}
+        at={dragging.position(:segment(method, joint))}
         class="bend bend-{joint}"
         title="Drag to bend the starting pose’s {words.joint_name(joint)}"
-        on.pointerdown={@pressed = :segment(joint)}
+        on.pointerdown={@pressed = :segment(method, joint)}
       />
     }
     <Handle
@@ -58,5 +59,5 @@ fn nudge(event: KeyEvent) {
 
   event.prevent_default()
   distance = if event.shift { 10.0 } else { 1.0 }
-  bench.apply(bench.current.with_target_at(0, bench.current.target.point() + direction * distance))
+  bench.apply(bench.current.with_target_at(bench.selected, bench.target.point() + direction * distance))
 }

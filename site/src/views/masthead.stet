@@ -47,7 +47,7 @@ view EarlierLegs() {
     view label() { "Earlier legs" }
     for place, kept in bench.own.setups key place {
       if place == 0 { continue }
-      <menus.MenuItem on.click={bench.apply(kept)}>
+      <menus.MenuItem on.click={bench.open(kept)}>
         <span class="dimensions">{words.dimensions(kept.start.segments)}</span>
       </menus.MenuItem>
     }
@@ -60,7 +60,7 @@ view Choice(title: Str, offered: Setup?) {
     class="small"
     aria-pressed={offered == bench.current}
     disabled={offered is none}
-    on.click={if offered is some(chosen) { bench.apply(chosen) }}
+    on.click={if offered is some(chosen) { bench.open(chosen) }}
   >
     {title}
   </button>

@@ -18,7 +18,7 @@ pub view Panel(run: Attempt) {
     </header>
     <div class="picture">
       <p class="hint">"Drag the green target, or a square to bend the starting pose."</p>
-      <Handles>
+      <Handles method={run.method}>
         <Scene run={run} step={playback.step} progress={playback.progress} camera={bench.framing}/>
       </Handles>
     </div>

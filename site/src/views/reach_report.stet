@@ -16,9 +16,9 @@ pub view ReachReport() {
         "Let go of the target, and a search will find out."
       </Verdict>
       some(:reachable(_)) => if reach.solution is some(pose) {
-        <Reachable pose={pose} aim={bench.current.target}/>
+        <Reachable pose={pose} aim={bench.target}/>
       }
-      some(:unreachable) => <Unreachable start={bench.current.start} aim={bench.current.target}/>
+      some(:unreachable) => <Unreachable start={bench.current.start} aim={bench.target}/>
       some(:undecided) => <Verdict headline="Reach is undecided">
         "The search stopped before it had covered every pose, so there may still be one that lands."
       </Verdict>
@@ -33,7 +33,7 @@ view Reachable(pose: Leg, aim: Target) {
     ", which lands {words.distance(servos.miss(pose, aim))} from it. Where a method fails, that pose is drawn in green."
   </Verdict>
   <div class="row">
-    <button class="small" on.click={bench.apply(bench.current.with_start(0, pose))}>
+    <button class="small" on.click={bench.apply(bench.current.with_start(bench.selected, pose))}>
       "Start from this pose"
     </button>
     <CopyButton pose={pose} target={aim}/>

@@ -10,6 +10,7 @@
   padding: 0.35rem 0.5rem;
 }
 
+select { width: 8rem; }
 .buttons { display: flex; justify-content: center; gap: 0.15rem; }
 .primary { min-width: 5.5rem; }
 label { margin-inline-end: 0.5rem; }

@@ -1,4 +1,4 @@
-// The controls that step, play and rewind the attempts.
+// The controls that select a foothold, and step, play and rewind its attempts.
 import icons { Icon }
 import ../state/bench
 import ../state/playback
@@ -8,6 +8,7 @@ pub view Transport() {
   live is_at_end = playback.step == playback.last_step
 
   <section class="transport tile" aria-label="Playback">
+    <FootholdList/>
     <div class="buttons">
       <button class="ghost" disabled={@is_at_start} on.click={playback.rewind()}>
         <Icon name={icons.rotate_ccw}/>"Rewind"
@@ -61,4 +62,16 @@ pub view Transport() {
       "Close-up"
     </label>
   </section>
+}
+
+view FootholdList() {
+  <select
+    aria-label="Selected foothold"
+    value={bench.selected}
+    on.change={bench.select(value)}
+  >
+    for foothold in 0..bench.current.foothold_count() {
+      <option value={foothold}>"Foothold {foothold + 1}"</option>
+    }
+  </select>
 }
