@@ -1,7 +1,8 @@
 import test_tabs { BrowserTab, css, open_blank_tab, open_tab }
 import ./auditing { audit, open_with }
 import ./drawing/camera
-import ./reading { number, rounded_places, text }
+import ./footholds { open_stride }
+import ./reading { enter, foothold_fields, number, rounded_places, select, selected, text }
 import ./rules/leg
 import ./rules/point { Point }
 import ./rules/samples { random_setup }
@@ -267,4 +268,84 @@ test "any drag that's interrupted is called off, and leaves nothing to undo" {
   tab.cancel_touch()
   expect tab.value(field) == before and tab.is_disabled("Undo")
   expect text(tab, ".examples [aria-pressed=true]") == "An easy step"
+}
+
+fn press_and_slip(tab: BrowserTab, x: F64, y: F64) {
+  point_at(tab, x, y)
+  tab.pointer_down()
+  point_at(tab, x + 2.0, y - 2.0)
+  tab.pointer_up()
+}
+
+test "a click on a foothold or its number selects it and edits nothing, even under a square" {
+  tab = open_stride()
+  press_and_slip(tab, -60.0, 190.0)
+  expect selected(tab) == 3
+
+  // The third foothold's starting pose has its foot on the second.
+  press_and_slip(tab, 0.0, 190.0)
+  expect selected(tab) == 2
+  tab.click(css(".dls .tag", text: "4"))
+  expect selected(tab) == 4 and text(tab, ".tag.selected") == "4 | 4"
+  expect text(tab, ".examples [aria-pressed=true]") == "A stride"
+}
+
+test "dragging a foothold that isn't selected selects it, and moves only that one" {
+  tab = open_stride()
+  point_at(tab, -60.0, 190.0)
+  tab.pointer_down()
+  point_at(tab, -80.0, 150.0)
+  tab.pointer_up()
+  expect selected(tab) == 3 and is_target_near(tab, -80.0, 150.0)
+  places = foothold_fields(tab)
+  expect places[..2] == ["60.0 190.0", "0.0 190.0"] and places[3] == "0.0 160.0"
+}
+
+test "a bend begins from the pose in the view that's dragged, and both methods start from it" {
+  (panel, lower_joints) = each((".ccd", [-41.0, -45.0]), (".dls", [-73.0, 44.0]))
+  tab = open_stride()
+  select(tab, 3)
+  square = css("{panel} .bend-0")
+  for is_kept in [false, true] {
+    tab.point_at(square, 16.0, 16.0)
+    tab.pointer_down()
+    tab.point_at(square, 40.0, 10.0)
+    if not is_kept { tab.press("escape") }
+    tab.pointer_up()
+    expect tab.is_enabled("Follow on") == is_kept
+  }
+
+  bent = auditing.gauges(tab, ".ccd")
+  expect bent[0] > 40.0 and bent[1..] == lower_joints and auditing.gauges(tab, ".dls") == bent
+}
+
+test "a square that's pushed against its limit leaves a foothold following on" {
+  tab = open_stride()
+  select(tab, 2)
+
+  // Coordinate descent starts there with its knee straight, which is as far as that goes. That
+  // square is under the edge of the target's handle.
+  point_at(tab, 15.7, 179.3)
+  tab.pointer_down()
+  point_at(tab, 100.0, 150.0)
+  tab.pointer_up()
+  expect text(tab, ".ccd .gauge b") == "5° | 0° | 72°" and tab.is_disabled("Follow on")
+}
+
+test "each side view shows every foothold, and marks those that its own method misses" {
+  tab = open_stride()
+  tab.click("Remove this foothold")
+  expect text(tab, ".ccd .tag") == "1 | 2 | 3" and text(tab, ".ccd .tag.missed") == "1"
+  expect tab.count(css(".dls .missed")) == 0
+  expect rounded_places(tab, ".ccd .mark.missed .spot", name: "transform") == [(0, 190)]
+
+  select(tab, 2)
+  enter(tab, "Down", "900")
+  select(tab, 1)
+  expect text(tab, ".dls .tag.missed").starts_with("2")
+  for _ in ["wide", "close"] {
+    picture = tab.bounding_box(stage)
+    expect tab.bounding_boxes(css(".ccd .spot")).count(spot => spot.overlaps(picture)) == 3
+    tab.click("Close-up")
+  }
 }

@@ -53,7 +53,7 @@ pub fn Camera.grid_step(self) -> Int {
   steps.first_where(step => F64(step) * @scale >= 30.0) else 1000
 }
 
-fn inside(drawn: Point, inset: F64) -> Point {
+pub fn inside(drawn: Point, inset: F64) -> Point {
   Point { x: drawn.x.clamp(inset, width - inset), y: drawn.y.clamp(inset, height - inset) }
 }
 

@@ -2,6 +2,7 @@
 import storage
 import extra/undo { History }
 import ../drawing/camera { Camera }
+import ../drawing/tags
 import ../rules/examples { Example }
 import ../rules/leg { Leg }
 import ../rules/methods { Method }
@@ -49,6 +50,10 @@ pub live framing = if @is_close_up {
 } else {
   Camera(@settled.start.segments, @settled.targets().map(aim => aim.point()))
 }
+
+// Where each foothold and its number are in the picture.
+pub live drawn_footholds = @current.targets().map(aim => @framing.to_picture(aim.point()))
+pub live drawn_tags = tags.place(@drawn_footholds)
 
 pub fn toggle_close_up() { @is_close_up = not @is_close_up }
 

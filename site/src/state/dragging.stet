@@ -1,28 +1,65 @@
-// Dragging the target, or a segment of the starting pose, in either side view.
+// Dragging a foothold or a segment of the starting pose, or clicking a foothold, in either side view.
 import browser
 import ../drawing/camera
 import ../rules/methods { Method }
 import ../rules/point { Point }
 import ./bench
 
-pub type Part = target | segment(Method, Int)
+pub type Part = foothold(Size) | segment(Method, Int)
 
 // `offset` is from the pointer to the part, so that a part that's taken by its edge doesn't jump.
-type Grip { part: Part, pointer: Int, offset: Point }
+// `selects` is the foothold to select if the press turns out to be a click.
+type Grip { part: Part, pointer: Int, offset: Point, selects: Size? }
+
+// These are in the picture's units. A hand that clicks may slip a little, and that mustn't edit.
+const slip = 5.0
+const foothold_radius = 10.0
 
 var grip: Grip? = none
 
 // Where a part's handle is in the picture. A segment's is at its lower end.
 pub fn position(part: Part) -> Point {
-  bench.framing.to_picture(match part {
-    :target => bench.target.point()
-    :segment(method, joint) => bench.starting_pose(method).points()[joint + 1]
-  })
+  match part {
+    :foothold(foothold) => bench.drawn_footholds[foothold]
+    :segment(method, joint) =>
+      bench.framing.to_picture(bench.starting_pose(method).points()[joint + 1])
+  }
+}
+
+// A stride's handles crowd each other, so the nearest is taken. Of those that are in much the same
+// place, it's the target, and then a square.
+fn nearest_part(method: Method, pointer: Point) -> Part {
+  var handles = List<(Part, Point)>()
+  for joint in 0..bench.current.start.joint_count() {
+    handles.push((:segment(method, joint), position(:segment(method, joint))))
+  }
+
+  for foothold, drawn in bench.drawn_footholds {
+    handles.push((:foothold(foothold), drawn))
+    handles.push((:foothold(foothold), bench.drawn_tags[foothold]))
+  }
+
+  var nearest = Part.foothold(bench.selected)
+  var least = (position(nearest) - pointer).length()
+  for (part, drawn) in handles {
+    distance = (drawn - pointer).length()
+    if distance < least - slip { (nearest, least) = (part, distance) }
+  }
+
+  nearest
+}
+
+// A pose that follows on has its last square on the foothold before, which a click still selects.
+fn other_foothold_under(part: Part) -> Size? {
+  if part is :foothold(foothold) { return if foothold == bench.selected { none } else { foothold } }
+
+  under = bench.drawn_footholds.map(drawn => (drawn - position(part)).length() <= foothold_radius)
+  if under[bench.selected] { none } else { under.find(true) }
 }
 
 // A press that's on no handle brings the target there, unless it's a finger, which may be
 // scrolling.
-pub action press(handle: Part?, event: PointerEvent) {
+pub action press(method: Method, handle: Part?, event: PointerEvent) {
   queue if running
 
   if @grip is not none or event.button != 0 { return }
@@ -31,8 +68,14 @@ pub action press(handle: Part?, event: PointerEvent) {
   finish_typing()
   await next_draw()
 
-  offset = if handle is some(part) { position(part) - in_picture(event) } else { Point {} }
-  @grip = Grip { part: handle else :target, pointer: event.id, offset }
+  part = match handle {
+    none => Part.foothold(bench.selected)
+    some(_) if bench.has_several => nearest_part(method, in_picture(event))
+    some(pressed) => pressed
+  }
+
+  offset = if handle is none { Point {} } else { position(part) - in_picture(event) }
+  @grip = Grip { part, pointer: event.id, offset, selects: other_foothold_under(part) }
   bench.preview(bench.current)
   if handle is none { move(event) }
 }
@@ -49,9 +92,16 @@ pub fn move(event: PointerEvent) {
   // Any other change to the setup ends the draft, and the drag with it.
   if held.pointer != event.id or not bench.has_draft { return }
 
-  place = bench.framing.to_place(in_picture(event) + held.offset)
+  drawn = in_picture(event) + held.offset
+  if held.selects is not none {
+    if (drawn - position(held.part)).length() < slip { return }
+    @grip = Grip { ..held, selects: none }
+    if held.part is :foothold(foothold) { bench.select(foothold) }
+  }
+
+  place = bench.framing.to_place(drawn)
   match held.part {
-    :target => bench.preview(bench.current.with_target_at(bench.selected, place))
+    :foothold(foothold) => bench.preview(bench.current.with_target_at(foothold, place))
     :segment(method, joint) => {
       pose = bench.starting_pose(method)
       bench.preview_bend(pose, pose.with_segment_aimed(joint, place))
@@ -60,9 +110,14 @@ pub fn move(event: PointerEvent) {
 }
 
 pub fn release(event: PointerEvent) {
-  if @grip?.pointer != event.id { return }
+  held = @grip else return
+  if held.pointer != event.id { return }
   @grip = none
-  bench.keep_draft()
+  if held.selects is some(foothold) and bench.has_draft {
+    bench.select(foothold)
+  } else {
+    bench.keep_draft()
+  }
 }
 
 pub fn interrupt(event: PointerEvent) {

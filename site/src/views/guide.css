@@ -8,6 +8,7 @@ li { display: grid; grid-template-columns: 1.6rem 1fr; align-items: center; gap:
 .swatch-made { border-top: 2px solid var(--ink); }
 .swatch-blocked { border-top: 2px dashed var(--blocked); }
 .swatch-error { border-top: 2px dotted var(--ink); }
+.swatch-missed::before { content: "✕"; display: block; color: var(--blocked); font-weight: 700; text-align: center; }
 .swatch-region { height: 14px; border-radius: 4px; background: var(--goal); opacity: 0.15; }
 
 .swatch-limit, .swatch-exact, .swatch-rounded {

@@ -22,6 +22,21 @@
   background: var(--paper);
 }
 
+.other, .tag { cursor: pointer; }
+
+.tag, .tag:hover {
+  width: 1.2rem;
+  height: 1.2rem;
+  border: 1px solid var(--mark, var(--goal));
+  background: var(--paper);
+  color: var(--mark, var(--goal));
+  font-size: 0.7rem;
+  font-weight: 700;
+  line-height: 1;
+}
+.tag.missed { --mark: var(--blocked); }
+.tag.selected, .tag:hover { background: var(--mark, var(--goal)); color: var(--paper); }
+
 /* The side view gets the height that the rest of the answer leaves at its wordiest. That doesn't
    follow the words themselves, or the picture would change size in the middle of a drag. */
 @media (width >= 72rem) and (height < 62rem) {

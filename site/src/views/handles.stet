@@ -10,15 +10,25 @@ import ../state/dragging { Part }
 pub view Handles(method: Method, children: view()) {
   // A handle hears a press first, but only the stage knows where that is in the picture.
   var pressed: Part? = none
+  live misses = bench.strides[Int(method)].misses()
 
   <div
     class="stage"
-    on.pointerdown={dragging.press(@pressed.take(), event)}
+    on.pointerdown={dragging.press(method, @pressed.take(), event)}
     on.pointermove={dragging.move(event)}
     on.pointerup={dragging.release(event)}
     on.pointercancel={dragging.interrupt(event)}
   >
     children()
+    for foothold, drawn in bench.drawn_footholds key foothold {
+      if foothold == bench.selected { continue }
+      <Handle
+        at={drawn}
+        class="other"
+        title="Foothold {foothold + 1}"
+        on.pointerdown={@pressed = :foothold(foothold)}
+      />
+    }
     for joint in 0..bench.current.start.joint_count() {
       <Handle
         at={dragging.position(:segment(method, joint))}
@@ -28,24 +38,36 @@ pub view Handles(method: Method, children: view()) {
       />
     }
     <Handle
-      at={dragging.position(:target)}
+      at={dragging.position(:foothold(bench.selected))}
       class="aim"
       role="application"
       tabindex="0"
       aria-label="Target. The arrow keys move it."
-      on.pointerdown={@pressed = :target}
+      on.pointerdown={@pressed = :foothold(bench.selected)}
       on.keydown={nudge(event)}
     />
+    if bench.has_several {
+      for foothold, drawn in bench.drawn_tags key foothold {
+        <Handle
+          at={drawn}
+          class="tag"
+          class.selected={foothold == bench.selected}
+          class.missed={@misses.has(foothold)}
+          title="Foothold {foothold + 1}{if @misses.has(foothold) { ", missed" } else { "" }}"
+          on.pointerdown={@pressed = :foothold(foothold)}
+        >"{foothold + 1}"</Handle>
+      }
+    }
   </div>
 }
 
-view Handle(at: Point, ...div) {
+view Handle(at: Point, children: view() = view() {}, ...div) {
   <div
     class="handle"
     style.left="{at.x / camera.width * 100.0}%"
     style.top="{at.y / camera.height * 100.0}%"
     ...
-  ></div>
+  >children()</div>
 }
 
 fn nudge(event: KeyEvent) {

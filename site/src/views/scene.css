@@ -13,3 +13,7 @@ text { fill: var(--muted-foreground); font-size: 12px; }
 
 .foothold { fill: none; stroke: var(--goal); stroke-width: 2; }
 .tolerance { fill: var(--goal); fill-opacity: 0.35; stroke-width: 1; }
+
+.mark { fill: none; stroke: var(--goal); stroke-width: 2; }
+.mark.missed { stroke: var(--blocked); stroke-width: 3; }
+.leader { stroke-width: 1; opacity: 0.5; }

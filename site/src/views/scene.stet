@@ -3,7 +3,9 @@ import ../drawing/camera { Camera, height, width }
 import ../drawing/paths { placement, polyline }
 import ../rules/attempt { Attempt }
 import ../rules/leg
+import ../rules/methods { Method }
 import ../rules/target { Target }
+import ../state/bench
 import ../state/reach
 import ./intent
 import ./robot
@@ -27,6 +29,7 @@ pub view Scene(run: Attempt, step: Size, progress: leg.Fraction, camera: Camera)
     }
     <polyline class="error" points={camera.trace([@pose.foot(), run.target.point()])}/>
     <Foothold target={run.target} camera={camera}/>
+    if bench.has_several { <Marks method={run.method}/> }
   </svg>
 }
 
@@ -62,4 +65,18 @@ view Foothold(target: Target, camera: Camera) {
     <circle r="13"/>
     <path d="M0 -19 v10 M0 19 v-10 M-19 0 h10 M19 0 h-10"/>
   </g>
+}
+
+// Every foothold of a stride, with a line to its number, and a cross if the method misses it.
+view Marks(method: Method) {
+  live misses = bench.strides[Int(method)].misses()
+
+  for foothold, drawn in bench.drawn_footholds key foothold {
+    <g class="mark" class.missed={@misses.has(foothold)}>
+      <polyline class="leader" points={polyline([drawn, bench.drawn_tags[foothold]])}/>
+      <g class="spot" transform={placement(drawn)}>
+        if @misses.has(foothold) { <path d="M-6 -6 L6 6 M-6 6 L6 -6"/> } else { <circle r="7"/> }
+      </g>
+    </g>
+  }
 }
