@@ -11,6 +11,7 @@ import ./views/masthead { Masthead }
 import ./views/panel { Panel }
 import ./views/reach_report { ReachReport }
 import ./views/readout
+import ./views/stride_table { StrideTable }
 import ./views/transport { Transport }
 
 with Copier = BrowserCopier {}
@@ -30,7 +31,11 @@ view Page() {
       <ReachReport/>
     </main>
     <Editor/>
-    <div class="appendix"><Chart/><Guide/></div>
+    <div class="appendix">
+      if bench.has_several { <StrideTable/> }
+      <Chart/>
+      <Guide/>
+    </div>
     <toasts.ToastList/>
     <tooltips.Tooltips/>
   </div>

@@ -53,9 +53,7 @@ pub fn enter(tab: BrowserTab, field: Str, entry: Str) {
   tab.press("enter")
 }
 
-pub fn select(tab: BrowserTab, number: Int) {
-  tab.type("Selected foothold", "Foothold {number}")
-}
+pub fn select(tab: BrowserTab, number: Int) { tab.type("Selected foothold", "Foothold {number}") }
 
 pub fn selected(tab: BrowserTab) -> Int {
   (tab.value("Selected foothold").to_int() else panic("nothing is selected")) + 1

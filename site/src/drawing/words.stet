@@ -1,5 +1,6 @@
 // How the page writes names and numbers.
-import ../rules/leg { Segment }
+import ../rules/leg { Mm, Segment }
+import ../rules/target { Target }
 
 const joint_titles: List<Text> = ["Hip", "Knee", "Ankle", "Toe"]
 
@@ -19,6 +20,11 @@ pub fn turn(ticks: Int) -> Text {
   "{sign}{leg.to_degrees(ticks).to_fixed(if ticks.abs() < 100 { 3 } else { 1 })}°"
 }
 
+// Forward and then down, as in "(60, 190.5)".
+pub fn place(aim: Target) -> Text { "({briefly(aim.forward)}, {briefly(aim.down)})" }
+
+fn briefly(mm: Mm) -> Text { "{mm}".replace(".0", "") }
+
 // Enough to tell one leg from another.
 pub fn dimensions(segments: [Segment]) -> Text {
   segments.map(segment => "{segment.length} mm ({segment.low}° to {segment.high}°)").join(", ")
@@ -32,3 +38,4 @@ pub fn listed(items: [Text]) -> Text {
 expect [0.0, 2.0, 2.04].map(distance) == ["0.0 mm", "2.0 mm", "2.1 mm"]
 expect [45_000, -1260, 20].map(turn) == ["+45.0°", "-1.3°", "+0.020°"]
 expect listed(["hip"]) == "hip" and listed(["hip", "knee", "toe"]) == "hip, knee and toe"
+expect place(Target { forward: -0.5, down: 100.0, tolerance: 2.0 }) == "(-0.5, 100)"

@@ -1,4 +1,5 @@
-// Dragging a foothold or a segment of the starting pose, or clicking a foothold, in either side view.
+// Dragging a foothold or a segment of the starting pose, or clicking a foothold, in either side
+// view.
 import browser
 import ../drawing/camera
 import ../rules/methods { Method }
@@ -51,7 +52,9 @@ fn nearest_part(method: Method, pointer: Point) -> Part {
 
 // A pose that follows on has its last square on the foothold before, which a click still selects.
 fn other_foothold_under(part: Part) -> Size? {
-  if part is :foothold(foothold) { return if foothold == bench.selected { none } else { foothold } }
+  if part is :foothold(foothold) {
+    return if foothold == bench.selected { none } else { foothold }
+  }
 
   under = bench.drawn_footholds.map(drawn => (drawn - position(part)).length() <= foothold_radius)
   if under[bench.selected] { none } else { under.find(true) }

@@ -133,7 +133,9 @@ view JointFields(joint: Int, segment: Segment, angle: Int) {
 
 view TargetFields(aim: Target) {
   <section>
-    <h2>if bench.has_several { "Target: foothold {bench.selected + 1}" } else { "Target" }</h2>
+    <h2>
+      if bench.has_several { "Target: foothold {bench.selected + 1}" } else { "Target" }
+    </h2>
     <p>"In millimeters, measured from the hip."</p>
     <div class="three">
       <MmField

@@ -10,7 +10,7 @@ table Mark | meaning: Str {
   blocked  | "The part of a turn that a limit refuses"
   limit    | "A joint that’s at its limit"
   error    | "The error that remains"
-  missed | "A foothold that this method misses"
+  missed   | "A foothold that this method misses"
   region   | "Roughly where the foot can go"
   exact    | "Magnified: the foot before rounding"
   rounded  | "Magnified: the foot at whole degrees"

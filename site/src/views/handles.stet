@@ -55,7 +55,9 @@ pub view Handles(method: Method, children: view()) {
           class.missed={@misses.has(foothold)}
           title="Foothold {foothold + 1}{if @misses.has(foothold) { ", missed" } else { "" }}"
           on.pointerdown={@pressed = :foothold(foothold)}
-        >"{foothold + 1}"</Handle>
+        >
+          "{foothold + 1}"
+        </Handle>
       }
     }
   </div>
@@ -67,7 +69,9 @@ view Handle(at: Point, children: view() = view() {}, ...div) {
     style.left="{at.x / camera.width * 100.0}%"
     style.top="{at.y / camera.height * 100.0}%"
     ...
-  >children()</div>
+  >
+    children()
+  </div>
 }
 
 fn nudge(event: KeyEvent) {
@@ -81,5 +85,7 @@ fn nudge(event: KeyEvent) {
 
   event.prevent_default()
   distance = if event.shift { 10.0 } else { 1.0 }
-  bench.apply(bench.current.with_target_at(bench.selected, bench.target.point() + direction * distance))
+  bench.apply(
+    bench.current.with_target_at(bench.selected, bench.target.point() + direction * distance)
+  )
 }

@@ -36,7 +36,7 @@ pub view Panel(run: Attempt) {
   </section>
 }
 
-view Badge(outcome: Outcome?) {
+pub view Badge(outcome: Outcome?) {
   match outcome {
     none => <span class="badge">"Reaching"</span>
     some(:landed) => <span class="badge success">"Landed"</span>

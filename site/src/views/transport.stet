@@ -65,11 +65,7 @@ pub view Transport() {
 }
 
 view FootholdList() {
-  <select
-    aria-label="Selected foothold"
-    value={bench.selected}
-    on.change={bench.select(value)}
-  >
+  <select aria-label="Selected foothold" value={bench.selected} on.change={bench.select(value)}>
     for foothold in 0..bench.current.foothold_count() {
       <option value={foothold}>"Foothold {foothold + 1}"</option>
     }
