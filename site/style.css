@@ -50,6 +50,9 @@ main { grid-area: main; display: grid; grid-template-columns: minmax(0, 1fr); ga
   background: var(--card);
 }
 
+/* A stride that the browser wouldn't copy is given a row to a line. */
+.toast { white-space: pre-line; }
+
 /* A laptop's window is short, so the page tightens to keep the search's verdict in sight. The views
    that are in <main> have their own rules for the same sizes. */
 @media (width >= 72rem) and (height < 62rem) {

@@ -16,8 +16,8 @@ import ./views/transport { Transport }
 
 with Copier = BrowserCopier {}
 
-// Only one action copies anything, so its claims cover all that's copied.
-claim never uses Copier except [readout.copy_angles]
+// Only two actions copy anything, so their claims cover all that's copied.
+claim never uses Copier except [readout.copy_angles, stride_table.copy_stride]
 claim never uses Clipboard except [Copier.write]
 
 view Page() {

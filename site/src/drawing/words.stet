@@ -35,6 +35,11 @@ pub fn listed(items: [Text]) -> Text {
   "{items[..items.size - 1].join(", ")} and {items[items.size - 1]}"
 }
 
+pub fn footholds(chosen: [Int]) -> Text {
+  numbers = listed(chosen.map(foothold => "{foothold + 1}"))
+  if chosen.size == 1 { "foothold {numbers}" } else { "footholds {numbers}" }
+}
+
 expect [0.0, 2.0, 2.04].map(distance) == ["0.0 mm", "2.0 mm", "2.1 mm"]
 expect [45_000, -1260, 20].map(turn) == ["+45.0°", "-1.3°", "+0.020°"]
 expect listed(["hip"]) == "hip" and listed(["hip", "knee", "toe"]) == "hip, knee and toe"

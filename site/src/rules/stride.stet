@@ -71,6 +71,19 @@ pub fn Stride.misses(self) -> List<Int> {
   missed
 }
 
+// Whether someone who reads a text a line at a time gets just the stride's rows, in order.
+pub spec fn reads_as_rows(text: [u8], stride: Stride) -> Bool {
+  lines = text.parts('\n')
+  lines.size == stride.attempts.size
+    and every foothold, line in lines { servos.reads_as(line, stride.row(foothold)) }
+}
+
+pub fn Stride.export_text(self) -> Text {
+  claim reads_as_rows(result, self)
+
+  List.filled_by(@attempts.size, foothold => servos.export_text(@row(foothold))).join("\n")
+}
+
 // The first row's turn is from the last, since a stride repeats.
 pub fn Stride.turn_to(self, foothold: Size) -> Turn {
   spec before = @row(if foothold == 0 { @attempts.size - 1 } else { foothold - 1 })

@@ -19,3 +19,4 @@ h3 { color: var(--method); font-size: 0.9rem; }
 .angles { min-width: 5.9rem; }
 .by-ccd .angles { color: var(--ccd); }
 .by-dls .angles { color: var(--dls); }
+.summary button { flex: none; }

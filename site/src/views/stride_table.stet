@@ -1,5 +1,7 @@
 // Every foothold's row for both methods, and how each method does over the whole stride.
 import fields
+import icons { Icon }
+import widgets/toasts
 import extra/data_table
 import ../drawing/words
 import ../rules/methods { Method }
@@ -7,6 +9,7 @@ import ../rules/search { Finding }
 import ../rules/servos
 import ../rules/stride { Stride }
 import ../state/bench
+import ../state/copier { Copier }
 import ../state/reach
 import ./panel { Badge }
 
@@ -61,7 +64,38 @@ view Summary(plan: Stride) {
       <h3>{plan.method.title}</h3>
       <p>"Lands {@count - plan.misses().size} of {@count}. Largest turn {plan.largest_turn()}°."</p>
     </div>
+    <button class="small" on.click={copy_stride(plan)}>
+      <Icon name={icons.clipboard_copy}/>"Copy stride"
+    </button>
   </div>
+}
+
+action copy_stride(plan: Stride) {
+  queue if running
+
+  spec do_all_land = every foothold in 0..plan.attempts.size { stride.row_lands(plan, foothold) }
+  claim before Copier.write(copied) { stride.reads_as_rows(copied, plan) }
+  claim before toasts.show(_, kind: kind) { kind == :error or (kind == :success) == do_all_land }
+
+  // If the browser refuses, the clipboard still has older angles, so no notice may say otherwise.
+  claim before toasts.show(_, kind: kind) { kind == :error or Copier.write returned :copied }
+  claim before toasts.show(notice) {
+    Copier.write returned :copied
+      or (not notice.starts_with("Copied") and notice.contains(plan.export_text()))
+  }
+
+  (text, misses) = (plan.export_text(), plan.misses())
+  if await Copier.write(text) is not :copied {
+    toasts.show(
+      "This browser wouldn’t copy the stride. Its rows are:\n{text}",
+      kind: :error,
+      duration: 0s,
+    )
+  } else if misses.is_empty() {
+    toasts.show("Copied {plan.attempts.size} rows. They all land.", kind: :success)
+  } else {
+    toasts.show("Copied {plan.attempts.size} rows. They miss {words.footholds(misses)}.", kind: :warning)
+  }
 }
 
 view Place(foothold: Size) {
