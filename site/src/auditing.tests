@@ -63,7 +63,7 @@ fn drawn_legs(tab: BrowserTab, panel: Str) -> List<Text> {
 }
 
 // Every leg that's drawn has these lengths, and is within these limits.
-fn audit_legs(tab: BrowserTab, panel: Str, segments: [Segment]) {
+pub fn audit_legs(tab: BrowserTab, panel: Str, segments: [Segment]) {
   (scale, legs) = (reading.units_per_mm(tab), drawn_legs(tab, panel))
   expect legs.size >= 2
   for selector in legs {

@@ -6,10 +6,8 @@ import ./camera
 // A number is about this wide in the picture's units, on a phone.
 const room = 28.0
 
-// Below a foothold is best, since the leg comes from above.
-const bearings: List<F64> = [
-  0.0, 30.0, -30.0, 60.0, -60.0, 90.0, -90.0, 120.0, -120.0, 150.0, -150.0, 180.0,
-]
+// Below a foothold is best, since the leg comes from above. Beside it, a walk's path is in the way.
+const bearings = [0, 180, 30, -30, 150, -150, 60, -60, 120, -120, 90, -90]
 
 // Both the footholds and the result are in the picture's units.
 pub fn place(footholds: [Point]) -> List<Point> {
@@ -22,7 +20,7 @@ pub fn place(footholds: [Point]) -> List<Point> {
 fn free_spot(foothold: Point, taken: [Point]) -> Point {
   for ring in 1..=12 {
     for bearing in bearings {
-      spot = foothold + Point.polar(F64(ring) * (room + 3.0), bearing)
+      spot = foothold + Point.polar(F64(ring) * (room + 3.0), F64(bearing))
       is_clear = taken.all(other => (other - spot).length() >= room)
       if is_clear and camera.inside(spot, room / 2.0) == spot { return spot }
     }

@@ -40,7 +40,7 @@ pub fn Stride.new(given: Setup, method: Method) -> Stride {
   Stride { method, attempts }
 }
 
-spec fn is_exactly(pose: Leg, angles: [Int]) -> Bool {
+pub spec fn is_exactly(pose: Leg, angles: [Int]) -> Bool {
   pose.ticks.size == angles.size
     and every joint, angle in angles { pose.ticks[joint] == angle * 1000 }
 }

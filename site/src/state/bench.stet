@@ -6,9 +6,11 @@ import ../drawing/tags
 import ../rules/examples { Example }
 import ../rules/leg { Leg }
 import ../rules/methods { Method }
+import ../rules/point { Point }
 import ../rules/setup { Setup }
 import ../rules/shelf { Shelf }
-import ../rules/stride
+import ../rules/stride { Stride }
+import ../rules/walk
 import ./playback
 
 const first_setup = Example.easy_step.setup()
@@ -32,6 +34,8 @@ pub live has_draft = @draft is not none
 
 pub live strides = stride.for_each_method(@current)
 
+pub fn stride_of(method: Method) -> Stride { @strides[Int(method)] }
+
 // Selecting isn't an edit, so it's neither saved nor undone. Undo may take away the one chosen.
 var chosen: Size = 0
 pub live selected: Size = min(@chosen, @current.later.size)
@@ -46,9 +50,14 @@ pub var is_close_up = false
 
 // The view doesn't follow a draft or the selection, or it would shift under the pointer.
 pub live framing = if @is_close_up {
-  Camera.close_up(stride.for_each_method(@settled).flat_map(plan => plan.places()))
+  Camera.close_up(stride.for_each_method(@settled).flat_map(places_visited))
 } else {
   Camera(@settled.start.segments, @settled.targets().map(aim => aim.point()))
+}
+
+fn places_visited(plan: Stride) -> List<Point> {
+  if plan.attempts.size == 1 { return plan.places() }
+  plan.places() + walk.poses(plan).flat_map(pose => pose.points())
 }
 
 // Where each foothold and its number are in the picture.
@@ -59,6 +68,7 @@ pub fn toggle_close_up() { @is_close_up = not @is_close_up }
 
 pub fn select(foothold: Size) {
   drop_draft()
+  playback.stop_walking()
   if foothold != @selected { playback.follow_new_setup() }
   @chosen = foothold
 }

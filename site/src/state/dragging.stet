@@ -5,6 +5,7 @@ import ../drawing/camera
 import ../rules/methods { Method }
 import ../rules/point { Point }
 import ./bench
+import ./playback
 
 pub type Part = foothold(Size) | segment(Method, Int)
 
@@ -69,6 +70,7 @@ pub action press(method: Method, handle: Part?, event: PointerEvent) {
   if handle is none and event.touch { return }
 
   finish_typing()
+  playback.stop_walking()
   await next_draw()
 
   part = match handle {

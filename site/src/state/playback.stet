@@ -1,5 +1,7 @@
-// Which step of the attempts is showing. Both methods go through their steps together.
+// Which step of the attempts is showing. Both methods go through their steps together, or
+// else both walk their strides.
 import ../rules/leg { Fraction }
+import ../rules/walk { Pace }
 import ./bench
 
 // The end is a place of its own, so that the legs can stay there as the target is dragged about.
@@ -10,6 +12,12 @@ pub var is_playing = false
 
 // How much of the coming move has been played.
 pub var progress: Fraction = 0.0
+
+// It's none unless the legs are walking.
+pub var pace: Pace? = none
+pub live is_walking = @pace is not none
+
+const pace_milliseconds = 1200.0
 
 pub live last_step: Size = bench.attempts.map(run => run.step_count()).max() else 0
 pub live step: Size = if @playhead is :at(chosen) { min(chosen, @last_step) } else { @last_step }
@@ -24,6 +32,7 @@ pub fn step_forward() { go_to(@step + 1) }
 pub fn skip_to_end() { stop_at(:end) }
 
 pub fn play_or_pause() {
+  stop_walking()
   if @is_playing {
     go_to(@step)
   } else {
@@ -32,12 +41,23 @@ pub fn play_or_pause() {
   }
 }
 
+pub fn start_walking() {
+  if @is_playing { go_to(@step) }
+  @pace = Pace {}
+}
+
+pub fn stop_walking() { @pace = none }
+
 // A step in the middle of the old attempts means nothing in the new ones.
 pub fn follow_new_setup() {
+  stop_walking()
   if @playhead != :end { rewind() }
 }
 
-fn stop_at(place: Playhead) { (@playhead, @progress, @is_playing) = (place, 0.0, false) }
+fn stop_at(place: Playhead) {
+  stop_walking()
+  (@playhead, @progress, @is_playing) = (place, 0.0, false)
+}
 
 task play {
   run while @is_playing
@@ -57,3 +77,16 @@ task play {
 
 // The first moves are large and worth watching. A long tail of small ones goes by faster.
 fn step_milliseconds(number: Size) -> F64 { 900.0 / (1.0 + F64(number) / 6.0) }
+
+task keep_walking {
+  run while @is_walking
+
+  var last_frame = await Window.next_frame()
+  loop {
+    now = await Window.next_frame()
+    Pace { count, fraction } = @pace else return
+    walked = fraction + (now - last_frame).clamp(0.0, 50.0) / pace_milliseconds
+    last_frame = now
+    @pace = if walked >= 1.0 { Pace { count: count + 1 } } else { Pace { count, fraction: walked } }
+  }
+}

@@ -9,6 +9,7 @@ li { display: grid; grid-template-columns: 1.6rem 1fr; align-items: center; gap:
 .swatch-blocked { border-top: 2px dashed var(--blocked); }
 .swatch-error { border-top: 2px dotted var(--ink); }
 .swatch-missed::before { content: "✕"; display: block; color: var(--blocked); font-weight: 700; text-align: center; }
+.swatch-path { height: 10px; border: 1.5px solid var(--ink); border-radius: 50%; }
 .swatch-region { height: 14px; border-radius: 4px; background: var(--goal); opacity: 0.15; }
 
 .swatch-limit, .swatch-exact, .swatch-rounded {

@@ -6,6 +6,7 @@ import ../rules/servos
 import ../rules/stretch
 import ../rules/target { Target }
 import ../state/bench
+import ../state/playback
 import ../state/reach
 import ./readout { CopyButton }
 
@@ -14,6 +15,9 @@ pub view ReachReport() {
     match reach.finding {
       none => <Verdict headline="Is it within reach?">
         "Let go of the target, and a search will find out."
+      </Verdict>
+      some(:reachable(_)) if playback.is_walking => <Verdict headline="The target is within reach" class="yes">
+        "Stop the walk to see the pose that the search found."
       </Verdict>
       some(:reachable(_)) => if reach.solution is some(pose) {
         <Reachable pose={pose} aim={bench.target}/>

@@ -13,8 +13,20 @@ dt { color: var(--muted-foreground); font-size: 0.75rem; white-space: nowrap; }
 dd { margin: 0; font-weight: 600; white-space: nowrap; }
 .miss { margin-bottom: 0.3rem; font-size: 1.4rem; line-height: 1.2; }
 
+.no-loupe {
+  flex: none;
+  display: grid;
+  place-items: center;
+  width: 6rem;
+  height: 6rem;
+  border: 1px solid var(--border);
+  border-radius: 50%;
+  color: var(--method);
+  font-size: 1.8rem;
+}
+
 .servos { display: grid; flex: 1 1 9rem; gap: 0.1rem; }
-.servos .copy { margin-top: 0.3rem; }
+.servos button { margin-top: 0.3rem; }
 
 .gauge { display: grid; grid-template-columns: 2.6rem 1fr 2.6rem; align-items: center; gap: 0.4rem; }
 .gauge b { text-align: end; }

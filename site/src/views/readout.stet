@@ -18,21 +18,44 @@ pub view Readout(pose: Leg, target: Target) {
       <dd class="exact">{words.distance(target.error(pose))}</dd>
     </dl>
     <div class="servos">
-      for joint, angle in servos.angles_for(pose) key joint {
-        <div class="gauge" class.at-limit={pose.is_at_limit(joint)}>
-          <span>{words.joint_title(joint)}</span>
-          <span class="track">
-            <span
-              class="needle"
-              style.left="{percent_of_range(pose.segments[joint], angle)}%"
-            ></span>
-          </span>
-          <b>"{angle}°"</b>
-        </div>
-      }
+      <Gauges pose={pose}/>
       <CopyButton pose={pose} target={target}/>
     </div>
   </div>
+}
+
+// It's laid out as a Readout is, so that the page holds still when a drag ends the walk.
+pub view WalkReadout(pose: Leg) {
+  live foot = pose.foot()
+
+  <div class="readout">
+    <div class="no-loupe"><Icon name={icons.footprints}/></div>
+    <dl class="errors">
+      <dt>"Foot forward"</dt>
+      <dd class="forward">"{leg.nearest_int(@foot.x)} mm"</dd>
+      <dt>"Foot down"</dt>
+      <dd class="down">"{leg.nearest_int(@foot.y)} mm"</dd>
+    </dl>
+    <div class="servos">
+      <Gauges pose={pose}/>
+      <button class="small" disabled><Icon name={icons.clipboard_copy}/>"Copy angles"</button>
+    </div>
+  </div>
+}
+
+view Gauges(pose: Leg) {
+  for joint, angle in servos.angles_for(pose) key joint {
+    <div class="gauge" class.at-limit={pose.is_at_limit(joint)}>
+      <span>{words.joint_title(joint)}</span>
+      <span class="track">
+        <span
+          class="needle"
+          style.left="{percent_of_range(pose.segments[joint], angle)}%"
+        ></span>
+      </span>
+      <b>"{angle}°"</b>
+    </div>
+  }
 }
 
 fn percent_of_range(segment: Segment, angle: Int) -> Int {

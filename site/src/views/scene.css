@@ -9,6 +9,7 @@ text { fill: var(--muted-foreground); font-size: 12px; }
 .solution { stroke: var(--goal); stroke-width: 7; opacity: 0.4; }
 .trail { stroke: var(--method); stroke-width: 1.25; opacity: 0.6; }
 .footprints { stroke: var(--method); stroke-width: 5; }
+.path { stroke: var(--ink); stroke-width: 1.5; }
 .error { stroke: var(--ink); stroke-width: 2; stroke-dasharray: 1 5; }
 
 .foothold { fill: none; stroke: var(--goal); stroke-width: 2; }

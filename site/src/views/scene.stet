@@ -5,32 +5,50 @@ import ../rules/attempt { Attempt }
 import ../rules/leg
 import ../rules/methods { Method }
 import ../rules/target { Target }
+import ../rules/walk { Pace }
 import ../state/bench
+import ../state/playback
 import ../state/reach
 import ./intent
 import ./robot
 
 pub view Scene(run: Attempt, step: Size, progress: leg.Fraction, camera: Camera) {
-  live pose = run.pose_during(step, progress)
-
   <svg viewBox="0 0 {width} {height}" role="img" aria-label="Side view of the leg">
     <Grid camera={camera}/>
     <Region camera={camera}/>
     <robot.Body camera={camera}/>
     <polyline class="start" points={camera.trace(run.start.points())}/>
-    if run.has_failed_at(step) and reach.solution is some(landing) {
-      <polyline class="solution" points={camera.trace(landing.points())}/>
+    if playback.pace is some(pace) {
+      <Walking method={run.method} pace={pace} camera={camera}/>
+    } else {
+      <Reaching run={run} step={step} progress={progress} camera={camera}/>
     }
-    <Trail run={run} step={step} camera={camera}/>
-    <robot.PosedLeg pose={@pose} camera={camera}/>
-    <intent.NextMove run={run} step={step} camera={camera}/>
-    if run.outcome_at(step) is some(:stalled(cause)) {
-      <intent.Obstacle run={run} cause={cause} camera={camera}/>
-    }
-    <polyline class="error" points={camera.trace([@pose.foot(), run.target.point()])}/>
     <Foothold target={run.target} camera={camera}/>
     if bench.has_several { <Marks method={run.method}/> }
   </svg>
+}
+
+view Reaching(run: Attempt, step: Size, progress: leg.Fraction, camera: Camera) {
+  live pose = run.pose_during(step, progress)
+
+  if run.has_failed_at(step) and reach.solution is some(landing) {
+    <polyline class="solution" points={camera.trace(landing.points())}/>
+  }
+  <Trail run={run} step={step} camera={camera}/>
+  <robot.PosedLeg pose={@pose} camera={camera}/>
+  <intent.NextMove run={run} step={step} camera={camera}/>
+  if run.outcome_at(step) is some(:stalled(cause)) {
+    <intent.Obstacle run={run} cause={cause} camera={camera}/>
+  }
+  <polyline class="error" points={camera.trace([@pose.foot(), run.target.point()])}/>
+}
+
+view Walking(method: Method, pace: Pace, camera: Camera) {
+  live plan = bench.stride_of(method)
+  live path = camera.trace(walk.poses(@plan).map(pose => pose.foot()))
+
+  <robot.PosedLeg pose={walk.pose_at(@plan, pace)} camera={camera}/>
+  <polyline class="path" points={@path}/>
 }
 
 view Grid(camera: Camera) {
@@ -69,7 +87,7 @@ view Foothold(target: Target, camera: Camera) {
 
 // Every foothold of a stride, with a line to its number, and a cross if the method misses it.
 view Marks(method: Method) {
-  live misses = bench.strides[Int(method)].misses()
+  live misses = bench.stride_of(method).misses()
 
   for foothold, drawn in bench.drawn_footholds key foothold {
     <g class="mark" class.missed={@misses.has(foothold)}>

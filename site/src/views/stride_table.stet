@@ -117,7 +117,7 @@ table verdict(finding: Finding?) -> Str {
 }
 
 view Ending(method: Method, foothold: Size) {
-  live plan = bench.strides[Int(method)]
+  live plan = bench.stride_of(method)
   live turn = @plan.turn_to(foothold)
 
   <span class="ending by-{method.name}">

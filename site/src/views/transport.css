@@ -10,7 +10,9 @@
   padding: 0.35rem 0.5rem;
 }
 
+.stride-controls { display: flex; gap: 0.35rem; }
 select { width: 8rem; }
+.walk { min-width: 5.2rem; }
 .buttons { display: flex; justify-content: center; gap: 0.15rem; }
 .primary { min-width: 5.5rem; }
 label { margin-inline-end: 0.5rem; }

@@ -1,4 +1,4 @@
-// The controls that select a foothold, and step, play and rewind its attempts.
+// The controls that select a foothold, step, play and rewind its attempts, and walk the stride.
 import icons { Icon }
 import ../state/bench
 import ../state/playback
@@ -8,7 +8,7 @@ pub view Transport() {
   live is_at_end = playback.step == playback.last_step
 
   <section class="transport tile" aria-label="Playback">
-    <FootholdList/>
+    <div class="stride-controls"><FootholdList/><WalkButton/></div>
     <div class="buttons">
       <button class="ghost" disabled={@is_at_start} on.click={playback.rewind()}>
         <Icon name={icons.rotate_ccw}/>"Rewind"
@@ -70,4 +70,15 @@ view FootholdList() {
       <option value={foothold}>"Foothold {foothold + 1}"</option>
     }
   </select>
+}
+
+view WalkButton() {
+  <button
+    class="walk"
+    disabled={not bench.has_several}
+    on.click={if playback.is_walking { playback.stop_walking() } else { playback.start_walking() }}
+  >
+    <Icon name={if playback.is_walking { icons.square } else { icons.footprints }}/>
+    if playback.is_walking { "Stop" } else { "Walk" }
+  </button>
 }
