@@ -44,8 +44,8 @@ pub fn ccd_joint(pose: Leg, step: Int) -> Int {
 
 // Swings the foot round one joint until it's on the line from that joint to the goal.
 fn ccd_turns(pose: Leg, goal: Point, joint: Int) -> List<Int> {
-  pivot = pose.points()[joint]
-  (to_foot, to_goal) = (pose.foot() - pivot, goal - pivot)
+  points = pose.points()
+  (to_foot, to_goal) = (points[pose.joint_count()] - points[joint], goal - points[joint])
 
   var turns = List.filled(pose.joint_count(), 0)
   if to_foot.length() > negligible and to_goal.length() > negligible {
@@ -57,8 +57,9 @@ fn ccd_turns(pose: Leg, goal: Point, joint: Int) -> List<Int> {
 
 // The turns are Jᵀ (J Jᵀ + λ² I)⁻¹ e, all scaled down together if any is too large.
 fn dls_turns(pose: Leg, goal: Point, damping: F64) -> List<Int> {
-  columns = jacobian(pose)
-  pull = solve_damped(columns, damping, goal - pose.foot())
+  points = pose.points()
+  columns = jacobian(points)
+  pull = solve_damped(columns, damping, goal - points[pose.joint_count()])
   turns = columns.map(column => column.dot(pull).to_degrees())
   largest = turns.map(turn => turn.abs()).max() else 0.0
   scale = largest_dls_turn / max(largest, largest_dls_turn)
@@ -66,9 +67,9 @@ fn dls_turns(pose: Leg, goal: Point, damping: F64) -> List<Int> {
 }
 
 // How far the foot moves for each radian that each joint turns.
-fn jacobian(pose: Leg) -> List<Point> {
-  (points, foot) = (pose.points(), pose.foot())
-  List.filled_by(pose.joint_count(), joint => {
+fn jacobian(points: [Point]) -> List<Point> {
+  foot = points[points.size - 1]
+  List.filled_by(points.size - 1, joint => {
     arm = foot - points[joint]
     Point { x: arm.y, y: -arm.x }
   })

@@ -24,11 +24,14 @@ pub fn pose_at(plan: Stride, pace: Pace) -> Leg {
 
   // So no joint goes round the back.
   claim every joint, ticks in result.ticks {
-    min(from_row[joint], to_row[joint]) * 1000 <= ticks <= max(from_row[joint], to_row[joint]) * 1000
+    min(from_row[joint], to_row[joint]) * 1000
+      <= ticks
+      <= max(from_row[joint], to_row[joint]) * 1000
   }
 
   (from, to) = pace.ends(plan)
-  servos.rounded(plan.attempts[from].end).toward(servos.rounded(plan.attempts[to].end), pace.fraction)
+  servos.rounded(plan.attempts[from].end)
+    .toward(servos.rounded(plan.attempts[to].end), pace.fraction)
 }
 
 // Poses from once round, in order. No joint turns more than a degree from one to the next.

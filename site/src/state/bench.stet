@@ -34,8 +34,6 @@ pub live has_draft = @draft is not none
 
 pub live strides = stride.for_each_method(@current)
 
-pub fn stride_of(method: Method) -> Stride { @strides[Int(method)] }
-
 // Selecting isn't an edit, so it's neither saved nor undone. Undo may take away the one chosen.
 var chosen: Size = 0
 pub live selected: Size = min(@chosen, @current.later.size)

@@ -11,7 +11,7 @@ table Mark | meaning: Str {
   limit    | "A joint that’s at its limit"
   error    | "The error that remains"
   missed   | "A foothold that this method misses"
-  path | "The foot’s whole path in Walk"
+  path     | "The foot’s whole path in Walk"
   region   | "Roughly where the foot can go"
   exact    | "Magnified: the foot before rounding"
   rounded  | "Magnified: the foot at whole degrees"

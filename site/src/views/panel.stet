@@ -52,7 +52,7 @@ view AttemptReport(run: Attempt) {
 
 // No pose of a walk is judged, or offered for copying.
 view WalkReport(method: Method, pace: Pace) {
-  live plan = bench.stride_of(method)
+  live plan = bench.strides[Int(method)]
   live ends = pace.ends(@plan)
 
   <div class="remark">
@@ -64,7 +64,7 @@ view WalkReport(method: Method, pace: Pace) {
   <WalkReadout pose={walk.pose_at(@plan, pace)}/>
 }
 
-pub view Badge(outcome: Outcome?) {
+pub view Badge(outcome: read Outcome?) {
   match outcome {
     none => <span class="badge">"Reaching"</span>
     some(:landed) => <span class="badge success">"Landed"</span>

@@ -16,7 +16,10 @@ pub view ReachReport() {
       none => <Verdict headline="Is it within reach?">
         "Let go of the target, and a search will find out."
       </Verdict>
-      some(:reachable(_)) if playback.is_walking => <Verdict headline="The target is within reach" class="yes">
+      some(:reachable(_)) if playback.is_walking => <Verdict
+        headline="The target is within reach"
+        class="yes"
+      >
         "Stop the walk to see the pose that the search found."
       </Verdict>
       some(:reachable(_)) => if reach.solution is some(pose) {

@@ -48,10 +48,7 @@ view Gauges(pose: Leg) {
     <div class="gauge" class.at-limit={pose.is_at_limit(joint)}>
       <span>{words.joint_title(joint)}</span>
       <span class="track">
-        <span
-          class="needle"
-          style.left="{percent_of_range(pose.segments[joint], angle)}%"
-        ></span>
+        <span class="needle" style.left="{percent_of_range(pose.segments[joint], angle)}%"></span>
       </span>
       <b>"{angle}°"</b>
     </div>

@@ -1,10 +1,9 @@
 // Every foothold's row for both methods, and how each method does over the whole stride.
 import fields
 import icons { Icon }
-import widgets/toasts
 import extra/data_table
+import widgets/toasts
 import ../drawing/words
-import ../rules/methods { Method }
 import ../rules/search { Finding }
 import ../rules/servos
 import ../rules/stride { Stride }
@@ -45,8 +44,8 @@ pub view StrideTable() {
           "start" => <span class="origin">
             if bench.current.own_start(row.foothold) is none { "Follows on" } else { "Its own" }
           </span>
-          "ccd" => <Ending method={:ccd} foothold={row.foothold}/>
-          else => <Ending method={:dls} foothold={row.foothold}/>
+          "ccd" => <Ending plan={bench.strides[0]} foothold={row.foothold}/>
+          else => <Ending plan={bench.strides[1]} foothold={row.foothold}/>
         }
       }
     </data_table.Table>
@@ -94,7 +93,10 @@ action copy_stride(plan: Stride) {
   } else if misses.is_empty() {
     toasts.show("Copied {plan.attempts.size} rows. They all land.", kind: :success)
   } else {
-    toasts.show("Copied {plan.attempts.size} rows. They miss {words.footholds(misses)}.", kind: :warning)
+    toasts.show(
+      "Copied {plan.attempts.size} rows. They miss {words.footholds(misses)}.",
+      kind: :warning,
+    )
   }
 }
 
@@ -116,13 +118,12 @@ table verdict(finding: Finding?) -> Str {
   some(:undecided)    => "Undecided"
 }
 
-view Ending(method: Method, foothold: Size) {
-  live plan = bench.stride_of(method)
-  live turn = @plan.turn_to(foothold)
+view Ending(plan: Stride, foothold: Size) {
+  live turn = plan.turn_to(foothold)
 
-  <span class="ending by-{method.name}">
-    <span class="outcome"><Badge outcome={@plan.attempts[foothold].outcome}/></span>
-    <b class="angles">{servos.export_text(@plan.row(foothold))}</b>
+  <span class="ending by-{plan.method.name}">
+    <span class="outcome"><Badge outcome={plan.attempts[foothold].outcome}/></span>
+    <b class="angles">{servos.export_text(plan.row(foothold))}</b>
     <span class="turn">
       <span class="muted">"Turn: "</span>"{words.joint_name(@turn.joint)} {@turn.degrees}°"
     </span>
