@@ -1,8 +1,8 @@
 import test_tabs { BrowserTab, css, open_tab, wait }
 import ./auditing { open_with }
-import ./reading { enter, text }
+import ./reading { enter, select, text }
 import ./rules/examples { Example }
-import ./rules/samples { random_setup }
+import ./rules/samples { random_setup, random_stride }
 
 with test_tabs
 
@@ -27,6 +27,8 @@ fn expect_answer_in_sight(tab: BrowserTab, joint_count: Int) {
 
   expect_in_sight(tab, ".gauge", 2 * joint_count)
   expect_in_sight(tab, ".reach", 1)
+  expect_in_sight(tab, ".transport select, .transport .walk", 2)
+  expect_in_sight(tab, ".editor input", 4 * joint_count + 4)
   if text(tab, ".reach h2") == "The target is within reach" {
     expect_in_sight(tab, ".reach button", 2)
   }
@@ -128,4 +130,53 @@ test "every pale leg that's drawn is in the key" {
 
   expect drawn.size == 3
   for name in drawn { expect tab.count(css(".guide .swatch-{name}")) == 1 }
+}
+
+test "the answer at any foothold is in sight, and selecting or walking doesn't move the side views" {
+  set_time_limit(120s)
+
+  // None of these seeds gives four joints.
+  given = random_stride(each(0, 1, 4))
+  tab = open_with(given)
+  tab.resize(laptop_width - 17, laptop_height)
+  stages = tab.bounding_boxes(css(".stage"))
+  for number in 1..=given.foothold_count() {
+    select(tab, number)
+    expect_answer_in_sight(tab, given.start.joint_count())
+    expect tab.bounding_boxes(css(".stage")) == stages
+  }
+
+  tab.click("Walk")
+  expect tab.bounding_boxes(css(".stage")) == stages
+  expect_in_sight(tab, ".gauge", 2 * given.start.joint_count())
+}
+
+test "the examples and the playback controls each keep to one line on a small laptop" {
+  tab = open_tab("/")
+  tab.resize(laptop_width, laptop_height)
+  top = tab.bounding_box(css(".ccd .stage")).y
+  tab.resize(1280 - 17, laptop_height)
+  expect tab.bounding_box(css(".ccd .stage")).y == top
+}
+
+test "the widest table of twelve footholds has nothing cut off, from a phone to a laptop" {
+  set_time_limit(120s)
+  tab = open_tab("/")
+  tab.click("Add a joint")
+  for joint in ["Hip", "Knee", "Ankle", "Toe"] {
+    enter(tab, "{joint} minimum", "-180")
+    enter(tab, "{joint} maximum", "-100")
+  }
+
+  for field in ["Forward", "Down"] { enter(tab, field, "-4999.5") }
+  for _ in 0..11 { tab.click("Add a foothold") }
+  for width in [340, 760, 1160, laptop_width] {
+    tab.resize(width, 800)
+    expect not tab.overflows_horizontally(css("html, .stride, .stride div"))
+    tile = tab.bounding_box(css(".stride"))
+    parts =
+      tab.bounding_boxes(css(".stride :is(.place, .verdict, .angles, .turn, .summary button)"))
+    expect parts.size == 12 * 6 + 2
+    expect parts.all(part => tile.x < part.x and part.x + part.width < tile.x + tile.width)
+  }
 }

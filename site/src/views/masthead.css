@@ -7,6 +7,11 @@ p { margin: 0; }
 .examples button[aria-pressed="true"] { background: var(--ink); color: var(--paper); }
 .dimensions { white-space: normal; }
 
+/* On a small laptop, the examples still fit beside the title. */
+@media (72rem <= width < 84rem) {
+  .examples button { padding-inline: 0.45rem; }
+}
+
 @media (width < 46rem) {
   hgroup { flex: 1 1 12rem; }
   .examples { order: 1; width: 100%; }
