@@ -46,3 +46,10 @@ test "nothing that's clicked or typed at random breaks the page" {
   set_time_limit(120s)
   open_tab("/").run_random_steps(150)
 }
+
+test "nothing that's clicked or typed at random breaks a stride that's walking" {
+  set_time_limit(120s)
+  tab = open_tab("/")
+  for button in ["A stride", "Walk"] { tab.click(button) }
+  tab.run_random_steps(60)
+}

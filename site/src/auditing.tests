@@ -76,7 +76,7 @@ pub fn audit_legs(tab: BrowserTab, panel: Str, segments: [Segment]) {
   }
 }
 
-fn miss_of(segments: [Segment], angles: [Int], aim: Target) -> F64 {
+pub fn miss_of(segments: [Segment], angles: [Int], aim: Target) -> F64 {
   var forward = 0.0, down = 0.0, bearing = 0
   for joint, segment in segments {
     bearing += angles[joint]

@@ -1,0 +1,131 @@
+// Makes random changes to a stride, and compares the table with a plain model that's written from
+// the ticket's words. The model takes only a single attempt from the rules.
+import random
+import test_tabs { BrowserTab, css, open_tab }
+import ./auditing
+import ./reading { enter, select, selected }
+import ./rules/attempt { Attempt }
+import ./rules/examples { Example }
+import ./rules/leg { Leg, Mm, Segment }
+import ./rules/methods { Method }
+import ./rules/target { Target }
+
+with test_tabs
+
+type Change = add | remove | move | bend | follow_on | limit | undo | reload
+
+type Foothold { forward: Int, down: Int, own: List<Int>? = none }
+
+// It starts as the example's stride.
+type Plan {
+  segments: List<Segment> = Example.stride.setup().start.segments,
+  footholds: List<Foothold> = [
+    Foothold { forward: 60, down: 190, own: [-10, -50, 30] },
+    Foothold { forward: 0, down: 190 },
+    Foothold { forward: -60, down: 190 },
+    Foothold { forward: 0, down: 160 },
+  ],
+}
+
+fn Foothold.aim(self) -> Target {
+  Target { forward: Mm.units(@forward * 10), down: Mm.units(@down * 10), tolerance: 2.0 }
+}
+
+fn Plan.rows(self, method: Method) -> List<List<Int>> {
+  var rows = List<List<Int>>()
+  for at, foothold in @footholds {
+    start = Leg.from_degrees(@segments, foothold.own else rows[at - 1])
+    end = Attempt(method, start, foothold.aim(), 30).end
+    rows.push(end.ticks.map(ticks => (ticks + 500).floor_div(1000)))
+  }
+
+  rows
+}
+
+// Makes a change at a foothold, in both the page and the model.
+fn Plan.make(edit self, change: Change, at: Int, tab: BrowserTab, edit source: random.Rng) {
+  match change {
+    :add => {
+      tab.click("Add a foothold")
+      @footholds.insert(at + 1, Foothold { ..@footholds[at], own: none })
+    }
+    :remove => {
+      tab.click("Remove this foothold")
+      gone = @footholds.remove(at)
+      if @footholds[0].own is none { @footholds[0].own = gone.own }
+    }
+    :move => {
+      (@footholds[at].forward, @footholds[at].down) =
+        (source.below(240) - 120, 120 + source.below(110))
+      enter(tab, "Forward", "{@footholds[at].forward}")
+      enter(tab, "Down", "{@footholds[at].down}")
+    }
+    :bend => {
+      var pose = @footholds[at].own else @rows(:dls)[at - 1]
+      pose[0] += if pose[0] > 0 { -25 } else { 25 }
+      tab.type("Hip starts at", "{pose[0]}")
+      @footholds[at].own = pose
+    }
+    :follow_on => for later in 1..@footholds.size {
+      select(tab, later + 1)
+      if @footholds[later].own.take() is not none { return tab.click("Follow on") }
+    }
+    :limit => {
+      low = -20 - source.below(60)
+      enter(tab, "Knee minimum", "{low}")
+      @segments[1].low = low
+      for edit foothold in @footholds {
+        if edit foothold.own is some(pose) { pose[1] = max(pose[1], low) }
+      }
+    }
+    :undo => for button in ["Remove this foothold", "Undo"] { tab.click(button) }
+    :reload => tab.reload()
+  }
+}
+
+fn Plan.expect_in_table(self, tab: BrowserTab) {
+  expect tab.texts(css(".stride .place")).map(place => place.cut(' ').1 else "").join(" ")
+    == @footholds.map(foothold => "({foothold.forward}, {foothold.down})").join(" ")
+  expect tab.texts(css(".stride .origin")).map(said => said == "Its own")
+    == @footholds.map(foothold => foothold.own is not none)
+
+  for method in Method.all {
+    rows = @rows(method)
+    lines = rows.map(row => row.map(angle => "{angle}").join(", "))
+    expect tab.texts(css(".by-{method.name} .angles")) == lines
+
+    (badges, turns) =
+      (tab.texts(css(".by-{method.name} .badge")), tab.texts(css(".by-{method.name} .turn")))
+    var do_all_land = true
+    for at, row in rows {
+      lands = auditing.miss_of(@segments, row, @footholds[at].aim()) <= 2.0
+      expect (badges[at] == "Landed") == lands
+      do_all_land = do_all_land and lands
+
+      before = rows[if at == 0 { rows.size - 1 } else { at - 1 }]
+      sizes = List.filled_by(3, joint => (row[joint] - before[joint]).abs())
+      largest = sizes.max() else 0
+      expect turns[at] == "Turn: {["hip", "knee", "ankle"][sizes.find(largest) else 0]} {largest}°"
+    }
+
+    tab.click(css(".summary.{method.name} button"))
+    expect tab.copied() == lines.join("\n")
+    expect tab.texts(css(".toast"))[0].contains("They all land.") == do_all_land
+  }
+}
+
+test "each change to a stride gives the table, the copies and the verdicts that the model does" {
+  set_time_limit(120s)
+  var source = random.new(each(0..4)), model = Plan {}, changes: List<Change> = Change.all
+  source.shuffle(edit changes)
+  tab = open_tab("/")
+  tab.click("A stride")
+  for change in [Change.bend, :move] + changes {
+    at = source.below(model.footholds.size)
+    select(tab, at + 1)
+    model.make(change, at, tab, edit source)
+    model.expect_in_table(tab)
+  }
+
+  auditing.audit(tab, model.segments, model.footholds[selected(tab) - 1].aim())
+}
