@@ -23,6 +23,8 @@ pub fn Stride.new(given: Setup, method: Method) -> Stride {
       and run.start.segments == given.start.segments
   }
 
+  claim every run in result.attempts { run == Attempt(method, run.start, run.target, run.damping) }
+
   // An attempt that follows on starts at exactly the row before.
   claim every foothold, run in result.attempts {
     match given.own_start(foothold) {
@@ -33,11 +35,33 @@ pub fn Stride.new(given: Setup, method: Method) -> Stride {
 
   var attempts = List<Attempt>()
   for foothold in 0..given.foothold_count() {
+    invariant every run in attempts { run.start.segments == given.start.segments }
+
     start = given.own_start(foothold) else servos.rounded(attempts[foothold - 1].end)
     attempts.push(Attempt(method, start, given.target_at(foothold), given.damping))
   }
 
   Stride { method, attempts }
+}
+
+// Each edit of a foothold's place or starting pose claims to be such a change.
+pub proof fn earlier_rows_are_unchanged(
+  before: Setup,
+  after: Setup,
+  changed: Size,
+  earlier: Size,
+  method: Method,
+) {
+  require setup.differ_only_at_foothold(changed, before, after)
+  require earlier < changed < before.foothold_count()
+
+  claim if Stride(before, method) returns was and Stride(after, method) returns now {
+    was.attempts[earlier].end == now.attempts[earlier].end and was.row(earlier) == now.row(earlier)
+  }
+
+  if earlier > 0 {
+    earlier_rows_are_unchanged(before, after, changed, earlier - 1, method)
+  }
 }
 
 pub spec fn is_exactly(pose: Leg, angles: [Int]) -> Bool {
