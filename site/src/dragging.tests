@@ -349,3 +349,27 @@ test "each side view shows every foothold, and marks those that its own method m
     tab.click("Close-up")
   }
 }
+
+test "a slider that's dragged away and back doesn't leave a pose that a reload would lose" {
+  tab = open_stride()
+  select(tab, 2)
+  slider = "Hip starts at"
+  middle = tab.bounding_box(slider).width / 2.0
+  tab.point_at(slider, middle, 8.0)
+  tab.pointer_down()
+  tab.pointer_up()
+  halfway = tab.value(slider)
+  tab.click("Follow on")
+
+  // The thumb is at least squares' 46°, in a range from -60° to 90°.
+  thumb = middle + (2.0 * middle - 16.0) * (46.0 - number(halfway)) / 150.0
+  tab.point_at(slider, thumb, 8.0)
+  tab.pointer_down()
+  for x in [middle, thumb] { tab.point_at(slider, x, 8.0) }
+  tab.pointer_up()
+  expect tab.value(slider) == "46"
+
+  shown = text(tab, ".stride .origin")
+  tab.reload()
+  expect text(tab, ".stride .origin") == shown
+}

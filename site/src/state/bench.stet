@@ -104,8 +104,9 @@ pub fn open(next: Setup) {
 }
 
 pub fn add_foothold() {
-  apply(@current.with_foothold_after(@selected))
-  select(@selected + 1)
+  before = @selected
+  apply(@current.with_foothold_after(before))
+  select(before + 1)
 }
 
 // The one that takes its number is selected, or else the last.

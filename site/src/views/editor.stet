@@ -124,6 +124,8 @@ view JointFields(joint: Int, segment: Segment, angle: Int) {
         on.pointerdown={dragging.finish_typing()}
         on.input={bend_to(value)}
         on.change={bench.keep_draft()}
+        // A thumb that comes back to where it began fires no change, but has still bent the pose.
+        on.pointerup={bench.keep_draft()}
         on.pointercancel={bench.drop_draft()}
       />
       <b>"{angle}°"</b>
