@@ -1,6 +1,6 @@
 # Reaching for a Foothold
 
-A web page that steps two inverse kinematics methods, side by side, as they bend a robot's leg toward a target. It shows each move that they intend, the error that remains, and what stalls them: a joint limit, a straight knee, a twitch, or rounding to whole degrees.
+A web page that steps two inverse kinematics methods, side by side, as they bend a robot's leg toward a target. It can plan a whole stride of such targets. It shows each move that they intend, the error that remains, and what stalls them: a joint limit, a straight knee, a twitch, or rounding to whole degrees.
 
 It's written in Stet, whose pages are experimental. It has only been tried in Chromium.
 
@@ -33,34 +33,36 @@ Undo, a reload and the kept legs cover the whole stride. A setup that was saved 
 
 ## The rules that it keeps
 
-**Segments never change length.** Proved: every pose of an attempt, including the frames between steps, has the starting pose's lengths and limits.
+**Segments never change length.** Proved: every pose of an attempt, including the frames between steps, and every pose of a walk, has the starting pose's lengths and limits.
 
 **No shown pose breaks a joint limit.** Proved: a `Leg` can't be made with a joint outside its limits, and its exported angles are the nearest whole degrees and are within them too. A saved one is checked as it's read. That the page draws its legs faithfully is only tested.
 
-**Success is declared only if the exported angles land.** Proved: at every step, an attempt says that it has landed exactly when that pose's whole-degree angles put the foot within tolerance. The text that a Copy button writes reads back as just those angles of its pose, and the page writes nothing else to the clipboard. The notice after a copy is marked as a success only if they land, and as an error if the browser refused to copy. A refusal's notice has the angles in it, and doesn't begin with "Copied". That each button is given the pose and target that are showing is only tested, as are the rounding of a typed tolerance and the rest of the badges' and notices' wording. The test of a refusal uses a stand-in for the clipboard.
+**Success is declared only if the exported angles land.** Proved: at every step, an attempt says that it has landed exactly when that pose's whole-degree angles put the foot within tolerance. The text that "Copy angles" writes reads back as just those angles of its pose, and the page writes nothing else to the clipboard but a stride's rows. The notice after a copy is marked as a success only if they land, and as an error if the browser refused to copy. A refusal's notice has the angles in it, and doesn't begin with "Copied". That each button is given the pose and target that are showing is only tested, as are the rounding of a typed tolerance and the rest of the badges' and notices' wording. The test of a refusal uses a stand-in for the clipboard.
 
-**A stall is never presented as proof that the target is unreachable.** An attempt has no such outcome, and "out of reach" comes only from a separate search. Proved: if the search says so, no whole-degree pose within the limits lands, and any pose that it offers is within the limits, lands, and is exported unchanged. It's only tested that the search reaches an answer, that the page shows the answer for the present target, and that each stall says it shows nothing about reach. The search has a budget, and the page says "undecided" if that runs out. A leg with four joints can use it up near the edge of its reach, or well inside it if the tolerance is tiny beside the leg.
+**A stall is never presented as proof that the target is unreachable.** An attempt has no such outcome, and "out of reach" comes only from a separate search. Proved: if the search says so, no whole-degree pose within the limits lands, and any pose that it offers is within the limits, lands, and is exported unchanged. It's only tested that the search reaches an answer, that the page shows each foothold the answer for its present place, and that each stall says it shows nothing about reach. The search has a budget, and the page says "undecided" if that runs out. A leg with four joints can use it up near the edge of its reach, or well inside it if the tolerance is tiny beside the leg.
 
 **A failure comes with advice, unless the search has ruled the target out.** Proved: there's advice exactly when an attempt has stalled or been stopped, and the search hasn't said "out of reach". So it stays while the target is undecided or not yet searched. Its words are only tested, as is that the page passes on the search's present answer and advises nothing in a stall's cause.
 
 **Entering one limit never changes the other, and an entry that's refused changes nothing.** Proved: a minimum is refused exactly when it's above its joint's maximum, a maximum exactly when it's below the minimum, and one that's taken leaves the other as it was. It's only tested that the page then leaves the fields, the kept legs and Undo alone, and that its notice names the limit that's in the way.
 
-**Changing a foothold's place or starting pose never changes the angles at an earlier one,** and an attempt that follows on starts at exactly the row before.
+**Changing a foothold's place or starting pose never changes the angles at an earlier one.** Proved, for both methods. So is that an attempt which follows on starts at exactly its method's row before, and any other at its foothold's own pose. That the page edits the foothold that's selected, and bends from the pose in the right view, is only tested.
 
-**A stride is called a success only if every row that it copies lands on its own foothold.**
+**A stride is called a success only if every row that it copies lands on its own foothold.** Proved: what "Copy stride" writes reads back, a line at a time, as just the method's rows, and its notice is then marked as a success exactly when every one of them lands. A refusal's notice is never a success, has the rows in it, and doesn't begin with "Copied". The list of misses is just the footholds whose rows don't land. That each button is given its own method's stride is only tested, as are the notice's words, the summaries and the marks in the side views.
 
 These are proved too:
 
 - **An attempt's poses form a chain.** Step 0 is the starting pose. Each later one is the pose before it, turned as the method asked and stopped at the limits. Coordinate descent changes at most one joint from each pose to the next, and takes them in turn from the foot up.
 - **A frame lies between its two steps,** at every joint, and a leg whose attempt is over holds still. That it moves evenly is only tested.
 - **An attempt that doesn't land ends at its first stall,** as that's defined below, or else after 300 steps. Coordinate descent doesn't stall before every joint has had a turn.
-- **An edit changes only what it names.** Entering a length or a limit, bending a joint, adding or removing one, or dragging or nudging the target leaves the rest of the setup alone, except that a limit moves its own joint's starting angle inside it. That each control makes the right edit is only tested, as are the fields for the target and the damping, and "Start from this pose".
+- **An edit changes only what it names.** Entering a length, a limit or the tolerance, adding or removing a joint or a foothold, or changing a foothold's place or starting pose leaves the rest of the setup alone. The exceptions are that a limit moves its own joint inside it in every starting pose, and that a foothold which becomes the first inherits a starting pose if it has none. A bend turns only its own joint. That each control makes the right edit is only tested, as is the field for the damping.
 - **A kept leg is replaced only by a change that starts from it.** Going to an example, changing one, or going to another kept leg loses none. Which legs count as your own is only tested, as is that the page saves them and offers them.
-- **A setup has an attempt for each method,** and both use its leg, starting pose, target and damping.
+- **A setup has an attempt for each method at each foothold,** which uses its leg, its damping and that foothold's target.
+- **A row's turn** is the largest plain difference from the row before, or from the last for the first, with a tie going to the joint nearest the hip. A method's largest turn is the largest of those.
+- **A walk's pace goes from one row to the next,** and from the last to the first, and every joint stays between its two angles. That it turns evenly is only tested, as are the trace, what ends a walk, and that no pose is judged or offered meanwhile.
 
-The proofs find the foot with a table of sines to nine places. That this is within 3 nanometers of ordinary trigonometry is only tested. So are the two methods' arithmetic, the cause that's given for a stall, the shaded region, the distances that are printed, and all that the page draws, says and saves. It isn't proved that the code never panics: indexes, and the ranges of the numbers that come from the page, are checked as it runs. The proofs about the Copy button rely on Stet's experimental model of a page.
+The proofs find the foot with a table of sines to nine places. That this is within 3 nanometers of ordinary trigonometry is only tested. So are the two methods' arithmetic, the cause that's given for a stall, the shaded region, the distances that are printed, and all that the page draws, says and saves. It isn't proved that the code never panics: indexes, and the ranges of the numbers that come from the page, are checked as it runs. The proofs about the Copy buttons rely on Stet's experimental model of a page.
 
-The page tests read the drawings back into millimeters and degrees, press each Copy button, and judge what they get by their own trigonometry (auditing.tests). They do that during play, for each example and 16 random legs, in the middle of drags, and after random entries in two tabs.
+The page tests read the drawings back into millimeters and degrees, press each Copy button, and judge what they get by their own trigonometry (auditing.tests). They do that during play, for each example and 16 random legs, in the middle of drags, and after random entries in two tabs. They also compare the table and "Copy stride" with a plain model after random changes to a stride, and read back the legs of random strides as they walk.
 
 ## Where the brief was silent
 
@@ -68,21 +70,27 @@ The page tests read the drawings back into millimeters and degrees, press each C
 - **Both methods are the plain ones,** which clamp at a limit and don't plan round it, since their stalls are the point. Damped least squares scales a step down until no joint turns more than 20°.
 - **An attempt stalls** when every joint is back within 0.005° of where it was one to four rounds earlier. Otherwise it's stopped after 300 steps.
 - **Lengths are kept to the nearest 0.1 mm,** a tolerance is rounded down to that, and limits are whole degrees. A number takes effect at Enter, when you leave its field, or when you start a drag. A limit that crosses the other is refused, and the old number comes back. Its notice stays for six seconds, or until that joint's limits change. Equal limits lock the joint. Errors are rounded up, so that a miss doesn't read as within tolerance.
-- **The answer is in sight on a laptop.** In a window of 1366 by 768, a leg of up to three joints shows both side views, outcomes and sets of angles, and the search's verdict, without scrolling. A shorter window shrinks the side views until it's about 700 pixels high, and then scrolls. In such windows, the notice after a copy is at the bottom left, clear of the verdict.
+- **The answer is in sight on a laptop.** In a window of 1366 by 768, a leg of up to three joints shows both side views, outcomes and sets of angles, the search's verdict, the list of footholds and every field, without scrolling. The table is below, and on a phone or a tablet its rows are cards. A shorter window shrinks the side views until it's about 700 pixels high, and then scrolls. In such windows, the notice after a copy is at the bottom left, clear of the verdict.
+- **The selection isn't saved or undone.** A reload, an example or a kept leg selects the first foothold. Removing one selects the one that takes its number, or else the last. Selecting rewinds, unless the attempts were at their end.
+- **A click in a side view selects, and a drag selects and moves.** Where handles crowd each other, the nearest is taken. A pose that follows on has its last square on the foothold before, so a click there selects that foothold, and a drag bends. A bend that turns nothing, as against a limit, leaves a foothold following on.
+- **With one foothold** there's no table, "Copy stride" or Walk, and the side views don't number or mark it.
+- **A walk starts at the first foothold,** and takes 1.2 seconds from each row to the next. Any press that could start a drag ends it. The search's pose is held back meanwhile, but the table and "Copy stride" stay. Close-up frames the whole stride, with its walk.
+- **The search takes the selected foothold at once,** and the others one to a frame, pausing for a drag. Until then the table says "Not searched yet".
+- **A stride on an example's leg isn't a kept leg,** just as a moved target isn't. Picking another example replaces it, and only Undo brings it back.
 - **Nothing collides.** The leg can pass through itself and the body.
 
 ## The code
 
 | In site/src | |
 |-|-|
-| rules/ | The leg, the methods, attempts, the search and the kept legs, with all the claims but those about copying and advice. Start at leg.stet and attempt.stet. |
+| rules/ | The leg, the methods, attempts, strides, the search and the kept legs, with all the claims but those about copying and advice. Start at leg.stet, attempt.stet and stride.stet. |
 | drawing/ | Plain functions that turn those into shapes and words. |
-| state/ | The setup and its history, playback, dragging, keys and the clipboard. |
+| state/ | The setup and its history, the selection, playback and Walk, dragging, keys and the clipboard. |
 | views/ | The markup, each file with its own styles. |
 | *.tests | The page tests. |
 
-It uses Stet's look, icons, menus, toasts, tooltips, shortcuts and extra/undo. These parts were left:
+It uses Stet's look, icons, menus, toasts, tooltips, shortcuts, extra/data_table and extra/undo. These parts were left:
 
 - widgets/range_slider, since limits are exact numbers from a datasheet, and 361 degrees don't fit a sidebar's slider.
 - extra/zoomable, since a drag in the picture has to move the target and not pan. The Close-up switch and the magnifier do that job.
-- extra/data_table, since nothing here is a table. The joints are a form, and the angles are gauges.
+- widgets/tabs for the list of footholds, since twelve don't fit beside the playback controls. It's the browser's own select.
