@@ -373,3 +373,13 @@ test "a slider that's dragged away and back doesn't leave a pose that a reload w
   tab.reload()
   expect text(tab, ".stride .origin") == shown
 }
+
+test "a tap on a foothold's number selects it" {
+  tab = open_blank_tab()
+  tab.add_touch_screen()
+  tab.visit("/")
+  tab.resize(390, 800)
+  tab.click("A stride")
+  tab.tap(css(".ccd .tag", text: "3"))
+  expect selected(tab) == 3 and text(tab, ".examples [aria-pressed=true]") == "A stride"
+}
