@@ -15,9 +15,9 @@ It's written in Stet, whose pages are experimental. It has only been tried in Ch
 2. Drag the green target in either view, and both legs follow. Escape calls a drag off.
 3. Rewind, and step or play. The pale leg is the next pose, a solid arrow is one joint's turn, and a red dashed one is the part that a limit refuses.
 4. If a method stalls, drag the squares to bend the starting pose, and play again. The strip under the views says whether any pose could land, and offers one, which is drawn in green.
-5. Copy the angles, as in `54, -40, 37`. They're hip first. Any step can be copied, and the page says whether those angles land. During play you get the angles on the gauges, which are those of the last step that was reached.
+5. Copy the angles, as in `54, -40, 37`. They're hip first, and are servo numbers if you've set those up (below). Any step can be copied, and the page says whether those angles land. During play you get the angles on the gauges, which are those of the last step that was reached.
 
-The browser remembers the setup. "My leg" brings back the latest one whose lengths or limits weren't an example's. Changing an example's lengths or limits starts a new leg, and the ones before it all stay under "Earlier legs".
+The browser remembers the setup. "My leg" brings back the latest one whose lengths, limits or servo settings weren't an example's. Changing any of those on an example starts a new leg, and the ones before it all stay under "Earlier legs".
 
 ## Planning a stride
 
@@ -30,6 +30,14 @@ A setup has one to twelve footholds, which share the tolerance. The fields, drag
 - **Walk** loops both legs through their rows and traces the foot's whole path, until you stop it, edit, select or use playback. Meanwhile no single pose is called landed or offered for copying.
 
 Undo, a reload and the kept legs cover the whole stride. A setup that was saved before there were strides opens as one foothold.
+
+## Servo numbers
+
+Each joint has two settings, folded away under "Servos". **Servo zero** is the number that puts the joint at 0°, which is a whole number from 0 to 180, or blank. Any other entry is refused with a notice, and the old one comes back. **Reversed** says that the servo is mounted backward, and does nothing while the zero is blank.
+
+- **A joint's servo number** is its zero plus its whole-degree angle, or its zero minus that angle if it's reversed. With a blank zero, it's just the angle.
+- **Every "Copy angles" and "Copy stride" copies servo numbers,** and a notice that quotes a copy quotes those. The gauge of a joint that has a zero shows its number beside its angle. All else is in the joints' own angles, including the limits, the sliders, the table and the search's pose.
+- **Changing a setting is a change to the leg,** so Undo, a reload and the kept legs cover it. The examples, a new joint and whatever was saved before there were settings have a blank zero, and aren't reversed.
 
 ## The rules that it keeps
 
@@ -66,7 +74,7 @@ The page tests read the drawings back into millimeters and degrees, press each C
 
 ## Where the brief was silent
 
-- **Angles are the joints' own.** At 0° the hip points straight down and any other joint is straight, and positive is counterclockwise. A servo whose center is 90°, or that's mounted backward, needs that allowed for in the firmware.
+- **Angles are the joints' own.** At 0° the hip points straight down and any other joint is straight, and positive is counterclockwise.
 - **Both methods are the plain ones,** which clamp at a limit and don't plan round it, since their stalls are the point. Damped least squares scales a step down until no joint turns more than 20°.
 - **An attempt stalls** when every joint is back within 0.005° of where it was one to four rounds earlier. Otherwise it's stopped after 300 steps.
 - **Lengths are kept to the nearest 0.1 mm,** a tolerance is rounded down to that, and limits are whole degrees. A number takes effect at Enter, when you leave its field, or when you start a drag. A limit that crosses the other is refused, and the old number comes back. Its notice stays for six seconds, or until that joint's limits change. Equal limits lock the joint. Errors are rounded up, so that a miss doesn't read as within tolerance.
