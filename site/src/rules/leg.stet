@@ -9,6 +9,7 @@ pub const most_segments = 4
 pub const shortest: Mm = 5.0
 pub const longest: Mm = 1000.0
 pub const half_turn = 180
+pub const highest_servo_number = 180
 
 // Angles are counted in ticks, so that a joint is exactly at its limit or exactly inside it.
 pub const ticks_per_degree = 1000
@@ -16,10 +17,18 @@ pub const ticks_per_degree = 1000
 pub type Mm = Decimal(1)
 pub type Length = Mm where shortest <= it <= longest
 pub type Degrees = Int where -half_turn <= it <= half_turn
+pub type ServoNumber = Int where 0 <= it <= highest_servo_number
 pub type Fraction = F64 where 0.0 <= it <= 1.0
 
-// `low` and `high` are the limits of the segment's joint.
-pub data Segment { length: Length, low: Degrees, high: Degrees } where low <= high
+// `low` and `high` are the limits of the segment's joint. `servo_zero` is the number that puts that
+// joint at 0°, and `is_reversed` says that its servo is mounted backward.
+pub data Segment {
+  length: Length,
+  low: Degrees,
+  high: Degrees,
+  servo_zero: ServoNumber? = none,
+  is_reversed: Bool = false,
+} where low <= high
 pub Segment is Json
 
 pub fn Segment.allows(self, ticks: Int) -> Bool {

@@ -1,7 +1,7 @@
 // All that a person enters, and the ways to change it. Footholds are counted from 0 in the code,
 // and from 1 on the page.
 import json { Json }
-import ./leg { Degrees, Leg, Length, Segment, stopping_place }
+import ./leg { Degrees, Leg, Length, Segment, ServoNumber, stopping_place }
 import ./methods { Damping }
 import ./point { Point }
 import ./target { Offset, Target, Tolerance }
@@ -102,8 +102,7 @@ pub fn Setup.with_low_limit(self, joint: Int, low: Degrees) -> Setup? {
   claim if result is some(next) { next.start.segments[joint].high == was.high }
   claim if result is some(next) {
     now = next.start.segments[joint]
-    now.low == low
-      and now.length == was.length
+    now == Segment { ..was, low }
       and next.start.ticks[joint] == stopping_place(now, @start.ticks[joint])
   }
 
@@ -120,14 +119,29 @@ pub fn Setup.with_high_limit(self, joint: Int, high: Degrees) -> Setup? {
   claim if result is some(next) { next.start.segments[joint].low == was.low }
   claim if result is some(next) {
     now = next.start.segments[joint]
-    now.high == high
-      and now.length == was.length
+    now == Segment { ..was, high }
       and next.start.ticks[joint] == stopping_place(now, @start.ticks[joint])
   }
 
   segment = @start.segments[joint]
   if high < segment.low { return none }
   @with_segment(joint, Segment { ..segment, high })
+}
+
+pub fn Setup.with_servo_zero(self, joint: Int, servo_zero: ServoNumber?) -> Setup {
+  claim differ_only_at(joint, self, result)
+  claim result.start.segments[joint] == Segment { ..@start.segments[joint], servo_zero }
+  claim result.start.ticks == @start.ticks
+
+  @with_segment(joint, Segment { ..@start.segments[joint], servo_zero })
+}
+
+pub fn Setup.with_reversed(self, joint: Int, is_reversed: Bool) -> Setup {
+  claim differ_only_at(joint, self, result)
+  claim result.start.segments[joint] == Segment { ..@start.segments[joint], is_reversed }
+  claim result.start.ticks == @start.ticks
+
+  @with_segment(joint, Segment { ..@start.segments[joint], is_reversed })
 }
 
 fn Setup.with_segment(self, joint: Int, segment: Segment) -> Setup {
@@ -163,6 +177,8 @@ spec fn has_one_more_joint(longer: Setup, shorter: Setup) -> Bool {
 
 pub fn Setup.with_extra_segment(self) -> Setup {
   claim has_one_more_joint(result, self) and is_refitted(self, result)
+  claim result.start.segments[@start.joint_count()]
+    is Segment { servo_zero: none, is_reversed: false, .. }
 
   @with_segments(@start.segments + [new_segment])
 }
