@@ -22,3 +22,10 @@ input[type="range"] { flex: 1 1 4rem; width: auto; min-width: 0; }
 @media (width < 46rem) {
   .buttons { width: 100%; }
 }
+
+/* A touch screen's buttons are larger, and would make a narrow phone scroll sideways. */
+@media (width < 24rem) {
+  .buttons { gap: 0; }
+  .buttons button { padding-inline: 0.25rem; }
+  .primary { min-width: 4.75rem; }
+}
