@@ -1,4 +1,4 @@
-import test_tabs { BrowserTab, css, open_tab, wait }
+import test_tabs { BrowserTab, css, open_blank_tab, open_tab, wait }
 import ./auditing { open_with }
 import ./reading { enter, select, text }
 import ./rules/examples { Example }
@@ -29,6 +29,7 @@ fn expect_answer_in_sight(tab: BrowserTab, joint_count: Int) {
   expect_in_sight(tab, ".reach", 1)
   expect_in_sight(tab, ".transport select, .transport .walk", 2)
   expect_in_sight(tab, ".editor input", 4 * joint_count + 4)
+  expect_in_sight(tab, ".editor summary", 1)
   if text(tab, ".reach h2") == "The target is within reach" {
     expect_in_sight(tab, ".reach button", 2)
   }
@@ -179,4 +180,30 @@ test "the widest table of twelve footholds has nothing cut off, from a phone to 
     expect parts.size == 12 * 6 + 2
     expect parts.all(part => tile.x < part.x and part.x + part.width < tile.x + tile.width)
   }
+}
+
+test "unfolding the servos moves nothing that's in sight on a laptop" {
+  tab = open_tab("/")
+  tab.resize(laptop_width, laptop_height)
+  parts = css(".panel, .reach, .joint, .three, .damping")
+  before = tab.bounding_boxes(parts)
+  tab.click("Servos")
+  expect tab.is_visible("Hip servo zero") and tab.bounding_boxes(parts) == before
+}
+
+test "the servos' settings fit a phone, and are large enough for a finger" {
+  tab = open_blank_tab()
+  tab.add_touch_screen()
+  tab.resize(340, 700)
+  tab.visit("/")
+  for button in ["Add a joint", "Servos"] { tab.tap(button) }
+  tab.tap("Toe servo zero")
+  tab.type("Toe servo zero", "180")
+  tab.tap(css(".mounting:last-child .reversed"))
+  expect tab.value("Toe servo zero") == "180" and tab.is_checked("Toe reversed")
+  expect tab.attribute("Toe servo zero", "inputmode") == "numeric"
+
+  expect not tab.overflows_horizontally(css("html, .editor"))
+  controls = tab.bounding_boxes(css(".editor summary, .mounting label"))
+  expect controls.size == 9 and controls.all(box => box.width >= 44.0 and box.height >= 44.0)
 }

@@ -1,6 +1,7 @@
 import json
 import random
 import test_tabs { BrowserTab, css, open_tab, role }
+import ./mounting
 import ./reading { enter, text }
 import ./rules/examples { Example }
 import ./rules/shelf { Shelf }
@@ -177,4 +178,14 @@ test "each setup that was saved before there were strides opens as one foothold"
   tab.reload()
   expect kept_legs(tab) == ["71.0 -60 90 90.0 -140 0", "72.0 -60 90 90.0 -140 0"]
   expect reading.foothold_fields(tab) == ["40.0 120.0"]
+}
+
+test "a setup and a kept leg that were saved before there were servo settings have none" {
+  tab = open_tab("/")
+  tab.store(:local, "setup", single_setup(71))
+  tab.store(:local, "shelf", `{"setups":[` + single_setup(72) + "]}")
+  tab.reload()
+  expect tab.value("Hip segment length") == "71.0" and mounting.settings(tab) == "blank, blank"
+  tab.click("My leg")
+  expect tab.value("Hip segment length") == "72.0" and mounting.settings(tab) == "blank, blank"
 }

@@ -27,7 +27,14 @@ fn briefly(mm: Mm) -> Text { "{mm}".replace(".0", "") }
 
 // Enough to tell one leg from another.
 pub fn dimensions(segments: [Segment]) -> Text {
-  segments.map(segment => "{segment.length} mm ({segment.low}° to {segment.high}°)").join(", ")
+  segments
+    .map(segment => "{segment.length} mm ({segment.low}° to {segment.high}°{mounting(segment)})")
+    .join(", ")
+}
+
+fn mounting(segment: Segment) -> Text {
+  zero = if segment.servo_zero is some(number) { ", zero {number}" } else { "" }
+  if segment.is_reversed { "{zero}, reversed" } else { zero }
 }
 
 pub fn listed(items: [Text]) -> Text {

@@ -29,6 +29,7 @@ pub data Segment {
   servo_zero: ServoNumber? = none,
   is_reversed: Bool = false,
 } where low <= high
+
 pub Segment is Json
 
 pub fn Segment.allows(self, ticks: Int) -> Bool {

@@ -88,7 +88,8 @@ pub action press(method: Method, handle: Part?, event: PointerEvent) {
 // A number takes effect when its field loses the focus. A mouse would take that only after the
 // press, when the entry would end the drag, and a finger wouldn't take it at all.
 pub fn finish_typing() {
-  if document.query_selector("input[type=number]:focus") is some(field) { field.blur() }
+  typing = "input:is([type=number], [inputmode=numeric]):focus"
+  if document.query_selector(typing) is some(field) { field.blur() }
 }
 
 pub fn move(event: PointerEvent) {

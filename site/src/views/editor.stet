@@ -1,4 +1,4 @@
-// The fields for the leg, the target and the damping.
+// The fields for the leg, the target, the damping and the servos.
 import icons { Icon }
 import ../drawing/words
 import ../rules/leg { Degrees, Segment }
@@ -8,7 +8,7 @@ import ../rules/setup { Setup }
 import ../rules/target { Offset, Target }
 import ../state/bench
 import ../state/dragging
-import ./number_field { MmField, WholeField }
+import ./number_field { MmField, WholeField, WholeOrBlankField }
 
 const any_angle = (-leg.half_turn, leg.half_turn)
 const any_offset = (-target.farthest, target.farthest)
@@ -18,6 +18,7 @@ pub view Editor() {
     <LegFields/>
     <TargetFields aim={bench.target}/>
     <DampingField/>
+    <ServoFields/>
   </aside>
 }
 
@@ -207,10 +208,10 @@ view FootholdButtons() {
 view DampingField() {
   <section>
     <h2>"Damping"</h2>
-    <p>
-      "For damped least squares. Too little twitches near a straight knee, and too much creeps."
-    </p>
-    <div class="three">
+    <div class="damping">
+      <p>
+        "For damped least squares. Too little twitches near a straight knee, and too much creeps."
+      </p>
       <WholeField
         label="λ, mm"
         name="Damping λ"
@@ -220,4 +221,35 @@ view DampingField() {
       />
     </div>
   </section>
+}
+
+view ServoFields() {
+  <details class="servo-settings">
+    <summary>"Servos"</summary>
+    <p>
+      "A zero is the number that puts its joint at 0°. Copies add the angle to it, or subtract that if the servo is reversed. Leave it blank to copy just the angle."
+    </p>
+    for joint, segment in bench.current.start.segments key joint {
+      title = words.joint_title(joint)
+      <div class="mounting" role="group" aria-label="{title} servo">
+        <h3>{title}</h3>
+        <WholeOrBlankField
+          label="Servo zero"
+          name="{title} servo zero"
+          shown={segment.servo_zero}
+          bounds={(0, leg.highest_servo_number)}
+          on.enter={bench.apply(bench.current.with_servo_zero(joint, value))}
+        />
+        <label class="reversed">
+          <input
+            type="checkbox"
+            aria-label="{title} reversed"
+            checked={segment.is_reversed}
+            on.change={bench.apply(bench.current.with_reversed(joint, checked))}
+          />
+          "Reversed"
+        </label>
+      </div>
+    }
+  </details>
 }

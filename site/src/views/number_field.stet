@@ -37,7 +37,14 @@ pub view MmField(
     }
   }
 
-  <Field label={label} name={name else label} shown="{shown}" step="any" on.enter={enter(value)}/>
+  <Field
+    label={label}
+    name={name else label}
+    shown="{shown}"
+    type="number"
+    step="any"
+    on.enter={enter(value)}
+  />
 }
 
 pub view WholeField(label: Str, name: Str, shown: Int, bounds: (Int, Int), on.enter: Int) {
@@ -50,13 +57,36 @@ pub view WholeField(label: Str, name: Str, shown: Int, bounds: (Int, Int), on.en
     }
   }
 
-  <Field label={label} name={name} shown="{shown}" on.enter={enter(value)}/>
+  <Field label={label} name={name} shown="{shown}" type="number" on.enter={enter(value)}/>
+}
+
+// It's a text field, since a number field reports an entry such as "9-" as blank.
+pub view WholeOrBlankField(label: Str, name: Str, shown: Int?, bounds: (Int, Int), on.enter: Int?) {
+  fn enter(entry: Str) {
+    (least, most) = bounds
+    if entry.is_blank() {
+      on.enter(none)
+    } else if entry.trim().to_int() is some(number) and least <= number <= most {
+      on.enter(number)
+    } else {
+      refuse(name, "has to be a whole number from {least} to {most}, or blank.")
+    }
+  }
+
+  <Field
+    label={label}
+    name={name}
+    shown={if shown is some(number) { "{number}" } else { "" }}
+    inputmode="numeric"
+    autocomplete="off"
+    on.enter={enter(value)}
+  />
 }
 
 view Field(label: Str, name: Str, shown: Str, on.enter: Text, ...input) {
   <label on.input={@refusal = none}>
     {label}
-    <input type="number" aria-label={name} value={shown} on.change={on.enter(value)} .../>
+    <input aria-label={name} value={shown} on.change={on.enter(value)} .../>
   </label>
   if @refusal is some(refused) and refused.field == name {
     <p role="alert">"{name} {refused.reason}"</p>

@@ -1,0 +1,119 @@
+// Entering each joint's servo settings, and keeping them.
+import test_tabs { BrowserTab, css, open_tab, role }
+import ./reading { enter, text }
+import ./rules/examples { Example }
+
+with test_tabs
+
+const titles: List<Text> = ["Hip", "Knee", "Ankle", "Toe"]
+
+pub fn unfold_servos(tab: BrowserTab) {
+  if not tab.is_visible("Hip servo zero") { tab.click("Servos") }
+}
+
+// Gives an example zeros of 90, 160 and 90, and reverses its ankle.
+pub fn open_mounted(example: Str = "An easy step") -> BrowserTab {
+  tab = open_tab("/")
+  tab.click(example)
+  unfold_servos(tab)
+  for joint, zero in ["90", "160", "90"] { enter(tab, "{titles[joint]} servo zero", zero) }
+  tab.click("Ankle reversed")
+  tab
+}
+
+// What the fields say of each joint, as in "90, blank, 90 reversed".
+pub fn settings(tab: BrowserTab) -> Text {
+  unfold_servos(tab)
+  titles[..tab.count(css(".mounting"))]
+    .map(title => {
+      zero = tab.value("{title} servo zero")
+      direction = if tab.is_checked("{title} reversed") { " reversed" } else { "" }
+      "{if zero.is_empty() { "blank" } else { zero }}{direction}"
+    })
+    .join(", ")
+}
+
+test "the examples have blank zeros, and aren't reversed" {
+  tab = open_mounted()
+  for example in Example.all {
+    tab.click(example.title)
+    expect settings(tab) == "blank, blank, blank"
+  }
+}
+
+test "a zero that isn't a whole number from 0 to 180 is refused, and isn't a step to undo" {
+  tab = open_mounted()
+  for entry in ["181", "-1", "90.5", "9-", "e", "ninety", "1e2", "99999999999999999999"] {
+    enter(tab, "Hip servo zero", entry)
+    expect text(tab, ".mounting [role=alert]")
+      == "Hip servo zero has to be a whole number from 0 to 180, or blank."
+    expect settings(tab) == "90, 160, 90 reversed"
+  }
+
+  tab.click("Undo")
+  expect settings(tab) == "90, 160, 90"
+}
+
+test "a zero may be 0, 180 or blank, and a blank comes back after a refusal" {
+  tab = open_mounted()
+  for (entry, shown) in [("0", "0"), (" 180 ", "180"), ("", "blank"), ("-", "blank")] {
+    enter(tab, "Ankle servo zero", entry)
+    expect settings(tab) == "90, 160, {shown} reversed"
+    expect tab.count(css(".mounting [role=alert]")) == (if entry == "-" { 1 } else { 0 })
+  }
+}
+
+test "either setting makes an example's leg my own, which a reload and another tab have" {
+  (tab, other) = (open_tab("/"), open_tab("/"))
+  unfold_servos(tab)
+  expected = if each(true, false) {
+    enter(tab, "Knee servo zero", "0")
+    "blank, 0, blank"
+  } else {
+    tab.click("Knee reversed")
+    "blank, blank reversed, blank"
+  }
+
+  expect text(tab, ".examples [aria-pressed=true]") == "My leg" and settings(other) == expected
+  tab.click("Twitching")
+  tab.reload()
+  tab.click("My leg")
+  expect settings(tab) == expected
+}
+
+test "kept legs that differ only in their servos can be told apart" {
+  tab = open_mounted()
+  for zero in ["80", "70"] {
+    tab.click("An easy step")
+    enter(tab, "Hip servo zero", zero)
+  }
+
+  tab.click("Earlier legs")
+  offered = tab.texts(role(:menuitem))
+  expect offered == [
+    "90.0 mm (-60° to 90°, zero 80), 90.0 mm (-140° to 0°), 45.0 mm (-45° to 75°)",
+    "90.0 mm (-60° to 90°, zero 90), 90.0 mm (-140° to 0°, zero 160), 45.0 mm (-45° to 75°, zero 90, reversed)",
+  ]
+  tab.click(offered[1])
+  expect settings(tab) == "90, 160, 90 reversed"
+}
+
+test "a new joint has nothing of the one that was removed, and the others keep their zeros" {
+  tab = open_mounted()
+  for button in ["Remove the ankle", "Add a joint"] { tab.click(button) }
+  expect settings(tab) == "90, 160, blank"
+}
+
+test "a zero that's typed without Enter is taken, and so is a finger's drag that follows it" {
+  tab = open_tab("/")
+  tab.resize(1366, 1200)
+  unfold_servos(tab)
+  tab.type("Hip servo zero", "90")
+  tab.finger_down(css(".ccd .aim"), 16.0, 16.0)
+  tab.finger_move(css(".ccd .aim"), 56.0, 16.0)
+  tab.finger_up()
+
+  // Another tab shows only what has taken effect.
+  other = open_tab("/")
+  expect settings(other) == "90, blank, blank" and reading.number(other.value("Forward")) > 140.0
+}
