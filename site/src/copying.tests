@@ -3,9 +3,9 @@ import ./footholds { open_stride }
 import ./reading { enter, select, text }
 import ./state/copier { Copier }
 
-type RefusingCopier {}
+pub data RefusingCopier {}
 
-RefusingCopier is Copier {
+pub RefusingCopier is Copier {
   fn write(self, _text: Str) -> Copier.write { :refused }
 }
 

@@ -207,3 +207,27 @@ test "the servos' settings fit a phone, and are large enough for a finger" {
   controls = tab.bounding_boxes(css(".editor summary, .mounting label"))
   expect controls.size == 9 and controls.all(box => box.width >= 44.0 and box.height >= 44.0)
 }
+
+test "the widest servo numbers fit their gauges, and move nothing on a laptop" {
+  set_time_limit(120s)
+  tab = open_tab("/")
+  for joint in ["Hip", "Knee", "Ankle"] {
+    enter(tab, "{joint} minimum", "-180")
+    enter(tab, "{joint} maximum", "-100")
+  }
+
+  tab.resize(each(1280, laptop_width) - 17, laptop_height)
+  parts = css(".stage, .gauge, .copy, .reach")
+  before = tab.bounding_boxes(parts)
+
+  // They're entered in another tab, so that this one isn't scrolled.
+  other = open_tab("/")
+  other.click("Servos")
+  for joint in ["Hip", "Knee", "Ankle"] { enter(other, "{joint} servo zero", "0") }
+  expect tab.count(css(".servo-number")) == 6 and tab.bounding_boxes(parts) == before
+
+  for width in [340, 450, 760, 1160, 1200] {
+    tab.resize(width, 800)
+    expect not tab.overflows_horizontally(css("html, .panel, .gauge, .servo-number"))
+  }
+}

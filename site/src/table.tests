@@ -17,7 +17,7 @@ fn verdicts(tab: BrowserTab) -> Text {
 const ccd_rows = "5, 0, 72 | 33, -41, -45 | 17, -62, 17 | 41, -96, 75"
 const dls_rows = "46, -63, 45 | 35, -73, 44 | 13, -64, 38 | 50, -100, 50"
 
-fn expect_example_table(tab: BrowserTab) {
+pub fn expect_example_table(tab: BrowserTab) {
   expect column(tab, ".place") == "1 (60, 190) | 2 (0, 190) | 3 (-60, 190) | 4 (0, 160)"
   expect verdicts(tab) == "Within reach | Within reach | Within reach | Within reach"
   expect column(tab, ".origin") == "Its own | Follows on | Follows on | Follows on"

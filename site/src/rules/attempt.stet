@@ -146,14 +146,15 @@ pub fn Attempt.outcome_at(self, step: Size) -> Outcome? {
   if step < @moves.size { none } else { @outcome }
 }
 
-// Whatever a robot reads from the text of a step can't drive a servo past its stop. If a landing
+// Whatever a robot reads from the text of a step can't drive a joint past its limit. If a landing
 // was declared there, and only then, it puts the foot of the leg that was entered on the target.
-pub proof fn copied_text_does_as_declared(run: Attempt, step: Size, sent: [Int]) {
-  require servos.reads_as(servos.export_text(servos.angles_for(run.pose_at(step))), sent)
+pub proof fn copied_text_does_as_declared(run: Attempt, step: Size, sent: [Int], angles: [Int]) {
+  require servos.reads_as(servos.export_text(servos.numbers_for(run.pose_at(step))), sent)
+  require servos.turns_joints_to(run.start.segments, sent, angles)
 
-  claim servos.are_within_limits(run.start.segments, sent)
+  claim servos.are_within_limits(run.start.segments, angles)
   claim (run.outcome_at(step) is some(:landed))
-    == servos.is_within_tolerance(run.start.segments, sent, run.target)
+    == servos.is_within_tolerance(run.start.segments, angles, run.target)
 }
 
 pub fn Attempt.has_failed_at(self, step: Size) -> Bool {

@@ -1,5 +1,5 @@
-// The whole-degree angles that are exported, and where they really put the foot. Only this module
-// says whether a pose lands.
+// The whole-degree angles that are exported, where they really put the foot, and the numbers that
+// the servos take for them. Only this module says whether a pose lands.
 import ./leg { Leg, Segment, ticks_per_degree }
 import ./point { Point }
 import ./sines { sine }
@@ -120,15 +120,43 @@ pub fn miss(pose: Leg, target: Target) -> F64 {
   (Point { x: F64(across), y: F64(down) } / F64(grains_per_mm)).length()
 }
 
-// Whether someone who cuts a text at each ", " and reads the pieces gets just these angles.
-pub spec fn reads_as(text: [u8], angles: [Int]) -> Bool {
-  pieces = text.text_parts(", ")
-  pieces.size == angles.size and every joint, piece in pieces { parsed_int(piece) == angles[joint] }
+// Where a joint goes when its servo is sent a number.
+spec fn angle_at(segment: Segment, number: Int) -> Int {
+  zero = segment.servo_zero else return number
+  (number - zero) * (if segment.is_reversed { -1 } else { 1 })
 }
 
-// The text that's copied, with the hip first.
-pub fn export_text(angles: [Int]) -> Text {
-  claim if not angles.is_empty() { reads_as(result, angles) }
+// Whether sending these numbers to a leg's servos puts its joints at these angles.
+pub spec fn turns_joints_to(segments: [Segment], numbers: [Int], angles: [Int]) -> Bool {
+  numbers.size == segments.size
+    and angles.size == segments.size
+    and every joint, segment in segments { angle_at(segment, numbers[joint]) == angles[joint] }
+}
 
-  angles.map(angle => "{angle}").join(", ")
+// The servo numbers for a pose. Every gauge and every Copy button gets them here.
+pub fn numbers_for(pose: Leg) -> List<Int> {
+  claim turns_joints_to(pose.segments, result, angles_for(pose))
+  claim if pose.segments.all(segment => segment.servo_zero is none) { result == angles_for(pose) }
+
+  angles = angles_for(pose)
+  List.filled_by(angles.size, joint => number_for(pose.segments[joint], angles[joint]))
+}
+
+fn number_for(segment: Segment, angle: Int) -> Int {
+  zero = segment.servo_zero else return angle
+  if segment.is_reversed { zero - angle } else { zero + angle }
+}
+
+// Whether someone who cuts a text at each ", " and reads the pieces gets just these numbers.
+pub spec fn reads_as(text: [u8], numbers: [Int]) -> Bool {
+  pieces = text.text_parts(", ")
+  pieces.size == numbers.size
+    and every joint, piece in pieces { parsed_int(piece) == numbers[joint] }
+}
+
+// How angles are shown and servo numbers are copied, with the hip first.
+pub fn export_text(numbers: [Int]) -> Text {
+  claim if not numbers.is_empty() { reads_as(result, numbers) }
+
+  numbers.map(number => "{number}").join(", ")
 }

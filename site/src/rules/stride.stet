@@ -77,6 +77,12 @@ pub fn for_each_method(given: Setup) -> List<Stride> {
 
 pub fn Stride.row(self, foothold: Size) -> List<Int> { servos.angles_for(@attempts[foothold].end) }
 
+pub fn Stride.servo_row(self, foothold: Size) -> List<Int> {
+  claim servos.turns_joints_to(@attempts[0].start.segments, result, @row(foothold))
+
+  servos.numbers_for(@attempts[foothold].end)
+}
+
 // Whether a row puts the foot on its own foothold.
 pub spec fn row_lands(stride: Stride, foothold: Size) -> Bool {
   run = stride.attempts[foothold]
@@ -95,17 +101,17 @@ pub fn Stride.misses(self) -> List<Int> {
   missed
 }
 
-// Whether someone who reads a text a line at a time gets just the stride's rows, in order.
+// Whether someone who reads a text a line at a time gets just each row's servo numbers, in order.
 pub spec fn reads_as_rows(text: [u8], stride: Stride) -> Bool {
   lines = text.parts('\n')
   lines.size == stride.attempts.size
-    and every foothold, line in lines { servos.reads_as(line, stride.row(foothold)) }
+    and every foothold, line in lines { servos.reads_as(line, stride.servo_row(foothold)) }
 }
 
 pub fn Stride.export_text(self) -> Text {
   claim reads_as_rows(result, self)
 
-  List.filled_by(@attempts.size, foothold => servos.export_text(@row(foothold))).join("\n")
+  List.filled_by(@attempts.size, foothold => servos.export_text(@servo_row(foothold))).join("\n")
 }
 
 // The first row's turn is from the last, since a stride repeats.

@@ -30,6 +30,8 @@ dd { margin: 0; font-weight: 600; white-space: nowrap; }
 
 .gauge { display: grid; grid-template-columns: 2.6rem 1fr 2.6rem; align-items: center; gap: 0.4rem; }
 .gauge b { text-align: end; }
+.servos:has(.servo-number) .gauge { grid-template-columns: 2.6rem 1fr 2.6rem 2.3rem; gap: 0.3rem; }
+.servo-number { border-radius: 0.3rem; background: var(--casing); color: var(--ink); text-align: center; }
 .gauge.at-limit { --method: var(--blocked); color: var(--blocked); }
 .track { position: relative; height: 4px; border-radius: 2px; background: var(--casing); }
 .needle {
@@ -40,6 +42,10 @@ dd { margin: 0; font-weight: 600; white-space: nowrap; }
   margin-left: -3px;
   border-radius: 3px;
   background: var(--method);
+}
+
+@media (width < 72rem) {
+  .servos:has(.servo-number) { flex-basis: 11.5rem; }
 }
 
 @media (width >= 72rem) and (height < 62rem) {

@@ -1,4 +1,4 @@
-// The servo angles for a pose, and how far from the target they leave the foot.
+// The angles and servo numbers for a pose, and how far from the target they leave the foot.
 import icons { Icon }
 import widgets/toasts
 import ../drawing/words
@@ -44,6 +44,8 @@ pub view WalkReadout(pose: Leg) {
 }
 
 view Gauges(pose: Leg) {
+  live numbers = servos.numbers_for(pose)
+
   for joint, angle in servos.angles_for(pose) key joint {
     <div class="gauge" class.at-limit={pose.is_at_limit(joint)}>
       <span>{words.joint_title(joint)}</span>
@@ -51,6 +53,9 @@ view Gauges(pose: Leg) {
         <span class="needle" style.left="{percent_of_range(pose.segments[joint], angle)}%"></span>
       </span>
       <b>"{angle}°"</b>
+      if pose.segments[joint].servo_zero is not none {
+        <span class="servo-number" data-tip="Servo number">"{@numbers[joint]}"</span>
+      }
     </div>
   }
 }
@@ -69,12 +74,10 @@ pub view CopyButton(pose: Leg, target: Target) {
 action copy_angles(pose: Leg, target: Target) {
   queue if running
 
-  spec exported = servos.angles_for(pose)
+  spec exported = servos.numbers_for(pose)
+  spec does_land = servos.is_within_tolerance(pose.segments, servos.angles_for(pose), target)
   claim before Copier.write(copied) { servos.reads_as(copied, exported) }
-  claim before toasts.show(_, kind: kind) {
-    kind == :error
-      or (kind == :success) == servos.is_within_tolerance(pose.segments, exported, target)
-  }
+  claim before toasts.show(_, kind: kind) { kind == :error or (kind == :success) == does_land }
 
   // If the browser refuses, the clipboard still has older angles, so no notice may say otherwise.
   claim before toasts.show(_, kind: kind) { kind == :error or Copier.write returned :copied }
@@ -83,15 +86,14 @@ action copy_angles(pose: Leg, target: Target) {
       or (not notice.starts_with("Copied") and notice.contains(servos.export_text(exported)))
   }
 
-  angles = servos.angles_for(pose)
-  text = servos.export_text(angles)
+  text = servos.export_text(servos.numbers_for(pose))
   if await Copier.write(text) is not :copied {
     toasts.show(
       "This browser wouldn’t copy the angles. They are {text}.",
       kind: :error,
       duration: 0s,
     )
-  } else if servos.lands(pose.segments, angles, target) {
+  } else if servos.lands(pose.segments, servos.angles_for(pose), target) {
     toasts.show("Copied {text}. These angles land.", kind: :success)
   } else {
     miss = words.distance(servos.miss(pose, target))

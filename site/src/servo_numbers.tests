@@ -1,0 +1,116 @@
+// What the gauges show and the buttons copy, once the servos are set.
+import test_tabs { BrowserTab, css, open_tab, wait }
+import ./auditing
+import ./copying { RefusingCopier }
+import ./mounting { open_mounted, settings, unfold_servos }
+import ./reading { enter, text }
+import ./state/copier { Copier }
+import ./table
+
+with test_tabs
+
+fn copy_from(tab: BrowserTab, section: Str) -> Text {
+  tab.click(css("{section} .copy"))
+  reading.clipboard(tab)
+}
+
+// The newest notice, after its kind.
+fn notice(tab: BrowserTab) -> Text {
+  newest = ".toast:first-child"
+  "{reading.attribute(tab, newest, "data-kind")}: {text(tab, newest).replace("\n", " ")}"
+}
+
+fn open_mounted_stride() -> BrowserTab {
+  tab = open_mounted(example: "A stride")
+  tab.click("Hip reversed")
+  tab
+}
+
+test "each Copy angles gives servo numbers, which the gauges show beside the joints' own angles" {
+  tab = open_mounted()
+  expect text(tab, ".dls .remark h3") == "Landed in 9 steps"
+  expect text(tab, ".dls .gauge b") == "54° | -40° | 37°"
+  expect text(tab, ".dls .gauge .servo-number") == "144 | 120 | 53"
+  expect copy_from(tab, ".dls") == "144, 120, 53"
+  expect notice(tab) == "success: Copied 144, 120, 53. These angles land. ×"
+  expect copy_from(tab, ".ccd") == "118, 160, 42"
+  expect text(tab, ".reach b") == "50, -35, 41" and copy_from(tab, ".reach") == "140, 125, 49"
+}
+
+test "a rewound step is copied as servo numbers, and the sliders keep the joints' own angles" {
+  tab = open_mounted()
+  tab.click("Rewind")
+  for panel in auditing.panels {
+    expect copy_from(tab, panel) == "80, 110, 60"
+    expect notice(tab) == "warning: Copied 80, 110, 60. These angles miss by 246.1 mm. ×"
+  }
+
+  expect text(tab, ".start-angle b") == "-10° | -50° | 30°"
+}
+
+test "a stride is copied as servo numbers, and its table is as before" {
+  tab = open_mounted_stride()
+  table.expect_example_table(tab)
+  tab.click(css(".summary.dls button"))
+  expect tab.copied() == "44, 97, 45\n55, 87, 46\n77, 96, 52\n40, 60, 40"
+  expect notice(tab) == "success: Copied 4 rows. They all land. ×"
+}
+
+test "a refused copy's notice gives the servo numbers" with Copier = RefusingCopier {} {
+  tab = open_mounted_stride()
+  tab.click(css(".summary.dls button"))
+  expect notice(tab)
+    == "error: This browser wouldn’t copy the stride. Its rows are: 44, 97, 45 55, 87, 46 77, 96, 52 40, 60, 40 ×"
+  tab.click(css(".dls .copy"))
+  expect notice(tab) == "error: This browser wouldn’t copy the angles. They are 44, 97, 45. ×"
+}
+
+test "reversing does nothing while the zero is blank" {
+  tab = open_tab("/")
+  unfold_servos(tab)
+  tab.click("Knee reversed")
+  expect copy_from(tab, ".dls") == "54, -40, 37" and tab.count(css(".servo-number")) == 0
+  enter(tab, "Knee servo zero", "20")
+  expect copy_from(tab, ".dls") == "54, 60, 37"
+  expect text(tab, ".dls .gauge:nth-child(2) .servo-number") == "60"
+    and tab.count(css(".dls .servo-number")) == 1
+  enter(tab, "Knee servo zero", "")
+  expect copy_from(tab, ".dls") == "54, -40, 37"
+  tab.click("Undo")
+  expect copy_from(tab, ".dls") == "54, 60, 37"
+}
+
+test "Undo after refused zeros takes back the change before them" {
+  tab = open_mounted()
+  for entry in ["181", "-1", "90.5"] { enter(tab, "Hip servo zero", entry) }
+  tab.click("Undo")
+  expect copy_from(tab, ".dls") == "144, 120, 127"
+}
+
+test "the numbers outlast a reload and an example" {
+  tab = open_mounted()
+  tab.reload()
+  expect copy_from(tab, ".dls") == "144, 120, 53"
+  tab.click("An easy step")
+  expect settings(tab) == "blank, blank, blank" and copy_from(tab, ".dls") == "54, -40, 37"
+  tab.click("My leg")
+  expect copy_from(tab, ".dls") == "144, 120, 53"
+}
+
+test "a zero that's typed without Enter is in the copy that follows it" {
+  tab = open_mounted()
+  tab.type("Hip servo zero", "100")
+  expect copy_from(tab, ".reach") == "150, 125, 49"
+  tab.type("Hip servo zero", "110")
+  expect copy_from(tab, ".dls") == "164, 120, 53"
+}
+
+test "the gauges show servo numbers during a walk" {
+  tab = open_mounted_stride()
+  tab.click("Walk")
+  wait(600ms)
+  [hip, knee, ankle] = auditing.gauges(tab, ".dls") else panic("there aren't three gauges")
+  expect 35.0 < hip < 46.0
+  expect tab.texts(css(".dls .servo-number")).map(shown => reading.number(shown))
+    == [90.0 - hip, 160.0 + knee, 90.0 - ankle]
+}
