@@ -114,3 +114,37 @@ test "the gauges show servo numbers during a walk" {
   expect tab.texts(css(".dls .servo-number")).map(shown => reading.number(shown))
     == [90.0 - hip, 160.0 + knee, 90.0 - ankle]
 }
+
+test "a number that no servo takes is copied as it is, but is marked, and isn't a success" {
+  tab = open_mounted()
+  enter(tab, "Hip servo zero", "126")
+  enter(tab, "Knee servo zero", "40")
+  expect copy_from(tab, ".dls") == "180, 0, 53" and tab.count(css(".dls .out-of-range")) == 0
+  expect notice(tab) == "success: Copied 180, 0, 53. These angles land. ×"
+
+  enter(tab, "Hip servo zero", "127")
+  enter(tab, "Knee servo zero", "39")
+  expect copy_from(tab, ".dls") == "181, -1, 53" and text(tab, ".dls .out-of-range") == "181 | -1"
+  expect notice(tab)
+    == "warning: Copied 181, -1, 53. These angles would land, but a servo number is outside 0 to 180 at the hip and knee. ×"
+
+  tab.click("Rewind")
+  expect copy_from(tab, ".dls") == "117, -11, 60"
+  expect notice(tab)
+    == "warning: Copied 117, -11, 60. These angles miss by 246.1 mm, and a servo number is outside 0 to 180 at the knee. ×"
+}
+
+test "a stride's notice names the footholds with a number that no servo takes" {
+  tab = open_mounted_stride()
+  enter(tab, "Knee servo zero", "64")
+  tab.click(css(".summary.dls button"))
+  expect tab.copied() == "44, 1, 45\n55, -9, 46\n77, 0, 52\n40, -36, 40"
+  expect notice(tab)
+    == "warning: Copied 4 rows. They would all land, but a servo number is outside 0 to 180 at footholds 2 and 4. ×"
+
+  reading.select(tab, 3)
+  enter(tab, "Down", "300")
+  tab.click(css(".summary.dls button"))
+  expect notice(tab)
+    == "warning: Copied 4 rows. They miss footholds 3 and 4, and a servo number is outside 0 to 180 at foothold 2. ×"
+}

@@ -72,7 +72,10 @@ view Summary(plan: Stride) {
 action copy_stride(plan: Stride) {
   queue if running
 
-  spec do_all_land = every foothold in 0..plan.attempts.size { stride.row_lands(plan, foothold) }
+  spec do_all_land = every foothold in 0..plan.attempts.size {
+    stride.row_lands(plan, foothold) and stride.row_is_in_range(plan, foothold)
+  }
+
   claim before Copier.write(copied) { stride.reads_as_rows(copied, plan) }
   claim before toasts.show(_, kind: kind) { kind == :error or (kind == :success) == do_all_land }
 
@@ -83,18 +86,25 @@ action copy_stride(plan: Stride) {
       or (not notice.starts_with("Copied") and notice.contains(plan.export_text()))
   }
 
-  (text, misses) = (plan.export_text(), plan.misses())
+  (text, misses, out_of_range) = (plan.export_text(), plan.misses(), plan.rows_out_of_range())
+  caveat = words.out_of_range(words.footholds(out_of_range))
   if await Copier.write(text) is not :copied {
     toasts.show(
       "This browser wouldn’t copy the stride. Its rows are:\n{text}",
       kind: :error,
       duration: 0s,
     )
-  } else if misses.is_empty() {
+  } else if not misses.is_empty() {
+    also = if out_of_range.is_empty() { "" } else { ", and {caveat}" }
+    toasts.show(
+      "Copied {plan.attempts.size} rows. They miss {words.footholds(misses)}{also}.",
+      kind: :warning,
+    )
+  } else if out_of_range.is_empty() {
     toasts.show("Copied {plan.attempts.size} rows. They all land.", kind: :success)
   } else {
     toasts.show(
-      "Copied {plan.attempts.size} rows. They miss {words.footholds(misses)}.",
+      "Copied {plan.attempts.size} rows. They would all land, but {caveat}.",
       kind: :warning,
     )
   }
