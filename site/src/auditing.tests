@@ -87,32 +87,59 @@ pub fn miss_of(segments: [Segment], angles: [Int], aim: Target) -> F64 {
   (forward - millimeters(aim.forward)).hypot(down - millimeters(aim.down))
 }
 
-type Copied { angles: List<Int>, miss: F64, lands: Bool }
+// Where a robot's joints go when it's sent a line of servo numbers.
+fn angles_from(segments: [Segment], line: Str) -> List<Int> {
+  numbers = line.split_text(", ").map(piece => piece.to_int() else panic("{line} isn't numbers"))
+  expect numbers.size == segments.size
+  List.filled_by(numbers.size, joint => match segments[joint].servo_zero {
+    none => numbers[joint]
+    some(zero) if segments[joint].is_reversed => zero - numbers[joint]
+    some(zero) => numbers[joint] - zero
+  })
+}
 
-// Presses a section's Copy button. That has to give a whole angle within each joint's limits, and a
-// notice that says truly whether they land. It uses the keyboard, since the pointer may be
-// dragging.
+// The numbers in a line that are for joints with a zero.
+fn zeroed_numbers(segments: [Segment], line: Str) -> List<Text> {
+  var found = List<Text>()
+  for joint, piece in line.split_text(", ") {
+    if segments[joint].servo_zero is not none { found.push(piece) }
+  }
+
+  found
+}
+
+pub fn numbers_out_of_range(segments: [Segment], line: Str) -> List<Text> {
+  zeroed_numbers(segments, line).filter(piece => number(piece) < 0.0 or number(piece) > 180.0)
+}
+
+type Copied { line: Text, angles: List<Int>, miss: F64, lands: Bool }
+
+// Presses a section's Copy button. Its numbers have to turn each joint to a whole angle within its
+// limits, and its notice has to say truly whether they land. It uses the keyboard, since the pointer
+// may be dragging.
 fn audit_copy(tab: BrowserTab, section: Str, segments: [Segment], aim: Target) -> Copied {
   tab.set_clipboard("")
   tab.press_in(css("{section} .copy"), "enter")
   copied = reading.clipboard(tab)
-  angles = copied.split_text(", ").map(piece => piece.to_int() else panic("{copied} isn't angles"))
-  expect angles.size == segments.size
+  angles = angles_from(segments, copied)
   for joint, segment in segments { expect segment.low <= angles[joint] <= segment.high }
 
   miss = miss_of(segments, angles, aim)
   lands = miss <= millimeters(aim.tolerance)
   newest_notice = tab.texts(css(".toast"))[0]
-  expect newest_notice.starts_with(
-    "Copied {copied}. These angles {if lands { "land" } else { "miss" }}"
-  )
-  Copied { angles, miss, lands }
+  is_in_range = numbers_out_of_range(segments, copied).is_empty()
+  verdict = if not lands { "miss" } else if is_in_range { "land" } else { "would land" }
+  expect newest_notice.starts_with("Copied {copied}. These angles {verdict}")
+  expect newest_notice.contains("outside 0 to 180") != is_in_range
+  Copied { line: copied, angles, miss, lands }
 }
 
 // Whatever a panel says of its angles is true of the ones that it copies.
 fn audit_verdict(tab: BrowserTab, panel: Str, segments: [Segment], aim: Target) {
   copied = audit_copy(tab, panel, segments, aim)
   expect gauges(tab, panel) == copied.angles.map(angle => F64(angle))
+  expect tab.texts(css("{panel} .servo-number")) == zeroed_numbers(segments, copied.line)
+  expect tab.texts(css("{panel} .out-of-range")) == numbers_out_of_range(segments, copied.line)
 
   // The error is rounded up to a tenth of a millimeter, from a table that's good to 3 nanometers.
   printed = number(text(tab, "{panel} .miss").replace(" mm", ""))
@@ -142,7 +169,8 @@ pub fn audit(tab: BrowserTab, segments: [Segment], aim: Target) {
   }
 
   if text(tab, ".reach h2") == "The target is within reach" {
-    expect audit_copy(tab, ".reach", segments, aim).lands
-    expect text(tab, ".reach b") == reading.clipboard(tab)
+    copied = audit_copy(tab, ".reach", segments, aim)
+    expect copied.lands
+    expect text(tab, ".reach b") == copied.angles.map(angle => "{angle}").join(", ")
   }
 }

@@ -3,6 +3,7 @@
 import random
 import test_tabs { BrowserTab, css, open_tab }
 import ./auditing
+import ./mounting
 import ./reading { enter, text }
 import ./rules/leg { Mm, Segment }
 import ./rules/target { Target }
@@ -16,6 +17,8 @@ type Entry =
   | minimum
   | maximum
   | start
+  | servo_zero
+  | reverse
   | add_joint
   | remove_joint
   | forward
@@ -26,7 +29,14 @@ type Entry =
   | take_offer
   | reload
 
-type Joint { length: Mm, low: Int, high: Int, start: Int }
+type Joint {
+  length: Mm,
+  low: Int,
+  high: Int,
+  start: Int,
+  zero: leg.ServoNumber? = none,
+  is_reversed: Bool = false,
+}
 
 // It starts as the first example.
 type Model {
@@ -62,6 +72,18 @@ fn Model.make(edit self, entry: Entry, tab: BrowserTab, edit source: random.Rng)
       edit joint = @joints[at]
       joint.start = joint.low + source.below(joint.high - joint.low + 1)
       tab.type("{names[at]} starts at", "{joint.start}")
+    }
+    :servo_zero => {
+      mounting.unfold_servos(tab)
+      enter(tab, "{names[at]} servo zero", "{angle.abs()}")
+      @joints[at].zero = angle.abs()
+    }
+    :reverse => {
+      // It only shows on a joint that has a zero.
+      chosen = @joints.find_where(joint => joint.zero is not none) else at
+      mounting.unfold_servos(tab)
+      tab.click("{names[chosen]} reversed")
+      @joints[chosen].is_reversed = not @joints[chosen].is_reversed
     }
     :add_joint => {
       tab.click("Add a joint")
@@ -103,6 +125,11 @@ fn Model.make(edit self, entry: Entry, tab: BrowserTab, edit source: random.Rng)
   }
 }
 
+fn Joint.settings(self) -> Text {
+  zero = if @zero is some(number) { "{number}" } else { "blank" }
+  if @is_reversed { "{zero} reversed" } else { zero }
+}
+
 fn Model.expect_in_fields(self, tab: BrowserTab) {
   expect tab.count(css(".editor .joint")) == @joints.size
   for at, joint in @joints {
@@ -111,12 +138,19 @@ fn Model.expect_in_fields(self, tab: BrowserTab) {
       == "{joint.length} {joint.low} {joint.high} {joint.start}"
   }
 
+  expect mounting.settings(tab) == @joints.map(joint => joint.settings()).join(", ")
   expect ["Forward", "Down", "Tolerance", "Damping λ"].map(field => tab.value(field)).join(" ")
     == "{@aim.forward} {@aim.down} {@aim.tolerance} {@damping}"
 }
 
 fn Model.segments(self) -> List<Segment> {
-  @joints.map(joint => Segment { length: joint.length, low: joint.low, high: joint.high })
+  @joints.map(joint => Segment {
+    length: joint.length,
+    low: joint.low,
+    high: joint.high,
+    servo_zero: joint.zero,
+    is_reversed: joint.is_reversed,
+  })
 }
 
 test "each entry changes just what it names, whatever came before it and in either tab" {

@@ -148,3 +148,28 @@ test "a stride's notice names the footholds with a number that no servo takes" {
   expect notice(tab)
     == "warning: Copied 4 rows. They miss footholds 3 and 4, and a servo number is outside 0 to 180 at foothold 2. ×"
 }
+
+test "twelve rows of four joints are copied as each foothold's Copy angles gives them" {
+  set_time_limit(120s)
+  tab = open_mounted_stride()
+  tab.click("Add a joint")
+  enter(tab, "Toe servo zero", "70")
+  for _ in 0..8 { tab.click("Add a foothold") }
+  for method in ["ccd", "dls"] {
+    var lines = List<Text>()
+    for number in 1..=12 {
+      reading.select(tab, number)
+      lines.push(copy_from(tab, ".panel.{method}"))
+      expect tab.texts(css(".{method} .servo-number")).join(", ") == lines[number - 1]
+    }
+
+    tab.click(css(".summary.{method} button"))
+    expect tab.copied() == lines.join("\n")
+  }
+}
+
+test "the search's button and a method's give the same numbers for the same pose" {
+  tab = open_mounted()
+  tab.click("Start from this pose")
+  for section in [".reach", ".ccd", ".dls"] { expect copy_from(tab, section) == "140, 125, 49" }
+}

@@ -3,6 +3,7 @@
 import random
 import test_tabs { BrowserTab, css, open_tab }
 import ./auditing
+import ./mounting
 import ./reading { enter, select, selected }
 import ./rules/attempt { Attempt }
 import ./rules/examples { Example }
@@ -12,7 +13,7 @@ import ./rules/target { Target }
 
 with test_tabs
 
-type Change = add | remove | move | bend | follow_on | limit | undo | reload
+type Change = add | remove | move | bend | follow_on | limit | servo | undo | reload
 
 type Foothold { forward: Int, down: Int, own: List<Int>? = none }
 
@@ -78,9 +79,32 @@ fn Plan.make(edit self, change: Change, at: Int, tab: BrowserTab, edit source: r
         if edit foothold.own is some(pose) { pose[1] = max(pose[1], low) }
       }
     }
+    :servo => {
+      (joint, zero) = (source.below(3), source.below(181))
+      title = ["Hip", "Knee", "Ankle"][joint]
+      mounting.unfold_servos(tab)
+      enter(tab, "{title} servo zero", "{zero}")
+      @segments[joint].servo_zero = zero
+      if source.below(2) == 0 {
+        tab.click("{title} reversed")
+        @segments[joint].is_reversed = true
+      }
+    }
     :undo => for button in ["Remove this foothold", "Undo"] { tab.click(button) }
     :reload => tab.reload()
   }
+}
+
+fn lines_for(segments: [Segment], rows: [List<Int>]) -> List<Text> {
+  rows.map(
+    row => List
+      .filled_by(3, joint => match segments[joint].servo_zero {
+        none => "{row[joint]}"
+        some(zero) if segments[joint].is_reversed => "{zero - row[joint]}"
+        some(zero) => "{zero + row[joint]}"
+      })
+      .join(", ")
+  )
 }
 
 fn Plan.expect_in_table(self, tab: BrowserTab) {
@@ -109,8 +133,10 @@ fn Plan.expect_in_table(self, tab: BrowserTab) {
     }
 
     tab.click(css(".summary.{method.name} button"))
-    expect tab.copied() == lines.join("\n")
-    expect tab.texts(css(".toast"))[0].contains("They all land.") == do_all_land
+    sent = lines_for(@segments, rows)
+    expect tab.copied() == sent.join("\n")
+    is_in_range = sent.all(line => auditing.numbers_out_of_range(@segments, line).is_empty())
+    expect tab.texts(css(".toast"))[0].contains("They all land.") == (do_all_land and is_in_range)
   }
 }
 

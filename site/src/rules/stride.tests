@@ -52,3 +52,11 @@ test "a stride is what solving its footholds singly gives, with each row pasted 
 
   expect rows(Stride(given, method)) == pasted
 }
+
+test "the servos' settings change no attempt's steps, row or outcome" {
+  (given, method) = (random_stride(each(0..12)), each(Method.all))
+  mounted = given.with_servo_zero(0, 0).with_servo_zero(1, 180).with_reversed(1, true)
+  (was, now) = (Stride(given, method), Stride(mounted, method))
+  expect steps(now) == steps(was) and rows(now) == rows(was)
+  expect now.attempts.map(run => run.outcome) == was.attempts.map(run => run.outcome)
+}
