@@ -117,3 +117,13 @@ test "a zero that's typed without Enter is taken, and so is a finger's drag that
   other = open_tab("/")
   expect settings(other) == "90, blank, blank" and reading.number(other.value("Forward")) > 140.0
 }
+
+test "a zero that's refused as the servos are folded away still gets its notice" {
+  tab = open_mounted()
+  tab.type("Knee servo zero", "200")
+  tab.click("Servos")
+  expect not tab.is_visible("Hip servo zero")
+  expect tab.texts(role(:alert))
+    .has("Knee servo zero has to be a whole number from 0 to 180, or blank.")
+  expect settings(tab) == "90, 160, 90 reversed"
+}

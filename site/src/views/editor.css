@@ -33,8 +33,9 @@ h3 { margin: 0 0 0.4rem; font-size: 0.9rem; }
 .start-angle b { width: 2.3rem; color: var(--foreground); font-size: 0.85rem; text-align: end; }
 .three { display: grid; grid-template-columns: repeat(3, 1fr); gap: 0.35rem; }
 .damping { display: grid; grid-template-columns: 1fr 4rem; align-items: center; gap: 0.4rem; }
-.joint, .three, .damping, .mounting { position: relative; }
+.joint, .three, .damping, .mounting, .servo-settings { position: relative; }
 
+details[open] + .when-folded { display: none; }
 summary { font-size: 1rem; font-weight: 600; }
 .mounting { grid-template-columns: 3rem 5rem 1fr; margin-top: 0.4rem; }
 .mounting h3 { align-self: center; margin: 1.2rem 0 0; }

@@ -224,32 +224,47 @@ view DampingField() {
 }
 
 view ServoFields() {
-  <details class="servo-settings">
-    <summary>"Servos"</summary>
-    <p>
-      "A zero is the number that puts its joint at 0°. Copies add the angle to it, or subtract that if the servo is reversed. Leave it blank to copy just the angle."
-    </p>
-    for joint, segment in bench.current.start.segments key joint {
-      title = words.joint_title(joint)
-      <div class="mounting" role="group" aria-label="{title} servo">
-        <h3>{title}</h3>
-        <WholeOrBlankField
-          label="Servo zero"
-          name="{title} servo zero"
-          shown={segment.servo_zero}
-          bounds={(0, leg.highest_servo_number)}
-          on.enter={bench.apply(bench.current.with_servo_zero(joint, value))}
-        />
-        <label class="reversed">
-          <input
-            type="checkbox"
-            aria-label="{title} reversed"
-            checked={segment.is_reversed}
-            on.change={bench.apply(bench.current.with_reversed(joint, checked))}
-          />
-          "Reversed"
-        </label>
-      </div>
-    }
-  </details>
+  <div class="servo-settings">
+    <details>
+      <summary>"Servos"</summary>
+      <p>
+        "A zero is the number that puts its joint at 0°. Copies add the angle to it, or subtract that if the servo is reversed. Leave it blank to copy just the angle."
+      </p>
+      for joint, segment in bench.current.start.segments key joint {
+        <Mounting joint={joint} segment={segment}/>
+      }
+    </details>
+    // Folding the fields away enters what was typed in one, which may be refused.
+    <div class="when-folded">
+      for joint in 0..bench.current.start.joint_count() {
+        <number_field.Notice name={zero_field(joint)}/>
+      }
+    </div>
+  </div>
+}
+
+fn zero_field(joint: Int) -> Text { "{words.joint_title(joint)} servo zero" }
+
+view Mounting(joint: Int, segment: Segment) {
+  live title = words.joint_title(joint)
+
+  <div class="mounting" role="group" aria-label="{@title} servo">
+    <h3>{@title}</h3>
+    <WholeOrBlankField
+      label="Servo zero"
+      name={zero_field(joint)}
+      shown={segment.servo_zero}
+      bounds={(0, leg.highest_servo_number)}
+      on.enter={bench.apply(bench.current.with_servo_zero(joint, value))}
+    />
+    <label class="reversed">
+      <input
+        type="checkbox"
+        aria-label="{@title} reversed"
+        checked={segment.is_reversed}
+        on.change={bench.apply(bench.current.with_reversed(joint, checked))}
+      />
+      "Reversed"
+    </label>
+  </div>
 }

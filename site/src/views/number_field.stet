@@ -88,6 +88,10 @@ view Field(label: Str, name: Str, shown: Str, on.enter: Text, ...input) {
     {label}
     <input aria-label={name} value={shown} on.change={on.enter(value)} .../>
   </label>
+  <Notice name={name}/>
+}
+
+pub view Notice(name: Str) {
   if @refusal is some(refused) and refused.field == name {
     <p role="alert">"{name} {refused.reason}"</p>
   }
