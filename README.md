@@ -26,7 +26,7 @@ A setup has one to twelve footholds, which share the tolerance. The fields, drag
 - **Each method follows on** from its own last whole-degree angles at the foothold before, landed or not. Bending the starting pose at a later foothold, or "Start from this pose", gives it one of its own, for both methods, and "Follow on" takes that away. A bend begins from the pose in the view that you drag, and the sliders show least squares'.
 - **"Add a foothold"** puts one after the selected one, in the same place. If you remove the first, the next inherits its starting pose, unless it has its own. A change to the leg applies to every starting pose.
 - **The table** has a row for each foothold, when there are several. A row's turn is the largest plain difference of any joint from the row before, and the first row's is from the last. A tie goes to the joint that's nearest the hip.
-- **"Copy stride"** copies a method's rows, one to a line, whichever step is showing. Its notice is a success if they all land, and otherwise names the footholds that miss.
+- **"Copy stride"** copies a method's rows, one to a line, whichever step is showing. Its notice is a success if they all land with their servo numbers in range, and otherwise names the footholds that don't.
 - **Walk** loops both legs through their rows and traces the foot's whole path, until you stop it, edit, select or use playback. Meanwhile no single pose is called landed or offered for copying.
 
 Undo, a reload and the kept legs cover the whole stride. A setup that was saved before there were strides opens as one foothold.
@@ -38,6 +38,7 @@ Each joint has two settings, folded away under "Servos". **Servo zero** is the n
 - **A joint's servo number** is its zero plus its whole-degree angle, or its zero minus that angle if it's reversed. With a blank zero, it's just the angle.
 - **Every "Copy angles" and "Copy stride" copies servo numbers,** and a notice that quotes a copy quotes those. The gauge of a joint that has a zero shows its number beside its angle. All else is in the joints' own angles, including the limits, the sliders, the table and the search's pose.
 - **Changing a setting is a change to the leg,** so Undo, a reload and the kept legs cover it. The examples, a new joint and whatever was saved before there were settings have a blank zero, and aren't reversed.
+- **A number can fall outside 0 to 180,** if a joint's limits allow more than its servo can turn. The ticket doesn't say what then. It's copied as it is, since changing it would move the foot, but it's red on its gauge, and the notice is a warning that names the joints, or a stride's footholds. The methods, their badges, the table and the search go by the limits alone, so tighten those to keep every number in range. A joint with a blank zero gets no such warning.
 
 ## The rules that it keeps
 
@@ -45,7 +46,9 @@ Each joint has two settings, folded away under "Servos". **Servo zero** is the n
 
 **No shown pose breaks a joint limit.** Proved: a `Leg` can't be made with a joint outside its limits, and its exported angles are the nearest whole degrees and are within them too. A saved one is checked as it's read. That the page draws its legs faithfully is only tested.
 
-**Success is declared only if the exported angles land.** Proved: at every step, an attempt says that it has landed exactly when that pose's whole-degree angles put the foot within tolerance. The text that "Copy angles" writes reads back as just those angles of its pose, and the page writes nothing else to the clipboard but a stride's rows. The notice after a copy is marked as a success only if they land, and as an error if the browser refused to copy. A refusal's notice has the angles in it, and doesn't begin with "Copied". That each button is given the pose and target that are showing is only tested, as are the rounding of a typed tolerance and the rest of the badges' and notices' wording. The test of a refusal uses a stand-in for the clipboard.
+**Success is declared only if the exported angles land.** Proved: at every step, an attempt says that it has landed exactly when that pose's whole-degree angles put the foot within tolerance. The text that "Copy angles" writes reads back as just the servo numbers for those angles of its pose, and the page writes nothing else to the clipboard but a stride's rows. The notice after a copy is marked as a success only if they land and each joint with a zero has a number from 0 to 180, and as an error if the browser refused to copy. A refusal's notice has the numbers in it, and doesn't begin with "Copied". That each button is given the pose and target that are showing is only tested, as are the rounding of a typed tolerance and the rest of the badges' and notices' wording. The test of a refusal uses a stand-in for the clipboard.
+
+**Every Copy button gives the same numbers for the same pose, and they're the ones on its gauges.** Proved: each button copies the numbers that turn the joints to the pose's whole-degree angles, given their zeros and directions, and with every zero blank those are just the angles. That the gauges show them is only tested, as is that the settings change no attempt, and that a bad zero is refused.
 
 **A stall is never presented as proof that the target is unreachable.** An attempt has no such outcome, and "out of reach" comes only from a separate search. Proved: if the search says so, no whole-degree pose within the limits lands, and any pose that it offers is within the limits, lands, and is exported unchanged. It's only tested that the search reaches an answer, that the page shows each foothold the answer for its present place, and that each stall says it shows nothing about reach. The search has a budget, and the page says "undecided" if that runs out. A leg with four joints can use it up near the edge of its reach, or well inside it if the tolerance is tiny beside the leg.
 
@@ -55,14 +58,14 @@ Each joint has two settings, folded away under "Servos". **Servo zero** is the n
 
 **Changing a foothold's place or starting pose never changes the angles at an earlier one.** Proved, for both methods. So is that an attempt which follows on starts at exactly its method's row before, and any other at its foothold's own pose. That the page edits the foothold that's selected, and bends from the pose in the right view, is only tested.
 
-**A stride is called a success only if every row that it copies lands on its own foothold.** Proved: what "Copy stride" writes reads back, a line at a time, as just the method's rows, and its notice is then marked as a success exactly when every one of them lands. A refusal's notice is never a success, has the rows in it, and doesn't begin with "Copied". The list of misses is just the footholds whose rows don't land. That each button is given its own method's stride is only tested, as are the notice's words, the summaries and the marks in the side views.
+**A stride is called a success only if every row that it copies lands on its own foothold.** Proved: what "Copy stride" writes reads back, a line at a time, as just the servo numbers for the method's rows, and its notice is then marked as a success exactly when every row lands, and no joint with a zero has a number outside 0 to 180. A refusal's notice is never a success, has those lines in it, and doesn't begin with "Copied". The list of misses is just the footholds whose rows don't land. That each button is given its own method's stride is only tested, as are the notice's words, the summaries and the marks in the side views.
 
 These are proved too:
 
 - **An attempt's poses form a chain.** Step 0 is the starting pose. Each later one is the pose before it, turned as the method asked and stopped at the limits. Coordinate descent changes at most one joint from each pose to the next, and takes them in turn from the foot up.
 - **A frame lies between its two steps,** at every joint, and a leg whose attempt is over holds still. That it moves evenly is only tested.
 - **An attempt that doesn't land ends at its first stall,** as that's defined below, or else after 300 steps. Coordinate descent doesn't stall before every joint has had a turn.
-- **An edit changes only what it names.** Entering a length, a limit or the tolerance, adding or removing a joint or a foothold, or changing a foothold's place or starting pose leaves the rest of the setup alone. The exceptions are that a limit moves its own joint inside it in every starting pose, and that a foothold which becomes the first inherits a starting pose if it has none. A bend turns only its own joint. That each control makes the right edit is only tested, as is the field for the damping.
+- **An edit changes only what it names.** Entering a length, a limit, a servo's setting or the tolerance, adding or removing a joint or a foothold, or changing a foothold's place or starting pose leaves the rest of the setup alone. The exceptions are that a limit moves its own joint inside it in every starting pose, and that a foothold which becomes the first inherits a starting pose if it has none. A bend turns only its own joint, and a new joint has a blank zero and isn't reversed. That each control makes the right edit is only tested, as is the field for the damping.
 - **A kept leg is replaced only by a change that starts from it.** Going to an example, changing one, or going to another kept leg loses none. Which legs count as your own is only tested, as is that the page saves them and offers them.
 - **A setup has an attempt for each method at each foothold,** which uses its leg, its damping and that foothold's target.
 - **A row's turn** is the largest plain difference from the row before, or from the last for the first, with a tie going to the joint nearest the hip. A method's largest turn is the largest of those.
@@ -78,13 +81,14 @@ The page tests read the drawings back into millimeters and degrees, press each C
 - **Both methods are the plain ones,** which clamp at a limit and don't plan round it, since their stalls are the point. Damped least squares scales a step down until no joint turns more than 20°.
 - **An attempt stalls** when every joint is back within 0.005° of where it was one to four rounds earlier. Otherwise it's stopped after 300 steps.
 - **Lengths are kept to the nearest 0.1 mm,** a tolerance is rounded down to that, and limits are whole degrees. A number takes effect at Enter, when you leave its field, or when you start a drag. A limit that crosses the other is refused, and the old number comes back. Its notice stays for six seconds, or until that joint's limits change. Equal limits lock the joint. Errors are rounded up, so that a miss doesn't read as within tolerance.
-- **The answer is in sight on a laptop.** In a window of 1366 by 768, a leg of up to three joints shows both side views, outcomes and sets of angles, the search's verdict, the list of footholds and every field, without scrolling. The table is below, and on a phone or a tablet its rows are cards. A shorter window shrinks the side views until it's about 700 pixels high, and then scrolls. In such windows, the notice after a copy is at the bottom left, clear of the verdict.
+- **The answer is in sight on a laptop.** In a window of 1366 by 768, a leg of up to three joints shows both side views, outcomes and sets of angles, the search's verdict, the list of footholds and every field but the servos', without scrolling. Their fold is in sight, and opens downward. The table is below, and on a phone or a tablet its rows are cards. A shorter window shrinks the side views until it's about 700 pixels high, and then scrolls. In such windows, the notice after a copy is at the bottom left, clear of the verdict.
 - **The selection isn't saved or undone.** A reload, an example or a kept leg selects the first foothold. Removing one selects the one that takes its number, or else the last. Selecting rewinds, unless the attempts were at their end.
 - **A click in a side view selects, and a drag selects and moves.** Where handles crowd each other, the nearest is taken. A pose that follows on has its last square on the foothold before, so a click there selects that foothold, and a drag bends. A bend that turns nothing, as against a limit, leaves a foothold following on.
 - **With one foothold** there's no table, "Copy stride" or Walk, and the side views don't number or mark it.
 - **A walk starts at the first foothold,** and takes 1.2 seconds from each row to the next. Any press that could start a drag ends it. The search's pose is held back meanwhile, but the table and "Copy stride" stay. Close-up frames the whole stride, with its walk.
 - **The search takes the selected foothold at once,** and the others one to a frame, pausing for a drag. Until then the table says "Not searched yet".
 - **A stride on an example's leg isn't a kept leg,** just as a moved target isn't. Picking another example replaces it, and only Undo brings it back.
+- **Changing a servo's setting acts as any edit does.** It ends a walk, and rewinds unless the attempts were at their end. Reversing a joint makes an example's leg your own even while its zero is blank. "Earlier legs" lists each leg's settings.
 - **Nothing collides.** The leg can pass through itself and the body.
 
 ## The code
@@ -101,4 +105,5 @@ It uses Stet's look, icons, menus, toasts, tooltips, shortcuts, extra/data_table
 
 - widgets/range_slider, since limits are exact numbers from a datasheet, and 361 degrees don't fit a sidebar's slider.
 - extra/zoomable, since a drag in the picture has to move the target and not pan. The Close-up switch and the magnifier do that job.
+- widgets/dialog and the menus' popover for the servos' settings, since a dialog would block Undo and the Copy buttons, and a popover would cover other fields. They're in the browser's own details element.
 - widgets/tabs for the list of footholds, since twelve don't fit beside the playback controls. It's the browser's own select.
