@@ -115,8 +115,8 @@ pub fn numbers_out_of_range(segments: [Segment], line: Str) -> List<Text> {
 type Copied { line: Text, angles: List<Int>, miss: F64, lands: Bool }
 
 // Presses a section's Copy button. Its numbers have to turn each joint to a whole angle within its
-// limits, and its notice has to say truly whether they land. It uses the keyboard, since the pointer
-// may be dragging.
+// limits, and its notice has to say truly whether they land. It uses the keyboard, since the
+// pointer may be dragging.
 fn audit_copy(tab: BrowserTab, section: Str, segments: [Segment], aim: Target) -> Copied {
   tab.set_clipboard("")
   tab.press_in(css("{section} .copy"), "enter")
