@@ -42,36 +42,41 @@ Each joint has two settings, folded away under "Servos". **Servo zero** is the n
 
 ## The rules that it keeps
 
-**Segments never change length.** Proved: every pose of an attempt, including the frames between steps, and every pose of a walk, has the starting pose's lengths and limits.
+The proofs cover the rules behind the page, and what its Copy buttons write. **The page around them is only tested:** what it draws, says and saves, that each control makes the right edit, and that each button and view is given the right method, pose and target. That goes for every rule below.
 
-**No shown pose breaks a joint limit.** Proved: a `Leg` can't be made with a joint outside its limits, and its exported angles are the nearest whole degrees and are within them too. A saved one is checked as it's read. That the page draws its legs faithfully is only tested.
+A pose *lands* if its whole-degree angles put the foot within tolerance. That says nothing of whether the servos can take its numbers, which only a gauge and a copy's notice tell you.
 
-**Success is declared only if the exported angles land.** Proved: at every step, an attempt says that it has landed exactly when that pose's whole-degree angles put the foot within tolerance. The text that "Copy angles" writes reads back as just the servo numbers for those angles of its pose, and the page writes nothing else to the clipboard but a stride's rows. The notice after a copy is marked as a success only if they land and each joint with a zero has a number from 0 to 180, and as an error if the browser refused to copy. A refusal's notice has the numbers in it, and doesn't begin with "Copied". That each button is given the pose and target that are showing is only tested, as are the rounding of a typed tolerance and the rest of the badges' and notices' wording. The test of a refusal uses a stand-in for the clipboard.
+**Segments never change length.** Proved for every pose of an attempt or a walk, including the frames between steps.
 
-**Every Copy button gives the same numbers for the same pose, and they're the ones on its gauges.** Proved: each button copies the numbers that turn the joints to the pose's whole-degree angles, given their zeros and directions, and with every zero blank those are just the angles. That the gauges show them is only tested, as is that the settings change no attempt, and that a bad zero is refused.
+**No shown pose breaks a joint limit.** Proved for every pose, and for the nearest whole degrees, which are what's exported. A saved pose is checked as it's read.
 
-**A stall is never presented as proof that the target is unreachable.** An attempt has no such outcome, and "out of reach" comes only from a separate search. Proved: if the search says so, no whole-degree pose within the limits lands, and any pose that it offers is within the limits, lands, and is exported unchanged. It's only tested that the search reaches an answer, that the page shows each foothold the answer for its present place, and that each stall says it shows nothing about reach. The search has a budget, and the page says "undecided" if that runs out. A leg with four joints can use it up near the edge of its reach, or well inside it if the tolerance is tiny beside the leg.
+**Success is declared only if the exported angles land.** Proved: at every step, an attempt counts as landed exactly when that step's pose lands. The rounding of a typed tolerance is only tested.
 
-**A failure comes with advice, unless the search has ruled the target out.** Proved: there's advice exactly when an attempt has stalled or been stopped, and the search hasn't said "out of reach". So it stays while the target is undecided or not yet searched. Its words are only tested, as is that the page passes on the search's present answer and advises nothing in a stall's cause.
+**Every Copy button gives the same numbers for the same pose, and they're the ones on its gauges.** Proved: "Copy angles" writes only the servo numbers for its pose's whole-degree angles, and "Copy stride" only those for its method's rows, one to a line. With every zero blank, they're just the angles. The page writes nothing else to the clipboard. It's only tested that the gauges show the same numbers, that the servo settings change no attempt, and that a bad zero is refused.
 
-**Entering one limit never changes the other, and an entry that's refused changes nothing.** Proved: a minimum is refused exactly when it's above its joint's maximum, a maximum exactly when it's below the minimum, and one that's taken leaves the other as it was. It's only tested that the page then leaves the fields, the kept legs and Undo alone, and that its notice names the limit that's in the way.
+**A copy is called a success only if all of it lands.** Proved: a notice is marked as a success only if the browser made the copy, the pose lands (or every row lands on its own foothold), and every joint that has a zero has a number from 0 to 180. If the browser refuses, the notice is an error that gives the numbers, and doesn't begin with "Copied". It's only tested that a press gives a copy and a notice at all, that a good copy is called a success, and that "Copied…" quotes the right numbers and footholds. The test of a refusal uses a stand-in for the clipboard.
 
-**Changing a foothold's place or starting pose never changes the angles at an earlier one.** Proved, for both methods. So is that an attempt which follows on starts at exactly its method's row before, and any other at its foothold's own pose. That the page edits the foothold that's selected, and bends from the pose in the right view, is only tested.
+**A stall is never presented as proof that the target is unreachable.** "Out of reach" comes only from a separate search. Proved: if the search says so, no whole-degree pose within the limits lands, and any pose that it offers is within the limits and lands. It's only tested that the search reaches an answer, and that each stall says it shows nothing about reach. The search has a budget, and the page says "undecided" if that runs out. A leg with four joints can use it up near the edge of its reach, or well inside it if the tolerance is tiny beside the leg.
 
-**A stride is called a success only if every row that it copies lands on its own foothold.** Proved: what "Copy stride" writes reads back, a line at a time, as just the servo numbers for the method's rows, and its notice is then marked as a success exactly when every row lands, and no joint with a zero has a number outside 0 to 180. A refusal's notice is never a success, has those lines in it, and doesn't begin with "Copied". The list of misses is just the footholds whose rows don't land. That each button is given its own method's stride is only tested, as are the notice's words, the summaries and the marks in the side views.
+**A failure comes with advice, unless the search has ruled the target out.** Proved: there's advice exactly when an attempt has stalled or been stopped, and the search hasn't said "out of reach". So it stays while the target is undecided or not yet searched.
+
+**Entering one limit never changes the other, and an entry that's refused changes nothing.** Proved: a minimum is refused exactly when it's above its joint's maximum, a maximum exactly when it's below the minimum, and one that's taken leaves the other as it was. That a refusal leaves the fields, the kept legs and Undo alone is only tested.
+
+**Changing a foothold's place or starting pose never changes the angles at an earlier one.** Proved, for both methods. It's also proved that an attempt which follows on starts at exactly its method's row before, and any other at its foothold's own pose.
+
+**Starting a new leg from an example keeps the earlier ones.** This is proved only for one change at a time: a change can replace no kept leg but the one that's being edited. Over several changes, it can fail today. If a new leg comes to match a kept one exactly, with its targets and starting poses, the page takes it for that leg, and the next change replaces it (see REVIEWS.md). Which legs count as your own is only tested.
 
 These are proved too:
 
 - **An attempt's poses form a chain.** Step 0 is the starting pose. Each later one is the pose before it, turned as the method asked and stopped at the limits. Coordinate descent changes at most one joint from each pose to the next, and takes them in turn from the foot up.
 - **A frame lies between its two steps,** at every joint, and a leg whose attempt is over holds still. That it moves evenly is only tested.
 - **An attempt that doesn't land ends at its first stall,** as that's defined below, or else after 300 steps. Coordinate descent doesn't stall before every joint has had a turn.
-- **An edit changes only what it names.** Entering a length, a limit, a servo's setting or the tolerance, adding or removing a joint or a foothold, or changing a foothold's place or starting pose leaves the rest of the setup alone. The exceptions are that a limit moves its own joint inside it in every starting pose, and that a foothold which becomes the first inherits a starting pose if it has none. A bend turns only its own joint, and a new joint has a blank zero and isn't reversed. That each control makes the right edit is only tested, as is the field for the damping.
-- **A kept leg is replaced only by a change that starts from it.** Going to an example, changing one, or going to another kept leg loses none. Which legs count as your own is only tested, as is that the page saves them and offers them.
-- **A setup has an attempt for each method at each foothold,** which uses its leg, its damping and that foothold's target.
-- **A row's turn** is the largest plain difference from the row before, or from the last for the first, with a tie going to the joint nearest the hip. A method's largest turn is the largest of those.
-- **A walk's pace goes from one row to the next,** and from the last to the first, and every joint stays between its two angles. That it turns evenly is only tested, as are the trace, what ends a walk, and that no pose is judged or offered meanwhile.
+- **An edit changes only what it names.** That covers a length, a limit, a servo's setting, the tolerance, a foothold's place or starting pose, and adding or removing a joint or a foothold. There are two exceptions: a new limit moves its joint inside it in every starting pose, and a foothold that becomes the first inherits a starting pose if it has none. A bend turns only its own joint, and a new joint has a blank zero and isn't reversed. Changing the damping is only tested.
+- **Each method has an attempt at each foothold,** with the setup's leg and damping, and that foothold's target. Its list of misses is just the footholds whose rows don't land.
+- **A row's turn** is the largest plain difference of any joint from the row before, or from the last row for the first. A tie goes to the joint nearest the hip. A method's largest turn is the largest of those.
+- **A walk goes from one row to the next,** and from the last to the first, and every joint stays between its two angles. That it turns evenly is only tested, as are the trace, what ends a walk, and that no pose is judged or offered meanwhile.
 
-The proofs find the foot with a table of sines to nine places. That this is within 3 nanometers of ordinary trigonometry is only tested. So are the two methods' arithmetic, the cause that's given for a stall, the shaded region, the distances that are printed, and all that the page draws, says and saves. It isn't proved that the code never panics: indexes, and the ranges of the numbers that come from the page, are checked as it runs. The proofs about the Copy buttons rely on Stet's experimental model of a page.
+The proofs find the foot with a table of sines to nine places. That this is within 3 nanometers of ordinary trigonometry is only tested. So are the two methods' arithmetic, the cause that's given for a stall, the shaded region and the distances that are printed. It isn't proved that the code never panics: indexes, and the ranges of the numbers that come from the page, are checked as it runs. The proofs about the Copy buttons rely on Stet's experimental model of a page.
 
 The page tests read the drawings back into millimeters and degrees, press each Copy button, and judge what they get by their own trigonometry (auditing.tests). They do that during play, for each example and 16 random legs, in the middle of drags, and after random entries in two tabs. They also compare the table and "Copy stride" with a plain model after random changes to a stride, and read back the legs of random strides as they walk.
 
