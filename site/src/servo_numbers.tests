@@ -9,13 +9,13 @@ import ./table
 
 with test_tabs
 
-fn copy_from(tab: BrowserTab, section: Str) -> Text {
+pub fn copy_from(tab: BrowserTab, section: Str) -> Text {
   tab.click(css("{section} .copy"))
   reading.clipboard(tab)
 }
 
 // The newest notice, after its kind.
-fn notice(tab: BrowserTab) -> Text {
+pub fn notice(tab: BrowserTab) -> Text {
   newest = ".toast:first-child"
   "{reading.attribute(tab, newest, "data-kind")}: {text(tab, newest).replace("\n", " ")}"
 }
