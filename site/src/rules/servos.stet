@@ -136,6 +136,7 @@ pub spec fn turns_joints_to(segments: [Segment], numbers: [Int], angles: [Int]) 
 // The servo numbers for a pose. Every gauge and every Copy button gets them here.
 pub fn numbers_for(pose: Leg) -> List<Int> {
   claim turns_joints_to(pose.segments, result, angles_for(pose))
+  claim can_take_all(pose.segments, result)
   claim if pose.segments.all(segment => segment.servo_zero is none) { result == angles_for(pose) }
 
   angles = angles_for(pose)
