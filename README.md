@@ -38,7 +38,9 @@ Each joint has two settings, folded away under "Servos". **Servo zero** is the n
 - **A joint's servo number** is its zero plus its whole-degree angle, or its zero minus that angle if it's reversed. With a blank zero, it's just the angle.
 - **Every "Copy angles" and "Copy stride" copies servo numbers,** and a notice that quotes a copy quotes those. The gauge of a joint that has a zero shows its number beside its angle. All else is in the joints' own angles, including the limits, the sliders, the table and the search's pose.
 - **Changing a setting is a change to the leg,** so Undo, a reload and the kept legs cover it. The examples, a new joint and whatever was saved before there were settings have a blank zero, and aren't reversed.
-- **A number can fall outside 0 to 180,** if a joint's limits allow more than its servo can turn. The ticket doesn't say what then. It's copied as it is, since changing it would move the foot, but it's red on its gauge, and the notice is a warning that names the joints, or a stride's footholds. The methods, their badges, the table and the search go by the limits alone, so tighten those to keep every number in range. A joint with a blank zero gets no such warning.
+- **A joint with a zero keeps to its range,** which is the angles within its limits whose servo numbers are from 0 to 180. Every answer, slider and drawing is as if that range had been typed as the limits, and a narrower one moves every starting pose inside it. The limits that you typed stay as they are, and count in full again once the zero is cleared. A joint with a blank zero goes by its limits alone, and gets no warning.
+- **A zero, a reversal or a limit that would leave a joint no angle** is refused with a notice, and changes nothing.
+- **A leg that was saved or kept before there were ranges** opens with its starting poses moved inside them. If a joint would have no angle, its zero opens blank. The page as it was then can't read what this one saves.
 
 ## The rules that it keeps
 

@@ -4,6 +4,7 @@ import json
 import test_tabs { BrowserTab, css, open_blank_tab }
 import ./reading { attribute, number, pairs, text }
 import ./rules/leg { Segment }
+import ./rules/samples
 import ./rules/setup { Setup }
 import ./rules/target { Target }
 
@@ -62,7 +63,11 @@ fn drawn_legs(tab: BrowserTab, panel: Str) -> List<Text> {
   found
 }
 
-// Every leg that's drawn has these lengths, and is within these limits.
+fn usable_angles(segment: Segment) -> List<Int> {
+  samples.usable_angles(segment.low, segment.high, segment.servo_zero, segment.is_reversed)
+}
+
+// Every leg that's drawn has these lengths, and is within these limits and its servos' travel.
 pub fn audit_legs(tab: BrowserTab, panel: Str, segments: [Segment]) {
   (scale, legs) = (reading.units_per_mm(tab), drawn_legs(tab, panel))
   expect legs.size >= 2
@@ -71,7 +76,8 @@ pub fn audit_legs(tab: BrowserTab, panel: Str, segments: [Segment]) {
     expect joints.size == segments.size
     for joint, segment in segments {
       expect joints[joint].length.is_near(millimeters(segment.length) * scale, drawing_error)
-      expect joints[joint].is_within(F64(segment.low), F64(segment.high))
+      angles = usable_angles(segment)
+      expect joints[joint].is_within(F64(angles[0]), F64(angles[angles.size - 1]))
     }
   }
 }
@@ -115,22 +121,20 @@ pub fn numbers_out_of_range(segments: [Segment], line: Str) -> List<Text> {
 type Copied { line: Text, angles: List<Int>, miss: F64, lands: Bool }
 
 // Presses a section's Copy button. Its numbers have to turn each joint to a whole angle within its
-// limits, and its notice has to say truly whether they land. It uses the keyboard, since the
-// pointer may be dragging.
+// limits and its servo's travel, and its notice has to say truly whether they land. It uses the
+// keyboard, since the pointer may be dragging.
 fn audit_copy(tab: BrowserTab, section: Str, segments: [Segment], aim: Target) -> Copied {
   tab.set_clipboard("")
   tab.press_in(css("{section} .copy"), "enter")
   copied = reading.clipboard(tab)
   angles = angles_from(segments, copied)
-  for joint, segment in segments { expect segment.low <= angles[joint] <= segment.high }
+  for joint, segment in segments { expect usable_angles(segment).has(angles[joint]) }
 
   miss = miss_of(segments, angles, aim)
   lands = miss <= millimeters(aim.tolerance)
   newest_notice = tab.texts(css(".toast"))[0]
-  is_in_range = numbers_out_of_range(segments, copied).is_empty()
-  verdict = if not lands { "miss" } else if is_in_range { "land" } else { "would land" }
+  verdict = if lands { "land" } else { "miss" }
   expect newest_notice.starts_with("Copied {copied}. These angles {verdict}")
-  expect newest_notice.contains("outside 0 to 180") != is_in_range
   Copied { line: copied, angles, miss, lands }
 }
 
@@ -139,7 +143,6 @@ fn audit_verdict(tab: BrowserTab, panel: Str, segments: [Segment], aim: Target) 
   copied = audit_copy(tab, panel, segments, aim)
   expect gauges(tab, panel) == copied.angles.map(angle => F64(angle))
   expect tab.texts(css("{panel} .servo-number")) == zeroed_numbers(segments, copied.line)
-  expect tab.texts(css("{panel} .out-of-range")) == numbers_out_of_range(segments, copied.line)
 
   // The error is rounded up to a tenth of a millimeter, from a table that's good to 3 nanometers.
   printed = number(text(tab, "{panel} .miss").replace(" mm", ""))

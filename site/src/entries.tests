@@ -6,6 +6,7 @@ import ./auditing
 import ./mounting
 import ./reading { enter, text }
 import ./rules/leg { Mm, Segment }
+import ./rules/samples
 import ./rules/target { Target }
 
 with test_tabs
@@ -49,6 +50,14 @@ type Model {
   damping: Int = 30,
 }
 
+fn Joint.range(self) -> List<Int> { samples.usable_angles(@low, @high, @zero, @is_reversed) }
+
+// A change that leaves no angle is refused, and any other moves the start inside the range.
+fn Model.change_joint(edit self, at: Int, changed: Joint) {
+  start = changed.range().min_by(angle => (angle - changed.start).abs()) else return
+  @joints[at] = Joint { ..changed, start }
+}
+
 // Makes an entry in both the page and the model.
 fn Model.make(edit self, entry: Entry, tab: BrowserTab, edit source: random.Rng) {
   at = source.below(@joints.size)
@@ -60,30 +69,31 @@ fn Model.make(edit self, entry: Entry, tab: BrowserTab, edit source: random.Rng)
     }
     :minimum => {
       enter(tab, "{names[at]} minimum", "{angle}")
-      edit joint = @joints[at]
-      if angle <= joint.high { (joint.low, joint.start) = (angle, max(joint.start, angle)) }
+      @change_joint(at, Joint { ..@joints[at], low: angle })
     }
     :maximum => {
       enter(tab, "{names[at]} maximum", "{angle}")
-      edit joint = @joints[at]
-      if angle >= joint.low { (joint.high, joint.start) = (angle, min(joint.start, angle)) }
+      @change_joint(at, Joint { ..@joints[at], high: angle })
     }
     :start => {
       edit joint = @joints[at]
-      joint.start = joint.low + source.below(joint.high - joint.low + 1)
+      joint.start = joint.range()[source.below(joint.range().size)]
       tab.type("{names[at]} starts at", "{joint.start}")
     }
     :servo_zero => {
       mounting.unfold_servos(tab)
       enter(tab, "{names[at]} servo zero", "{angle.abs()}")
-      @joints[at].zero = angle.abs()
+      @change_joint(at, Joint { ..@joints[at], zero: angle.abs() })
     }
     :reverse => {
       // It only shows on a joint that has a zero.
       chosen = @joints.find_where(joint => joint.zero is not none) else at
       mounting.unfold_servos(tab)
       tab.click("{names[chosen]} reversed")
-      @joints[chosen].is_reversed = not @joints[chosen].is_reversed
+      @change_joint(chosen, Joint {
+        ..@joints[chosen],
+        is_reversed: not @joints[chosen].is_reversed,
+      })
     }
     :add_joint => {
       tab.click("Add a joint")

@@ -223,7 +223,11 @@ test "the widest servo numbers fit their gauges, and move nothing on a laptop" {
   // They're entered in another tab, so that this one isn't scrolled.
   other = open_tab("/")
   other.click("Servos")
-  for joint in ["Hip", "Knee", "Ankle"] { enter(other, "{joint} servo zero", "0") }
+  for joint in ["Hip", "Knee", "Ankle"] {
+    other.click("{joint} reversed")
+    enter(other, "{joint} servo zero", "0")
+  }
+
   expect tab.count(css(".servo-number")) == 6 and tab.bounding_boxes(parts) == before
 
   for width in [340, 450, 760, 1160, 1200] {

@@ -99,10 +99,10 @@ test "the numbers outlast a reload and an example" {
 
 test "a zero that's typed without Enter is in the copy that follows it" {
   tab = open_mounted()
-  tab.type("Hip servo zero", "100")
-  expect copy_from(tab, ".reach") == "150, 125, 49"
-  tab.type("Hip servo zero", "110")
-  expect copy_from(tab, ".dls") == "164, 120, 53"
+  tab.type("Hip servo zero", "80")
+  expect copy_from(tab, ".reach") == "130, 125, 49"
+  tab.type("Hip servo zero", "70")
+  expect copy_from(tab, ".dls") == "124, 120, 53"
 }
 
 test "the gauges show servo numbers during a walk" {
@@ -115,38 +115,18 @@ test "the gauges show servo numbers during a walk" {
     == [90.0 - hip, 160.0 + knee, 90.0 - ankle]
 }
 
-test "a number that no servo takes is copied as it is, but is marked, and isn't a success" {
+test "a servo may be sent 0 or 180, and never a number beyond them" {
   tab = open_mounted()
   enter(tab, "Hip servo zero", "126")
   enter(tab, "Knee servo zero", "40")
-  expect copy_from(tab, ".dls") == "180, 0, 53" and tab.count(css(".dls .out-of-range")) == 0
+  tab.type("Hip starts at", "54")
+  tab.type("Ankle starts at", "37")
+  expect copy_from(tab, ".dls") == "180, 0, 53"
   expect notice(tab) == "success: Copied 180, 0, 53. These angles land. ×"
 
   enter(tab, "Hip servo zero", "127")
   enter(tab, "Knee servo zero", "39")
-  expect copy_from(tab, ".dls") == "181, -1, 53" and text(tab, ".dls .out-of-range") == "181 | -1"
-  expect notice(tab)
-    == "warning: Copied 181, -1, 53. These angles would land, but a servo number is outside 0 to 180 at the hip and knee. ×"
-
-  tab.click("Rewind")
-  expect copy_from(tab, ".dls") == "117, -11, 60"
-  expect notice(tab)
-    == "warning: Copied 117, -11, 60. These angles miss by 246.1 mm, and a servo number is outside 0 to 180 at the knee. ×"
-}
-
-test "a stride's notice names the footholds with a number that no servo takes" {
-  tab = open_mounted_stride()
-  enter(tab, "Knee servo zero", "64")
-  tab.click(css(".summary.dls button"))
-  expect tab.copied() == "44, 1, 45\n55, -9, 46\n77, 0, 52\n40, -36, 40"
-  expect notice(tab)
-    == "warning: Copied 4 rows. They would all land, but a servo number is outside 0 to 180 at footholds 2 and 4. ×"
-
-  reading.select(tab, 3)
-  enter(tab, "Down", "300")
-  tab.click(css(".summary.dls button"))
-  expect notice(tab)
-    == "warning: Copied 4 rows. They miss footholds 3 and 4, and a servo number is outside 0 to 180 at foothold 2. ×"
+  expect copy_from(tab, ".dls") == "180, 0, 53" and text(tab, ".dls .gauge b") == "53° | -39° | 37°"
 }
 
 test "twelve rows of four joints are copied as each foothold's Copy angles gives them" {

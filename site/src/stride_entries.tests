@@ -9,6 +9,7 @@ import ./rules/attempt { Attempt }
 import ./rules/examples { Example }
 import ./rules/leg { Leg, Mm, Segment }
 import ./rules/methods { Method }
+import ./rules/samples
 import ./rules/target { Target }
 
 with test_tabs
@@ -33,14 +34,33 @@ fn Foothold.aim(self) -> Target {
 }
 
 fn Plan.rows(self, method: Method) -> List<List<Int>> {
+  as_if_typed = List.filled_by(3, joint => Segment {
+    length: @segments[joint].length,
+    low: @range(joint).0,
+    high: @range(joint).1,
+  })
+
   var rows = List<List<Int>>()
   for at, foothold in @footholds {
-    start = Leg.from_degrees(@segments, foothold.own else rows[at - 1])
+    start = Leg.from_degrees(as_if_typed, foothold.own else rows[at - 1])
     end = Attempt(method, start, foothold.aim(), 30).end
     rows.push(end.ticks.map(ticks => (ticks + 500).floor_div(1000)))
   }
 
   rows
+}
+
+fn Plan.range(self, joint: Int) -> (Int, Int) {
+  Segment { low, high, servo_zero, is_reversed, .. } = @segments[joint]
+  angles = samples.usable_angles(low, high, servo_zero, is_reversed)
+  (angles[0], angles[angles.size - 1])
+}
+
+fn Plan.move_starts_into_range(edit self, joint: Int) {
+  (lowest, highest) = @range(joint)
+  for edit foothold in @footholds {
+    if edit foothold.own is some(pose) { pose[joint] = pose[joint].clamp(lowest, highest) }
+  }
 }
 
 // Makes a change at a foothold, in both the page and the model.
@@ -63,7 +83,8 @@ fn Plan.make(edit self, change: Change, at: Int, tab: BrowserTab, edit source: r
     }
     :bend => {
       var pose = @footholds[at].own else @rows(:dls)[at - 1]
-      pose[0] += if pose[0] > 0 { -25 } else { 25 }
+      (lowest, highest) = @range(0)
+      pose[0] = (pose[0] + (if pose[0] > 0 { -25 } else { 25 })).clamp(lowest, highest)
       tab.type("Hip starts at", "{pose[0]}")
       @footholds[at].own = pose
     }
@@ -75,9 +96,7 @@ fn Plan.make(edit self, change: Change, at: Int, tab: BrowserTab, edit source: r
       low = -20 - source.below(60)
       enter(tab, "Knee minimum", "{low}")
       @segments[1].low = low
-      for edit foothold in @footholds {
-        if edit foothold.own is some(pose) { pose[1] = max(pose[1], low) }
-      }
+      @move_starts_into_range(1)
     }
     :servo => {
       (joint, zero) = (source.below(3), source.below(181))
@@ -85,9 +104,11 @@ fn Plan.make(edit self, change: Change, at: Int, tab: BrowserTab, edit source: r
       mounting.unfold_servos(tab)
       enter(tab, "{title} servo zero", "{zero}")
       @segments[joint].servo_zero = zero
+      @move_starts_into_range(joint)
       if source.below(2) == 0 {
         tab.click("{title} reversed")
         @segments[joint].is_reversed = true
+        @move_starts_into_range(joint)
       }
     }
     :undo => for button in ["Remove this foothold", "Undo"] { tab.click(button) }
@@ -135,8 +156,8 @@ fn Plan.expect_in_table(self, tab: BrowserTab) {
     tab.click(css(".summary.{method.name} button"))
     sent = lines_for(@segments, rows)
     expect tab.copied() == sent.join("\n")
-    is_in_range = sent.all(line => auditing.numbers_out_of_range(@segments, line).is_empty())
-    expect tab.texts(css(".toast"))[0].contains("They all land.") == (do_all_land and is_in_range)
+    expect sent.all(line => auditing.numbers_out_of_range(@segments, line).is_empty())
+    expect tab.texts(css(".toast"))[0].contains("They all land.") == do_all_land
   }
 }
 

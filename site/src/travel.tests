@@ -1,7 +1,9 @@
 // A joint with a zero keeps to the angles that its servo can turn to.
-import test_tabs { BrowserTab, css, open_tab }
-import ./mounting { unfold_servos }
+import test_tabs { BrowserTab, css, open_tab, role }
+import ./auditing { open_with }
+import ./mounting { settings, unfold_servos }
 import ./reading { enter, text }
+import ./rules/samples
 import ./servo_numbers { copy_from, notice }
 
 with test_tabs
@@ -33,4 +35,161 @@ test "both methods and the search keep to a servo's travel, until its zero is cl
 
   for _ in 0..2 { tab.click("Undo") }
   expect knee(tab) == "-140 0 -50" and copy_from(tab, ".dls") == "54, -40, 37"
+}
+
+fn expect_stride_with_zeros_of_90(tab: BrowserTab) {
+  expect tab.texts(css(".summary p")).all(summary => summary.starts_with("Lands 3 of 4."))
+  expect tab.texts(css(".by-ccd .angles"))[3] == "37, -90, 75"
+  expect tab.texts(css(".by-dls .angles"))[3] == "40, -90, 75"
+  expect tab.texts(css(".stride .badge"))[6..] == ["Stalled", "Stalled"]
+  reading.select(tab, 4)
+  expect tab.texts(css(".stride .verdict"))[3] == "Within reach"
+
+  tab.click(css(".summary.dls button"))
+  expect tab.copied() == "136, 27, 135\n125, 17, 134\n103, 26, 128\n130, 0, 165"
+  expect notice(tab) == "warning: Copied 4 rows. They miss foothold 4. ×"
+}
+
+test "a stride's rows keep to the servos' travel" {
+  tab = open_unfolded(example: "A stride")
+  for joint in ["Hip", "Knee", "Ankle"] { enter(tab, "{joint} servo zero", "90") }
+  expect_stride_with_zeros_of_90(tab)
+}
+
+// All that's saved, and whether there's anything to undo.
+fn saved(tab: BrowserTab) -> (List<Text>, Bool) {
+  (tab.stored_keys(:local).filter_map(key => tab.stored(:local, key)), tab.is_enabled("Undo"))
+}
+
+test "a limit that leaves the servo no angle is refused" {
+  tab = open_unfolded()
+  enter(tab, "Hip servo zero", "180")
+  enter(tab, "Knee servo zero", "0")
+  expect text(tab, ".panel .badge") == "Stalled | Stalled"
+  expect text(tab, ".reach h2") == "The target is out of reach"
+
+  before = saved(tab)
+  enter(tab, "Knee maximum", "-10")
+  expect knee(tab) == "-140 0 0" and saved(tab) == before
+  expect text(tab, ".joint [role=alert]")
+    == "Knee maximum can’t be -10°. The servo would only turn from 0° to 180°, and none of that would be within the limits."
+
+  enter(tab, "Hip minimum", "1")
+  expect tab.value("Hip minimum") == "-60" and saved(tab) == before
+  expect text(tab, ".joint [role=alert]")
+    .starts_with("Hip minimum can’t be 1°. The servo would only turn from -180° to 0°,")
+
+  // The notice is stale once that zero has gone.
+  for _ in 0..2 { tab.click("Undo") }
+  expect tab.count(css(".editor [role=alert]")) == 0 and tab.is_disabled("Undo")
+}
+
+test "a zero or a reversal that leaves a joint no angle is refused" {
+  tab = open_unfolded()
+  enter(tab, "Knee maximum", "-10")
+  before = saved(tab)
+  enter(tab, "Knee servo zero", "0")
+  expect settings(tab) == "blank, blank, blank" and saved(tab) == before
+  expect text(tab, ".mounting [role=alert]").starts_with("Knee servo zero can’t be 0.")
+
+  tab.click("Knee reversed")
+  enter(tab, "Knee servo zero", "0")
+  expect copy_from(tab, ".dls") == "54, 40, 37"
+
+  reversed = saved(tab)
+  tab.click("Knee reversed")
+  expect settings(tab) == "blank, 0 reversed, blank" and saved(tab) == reversed
+  expect text(tab, ".mounting [role=alert]").starts_with("Knee reversed can’t be cleared.")
+}
+
+// What the side views draw, what the sliders and the gauges show, and the search's answer.
+fn drawings(tab: BrowserTab, joint_count: Int) -> List<Text> {
+  var found: List<Text> = [
+    text(tab, ".gauge b, .errors, .panel .badge, .reach h2, .reach b, .ending"),
+  ]
+  for (shape, name) in [
+    (".region", "d"), (".grid", "d"), (".bones", "points"), (".start", "points"),
+  ] {
+    found.push(reading.attribute(tab, ".dls {shape}", name))
+  }
+
+  for joint in 1..=joint_count {
+    found.push(reading.attribute(tab, ".dls .range:nth-of-type({joint})", "d"))
+    found.push(reading.attribute(tab, ".dls .gauge:nth-child({joint}) .needle", "style"))
+    slider = ".joint:nth-of-type({joint}) [type=range]"
+    for end in ["min", "max"] { found.push(reading.attribute(tab, slider, end)) }
+  }
+
+  found
+}
+
+test "the page is as if each range had been typed as the limits, and keeps its rules" {
+  set_time_limit(120s)
+  seed = each(0..6)
+  given = samples.random_stride(seed)
+  mounted = samples.with_random_servos(given, seed)
+  as_if_typed =
+    drawings(open_with(samples.with_ranges_typed(given, mounted)), given.start.joint_count())
+
+  tab = open_with(mounted)
+  expect drawings(tab, given.start.joint_count()) == as_if_typed
+  auditing.audit(tab, mounted.start.segments, mounted.target)
+}
+
+// The example's leg with these zeros, as the page saved it before a servo's travel counted.
+fn old_leg(zeros: [Str], knee_maximum: Int = 0, knee_start: Int = -50) -> Text {
+  segments = [
+    `{"length":90.0,"low":-60,"high":90,"servo_zero":` + zeros[0],
+    `{"length":90.0,"low":-140,"high":` + "{knee_maximum}" + `,"servo_zero":` + zeros[1],
+    `{"length":45.0,"low":-45,"high":75,"servo_zero":` + zeros[2],
+  ]
+  `{"segments":[`
+    + segments.map(fields => fields + `,"is_reversed":false}`).join(",")
+    + `],"ticks":[-10000,`
+    + "{knee_start * 1000},30000]}"
+}
+
+fn old_stride(start: Str, last_start: Str = "null") -> Text {
+  `{"start":`
+    + start
+    + `,"target":{"forward":60.0,"down":190.0,"tolerance":2.0},"damping":30,"later":[`
+    + `{"forward":0.0,"down":190.0,"own_start":null},{"forward":-60.0,"down":190.0,"own_start":null},`
+    + `{"forward":0.0,"down":160.0,"own_start":`
+    + last_start
+    + "}]}"
+}
+
+fn open_old(setups: [Text]) -> BrowserTab {
+  tab = open_tab("/")
+  tab.store(:local, "setup", setups[0])
+  tab.store(:local, "shelf", `{"setups":[` + setups.join(",") + "]}")
+  tab.reload()
+  tab
+}
+
+test "a stride that was saved before opens with the rows that its servos allow" {
+  tab = open_old([old_stride(old_leg(["90", "90", "90"]))])
+  expect_stride_with_zeros_of_90(tab)
+}
+
+test "an older leg opens with its starting poses in range, and with no zero that leaves no angle" {
+  no_angle = old_stride(old_leg(["90", "0", "null"], knee_maximum: -10))
+  zeros = ["null", "30", "null"]
+  outside = old_stride(old_leg(zeros), last_start: old_leg(zeros, knee_start: -100))
+  tab = open_old(each([no_angle, outside], [outside, no_angle]))
+  for _ in 0..2 {
+    if tab.value("Knee maximum") == "-10" {
+      expect knee(tab) == "-140 -10 -50" and settings(tab) == "90, blank, blank"
+    } else {
+      expect knee(tab) == "-140 0 -30" and settings(tab) == "blank, 30, blank"
+      reading.select(tab, 4)
+      expect knee(tab) == "-140 0 -30" and tab.is_enabled("Follow on")
+    }
+
+    shown = knee(tab)
+    tab.click("Earlier legs")
+    tab.click(role(:menuitem))
+    tab.reload()
+    expect knee(tab) != shown
+  }
 }

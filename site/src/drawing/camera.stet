@@ -17,7 +17,7 @@ pub data Camera { hip: Point, scale: F64 }
 
 type Bounds { least: Point = Point {}, most: Point = Point {} }
 
-// Shows every pose that the limits allow, so that the view holds still while the target is moved.
+// Shows every pose that the ranges allow, so that the view holds still while the target is moved.
 pub fn Camera.new(segments: [Segment], targets: [Point]) -> Camera {
   var bounds = bounds_of(segments)
   camera = fit(bounds)
@@ -76,7 +76,7 @@ fn Bounds.including(self, place: Point) -> Bounds {
 fn bounds_of(segments: [Segment]) -> Bounds {
   var whole = Bounds {}, end = Bounds {}, low = 0, high = 0
   for segment in segments {
-    (low, high) = (low + segment.low, high + segment.high)
+    (low, high) = (low + segment.lowest(), high + segment.highest())
     swept = sweep(leg.to_float(segment.length), low, high)
     end = Bounds { least: end.least + swept.least, most: end.most + swept.most }
     whole = whole.including(end.least).including(end.most)

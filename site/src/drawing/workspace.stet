@@ -50,7 +50,7 @@ fn ends_from(segments: [Segment], joint: Int) -> List<Point> {
 // Where the foot goes as the joint below `upper` turns the rest of the leg through its range.
 fn swung(upper: Segment, next: Segment, rest: Point, sample_count: Int) -> List<Point> {
   List.filled_by(sample_count + 1, sample => {
-    angle = F64(next.low) + F64((next.high - next.low) * sample) / F64(sample_count)
+    angle = F64(next.lowest()) + F64((next.highest() - next.lowest()) * sample) / F64(sample_count)
     Point { y: to_float(upper.length) } + Point.polar(rest.length(), rest.bearing() + angle)
   })
 }
@@ -71,7 +71,7 @@ fn bearings_at(radius: F64, segments: [Segment], lower_leg: Point) -> List<F64> 
 fn swept_by_hip(hip: Segment, radius: F64, bearings: [F64]) -> List<Arc> {
   var arcs = List<Arc>()
   for bearing in bearings.sorted() {
-    (from, to) = (bearing + F64(hip.low), bearing + F64(hip.high))
+    (from, to) = (bearing + F64(hip.lowest()), bearing + F64(hip.highest()))
     if edit arcs.last() is some(last) and from <= last.to {
       last.to = min(to, last.from + 360.0)
     } else {

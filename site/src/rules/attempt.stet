@@ -152,7 +152,7 @@ pub proof fn copied_text_does_as_declared(run: Attempt, step: Size, sent: [Int],
   require servos.reads_as(servos.export_text(servos.numbers_for(run.pose_at(step))), sent)
   require servos.turns_joints_to(run.start.segments, sent, angles)
 
-  claim servos.are_within_limits(run.start.segments, angles)
+  claim servos.are_in_range(run.start.segments, angles)
   claim (run.outcome_at(step) is some(:landed))
     == servos.is_within_tolerance(run.start.segments, angles, run.target)
 }

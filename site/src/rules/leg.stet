@@ -20,9 +20,76 @@ pub type Degrees = Int where -half_turn <= it <= half_turn
 pub type ServoNumber = Int where 0 <= it <= highest_servo_number
 pub type Fraction = F64 where 0.0 <= it <= 1.0
 
-// `low` and `high` are the limits of the segment's joint. `servo_zero` is the number that puts that
-// joint at 0°, and `is_reversed` says that its servo is mounted backward.
+// `low` and `high` are the limits that were typed for the segment's joint. `servo_zero` is the
+// number that puts that joint at 0°, and `is_reversed` says that its servo is mounted backward.
+// Poses go by the joint's range, which is the part of its limits that its servo can turn to.
 pub data Segment {
+  length: Length,
+  low: Degrees,
+  high: Degrees,
+  servo_zero: ServoNumber? = none,
+  is_reversed: Bool = false,
+} where low <= high and travel(servo_zero, is_reversed).meets(low, high)
+
+pub Segment is Json
+
+// The angles that a servo can turn its joint to.
+pub data Travel { lowest: Degrees, highest: Degrees }
+
+// Without a zero there's no telling, so it's taken to be every angle.
+pub fn travel(servo_zero: ServoNumber?, is_reversed: Bool) -> Travel {
+  zero = servo_zero else return Travel { lowest: -half_turn, highest: half_turn }
+  if is_reversed {
+    Travel { lowest: zero - highest_servo_number, highest: zero }
+  } else {
+    Travel { lowest: -zero, highest: highest_servo_number - zero }
+  }
+}
+
+pub fn Travel.meets(self, low: Degrees, high: Degrees) -> Bool {
+  low <= @highest and @lowest <= high
+}
+
+pub fn Segment.travel(self) -> Travel { travel(@servo_zero, @is_reversed) }
+
+// The two ends of the joint's range.
+pub fn Segment.lowest(self) -> Degrees { max(@low, @travel().lowest) }
+pub fn Segment.highest(self) -> Degrees { min(@high, @travel().highest) }
+
+pub fn Segment.allows(self, ticks: Int) -> Bool {
+  @lowest() * ticks_per_degree <= ticks <= @highest() * ticks_per_degree
+}
+
+fn Segment.nearest_allowed(self, ticks: Int) -> Int {
+  ticks.clamp(@lowest() * ticks_per_degree, @highest() * ticks_per_degree)
+}
+
+// Where a joint ends up if it's sent to an angle.
+pub spec fn stopping_place(segment: Segment, ticks: Int) -> Int {
+  (low, high) = (segment.lowest() * 1000, segment.highest() * 1000)
+  if ticks < low { low } else if ticks > high { high } else { ticks }
+}
+
+// A leg in one pose. Every pose that the page draws is a Leg, so none can leave a range.
+pub type Leg { pub readonly segments: List<Segment>, pub readonly ticks: List<Int> }
+  claim fewest_segments <= @segments.size <= most_segments
+  claim @ticks.size == @segments.size
+  claim every joint in 0..@segments.size { @segments[joint].allows(@ticks[joint]) }
+
+pub Leg is Json {
+  version = 2
+  fn upgrade(take old: LegV1) -> Leg { Leg(old.segments.map(upgraded), old.ticks) }
+}
+
+// A leg as it was saved while only the typed limits held its joints.
+type LegV1 { segments: List<SegmentV1>, ticks: List<Int> }
+  claim fewest_segments <= @segments.size <= most_segments
+  claim @ticks.size == @segments.size
+  claim every joint in 0..@segments.size { @segments[joint].allows(@ticks[joint]) }
+
+pub LegV1 is Json
+
+data SegmentV1 {
   length: Length,
   low: Degrees,
   high: Degrees,
@@ -30,31 +97,20 @@ pub data Segment {
   is_reversed: Bool = false,
 } where low <= high
 
-pub Segment is Json
+pub SegmentV1 is Json
 
-pub fn Segment.allows(self, ticks: Int) -> Bool {
+fn SegmentV1.allows(self, ticks: Int) -> Bool {
   @low * ticks_per_degree <= ticks <= @high * ticks_per_degree
 }
 
-fn Segment.nearest_allowed(self, ticks: Int) -> Int {
-  ticks.clamp(@low * ticks_per_degree, @high * ticks_per_degree)
+// A zero that would leave its joint no angle opens blank.
+fn upgraded(saved: SegmentV1) -> Segment {
+  SegmentV1 { length, low, high, servo_zero, is_reversed } = saved
+  has_angle = travel(servo_zero, is_reversed).meets(low, high)
+  Segment { length, low, high, servo_zero: if has_angle { servo_zero } else { none }, is_reversed }
 }
 
-// Where a joint ends up if it's sent to an angle.
-pub spec fn stopping_place(segment: Segment, ticks: Int) -> Int {
-  (low, high) = (segment.low * 1000, segment.high * 1000)
-  if ticks < low { low } else if ticks > high { high } else { ticks }
-}
-
-// A leg in one pose. Every pose that the page draws is a Leg, so none can break a limit.
-pub type Leg { pub readonly segments: List<Segment>, pub readonly ticks: List<Int> }
-  claim fewest_segments <= @segments.size <= most_segments
-  claim @ticks.size == @segments.size
-  claim every joint in 0..@segments.size { @segments[joint].allows(@ticks[joint]) }
-
-pub Leg is Json
-
-// A joint that's asked to go past a limit stops there.
+// A joint that's asked to go past an end of its range stops there.
 pub fn Leg.new(segments: [Segment], ticks: [Int]) -> Leg {
   require fewest_segments <= segments.size <= most_segments, ticks.size == segments.size
   claim result.segments == segments
@@ -91,7 +147,7 @@ pub spec fn is_turned_by(from: Leg, turns: [Int], to: Leg) -> Bool {
   }
 }
 
-// Turns each joint by a number of ticks, or as far as its limit lets it.
+// Turns each joint by a number of ticks, or as far as its range lets it.
 pub fn Leg.turned(self, turns: [Int]) -> Leg {
   require turns.size == @joint_count()
   claim result.segments == @segments
@@ -123,9 +179,9 @@ pub fn Leg.with_segment_aimed(self, joint: Int, place: Point) -> Leg {
 
   turn = (place - @points()[joint]).bearing() - @bearing(joint)
 
-  // Measuring from the middle of the range sends a place that's outside it to the nearer limit.
+  // Measuring from the middle of the range sends a place that's outside it to the nearer end.
   segment = @segments[joint]
-  middle = F64(segment.low + segment.high) / 2.0
+  middle = F64(segment.lowest() + segment.highest()) / 2.0
   angle = middle + shortest_turn(@degrees(joint) + turn - middle)
   @with_angle(joint, nearest_int(angle))
 }

@@ -40,7 +40,10 @@ fn draw(edit source: random.Rng, least: Int, most: Int) -> Int {
 }
 
 fn random_pose(edit source: random.Rng, segments: [Segment]) -> Leg {
-  Leg.from_degrees(segments, segments.map(segment => draw(edit source, segment.low, segment.high)))
+  Leg.from_degrees(
+    segments,
+    segments.map(segment => draw(edit source, segment.lowest(), segment.highest())),
+  )
 }
 
 // A setup whose target some whole-degree pose lands on. Page tests take a few of these, since
@@ -79,4 +82,39 @@ pub fn random_stride(seed: Int) -> Setup {
   }
 
   Setup { ..first, later }
+}
+
+// The angles within a joint's limits whose servo numbers are from 0 to 180, found one by one.
+pub fn usable_angles(low: Int, high: Int, zero: leg.ServoNumber?, is_reversed: Bool) -> List<Int> {
+  var angles = List<Int>()
+  for angle in low..=high {
+    signed = if is_reversed { -angle } else { angle }
+    if zero is some(number) and not (0 <= signed + number <= 180) { continue }
+    angles.push(angle)
+  }
+
+  angles
+}
+
+// Gives each joint random servo settings, apart from those that are refused.
+pub fn with_random_servos(given: Setup, seed: Int) -> Setup {
+  var source = random.new(seed + 2000), mounted = given
+  for joint in 0..given.start.joint_count() {
+    mounted = mounted.with_reversed(joint, source.below(2) == 0) else mounted
+    mounted = mounted.with_servo_zero(joint, draw(edit source, 0, 180)) else mounted
+  }
+
+  mounted
+}
+
+// Types the ranges of `mounted` as the limits of a setup that has no servo settings.
+pub fn with_ranges_typed(given: Setup, mounted: Setup) -> Setup {
+  var typed = given
+  for joint, segment in mounted.start.segments {
+    angles = usable_angles(segment.low, segment.high, segment.servo_zero, segment.is_reversed)
+    typed = typed.with_low_limit(joint, angles[0])?.with_high_limit(joint, angles[angles.size - 1])
+      else panic("a range is within its limits")
+  }
+
+  typed
 }

@@ -6,7 +6,7 @@
 // Otherwise the box is cut in two.
 import ./boxes { Span, is_in_box, with_span }
 import ./leg { Segment }
-import ./servos { are_within_limits, is_within_tolerance }
+import ./servos { are_in_range, is_within_tolerance }
 import ./stretch
 import ./target { Target }
 
@@ -15,19 +15,19 @@ pub type Finding = reachable(angles: List<Int>) | unreachable | undecided
 // The finding is undecided if the search would take more than `most_boxes`.
 pub fn find_pose(segments: [Segment], target: Target, most_boxes: Int = 500_000) -> Finding {
   claim if result is :reachable(angles) {
-    are_within_limits(segments, angles) and is_within_tolerance(segments, angles, target)
+    are_in_range(segments, angles) and is_within_tolerance(segments, angles, target)
   }
 
   claim if result is :unreachable {
     every angles: List<Int> {
-      not (are_within_limits(segments, angles) and is_within_tolerance(segments, angles, target))
+      not (are_in_range(segments, angles) and is_within_tolerance(segments, angles, target))
     }
   }
 
   if stretch.is_too_far(segments, target) { return :unreachable }
 
   var budget = most_boxes
-  box = segments.map(segment => Span { low: segment.low, high: segment.high })
+  box = segments.map(segment => Span { low: segment.lowest(), high: segment.highest() })
   finding = search(segments, target, box, edit budget)
   if finding is not :reachable(_) { return finding }
 

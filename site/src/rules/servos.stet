@@ -12,9 +12,9 @@ const grains_per_mm = 10 * sines.one
 pub const forward_axis = 0
 pub const down_axis = 90
 
-pub spec fn are_within_limits(segments: [Segment], angles: [Int]) -> Bool {
+pub spec fn are_in_range(segments: [Segment], angles: [Int]) -> Bool {
   angles.size == segments.size and every joint in 0..angles.size {
-    segments[joint].low <= angles[joint] <= segments[joint].high
+    segments[joint].lowest() <= angles[joint] <= segments[joint].highest()
   }
 }
 
@@ -53,9 +53,9 @@ pub proof fn circle_fits_in_square(across: Int, down: Int, radius: Int) {
 pub fn tolerance_grains(target: Target) -> Int { target.tolerance.units * sines.one }
 
 // The angles to export for a pose. Each is the nearest whole degree, and is still within its
-// limits.
+// range.
 pub fn angles_for(pose: Leg) -> List<Int> {
-  claim are_within_limits(pose.segments, result)
+  claim are_in_range(pose.segments, result)
   claim every joint in 0..result.size { -500 <= result[joint] * 1000 - pose.ticks[joint] <= 500 }
 
   pose.ticks.map(ticks => (ticks + ticks_per_degree / 2).floor_div(ticks_per_degree))
@@ -71,7 +71,7 @@ pub fn rounded(pose: Leg) -> Leg {
 
 // The search's answer is made into a pose to be shown and copied, and that doesn't change it.
 pub proof fn whole_degrees_are_exported_unchanged(segments: [Segment], angles: [Int]) {
-  require are_within_limits(segments, angles)
+  require are_in_range(segments, angles)
   claim if Leg.from_degrees(segments, angles) returns pose { angles_for(pose) == angles }
 }
 
@@ -152,6 +152,13 @@ fn number_for(segment: Segment, angle: Int) -> Int {
 // telling, so any number passes.
 pub spec fn can_take(segment: Segment, number: Int) -> Bool {
   segment.servo_zero is none or 0 <= number <= 180
+}
+
+// A joint's range is just the angles within its limits whose numbers its servo can take.
+pub proof fn range_is_what_limits_and_servo_allow(segment: Segment, number: Int) {
+  spec angle = angle_at(segment, number)
+  claim (segment.lowest() <= angle <= segment.highest())
+    == (segment.low <= angle <= segment.high and can_take(segment, number))
 }
 
 pub spec fn can_take_all(segments: [Segment], numbers: [Int]) -> Bool {

@@ -29,7 +29,7 @@ test "the table puts the foot within 3 nanometers of where trigonometry does" (
 
 test "a servo's number is its zero plus or minus the whole-degree angle, or else just the angle" {
   cases: List<(leg.ServoNumber?, Bool, Int)> = [
-    (90, false, 103), (90, true, 77), (0, true, -13), (none, true, 13),
+    (90, false, 103), (90, true, 77), (13, true, 0), (none, true, 13),
   ]
   for (servo_zero, is_reversed, number) in cases {
     // The angle is rounded first, so that half a degree goes the same way for either direction.

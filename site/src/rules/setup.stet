@@ -1,7 +1,7 @@
 // All that a person enters, and the ways to change it. Footholds are counted from 0 in the code,
 // and from 1 on the page.
 import json { Json }
-import ./leg { Degrees, Leg, Length, Segment, ServoNumber, stopping_place }
+import ./leg { Degrees, Leg, Length, Segment, ServoNumber, stopping_place, travel }
 import ./methods { Damping }
 import ./point { Point }
 import ./target { Offset, Target, Tolerance }
@@ -21,7 +21,7 @@ fn LaterFoothold.fits(self, first: Leg) -> Bool {
 pub data Setup { start: Leg, target: Target, damping: Damping, later: List<LaterFoothold> = [] }
   where later.size < most_footholds and later.all(foothold => foothold.fits(start))
 
-pub Setup is Json
+pub Setup is Json { is_saved = true }
 
 const new_segment = Segment { length: 40.0, low: -60, high: 60 }
 
@@ -54,7 +54,7 @@ pub fn Setup.with_tolerance(self, tolerance: Tolerance) -> Setup {
 // Changes to the leg
 
 // Whether a change to the leg has left all else alone. Each starting pose keeps its angles as far
-// as the limits let it, and a new joint starts straight.
+// as the ranges let it, and a new joint starts straight.
 spec fn is_refitted(from: Setup, to: Setup) -> Bool {
   to.damping == from.damping
     and to.foothold_count() == from.foothold_count()
@@ -94,10 +94,17 @@ pub fn Setup.with_length(self, joint: Int, length: Length) -> Setup {
   @with_segment(joint, Segment { ..@start.segments[joint], length })
 }
 
-// Returns none for a minimum that's above the joint's maximum.
+// Whether these settings leave a joint any angle: one within its limits that a number turns it to.
+spec fn leaves_an_angle(low: Int, high: Int, servo_zero: ServoNumber?, is_reversed: Bool) -> Bool {
+  zero = servo_zero else return low <= high
+  (first, last) = if is_reversed { (zero - high, zero - low) } else { (zero + low, zero + high) }
+  max(first, 0) <= min(last, 180)
+}
+
+// Each of these four returns none for an entry that would leave the joint no angle.
 pub fn Setup.with_low_limit(self, joint: Int, low: Degrees) -> Setup? {
   spec was = @start.segments[joint]
-  claim (result is none) == (low > was.high)
+  claim (result is not none) == leaves_an_angle(low, was.high, was.servo_zero, was.is_reversed)
   claim if result is some(next) { differ_only_at(joint, self, next) }
   claim if result is some(next) { next.start.segments[joint].high == was.high }
   claim if result is some(next) {
@@ -107,14 +114,13 @@ pub fn Setup.with_low_limit(self, joint: Int, low: Degrees) -> Setup? {
   }
 
   segment = @start.segments[joint]
-  if low > segment.high { return none }
+  if low > segment.highest() { return none }
   @with_segment(joint, Segment { ..segment, low })
 }
 
-// Returns none for a maximum that's below the joint's minimum.
 pub fn Setup.with_high_limit(self, joint: Int, high: Degrees) -> Setup? {
   spec was = @start.segments[joint]
-  claim (result is none) == (high < was.low)
+  claim (result is not none) == leaves_an_angle(was.low, high, was.servo_zero, was.is_reversed)
   claim if result is some(next) { differ_only_at(joint, self, next) }
   claim if result is some(next) { next.start.segments[joint].low == was.low }
   claim if result is some(next) {
@@ -124,24 +130,30 @@ pub fn Setup.with_high_limit(self, joint: Int, high: Degrees) -> Setup? {
   }
 
   segment = @start.segments[joint]
-  if high < segment.low { return none }
+  if high < segment.lowest() { return none }
   @with_segment(joint, Segment { ..segment, high })
 }
 
-pub fn Setup.with_servo_zero(self, joint: Int, servo_zero: ServoNumber?) -> Setup {
-  claim differ_only_at(joint, self, result)
-  claim result.start.segments[joint] == Segment { ..@start.segments[joint], servo_zero }
-  claim result.start.ticks == @start.ticks
+pub fn Setup.with_servo_zero(self, joint: Int, servo_zero: ServoNumber?) -> Setup? {
+  spec was = @start.segments[joint]
+  claim (result is not none) == leaves_an_angle(was.low, was.high, servo_zero, was.is_reversed)
+  claim if result is some(next) { differ_only_at(joint, self, next) }
+  claim if result is some(next) { next.start.segments[joint] == Segment { ..was, servo_zero } }
 
-  @with_segment(joint, Segment { ..@start.segments[joint], servo_zero })
+  segment = @start.segments[joint]
+  if not travel(servo_zero, segment.is_reversed).meets(segment.low, segment.high) { return none }
+  @with_segment(joint, Segment { ..segment, servo_zero })
 }
 
-pub fn Setup.with_reversed(self, joint: Int, is_reversed: Bool) -> Setup {
-  claim differ_only_at(joint, self, result)
-  claim result.start.segments[joint] == Segment { ..@start.segments[joint], is_reversed }
-  claim result.start.ticks == @start.ticks
+pub fn Setup.with_reversed(self, joint: Int, is_reversed: Bool) -> Setup? {
+  spec was = @start.segments[joint]
+  claim (result is not none) == leaves_an_angle(was.low, was.high, was.servo_zero, is_reversed)
+  claim if result is some(next) { differ_only_at(joint, self, next) }
+  claim if result is some(next) { next.start.segments[joint] == Segment { ..was, is_reversed } }
 
-  @with_segment(joint, Segment { ..@start.segments[joint], is_reversed })
+  segment = @start.segments[joint]
+  if not travel(segment.servo_zero, is_reversed).meets(segment.low, segment.high) { return none }
+  @with_segment(joint, Segment { ..segment, is_reversed })
 }
 
 fn Setup.with_segment(self, joint: Int, segment: Segment) -> Setup {

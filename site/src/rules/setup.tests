@@ -80,7 +80,8 @@ test "a saved stride is refused if it has too many footholds, or a pose of anoth
 }
 
 test "a servo's settings reach every starting pose, and outlast a change to its joint" {
-  mounted = three.with_servo_zero(1, 160).with_reversed(1, true).with_length(1, 70.0)
+  mounted = three.with_servo_zero(1, 160)?.with_reversed(1, true)?.with_length(1, 70.0)
+    else panic("it was refused")
   limited = mounted.with_low_limit(1, -120)?.with_high_limit(1, -5) else panic("it was refused")
   knee = Segment { length: 70.0, low: -120, high: -5, servo_zero: 160, is_reversed: true }
   expect limited.start.segments == [samples.thigh, knee]
@@ -88,9 +89,9 @@ test "a servo's settings reach every starting pose, and outlast a change to its 
 }
 
 test "a saved zero of 0 isn't blank, and one that no servo has is refused" {
-  given = sample.with_servo_zero(0, 0).with_reversed(1, true)
+  given = sample.with_servo_zero(0, 0)?.with_reversed(1, true) else panic("it was refused")
   saved = json.encode(given)
-  expect json.try_decode<Setup>(saved) == given and given != given.with_servo_zero(0, none)
+  expect json.try_decode<Setup>(saved) == given and given.with_servo_zero(0, none) != given
   for zero in ["-1", "181", "90.5"] {
     expect json.try_decode<Setup>(saved.replace(`"servo_zero":0`, `"servo_zero":` + zero)) is none
   }

@@ -5,7 +5,7 @@ import ./examples { has_example_leg }
 import ./setup { Setup }
 
 pub data Shelf { setups: List<Setup> = [] }
-pub Shelf is Json
+pub Shelf is Json { is_saved = true }
 
 // Follows a change of the setup on the bench. An edit takes the place of the setup that it was made
 // to, but going to one that's on the shelf already only brings that to the front.

@@ -53,10 +53,23 @@ test "a stride is what solving its footholds singly gives, with each row pasted 
   expect rows(Stride(given, method)) == pasted
 }
 
-test "the servos' settings change no attempt's steps, row or outcome" {
-  (given, method) = (random_stride(each(0..12)), each(Method.all))
-  mounted = given.with_servo_zero(0, 0).with_servo_zero(1, 180).with_reversed(1, true)
-  (was, now) = (Stride(given, method), Stride(mounted, method))
-  expect steps(now) == steps(was) and rows(now) == rows(was)
-  expect now.attempts.map(run => run.outcome) == was.attempts.map(run => run.outcome)
+// Every pose of every attempt, and how each ends.
+fn history(stride: Stride) -> List<(List<List<Int>>, attempt.Outcome)> {
+  stride.attempts.map(
+    run => (run.moves.map(move => move.from.ticks) + [run.end.ticks], run.outcome)
+  )
+}
+
+test "every attempt is as if the servos' ranges had been typed as the limits" {
+  (seed, method) = (each(0..24), each(Method.all))
+  given = random_stride(seed)
+  mounted = samples.with_random_servos(given, seed)
+  typed = samples.with_ranges_typed(given, mounted)
+  expect history(Stride(mounted, method)) == history(Stride(typed, method))
+}
+
+test "servos that narrow no range change no attempt" (method: Method) {
+  mounted = a_stride.with_servo_zero(0, 90)?.with_reversed(0, true)?.with_servo_zero(1, 140)
+    else panic("it was refused")
+  expect history(Stride(mounted, method)) == history(Stride(a_stride, method))
 }

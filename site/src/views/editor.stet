@@ -1,7 +1,7 @@
 // The fields for the leg, the target, the damping and the servos.
 import icons { Icon }
 import ../drawing/words
-import ../rules/leg { Degrees, Segment }
+import ../rules/leg { Degrees, Segment, ServoNumber, Travel }
 import ../rules/methods
 import ../rules/servos
 import ../rules/setup { Setup }
@@ -62,6 +62,8 @@ view JointFields(joint: Int, segment: Segment, angle: Int) {
   fn enter_minimum(low: Degrees) {
     match bench.current.with_low_limit(joint, low) {
       some(next) => bench.apply(next)
+      none if low <= segment.high =>
+        refuse_for_no_angle("{@title} minimum", "can’t be {low}°", segment.travel())
       none => number_field.refuse(
         "{@title} minimum",
         "can’t be above the {words.joint_name(joint)}’s maximum of {segment.high}°. Change that one first.",
@@ -72,6 +74,8 @@ view JointFields(joint: Int, segment: Segment, angle: Int) {
   fn enter_maximum(high: Degrees) {
     match bench.current.with_high_limit(joint, high) {
       some(next) => bench.apply(next)
+      none if high >= segment.low =>
+        refuse_for_no_angle("{@title} maximum", "can’t be {high}°", segment.travel())
       none => number_field.refuse(
         "{@title} maximum",
         "can’t be below the {words.joint_name(joint)}’s minimum of {segment.low}°. Change that one first.",
@@ -84,11 +88,13 @@ view JointFields(joint: Int, segment: Segment, angle: Int) {
     bench.preview_bend(pose, pose.with_angle(joint, degrees))
   }
 
-  // A notice quotes a limit, which Undo or an example may replace.
+  // A notice goes by the limits and the servo's settings, which Undo or an example may replace.
   task withdraw_stale_notice {
-    restart on segment.low, segment.high
+    restart on segment.low, segment.high, segment.servo_zero, segment.is_reversed
 
-    for limit in ["minimum", "maximum"] { number_field.withdraw_notice("{@title} {limit}") }
+    for field in ["minimum", "maximum", "servo zero", "reversed"] {
+      number_field.withdraw_notice("{@title} {field}")
+    }
   }
 
   <div class="joint" role="group" aria-label={@title}>
@@ -119,8 +125,8 @@ view JointFields(joint: Int, segment: Segment, angle: Int) {
       <input
         aria-label="{@title} starts at"
         type="range"
-        min={segment.low}
-        max={segment.high}
+        min={segment.lowest()}
+        max={segment.highest()}
         value={angle}
         on.pointerdown={dragging.finish_typing()}
         on.input={bend_to(value)}
@@ -132,6 +138,14 @@ view JointFields(joint: Int, segment: Segment, angle: Int) {
       <b>"{angle}°"</b>
     </label>
   </div>
+}
+
+// `travel` is what the joint's servo would have if the entry were taken.
+fn refuse_for_no_angle(field: Text, refusal: Str, travel: Travel) {
+  number_field.refuse(
+    field,
+    "{refusal}. The servo would only turn from {travel.lowest}° to {travel.highest}°, and none of that would be within the limits.",
+  )
 }
 
 view TargetFields(aim: Target) {
@@ -248,6 +262,28 @@ fn zero_field(joint: Int) -> Text { "{words.joint_title(joint)} servo zero" }
 view Mounting(joint: Int, segment: Segment) {
   live title = words.joint_title(joint)
 
+  fn enter_zero(zero: ServoNumber?) {
+    match bench.current.with_servo_zero(joint, zero) {
+      some(next) => bench.apply(next)
+      none => refuse_for_no_angle(
+        zero_field(joint),
+        "can’t be {zero else panic("a blank zero is never refused")}",
+        leg.travel(zero, segment.is_reversed),
+      )
+    }
+  }
+
+  fn set_reversed(is_reversed: Bool) {
+    match bench.current.with_reversed(joint, is_reversed) {
+      some(next) => bench.apply(next)
+      none => refuse_for_no_angle(
+        "{@title} reversed",
+        if is_reversed { "can’t be ticked" } else { "can’t be cleared" },
+        leg.travel(segment.servo_zero, is_reversed),
+      )
+    }
+  }
+
   <div class="mounting" role="group" aria-label="{@title} servo">
     <h3>{@title}</h3>
     <WholeOrBlankField
@@ -255,16 +291,17 @@ view Mounting(joint: Int, segment: Segment) {
       name={zero_field(joint)}
       shown={segment.servo_zero}
       bounds={(0, leg.highest_servo_number)}
-      on.enter={bench.apply(bench.current.with_servo_zero(joint, value))}
+      on.enter={enter_zero(value)}
     />
     <label class="reversed">
       <input
         type="checkbox"
         aria-label="{@title} reversed"
         checked={segment.is_reversed}
-        on.change={bench.apply(bench.current.with_reversed(joint, checked))}
+        on.change={set_reversed(checked)}
       />
       "Reversed"
     </label>
+    <number_field.Notice name="{@title} reversed"/>
   </div>
 }

@@ -72,8 +72,9 @@ view ServoNumber(number: Int, is_out_of_range: Bool) {
 }
 
 fn percent_of_range(segment: Segment, angle: Int) -> Int {
-  if segment.low == segment.high { return 50 }
-  (angle - segment.low) * 100 / (segment.high - segment.low)
+  (lowest, highest) = (segment.lowest(), segment.highest())
+  if lowest == highest { return 50 }
+  (angle - lowest) * 100 / (highest - lowest)
 }
 
 pub view CopyButton(pose: Leg, target: Target) {

@@ -32,8 +32,8 @@ pub view PosedLeg(pose: Leg, camera: Camera) {
         d={paths.wedge(
           @points[joint],
           range_radius,
-          above + F64(segment.low),
-          above + F64(segment.high),
+          above + F64(segment.lowest()),
+          above + F64(segment.highest()),
         )}
       />
     }
