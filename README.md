@@ -26,7 +26,7 @@ A setup has one to twelve footholds, which share the tolerance. The fields, drag
 - **Each method follows on** from its own last whole-degree angles at the foothold before, landed or not. Bending the starting pose at a later foothold, or "Start from this pose", gives it one of its own, for both methods, and "Follow on" takes that away. A bend begins from the pose in the view that you drag, and the sliders show least squares'.
 - **"Add a foothold"** puts one after the selected one, in the same place. If you remove the first, the next inherits its starting pose, unless it has its own. A change to the leg applies to every starting pose.
 - **The table** has a row for each foothold, when there are several. A row's turn is the largest plain difference of any joint from the row before, and the first row's is from the last. A tie goes to the joint that's nearest the hip.
-- **"Copy stride"** copies a method's rows, one to a line, whichever step is showing. Its notice is a success if they all land with their servo numbers in range, and otherwise names the footholds that don't.
+- **"Copy stride"** copies a method's rows, one to a line, whichever step is showing. Its notice is a success if they all land, and otherwise names the footholds that don't.
 - **Walk** loops both legs through their rows and traces the foot's whole path, until you stop it, edit, select or use playback. Meanwhile no single pose is called landed or offered for copying.
 
 Undo, a reload and the kept legs cover the whole stride. A setup that was saved before there were strides opens as one foothold.
@@ -46,23 +46,23 @@ Each joint has two settings, folded away under "Servos". **Servo zero** is the n
 
 The proofs cover the rules behind the page, and what its Copy buttons write. **The page around them is only tested:** what it draws, says and saves, that each control makes the right edit, and that each button and view is given the right method, pose and target. That goes for every rule below.
 
-A pose *lands* if its whole-degree angles put the foot within tolerance. That says nothing of whether the servos can take its numbers, which only a gauge and a copy's notice tell you.
+A pose *lands* if its whole-degree angles put the foot within tolerance.
 
 **Segments never change length.** Proved for every pose of an attempt or a walk, including the frames between steps.
 
-**No shown pose breaks a joint limit.** Proved for every pose, and for the nearest whole degrees, which are what's exported. A saved pose is checked as it's read.
+**No shown pose breaks a joint limit, or has a number outside 0 to 180 at a joint with a zero.** Proved for every pose, for the nearest whole degrees, which are what's exported, and for all that the Copy buttons write. It's also proved that a range leaves out no whole angle that the limits and the servo both allow. A saved pose is checked as it's read. It's only tested that an older one opens, and that the attempts and drawings are just as they'd be with the range typed as the limits.
 
 **Success is declared only if the exported angles land.** Proved: at every step, an attempt counts as landed exactly when that step's pose lands. The rounding of a typed tolerance is only tested.
 
-**Every Copy button gives the same numbers for the same pose, and they're the ones on its gauges.** Proved: "Copy angles" writes only the servo numbers for its pose's whole-degree angles, and "Copy stride" only those for its method's rows, one to a line. With every zero blank, they're just the angles. The page writes nothing else to the clipboard. It's only tested that the gauges show the same numbers, that the servo settings change no attempt, and that a bad zero is refused.
+**Every Copy button gives the same numbers for the same pose, and they're the ones on its gauges.** Proved: "Copy angles" writes only the servo numbers for its pose's whole-degree angles, and "Copy stride" only those for its method's rows, one to a line. With every zero blank, they're just the angles. The page writes nothing else to the clipboard. It's only tested that the gauges show the same numbers, and that a zero outside 0 to 180 is refused.
 
-**A copy is called a success only if all of it lands.** Proved: a notice is marked as a success only if the browser made the copy, the pose lands (or every row lands on its own foothold), and every joint that has a zero has a number from 0 to 180. If the browser refuses, the notice is an error that gives the numbers, and doesn't begin with "Copied". It's only tested that a press gives a copy and a notice at all, that a good copy is called a success, and that "Copied…" quotes the right numbers and footholds. The test of a refusal uses a stand-in for the clipboard.
+**A copy is called a success only if all of it lands.** Proved: a notice is marked as a success only if the browser made the copy, and the pose lands (or every row lands on its own foothold). If the browser refuses, the notice is an error that gives the numbers, and doesn't begin with "Copied". It's only tested that a press gives a copy and a notice at all, that a good copy is called a success, and that "Copied…" quotes the right numbers and footholds. The test of a refusal uses a stand-in for the clipboard.
 
-**A stall is never presented as proof that the target is unreachable.** "Out of reach" comes only from a separate search. Proved: if the search says so, no whole-degree pose within the limits lands, and any pose that it offers is within the limits and lands. It's only tested that the search reaches an answer, and that each stall says it shows nothing about reach. The search has a budget, and the page says "undecided" if that runs out. A leg with four joints can use it up near the edge of its reach, or well inside it if the tolerance is tiny beside the leg.
+**A stall is never presented as proof that the target is unreachable.** "Out of reach" comes only from a separate search. Proved: if the search says so, no whole-degree pose within the ranges lands, and any pose that it offers is within them and lands. It's only tested that the search reaches an answer, and that each stall says it shows nothing about reach. The search has a budget, and the page says "undecided" if that runs out. A leg with four joints can use it up near the edge of its reach, or well inside it if the tolerance is tiny beside the leg.
 
 **A failure comes with advice, unless the search has ruled the target out.** Proved: there's advice exactly when an attempt has stalled or been stopped, and the search hasn't said "out of reach". So it stays while the target is undecided or not yet searched.
 
-**Entering one limit never changes the other, and an entry that's refused changes nothing.** Proved: a minimum is refused exactly when it's above its joint's maximum, a maximum exactly when it's below the minimum, and one that's taken leaves the other as it was. That a refusal leaves the fields, the kept legs and Undo alone is only tested.
+**Entering one limit never changes the other, and an entry that's refused changes nothing.** Proved: a limit, a zero or a reversal is refused exactly when it would leave its joint no angle, as a minimum above the maximum does. One that's taken leaves the joint's other entries as they were. That a refusal leaves the fields, the kept legs and Undo alone is only tested.
 
 **Changing a foothold's place or starting pose never changes the angles at an earlier one.** Proved, for both methods. It's also proved that an attempt which follows on starts at exactly its method's row before, and any other at its foothold's own pose.
 
@@ -70,10 +70,10 @@ A pose *lands* if its whole-degree angles put the foot within tolerance. That sa
 
 These are proved too:
 
-- **An attempt's poses form a chain.** Step 0 is the starting pose. Each later one is the pose before it, turned as the method asked and stopped at the limits. Coordinate descent changes at most one joint from each pose to the next, and takes them in turn from the foot up.
+- **An attempt's poses form a chain.** Step 0 is the starting pose. Each later one is the pose before it, turned as the method asked and stopped at the ends of its ranges. Coordinate descent changes at most one joint from each pose to the next, and takes them in turn from the foot up.
 - **A frame lies between its two steps,** at every joint, and a leg whose attempt is over holds still. That it moves evenly is only tested.
 - **An attempt that doesn't land ends at its first stall,** as that's defined below, or else after 300 steps. Coordinate descent doesn't stall before every joint has had a turn.
-- **An edit changes only what it names.** That covers a length, a limit, a servo's setting, the tolerance, a foothold's place or starting pose, and adding or removing a joint or a foothold. There are two exceptions: a new limit moves its joint inside it in every starting pose, and a foothold that becomes the first inherits a starting pose if it has none. A bend turns only its own joint, and a new joint has a blank zero and isn't reversed. Changing the damping is only tested.
+- **An edit changes only what it names.** That covers a length, a limit, a servo's setting, the tolerance, a foothold's place or starting pose, and adding or removing a joint or a foothold. There are two exceptions: a narrower range moves its joint inside it in every starting pose, and a foothold that becomes the first inherits a starting pose if it has none. A bend turns only its own joint, and a new joint has a blank zero and isn't reversed. Changing the damping is only tested.
 - **Each method has an attempt at each foothold,** with the setup's leg and damping, and that foothold's target. Its list of misses is just the footholds whose rows don't land.
 - **A row's turn** is the largest plain difference of any joint from the row before, or from the last row for the first. A tie goes to the joint nearest the hip. A method's largest turn is the largest of those.
 - **A walk goes from one row to the next,** and from the last to the first, and every joint stays between its two angles. That it turns evenly is only tested, as are the trace, what ends a walk, and that no pose is judged or offered meanwhile.

@@ -47,12 +47,6 @@ pub fn footholds(chosen: [Int]) -> Text {
   if chosen.size == 1 { "foothold {numbers}" } else { "footholds {numbers}" }
 }
 
-pub fn joints(chosen: [Int]) -> Text { "the {listed(chosen.map(joint_name))}" }
-
-pub fn out_of_range(places: Str) -> Text {
-  "a servo number is outside 0 to {leg.highest_servo_number} at {places}"
-}
-
 expect [0.0, 2.0, 2.04].map(distance) == ["0.0 mm", "2.0 mm", "2.1 mm"]
 expect [45_000, -1260, 20].map(turn) == ["+45.0°", "-1.3°", "+0.020°"]
 expect listed(["hip"]) == "hip" and listed(["hip", "knee", "toe"]) == "hip, knee and toe"

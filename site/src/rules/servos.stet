@@ -1,6 +1,6 @@
 // The whole-degree angles that are exported, where they really put the foot, and the numbers that
 // the servos take for them. Only this module says whether a pose lands.
-import ./leg { Leg, Segment, ServoNumber, ticks_per_degree }
+import ./leg { Leg, Segment, ticks_per_degree }
 import ./point { Point }
 import ./sines { sine }
 import ./target { Target }
@@ -148,8 +148,7 @@ fn number_for(segment: Segment, angle: Int) -> Int {
   if segment.is_reversed { zero - angle } else { zero + angle }
 }
 
-// A joint's limits may allow an angle that its servo can't turn to. Without a zero there's no
-// telling, so any number passes.
+// Without a zero there's no telling what a servo can take, so any number passes.
 pub spec fn can_take(segment: Segment, number: Int) -> Bool {
   segment.servo_zero is none or 0 <= number <= 180
 }
@@ -163,23 +162,6 @@ pub proof fn range_is_what_limits_and_servo_allow(segment: Segment, number: Int)
 
 pub spec fn can_take_all(segments: [Segment], numbers: [Int]) -> Bool {
   every joint, segment in segments { can_take(segment, numbers[joint]) }
-}
-
-// The joints whose servos can't take their numbers, in order.
-pub fn joints_out_of_range(pose: Leg) -> List<Int> {
-  spec sent = numbers_for(pose)
-  claim result
-    == range_list(0, sent.size).filter(joint => not can_take(pose.segments[joint], sent[joint]))
-  claim result.is_empty() == can_take_all(pose.segments, sent)
-
-  var found = List<Int>()
-  for joint, number in numbers_for(pose) {
-    if pose.segments[joint].servo_zero is not none and ServoNumber.of(number) is none {
-      found.push(joint)
-    }
-  }
-
-  found
 }
 
 // Whether someone who cuts a text at each ", " and reads the pieces gets just these numbers.

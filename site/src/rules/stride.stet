@@ -105,21 +105,6 @@ pub spec fn row_is_in_range(stride: Stride, foothold: Size) -> Bool {
   servos.can_take_all(stride.attempts[foothold].start.segments, stride.servo_row(foothold))
 }
 
-// The footholds whose rows have a number that a servo can't take, in order.
-pub fn Stride.rows_out_of_range(self) -> List<Int> {
-  claim result
-    == range_list(0, @attempts.size).filter(foothold => not row_is_in_range(self, foothold))
-
-  var found = List<Int>()
-  for foothold, run in @attempts {
-    invariant found == range_list(0, foothold).filter(earlier => not row_is_in_range(self, earlier))
-
-    if not servos.joints_out_of_range(run.end).is_empty() { found.push(foothold) }
-  }
-
-  found
-}
-
 // Whether someone who reads a text a line at a time gets just each row's servo numbers, in order.
 pub spec fn reads_as_rows(text: [u8], stride: Stride) -> Bool {
   lines = text.parts('\n')

@@ -45,7 +45,6 @@ pub view WalkReadout(pose: Leg) {
 
 view Gauges(pose: Leg) {
   live numbers = servos.numbers_for(pose)
-  live out_of_range = servos.joints_out_of_range(pose)
 
   for joint, angle in servos.angles_for(pose) key joint {
     <div class="gauge" class.at-limit={pose.is_at_limit(joint)}>
@@ -55,20 +54,10 @@ view Gauges(pose: Leg) {
       </span>
       <b>"{angle}°"</b>
       if pose.segments[joint].servo_zero is not none {
-        <ServoNumber number={@numbers[joint]} is_out_of_range={@out_of_range.has(joint)}/>
+        <span class="servo-number" data-tip="Servo number">"{@numbers[joint]}"</span>
       }
     </div>
   }
-}
-
-view ServoNumber(number: Int, is_out_of_range: Bool) {
-  <span
-    class="servo-number"
-    class.out-of-range={is_out_of_range}
-    data-tip={if is_out_of_range { "The servo can’t take this number" } else { "Servo number" }}
-  >
-    "{number}"
-  </span>
 }
 
 fn percent_of_range(segment: Segment, angle: Int) -> Int {
@@ -89,10 +78,8 @@ action copy_angles(pose: Leg, target: Target) {
   spec exported = servos.numbers_for(pose)
   spec does_land = servos.is_within_tolerance(pose.segments, servos.angles_for(pose), target)
   claim before Copier.write(copied) { servos.reads_as(copied, exported) }
-  claim before toasts.show(_, kind: kind) {
-    kind == :error
-      or (kind == :success) == (does_land and servos.can_take_all(pose.segments, exported))
-  }
+  claim before Copier.write(_) { servos.can_take_all(pose.segments, exported) }
+  claim before toasts.show(_, kind: kind) { kind == :error or (kind == :success) == does_land }
 
   // If the browser refuses, the clipboard still has older angles, so no notice may say otherwise.
   claim before toasts.show(_, kind: kind) { kind == :error or Copier.write returned :copied }
@@ -102,8 +89,6 @@ action copy_angles(pose: Leg, target: Target) {
   }
 
   text = servos.export_text(servos.numbers_for(pose))
-  out_of_range = servos.joints_out_of_range(pose)
-  caveat = words.out_of_range(words.joints(out_of_range))
   if await Copier.write(text) is not :copied {
     toasts.show(
       "This browser wouldn’t copy the angles. They are {text}.",
@@ -112,11 +97,8 @@ action copy_angles(pose: Leg, target: Target) {
     )
   } else if not servos.lands(pose.segments, servos.angles_for(pose), target) {
     miss = words.distance(servos.miss(pose, target))
-    also = if out_of_range.is_empty() { "" } else { ", and {caveat}" }
-    toasts.show("Copied {text}. These angles miss by {miss}{also}.", kind: :warning)
-  } else if out_of_range.is_empty() {
-    toasts.show("Copied {text}. These angles land.", kind: :success)
+    toasts.show("Copied {text}. These angles miss by {miss}.", kind: :warning)
   } else {
-    toasts.show("Copied {text}. These angles would land, but {caveat}.", kind: :warning)
+    toasts.show("Copied {text}. These angles land.", kind: :success)
   }
 }

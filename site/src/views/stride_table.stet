@@ -73,10 +73,14 @@ action copy_stride(plan: Stride) {
   queue if running
 
   spec do_all_land = every foothold in 0..plan.attempts.size {
-    stride.row_lands(plan, foothold) and stride.row_is_in_range(plan, foothold)
+    stride.row_lands(plan, foothold)
   }
 
   claim before Copier.write(copied) { stride.reads_as_rows(copied, plan) }
+  claim before Copier.write(_) {
+    every foothold in 0..plan.attempts.size { stride.row_is_in_range(plan, foothold) }
+  }
+
   claim before toasts.show(_, kind: kind) { kind == :error or (kind == :success) == do_all_land }
 
   // If the browser refuses, the clipboard still has older angles, so no notice may say otherwise.
@@ -86,8 +90,7 @@ action copy_stride(plan: Stride) {
       or (not notice.starts_with("Copied") and notice.contains(plan.export_text()))
   }
 
-  (text, misses, out_of_range) = (plan.export_text(), plan.misses(), plan.rows_out_of_range())
-  caveat = words.out_of_range(words.footholds(out_of_range))
+  (text, misses) = (plan.export_text(), plan.misses())
   if await Copier.write(text) is not :copied {
     toasts.show(
       "This browser wouldn’t copy the stride. Its rows are:\n{text}",
@@ -95,18 +98,12 @@ action copy_stride(plan: Stride) {
       duration: 0s,
     )
   } else if not misses.is_empty() {
-    also = if out_of_range.is_empty() { "" } else { ", and {caveat}" }
     toasts.show(
-      "Copied {plan.attempts.size} rows. They miss {words.footholds(misses)}{also}.",
+      "Copied {plan.attempts.size} rows. They miss {words.footholds(misses)}.",
       kind: :warning,
     )
-  } else if out_of_range.is_empty() {
-    toasts.show("Copied {plan.attempts.size} rows. They all land.", kind: :success)
   } else {
-    toasts.show(
-      "Copied {plan.attempts.size} rows. They would all land, but {caveat}.",
-      kind: :warning,
-    )
+    toasts.show("Copied {plan.attempts.size} rows. They all land.", kind: :success)
   }
 }
 
