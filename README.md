@@ -39,6 +39,7 @@ Each joint has two settings, folded away under "Servos". **Servo zero** is the n
 - **Every "Copy angles" and "Copy stride" copies servo numbers,** and a notice that quotes a copy quotes those. The gauge of a joint that has a zero shows its number beside its angle. All else is in the joints' own angles, including the limits, the sliders, the table and the search's pose.
 - **Changing a setting is a change to the leg,** so Undo, a reload and the kept legs cover it. The examples, a new joint and whatever was saved before there were settings have a blank zero, and aren't reversed.
 - **A joint with a zero keeps to its range,** which is the angles within its limits whose servo numbers are from 0 to 180. Every answer, slider and drawing is as if that range had been typed as the limits, and a narrower one moves every starting pose inside it. The limits that you typed stay as they are, and count in full again once the zero is cleared. A joint with a blank zero goes by its limits alone, and gets no warning.
+- **Where a servo narrows a range,** a line above that joint's fields says so. A step or a stall that pushes against that end blames the servo's travel, and one that pushes against a typed limit blames the limit, even if the servo ends there too.
 - **A zero, a reversal or a limit that would leave a joint no angle** is refused with a notice, and changes nothing.
 - **A leg that was saved or kept before there were ranges** opens with its starting poses moved inside them. If a joint would have no angle, its zero opens blank. The page as it was then can't read what this one saves.
 

@@ -235,3 +235,33 @@ test "the widest servo numbers fit their gauges, and move nothing on a laptop" {
     expect not tab.overflows_horizontally(css("html, .panel, .gauge, .servo-number"))
   }
 }
+
+test "the answer is in sight when every servo narrows its joint's range and stalls it" {
+  set_time_limit(120s)
+  (tab, other) = (open_tab("/"), open_tab("/"))
+  tab.resize(laptop_width - 17, laptop_height)
+  other.click("A stride")
+  fields = tab.bounding_boxes(css(".editor input"))
+  other.click("Servos")
+  for joint in ["Hip", "Knee", "Ankle"] {
+    enter(other, "{joint} minimum", "-180")
+    enter(other, "{joint} maximum", "180")
+    enter(other, "{joint} servo zero", "100")
+    other.type("{joint} starts at", "-100")
+  }
+
+  enter(other, "Forward", "120")
+  enter(other, "Down", "70")
+  expect text(tab, ".dls .detail").contains("the knee servo’s -100° and the ankle servo’s -100°")
+  expect text(tab, ".dls .detail").ends_with("Try another starting pose.")
+  for step in first_and_last_steps(tab) {
+    tab.type("Step shown", step)
+    expect_answer_in_sight(tab, 3)
+  }
+
+  expect_in_sight(tab, ".narrowed", 3)
+  expect tab.bounding_boxes(css(".editor input")) == fields
+  for note in tab.bounding_boxes(css(".narrowed")) {
+    expect not tab.bounding_boxes(css(".joint label")).any(label => label.overlaps(note))
+  }
+}

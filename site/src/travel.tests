@@ -193,3 +193,42 @@ test "an older leg opens with its starting poses in range, and with no zero that
     expect knee(tab) != shown
   }
 }
+
+test "the page says which ranges a servo narrows, even with the servos folded away" {
+  tab = open_unfolded()
+  enter(tab, "Hip servo zero", "90")
+  enter(tab, "Knee servo zero", "30")
+  enter(tab, "Ankle servo zero", "60")
+  tab.click("Servos")
+  expect text(tab, ".narrowed") == "The knee’s servo holds it to -30° to 0°."
+
+  unfold_servos(tab)
+  enter(tab, "Knee servo zero", "")
+  tab.click("Ankle reversed")
+  expect text(tab, ".narrowed") == "The ankle’s servo holds it to -45° to 60°."
+}
+
+test "a step, a stall and the search blame a servo only where it's the servo that's in the way" {
+  tab = open_unfolded(example: "A stride")
+  for joint in ["Hip", "Knee", "Ankle"] { enter(tab, "{joint} servo zero", "90") }
+  reading.select(tab, 4)
+  expect text(tab, ".dls .remark h3") == "Stalled by a servo’s travel and a joint limit"
+  expect text(tab, ".dls .detail")
+    .starts_with("It’s pushing against the knee servo’s -90° and the ankle’s 75°,")
+
+  tab.click("An easy step")
+  enter(tab, "Hip servo zero", "180")
+  enter(tab, "Knee maximum", "90")
+  expect text(tab, ".ccd .remark h3") == "Stalled by a servo’s travel"
+  expect text(tab, ".ccd .detail").starts_with("It’s pushing against the hip servo’s 0°,")
+
+  // The knee is held to 0°, by its servo one way and by its limit the other.
+  enter(tab, "Knee maximum", "0")
+  enter(tab, "Knee servo zero", "0")
+  expect text(tab, ".reach p").contains("within the limits and the servos’ travel. None")
+  for (forward, stop) in [("130", "its limit is"), ("-130", "its servo stops")] {
+    enter(tab, "Forward", forward)
+    tab.type("Step shown", "1")
+    expect text(tab, ".ccd .detail").ends_with("but {stop} at 0°.")
+  }
+}

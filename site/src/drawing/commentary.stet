@@ -33,8 +33,9 @@ fn on_move(run: Attempt, step: Size) -> Remark {
     }
 
     if move.is_blocked(joint) {
+      stop = if move.is_blocked_by_servo(joint) { "its servo stops" } else { "its limit is" }
       refusals.push(
-        "The {joint_name(joint)} wants {words.turn(wanted)}, but its limit is at {angle(move.to, joint)}."
+        "The {joint_name(joint)} wants {words.turn(wanted)}, but {stop} at {angle(move.to, joint)}."
       )
     }
   }
@@ -62,13 +63,21 @@ fn on_stall(run: Attempt, cause: Cause) -> Remark {
       },
       detail: "The leg lies along the line to the target, so every joint can only swing the foot sideways.",
     }
+    :at_limits(joints) if joints.any(joint => is_held_by_servo(run, joint)) => Remark {
+      headline: if joints.all(joint => is_held_by_servo(run, joint)) {
+        "Stalled by a servo’s travel"
+      } else {
+        "Stalled by a servo’s travel and a joint limit"
+      },
+      detail: "It’s pushing against {limits(run, joints)}, and never backs off.",
+    }
     :at_limits(joints) => Remark {
       headline: if joints.size == 1 {
         "Stalled by a joint limit"
       } else {
         "Stalled by joint limits"
       },
-      detail: "It’s pushing against {limits(run.end, joints)}, and never backs off to find another way.",
+      detail: "It’s pushing against {limits(run, joints)}, and never backs off to find another way.",
     }
     :rounding => Remark {
       headline: "Stalled by rounding",
@@ -106,8 +115,15 @@ fn is_straight(pose: Leg) -> Bool {
   pose.ticks[1..].all(ticks => leg.to_degrees(ticks).abs() < 90.0)
 }
 
-fn limits(pose: Leg, joints: [Int]) -> Text {
-  words.listed(joints.map(joint => "the {joint_name(joint)}’s {angle(pose, joint)}"))
+fn is_held_by_servo(run: Attempt, joint: Int) -> Bool {
+  run.last_round().any(move => move.is_blocked_by_servo(joint))
+}
+
+fn limits(run: Attempt, joints: [Int]) -> Text {
+  words.listed(joints.map(joint => {
+    servo = if is_held_by_servo(run, joint) { " servo" } else { "" }
+    "the {joint_name(joint)}{servo}’s {angle(run.end, joint)}"
+  }))
 }
 
 fn angle(pose: Leg, joint: Int) -> Text { "{servos.angles_for(pose)[joint]}°" }

@@ -56,6 +56,8 @@ pub fn Segment.travel(self) -> Travel { travel(@servo_zero, @is_reversed) }
 pub fn Segment.lowest(self) -> Degrees { max(@low, @travel().lowest) }
 pub fn Segment.highest(self) -> Degrees { min(@high, @travel().highest) }
 
+pub fn Segment.is_narrowed(self) -> Bool { @lowest() > @low or @highest() < @high }
+
 pub fn Segment.allows(self, ticks: Int) -> Bool {
   @lowest() * ticks_per_degree <= ticks <= @highest() * ticks_per_degree
 }

@@ -25,6 +25,13 @@ pub fn Move.is_blocked(self, joint: Int) -> Bool {
   (@wanted[joint] - @made(joint)).abs() > same_pose_ticks
 }
 
+// Whether it was the end of the servo's travel that took it away, short of the limit that was typed.
+pub fn Move.is_blocked_by_servo(self, joint: Int) -> Bool {
+  segment = @from.segments[joint]
+  if not @is_blocked(joint) { return false }
+  if @wanted[joint] < 0 { segment.lowest() > segment.low } else { segment.highest() < segment.high }
+}
+
 // What the page means by a stall: after this many of the moves, every joint is within 0.005° of
 // where it was one to four rounds earlier.
 pub spec fn has_come_back(moves: [Move], count: Int, steps_per_round: Int) -> Bool {

@@ -21,6 +21,20 @@ h3 { margin: 0 0 0.4rem; font-size: 0.9rem; }
   border-top: 1px solid var(--border);
 }
 
+/* It lies on the line above its joint, since a laptop has no height to spare. */
+.narrowed {
+  position: absolute;
+  inset: -1px 0 auto auto;
+  translate: 0 -50%;
+  padding-inline: 0.4rem;
+  border-radius: 0.3rem;
+  background: var(--casing);
+  color: var(--ink);
+  font-size: 0.72rem;
+  line-height: 1.25;
+  white-space: nowrap;
+}
+
 .start-angle {
   grid-column: 1 / -1;
   display: flex;

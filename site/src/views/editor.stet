@@ -99,6 +99,11 @@ view JointFields(joint: Int, segment: Segment, angle: Int) {
 
   <div class="joint" role="group" aria-label={@title}>
     <h3>{@title}</h3>
+    if segment.is_narrowed() {
+      <p class="narrowed">
+        "The {words.joint_name(joint)}’s servo holds it to {segment.lowest()}° to {segment.highest()}°."
+      </p>
+    }
     <MmField
       label="Length, mm"
       name="{@title} segment length"

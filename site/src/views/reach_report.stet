@@ -52,7 +52,9 @@ view Unreachable(start: Leg, aim: Target) {
   live distance = aim.point().length()
 
   <Verdict headline="The target is out of reach" class="no">
-    "A separate search ruled out every whole-degree pose within the limits. "
+    "A separate search ruled out every whole-degree pose within the limits"
+    if start.segments.any(segment => segment.is_narrowed()) { " and the servos’ travel" }
+    ". "
     if stretch.is_too_far(start.segments, aim) {
       "The leg is {words.distance(@length)} long, and the target is {words.distance(@distance)} from the hip."
     } else {
