@@ -5,6 +5,7 @@ import ./mounting
 import ./reading { enter, text }
 import ./rules/examples { Example }
 import ./rules/shelf { Shelf }
+import ./servo_numbers { copy_from }
 
 with test_tabs
 
@@ -98,6 +99,32 @@ test "every leg that's made and left for an example can be brought back, and no 
   tabs[0].click("Twitching")
   tabs[0].reload()
   expect kept_legs(tabs[0]) == left.reversed()
+}
+
+test "a leg stays kept when the next one is the same for a while" {
+  tab = open_tab("/")
+  enter(tab, "Hip segment length", "100")
+  tab.click("An easy step")
+  enter(tab, "Hip segment length", "100")
+  enter(tab, "Knee segment length", "70")
+  expect kept_legs(tab)
+    == ["100.0 -60 90 70.0 -140 0 45.0 -45 75", "100.0 -60 90 90.0 -140 0 45.0 -45 75"]
+}
+
+test "setting up a right leg keeps the left one" {
+  tab = mounting.open_mounted()
+  tab.click("An easy step")
+  for (joint, zero) in [("Hip", "90"), ("Knee", "160"), ("Ankle", "90")] {
+    enter(tab, "{joint} servo zero", zero)
+  }
+
+  for box in ["Ankle reversed", "Hip reversed"] { tab.click(box) }
+  tab.reload()
+  tab.click("My leg")
+  expect copy_from(tab, ".dls") == "36, 120, 53"
+  tab.click("Earlier legs")
+  tab.click(role(:menuitem))
+  expect copy_from(tab, ".dls") == "144, 120, 53"
 }
 
 test "going from one kept leg to another, and undoing that, keeps both" {
