@@ -21,3 +21,18 @@ pub fn Shelf.after_change(self, from: Setup, to: Setup) -> Shelf {
   replaced = if @setups.has(to) { to } else { from }
   Shelf { setups: [to] + @setups.filter(kept => kept != replaced) }
 }
+
+// Begin at an example's leg, and make any run of changes. After each, the legs that had been left
+// are all still there, in order and as they were.
+pub proof fn changes_to_a_new_leg_lose_no_other(benches: [Setup], shelves: [Shelf], step: Size) {
+  require step < benches.size, shelves.size == benches.size, has_example_leg(benches[0])
+  require every change in 1..benches.size {
+    shelves[change] == shelves[change - 1].after_change(benches[change - 1], benches[change])
+  }
+
+  spec added = shelves[step].setups.size - shelves[0].setups.size
+  claim added >= (if has_example_leg(benches[step]) { 0 } else { 1 })
+  claim every place, kept in shelves[0].setups { shelves[step].setups[added + place] == kept }
+
+  if step > 0 { changes_to_a_new_leg_lose_no_other(benches, shelves, step - 1) }
+}
