@@ -17,7 +17,7 @@ It's written in Stet, whose pages are experimental. It has only been tried in Ch
 4. If a method stalls, drag the squares to bend the starting pose, and play again. The strip under the views says whether any pose could land, and offers one, which is drawn in green.
 5. Copy the angles, as in `54, -40, 37`. They're hip first, and are servo numbers if you've set those up (below). Any step can be copied, and the page says whether those angles land. During play you get the angles on the gauges, which are those of the last step that was reached.
 
-The browser remembers the setup. "My leg" brings back the latest one whose lengths, limits or servo settings weren't an example's. Changing any of those on an example starts a new leg, and the ones before it all stay under "Earlier legs".
+The browser remembers the setup. "My leg" brings back the latest one whose lengths, limits or servo settings weren't an example's. Changing any of those on an example starts a new leg, and the ones before it all stay under "Earlier legs". Legs that are just the same are listed once, and changing one of them leaves the other.
 
 ## Planning a stride
 
@@ -67,7 +67,7 @@ A pose *lands* if its whole-degree angles put the foot within tolerance.
 
 **Changing a foothold's place or starting pose never changes the angles at an earlier one.** Proved, for both methods. It's also proved that an attempt which follows on starts at exactly its method's row before, and any other at its foothold's own pose.
 
-**Starting a new leg from an example keeps the earlier ones.** This is proved only for one change at a time: a change can replace no kept leg but the one that's being edited. Over several changes, it can fail today. If a new leg comes to match a kept one exactly, with its targets and starting poses, the page takes it for that leg, and the next change replaces it (see REVIEWS.md). Which legs count as your own is only tested.
+**No run of changes to a new leg loses a leg that you've left.** Proved for any run of changes that begins at an example's leg, even if the new leg matches a kept one on the way. It's also proved that going back to a kept leg loses none, and that each is listed. Which legs count as your own is only tested, as is whether a step of Undo or Redo is a change or a going back.
 
 These are proved too:
 

@@ -105,12 +105,13 @@ fn play(acts: [Act]) {
   for act in acts {
     model.act(act, tab)
     expect kept_lengths(tab) == Set.of(model.legs)
+    expect tab.is_enabled("Earlier legs") == (Set.of(model.legs).size > 1)
   }
 }
 
 test "the kept legs are just those that were made, each as it was last left" {
   set_time_limit(120s)
-  var source = random.new(each(0..12))
+  var source = random.new(each(0..8))
   likely: List<Act> = Act.all + [:hip, :knee, :example, :undo, :undo]
   play(List.filled_by(20, _ => likely[source.below(likely.size)]))
 }

@@ -25,7 +25,7 @@ pub fn Move.is_blocked(self, joint: Int) -> Bool {
   (@wanted[joint] - @made(joint)).abs() > same_pose_ticks
 }
 
-// Whether it was the end of the servo's travel that took it away, short of the limit that was typed.
+// Whether that limit was the end of the servo's travel, short of the one that was typed.
 pub fn Move.is_blocked_by_servo(self, joint: Int) -> Bool {
   segment = @from.segments[joint]
   if not @is_blocked(joint) { return false }

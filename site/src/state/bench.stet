@@ -3,7 +3,7 @@ import storage
 import extra/undo { History }
 import ../drawing/camera { Camera }
 import ../drawing/tags
-import ../rules/examples { Example }
+import ../rules/examples { Example, has_example_leg }
 import ../rules/leg { Leg }
 import ../rules/methods { Method }
 import ../rules/point { Point }
@@ -17,13 +17,19 @@ const first_setup = Example.easy_step.setup()
 
 live saved = storage.slot("setup", first_setup, on.outside_change: follow_other_tab())
 pub live settled = @saved.value
-pub var history = History<Setup>.new()
+
+// Opening an example or a kept leg begins a visit. Two legs may match, so it's only by their visits
+// that Undo can tell taking back an edit from going back to another leg.
+pub type Version { setup: Setup, visit: Int }
+var visit = 0
+live version = Version { setup: @settled, visit: @visit }
+pub var history = History<Version>.new()
 
 // A browser that has no shelf yet may have one setup from an earlier version of the page.
 live saved_own = storage.slot("own-setup", first_setup)
 live first_shelf = Shelf { setups: if @saved_own.found is some(only) { [only] } else { [] } }
 live saved_shelf = storage.slot("shelf", @first_shelf)
-pub live own = @saved_shelf.value
+pub live own = @saved_shelf.value.listed()
 
 // The setup in the middle of a drag, which may yet be called off.
 var draft: Setup? = none
@@ -86,8 +92,8 @@ pub fn preview_bend(from: Leg, to: Leg) {
 pub fn keep_draft() {
   next = @draft.take() else return
   if next == @settled { return }
-  @history.record(@settled)
-  save(next)
+  @history.record(@version)
+  save_change(next)
 }
 
 pub fn drop_draft() { @draft = none }
@@ -99,7 +105,12 @@ pub fn apply(next: Setup) {
 
 // Puts an example or a kept leg on the bench.
 pub fn open(next: Setup) {
-  apply(next)
+  if next != @settled {
+    playback.follow_new_setup()
+    @history.record(@version)
+    save_opening(Version { setup: next, visit: @visit + 1 })
+  }
+
   select(0)
 }
 
@@ -116,25 +127,37 @@ pub fn remove_foothold() {
 }
 
 pub fn undo_change() {
-  var restored = copy @settled
+  var restored = copy @version
   if @history.undo(edit restored) { restore(restored) }
 }
 
 pub fn redo_change() {
-  var restored = copy @settled
+  var restored = copy @version
   if @history.redo(edit restored) { restore(restored) }
 }
 
-fn restore(restored: Setup) {
+fn restore(restored: Version) {
   drop_draft()
   playback.follow_new_setup()
-  save(restored)
+
+  // A leg that's changed into an example's stays kept, so coming back to it begins no new one.
+  if restored.visit == @visit and not has_example_leg(@settled) {
+    save_change(restored.setup)
+  } else {
+    save_opening(restored)
+  }
 }
 
-fn save(next: Setup) {
+fn save_change(next: Setup) {
   previous = @settled
   @saved_shelf.change(it => it = it.after_change(previous, next))
   @saved.set(next)
+}
+
+fn save_opening(next: Version) {
+  @saved_shelf.change(it => it = it.after_opening(next.setup))
+  @saved.set(next.setup)
+  @visit = next.visit
 }
 
 fn follow_other_tab() {

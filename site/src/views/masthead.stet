@@ -16,7 +16,7 @@ pub view Masthead() {
       for example in Example.all {
         <Choice title={example.title} offered={example.setup()}/>
       }
-      <Choice title="My leg" offered={bench.own.setups.first()}/>
+      <Choice title="My leg" offered={bench.own.first()}/>
       <EarlierLegs/>
     </div>
     <div>
@@ -43,9 +43,9 @@ pub view Masthead() {
 }
 
 view EarlierLegs() {
-  <menus.Menu class="small" disabled={bench.own.setups.size < 2}>
+  <menus.Menu class="small" disabled={bench.own.size < 2}>
     view label() { "Earlier legs" }
-    for place, kept in bench.own.setups key place {
+    for place, kept in bench.own key place {
       if place == 0 { continue }
       <menus.MenuItem on.click={bench.open(kept)}>
         <span class="dimensions">{words.dimensions(kept.start.segments)}</span>

@@ -72,9 +72,7 @@ view Summary(plan: Stride) {
 action copy_stride(plan: Stride) {
   queue if running
 
-  spec do_all_land = every foothold in 0..plan.attempts.size {
-    stride.row_lands(plan, foothold)
-  }
+  spec do_all_land = every foothold in 0..plan.attempts.size { stride.row_lands(plan, foothold) }
 
   claim before Copier.write(copied) { stride.reads_as_rows(copied, plan) }
   claim before Copier.write(_) {
