@@ -1,0 +1,66 @@
+// A press that follows a number which was typed without Enter.
+import test_tabs { BrowserTab, css, open_blank_tab }
+import ./mounting { unfold_servos }
+import ./reading { foothold_fields }
+import ./servo_numbers { copy_from }
+
+with test_tabs
+
+pub type Pointer = mouse | finger
+
+pub fn open_for(pointer: Pointer, width: Int, height: Int, browser: Str = "tab") -> BrowserTab {
+  tab = open_blank_tab(browser: browser)
+  if pointer == :finger { tab.add_touch_screen() }
+  tab.resize(width, height)
+  tab.visit("/")
+  tab
+}
+
+// Presses the middle of something, and lets go in the same place, whatever is there by then.
+fn press(tab: BrowserTab, pointer: Pointer, target: Str) {
+  box = tab.bounding_box(target)
+  (x, y) = (box.width / 2.0, box.height / 2.0)
+  if pointer == :finger {
+    tab.finger_down(target, x, y)
+    tab.finger_up()
+  } else {
+    tab.point_at(target, x, y)
+    tab.pointer_down()
+    tab.pointer_up()
+  }
+}
+
+// Scrolls down from the top, just far enough to see all of something.
+fn scroll_to_see(tab: BrowserTab, target: Str, window_height: Int) {
+  tab.scroll_by(css("h1"), 0.0, -5000.0)
+  box = tab.bounding_box(target)
+  tab.scroll_by(css("h1"), 0.0, box.y + box.height + 8.0 - F64(window_height))
+}
+
+test "Reversed takes the press that follows a typed zero" {
+  pointer = each(Pointer.all)
+  tab = open_for(pointer, 960, 940)
+  unfold_servos(tab)
+  scroll_to_see(tab, css(".mounting:last-child"), 940)
+  tab.type("Hip servo zero", "90")
+  press(tab, pointer, "Hip reversed")
+  expect tab.is_checked("Hip reversed") and copy_from(tab, ".dls") == "36, -40, 37"
+}
+
+test "Add a foothold takes the press that follows a typed place" {
+  pointer = each(Pointer.all)
+  tab = open_for(pointer, 900, 900)
+  scroll_to_see(tab, "Add a foothold", 900)
+  tab.type("Forward", "220")
+  press(tab, pointer, "Add a foothold")
+  expect foothold_fields(tab) == ["220.0 170.0", "220.0 170.0"]
+}
+
+test "Add a joint takes the press that follows a typed length" {
+  pointer = each(Pointer.all)
+  tab = open_for(pointer, 900, 900)
+  scroll_to_see(tab, "Add a joint", 900)
+  tab.type("Hip segment length", "60")
+  press(tab, pointer, "Add a joint")
+  expect tab.count(css(".joint")) == 4 and tab.value("Hip segment length") == "60.0"
+}
