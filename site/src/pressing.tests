@@ -1,5 +1,5 @@
 // A press that follows a number which was typed without Enter.
-import test_tabs { BrowserTab, css, open_blank_tab }
+import test_tabs { BrowserTab, css, open_blank_tab, wait }
 import ./mounting { unfold_servos }
 import ./reading { foothold_fields }
 import ./servo_numbers { copy_from }
@@ -63,4 +63,44 @@ test "Add a joint takes the press that follows a typed length" {
   tab.type("Hip segment length", "60")
   press(tab, pointer, "Add a joint")
   expect tab.count(css(".joint")) == 4 and tab.value("Hip segment length") == "60.0"
+}
+
+// Controls of every kind, in orders that leave each one enabled when its turn comes.
+const rounds: List<List<Text>> = [
+  ["Knee reversed", css(".mounting:last-child .reversed"), "Add a joint", "Remove the toe"],
+  ["Add a foothold", "Knee starts at", "Follow on", "Remove this foothold"],
+  [css(".dls .copy"), css(".reach .copy"), css(".summary.ccd button"), "Start from this pose"],
+  [css(".place", showing: "(-60, 190)"), "Close-up", css(".guide summary"), "Undo", "Twitching"],
+  ["Walk", "Stop", "Play", "Pause", "Step", "Step shown"],
+  ["Down", css(".damping label"), "Servos"],
+]
+
+test "any control does the same after a number, whether or not that was ended with Enter" {
+  set_time_limit(120s)
+  (pointer, controls) = (each(Pointer.all), each(rounds))
+
+  // At this width, a gauge with a servo number takes a line of its own, and moves all below it.
+  [entered, typed] = ["entered", "typed"].map(
+    browser => open_for(pointer, 912, 2800, browser: browser)
+  ) else panic("there are two tabs")
+  for tab in [entered, typed] {
+    for button in ["A stride", "Servos"] { tab.click(button) }
+  }
+
+  for control in controls {
+    zero = if typed.value("Hip servo zero").is_empty() { "90" } else { "" }
+    top = entered.bounding_box(css(".editor")).y
+    reading.enter(entered, "Hip servo zero", zero)
+    expect entered.bounding_box(css(".editor")).y != top
+
+    // The number itself stops a walk or a play.
+    if control is not "Stop" | "Pause" { press(entered, pointer, control) }
+    typed.type("Hip servo zero", zero)
+    press(typed, pointer, control)
+    wait(100ms)
+    expect typed.screen() == entered.screen()
+    for field in ["Down", "Damping λ"] {
+      expect typed.is_focused(field) == entered.is_focused(field)
+    }
+  }
 }
