@@ -4,6 +4,7 @@ import ./state/bench
 import ./state/copier { BrowserCopier, Copier }
 import ./state/dragging
 import ./state/keys
+import ./state/typing
 import ./views/chart { Chart }
 import ./views/editor { Editor }
 import ./views/guide { Guide }
@@ -21,7 +22,7 @@ claim never uses Copier except [readout.copy_angles, stride_table.copy_stride]
 claim never uses Clipboard except [Copier.write]
 
 view Page() {
-  <div class="page" on.keydown={keys.press(event)} on.keydown.escape={dragging.call_off()}>
+  <div class="page" on.keydown={keys.press(event)} on.keydown.escape={dragging.call_off()} on.mousedown={typing.begin_click(event)} on.mouseup={typing.end_click()}>
     <Masthead/>
     <main>
       <Transport/>

@@ -65,10 +65,40 @@ test "Add a joint takes the press that follows a typed length" {
   expect tab.count(css(".joint")) == 4 and tab.value("Hip segment length") == "60.0"
 }
 
+test "a number that's refused keeps its notice, and the press after it counts and takes the focus" {
+  tab = open_for(:mouse, 960, 2400)
+  unfold_servos(tab)
+  reading.enter(tab, "Knee maximum", "-10")
+  tab.type("Knee servo zero", "0")
+  press(tab, :mouse, "Knee reversed")
+  expect mounting.settings(tab) == "blank, blank reversed, blank"
+    and tab.is_focused("Knee reversed")
+  expect reading.text(tab, ".mounting [role=alert]").starts_with("Knee servo zero can’t be 0.")
+}
+
+test "a press copies no stale pose if its number takes the search's pose away" {
+  pointer = each(Pointer.all)
+  tab = open_for(pointer, 960, 2400)
+  tab.set_clipboard("as it was")
+  tab.type("Forward", "900")
+  press(tab, pointer, css(".reach .copy"))
+  expect tab.is_visible("The target is out of reach") and tab.copied() == "as it was"
+}
+
+test "a press that slides off its button is no click, but still enters the number" {
+  tab = open_for(:mouse, 960, 2400)
+  tab.type("Forward", "900")
+  tab.point_at("Add a joint", 10.0, 10.0)
+  tab.pointer_down()
+  tab.point_at(css("h1"), 10.0, 10.0)
+  tab.pointer_up()
+  expect tab.is_visible("The target is out of reach") and tab.count(css(".joint")) == 3
+}
+
 // Controls of every kind, in orders that leave each one enabled when its turn comes.
 const rounds: List<List<Text>> = [
   ["Knee reversed", css(".mounting:last-child .reversed"), "Add a joint", "Remove the toe"],
-  ["Add a foothold", "Knee starts at", "Follow on", "Remove this foothold"],
+  ["Add a foothold", "Hip starts at", "Follow on", "Remove this foothold"],
   [css(".dls .copy"), css(".reach .copy"), css(".summary.ccd button"), "Start from this pose"],
   [css(".place", showing: "(-60, 190)"), "Close-up", css(".guide summary"), "Undo", "Twitching"],
   ["Walk", "Stop", "Play", "Pause", "Step", "Step shown"],

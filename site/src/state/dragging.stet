@@ -1,11 +1,11 @@
 // Dragging a foothold or a segment of the starting pose, or clicking a foothold, in either side
 // view.
-import browser
 import ../drawing/camera
 import ../rules/methods { Method }
 import ../rules/point { Point }
 import ./bench
 import ./playback
+import ./typing
 
 pub type Part = foothold(Size) | segment(Method, Int)
 
@@ -69,7 +69,7 @@ pub action press(method: Method, handle: Part?, event: PointerEvent) {
   if @grip is not none or event.button != 0 { return }
   if handle is none and event.touch { return }
 
-  finish_typing()
+  typing.finish()
   playback.stop_walking()
   await next_draw()
 
@@ -83,13 +83,6 @@ pub action press(method: Method, handle: Part?, event: PointerEvent) {
   @grip = Grip { part, pointer: event.id, offset, selects: other_foothold_under(part) }
   bench.preview(bench.current)
   if handle is none { move(event) }
-}
-
-// A number takes effect when its field loses the focus. A mouse would take that only after the
-// press, when the entry would end the drag, and a finger wouldn't take it at all.
-pub fn finish_typing() {
-  typing = "input:is([type=number], [inputmode=numeric]):focus"
-  if document.query_selector(typing) is some(field) { field.blur() }
 }
 
 pub fn move(event: PointerEvent) {

@@ -7,7 +7,7 @@ import ../rules/servos
 import ../rules/setup { Setup }
 import ../rules/target { Offset, Target }
 import ../state/bench
-import ../state/dragging
+import ../state/typing
 import ./number_field { MmField, WholeField, WholeOrBlankField }
 
 const any_angle = (-leg.half_turn, leg.half_turn)
@@ -88,13 +88,11 @@ view JointFields(joint: Int, segment: Segment, angle: Int) {
     bench.preview_bend(pose, pose.with_angle(joint, degrees))
   }
 
-  // A notice goes by the limits and the servo's settings, which Undo or an example may replace.
+  // A notice quotes a limit or a zero's travel, which Undo or an example may replace.
   task withdraw_stale_notice {
-    restart on segment.low, segment.high, segment.servo_zero, segment.is_reversed
+    restart on segment.low, segment.high, segment.servo_zero
 
-    for field in ["minimum", "maximum", "servo zero", "reversed"] {
-      number_field.withdraw_notice("{@title} {field}")
-    }
+    for limit in ["minimum", "maximum"] { number_field.withdraw_notice("{@title} {limit}") }
   }
 
   <div class="joint" role="group" aria-label={@title}>
@@ -133,7 +131,7 @@ view JointFields(joint: Int, segment: Segment, angle: Int) {
         min={segment.lowest()}
         max={segment.highest()}
         value={angle}
-        on.pointerdown={dragging.finish_typing()}
+        on.pointerdown={typing.finish()}
         on.input={bend_to(value)}
         on.change={bench.keep_draft()}
         // A thumb that comes back to where it began fires no change, but has still bent the pose.

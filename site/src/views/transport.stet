@@ -2,6 +2,7 @@
 import icons { Icon }
 import ../state/bench
 import ../state/playback
+import ../state/typing
 
 pub view Transport() {
   live is_at_start = playback.step == 0 and not playback.is_playing
@@ -22,14 +23,15 @@ pub view Transport() {
       >
         <Icon name={icons.step_back}/>
       </button>
-      <button
+      <StartOrStop
         class="primary"
         disabled={playback.last_step == 0}
-        on.click={playback.play_or_pause()}
+        is_running={playback.is_playing}
+        on.toggle={playback.play_or_pause()}
       >
         <Icon name={if playback.is_playing { icons.pause } else { icons.play }}/>
         if playback.is_playing { "Pause" } else { "Play" }
-      </button>
+      </StartOrStop>
       <button class="ghost" disabled={@is_at_end} on.click={playback.step_forward()}>
         <Icon name={icons.step_forward}/>"Step"
       </button>
@@ -49,6 +51,7 @@ pub view Transport() {
       min="0"
       max={playback.last_step}
       value={playback.step}
+      on.pointerdown={typing.finish()}
       on.input={playback.go_to(value)}
     />
     <p class="count number">"Step {playback.step} of {playback.last_step}"</p>
@@ -73,12 +76,30 @@ view FootholdList() {
 }
 
 view WalkButton() {
-  <button
+  <StartOrStop
     class="walk"
     disabled={not bench.has_several}
-    on.click={if playback.is_walking { playback.stop_walking() } else { playback.start_walking() }}
+    is_running={playback.is_walking}
+    on.toggle={if playback.is_walking { playback.stop_walking() } else { playback.start_walking() }}
   >
     <Icon name={if playback.is_walking { icons.square } else { icons.footprints }}/>
     if playback.is_walking { "Stop" } else { "Walk" }
+  </StartOrStop>
+}
+
+// A press may enter a number, which itself stops a play or a walk. If the button said to stop, that
+// press mustn't start it again.
+view StartOrStop(is_running: Bool, children: view(), on.toggle, ...button) {
+  var was_running = false
+
+  <button
+    on.pointerdown={@was_running = is_running}
+    on.click={
+      is_by_keyboard = event.click_count == 0
+      if is_running or is_by_keyboard or not @was_running { on.toggle() }
+    }
+    ...
+  >
+    children()
   </button>
 }
