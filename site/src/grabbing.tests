@@ -1,7 +1,8 @@
 // Which foothold or square a press in a side view takes.
 import test_tabs { BrowserTab, css }
+import ./drawing/camera
 import ./pressing { Pointer, open_for }
-import ./reading { enter, foothold_fields, select, selected }
+import ./reading { enter, foothold_fields, number, select, selected, text }
 import ./rules/point { Point }
 
 with test_tabs
@@ -74,4 +75,79 @@ test "a click on a number after typing selects that foothold for the next entry"
   press(tab, pointer, middle(tab, number_of(3)))
   enter(tab, "Down", "170")
   expect foothold_fields(tab)[1..3] == ["0.0 190.0", "-30.0 170.0"]
+}
+
+// Each of these moves the handles: by moving one, by a new scale, or by pushing down the side view.
+const entries: List<(Text, Text)> = [
+  ("Forward", "30.0"), ("Hip segment length", "60.0"), ("Hip servo zero", "90"),
+]
+
+// At this width, the side views are one above the other, and a servo number needs a line of its
+// own.
+fn open_narrow(pointer: Pointer) -> BrowserTab {
+  tab = open_for(pointer, 460, 3000)
+  tab.click("Servos")
+  tab
+}
+
+// Selects the second foothold of the example's stride, and types a number without Enter.
+fn begin_typing(tab: BrowserTab, field: Str, entry: Str) {
+  tab.click("A stride")
+  select(tab, 2)
+  tab.type(field, entry)
+}
+
+fn places(tab: BrowserTab) -> List<Point> {
+  tab.texts(css(".stride .place"))
+    .map(row => reading.pairs(row.replace(", ", ",").replace("(", ""))[0])
+}
+
+test "after any number, a press takes the handle that was seen, and moves it as far as the pointer" {
+  set_time_limit(120s)
+  (pointer, (field, entry)) = (each(Pointer.all), each(entries))
+  tab = open_narrow(pointer)
+  begin_typing(tab, field, entry)
+  tab.press("enter")
+  entered = places(tab)
+  mm_per_pixel =
+    camera.width / tab.bounding_box(css(".dls .stage")).width / reading.units_per_mm(tab)
+
+  // A pixel is a slip, which leaves a click a click.
+  for (handle, leftward, foothold) in [
+    (css(".dls .aim"), 20.0, 2),
+    (ring_of(3), 20.0, 3),
+    (ring_of(4), 1.0, 4),
+    (number_of(1), 20.0, 1),
+    (number_of(3), 1.0, 3),
+  ] {
+    begin_typing(tab, field, entry)
+    press(tab, pointer, middle(tab, handle), leftward: leftward)
+    expect selected(tab) == foothold and tab.count(css(".toast")) == 0
+    var wanted = copy entered
+    if leftward > 1.0 { wanted[foothold - 1].x -= leftward * mm_per_pixel }
+    for at, place in places(tab) { expect (place - wanted[at]).length() < 0.2 }
+    expect tab.count(css(".stride .origin", text: "Its own")) == 1
+  }
+
+  begin_typing(tab, field, entry)
+  press(tab, pointer, middle(tab, css(".dls .bend-0")), leftward: 20.0)
+  expect selected(tab) == 2 and places(tab) == entered and tab.is_enabled("Follow on")
+  expect text(tab, ".dls .gauge b").ends_with("| -63° | 45°")
+    and number(tab.value("Hip starts at")) < 46.0
+}
+
+test "after any number, a click on no handle brings the target to the place that was seen" {
+  set_time_limit(120s)
+  (field, entry) = each(entries)
+  tab = open_narrow(:mouse)
+  begin_typing(tab, field, entry)
+  seen = Point { x: 120.0, y: 100.0 }
+  stage = css(".dls .stage")
+  at = (reading.hip(tab) + seen * reading.units_per_mm(tab))
+    * (tab.bounding_box(stage).width / camera.width)
+  tab.point_at(stage, at.x, at.y)
+  tab.pointer_down()
+  tab.pointer_up()
+  expect (places(tab)[1] - seen).length() < 2.0
+  expect field == "Forward" or tab.value(field) == entry
 }
