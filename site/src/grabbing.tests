@@ -2,7 +2,7 @@
 import test_tabs { BrowserTab, css }
 import ./drawing/camera
 import ./pressing { Pointer, open_for }
-import ./reading { enter, foothold_fields, number, select, selected, text }
+import ./reading { enter, foothold_fields, number, select, selected }
 import ./rules/point { Point }
 
 with test_tabs
@@ -102,13 +102,17 @@ fn places(tab: BrowserTab) -> List<Point> {
     .map(row => reading.pairs(row.replace(", ", ",").replace("(", ""))[0])
 }
 
+fn sliders(tab: BrowserTab) -> List<F64> {
+  ["Hip", "Knee", "Ankle"].map(joint => number(tab.value("{joint} starts at")))
+}
+
 test "after any number, a press takes the handle that was seen, and moves it as far as the pointer" {
   set_time_limit(120s)
   (pointer, (field, entry)) = (each(Pointer.all), each(entries))
   tab = open_narrow(pointer)
   begin_typing(tab, field, entry)
   tab.press("enter")
-  entered = places(tab)
+  (entered, start) = (places(tab), sliders(tab))
   mm_per_pixel =
     camera.width / tab.bounding_box(css(".dls .stage")).width / reading.units_per_mm(tab)
 
@@ -132,8 +136,7 @@ test "after any number, a press takes the handle that was seen, and moves it as 
   begin_typing(tab, field, entry)
   press(tab, pointer, middle(tab, css(".dls .bend-0")), leftward: 20.0)
   expect selected(tab) == 2 and places(tab) == entered and tab.is_enabled("Follow on")
-  expect text(tab, ".dls .gauge b").ends_with("| -63° | 45°")
-    and number(tab.value("Hip starts at")) < 46.0
+  expect sliders(tab)[0] < start[0] and sliders(tab)[1..] == start[1..]
 }
 
 test "after any number, a click on no handle brings the target to the place that was seen" {

@@ -47,6 +47,11 @@ pub fn Camera.trace(self, places: [Point]) -> Text {
 // The place that's drawn at a point, or the nearest one that's in view.
 pub fn Camera.to_place(self, drawn: Point) -> Point { (inside(drawn, edge) - @hip) / @scale }
 
+// Where another camera draws the place that this one draws at a point.
+pub fn Camera.carry(self, drawn: Point, other: Camera) -> Point {
+  other.to_picture((drawn - @hip) / @scale)
+}
+
 // A round number of millimeters for the squares of the grid.
 pub fn Camera.grid_step(self) -> Int {
   steps = [1, 2, 5, 10, 20, 50, 100, 200, 500]

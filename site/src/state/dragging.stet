@@ -1,5 +1,6 @@
 // Dragging a foothold or a segment of the starting pose, or clicking a foothold, in either side
 // view.
+import page
 import ../drawing/camera
 import ../rules/methods { Method }
 import ../rules/point { Point }
@@ -69,20 +70,27 @@ pub action press(method: Method, handle: Part?, event: PointerEvent) {
   if @grip is not none or event.button != 0 { return }
   if handle is none and event.touch { return }
 
-  typing.finish()
-  playback.stop_walking()
-  await next_draw()
-
+  // Entering a typed number can move any handle, rescale the picture and move the view itself. So
+  // what was pressed is settled first, and is then held by wherever it has gone.
+  pointer = in_picture(event)
   part = match handle {
     none => Part.foothold(bench.selected)
-    some(_) if bench.has_several => nearest_part(method, in_picture(event))
+    some(_) if bench.has_several => nearest_part(method, pointer)
     some(pressed) => pressed
   }
 
-  offset = if handle is none { Point {} } else { position(part) - in_picture(event) }
-  @grip = Grip { part, pointer: event.id, offset, selects: other_foothold_under(part) }
+  (selects, seen) = (other_foothold_under(part), bench.framing)
+  typing.finish()
+  playback.stop_walking()
+
+  // The field hears that it was left during the first wait, and its number is drawn in the second.
+  await next_draw()
+  await next_draw()
+
+  taken = if handle is none { seen.carry(pointer, bench.framing) } else { position(part) }
+  @grip = Grip { part, pointer: event.id, offset: taken - in_picture_now(method, event), selects }
   bench.preview(bench.current)
-  if handle is none { move(event) }
+  if handle is none { drag(part, taken) }
 }
 
 pub fn move(event: PointerEvent) {
@@ -98,8 +106,12 @@ pub fn move(event: PointerEvent) {
     if held.part is :foothold(foothold) { bench.select(foothold) }
   }
 
+  drag(held.part, drawn)
+}
+
+fn drag(part: Part, drawn: Point) {
   place = bench.framing.to_place(drawn)
-  match held.part {
+  match part {
     :foothold(foothold) => bench.preview(bench.current.with_target_at(foothold, place))
     :segment(method, joint) => {
       pose = bench.starting_pose(method)
@@ -131,4 +143,10 @@ pub fn call_off() {
 
 fn in_picture(event: PointerEvent) -> Point {
   Point { x: event.x, y: event.y } * (camera.width / event.width)
+}
+
+// The same for an event from before the page was last drawn.
+fn in_picture_now(method: Method, event: PointerEvent) -> Point {
+  stage = page.rect(".{method.name} .stage") else panic("each method has a side view")
+  Point { x: event.client_x - stage.x, y: event.client_y - stage.y } * (camera.width / stage.width)
 }
