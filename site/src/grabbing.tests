@@ -154,3 +154,22 @@ test "after any number, a click on no handle brings the target to the place that
   expect (places(tab)[1] - seen).length() < 2.0
   expect field == "Forward" or tab.value(field) == entry
 }
+
+test "a number that hides a square takes a click and a drag" {
+  pointer = each(Pointer.all)
+  tab = open_stride(pointer)
+  for at, (forward, down) in [("50", "160"), ("0", "160"), ("-50", "160"), ("0", "140")] {
+    select(tab, at + 1)
+    enter(tab, "Forward", forward)
+    enter(tab, "Down", down)
+  }
+
+  before = foothold_fields(tab)
+  select(tab, 3)
+  press(tab, pointer, middle(tab, number_of(4)))
+  expect selected(tab) == 4
+
+  select(tab, 3)
+  press(tab, pointer, middle(tab, number_of(4)), leftward: 20.0)
+  expect moved(tab, before) == [4] and tab.texts(css(".stride .origin"))[2] == "Follows on"
+}
