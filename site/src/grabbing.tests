@@ -1,9 +1,16 @@
 // Which foothold or square a press in a side view takes.
+import random
 import test_tabs { BrowserTab, css }
-import ./drawing/camera
+import ./auditing
+import ./drawing/camera { Camera }
+import ./drawing/tags
 import ./pressing { Pointer, open_for }
 import ./reading { enter, foothold_fields, number, select, selected }
+import ./rules/examples { Example }
+import ./rules/methods { Method }
 import ./rules/point { Point }
+import ./rules/setup { Setup }
+import ./rules/stride { Stride }
 
 with test_tabs
 
@@ -172,4 +179,49 @@ test "a number that hides a square takes a click and a drag" {
   select(tab, 3)
   press(tab, pointer, middle(tab, number_of(4)), leftward: 20.0)
   expect moved(tab, before) == [4] and tab.texts(css(".stride .origin"))[2] == "Follows on"
+}
+
+// A stride of crowded footholds, in which a number lies over a square of the selected one's pose.
+type Crowd { given: Setup, selected: Size, method: Method, covering: Int }
+
+fn random_crowd(seed: Int) -> Crowd {
+  var source = random.new(seed)
+  loop {
+    var given = Example.stride.setup()
+    for foothold in 0..4 {
+      place = Point { x: F64(source.below(160) - 80), y: F64(source.below(90) + 120) }
+      given = given.with_target_at(foothold, place)
+    }
+
+    (chosen, method) = (source.below(4), Method.all[source.below(2)])
+    spots = given.targets().map(aim => aim.point())
+    framing = Camera(given.start.segments, spots)
+    squares = Stride(given, method).attempts[chosen].start
+      .points()[1..]
+      .map(place => framing.to_picture(place))
+    numbers = tags.place(spots.map(place => framing.to_picture(place)))
+    if numbers.find_where(tag => squares.any(square => (square - tag).length() < 8.0))
+        is some(covering) {
+      return Crowd { given, selected: chosen, method, covering }
+    }
+  }
+}
+
+test "all of a number is its foothold's, whatever lies under it" {
+  set_time_limit(120s)
+  (seed, pointer) = (each(0..4), each(Pointer.all))
+  crowd = random_crowd(seed)
+  tab = auditing.open_with(crowd.given)
+  (before, origins) = (places(tab), tab.texts(css(".stride .origin")))
+  tag = css(".{crowd.method.name} .tag", text: "{crowd.covering + 1}")
+  for bearing in [0.0, 120.0, 240.0] {
+    select(tab, crowd.selected + 1)
+    press(tab, pointer, middle(tab, tag) + Point.polar(7.0, bearing))
+    expect selected(tab) == crowd.covering + 1 and places(tab) == before
+  }
+
+  select(tab, crowd.selected + 1)
+  press(tab, pointer, middle(tab, tag), leftward: 20.0)
+  for at, place in places(tab) { expect (place != before[at]) == (at == crowd.covering) }
+  expect tab.texts(css(".stride .origin")) == origins
 }
