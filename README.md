@@ -92,7 +92,7 @@ The page tests read the drawings back into millimeters and degrees, press each C
 - **The answer is in sight on a laptop.** In a window of 1366 by 768, a leg of up to three joints shows both side views, outcomes and sets of angles, the search's verdict, the list of footholds and every field but the servos', without scrolling. Their fold is in sight, and opens downward. The table is below, and on a phone or a tablet its rows are cards. A shorter window shrinks the side views until it's about 700 pixels high, and then scrolls. In such windows, the notice after a copy is at the bottom left, clear of the verdict.
 - **The selection isn't saved or undone.** A reload, an example or a kept leg selects the first foothold. Removing one selects the one that takes its number, or else the last. Selecting rewinds, unless the attempts were at their end.
 - **A press goes to what you saw under it,** even if it enters a number that moves the page. A handle that the number has moved is dragged from its new place, and a press on bare paper brings the target to the place that was drawn there. A button that the number takes away or disables does nothing.
-- **A click in a side view selects, and a drag selects and moves.** Where handles crowd each other, the nearest is taken. A pose that follows on has its last square on the foothold before, so a click there selects that foothold, and a drag bends. A bend that turns nothing, as against a limit, leaves a foothold following on.
+- **A click in a side view selects, and a drag selects and moves.** A press on a number always takes its foothold, so bend a square that's under one by its slider, or from just outside the number. Where other handles crowd each other, the nearest is taken. A pose that follows on has its last square on the foothold before, so a click there selects that foothold, and a drag bends. A bend that turns nothing, as against a limit, leaves a foothold following on.
 - **With one foothold** there's no table, "Copy stride" or Walk, and the side views don't number or mark it.
 - **A walk starts at the first foothold,** and takes 1.2 seconds from each row to the next. Any press that could start a drag ends it. The search's pose is held back meanwhile, but the table and "Copy stride" stay. Close-up frames the whole stride, with its walk.
 - **The search takes the selected foothold at once,** and the others one to a frame, pausing for a drag. Until then the table says "Not searched yet".

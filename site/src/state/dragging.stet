@@ -10,6 +10,9 @@ import ./typing
 
 pub type Part = foothold(Size) | segment(Method, Int)
 
+// What a press came down on. A number is solid, and hides whatever lies under it.
+pub type Hit = number(foothold: Size) | handle(Part) | paper
+
 // `offset` is from the pointer to the part, so that a part that's taken by its edge doesn't jump.
 // `selects` is the foothold to select if the press turns out to be a click.
 type Grip { part: Part, pointer: Int, offset: Point, selects: Size? }
@@ -64,19 +67,20 @@ fn other_foothold_under(part: Part) -> Size? {
 
 // A press that's on no handle brings the target there, unless it's a finger, which may be
 // scrolling.
-pub action press(method: Method, handle: Part?, event: PointerEvent) {
+pub action press(method: Method, hit: Hit, event: PointerEvent) {
   queue if running
 
   if @grip is not none or event.button != 0 { return }
-  if handle is none and event.touch { return }
+  if hit is :paper and event.touch { return }
 
   // Entering a typed number can move any handle, rescale the picture and move the view itself. So
   // what was pressed is settled first, and is then held by wherever it has gone.
   pointer = in_picture(event)
-  part = match handle {
-    none => Part.foothold(bench.selected)
-    some(_) if bench.has_several => nearest_part(method, pointer)
-    some(pressed) => pressed
+  part = match hit {
+    :paper => Part.foothold(bench.selected)
+    :number(foothold) => :foothold(foothold)
+    :handle(_) if bench.has_several => nearest_part(method, pointer)
+    :handle(pressed) => pressed
   }
 
   (selects, seen) = (other_foothold_under(part), bench.framing)
@@ -87,10 +91,10 @@ pub action press(method: Method, handle: Part?, event: PointerEvent) {
   await next_draw()
   await next_draw()
 
-  taken = if handle is none { seen.carry(pointer, bench.framing) } else { position(part) }
+  taken = if hit is :paper { seen.carry(pointer, bench.framing) } else { position(part) }
   @grip = Grip { part, pointer: event.id, offset: taken - in_picture_now(method, event), selects }
   bench.preview(bench.current)
-  if handle is none { drag(part, taken) }
+  if hit is :paper { drag(part, taken) }
 }
 
 pub fn move(event: PointerEvent) {

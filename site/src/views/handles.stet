@@ -5,16 +5,16 @@ import ../drawing/words
 import ../rules/methods { Method }
 import ../rules/point { Point }
 import ../state/bench
-import ../state/dragging { Part }
+import ../state/dragging { Hit }
 
 pub view Handles(method: Method, children: view()) {
   // A handle hears a press first, but only the stage knows where that is in the picture.
-  var pressed: Part? = none
+  var hit: Hit? = none
   live misses = bench.strides[Int(method)].misses()
 
   <div
     class="stage"
-    on.pointerdown={dragging.press(method, @pressed.take(), event)}
+    on.pointerdown={dragging.press(method, @hit.take() else :paper, event)}
     on.pointermove={dragging.move(event)}
     on.pointerup={dragging.release(event)}
     on.pointercancel={dragging.interrupt(event)}
@@ -26,7 +26,7 @@ pub view Handles(method: Method, children: view()) {
         at={drawn}
         class="other"
         title="Foothold {foothold + 1}"
-        on.pointerdown={@pressed = :foothold(foothold)}
+        on.pointerdown={@hit = :handle(:foothold(foothold))}
       />
     }
     for joint in 0..bench.current.start.joint_count() {
@@ -34,7 +34,7 @@ pub view Handles(method: Method, children: view()) {
         at={dragging.position(:segment(method, joint))}
         class="bend bend-{joint}"
         title="Drag to bend the starting pose’s {words.joint_name(joint)}"
-        on.pointerdown={@pressed = :segment(method, joint)}
+        on.pointerdown={@hit = :handle(:segment(method, joint))}
       />
     }
     <Handle
@@ -43,7 +43,7 @@ pub view Handles(method: Method, children: view()) {
       role="application"
       tabindex="0"
       aria-label="Target. The arrow keys move it."
-      on.pointerdown={@pressed = :foothold(bench.selected)}
+      on.pointerdown={@hit = :handle(:foothold(bench.selected))}
       on.keydown={nudge(event)}
     />
     if bench.has_several {
@@ -54,7 +54,7 @@ pub view Handles(method: Method, children: view()) {
           class.selected={foothold == bench.selected}
           class.missed={@misses.has(foothold)}
           title="Foothold {foothold + 1}{if @misses.has(foothold) { ", missed" } else { "" }}"
-          on.pointerdown={@pressed = :foothold(foothold)}
+          on.pointerdown={@hit = :number(foothold)}
         >
           "{foothold + 1}"
         </Handle>
