@@ -1,5 +1,5 @@
 // A press that follows a number which was typed without Enter.
-import test_tabs { BrowserTab, css, open_blank_tab, wait }
+import test_tabs { BoundingBox, BrowserTab, css, open_blank_tab, wait }
 import ./mounting { unfold_servos }
 import ./reading { foothold_fields }
 import ./servo_numbers { copy_from }
@@ -19,7 +19,10 @@ pub fn open_for(pointer: Pointer, width: Int, height: Int, browser: Str = "tab")
 // Presses the middle of something, and lets go in the same place, whatever is there by then.
 fn press(tab: BrowserTab, pointer: Pointer, target: Str) {
   box = tab.bounding_box(target)
-  (x, y) = (box.width / 2.0, box.height / 2.0)
+  press_at(tab, pointer, target, box.width / 2.0, box.height / 2.0)
+}
+
+fn press_at(tab: BrowserTab, pointer: Pointer, target: Str, x: F64, y: F64) {
   if pointer == :finger {
     tab.finger_down(target, x, y)
     tab.finger_up()
@@ -93,6 +96,26 @@ test "a press that slides off its button is no click, but still enters the numbe
   tab.point_at(css("h1"), 10.0, 10.0)
   tab.pointer_up()
   expect tab.is_visible("The target is out of reach") and tab.count(css(".joint")) == 3
+}
+
+test "a press on a refusal's notice puts it away, and works no control that it hides" {
+  set_time_limit(120s)
+  pointer = each(Pointer.all)
+  tab = open_for(pointer, 960, 2400)
+  unfold_servos(tab)
+  before = tab.screen()
+  for (field, hidden) in [
+    ("Hip servo zero", css(".mounting:nth-of-type(2) .reversed")),
+    ("Knee maximum", "Knee starts at"),
+    ("Tolerance", "Add a foothold"),
+  ] {
+    reading.enter(tab, field, "999")
+    (notice, control) = (tab.bounding_box(css(".editor [role=alert]")), tab.bounding_box(hidden))
+    (x, y) = (control.x + 8.0, max(control.y, notice.y) + 4.0)
+    expect notice.overlaps(BoundingBox { x, y, width: 1.0, height: 1.0 })
+    press_at(tab, pointer, css(".page"), x, y)
+    expect tab.screen() == before
+  }
 }
 
 // Controls of every kind, in orders that leave each one enabled when its turn comes.
