@@ -1,6 +1,6 @@
 # Reaching for a Foothold
 
-A web page that steps two inverse kinematics methods, side by side, as they bend a robot's leg toward a target. It can plan a whole stride of such targets. It shows each move that they intend, the error that remains, and what stalls them: a joint limit, a straight knee, a twitch, or rounding to whole degrees.
+A web page that steps two inverse kinematics methods, side by side, as they bend a robot's leg toward a target. It can plan a whole stride of such targets. It shows each move that they intend, the error that remains, and what stalls them: a joint limit, a servo's travel, a straight knee, a twitch, or rounding to whole degrees.
 
 It's written in Stet, whose pages are experimental. It has only been tried in Chromium.
 
@@ -39,7 +39,7 @@ Each joint has two settings, folded away under "Servos". **Servo zero** is the n
 - **Every "Copy angles" and "Copy stride" copies servo numbers,** and a notice that quotes a copy quotes those. The gauge of a joint that has a zero shows its number beside its angle. All else is in the joints' own angles, including the limits, the sliders, the table and the search's pose.
 - **Changing a setting is a change to the leg,** so Undo, a reload and the kept legs cover it. The examples, a new joint and whatever was saved before there were settings have a blank zero, and aren't reversed.
 - **A joint with a zero keeps to its range,** which is the angles within its limits whose servo numbers are from 0 to 180. Every answer, slider and drawing is as if that range had been typed as the limits, and a narrower one moves every starting pose inside it. The limits that you typed stay as they are, and count in full again once the zero is cleared. A joint with a blank zero goes by its limits alone, and gets no warning.
-- **Where a servo narrows a range,** a line above that joint's fields says so. A step or a stall that pushes against that end blames the servo's travel, and one that pushes against a typed limit blames the limit, even if the servo ends there too.
+- **Where a servo narrows a range,** a line above that joint's fields says so. A step or a stall that's stopped at that end blames the servo's travel, where it would have blamed a limit. A typed limit still gets the blame if the servo ends there too.
 - **A zero, a reversal or a limit that would leave a joint no angle** is refused with a notice, and changes nothing.
 - **A leg that was saved or kept before there were ranges** opens with its starting poses moved inside them. If a joint would have no angle, its zero opens blank. The page as it was then can't read what this one saves.
 
@@ -69,6 +69,8 @@ A pose *lands* if its whole-degree angles put the foot within tolerance.
 
 **No run of changes to a new leg loses a leg that you've left.** Proved for any run of changes that begins at an example's leg, even if the new leg matches a kept one on the way. It's also proved that going back to a kept leg loses none, and that each is listed. Which legs count as your own is only tested, as is whether a step of Undo or Redo is a change or a going back.
 
+**A press goes to what you saw under it, whether or not you had just typed a number.** This is only tested, in Chromium, with a mouse and an emulated finger. Each kind of control has to do the same with and without Enter, and each kind of handle has to take its own foothold or joint.
+
 These are proved too:
 
 - **An attempt's poses form a chain.** Step 0 is the starting pose. Each later one is the pose before it, turned as the method asked and stopped at the ends of its ranges. Coordinate descent changes at most one joint from each pose to the next, and takes them in turn from the foot up.
@@ -81,14 +83,14 @@ These are proved too:
 
 The proofs find the foot with a table of sines to nine places. That this is within 3 nanometers of ordinary trigonometry is only tested. So are the two methods' arithmetic, the cause that's given for a stall, the shaded region and the distances that are printed. It isn't proved that the code never panics: indexes, and the ranges of the numbers that come from the page, are checked as it runs. The proofs about the Copy buttons rely on Stet's experimental model of a page.
 
-The page tests read the drawings back into millimeters and degrees, press each Copy button, and judge what they get by their own trigonometry (auditing.tests). They do that during play, for each example and 16 random legs, in the middle of drags, and after random entries in two tabs. They also compare the table and "Copy stride" with a plain model after random changes to a stride, and read back the legs of random strides as they walk.
+The page tests read the drawings back into millimeters and degrees, press each Copy button, and judge what they get by their own trigonometry (auditing.tests). They do that during play, for each example and 16 random legs, in the middle of drags, and after random entries in two tabs. They also compare the table and "Copy stride" with a plain model after random changes to a stride, compare the kept legs with another, and read back the legs of random strides as they walk.
 
 ## Where the brief was silent
 
 - **Angles are the joints' own.** At 0° the hip points straight down and any other joint is straight, and positive is counterclockwise.
 - **Both methods are the plain ones,** which clamp at a limit and don't plan round it, since their stalls are the point. Damped least squares scales a step down until no joint turns more than 20°.
 - **An attempt stalls** when every joint is back within 0.005° of where it was one to four rounds earlier. Otherwise it's stopped after 300 steps.
-- **Lengths are kept to the nearest 0.1 mm,** a tolerance is rounded down to that, and limits are whole degrees. A number takes effect at Enter, when you leave its field, when you start a drag, or as you let go of a button, just before that acts. A limit that crosses the other is refused, and the old number comes back. Its notice stays for six seconds, or until that joint's limits or zero change. Equal limits lock the joint. Errors are rounded up, so that a miss doesn't read as within tolerance.
+- **Lengths are kept to the nearest 0.1 mm,** a tolerance is rounded down to that, and limits are whole degrees. A number takes effect at Enter, when you leave its field, when you start a drag, or as you let go of a button, just before that acts. A limit that crosses the other is refused, and the old number comes back. Its notice stays for six seconds, or until you click it or that joint's limits or zero change. Equal limits lock the joint. Errors are rounded up, so that a miss doesn't read as within tolerance.
 - **The answer is in sight on a laptop.** In a window of 1366 by 768, a leg of up to three joints shows both side views, outcomes and sets of angles, the search's verdict, the list of footholds and every field but the servos', without scrolling. Their fold is in sight, and opens downward. The table is below, and on a phone or a tablet its rows are cards. A shorter window shrinks the side views until it's about 700 pixels high, and then scrolls. In such windows, the notice after a copy is at the bottom left, clear of the verdict.
 - **The selection isn't saved or undone.** A reload, an example or a kept leg selects the first foothold. Removing one selects the one that takes its number, or else the last. Selecting rewinds, unless the attempts were at their end.
 - **A press goes to what you saw under it,** even if it enters a number that moves the page. A handle that the number has moved is dragged from its new place, and a press on bare paper brings the target to the place that was drawn there. A button that the number takes away or disables does nothing.
@@ -106,7 +108,7 @@ The page tests read the drawings back into millimeters and degrees, press each C
 |-|-|
 | rules/ | The leg, the methods, attempts, strides, the search and the kept legs, with all the claims but those about copying and advice. Start at leg.stet, attempt.stet and stride.stet. |
 | drawing/ | Plain functions that turn those into shapes and words. |
-| state/ | The setup and its history, the selection, playback and Walk, dragging, keys and the clipboard. |
+| state/ | The setup and its history, the selection, playback and Walk, dragging, a number that's typed without Enter, keys and the clipboard. |
 | views/ | The markup, each file with its own styles. |
 | *.tests | The page tests. |
 

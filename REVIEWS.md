@@ -1,5 +1,7 @@
 # Reviews
 
+The four bugs below have since been fixed, and a servo's travel now counts as a limit.
+
 ## 2027-01-08, at 7d3ab1b
 
 I drove the built page in Chromium, with a mouse and an emulated finger, at widths from 320 to 1920 pixels. I tried odd entries in the number fields, typing without Enter and then pressing something, drags that are called off or let go outside, Undo and Redo, a reload, Back, two tabs, a refused copy, fourteen kept legs on a phone, and twelve footholds at the edge of a four-joint leg's reach.

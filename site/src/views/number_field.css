@@ -27,5 +27,5 @@ input::-webkit-inner-spin-button { display: none; }
   background: var(--blocked);
   color: var(--paper);
   font-size: 0.8rem;
-  pointer-events: none;
+  cursor: pointer;
 }

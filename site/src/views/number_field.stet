@@ -93,6 +93,6 @@ view Field(label: Str, name: Str, shown: Str, on.enter: Text, ...input) {
 
 pub view Notice(name: Str) {
   if @refusal is some(refused) and refused.field == name {
-    <p role="alert">"{name} {refused.reason}"</p>
+    <p role="alert" on.mouseup={@refusal = none}>"{name} {refused.reason}"</p>
   }
 }
