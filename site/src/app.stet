@@ -22,7 +22,13 @@ claim never uses Copier except [readout.copy_angles, stride_table.copy_stride]
 claim never uses Clipboard except [Copier.write]
 
 view Page() {
-  <div class="page" on.keydown={keys.press(event)} on.keydown.escape={dragging.call_off()} on.mousedown={typing.begin_click(event)} on.mouseup={typing.end_click()}>
+  <div
+    class="page"
+    on.keydown={keys.press(event)}
+    on.keydown.escape={dragging.call_off()}
+    on.mousedown={typing.begin_click(event)}
+    on.mouseup={typing.end_click()}
+  >
     <Masthead/>
     <main>
       <Transport/>
