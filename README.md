@@ -102,6 +102,13 @@ The page tests read the drawings back into millimeters and degrees, press each C
 - **Changing a servo's setting acts as any edit does.** It ends a walk, and rewinds unless the attempts were at their end. Reversing a joint makes an example's leg your own even while its zero is blank. "Earlier legs" lists each leg's settings.
 - **Nothing collides.** The leg can pass through itself and the body.
 
+## Known shortcomings
+
+- An English browser drops a decimal comma without a notice, so `0,5` becomes 5.0.
+- On a phone, scrolling from a "Starts at" slider rewinds both methods.
+- A click on the selected foothold that slips by a pixel moves it.
+- The built page needs a static host, and doesn't open from a file.
+
 ## The code
 
 | In site/src | |
