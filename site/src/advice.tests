@@ -1,6 +1,7 @@
 import test_tabs { css, open_tab }
-import ./auditing { open_with }
-import ./reading { enter, text }
+import ./helpers/auditing { open_with }
+import ./helpers/fields { enter }
+import ./helpers/reading { text }
 import ./rules/examples { Example }
 import ./rules/methods { Damping }
 import ./rules/samples { random_setup }

@@ -1,5 +1,5 @@
 import test_tabs { css, open_tab }
-import ./reading { rounded_places, text }
+import ./helpers/reading { rounded_places, text, units_per_mm }
 
 with test_tabs
 
@@ -15,9 +15,9 @@ test "an example's leg, target and error are drawn to scale" {
 
 test "the close-up draws the same leg larger" {
   tab = open_tab("/")
-  (scale, drawn) = (reading.units_per_mm(tab), rounded_places(tab, ".ccd .bones"))
+  (scale, drawn) = (units_per_mm(tab), rounded_places(tab, ".ccd .bones"))
   tab.click("Close-up")
-  expect reading.units_per_mm(tab) > 1.3 * scale and rounded_places(tab, ".ccd .bones") == drawn
+  expect units_per_mm(tab) > 1.3 * scale and rounded_places(tab, ".ccd .bones") == drawn
 }
 
 test "the shortcuts do what the guide says" {

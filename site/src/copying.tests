@@ -1,6 +1,7 @@
 import test_tabs { css, open_tab }
 import ./footholds { open_stride }
-import ./reading { enter, select, text }
+import ./helpers/fields { enter, select }
+import ./helpers/reading { text }
 import ./state/copier { Copier }
 
 pub data RefusingCopier {}

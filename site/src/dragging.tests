@@ -1,8 +1,9 @@
 import test_tabs { BrowserTab, css, open_blank_tab, open_tab }
-import ./auditing { audit, open_with }
 import ./drawing/camera
 import ./footholds { open_stride }
-import ./reading { enter, foothold_fields, number, rounded_places, select, selected, text }
+import ./helpers/auditing { audit, open_with }
+import ./helpers/fields { enter, foothold_fields, refusal, select, selected }
+import ./helpers/reading { gauges, hip, number, places, rounded_places, text, units_per_mm }
 import ./rules/leg
 import ./rules/point { Point }
 import ./rules/samples { random_setup }
@@ -15,7 +16,7 @@ const stage = css(".ccd .stage")
 
 // The pixel of the side view that shows a place.
 fn pixel(tab: BrowserTab, x: F64, y: F64) -> Point {
-  drawn = reading.hip(tab) + Point { x, y } * reading.units_per_mm(tab)
+  drawn = hip(tab) + Point { x, y } * units_per_mm(tab)
   drawn * (tab.bounding_box(stage).width / camera.width)
 }
 
@@ -36,7 +37,7 @@ test "both legs follow the target while it's dragged, and it stays where it's dr
   expect is_target_near(tab, 60.0, 60.0)
   point_at(tab, 150.0, 150.0)
   expect text(tab, ".panel .badge") == "Landed | Landed"
-  expect (reading.places(tab, ".dls .bones")[3] - Point { x: 150.0, y: 150.0 }).length() < 5.0
+  expect (places(tab, ".dls .bones")[3] - Point { x: 150.0, y: 150.0 }).length() < 5.0
 
   tab.pointer_up()
   point_at(tab, 0.0, 100.0)
@@ -134,7 +135,7 @@ test "what's drawn, declared and copied in the middle of a drag is for where the
       down: leg.to_mm(number(tab.value("Down"))),
     }
 
-    expect (held.point() - place).length() * reading.units_per_mm(tab) < 3.0
+    expect (held.point() - place).length() * units_per_mm(tab) < 3.0
     audit(tab, given.start.segments, held)
   }
 
@@ -154,7 +155,7 @@ test "a starting pose that's dragged right round the hip keeps the rules all the
     place = Point.polar(knee.length(), bearing)
     point_at(tab, place.x, place.y)
     hip_angles.add(tab.value("Hip starts at"))
-    expect auditing.gauges(tab, ".dls")[0] == number(tab.value("Hip starts at"))
+    expect gauges(tab, ".dls")[0] == number(tab.value("Hip starts at"))
     audit(tab, given.start.segments, given.target)
   }
 
@@ -179,7 +180,7 @@ test "a limit that crosses the other is refused when a drag ends the typing, and
   point_at(tab, 60.0, 120.0)
   tab.pointer_up()
   expect (tab.value("Hip minimum"), tab.value("Hip maximum")) == ("-60", "90")
-  expect text(tab, ".joint [role=alert]").contains("the hip’s minimum of -60°")
+  expect refusal(tab, ".joint").contains("the hip’s minimum of -60°")
   expect is_target_near(tab, 60.0, 120.0)
 
   tab.reload()
@@ -238,7 +239,7 @@ test "any drag works straight after typing a limit that's refused, and is the on
   dragged = hold_to_the_right(tab, grab, is_finger)
   if is_finger { tab.finger_up() } else { tab.pointer_up() }
   expect (tab.value("Knee minimum"), tab.value("Knee maximum")) == ("-140", "0")
-  expect text(tab, ".joint [role=alert]").contains("the knee’s maximum of 0°")
+  expect refusal(tab, ".joint").contains("the knee’s maximum of 0°")
 
   after = number(tab.value(dragged))
   tab.click("Undo")
@@ -315,8 +316,8 @@ test "a bend begins from the pose in the view that's dragged, and both methods s
     expect tab.is_enabled("Follow on") == is_kept
   }
 
-  bent = auditing.gauges(tab, ".ccd")
-  expect bent[0] > 40.0 and bent[1..] == lower_joints and auditing.gauges(tab, ".dls") == bent
+  bent = gauges(tab, ".ccd")
+  expect bent[0] > 40.0 and bent[1..] == lower_joints and gauges(tab, ".dls") == bent
 }
 
 test "a square that's pushed against its limit leaves a foothold following on" {

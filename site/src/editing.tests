@@ -1,5 +1,6 @@
 import test_tabs { css, open_tab }
-import ./reading { attribute, enter, rounded_places, text }
+import ./helpers/fields { enter }
+import ./helpers/reading { attribute, number, places, rounded_places, text, units_per_mm }
 
 with test_tabs
 
@@ -23,8 +24,8 @@ test "a leg that's entered is the one that's drawn, solved and copied" {
 
   // The foot is 3 mm behind the target and 4 above it, and the loupe draws 5 mm as 16 units.
   expect attribute(tab, ".ccd .servo-foot", "transform").starts_with("translate(-9.60,-12.80)")
-  ring = reading.number(attribute(tab, ".ccd .tolerance", "r"))
-  expect (ring / reading.units_per_mm(tab)).is_near(5.0, 0.001)
+  ring = number(attribute(tab, ".ccd .tolerance", "r"))
+  expect (ring / units_per_mm(tab)).is_near(5.0, 0.001)
 }
 
 test "a tighter limit moves the starting pose inside it, and is drawn" {
@@ -36,7 +37,7 @@ test "a tighter limit moves the starting pose inside it, and is drawn" {
   expect text(tab, ".dls .gauge b") == "-10° | 10° | 30°" and tab.value("Knee starts at") == "10"
 
   // The thigh is at -10°, so the knee's wedge runs from straight down to straight ahead.
-  wedge = reading.places(tab, ".dls .range:nth-of-type(2)", name: "d")
+  wedge = places(tab, ".dls .range:nth-of-type(2)", name: "d")
   expect (wedge[0] - wedge[3]).bearing().is_near(0.0, 0.1)
   expect (wedge[2] - wedge[3]).bearing().is_near(90.0, 0.1)
 }

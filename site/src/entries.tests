@@ -2,16 +2,14 @@
 // makes random entries, in two tabs by turns, and compares every field with a plain model.
 import random
 import test_tabs { BrowserTab, css, open_tab }
-import ./auditing
-import ./mounting
-import ./reading { enter, text }
+import ./helpers/auditing { audit }
+import ./helpers/fields { enter, joint_titles, settings, unfold_servos }
+import ./helpers/reading { text }
 import ./rules/leg { Mm, Segment }
 import ./rules/samples
 import ./rules/target { Target }
 
 with test_tabs
-
-const names: List<Text> = ["Hip", "Knee", "Ankle", "Toe"]
 
 type Entry =
   | length
@@ -64,32 +62,32 @@ fn Model.make(edit self, entry: Entry, tab: BrowserTab, edit source: random.Rng)
   (angle, distance) = (source.below(361) - 180, Mm.units(50 + source.below(1500)))
   match entry {
     :length => {
-      enter(tab, "{names[at]} segment length", "{distance}")
+      enter(tab, "{joint_titles[at]} segment length", "{distance}")
       @joints[at].length = distance
     }
     :minimum => {
-      enter(tab, "{names[at]} minimum", "{angle}")
+      enter(tab, "{joint_titles[at]} minimum", "{angle}")
       @change_joint(at, Joint { ..@joints[at], low: angle })
     }
     :maximum => {
-      enter(tab, "{names[at]} maximum", "{angle}")
+      enter(tab, "{joint_titles[at]} maximum", "{angle}")
       @change_joint(at, Joint { ..@joints[at], high: angle })
     }
     :start => {
       edit joint = @joints[at]
       joint.start = joint.range()[source.below(joint.range().size)]
-      tab.type("{names[at]} starts at", "{joint.start}")
+      tab.type("{joint_titles[at]} starts at", "{joint.start}")
     }
     :servo_zero => {
-      mounting.unfold_servos(tab)
-      enter(tab, "{names[at]} servo zero", "{angle.abs()}")
+      unfold_servos(tab)
+      enter(tab, "{joint_titles[at]} servo zero", "{angle.abs()}")
       @change_joint(at, Joint { ..@joints[at], zero: angle.abs() })
     }
     :reverse => {
       // It only shows on a joint that has a zero.
       chosen = @joints.find_where(joint => joint.zero is not none) else at
-      mounting.unfold_servos(tab)
-      tab.click("{names[chosen]} reversed")
+      unfold_servos(tab)
+      tab.click("{joint_titles[chosen]} reversed")
       @change_joint(chosen, Joint {
         ..@joints[chosen],
         is_reversed: not @joints[chosen].is_reversed,
@@ -101,7 +99,7 @@ fn Model.make(edit self, entry: Entry, tab: BrowserTab, edit source: random.Rng)
     }
     :remove_joint => {
       _ = @joints.pop()
-      tab.click("Remove the {names[@joints.size].lower_ascii()}")
+      tab.click("Remove the {joint_titles[@joints.size].lower_ascii()}")
     }
     :forward => {
       enter(tab, "Forward", "{distance}")
@@ -144,11 +142,11 @@ fn Model.expect_in_fields(self, tab: BrowserTab) {
   expect tab.count(css(".editor .joint")) == @joints.size
   for at, joint in @joints {
     fields = ["segment length", "minimum", "maximum", "starts at"]
-    expect fields.map(field => tab.value("{names[at]} {field}")).join(" ")
+    expect fields.map(field => tab.value("{joint_titles[at]} {field}")).join(" ")
       == "{joint.length} {joint.low} {joint.high} {joint.start}"
   }
 
-  expect mounting.settings(tab) == @joints.map(joint => joint.settings()).join(", ")
+  expect settings(tab) == @joints.map(joint => joint.settings()).join(", ")
   expect ["Forward", "Down", "Tolerance", "Damping λ"].map(field => tab.value(field)).join(" ")
     == "{@aim.forward} {@aim.down} {@aim.tolerance} {@damping}"
 }
@@ -174,6 +172,6 @@ test "each entry changes just what it names, whatever came before it and in eith
     model.make(entry, tab, edit source)
     for either in tabs { model.expect_in_fields(either) }
 
-    auditing.audit(tab, model.segments(), model.aim)
+    audit(tab, model.segments(), model.aim)
   }
 }

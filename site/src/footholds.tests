@@ -1,5 +1,6 @@
 import test_tabs { BrowserTab, css, open_tab }
-import ./reading { enter, foothold_fields, select, selected, text }
+import ./helpers/fields { enter, foothold_fields, select, selected, sliders }
+import ./helpers/reading { text }
 
 with test_tabs
 
@@ -16,10 +17,6 @@ fn angles(tab: BrowserTab) -> List<Text> {
 
 fn headlines(tab: BrowserTab) -> List<Text> { tab.texts(css(".remark h3")) }
 
-fn sliders(tab: BrowserTab) -> Text {
-  ["Hip", "Knee", "Ankle"].map(joint => tab.value("{joint} starts at")).join(", ")
-}
-
 test "the page is about the selected foothold, which each method starts from its own row before" {
   tab = open_stride()
   expect foothold_fields(tab) == ["60.0 190.0", "0.0 190.0", "-60.0 190.0", "0.0 160.0"]
@@ -31,7 +28,7 @@ test "the page is about the selected foothold, which each method starts from its
     and text(tab, ".chart footer").ends_with("50")
 
   tab.click("Rewind")
-  expect angles(tab) == ["33, -41, -45", "35, -73, 44"] and sliders(tab) == "35, -73, 44"
+  expect angles(tab) == ["33, -41, -45", "35, -73, 44"] and sliders(tab) == [35, -73, 44]
 
   // Selecting wasn't an edit.
   expect text(tab, ".examples [aria-pressed=true]") == "A stride"
@@ -56,7 +53,7 @@ test "a stall that follows on from a foothold that's out of reach still gets adv
   expect headlines(tab) == ["Landed in 0 steps", "Landed in 0 steps"]
     and tab.is_enabled("Follow on")
   select(tab, 1)
-  expect sliders(tab) == "-10, -50, 30" and tab.is_disabled("Follow on")
+  expect sliders(tab) == [-10, -50, 30] and tab.is_disabled("Follow on")
 }
 
 const both_straight: List<Text> = ["Stalled by a straight knee", "Stalled by a straight knee"]
@@ -104,7 +101,7 @@ test "a limit moves a later starting pose, which a reload and the kept legs reme
 
     expect selected(tab) == 1
     select(tab, 2)
-    expect sliders(tab) == "0, -30, 0"
+    expect sliders(tab) == [0, -30, 0]
     expect (headlines(tab)[1], angles(tab)[1]) == ("Landed in 12 steps", "26, -30, -44")
   }
 
@@ -116,7 +113,7 @@ test "the next foothold inherits the starting pose of a first one that's removed
   tab = open_stride()
   tab.click("Remove this foothold")
   expect foothold_fields(tab) == ["0.0 190.0", "-60.0 190.0", "0.0 160.0"]
-  expect selected(tab) == 1 and sliders(tab) == "-10, -50, 30"
+  expect selected(tab) == 1 and sliders(tab) == [-10, -50, 30]
   expect text(tab, ".panel .badge") == "Stalled | Landed"
 
   select(tab, 3)

@@ -1,11 +1,12 @@
 // Which foothold or square a press in a side view takes.
 import random
 import test_tabs { BrowserTab, css }
-import ./auditing
 import ./drawing/camera { Camera }
 import ./drawing/tags
+import ./helpers/auditing { open_with }
+import ./helpers/fields { enter, foothold_fields, select, selected, sliders }
+import ./helpers/reading { hip, pairs, units_per_mm }
 import ./pressing { Pointer, open_for }
-import ./reading { enter, foothold_fields, number, select, selected }
 import ./rules/examples { Example }
 import ./rules/methods { Method }
 import ./rules/point { Point }
@@ -105,12 +106,7 @@ fn begin_typing(tab: BrowserTab, field: Str, entry: Str) {
 }
 
 fn places(tab: BrowserTab) -> List<Point> {
-  tab.texts(css(".stride .place"))
-    .map(row => reading.pairs(row.replace(", ", ",").replace("(", ""))[0])
-}
-
-fn sliders(tab: BrowserTab) -> List<F64> {
-  ["Hip", "Knee", "Ankle"].map(joint => number(tab.value("{joint} starts at")))
+  tab.texts(css(".stride .place")).map(row => pairs(row.replace(", ", ",").replace("(", ""))[0])
 }
 
 test "after any number, a press takes the handle that was seen, and moves it as far as the pointer" {
@@ -120,8 +116,7 @@ test "after any number, a press takes the handle that was seen, and moves it as 
   begin_typing(tab, field, entry)
   tab.press("enter")
   (entered, start) = (places(tab), sliders(tab))
-  mm_per_pixel =
-    camera.width / tab.bounding_box(css(".dls .stage")).width / reading.units_per_mm(tab)
+  mm_per_pixel = camera.width / tab.bounding_box(css(".dls .stage")).width / units_per_mm(tab)
 
   // A pixel is a slip, which leaves a click a click.
   for (handle, leftward, foothold) in [
@@ -153,8 +148,7 @@ test "after any number, a click on no handle brings the target to the place that
   begin_typing(tab, field, entry)
   seen = Point { x: 120.0, y: 100.0 }
   stage = css(".dls .stage")
-  at = (reading.hip(tab) + seen * reading.units_per_mm(tab))
-    * (tab.bounding_box(stage).width / camera.width)
+  at = (hip(tab) + seen * units_per_mm(tab)) * (tab.bounding_box(stage).width / camera.width)
   tab.point_at(stage, at.x, at.y)
   tab.pointer_down()
   tab.pointer_up()
@@ -211,7 +205,7 @@ test "all of a number is its foothold's, whatever lies under it" {
   set_time_limit(120s)
   (seed, pointer) = (each(0..4), each(Pointer.all))
   crowd = random_crowd(seed)
-  tab = auditing.open_with(crowd.given)
+  tab = open_with(crowd.given)
   (before, origins) = (places(tab), tab.texts(css(".stride .origin")))
   tag = css(".{crowd.method.name} .tag", text: "{crowd.covering + 1}")
   for bearing in [0.0, 120.0, 240.0] {

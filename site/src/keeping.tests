@@ -2,8 +2,8 @@
 // kept ones with a plain model, which tells legs apart by when they were begun.
 import json
 import random
-import test_tabs { BrowserTab, css, open_tab, role }
-import ./reading { enter }
+import test_tabs { BrowserTab, open_tab, role }
+import ./helpers/fields { enter }
 import ./rules/shelf { Shelf }
 
 with test_tabs

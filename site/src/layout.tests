@@ -1,6 +1,7 @@
 import test_tabs { BrowserTab, css, open_blank_tab, open_tab, wait }
-import ./auditing { open_with }
-import ./reading { enter, select, text }
+import ./helpers/auditing { open_with }
+import ./helpers/fields { enter, enter_every_limit, joints, select }
+import ./helpers/reading { attribute, rounded_places, text }
 import ./rules/examples { Example }
 import ./rules/samples { random_setup, random_stride }
 
@@ -51,7 +52,7 @@ test "the key explains the green pose" {
 }
 
 fn first_and_last_steps(tab: BrowserTab) -> List<Text> {
-  ["0", reading.attribute(tab, ".transport [type=range]", "max")]
+  ["0", attribute(tab, ".transport [type=range]", "max")]
 }
 
 test "any leg of up to three joints has its answer in sight, and its side views hold still" {
@@ -78,11 +79,7 @@ test "the answer is in sight with the widest numbers, beside a scroll bar" {
   set_time_limit(120s)
   tab = open_tab("/")
   tab.resize(laptop_width - 17, laptop_height)
-  for joint in ["Hip", "Knee", "Ankle"] {
-    enter(tab, "{joint} minimum", "-180")
-    enter(tab, "{joint} maximum", "-100")
-  }
-
+  enter_every_limit(tab, -180, -100)
   for (forward, down, verdict) in [("28", "-51", "within"), ("-5000", "-5000", "out of")] {
     enter(tab, "Forward", forward)
     enter(tab, "Down", down)
@@ -99,8 +96,8 @@ test "the notice after a copy doesn't cover the answer" {
   tab.resize(laptop_width, laptop_height)
   tab.click(css(".dls .copy"))
   wait(1s)
-  notice = tab.bounding_box(css(".toast"))
-  expect not tab.bounding_boxes(css(".panel, .reach")).any(part => part.overlaps(notice))
+  toast = tab.bounding_box(css(".toast"))
+  expect not tab.bounding_boxes(css(".panel, .reach")).any(part => part.overlaps(toast))
 }
 
 test "a side view stays large on a laptop, and fills its panel on a phone or a tall screen" {
@@ -122,10 +119,10 @@ test "every pale leg that's drawn is in the key" {
     tab.type("Step shown", step)
     for place in 1..=tab.count(css(".dls .stage > svg > polyline")) {
       line = ".dls .stage > svg > polyline:nth-of-type({place})"
-      name = reading.attribute(tab, line, "class")
+      name = attribute(tab, line, "class")
 
       // A leg starts at the hip.
-      if reading.rounded_places(tab, line)[0] == (0, 0) { drawn.add(name.replace("-pose", "")) }
+      if rounded_places(tab, line)[0] == (0, 0) { drawn.add(name.replace("-pose", "")) }
     }
   }
 
@@ -164,11 +161,7 @@ test "the widest table of twelve footholds has nothing cut off, from a phone to 
   set_time_limit(120s)
   tab = open_tab("/")
   tab.click("Add a joint")
-  for joint in ["Hip", "Knee", "Ankle", "Toe"] {
-    enter(tab, "{joint} minimum", "-180")
-    enter(tab, "{joint} maximum", "-100")
-  }
-
+  enter_every_limit(tab, -180, -100)
   for field in ["Forward", "Down"] { enter(tab, field, "-4999.5") }
   for _ in 0..11 { tab.click("Add a foothold") }
   for width in [340, 760, 1160, laptop_width] {
@@ -211,11 +204,7 @@ test "the servos' settings fit a phone, and are large enough for a finger" {
 test "the widest servo numbers fit their gauges, and move nothing on a laptop" {
   set_time_limit(120s)
   tab = open_tab("/")
-  for joint in ["Hip", "Knee", "Ankle"] {
-    enter(tab, "{joint} minimum", "-180")
-    enter(tab, "{joint} maximum", "-100")
-  }
-
+  enter_every_limit(tab, -180, -100)
   tab.resize(each(1280, laptop_width) - 17, laptop_height)
   parts = css(".stage, .gauge, .copy, .reach")
   before = tab.bounding_boxes(parts)
@@ -223,7 +212,7 @@ test "the widest servo numbers fit their gauges, and move nothing on a laptop" {
   // They're entered in another tab, so that this one isn't scrolled.
   other = open_tab("/")
   other.click("Servos")
-  for joint in ["Hip", "Knee", "Ankle"] {
+  for joint in joints(other) {
     other.click("{joint} reversed")
     enter(other, "{joint} servo zero", "0")
   }
@@ -243,7 +232,7 @@ test "the answer is in sight when every servo narrows its joint's range and stal
   other.click("A stride")
   fields = tab.bounding_boxes(css(".editor input"))
   other.click("Servos")
-  for joint in ["Hip", "Knee", "Ankle"] {
+  for joint in joints(other) {
     enter(other, "{joint} minimum", "-180")
     enter(other, "{joint} maximum", "180")
     enter(other, "{joint} servo zero", "100")

@@ -1,36 +1,18 @@
 // Entering each joint's servo settings, and keeping them.
 import test_tabs { BrowserTab, css, open_tab, role }
-import ./reading { enter, text }
+import ./helpers/fields { enter, enter_zeros, refusal, settings, unfold_servos }
+import ./helpers/reading { number, text }
 import ./rules/examples { Example }
 
 with test_tabs
-
-const titles: List<Text> = ["Hip", "Knee", "Ankle", "Toe"]
-
-pub fn unfold_servos(tab: BrowserTab) {
-  if not tab.is_visible("Hip servo zero") { tab.click("Servos") }
-}
 
 // Gives an example zeros of 90, 160 and 90, and reverses its ankle.
 pub fn open_mounted(example: Str = "An easy step") -> BrowserTab {
   tab = open_tab("/")
   tab.click(example)
-  unfold_servos(tab)
-  for joint, zero in ["90", "160", "90"] { enter(tab, "{titles[joint]} servo zero", zero) }
+  enter_zeros(tab, [90, 160, 90])
   tab.click("Ankle reversed")
   tab
-}
-
-// What the fields say of each joint, as in "90, blank, 90 reversed".
-pub fn settings(tab: BrowserTab) -> Text {
-  unfold_servos(tab)
-  titles[..tab.count(css(".mounting"))]
-    .map(title => {
-      zero = tab.value("{title} servo zero")
-      direction = if tab.is_checked("{title} reversed") { " reversed" } else { "" }
-      "{if zero.is_empty() { "blank" } else { zero }}{direction}"
-    })
-    .join(", ")
 }
 
 test "the examples have blank zeros, and aren't reversed" {
@@ -45,7 +27,7 @@ test "a zero that isn't a whole number from 0 to 180 is refused, and isn't a ste
   tab = open_mounted()
   for entry in ["181", "-1", "90.5", "9-", "e", "ninety", "1e2", "99999999999999999999"] {
     enter(tab, "Hip servo zero", entry)
-    expect text(tab, ".mounting [role=alert]")
+    expect refusal(tab, ".mounting")
       == "Hip servo zero has to be a whole number from 0 to 180, or blank."
     expect settings(tab) == "90, 160, 90 reversed"
   }
@@ -115,7 +97,7 @@ test "a zero that's typed without Enter is taken, and so is a finger's drag that
 
   // Another tab shows only what has taken effect.
   other = open_tab("/")
-  expect settings(other) == "90, blank, blank" and reading.number(other.value("Forward")) > 140.0
+  expect settings(other) == "90, blank, blank" and number(other.value("Forward")) > 140.0
 }
 
 test "a zero that's refused as the servos are folded away still gets its notice" {

@@ -1,7 +1,7 @@
 // Reads the page back while it plays, for each example and for random legs.
 import test_tabs { BrowserTab, wait }
-import ./auditing { DrawnJoint, drawn_joints, gauges, open_with, panels }
-import ./reading { text }
+import ./helpers/auditing { DrawnJoint, audit, drawn_joints, open_with }
+import ./helpers/reading { gauges, panels, text }
 import ./rules/examples { Example }
 import ./rules/samples { random_setup }
 import ./rules/setup { Setup }
@@ -16,7 +16,7 @@ fn step_and_last(tab: BrowserTab) -> (Int, Int) {
   (numbers[0], numbers[1])
 }
 
-fn audit(tab: BrowserTab, given: Setup) { auditing.audit(tab, given.start.segments, given.target) }
+fn audit_setup(tab: BrowserTab, given: Setup) { audit(tab, given.start.segments, given.target) }
 
 // Scrubs to the steps on either side of a frame. Their gauges may be half a degree off.
 fn expect_between_steps(tab: BrowserTab, frame: Frame) {
@@ -33,10 +33,10 @@ fn expect_between_steps(tab: BrowserTab, frame: Frame) {
 // Looks at the end, the start, and frames of the first few moves, which are the largest.
 fn watch(tab: BrowserTab, given: Setup) {
   tab.set_frame_rate(20)
-  audit(tab, given)
+  audit_setup(tab, given)
 
   tab.press("r")
-  audit(tab, given)
+  audit_setup(tab, given)
   for panel in panels {
     expect gauges(tab, panel) == given.start.ticks.map(ticks => F64(ticks) / 1000.0)
   }
@@ -50,7 +50,7 @@ fn watch(tab: BrowserTab, given: Setup) {
   var frames = List<Frame>()
   for _ in 0..5 {
     wait(650ms)
-    audit(tab, given)
+    audit_setup(tab, given)
     (step, _) = step_and_last(tab)
     for panel in panels {
       frames.push(Frame { panel, step, joints: drawn_joints(tab, "{panel} .bones") })

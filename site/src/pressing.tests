@@ -1,7 +1,6 @@
 // A press that follows a number which was typed without Enter.
 import test_tabs { BoundingBox, BrowserTab, css, open_blank_tab, wait }
-import ./mounting { unfold_servos }
-import ./reading { foothold_fields }
+import ./helpers/fields { enter, foothold_fields, refusal, settings, unfold_servos }
 import ./servo_numbers { copy_from }
 
 with test_tabs
@@ -71,12 +70,11 @@ test "Add a joint takes the press that follows a typed length" {
 test "a number that's refused keeps its notice, and the press after it counts and takes the focus" {
   tab = open_for(:mouse, 960, 2400)
   unfold_servos(tab)
-  reading.enter(tab, "Knee maximum", "-10")
+  enter(tab, "Knee maximum", "-10")
   tab.type("Knee servo zero", "0")
   press(tab, :mouse, "Knee reversed")
-  expect mounting.settings(tab) == "blank, blank reversed, blank"
-    and tab.is_focused("Knee reversed")
-  expect reading.text(tab, ".mounting [role=alert]").starts_with("Knee servo zero can’t be 0.")
+  expect settings(tab) == "blank, blank reversed, blank" and tab.is_focused("Knee reversed")
+  expect refusal(tab, ".mounting").starts_with("Knee servo zero can’t be 0.")
 }
 
 test "a press copies no stale pose if its number takes the search's pose away" {
@@ -109,7 +107,7 @@ test "a press on a refusal's notice puts it away, and works no control that it h
     ("Knee maximum", "Knee starts at"),
     ("Tolerance", "Add a foothold"),
   ] {
-    reading.enter(tab, field, "999")
+    enter(tab, field, "999")
     (notice, control) = (tab.bounding_box(css(".editor [role=alert]")), tab.bounding_box(hidden))
     (x, y) = (control.x + 8.0, max(control.y, notice.y) + 4.0)
     expect notice.overlaps(BoundingBox { x, y, width: 1.0, height: 1.0 })
@@ -143,7 +141,7 @@ test "any control does the same after a number, whether or not that was ended wi
   for control in controls {
     zero = if typed.value("Hip servo zero").is_empty() { "90" } else { "" }
     top = entered.bounding_box(css(".editor")).y
-    reading.enter(entered, "Hip servo zero", zero)
+    enter(entered, "Hip servo zero", zero)
     expect entered.bounding_box(css(".editor")).y != top
 
     // The number itself stops a walk or a play.

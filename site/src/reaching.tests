@@ -1,5 +1,6 @@
 import test_tabs { css, open_tab }
-import ./reading { enter, rounded_places, text }
+import ./helpers/fields { enter, enter_every_limit }
+import ./helpers/reading { places, rounded_places, text }
 
 with test_tabs
 
@@ -48,7 +49,7 @@ test "the shaded region follows the leg that's entered" {
   enter(tab, "Knee minimum", "-90")
 
   // A square knee leaves the foot 127 mm from the hip, and a straight one 180. A ring is 2 mm wide.
-  radii = reading.places(tab, ".dls .region", name: "d").map(place => place.length()).sorted()
+  radii = places(tab, ".dls .region", name: "d").map(place => place.length()).sorted()
   expect 127.0 < radii[0] < 131.0 and 176.0 < radii[radii.size - 1] < 180.0
 }
 
@@ -56,10 +57,7 @@ test "a search that runs out of budget doesn't call the target out of reach" {
   set_time_limit(120s)
   tab = open_tab("/")
   tab.click("Add a joint")
-  for joint in ["Hip", "Knee", "Ankle", "Toe"] {
-    enter(tab, "{joint} minimum", "-180")
-    enter(tab, "{joint} maximum", "180")
-  }
+  enter_every_limit(tab, -180, 180)
 
   // Folded flat, this leg brings its foot to 45 mm from the hip, which only just misses.
   enter(tab, "Hip segment length", "220")
@@ -103,7 +101,7 @@ test "a leg whose knee is locked still has a shaded region" {
   for field in ["Knee minimum", "Knee maximum"] { enter(tab, field, "-40") }
 
   // The ankle alone moves the foot between 192.5 and 214.1 mm from the hip.
-  radii = reading.places(tab, ".dls .region", name: "d").map(place => place.length()).sorted()
+  radii = places(tab, ".dls .region", name: "d").map(place => place.length()).sorted()
   expect radii.size > 0
   expect radii[0].is_near(192.5, 2.5) and radii[radii.size - 1].is_near(214.1, 2.5)
 }

@@ -1,8 +1,9 @@
 import json
 import random
-import test_tabs { BrowserTab, css, open_tab, role }
-import ./mounting
-import ./reading { enter, text }
+import test_tabs { BrowserTab, open_tab, role }
+import ./helpers/fields { enter, enter_zeros, foothold_fields, joints, settings }
+import ./helpers/reading { text }
+import ./mounting { open_mounted }
 import ./rules/examples { Example }
 import ./rules/shelf { Shelf }
 import ./servo_numbers { copy_from }
@@ -34,8 +35,7 @@ test "playing with an example doesn't lose the leg that was entered" {
 
 // The length and the limits of each joint, as the fields have them.
 fn leg_in_fields(tab: BrowserTab) -> Text {
-  joints = ["Hip", "Knee", "Ankle", "Toe"][..tab.count(css(".editor .joint"))]
-  joints
+  joints(tab)
     .flat_map(
       joint => ["{joint} segment length", "{joint} minimum", "{joint} maximum"].map(
         field => tab.value(field)
@@ -112,12 +112,9 @@ test "a leg stays kept when the next one is the same for a while" {
 }
 
 test "setting up a right leg keeps the left one" {
-  tab = mounting.open_mounted()
+  tab = open_mounted()
   tab.click("An easy step")
-  for (joint, zero) in [("Hip", "90"), ("Knee", "160"), ("Ankle", "90")] {
-    enter(tab, "{joint} servo zero", zero)
-  }
-
+  enter_zeros(tab, [90, 160, 90])
   for box in ["Ankle reversed", "Hip reversed"] { tab.click(box) }
   tab.reload()
   tab.click("My leg")
@@ -197,14 +194,14 @@ test "each setup that was saved before there were strides opens as one foothold"
   tab.store(:local, "setup", single_setup(71))
   tab.store(:local, "shelf", `{"setups":[` + single_setup(71) + "," + single_setup(72) + "]}")
   tab.reload()
-  expect reading.foothold_fields(tab) == ["40.0 120.0"]
+  expect foothold_fields(tab) == ["40.0 120.0"]
   expect (tab.value("Tolerance"), tab.value("Damping λ")) == ("3.0", "25")
 
   tab.click("Add a foothold")
   tab.click("A stride")
   tab.reload()
   expect kept_legs(tab) == ["71.0 -60 90 90.0 -140 0", "72.0 -60 90 90.0 -140 0"]
-  expect reading.foothold_fields(tab) == ["40.0 120.0"]
+  expect foothold_fields(tab) == ["40.0 120.0"]
 }
 
 test "a setup and a kept leg that were saved before there were servo settings have none" {
@@ -212,7 +209,7 @@ test "a setup and a kept leg that were saved before there were servo settings ha
   tab.store(:local, "setup", single_setup(71))
   tab.store(:local, "shelf", `{"setups":[` + single_setup(72) + "]}")
   tab.reload()
-  expect tab.value("Hip segment length") == "71.0" and mounting.settings(tab) == "blank, blank"
+  expect tab.value("Hip segment length") == "71.0" and settings(tab) == "blank, blank"
   tab.click("My leg")
-  expect tab.value("Hip segment length") == "72.0" and mounting.settings(tab) == "blank, blank"
+  expect tab.value("Hip segment length") == "72.0" and settings(tab) == "blank, blank"
 }

@@ -1,23 +1,23 @@
 // What the gauges show and the buttons copy, once the servos are set.
 import test_tabs { BrowserTab, css, open_tab, wait }
-import ./auditing
 import ./copying { RefusingCopier }
-import ./mounting { open_mounted, settings, unfold_servos }
-import ./reading { enter, text }
+import ./helpers/fields { enter, select, settings, unfold_servos }
+import ./helpers/reading { attribute, clipboard, gauges, number, panels, text }
+import ./mounting { open_mounted }
 import ./state/copier { Copier }
-import ./table
+import ./table { expect_example_table }
 
 with test_tabs
 
 pub fn copy_from(tab: BrowserTab, section: Str) -> Text {
   tab.click(css("{section} .copy"))
-  reading.clipboard(tab)
+  clipboard(tab)
 }
 
 // The newest notice, after its kind.
 pub fn notice(tab: BrowserTab) -> Text {
   newest = ".toast:first-child"
-  "{reading.attribute(tab, newest, "data-kind")}: {text(tab, newest).replace("\n", " ")}"
+  "{attribute(tab, newest, "data-kind")}: {text(tab, newest).replace("\n", " ")}"
 }
 
 fn open_mounted_stride() -> BrowserTab {
@@ -40,7 +40,7 @@ test "each Copy angles gives servo numbers, which the gauges show beside the joi
 test "a rewound step is copied as servo numbers, and the sliders keep the joints' own angles" {
   tab = open_mounted()
   tab.click("Rewind")
-  for panel in auditing.panels {
+  for panel in panels {
     expect copy_from(tab, panel) == "80, 110, 60"
     expect notice(tab) == "warning: Copied 80, 110, 60. These angles miss by 246.1 mm. ×"
   }
@@ -50,7 +50,7 @@ test "a rewound step is copied as servo numbers, and the sliders keep the joints
 
 test "a stride is copied as servo numbers, and its table is as before" {
   tab = open_mounted_stride()
-  table.expect_example_table(tab)
+  expect_example_table(tab)
   tab.click(css(".summary.dls button"))
   expect tab.copied() == "44, 97, 45\n55, 87, 46\n77, 96, 52\n40, 60, 40"
   expect notice(tab) == "success: Copied 4 rows. They all land. ×"
@@ -109,9 +109,9 @@ test "the gauges show servo numbers during a walk" {
   tab = open_mounted_stride()
   tab.click("Walk")
   wait(600ms)
-  [hip, knee, ankle] = auditing.gauges(tab, ".dls") else panic("there aren't three gauges")
+  [hip, knee, ankle] = gauges(tab, ".dls") else panic("there aren't three gauges")
   expect 35.0 < hip < 46.0
-  expect tab.texts(css(".dls .servo-number")).map(shown => reading.number(shown))
+  expect tab.texts(css(".dls .servo-number")).map(shown => number(shown))
     == [90.0 - hip, 160.0 + knee, 90.0 - ankle]
 }
 
@@ -138,7 +138,7 @@ test "twelve rows of four joints are copied as each foothold's Copy angles gives
   for method in ["ccd", "dls"] {
     var lines = List<Text>()
     for number in 1..=12 {
-      reading.select(tab, number)
+      select(tab, number)
       lines.push(copy_from(tab, ".panel.{method}"))
       expect tab.texts(css(".{method} .servo-number")).join(", ") == lines[number - 1]
     }

@@ -1,5 +1,5 @@
 import test_tabs { BrowserTab, css, open_tab, wait }
-import ./reading { attribute, number, pairs, places, rounded_places, text }
+import ./helpers/reading { attribute, number, pairs, places, rounded_places, text }
 
 with test_tabs
 

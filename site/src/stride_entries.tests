@@ -2,9 +2,8 @@
 // the ticket's words. The model takes only a single attempt from the rules.
 import random
 import test_tabs { BrowserTab, css, open_tab }
-import ./auditing
-import ./mounting
-import ./reading { enter, select, selected }
+import ./helpers/auditing { audit, miss_of, numbers_out_of_range }
+import ./helpers/fields { enter, joint_titles, select, selected, unfold_servos }
 import ./rules/attempt { Attempt }
 import ./rules/examples { Example }
 import ./rules/leg { Leg, Mm, Segment }
@@ -100,8 +99,8 @@ fn Plan.make(edit self, change: Change, at: Int, tab: BrowserTab, edit source: r
     }
     :servo => {
       (joint, zero) = (source.below(3), source.below(181))
-      title = ["Hip", "Knee", "Ankle"][joint]
-      mounting.unfold_servos(tab)
+      title = joint_titles[joint]
+      unfold_servos(tab)
       enter(tab, "{title} servo zero", "{zero}")
       @segments[joint].servo_zero = zero
       @move_starts_into_range(joint)
@@ -143,20 +142,21 @@ fn Plan.expect_in_table(self, tab: BrowserTab) {
       (tab.texts(css(".by-{method.name} .badge")), tab.texts(css(".by-{method.name} .turn")))
     var do_all_land = true
     for at, row in rows {
-      lands = auditing.miss_of(@segments, row, @footholds[at].aim()) <= 2.0
+      lands = miss_of(@segments, row, @footholds[at].aim()) <= 2.0
       expect (badges[at] == "Landed") == lands
       do_all_land = do_all_land and lands
 
       before = rows[if at == 0 { rows.size - 1 } else { at - 1 }]
       sizes = List.filled_by(3, joint => (row[joint] - before[joint]).abs())
       largest = sizes.max() else 0
-      expect turns[at] == "Turn: {["hip", "knee", "ankle"][sizes.find(largest) else 0]} {largest}°"
+      expect turns[at]
+        == "Turn: {joint_titles[sizes.find(largest) else 0].lower_ascii()} {largest}°"
     }
 
     tab.click(css(".summary.{method.name} button"))
     sent = lines_for(@segments, rows)
     expect tab.copied() == sent.join("\n")
-    expect sent.all(line => auditing.numbers_out_of_range(@segments, line).is_empty())
+    expect sent.all(line => numbers_out_of_range(@segments, line).is_empty())
     expect tab.texts(css(".toast"))[0].contains("They all land.") == do_all_land
   }
 }
@@ -174,5 +174,5 @@ test "each change to a stride gives the table, the copies and the verdicts that 
     model.expect_in_table(tab)
   }
 
-  auditing.audit(tab, model.segments, model.footholds[selected(tab) - 1].aim())
+  audit(tab, model.segments, model.footholds[selected(tab) - 1].aim())
 }

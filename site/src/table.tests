@@ -1,6 +1,7 @@
 import test_tabs { BrowserTab, css, open_tab, wait }
 import ./footholds { bend_second_knee, open_stride }
-import ./reading { enter, select, selected, text }
+import ./helpers/fields { enter, select, selected }
+import ./helpers/reading { text }
 
 with test_tabs
 

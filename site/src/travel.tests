@@ -1,8 +1,10 @@
 // A joint with a zero keeps to the angles that its servo can turn to.
 import test_tabs { BrowserTab, css, open_tab, role }
-import ./auditing { open_with }
-import ./mounting { settings, unfold_servos }
-import ./reading { enter, text }
+import ./helpers/auditing { audit, open_with }
+import ./helpers/fields {
+  enter, enter_zeros, limits_and_start, refusal, select, settings, unfold_servos,
+}
+import ./helpers/reading { attribute, text }
 import ./rules/samples
 import ./servo_numbers { copy_from, notice }
 
@@ -15,26 +17,23 @@ fn open_unfolded(example: Str = "An easy step") -> BrowserTab {
   tab
 }
 
-// The knee's minimum, maximum and starting angle.
-fn knee(tab: BrowserTab) -> Text {
-  ["minimum", "maximum", "starts at"].map(field => tab.value("Knee {field}")).join(" ")
-}
-
 test "both methods and the search keep to a servo's travel, until its zero is cleared" {
   tab = open_unfolded()
   enter(tab, "Knee servo zero", "30")
   expect copy_from(tab, ".dls") == "40, 9, 51"
   expect notice(tab) == "success: Copied 40, 9, 51. These angles land. ×"
   expect text(tab, ".dls .remark h3") == "Landed in 7 steps"
-  expect text(tab, ".dls .gauge b") == "40° | -21° | 51°" and knee(tab) == "-140 0 -30"
+  expect text(tab, ".dls .gauge b") == "40° | -21° | 51°"
+    and limits_and_start(tab, "Knee") == "-140 0 -30"
   expect copy_from(tab, ".ccd") == "28, 30, 48" and copy_from(tab, ".reach") == "34, 20, 49"
 
   enter(tab, "Knee servo zero", "")
-  expect knee(tab) == "-140 0 -30" and text(tab, ".dls .remark h3") == "Landed in 8 steps"
+  expect limits_and_start(tab, "Knee") == "-140 0 -30"
+    and text(tab, ".dls .remark h3") == "Landed in 8 steps"
   expect copy_from(tab, ".dls") == "47, -32, 47"
 
   for _ in 0..2 { tab.click("Undo") }
-  expect knee(tab) == "-140 0 -50" and copy_from(tab, ".dls") == "54, -40, 37"
+  expect limits_and_start(tab, "Knee") == "-140 0 -50" and copy_from(tab, ".dls") == "54, -40, 37"
 }
 
 fn expect_stride_with_zeros_of_90(tab: BrowserTab) {
@@ -42,7 +41,7 @@ fn expect_stride_with_zeros_of_90(tab: BrowserTab) {
   expect tab.texts(css(".by-ccd .angles"))[3] == "37, -90, 75"
   expect tab.texts(css(".by-dls .angles"))[3] == "40, -90, 75"
   expect tab.texts(css(".stride .badge"))[6..] == ["Stalled", "Stalled"]
-  reading.select(tab, 4)
+  select(tab, 4)
   expect tab.texts(css(".stride .verdict"))[3] == "Within reach"
 
   tab.click(css(".summary.dls button"))
@@ -52,7 +51,7 @@ fn expect_stride_with_zeros_of_90(tab: BrowserTab) {
 
 test "a stride's rows keep to the servos' travel" {
   tab = open_unfolded(example: "A stride")
-  for joint in ["Hip", "Knee", "Ankle"] { enter(tab, "{joint} servo zero", "90") }
+  enter_zeros(tab, [90, 90, 90])
   expect_stride_with_zeros_of_90(tab)
 }
 
@@ -70,13 +69,13 @@ test "a limit that leaves the servo no angle is refused" {
 
   before = saved(tab)
   enter(tab, "Knee maximum", "-10")
-  expect knee(tab) == "-140 0 0" and saved(tab) == before
-  expect text(tab, ".joint [role=alert]")
+  expect limits_and_start(tab, "Knee") == "-140 0 0" and saved(tab) == before
+  expect refusal(tab, ".joint")
     == "Knee maximum can’t be -10°. The servo would only turn from 0° to 180°, and none of that would be within the limits."
 
   enter(tab, "Hip minimum", "1")
   expect tab.value("Hip minimum") == "-60" and saved(tab) == before
-  expect text(tab, ".joint [role=alert]")
+  expect refusal(tab, ".joint")
     .starts_with("Hip minimum can’t be 1°. The servo would only turn from -180° to 0°,")
 
   // The notice is stale once that zero has gone.
@@ -90,7 +89,7 @@ test "a zero or a reversal that leaves a joint no angle is refused" {
   before = saved(tab)
   enter(tab, "Knee servo zero", "0")
   expect settings(tab) == "blank, blank, blank" and saved(tab) == before
-  expect text(tab, ".mounting [role=alert]").starts_with("Knee servo zero can’t be 0.")
+  expect refusal(tab, ".mounting").starts_with("Knee servo zero can’t be 0.")
 
   tab.click("Knee reversed")
   enter(tab, "Knee servo zero", "0")
@@ -99,7 +98,7 @@ test "a zero or a reversal that leaves a joint no angle is refused" {
   reversed = saved(tab)
   tab.click("Knee reversed")
   expect settings(tab) == "blank, 0 reversed, blank" and saved(tab) == reversed
-  expect text(tab, ".mounting [role=alert]").starts_with("Knee reversed can’t be cleared.")
+  expect refusal(tab, ".mounting").starts_with("Knee reversed can’t be cleared.")
 }
 
 // What the side views draw, what the sliders and the gauges show, and the search's answer.
@@ -110,14 +109,14 @@ fn drawings(tab: BrowserTab, joint_count: Int) -> List<Text> {
   for (shape, name) in [
     (".region", "d"), (".grid", "d"), (".bones", "points"), (".start", "points"),
   ] {
-    found.push(reading.attribute(tab, ".dls {shape}", name))
+    found.push(attribute(tab, ".dls {shape}", name))
   }
 
   for joint in 1..=joint_count {
-    found.push(reading.attribute(tab, ".dls .range:nth-of-type({joint})", "d"))
-    found.push(reading.attribute(tab, ".dls .gauge:nth-child({joint}) .needle", "style"))
+    found.push(attribute(tab, ".dls .range:nth-of-type({joint})", "d"))
+    found.push(attribute(tab, ".dls .gauge:nth-child({joint}) .needle", "style"))
     slider = ".joint:nth-of-type({joint}) [type=range]"
-    for end in ["min", "max"] { found.push(reading.attribute(tab, slider, end)) }
+    for end in ["min", "max"] { found.push(attribute(tab, slider, end)) }
   }
 
   found
@@ -133,7 +132,7 @@ test "the page is as if each range had been typed as the limits, and keeps its r
 
   tab = open_with(mounted)
   expect drawings(tab, given.start.joint_count()) == as_if_typed
-  auditing.audit(tab, mounted.start.segments, mounted.target)
+  audit(tab, mounted.start.segments, mounted.target)
 }
 
 // The example's leg with these zeros, as the page saved it before a servo's travel counted.
@@ -179,26 +178,24 @@ test "an older leg opens with its starting poses in range, and with no zero that
   tab = open_old(each([no_angle, outside], [outside, no_angle]))
   for _ in 0..2 {
     if tab.value("Knee maximum") == "-10" {
-      expect knee(tab) == "-140 -10 -50" and settings(tab) == "90, blank, blank"
+      expect limits_and_start(tab, "Knee") == "-140 -10 -50" and settings(tab) == "90, blank, blank"
     } else {
-      expect knee(tab) == "-140 0 -30" and settings(tab) == "blank, 30, blank"
-      reading.select(tab, 4)
-      expect knee(tab) == "-140 0 -30" and tab.is_enabled("Follow on")
+      expect limits_and_start(tab, "Knee") == "-140 0 -30" and settings(tab) == "blank, 30, blank"
+      select(tab, 4)
+      expect limits_and_start(tab, "Knee") == "-140 0 -30" and tab.is_enabled("Follow on")
     }
 
-    shown = knee(tab)
+    shown = limits_and_start(tab, "Knee")
     tab.click("Earlier legs")
     tab.click(role(:menuitem))
     tab.reload()
-    expect knee(tab) != shown
+    expect limits_and_start(tab, "Knee") != shown
   }
 }
 
 test "the page says which ranges a servo narrows, even with the servos folded away" {
   tab = open_unfolded()
-  enter(tab, "Hip servo zero", "90")
-  enter(tab, "Knee servo zero", "30")
-  enter(tab, "Ankle servo zero", "60")
+  enter_zeros(tab, [90, 30, 60])
   tab.click("Servos")
   expect text(tab, ".narrowed") == "The knee’s servo holds it to -30° to 0°."
 
@@ -210,8 +207,8 @@ test "the page says which ranges a servo narrows, even with the servos folded aw
 
 test "a step, a stall and the search blame a servo only where it's the servo that's in the way" {
   tab = open_unfolded(example: "A stride")
-  for joint in ["Hip", "Knee", "Ankle"] { enter(tab, "{joint} servo zero", "90") }
-  reading.select(tab, 4)
+  enter_zeros(tab, [90, 90, 90])
+  select(tab, 4)
   expect text(tab, ".dls .remark h3") == "Stalled by a servo’s travel and a joint limit"
   expect text(tab, ".dls .detail")
     .starts_with("It’s pushing against the knee servo’s -90° and the ankle’s 75°,")

@@ -1,5 +1,6 @@
 import test_tabs { css, open_tab }
-import ./reading { clipboard, number, text }
+import ./helpers/fields { enter }
+import ./helpers/reading { attribute, clipboard, number, pairs, text }
 
 with test_tabs
 
@@ -73,22 +74,22 @@ test "each stall gives its cause, and says that it proves nothing about reach" {
 test "the loupe shows the foot inside the tolerance before rounding, and outside it after" {
   tab = open_tab("/")
   tab.click("Lost in rounding")
-  reading.enter(tab, "Tolerance", "0.5")
+  enter(tab, "Tolerance", "0.5")
   tab.click(css(".dls .copy"))
 
-  ring = number(reading.attribute(tab, ".dls .allowed", "r"))
-  exact = reading.pairs(reading.attribute(tab, ".dls .exact-foot", "transform"))[0]
-  rounded = reading.pairs(reading.attribute(tab, ".dls .servo-foot", "transform"))[0]
+  ring = number(attribute(tab, ".dls .allowed", "r"))
+  exact = pairs(attribute(tab, ".dls .exact-foot", "transform"))[0]
+  rounded = pairs(attribute(tab, ".dls .servo-foot", "transform"))[0]
   expect exact.length() < ring < rounded.length()
   expect (rounded.length() / ring * 0.5).is_near(miss_of(clipboard(tab), 120.0, 160.0), 0.01)
 }
 
 test "heavy damping fades to a stall, or creeps on until the steps run out" {
   tab = open_tab("/")
-  reading.enter(tab, "Damping λ", "1000")
+  enter(tab, "Damping λ", "1000")
   expect text(tab, ".dls .remark h3") == "Stalled as its moves faded"
 
-  reading.enter(tab, "Damping λ", "500")
+  enter(tab, "Damping λ", "500")
   expect text(tab, ".dls .remark h3") == "Stopped after 300 steps"
   expect text(tab, ".panel .badge") == "Landed | Stopped" and tab.count(css(".dls .caveat")) == 1
 }
@@ -98,7 +99,7 @@ test "a leg that's doubled back isn't called straight" {
   tab.click("Straight knee")
   tab.click("Remove the ankle")
   for (field, entry) in [("Knee segment length", "60"), ("Knee minimum", "-180"), ("Down", "10")] {
-    reading.enter(tab, field, entry)
+    enter(tab, field, entry)
   }
 
   tab.type("Knee starts at", "-180")
@@ -111,7 +112,7 @@ test "each gauge's needle shows where its angle is between the limits" {
   tab = open_tab("/")
   tab.click("Rewind")
   for joint, percent in [33, 64, 62] {
-    style = reading.attribute(tab, ".ccd .gauge:nth-child({joint + 1}) .needle", "style")
+    style = attribute(tab, ".ccd .gauge:nth-child({joint + 1}) .needle", "style")
     expect style.contains(" {percent}%")
   }
 }
@@ -119,8 +120,8 @@ test "each gauge's needle shows where its angle is between the limits" {
 test "a miss of 0.2 mm isn't a landing for someone who typed a tolerance of 0.15" {
   tab = open_tab("/")
   tab.click("Straight knee")
-  reading.enter(tab, "Down", "224.8")
-  reading.enter(tab, "Tolerance", "0.15")
+  enter(tab, "Down", "224.8")
+  enter(tab, "Tolerance", "0.15")
   expect text(tab, ".miss") == "0.2 mm | 0.2 mm"
   expect text(tab, ".panel .badge") == "Stalled | Stalled"
 }

@@ -1,7 +1,8 @@
 import test_tabs { BrowserTab, css, open_tab, wait }
-import ./auditing { audit_legs, drawn_joints, gauges, open_with, panels }
 import ./footholds { open_stride }
-import ./reading { enter, number, places, select, text }
+import ./helpers/auditing { audit_legs, drawn_joints, open_with }
+import ./helpers/fields { enter, select }
+import ./helpers/reading { attribute, gauges, number, pairs, panels, places, text }
 import ./rules/point { Point }
 import ./rules/samples { random_stride }
 import ./table { enter_overhead_stride }
@@ -133,7 +134,7 @@ test "a leg swings through straight down between two footholds overhead, even in
   for panel in panels {
     expect gauges(tab, panel) == [0.0, 0.0] and passes_near(tab, panel, Point { y: 180.0 })
     expect not passes_near(tab, panel, Point { y: -180.0 })
-    drawn = reading.pairs(reading.attribute(tab, "{panel} .path", "points"))
+    drawn = pairs(attribute(tab, "{panel} .path", "points"))
     expect drawn.all(point => 0.0 < point.x < 560.0 and 0.0 < point.y < 410.0)
   }
 }

@@ -2,13 +2,11 @@
 // trigonometry, so that a mistake in the rules' isn't made here too.
 import json
 import test_tabs { BrowserTab, css, open_blank_tab }
-import ./reading { attribute, number, pairs, text }
-import ./rules/leg { Segment }
-import ./rules/samples
-import ./rules/setup { Setup }
-import ./rules/target { Target }
-
-pub const panels: List<Text> = [".ccd", ".dls"]
+import ../rules/leg { Segment }
+import ../rules/samples
+import ../rules/setup { Setup }
+import ../rules/target { Target }
+import ./reading { attribute, clipboard, gauges, number, pairs, panels, text, units_per_mm }
 
 const caveat = "This doesn’t show that the target is out of reach."
 
@@ -46,10 +44,6 @@ pub fn DrawnJoint.is_within(self, low: F64, high: F64) -> Bool {
   (@angle - low + @doubt).floor_mod(360.0) <= high - low + 2.0 * @doubt
 }
 
-pub fn gauges(tab: BrowserTab, panel: Str) -> List<F64> {
-  tab.texts(css("{panel} .gauge b")).map(shown => number(shown.replace("°", "")))
-}
-
 // A selector for each leg in a side view, including the pale ones.
 fn drawn_legs(tab: BrowserTab, panel: Str) -> List<Text> {
   var found: List<Text> = ["{panel} .bones"]
@@ -69,7 +63,7 @@ fn usable_angles(segment: Segment) -> List<Int> {
 
 // Every leg that's drawn has these lengths, and is within these limits and its servos' travel.
 pub fn audit_legs(tab: BrowserTab, panel: Str, segments: [Segment]) {
-  (scale, legs) = (reading.units_per_mm(tab), drawn_legs(tab, panel))
+  (scale, legs) = (units_per_mm(tab), drawn_legs(tab, panel))
   expect legs.size >= 2
   for selector in legs {
     joints = drawn_joints(tab, selector)
@@ -126,7 +120,7 @@ type Copied { line: Text, angles: List<Int>, miss: F64, lands: Bool }
 fn audit_copy(tab: BrowserTab, section: Str, segments: [Segment], aim: Target) -> Copied {
   tab.set_clipboard("")
   tab.press_in(css("{section} .copy"), "enter")
-  copied = reading.clipboard(tab)
+  copied = clipboard(tab)
   angles = angles_from(segments, copied)
   for joint, segment in segments { expect usable_angles(segment).has(angles[joint]) }
 

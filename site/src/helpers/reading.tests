@@ -1,6 +1,8 @@
-// Helpers that read the page's drawings back into millimeters, by the ruler that's drawn in them.
+// Reads back the page's words and gauges, and its drawings by the ruler that's drawn in them.
 import test_tabs { BrowserTab, css }
-import ./rules/point { Point }
+import ../rules/point { Point }
+
+pub const panels: List<Text> = [".ccd", ".dls"]
 
 pub fn number(text: Str) -> F64 { text.to_float() else panic("{text} isn't a number") }
 
@@ -48,26 +50,6 @@ pub fn rounded_places(tab: BrowserTab, selector: Str, name: Str = "points") -> L
 
 pub fn clipboard(tab: BrowserTab) -> Text { tab.copied() else panic("nothing was copied") }
 
-pub fn enter(tab: BrowserTab, field: Str, entry: Str) {
-  tab.type(field, entry)
-  tab.press("enter")
-}
-
-pub fn select(tab: BrowserTab, number: Int) { tab.type("Selected foothold", "Foothold {number}") }
-
-pub fn selected(tab: BrowserTab) -> Int {
-  (tab.value("Selected foothold").to_int() else panic("nothing is selected")) + 1
-}
-
-// What the fields say of each foothold, as in "60.0 190.0". It leaves the selection as it was.
-pub fn foothold_fields(tab: BrowserTab) -> List<Text> {
-  var found = List<Text>()
-  was = selected(tab)
-  for number in 1..=tab.count(css(".transport option")) {
-    select(tab, number)
-    found.push("{tab.value("Forward")} {tab.value("Down")}")
-  }
-
-  select(tab, was)
-  found
+pub fn gauges(tab: BrowserTab, panel: Str) -> List<F64> {
+  tab.texts(css("{panel} .gauge b")).map(shown => number(shown.replace("°", "")))
 }
