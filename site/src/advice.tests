@@ -1,6 +1,6 @@
 import test_tabs { css, open_tab }
-import ./helpers/auditing { open_with }
 import ./helpers/fields { enter }
+import ./helpers/opening { open_with }
 import ./helpers/reading { text }
 import ./rules/examples { Example }
 import ./rules/methods { Damping }

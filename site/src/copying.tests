@@ -1,14 +1,9 @@
 import test_tabs { css, open_tab }
-import ./footholds { open_stride }
+import ./helpers/copies { RefusingCopier, copy_stride }
 import ./helpers/fields { enter, select }
+import ./helpers/opening { open_stride }
 import ./helpers/reading { text }
 import ./state/copier { Copier }
-
-pub data RefusingCopier {}
-
-pub RefusingCopier is Copier {
-  fn write(self, _text: Str) -> Copier.write { :refused }
-}
 
 test "a copy that the browser refuses is an error, which gives the angles"
     with test_tabs, Copier = RefusingCopier {} {
@@ -23,8 +18,7 @@ test "a stride is copied a row to a line, whichever foothold and step are showin
   tab = open_stride()
   select(tab, 3)
   tab.click("Rewind")
-  tab.click(css(".summary.dls button"))
-  expect tab.copied() == "46, -63, 45\n35, -73, 44\n13, -64, 38\n50, -100, 50"
+  expect copy_stride(tab, "dls") == "46, -63, 45\n35, -73, 44\n13, -64, 38\n50, -100, 50"
   expect text(tab, ".toast[data-kind=success]") == "Copied 4 rows. They all land. ×"
 }
 
@@ -32,8 +26,7 @@ test "a stride that misses is copied whole, and its notice names the misses" wit
   tab = open_stride()
   select(tab, 3)
   enter(tab, "Down", "300")
-  tab.click(css(".summary.ccd button"))
-  expect tab.copied() == "5, 0, 72\n33, -41, -45\n-11, 0, 0\n-13, 0, 75"
+  expect copy_stride(tab, "ccd") == "5, 0, 72\n33, -41, -45\n-11, 0, 0\n-13, 0, 75"
   expect text(tab, ".toast[data-kind=warning]") == "Copied 4 rows. They miss footholds 3 and 4. ×"
 }
 

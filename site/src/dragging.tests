@@ -1,8 +1,8 @@
 import test_tabs { BrowserTab, css, open_blank_tab, open_tab }
 import ./drawing/camera
-import ./footholds { open_stride }
-import ./helpers/auditing { audit, open_with }
+import ./helpers/auditing { audit }
 import ./helpers/fields { enter, foothold_fields, refusal, select, selected }
+import ./helpers/opening { open_stride, open_with }
 import ./helpers/reading { gauges, hip, number, places, rounded_places, text, units_per_mm }
 import ./rules/leg
 import ./rules/point { Point }

@@ -1,21 +1,14 @@
 import test_tabs { BrowserTab, css, open_tab }
 import ./helpers/fields { enter, foothold_fields, select, selected, sliders }
-import ./helpers/reading { text }
+import ./helpers/opening { bend_second_knee, both_straight, open_stride }
+import ./helpers/reading { headlines, text }
 
 with test_tabs
-
-pub fn open_stride() -> BrowserTab {
-  tab = open_tab("/")
-  tab.click("A stride")
-  tab
-}
 
 // Each method's gauges, as in "5, 0, 72".
 fn angles(tab: BrowserTab) -> List<Text> {
   [".ccd", ".dls"].map(panel => tab.texts(css("{panel} .gauge b")).join(", ").replace("°", ""))
 }
-
-fn headlines(tab: BrowserTab) -> List<Text> { tab.texts(css(".remark h3")) }
 
 test "the page is about the selected foothold, which each method starts from its own row before" {
   tab = open_stride()
@@ -54,19 +47,6 @@ test "a stall that follows on from a foothold that's out of reach still gets adv
     and tab.is_enabled("Follow on")
   select(tab, 1)
   expect sliders(tab) == [-10, -50, 30] and tab.is_disabled("Follow on")
-}
-
-const both_straight: List<Text> = ["Stalled by a straight knee", "Stalled by a straight knee"]
-
-// Two footholds below a straight leg, of which the second is given a bent knee to start from.
-pub fn bend_second_knee(tab: BrowserTab) {
-  tab.click("Straight knee")
-  enter(tab, "Down", "225")
-  expect headlines(tab) == ["Landed in 0 steps", "Landed in 0 steps"]
-  tab.click("Add a foothold")
-  enter(tab, "Down", "200")
-  expect headlines(tab) == both_straight and tab.is_disabled("Follow on")
-  tab.type("Knee starts at", "-40")
 }
 
 test "bending at a later foothold gives it its own starting pose, for both methods" {

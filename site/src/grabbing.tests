@@ -3,9 +3,10 @@ import random
 import test_tabs { BrowserTab, css }
 import ./drawing/camera { Camera }
 import ./drawing/tags
-import ./helpers/auditing { open_with }
 import ./helpers/fields { enter, foothold_fields, select, selected, sliders }
-import ./helpers/reading { hip, pairs, units_per_mm }
+import ./helpers/opening { open_with }
+import ./helpers/reading { hip, units_per_mm }
+import ./helpers/stride_table { table_places }
 import ./pressing { Pointer, open_for }
 import ./rules/examples { Example }
 import ./rules/methods { Method }
@@ -17,7 +18,7 @@ with test_tabs
 
 const page = css(".page")
 
-fn open_stride(pointer: Pointer) -> BrowserTab {
+fn open_stride_for(pointer: Pointer) -> BrowserTab {
   tab = open_for(pointer, 1366, if pointer == :mouse { 768 } else { 1024 })
   tab.click("A stride")
   tab
@@ -57,7 +58,7 @@ fn moved(tab: BrowserTab, before: [Text]) -> List<Int> {
 }
 
 test "a drag of the target after typing its place moves that foothold, from the place typed" {
-  tab = open_stride(:mouse)
+  tab = open_stride_for(:mouse)
   select(tab, 2)
   tab.type("Forward", "30")
   press(tab, :mouse, middle(tab, css(".dls .aim")), leftward: 20.0)
@@ -67,7 +68,7 @@ test "a drag of the target after typing its place moves that foothold, from the 
 
 test "a drag of a ring after typing a length moves only its own foothold" {
   pointer = each(Pointer.all)
-  tab = open_stride(pointer)
+  tab = open_stride_for(pointer)
   before = foothold_fields(tab)
   tab.type("Hip segment length", "60")
   press(tab, pointer, middle(tab, ring_of(2)), leftward: 20.0)
@@ -76,7 +77,7 @@ test "a drag of a ring after typing a length moves only its own foothold" {
 
 test "a click on a number after typing selects that foothold for the next entry" {
   pointer = each(Pointer.all)
-  tab = open_stride(pointer)
+  tab = open_stride_for(pointer)
   select(tab, 2)
   tab.click("Add a foothold")
   tab.type("Forward", "-30")
@@ -105,17 +106,13 @@ fn begin_typing(tab: BrowserTab, field: Str, entry: Str) {
   tab.type(field, entry)
 }
 
-fn places(tab: BrowserTab) -> List<Point> {
-  tab.texts(css(".stride .place")).map(row => pairs(row.replace(", ", ",").replace("(", ""))[0])
-}
-
 test "after any number, a press takes the handle that was seen, and moves it as far as the pointer" {
   set_time_limit(120s)
   (pointer, (field, entry)) = (each(Pointer.all), each(entries))
   tab = open_narrow(pointer)
   begin_typing(tab, field, entry)
   tab.press("enter")
-  (entered, start) = (places(tab), sliders(tab))
+  (entered, start) = (table_places(tab), sliders(tab))
   mm_per_pixel = camera.width / tab.bounding_box(css(".dls .stage")).width / units_per_mm(tab)
 
   // A pixel is a slip, which leaves a click a click.
@@ -131,13 +128,13 @@ test "after any number, a press takes the handle that was seen, and moves it as 
     expect selected(tab) == foothold and tab.count(css(".toast")) == 0
     var wanted = copy entered
     if leftward > 1.0 { wanted[foothold - 1].x -= leftward * mm_per_pixel }
-    for at, place in places(tab) { expect (place - wanted[at]).length() < 0.2 }
+    for at, place in table_places(tab) { expect (place - wanted[at]).length() < 0.2 }
     expect tab.count(css(".stride .origin", text: "Its own")) == 1
   }
 
   begin_typing(tab, field, entry)
   press(tab, pointer, middle(tab, css(".dls .bend-0")), leftward: 20.0)
-  expect selected(tab) == 2 and places(tab) == entered and tab.is_enabled("Follow on")
+  expect selected(tab) == 2 and table_places(tab) == entered and tab.is_enabled("Follow on")
   expect sliders(tab)[0] < start[0] and sliders(tab)[1..] == start[1..]
 }
 
@@ -152,13 +149,13 @@ test "after any number, a click on no handle brings the target to the place that
   tab.point_at(stage, at.x, at.y)
   tab.pointer_down()
   tab.pointer_up()
-  expect (places(tab)[1] - seen).length() < 2.0
+  expect (table_places(tab)[1] - seen).length() < 2.0
   expect field == "Forward" or tab.value(field) == entry
 }
 
 test "a number that hides a square takes a click and a drag" {
   pointer = each(Pointer.all)
-  tab = open_stride(pointer)
+  tab = open_stride_for(pointer)
   for at, (forward, down) in [("50", "160"), ("0", "160"), ("-50", "160"), ("0", "140")] {
     select(tab, at + 1)
     enter(tab, "Forward", forward)
@@ -206,16 +203,16 @@ test "all of a number is its foothold's, whatever lies under it" {
   (seed, pointer) = (each(0..4), each(Pointer.all))
   crowd = random_crowd(seed)
   tab = open_with(crowd.given)
-  (before, origins) = (places(tab), tab.texts(css(".stride .origin")))
+  (before, origins) = (table_places(tab), tab.texts(css(".stride .origin")))
   tag = css(".{crowd.method.name} .tag", text: "{crowd.covering + 1}")
   for bearing in [0.0, 120.0, 240.0] {
     select(tab, crowd.selected + 1)
     press(tab, pointer, middle(tab, tag) + Point.polar(7.0, bearing))
-    expect selected(tab) == crowd.covering + 1 and places(tab) == before
+    expect selected(tab) == crowd.covering + 1 and table_places(tab) == before
   }
 
   select(tab, crowd.selected + 1)
   press(tab, pointer, middle(tab, tag), leftward: 20.0)
-  for at, place in places(tab) { expect (place != before[at]) == (at == crowd.covering) }
+  for at, place in table_places(tab) { expect (place != before[at]) == (at == crowd.covering) }
   expect tab.texts(css(".stride .origin")) == origins
 }

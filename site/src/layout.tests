@@ -1,6 +1,6 @@
 import test_tabs { BrowserTab, css, open_blank_tab, open_tab, wait }
-import ./helpers/auditing { open_with }
 import ./helpers/fields { enter, enter_every_limit, joints, select }
+import ./helpers/opening { open_with }
 import ./helpers/reading { attribute, rounded_places, text }
 import ./rules/examples { Example }
 import ./rules/samples { random_setup, random_stride }
@@ -96,8 +96,8 @@ test "the notice after a copy doesn't cover the answer" {
   tab.resize(laptop_width, laptop_height)
   tab.click(css(".dls .copy"))
   wait(1s)
-  toast = tab.bounding_box(css(".toast"))
-  expect not tab.bounding_boxes(css(".panel, .reach")).any(part => part.overlaps(toast))
+  box = tab.bounding_box(css(".toast"))
+  expect not tab.bounding_boxes(css(".panel, .reach")).any(part => part.overlaps(box))
 }
 
 test "a side view stays large on a laptop, and fills its panel on a phone or a tall screen" {

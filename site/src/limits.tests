@@ -1,14 +1,14 @@
-import test_tabs { BrowserTab, css, open_tab }
-import ./helpers/auditing { open_with }
+import test_tabs { BrowserTab, open_tab }
+import ./helpers/copies { copy_from }
 import ./helpers/fields { enter, fields_of, joint_titles, limits_and_start, refusal }
-import ./helpers/reading { clipboard, text }
+import ./helpers/opening { open_with }
+import ./helpers/reading { saved_texts, text }
 import ./rules/samples { random_setup }
 
 with test_tabs
 
 fn ending(tab: BrowserTab, panel: Str) -> Text {
-  tab.click(css("{panel} .copy"))
-  "{text(tab, "{panel} .remark h3")} at {clipboard(tab)}"
+  "{text(tab, "{panel} .remark h3")} at {copy_from(tab, panel)}"
 }
 
 test "a minimum that's typed without its minus sign is refused, and leaves the maximum alone" {
@@ -75,9 +75,7 @@ test "the notice goes once the limit that it names has changed" {
 
 // What's in the fields, what's shown beside them, and what's saved.
 fn snapshot(tab: BrowserTab) -> List<Text> {
-  joint_titles.map(title => limits_and_start(tab, title))
-    + [text(tab, "main")]
-    + tab.stored_keys(:local).filter_map(key => tab.stored(:local, key))
+  joint_titles.map(title => limits_and_start(tab, title)) + [text(tab, "main")] + saved_texts(tab)
 }
 
 test "any limit that crosses the other changes nothing, and the notice names the one in its way" {

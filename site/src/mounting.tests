@@ -1,19 +1,11 @@
 // Entering each joint's servo settings, and keeping them.
-import test_tabs { BrowserTab, css, open_tab, role }
-import ./helpers/fields { enter, enter_zeros, refusal, settings, unfold_servos }
+import test_tabs { css, open_tab, role }
+import ./helpers/fields { enter, refusal, settings, unfold_servos }
+import ./helpers/opening { open_mounted }
 import ./helpers/reading { number, text }
 import ./rules/examples { Example }
 
 with test_tabs
-
-// Gives an example zeros of 90, 160 and 90, and reverses its ankle.
-pub fn open_mounted(example: Str = "An easy step") -> BrowserTab {
-  tab = open_tab("/")
-  tab.click(example)
-  enter_zeros(tab, [90, 160, 90])
-  tab.click("Ankle reversed")
-  tab
-}
 
 test "the examples have blank zeros, and aren't reversed" {
   tab = open_mounted()

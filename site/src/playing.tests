@@ -1,6 +1,7 @@
 // Reads the page back while it plays, for each example and for random legs.
 import test_tabs { BrowserTab, wait }
-import ./helpers/auditing { DrawnJoint, audit, drawn_joints, open_with }
+import ./helpers/auditing { DrawnJoint, audit, drawn_joints }
+import ./helpers/opening { open_with }
 import ./helpers/reading { gauges, panels, text }
 import ./rules/examples { Example }
 import ./rules/samples { random_setup }

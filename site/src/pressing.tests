@@ -1,7 +1,7 @@
 // A press that follows a number which was typed without Enter.
 import test_tabs { BoundingBox, BrowserTab, css, open_blank_tab, wait }
+import ./helpers/copies { copy_from }
 import ./helpers/fields { enter, foothold_fields, refusal, settings, unfold_servos }
-import ./servo_numbers { copy_from }
 
 with test_tabs
 

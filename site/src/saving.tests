@@ -1,12 +1,12 @@
 import json
 import random
 import test_tabs { BrowserTab, open_tab, role }
+import ./helpers/copies { copy_from }
 import ./helpers/fields { enter, enter_zeros, foothold_fields, joints, settings }
+import ./helpers/opening { open_mounted }
 import ./helpers/reading { text }
-import ./mounting { open_mounted }
 import ./rules/examples { Example }
 import ./rules/shelf { Shelf }
-import ./servo_numbers { copy_from }
 
 with test_tabs
 

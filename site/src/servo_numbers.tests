@@ -1,24 +1,13 @@
 // What the gauges show and the buttons copy, once the servos are set.
 import test_tabs { BrowserTab, css, open_tab, wait }
-import ./copying { RefusingCopier }
+import ./helpers/copies { RefusingCopier, copy_from, copy_stride, toast }
 import ./helpers/fields { enter, select, settings, unfold_servos }
-import ./helpers/reading { attribute, clipboard, gauges, number, panels, text }
-import ./mounting { open_mounted }
+import ./helpers/opening { open_mounted }
+import ./helpers/reading { gauges, number, panels, text }
+import ./helpers/stride_table { expect_example_table }
 import ./state/copier { Copier }
-import ./table { expect_example_table }
 
 with test_tabs
-
-pub fn copy_from(tab: BrowserTab, section: Str) -> Text {
-  tab.click(css("{section} .copy"))
-  clipboard(tab)
-}
-
-// The newest notice, after its kind.
-pub fn notice(tab: BrowserTab) -> Text {
-  newest = ".toast:first-child"
-  "{attribute(tab, newest, "data-kind")}: {text(tab, newest).replace("\n", " ")}"
-}
 
 fn open_mounted_stride() -> BrowserTab {
   tab = open_mounted(example: "A stride")
@@ -32,7 +21,7 @@ test "each Copy angles gives servo numbers, which the gauges show beside the joi
   expect text(tab, ".dls .gauge b") == "54° | -40° | 37°"
   expect text(tab, ".dls .gauge .servo-number") == "144 | 120 | 53"
   expect copy_from(tab, ".dls") == "144, 120, 53"
-  expect notice(tab) == "success: Copied 144, 120, 53. These angles land. ×"
+  expect toast(tab) == "success: Copied 144, 120, 53. These angles land. ×"
   expect copy_from(tab, ".ccd") == "118, 160, 42"
   expect text(tab, ".reach b") == "50, -35, 41" and copy_from(tab, ".reach") == "140, 125, 49"
 }
@@ -42,7 +31,7 @@ test "a rewound step is copied as servo numbers, and the sliders keep the joints
   tab.click("Rewind")
   for panel in panels {
     expect copy_from(tab, panel) == "80, 110, 60"
-    expect notice(tab) == "warning: Copied 80, 110, 60. These angles miss by 246.1 mm. ×"
+    expect toast(tab) == "warning: Copied 80, 110, 60. These angles miss by 246.1 mm. ×"
   }
 
   expect text(tab, ".start-angle b") == "-10° | -50° | 30°"
@@ -51,18 +40,17 @@ test "a rewound step is copied as servo numbers, and the sliders keep the joints
 test "a stride is copied as servo numbers, and its table is as before" {
   tab = open_mounted_stride()
   expect_example_table(tab)
-  tab.click(css(".summary.dls button"))
-  expect tab.copied() == "44, 97, 45\n55, 87, 46\n77, 96, 52\n40, 60, 40"
-  expect notice(tab) == "success: Copied 4 rows. They all land. ×"
+  expect copy_stride(tab, "dls") == "44, 97, 45\n55, 87, 46\n77, 96, 52\n40, 60, 40"
+  expect toast(tab) == "success: Copied 4 rows. They all land. ×"
 }
 
 test "a refused copy's notice gives the servo numbers" with Copier = RefusingCopier {} {
   tab = open_mounted_stride()
   tab.click(css(".summary.dls button"))
-  expect notice(tab)
+  expect toast(tab)
     == "error: This browser wouldn’t copy the stride. Its rows are: 44, 97, 45 55, 87, 46 77, 96, 52 40, 60, 40 ×"
   tab.click(css(".dls .copy"))
-  expect notice(tab) == "error: This browser wouldn’t copy the angles. They are 44, 97, 45. ×"
+  expect toast(tab) == "error: This browser wouldn’t copy the angles. They are 44, 97, 45. ×"
 }
 
 test "reversing does nothing while the zero is blank" {
@@ -122,7 +110,7 @@ test "a servo may be sent 0 or 180, and never a number beyond them" {
   tab.type("Hip starts at", "54")
   tab.type("Ankle starts at", "37")
   expect copy_from(tab, ".dls") == "180, 0, 53"
-  expect notice(tab) == "success: Copied 180, 0, 53. These angles land. ×"
+  expect toast(tab) == "success: Copied 180, 0, 53. These angles land. ×"
 
   enter(tab, "Hip servo zero", "127")
   enter(tab, "Knee servo zero", "39")
@@ -143,8 +131,7 @@ test "twelve rows of four joints are copied as each foothold's Copy angles gives
       expect tab.texts(css(".{method} .servo-number")).join(", ") == lines[number - 1]
     }
 
-    tab.click(css(".summary.{method} button"))
-    expect tab.copied() == lines.join("\n")
+    expect copy_stride(tab, method) == lines.join("\n")
   }
 }
 

@@ -1,9 +1,10 @@
 // Makes random changes to a stride, and compares the table with a plain model that's written from
 // the ticket's words. The model takes only a single attempt from the rules.
 import random
-import test_tabs { BrowserTab, css, open_tab }
+import test_tabs { BrowserTab, css }
 import ./helpers/auditing { audit, miss_of, numbers_out_of_range }
 import ./helpers/fields { enter, joint_titles, select, selected, unfold_servos }
+import ./helpers/opening { open_stride }
 import ./rules/attempt { Attempt }
 import ./rules/examples { Example }
 import ./rules/leg { Leg, Mm, Segment }
@@ -165,8 +166,7 @@ test "each change to a stride gives the table, the copies and the verdicts that 
   set_time_limit(120s)
   var source = random.new(each(0..4)), model = Plan {}, changes: List<Change> = Change.all
   source.shuffle(edit changes)
-  tab = open_tab("/")
-  tab.click("A stride")
+  tab = open_stride()
   for change in [Change.bend, :move] + changes {
     at = source.below(model.footholds.size)
     select(tab, at + 1)

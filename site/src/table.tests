@@ -1,34 +1,10 @@
-import test_tabs { BrowserTab, css, open_tab, wait }
-import ./footholds { bend_second_knee, open_stride }
+import test_tabs { css, open_tab }
 import ./helpers/fields { enter, select, selected }
+import ./helpers/opening { bend_second_knee, enter_overhead_stride, open_stride }
 import ./helpers/reading { text }
+import ./helpers/stride_table { column, expect_example_table, verdicts }
 
 with test_tabs
-
-fn column(tab: BrowserTab, selector: Str) -> Text {
-  text(tab, ".stride {selector}").replace("Turn: ", "")
-}
-
-// The search takes the footholds one to a frame.
-fn verdicts(tab: BrowserTab) -> Text {
-  wait(300ms)
-  column(tab, ".verdict")
-}
-
-const ccd_rows = "5, 0, 72 | 33, -41, -45 | 17, -62, 17 | 41, -96, 75"
-const dls_rows = "46, -63, 45 | 35, -73, 44 | 13, -64, 38 | 50, -100, 50"
-
-pub fn expect_example_table(tab: BrowserTab) {
-  expect column(tab, ".place") == "1 (60, 190) | 2 (0, 190) | 3 (-60, 190) | 4 (0, 160)"
-  expect verdicts(tab) == "Within reach | Within reach | Within reach | Within reach"
-  expect column(tab, ".origin") == "Its own | Follows on | Follows on | Follows on"
-  expect tab.count(css(".stride .badge", text: "Landed")) == 8
-  expect column(tab, ".by-ccd .angles") == ccd_rows and column(tab, ".by-dls .angles") == dls_rows
-  expect column(tab, ".by-ccd .turn") == "knee 96° | ankle 117° | ankle 62° | ankle 58°"
-  expect column(tab, ".by-dls .turn") == "knee 37° | hip 11° | hip 22° | hip 37°"
-  expect column(tab, ".summary p")
-    == "Lands 4 of 4. Largest turn 117°. | Lands 4 of 4. Largest turn 37°."
-}
 
 test "the table has each method's rows and turns, whichever step is showing, and selects" {
   tab = open_stride()
@@ -81,19 +57,6 @@ test "there's a table once there are two footholds, and one in the same place ne
   expect column(tab, ".turn") == "hip 0° | hip 0° | hip 0° | hip 0°"
   for _ in 0..10 { tab.click("Add a foothold") }
   expect tab.count(css(".stride .place")) == 12
-}
-
-// Two footholds above the hip, on either side of where its range ends.
-pub fn enter_overhead_stride(tab: BrowserTab) {
-  for button in ["Straight knee", "Remove the ankle"] { tab.click(button) }
-  enter(tab, "Hip minimum", "-180")
-  enter(tab, "Hip maximum", "180")
-  tab.type("Hip starts at", "170")
-  enter(tab, "Forward", "31.3")
-  enter(tab, "Down", "-177.3")
-  tab.click("Add a foothold")
-  enter(tab, "Forward", "-31.3")
-  tab.type("Hip starts at", "-170")
 }
 
 test "a servo can't go round the back" {

@@ -1,27 +1,22 @@
 // A joint with a zero keeps to the angles that its servo can turn to.
 import test_tabs { BrowserTab, css, open_tab, role }
-import ./helpers/auditing { audit, open_with }
+import ./helpers/auditing { audit }
+import ./helpers/copies { copy_from, toast }
 import ./helpers/fields {
   enter, enter_zeros, limits_and_start, refusal, select, settings, unfold_servos,
 }
-import ./helpers/reading { attribute, text }
+import ./helpers/opening { open_unfolded, open_with }
+import ./helpers/reading { attribute, saved_texts, text }
+import ./helpers/stride_table { expect_stride_with_zeros_of_90 }
 import ./rules/samples
-import ./servo_numbers { copy_from, notice }
 
 with test_tabs
-
-fn open_unfolded(example: Str = "An easy step") -> BrowserTab {
-  tab = open_tab("/")
-  tab.click(example)
-  unfold_servos(tab)
-  tab
-}
 
 test "both methods and the search keep to a servo's travel, until its zero is cleared" {
   tab = open_unfolded()
   enter(tab, "Knee servo zero", "30")
   expect copy_from(tab, ".dls") == "40, 9, 51"
-  expect notice(tab) == "success: Copied 40, 9, 51. These angles land. ×"
+  expect toast(tab) == "success: Copied 40, 9, 51. These angles land. ×"
   expect text(tab, ".dls .remark h3") == "Landed in 7 steps"
   expect text(tab, ".dls .gauge b") == "40° | -21° | 51°"
     and limits_and_start(tab, "Knee") == "-140 0 -30"
@@ -36,19 +31,6 @@ test "both methods and the search keep to a servo's travel, until its zero is cl
   expect limits_and_start(tab, "Knee") == "-140 0 -50" and copy_from(tab, ".dls") == "54, -40, 37"
 }
 
-fn expect_stride_with_zeros_of_90(tab: BrowserTab) {
-  expect tab.texts(css(".summary p")).all(summary => summary.starts_with("Lands 3 of 4."))
-  expect tab.texts(css(".by-ccd .angles"))[3] == "37, -90, 75"
-  expect tab.texts(css(".by-dls .angles"))[3] == "40, -90, 75"
-  expect tab.texts(css(".stride .badge"))[6..] == ["Stalled", "Stalled"]
-  select(tab, 4)
-  expect tab.texts(css(".stride .verdict"))[3] == "Within reach"
-
-  tab.click(css(".summary.dls button"))
-  expect tab.copied() == "136, 27, 135\n125, 17, 134\n103, 26, 128\n130, 0, 165"
-  expect notice(tab) == "warning: Copied 4 rows. They miss foothold 4. ×"
-}
-
 test "a stride's rows keep to the servos' travel" {
   tab = open_unfolded(example: "A stride")
   enter_zeros(tab, [90, 90, 90])
@@ -56,9 +38,7 @@ test "a stride's rows keep to the servos' travel" {
 }
 
 // All that's saved, and whether there's anything to undo.
-fn saved(tab: BrowserTab) -> (List<Text>, Bool) {
-  (tab.stored_keys(:local).filter_map(key => tab.stored(:local, key)), tab.is_enabled("Undo"))
-}
+fn saved(tab: BrowserTab) -> (List<Text>, Bool) { (saved_texts(tab), tab.is_enabled("Undo")) }
 
 test "a limit that leaves the servo no angle is refused" {
   tab = open_unfolded()

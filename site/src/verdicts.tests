@@ -1,33 +1,33 @@
 import test_tabs { css, open_tab }
+import ./helpers/auditing { miss_of }
+import ./helpers/copies { clipboard, copy_from, numbers_in }
 import ./helpers/fields { enter }
-import ./helpers/reading { attribute, clipboard, number, pairs, text }
+import ./helpers/reading { attribute, number, pairs, text }
+import ./rules/leg { Segment }
+import ./rules/target { Target }
 
 with test_tabs
 
-// Where copied angles put the foot of the first example's leg, by plain trigonometry.
-fn miss_of(copied: Str, forward: F64, down: F64) -> F64 {
-  [hip, knee, ankle] = copied.split(',')
-      .list()
-      .map(angle => number(angle.trim()).to_radians()) else {
-    panic("not three angles")
-  }
+// The leg of "An easy step" and "Lost in rounding", and their targets.
+const walker: List<Segment> = [
+  Segment { length: 90.0, low: -60, high: 90 },
+  Segment { length: 90.0, low: -140, high: 0 },
+  Segment { length: 45.0, low: -45, high: 75 },
+]
 
-  x = 90.0 * hip.sin() + 90.0 * (hip + knee).sin() + 45.0 * (hip + knee + ankle).sin()
-  y = 90.0 * hip.cos() + 90.0 * (hip + knee).cos() + 45.0 * (hip + knee + ankle).cos()
-  (x - forward).hypot(y - down)
-}
+const easy_target = Target { forward: 130.0, down: 170.0, tolerance: 2.0 }
+const fine_target = Target { forward: 120.0, down: 160.0, tolerance: 0.3 }
 
 test "the angles that are copied after a landing are those shown, and do land" {
   tab = open_tab("/")
   for panel in [".ccd", ".dls"] {
     expect text(tab, "{panel} .badge") == "Landed"
-    tab.click(css("{panel} .copy"))
-    copied = clipboard(tab)
+    copied = copy_from(tab, panel)
     expect copied == tab.texts(css("{panel} .gauge b")).join(", ").replace("°", "")
     expect tab.is_visible("Copied {copied}. These angles land.")
 
     shown = number(text(tab, "{panel} .miss").replace(" mm", ""))
-    expect shown - 0.1 < miss_of(copied, 130.0, 170.0) <= shown <= 2.0
+    expect shown - 0.1 < miss_of(walker, numbers_in(copied), easy_target) <= shown <= 2.0
   }
 
   expect text(tab, ".remark h3") == "Landed in 13 steps | Landed in 9 steps"
@@ -51,8 +51,7 @@ test "a method that converges hasn't landed if its rounded angles miss" {
   tab.click("Lost in rounding")
   expect text(tab, ".remark h3") == "Stalled by rounding | Stalled by rounding"
   expect (text(tab, ".dls .exact"), text(tab, ".dls .miss")) == ("0.1 mm", "1.1 mm")
-  tab.click(css(".dls .copy"))
-  expect 1.0 < miss_of(clipboard(tab), 120.0, 160.0) <= 1.1
+  expect 1.0 < miss_of(walker, numbers_in(copy_from(tab, ".dls")), fine_target) <= 1.1
   expect tab.is_visible("Copied {clipboard(tab)}. These angles miss by 1.1 mm.")
 }
 
@@ -75,13 +74,13 @@ test "the loupe shows the foot inside the tolerance before rounding, and outside
   tab = open_tab("/")
   tab.click("Lost in rounding")
   enter(tab, "Tolerance", "0.5")
-  tab.click(css(".dls .copy"))
+  miss = miss_of(walker, numbers_in(copy_from(tab, ".dls")), fine_target)
 
   ring = number(attribute(tab, ".dls .allowed", "r"))
   exact = pairs(attribute(tab, ".dls .exact-foot", "transform"))[0]
   rounded = pairs(attribute(tab, ".dls .servo-foot", "transform"))[0]
   expect exact.length() < ring < rounded.length()
-  expect (rounded.length() / ring * 0.5).is_near(miss_of(clipboard(tab), 120.0, 160.0), 0.01)
+  expect (rounded.length() / ring * 0.5).is_near(miss, 0.01)
 }
 
 test "heavy damping fades to a stall, or creeps on until the steps run out" {

@@ -1,11 +1,11 @@
 import test_tabs { BrowserTab, css, open_tab, wait }
-import ./footholds { open_stride }
-import ./helpers/auditing { audit_legs, drawn_joints, open_with }
+import ./helpers/auditing { audit_legs, drawn_joints }
+import ./helpers/copies { copy_stride }
 import ./helpers/fields { enter, select }
+import ./helpers/opening { enter_overhead_stride, open_stride, open_with }
 import ./helpers/reading { attribute, gauges, number, pairs, panels, places, text }
 import ./rules/point { Point }
 import ./rules/samples { random_stride }
-import ./table { enter_overhead_stride }
 
 with test_tabs
 
@@ -69,8 +69,7 @@ test "no single pose is called landed or offered for copying during a walk" {
   expect not offers.any(offer => text(tab, "main").contains(offer))
   expect tab.count(css(".panel button:enabled, .reach button")) == 0
 
-  tab.click(css(".summary.dls button"))
-  expect tab.copied() == "46, -63, 45\n35, -73, 44\n13, -64, 38\n50, -100, 50"
+  expect copy_stride(tab, "dls") == "46, -63, 45\n35, -73, 44\n13, -64, 38\n50, -100, 50"
     and tab.is_visible("Stop")
 }
 

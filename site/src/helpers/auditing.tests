@@ -1,24 +1,16 @@
 // Helpers that hold what a tab shows to the page's rules, at any moment. They use their own
 // trigonometry, so that a mistake in the rules' isn't made here too.
-import json
-import test_tabs { BrowserTab, css, open_blank_tab }
+import test_tabs { BrowserTab, css }
 import ../rules/leg { Segment }
 import ../rules/samples
-import ../rules/setup { Setup }
 import ../rules/target { Target }
-import ./reading { attribute, clipboard, gauges, number, pairs, panels, text, units_per_mm }
+import ./copies { clipboard, numbers_in }
+import ./reading { attribute, gauges, number, pairs, panels, text, units_per_mm }
 
 const caveat = "This doesn’t show that the target is out of reach."
 
 // Coordinates are written to two places, so a line may be this many of the picture's units off.
 const drawing_error = 0.015
-
-pub fn open_with(given: Setup) -> BrowserTab {
-  tab = open_blank_tab()
-  tab.store(:local, "setup", json.encode(given))
-  tab.visit("/")
-  tab
-}
 
 fn millimeters(distance: leg.Mm) -> F64 { number("{distance}") }
 
@@ -89,7 +81,7 @@ pub fn miss_of(segments: [Segment], angles: [Int], aim: Target) -> F64 {
 
 // Where a robot's joints go when it's sent a line of servo numbers.
 fn angles_from(segments: [Segment], line: Str) -> List<Int> {
-  numbers = line.split_text(", ").map(piece => piece.to_int() else panic("{line} isn't numbers"))
+  numbers = numbers_in(line)
   expect numbers.size == segments.size
   List.filled_by(numbers.size, joint => match segments[joint].servo_zero {
     none => numbers[joint]
@@ -126,9 +118,9 @@ fn audit_copy(tab: BrowserTab, section: Str, segments: [Segment], aim: Target) -
 
   miss = miss_of(segments, angles, aim)
   lands = miss <= millimeters(aim.tolerance)
-  newest_notice = tab.texts(css(".toast"))[0]
+  newest_toast = tab.texts(css(".toast"))[0]
   verdict = if lands { "land" } else { "miss" }
-  expect newest_notice.starts_with("Copied {copied}. These angles {verdict}")
+  expect newest_toast.starts_with("Copied {copied}. These angles {verdict}")
   Copied { line: copied, angles, miss, lands }
 }
 

@@ -48,8 +48,13 @@ pub fn rounded_places(tab: BrowserTab, selector: Str, name: Str = "points") -> L
     .map(place => (place.x.round().to_int_clamped(), place.y.round().to_int_clamped()))
 }
 
-pub fn clipboard(tab: BrowserTab) -> Text { tab.copied() else panic("nothing was copied") }
-
 pub fn gauges(tab: BrowserTab, panel: Str) -> List<F64> {
   tab.texts(css("{panel} .gauge b")).map(shown => number(shown.replace("°", "")))
+}
+
+pub fn headlines(tab: BrowserTab) -> List<Text> { tab.texts(css(".remark h3")) }
+
+// Every text that the page has saved.
+pub fn saved_texts(tab: BrowserTab) -> List<Text> {
+  tab.stored_keys(:local).filter_map(key => tab.stored(:local, key))
 }
