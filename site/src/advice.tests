@@ -1,9 +1,11 @@
 import test_tabs { css, open_tab }
 import ./helpers/fields { enter }
 import ./helpers/opening { open_with }
+import ./helpers/pointers { hold }
 import ./helpers/reading { text }
 import ./rules/examples { Example }
 import ./rules/methods { Damping }
+import ./rules/point { Point }
 import ./rules/samples { random_setup }
 import ./rules/setup { Setup }
 import ./rules/target { Offset, Target, Tolerance }
@@ -130,8 +132,7 @@ test "every way to fail has its advice, unless the target is ruled out" {
 test "the advice stays while a dragged target hasn't been searched" {
   tab = open_tab("/")
   tab.click("Twitching")
-  tab.point_at(css(".dls .stage"), 5.0, 5.0)
-  tab.pointer_down()
+  hold(tab, :mouse, css(".dls .stage"), at: Point { x: 5.0, y: 5.0 })
   expect text(tab, ".reach h2") == "Is it within reach?"
   expect tab.count(css(".caveat")) == 2
   expect tab.texts(css(".detail")).all(detail => detail.contains(". Try "))

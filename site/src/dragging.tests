@@ -1,9 +1,9 @@
 import test_tabs { BrowserTab, css, open_blank_tab, open_tab }
-import ./drawing/camera
 import ./helpers/auditing { audit }
-import ./helpers/fields { enter, foothold_fields, refusal, select, selected }
-import ./helpers/opening { open_stride, open_with }
-import ./helpers/reading { gauges, hip, number, places, rounded_places, text, units_per_mm }
+import ./helpers/fields { enter, foothold_fields, is_target_near, refusal, select, selected }
+import ./helpers/opening { open_for, open_stride, open_with }
+import ./helpers/pointers { Draggable, Pointer, hold, middle, pixel, point_at_place, press, stage }
+import ./helpers/reading { gauges, number, places, rounded_places, text, units_per_mm }
 import ./rules/leg
 import ./rules/point { Point }
 import ./rules/samples { random_setup }
@@ -12,57 +12,39 @@ import ./rules/target { Target }
 
 with test_tabs
 
-const stage = css(".ccd .stage")
-
-// The pixel of the side view that shows a place.
-fn pixel(tab: BrowserTab, x: F64, y: F64) -> Point {
-  drawn = hip(tab) + Point { x, y } * units_per_mm(tab)
-  drawn * (tab.bounding_box(stage).width / camera.width)
-}
-
-fn point_at(tab: BrowserTab, x: F64, y: F64) {
-  at = pixel(tab, x, y)
-  tab.point_at(stage, at.x, at.y)
-}
-
-// A pixel is more than a millimeter.
-fn is_target_near(tab: BrowserTab, x: F64, y: F64) -> Bool {
-  number(tab.value("Forward")).is_near(x, 2.0) and number(tab.value("Down")).is_near(y, 2.0)
-}
-
 test "both legs follow the target while it's dragged, and it stays where it's dropped" {
   tab = open_tab("/")
-  point_at(tab, 60.0, 60.0)
+  point_at_place(tab, 60.0, 60.0)
   tab.pointer_down()
   expect is_target_near(tab, 60.0, 60.0)
-  point_at(tab, 150.0, 150.0)
+  point_at_place(tab, 150.0, 150.0)
   expect text(tab, ".panel .badge") == "Landed | Landed"
   expect (places(tab, ".dls .bones")[3] - Point { x: 150.0, y: 150.0 }).length() < 5.0
 
   tab.pointer_up()
-  point_at(tab, 0.0, 100.0)
+  point_at_place(tab, 0.0, 100.0)
   expect is_target_near(tab, 150.0, 150.0)
 }
 
 test "a target that's taken by its edge doesn't jump, and Escape puts it back" {
   tab = open_tab("/")
-  point_at(tab, 140.0, 170.0)
+  point_at_place(tab, 140.0, 170.0)
   tab.pointer_down()
   expect tab.value("Forward") == "130.0"
-  point_at(tab, 60.0, 120.0)
+  point_at_place(tab, 60.0, 120.0)
   expect is_target_near(tab, 50.0, 120.0)
 
   tab.press("escape")
-  point_at(tab, 20.0, 120.0)
+  point_at_place(tab, 20.0, 120.0)
   tab.pointer_up()
   expect (tab.value("Forward"), tab.value("Down")) == ("130.0", "170.0")
 }
 
 test "dragging a handle rewinds, and bends just that joint, as far as its limit" {
   tab = open_tab("/")
-  point_at(tab, -15.6, 88.6)
+  point_at_place(tab, -15.6, 88.6)
   tab.pointer_down()
-  point_at(tab, 100.0, -60.0)
+  point_at_place(tab, 100.0, -60.0)
   tab.pointer_up()
   expect text(tab, ".dls .gauge b") == "90° | -50° | 30°"
   expect text(tab, ".count").starts_with("Step 0 of") and tab.value("Forward") == "130.0"
@@ -94,9 +76,9 @@ test "the arrow keys move the target" {
 
 test "a whole drag is one step to undo" {
   tab = open_tab("/")
-  point_at(tab, 60.0, 60.0)
+  point_at_place(tab, 60.0, 60.0)
   tab.pointer_down()
-  point_at(tab, 90.0, 90.0)
+  point_at_place(tab, 90.0, 90.0)
   tab.pointer_up()
   tab.click("Undo")
   expect tab.value("Forward") == "130.0" and tab.is_disabled("Undo")
@@ -105,10 +87,10 @@ test "a whole drag is one step to undo" {
 test "an undo in the middle of a drag ends the drag" {
   tab = open_tab("/")
   tab.click("Twitching")
-  point_at(tab, -100.0, 60.0)
+  point_at_place(tab, -100.0, 60.0)
   tab.pointer_down()
   tab.press("ctrl+z")
-  point_at(tab, 90.0, 90.0)
+  point_at_place(tab, 90.0, 90.0)
   tab.pointer_up()
   expect text(tab, ".examples [aria-pressed=true]") == "An easy step"
 }
@@ -125,10 +107,10 @@ test "what's drawn, declared and copied in the middle of a drag is for where the
   given = random_setup(each(9..15))
   tab = open_tall(given)
   (home, foot) = (given.target.point(), given.start.foot())
-  point_at(tab, home.x, home.y)
+  point_at_place(tab, home.x, home.y)
   tab.pointer_down()
   for place in [(home + foot) / 2.0, Point {}, foot] {
-    point_at(tab, place.x, place.y)
+    point_at_place(tab, place.x, place.y)
     held = Target {
       ..given.target,
       forward: leg.to_mm(number(tab.value("Forward"))),
@@ -148,12 +130,12 @@ test "a starting pose that's dragged right round the hip keeps the rules all the
   given = random_setup(each(9..15))
   tab = open_tall(given)
   knee = given.start.points()[1]
-  point_at(tab, knee.x, knee.y)
+  point_at_place(tab, knee.x, knee.y)
   tab.pointer_down()
   var hip_angles = Set<Text>()
   for bearing in [0.0, 90.0, 180.0, 270.0] {
     place = Point.polar(knee.length(), bearing)
-    point_at(tab, place.x, place.y)
+    point_at_place(tab, place.x, place.y)
     hip_angles.add(tab.value("Hip starts at"))
     expect gauges(tab, ".dls")[0] == number(tab.value("Hip starts at"))
     audit(tab, given.start.segments, given.target)
@@ -165,9 +147,9 @@ test "a starting pose that's dragged right round the hip keeps the rules all the
 test "a length that's typed without Enter is taken, and so is the drag that follows it" {
   tab = open_tab("/")
   tab.type("Knee segment length", "91")
-  point_at(tab, 130.0, 170.0)
+  point_at_place(tab, 130.0, 170.0)
   tab.pointer_down()
-  point_at(tab, 60.0, 120.0)
+  point_at_place(tab, 60.0, 120.0)
   tab.pointer_up()
   expect tab.value("Knee segment length") == "91.0" and is_target_near(tab, 60.0, 120.0)
 }
@@ -175,9 +157,9 @@ test "a length that's typed without Enter is taken, and so is the drag that foll
 test "a limit that crosses the other is refused when a drag ends the typing, and the drag works" {
   tab = open_tab("/")
   tab.type("Hip maximum", "-61")
-  point_at(tab, 130.0, 170.0)
+  point_at_place(tab, 130.0, 170.0)
   tab.pointer_down()
-  point_at(tab, 60.0, 120.0)
+  point_at_place(tab, 60.0, 120.0)
   tab.pointer_up()
   expect (tab.value("Hip minimum"), tab.value("Hip maximum")) == ("-60", "90")
   expect refusal(tab, ".joint").contains("the hip’s minimum of -60°")
@@ -188,62 +170,37 @@ test "a limit that crosses the other is refused when a drag ends the typing, and
   expect is_target_near(tab, 60.0, 120.0)
 }
 
-type Grab = target | square | slider
-
-// Drags something 40 pixels to the right, without letting go. Gives the field that it changes.
-fn hold_to_the_right(tab: BrowserTab, grab: Grab, is_finger: Bool) -> Text {
-  (handle, field) = match grab {
-    :target => (css(".ccd .aim"), "Forward")
-    :square => (css(".ccd .bend-0"), "Hip starts at")
-    :slider => ("Knee starts at", "Knee starts at")
-  }
-
-  (box, page) = (tab.bounding_box(handle), tab.bounding_box(css(".page")))
-  (x, y) = (box.x - page.x + box.width / 2.0, box.y - page.y + box.height / 2.0)
-  if is_finger {
-    tab.finger_down(css(".page"), x, y)
-    tab.finger_move(css(".page"), x + 40.0, y)
-  } else {
-    tab.point_at(css(".page"), x, y)
-    tab.pointer_down()
-    tab.point_at(css(".page"), x + 40.0, y)
-  }
-
-  field
-}
-
 test "any drag works straight after typing in any kind of field, and both changes are kept" {
   set_time_limit(120s)
-  (grab, is_finger) = (each(Grab.all), each(false, true))
+  (dragged, pointer) = (each(Draggable.all), each(Pointer.all))
   tab = open_tab("/")
   for (typed, entry) in [("Hip segment length", "95.5"), ("Hip maximum", "80"), ("Down", "160.5")] {
     tab.click("An easy step")
     before = Map.of(["Forward", "Hip starts at", "Knee starts at"], name => (name, tab.value(name)))
     tab.type(typed, entry)
-    dragged = hold_to_the_right(tab, grab, is_finger)
-    if is_finger { tab.finger_up() } else { tab.pointer_up() }
+    press(tab, pointer, dragged.handle, rightward: 40.0)
 
     // Another tab shows only what has taken effect.
     other = open_tab("/")
-    expect other.value(typed) == entry and other.value(dragged) == tab.value(dragged)
-    expect before.get(dragged) is some(was) and number(other.value(dragged)) > number(was) + 10.0
+    expect other.value(typed) == entry and other.value(dragged.field) == tab.value(dragged.field)
+    expect before.get(dragged.field) is some(was)
+      and number(other.value(dragged.field)) > number(was) + 10.0
     other.close()
   }
 }
 
 test "any drag works straight after typing a limit that's refused, and is the only change" {
   set_time_limit(120s)
-  (grab, is_finger) = (each(Grab.all), each(false, true))
+  (dragged, pointer) = (each(Draggable.all), each(Pointer.all))
   tab = open_tab("/")
   tab.type("Knee minimum", "1")
-  dragged = hold_to_the_right(tab, grab, is_finger)
-  if is_finger { tab.finger_up() } else { tab.pointer_up() }
+  press(tab, pointer, dragged.handle, rightward: 40.0)
   expect (tab.value("Knee minimum"), tab.value("Knee maximum")) == ("-140", "0")
   expect refusal(tab, ".joint").contains("the knee’s maximum of 0°")
 
-  after = number(tab.value(dragged))
+  after = number(tab.value(dragged.field))
   tab.click("Undo")
-  expect after > number(tab.value(dragged)) + 10.0 and tab.is_disabled("Undo")
+  expect after > number(tab.value(dragged.field)) + 10.0 and tab.is_disabled("Undo")
   expect text(tab, ".examples [aria-pressed=true]") == "An easy step"
 }
 
@@ -262,19 +219,20 @@ test "a slider whose touch is interrupted doesn't leave an angle that a reload w
 test "any drag that's interrupted is called off, and leaves nothing to undo" {
   set_time_limit(120s)
   tab = open_tab("/")
-  field = hold_to_the_right(tab, each(Grab.all), true)
-  before = open_tab("/").value(field)
-  expect tab.value(field) != before
+  dragged = each(Draggable.all)
+  hold(tab, :finger, dragged.handle, rightward: 40.0)
+  before = open_tab("/").value(dragged.field)
+  expect tab.value(dragged.field) != before
 
   tab.cancel_touch()
-  expect tab.value(field) == before and tab.is_disabled("Undo")
+  expect tab.value(dragged.field) == before and tab.is_disabled("Undo")
   expect text(tab, ".examples [aria-pressed=true]") == "An easy step"
 }
 
 fn press_and_slip(tab: BrowserTab, x: F64, y: F64) {
-  point_at(tab, x, y)
+  point_at_place(tab, x, y)
   tab.pointer_down()
-  point_at(tab, x + 2.0, y - 2.0)
+  point_at_place(tab, x + 2.0, y - 2.0)
   tab.pointer_up()
 }
 
@@ -293,9 +251,9 @@ test "a click on a foothold or its number selects it and edits nothing, even und
 
 test "dragging a foothold that isn't selected selects it, and moves only that one" {
   tab = open_stride()
-  point_at(tab, -60.0, 190.0)
+  point_at_place(tab, -60.0, 190.0)
   tab.pointer_down()
-  point_at(tab, -80.0, 150.0)
+  point_at_place(tab, -80.0, 150.0)
   tab.pointer_up()
   expect selected(tab) == 3 and is_target_near(tab, -80.0, 150.0)
   places = foothold_fields(tab)
@@ -326,9 +284,9 @@ test "a square that's pushed against its limit leaves a foothold following on" {
 
   // Coordinate descent starts there with its knee straight, which is as far as that goes. That
   // square is under the edge of the target's handle.
-  point_at(tab, 15.7, 179.3)
+  point_at_place(tab, 15.7, 179.3)
   tab.pointer_down()
-  point_at(tab, 100.0, 150.0)
+  point_at_place(tab, 100.0, 150.0)
   tab.pointer_up()
   expect text(tab, ".ccd .gauge b") == "5° | 0° | 72°" and tab.is_disabled("Follow on")
 }
@@ -355,18 +313,18 @@ test "a slider that's dragged away and back doesn't leave a pose that a reload w
   tab = open_stride()
   select(tab, 2)
   slider = "Hip starts at"
-  middle = tab.bounding_box(slider).width / 2.0
-  tab.point_at(slider, middle, 8.0)
+  center = middle(tab, slider).x
+  tab.point_at(slider, center, 8.0)
   tab.pointer_down()
   tab.pointer_up()
   halfway = tab.value(slider)
   tab.click("Follow on")
 
   // The thumb is at least squares' 46°, in a range from -60° to 90°.
-  thumb = middle + (2.0 * middle - 16.0) * (46.0 - number(halfway)) / 150.0
+  thumb = center + (2.0 * center - 16.0) * (46.0 - number(halfway)) / 150.0
   tab.point_at(slider, thumb, 8.0)
   tab.pointer_down()
-  for x in [middle, thumb] { tab.point_at(slider, x, 8.0) }
+  for x in [center, thumb] { tab.point_at(slider, x, 8.0) }
   tab.pointer_up()
   expect tab.value(slider) == "46"
 
@@ -376,10 +334,7 @@ test "a slider that's dragged away and back doesn't leave a pose that a reload w
 }
 
 test "a tap on a foothold's number selects it" {
-  tab = open_blank_tab()
-  tab.add_touch_screen()
-  tab.visit("/")
-  tab.resize(390, 800)
+  tab = open_for(:finger, 390, 800)
   tab.click("A stride")
   tab.tap(css(".ccd .tag", text: "3"))
   expect selected(tab) == 3 and text(tab, ".examples [aria-pressed=true]") == "A stride"

@@ -3,11 +3,11 @@ import random
 import test_tabs { BrowserTab, css }
 import ./drawing/camera { Camera }
 import ./drawing/tags
-import ./helpers/fields { enter, foothold_fields, select, selected, sliders }
-import ./helpers/opening { open_with }
-import ./helpers/reading { hip, units_per_mm }
+import ./helpers/fields { enter, foothold_fields, moved_footholds, select, selected, sliders }
+import ./helpers/opening { open_for, open_stride_for, open_with }
+import ./helpers/pointers { Pointer, middle, number_of, pixel, press, ring_of }
+import ./helpers/reading { units_per_mm }
 import ./helpers/stride_table { table_places }
-import ./pressing { Pointer, open_for }
 import ./rules/examples { Example }
 import ./rules/methods { Method }
 import ./rules/point { Point }
@@ -16,52 +16,11 @@ import ./rules/stride { Stride }
 
 with test_tabs
 
-const page = css(".page")
-
-fn open_stride_for(pointer: Pointer) -> BrowserTab {
-  tab = open_for(pointer, 1366, if pointer == :mouse { 768 } else { 1024 })
-  tab.click("A stride")
-  tab
-}
-
-// In pixels from the page's corner.
-fn middle(tab: BrowserTab, target: Str) -> Point {
-  (box, origin) = (tab.bounding_box(target), tab.bounding_box(page))
-  Point { x: box.x - origin.x + box.width / 2.0, y: box.y - origin.y + box.height / 2.0 }
-}
-
-// It's a click if it goes no pixels to the left.
-fn press(tab: BrowserTab, pointer: Pointer, at: Point, leftward: F64 = 0.0) {
-  if pointer == :finger {
-    tab.finger_down(page, at.x, at.y)
-    if leftward > 0.0 { tab.finger_move(page, at.x - leftward, at.y) }
-    tab.finger_up()
-  } else {
-    tab.point_at(page, at.x, at.y)
-    tab.pointer_down()
-    if leftward > 0.0 { tab.point_at(page, at.x - leftward, at.y) }
-    tab.pointer_up()
-  }
-}
-
-fn number_of(foothold: Int) -> Text { css(".dls .tag", text: "{foothold}") }
-fn ring_of(foothold: Int) -> Text { css(".dls .other[title=\"Foothold {foothold}\"]") }
-
-// The footholds that aren't where they were.
-fn moved(tab: BrowserTab, before: [Text]) -> List<Int> {
-  var found = List<Int>()
-  for at, place in foothold_fields(tab) {
-    if place != before[at] { found.push(at + 1) }
-  }
-
-  found
-}
-
 test "a drag of the target after typing its place moves that foothold, from the place typed" {
   tab = open_stride_for(:mouse)
   select(tab, 2)
   tab.type("Forward", "30")
-  press(tab, :mouse, middle(tab, css(".dls .aim")), leftward: 20.0)
+  press(tab, :mouse, css(".dls .aim"), rightward: -20.0)
   expect selected(tab) == 2
   expect foothold_fields(tab) == ["60.0 190.0", "5.7 190.0", "-60.0 190.0", "0.0 160.0"]
 }
@@ -71,8 +30,8 @@ test "a drag of a ring after typing a length moves only its own foothold" {
   tab = open_stride_for(pointer)
   before = foothold_fields(tab)
   tab.type("Hip segment length", "60")
-  press(tab, pointer, middle(tab, ring_of(2)), leftward: 20.0)
-  expect tab.value("Hip segment length") == "60.0" and moved(tab, before) == [2]
+  press(tab, pointer, ring_of(2), rightward: -20.0)
+  expect tab.value("Hip segment length") == "60.0" and moved_footholds(tab, before) == [2]
 }
 
 test "a click on a number after typing selects that foothold for the next entry" {
@@ -81,7 +40,7 @@ test "a click on a number after typing selects that foothold for the next entry"
   select(tab, 2)
   tab.click("Add a foothold")
   tab.type("Forward", "-30")
-  press(tab, pointer, middle(tab, number_of(3)))
+  press(tab, pointer, number_of(3))
   enter(tab, "Down", "170")
   expect foothold_fields(tab)[1..3] == ["0.0 190.0", "-30.0 170.0"]
 }
@@ -124,7 +83,7 @@ test "after any number, a press takes the handle that was seen, and moves it as 
     (number_of(3), 1.0, 3),
   ] {
     begin_typing(tab, field, entry)
-    press(tab, pointer, middle(tab, handle), leftward: leftward)
+    press(tab, pointer, handle, rightward: -leftward)
     expect selected(tab) == foothold and tab.count(css(".toast")) == 0
     var wanted = copy entered
     if leftward > 1.0 { wanted[foothold - 1].x -= leftward * mm_per_pixel }
@@ -133,7 +92,7 @@ test "after any number, a press takes the handle that was seen, and moves it as 
   }
 
   begin_typing(tab, field, entry)
-  press(tab, pointer, middle(tab, css(".dls .bend-0")), leftward: 20.0)
+  press(tab, pointer, css(".dls .bend-0"), rightward: -20.0)
   expect selected(tab) == 2 and table_places(tab) == entered and tab.is_enabled("Follow on")
   expect sliders(tab)[0] < start[0] and sliders(tab)[1..] == start[1..]
 }
@@ -144,11 +103,7 @@ test "after any number, a click on no handle brings the target to the place that
   tab = open_narrow(:mouse)
   begin_typing(tab, field, entry)
   seen = Point { x: 120.0, y: 100.0 }
-  stage = css(".dls .stage")
-  at = (hip(tab) + seen * units_per_mm(tab)) * (tab.bounding_box(stage).width / camera.width)
-  tab.point_at(stage, at.x, at.y)
-  tab.pointer_down()
-  tab.pointer_up()
+  press(tab, :mouse, css(".dls .stage"), at: pixel(tab, seen.x, seen.y))
   expect (table_places(tab)[1] - seen).length() < 2.0
   expect field == "Forward" or tab.value(field) == entry
 }
@@ -164,12 +119,13 @@ test "a number that hides a square takes a click and a drag" {
 
   before = foothold_fields(tab)
   select(tab, 3)
-  press(tab, pointer, middle(tab, number_of(4)))
+  press(tab, pointer, number_of(4))
   expect selected(tab) == 4
 
   select(tab, 3)
-  press(tab, pointer, middle(tab, number_of(4)), leftward: 20.0)
-  expect moved(tab, before) == [4] and tab.texts(css(".stride .origin"))[2] == "Follows on"
+  press(tab, pointer, number_of(4), rightward: -20.0)
+  expect moved_footholds(tab, before) == [4]
+    and tab.texts(css(".stride .origin"))[2] == "Follows on"
 }
 
 // A stride of crowded footholds, in which a number lies over a square of the selected one's pose.
@@ -207,12 +163,12 @@ test "all of a number is its foothold's, whatever lies under it" {
   tag = css(".{crowd.method.name} .tag", text: "{crowd.covering + 1}")
   for bearing in [0.0, 120.0, 240.0] {
     select(tab, crowd.selected + 1)
-    press(tab, pointer, middle(tab, tag) + Point.polar(7.0, bearing))
+    press(tab, pointer, tag, at: middle(tab, tag) + Point.polar(7.0, bearing))
     expect selected(tab) == crowd.covering + 1 and table_places(tab) == before
   }
 
   select(tab, crowd.selected + 1)
-  press(tab, pointer, middle(tab, tag), leftward: 20.0)
+  press(tab, pointer, tag, rightward: -20.0)
   for at, place in table_places(tab) { expect (place != before[at]) == (at == crowd.covering) }
   expect tab.texts(css(".stride .origin")) == origins
 }

@@ -1,6 +1,6 @@
-import test_tabs { BrowserTab, css, open_blank_tab, open_tab, wait }
+import test_tabs { BrowserTab, css, open_tab, wait }
 import ./helpers/fields { enter, enter_every_limit, joints, select }
-import ./helpers/opening { open_with }
+import ./helpers/opening { open_for, open_with }
 import ./helpers/reading { attribute, rounded_places, text }
 import ./rules/examples { Example }
 import ./rules/samples { random_setup, random_stride }
@@ -185,10 +185,7 @@ test "unfolding the servos moves nothing that's in sight on a laptop" {
 }
 
 test "the servos' settings fit a phone, and are large enough for a finger" {
-  tab = open_blank_tab()
-  tab.add_touch_screen()
-  tab.resize(340, 700)
-  tab.visit("/")
+  tab = open_for(:finger, 340, 700)
   for button in ["Add a joint", "Servos"] { tab.tap(button) }
   tab.tap("Toe servo zero")
   tab.type("Toe servo zero", "180")

@@ -2,6 +2,7 @@
 import test_tabs { css, open_tab, role }
 import ./helpers/fields { enter, refusal, settings, unfold_servos }
 import ./helpers/opening { open_mounted }
+import ./helpers/pointers { press }
 import ./helpers/reading { number, text }
 import ./rules/examples { Example }
 
@@ -83,9 +84,7 @@ test "a zero that's typed without Enter is taken, and so is a finger's drag that
   tab.resize(1366, 1200)
   unfold_servos(tab)
   tab.type("Hip servo zero", "90")
-  tab.finger_down(css(".ccd .aim"), 16.0, 16.0)
-  tab.finger_move(css(".ccd .aim"), 56.0, 16.0)
-  tab.finger_up()
+  press(tab, :finger, css(".ccd .aim"), rightward: 40.0)
 
   // Another tab shows only what has taken effect.
   other = open_tab("/")

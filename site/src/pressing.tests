@@ -1,36 +1,12 @@
 // A press that follows a number which was typed without Enter.
-import test_tabs { BoundingBox, BrowserTab, css, open_blank_tab, wait }
+import test_tabs { BoundingBox, BrowserTab, css, wait }
 import ./helpers/copies { copy_from }
 import ./helpers/fields { enter, foothold_fields, refusal, settings, unfold_servos }
+import ./helpers/opening { open_for }
+import ./helpers/pointers { Pointer, press }
+import ./rules/point { Point }
 
 with test_tabs
-
-pub type Pointer = mouse | finger
-
-pub fn open_for(pointer: Pointer, width: Int, height: Int, browser: Str = "tab") -> BrowserTab {
-  tab = open_blank_tab(browser: browser)
-  if pointer == :finger { tab.add_touch_screen() }
-  tab.resize(width, height)
-  tab.visit("/")
-  tab
-}
-
-// Presses the middle of something, and lets go in the same place, whatever is there by then.
-fn press(tab: BrowserTab, pointer: Pointer, target: Str) {
-  box = tab.bounding_box(target)
-  press_at(tab, pointer, target, box.width / 2.0, box.height / 2.0)
-}
-
-fn press_at(tab: BrowserTab, pointer: Pointer, target: Str, x: F64, y: F64) {
-  if pointer == :finger {
-    tab.finger_down(target, x, y)
-    tab.finger_up()
-  } else {
-    tab.point_at(target, x, y)
-    tab.pointer_down()
-    tab.pointer_up()
-  }
-}
 
 // Scrolls down from the top, just far enough to see all of something.
 fn scroll_to_see(tab: BrowserTab, target: Str, window_height: Int) {
@@ -108,10 +84,10 @@ test "a press on a refusal's notice puts it away, and works no control that it h
     ("Tolerance", "Add a foothold"),
   ] {
     enter(tab, field, "999")
-    (notice, control) = (tab.bounding_box(css(".editor [role=alert]")), tab.bounding_box(hidden))
-    (x, y) = (control.x + 8.0, max(control.y, notice.y) + 4.0)
-    expect notice.overlaps(BoundingBox { x, y, width: 1.0, height: 1.0 })
-    press_at(tab, pointer, css(".page"), x, y)
+    (refused, control) = (tab.bounding_box(css(".editor [role=alert]")), tab.bounding_box(hidden))
+    (x, y) = (control.x + 8.0, max(control.y, refused.y) + 4.0)
+    expect refused.overlaps(BoundingBox { x, y, width: 1.0, height: 1.0 })
+    press(tab, pointer, css(".page"), at: Point { x, y })
     expect tab.screen() == before
   }
 }

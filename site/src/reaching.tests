@@ -1,6 +1,8 @@
 import test_tabs { css, open_tab }
 import ./helpers/fields { enter, enter_every_limit }
+import ./helpers/pointers { hold }
 import ./helpers/reading { places, rounded_places, text }
+import ./rules/point { Point }
 
 with test_tabs
 
@@ -36,8 +38,7 @@ test "a target that's out of reach gets the right reason" {
 
 test "the old answer isn't shown for a target that's being dragged" {
   tab = open_tab("/")
-  tab.point_at(css(".dls .stage"), 5.0, 5.0)
-  tab.pointer_down()
+  hold(tab, :mouse, css(".dls .stage"), at: Point { x: 5.0, y: 5.0 })
   expect text(tab, ".reach h2") == "Is it within reach?" and tab.count(css(".solution")) == 0
   tab.pointer_up()
   expect text(tab, ".reach h2") == "The target is out of reach"

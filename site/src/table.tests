@@ -1,8 +1,10 @@
 import test_tabs { css, open_tab }
 import ./helpers/fields { enter, select, selected }
 import ./helpers/opening { bend_second_knee, enter_overhead_stride, open_stride }
+import ./helpers/pointers { hold }
 import ./helpers/reading { text }
 import ./helpers/stride_table { column, expect_example_table, verdicts }
+import ./rules/point { Point }
 
 with test_tabs
 
@@ -80,7 +82,6 @@ test "a verdict is never left over from another leg, tolerance or place" {
   enter(tab, "Tolerance", "20")
   expect verdicts(tab) == "Out of reach | Within reach | Out of reach | Within reach"
 
-  tab.point_at(css(".dls .stage"), 5.0, 5.0)
-  tab.pointer_down()
+  hold(tab, :mouse, css(".dls .stage"), at: Point { x: 5.0, y: 5.0 })
   expect verdicts(tab) == "Not searched yet | Within reach | Out of reach | Within reach"
 }

@@ -3,6 +3,7 @@ import ./helpers/auditing { audit_legs, drawn_joints }
 import ./helpers/copies { copy_stride }
 import ./helpers/fields { enter, select }
 import ./helpers/opening { enter_overhead_stride, open_stride, open_with }
+import ./helpers/pointers { press }
 import ./helpers/reading { attribute, gauges, number, pairs, panels, places, text }
 import ./rules/point { Point }
 import ./rules/samples { random_stride }
@@ -117,10 +118,7 @@ test "a walk pauses playback, and a drag ends the walk" {
   tab.click("Play")
   start_walk(tab)
   expect tab.is_visible("Play")
-  tab.point_at(css(".ccd .aim"), 16.0, 16.0)
-  tab.pointer_down()
-  tab.point_at(css(".ccd .aim"), 40.0, 16.0)
-  tab.pointer_up()
+  press(tab, :mouse, css(".ccd .aim"), rightward: 24.0)
   expect tab.is_visible("Walk") and number(tab.value("Forward")) > 70.0
 }
 

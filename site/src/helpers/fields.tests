@@ -1,6 +1,6 @@
 // Fills in the fields, and reads them back.
 import test_tabs { BrowserTab, css }
-import ./reading { text }
+import ./reading { number, text }
 
 pub const joint_titles: List<Text> = ["Hip", "Knee", "Ankle", "Toe"]
 
@@ -73,4 +73,19 @@ pub fn settings(tab: BrowserTab) -> Text {
       "{if zero.is_empty() { "blank" } else { zero }}{direction}"
     })
     .join(", ")
+}
+
+// A pixel is more than a millimeter.
+pub fn is_target_near(tab: BrowserTab, x: F64, y: F64) -> Bool {
+  number(tab.value("Forward")).is_near(x, 2.0) and number(tab.value("Down")).is_near(y, 2.0)
+}
+
+// The footholds that aren't where they were.
+pub fn moved_footholds(tab: BrowserTab, before: [Text]) -> List<Int> {
+  var found = List<Int>()
+  for at, place in foothold_fields(tab) {
+    if place != before[at] { found.push(at + 1) }
+  }
+
+  found
 }

@@ -3,6 +3,7 @@ import json
 import test_tabs { BrowserTab, open_blank_tab, open_tab }
 import ../rules/setup { Setup }
 import ./fields { enter, enter_zeros, unfold_servos }
+import ./pointers { Pointer }
 import ./reading { headlines }
 
 pub fn open_example(title: Str) -> BrowserTab {
@@ -31,6 +32,21 @@ pub fn open_with(given: Setup) -> BrowserTab {
   tab = open_blank_tab()
   tab.store(:local, "setup", json.encode(given))
   tab.visit("/")
+  tab
+}
+
+pub fn open_for(pointer: Pointer, width: Int, height: Int, browser: Str = "tab") -> BrowserTab {
+  tab = open_blank_tab(browser: browser)
+  if pointer == :finger { tab.add_touch_screen() }
+  tab.resize(width, height)
+  tab.visit("/")
+  tab
+}
+
+// A laptop's window for a mouse, and a tablet's for a finger.
+pub fn open_stride_for(pointer: Pointer) -> BrowserTab {
+  tab = open_for(pointer, 1366, if pointer == :mouse { 768 } else { 1024 })
+  tab.click("A stride")
   tab
 }
 
