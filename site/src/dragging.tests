@@ -1,8 +1,10 @@
+// What a drag does once it has hold of something, and how it ends. What it takes hold of is in
+// picking.tests, and a drag that follows a typed number is in typing.tests.
 import test_tabs { BrowserTab, css, open_blank_tab, open_tab }
 import ./helpers/auditing { audit }
-import ./helpers/fields { enter, foothold_fields, is_target_near, refusal, select, selected }
-import ./helpers/opening { open_for, open_stride, open_with }
-import ./helpers/pointers { Draggable, Pointer, hold, middle, pixel, point_at_place, press, stage }
+import ./helpers/fields { is_target_near, select }
+import ./helpers/opening { open_stride, open_with }
+import ./helpers/pointers { Draggable, hold, middle, pixel, point_at_place, stage }
 import ./helpers/reading { gauges, number, places, rounded_places, text, units_per_mm }
 import ./rules/leg
 import ./rules/point { Point }
@@ -144,66 +146,6 @@ test "a starting pose that's dragged right round the hip keeps the rules all the
   expect hip_angles.size > 1
 }
 
-test "a length that's typed without Enter is taken, and so is the drag that follows it" {
-  tab = open_tab("/")
-  tab.type("Knee segment length", "91")
-  point_at_place(tab, 130.0, 170.0)
-  tab.pointer_down()
-  point_at_place(tab, 60.0, 120.0)
-  tab.pointer_up()
-  expect tab.value("Knee segment length") == "91.0" and is_target_near(tab, 60.0, 120.0)
-}
-
-test "a limit that crosses the other is refused when a drag ends the typing, and the drag works" {
-  tab = open_tab("/")
-  tab.type("Hip maximum", "-61")
-  point_at_place(tab, 130.0, 170.0)
-  tab.pointer_down()
-  point_at_place(tab, 60.0, 120.0)
-  tab.pointer_up()
-  expect (tab.value("Hip minimum"), tab.value("Hip maximum")) == ("-60", "90")
-  expect refusal(tab, ".joint").contains("the hip’s minimum of -60°")
-  expect is_target_near(tab, 60.0, 120.0)
-
-  tab.reload()
-  expect (tab.value("Hip minimum"), tab.value("Hip maximum")) == ("-60", "90")
-  expect is_target_near(tab, 60.0, 120.0)
-}
-
-test "any drag works straight after typing in any kind of field, and both changes are kept" {
-  set_time_limit(120s)
-  (dragged, pointer) = (each(Draggable.all), each(Pointer.all))
-  tab = open_tab("/")
-  for (typed, entry) in [("Hip segment length", "95.5"), ("Hip maximum", "80"), ("Down", "160.5")] {
-    tab.click("An easy step")
-    before = Map.of(["Forward", "Hip starts at", "Knee starts at"], name => (name, tab.value(name)))
-    tab.type(typed, entry)
-    press(tab, pointer, dragged.handle, rightward: 40.0)
-
-    // Another tab shows only what has taken effect.
-    other = open_tab("/")
-    expect other.value(typed) == entry and other.value(dragged.field) == tab.value(dragged.field)
-    expect before.get(dragged.field) is some(was)
-      and number(other.value(dragged.field)) > number(was) + 10.0
-    other.close()
-  }
-}
-
-test "any drag works straight after typing a limit that's refused, and is the only change" {
-  set_time_limit(120s)
-  (dragged, pointer) = (each(Draggable.all), each(Pointer.all))
-  tab = open_tab("/")
-  tab.type("Knee minimum", "1")
-  press(tab, pointer, dragged.handle, rightward: 40.0)
-  expect (tab.value("Knee minimum"), tab.value("Knee maximum")) == ("-140", "0")
-  expect refusal(tab, ".joint").contains("the knee’s maximum of 0°")
-
-  after = number(tab.value(dragged.field))
-  tab.click("Undo")
-  expect after > number(tab.value(dragged.field)) + 10.0 and tab.is_disabled("Undo")
-  expect text(tab, ".examples [aria-pressed=true]") == "An easy step"
-}
-
 test "a slider whose touch is interrupted doesn't leave an angle that a reload would lose" {
   tab = open_tab("/")
   tab.finger_down("Hip starts at", 60.0, 8.0)
@@ -227,37 +169,6 @@ test "any drag that's interrupted is called off, and leaves nothing to undo" {
   tab.cancel_touch()
   expect tab.value(dragged.field) == before and tab.is_disabled("Undo")
   expect text(tab, ".examples [aria-pressed=true]") == "An easy step"
-}
-
-fn press_and_slip(tab: BrowserTab, x: F64, y: F64) {
-  point_at_place(tab, x, y)
-  tab.pointer_down()
-  point_at_place(tab, x + 2.0, y - 2.0)
-  tab.pointer_up()
-}
-
-test "a click on a foothold or its number selects it and edits nothing, even under a square" {
-  tab = open_stride()
-  press_and_slip(tab, -60.0, 190.0)
-  expect selected(tab) == 3
-
-  // The third foothold's starting pose has its foot on the second.
-  press_and_slip(tab, 0.0, 190.0)
-  expect selected(tab) == 2
-  tab.click(css(".dls .tag", text: "4"))
-  expect selected(tab) == 4 and text(tab, ".tag.selected") == "4 | 4"
-  expect text(tab, ".examples [aria-pressed=true]") == "A stride"
-}
-
-test "dragging a foothold that isn't selected selects it, and moves only that one" {
-  tab = open_stride()
-  point_at_place(tab, -60.0, 190.0)
-  tab.pointer_down()
-  point_at_place(tab, -80.0, 150.0)
-  tab.pointer_up()
-  expect selected(tab) == 3 and is_target_near(tab, -80.0, 150.0)
-  places = foothold_fields(tab)
-  expect places[..2] == ["60.0 190.0", "0.0 190.0"] and places[3] == "0.0 160.0"
 }
 
 test "a bend begins from the pose in the view that's dragged, and both methods start from it" {
@@ -291,24 +202,6 @@ test "a square that's pushed against its limit leaves a foothold following on" {
   expect text(tab, ".ccd .gauge b") == "5° | 0° | 72°" and tab.is_disabled("Follow on")
 }
 
-test "each side view shows every foothold, and marks those that its own method misses" {
-  tab = open_stride()
-  tab.click("Remove this foothold")
-  expect text(tab, ".ccd .tag") == "1 | 2 | 3" and text(tab, ".ccd .tag.missed") == "1"
-  expect tab.count(css(".dls .missed")) == 0
-  expect rounded_places(tab, ".ccd .mark.missed .spot", name: "transform") == [(0, 190)]
-
-  select(tab, 2)
-  enter(tab, "Down", "900")
-  select(tab, 1)
-  expect text(tab, ".dls .tag.missed").starts_with("2")
-  for _ in ["wide", "close"] {
-    picture = tab.bounding_box(stage)
-    expect tab.bounding_boxes(css(".ccd .spot")).count(spot => spot.overlaps(picture)) == 3
-    tab.click("Close-up")
-  }
-}
-
 test "a slider that's dragged away and back doesn't leave a pose that a reload would lose" {
   tab = open_stride()
   select(tab, 2)
@@ -331,11 +224,4 @@ test "a slider that's dragged away and back doesn't leave a pose that a reload w
   shown = text(tab, ".stride .origin")
   tab.reload()
   expect text(tab, ".stride .origin") == shown
-}
-
-test "a tap on a foothold's number selects it" {
-  tab = open_for(:finger, 390, 800)
-  tab.click("A stride")
-  tab.tap(css(".ccd .tag", text: "3"))
-  expect selected(tab) == 3 and text(tab, ".examples [aria-pressed=true]") == "A stride"
 }

@@ -1,7 +1,8 @@
 import test_tabs { BrowserTab, css, open_tab }
 import ./helpers/fields { enter, foothold_fields, select, selected, sliders }
 import ./helpers/opening { bend_second_knee, both_straight, open_stride }
-import ./helpers/reading { headlines, text }
+import ./helpers/pointers { stage }
+import ./helpers/reading { headlines, rounded_places, text }
 
 with test_tabs
 
@@ -131,4 +132,22 @@ test "another tab can remove the foothold that's selected" {
   select(other, 4)
   other.click("Remove this foothold")
   expect selected(tab) == 3 and angles(tab) == ["17, -62, 17", "13, -64, 38"]
+}
+
+test "each side view shows every foothold, and marks those that its own method misses" {
+  tab = open_stride()
+  tab.click("Remove this foothold")
+  expect text(tab, ".ccd .tag") == "1 | 2 | 3" and text(tab, ".ccd .tag.missed") == "1"
+  expect tab.count(css(".dls .missed")) == 0
+  expect rounded_places(tab, ".ccd .mark.missed .spot", name: "transform") == [(0, 190)]
+
+  select(tab, 2)
+  enter(tab, "Down", "900")
+  select(tab, 1)
+  expect text(tab, ".dls .tag.missed").starts_with("2")
+  for _ in ["wide", "close"] {
+    picture = tab.bounding_box(stage)
+    expect tab.bounding_boxes(css(".ccd .spot")).count(spot => spot.overlaps(picture)) == 3
+    tab.click("Close-up")
+  }
 }

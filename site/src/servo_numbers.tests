@@ -85,14 +85,6 @@ test "the numbers outlast a reload and an example" {
   expect copy_from(tab, ".dls") == "144, 120, 53"
 }
 
-test "a zero that's typed without Enter is in the copy that follows it" {
-  tab = open_mounted()
-  tab.type("Hip servo zero", "80")
-  expect copy_from(tab, ".reach") == "130, 125, 49"
-  tab.type("Hip servo zero", "70")
-  expect copy_from(tab, ".dls") == "124, 120, 53"
-}
-
 test "the gauges show servo numbers during a walk" {
   tab = open_mounted_stride()
   tab.click("Walk")

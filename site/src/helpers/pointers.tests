@@ -6,6 +6,13 @@ import ./reading { hip, units_per_mm }
 
 pub type Pointer = mouse | finger
 
+const whole_page = css(".page")
+
+fn corner(tab: BrowserTab, target: Str) -> Point {
+  box = tab.bounding_box(target)
+  Point { x: box.x, y: box.y }
+}
+
 // In pixels from something's corner.
 pub fn middle(tab: BrowserTab, target: Str) -> Point {
   box = tab.bounding_box(target)
@@ -20,18 +27,22 @@ pub fn hold(
   at: Point? = none,
   rightward: F64 = 0.0,
 ) {
-  // What's pressed may move, so the slide is measured from the page's corner.
-  page = css(".page")
-  (box, origin) = (tab.bounding_box(target), tab.bounding_box(page))
   from = at else middle(tab, target)
-  to = from + Point { x: box.x - origin.x + rightward, y: box.y - origin.y }
+
+  // What's pressed may move, so the slide's end is measured first, from the page's corner.
+  slide_end: Point? = if rightward == 0.0 {
+    none
+  } else {
+    corner(tab, target) - corner(tab, whole_page) + from + Point { x: rightward }
+  }
+
   if pointer == :finger {
     tab.finger_down(target, from.x, from.y)
-    if rightward != 0.0 { tab.finger_move(page, to.x, to.y) }
+    if slide_end is some(to) { tab.finger_move(whole_page, to.x, to.y) }
   } else {
     tab.point_at(target, from.x, from.y)
     tab.pointer_down()
-    if rightward != 0.0 { tab.point_at(page, to.x, to.y) }
+    if slide_end is some(to) { tab.point_at(whole_page, to.x, to.y) }
   }
 }
 

@@ -2,8 +2,7 @@
 import test_tabs { css, open_tab, role }
 import ./helpers/fields { enter, refusal, settings, unfold_servos }
 import ./helpers/opening { open_mounted }
-import ./helpers/pointers { press }
-import ./helpers/reading { number, text }
+import ./helpers/reading { text }
 import ./rules/examples { Example }
 
 with test_tabs
@@ -77,18 +76,6 @@ test "a new joint has nothing of the one that was removed, and the others keep t
   tab = open_mounted()
   for button in ["Remove the ankle", "Add a joint"] { tab.click(button) }
   expect settings(tab) == "90, 160, blank"
-}
-
-test "a zero that's typed without Enter is taken, and so is a finger's drag that follows it" {
-  tab = open_tab("/")
-  tab.resize(1366, 1200)
-  unfold_servos(tab)
-  tab.type("Hip servo zero", "90")
-  press(tab, :finger, css(".ccd .aim"), rightward: 40.0)
-
-  // Another tab shows only what has taken effect.
-  other = open_tab("/")
-  expect settings(other) == "90, blank, blank" and number(other.value("Forward")) > 140.0
 }
 
 test "a zero that's refused as the servos are folded away still gets its notice" {
