@@ -1,3 +1,4 @@
+// What the page suggests after each way to fail.
 import test_tabs { css, open_tab }
 import ./helpers/fields { enter }
 import ./helpers/opening { open_with }

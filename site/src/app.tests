@@ -1,3 +1,4 @@
+// The page as a whole: its scale, its shortcuts, its widths, and random use.
 import test_tabs { css, open_tab }
 import ./helpers/reading { rounded_places, text, units_per_mm }
 

@@ -1,3 +1,4 @@
+// The Copy buttons and their toasts. Copies of servo numbers are in servo_numbers.tests.
 import test_tabs { css, open_tab }
 import ./helpers/copies { RefusingCopier, copy_stride }
 import ./helpers/fields { enter, select }

@@ -1,5 +1,7 @@
+// Entering a leg and a target. Entries that are refused are in refusals.tests.
 import test_tabs { css, open_tab }
-import ./helpers/fields { enter }
+import ./helpers/copies { ending }
+import ./helpers/fields { enter, fields_of, limits_and_start, refusal }
 import ./helpers/reading { attribute, number, places, rounded_places, text, units_per_mm }
 
 with test_tabs
@@ -42,18 +44,13 @@ test "a tighter limit moves the starting pose inside it, and is drawn" {
   expect (wedge[2] - wedge[3]).bearing().is_near(90.0, 0.1)
 }
 
-test "an entry that makes no sense leaves the leg as it was" {
+test "limits that are beyond the old ones are entered from their far end" {
   tab = open_tab("/")
-  before = rounded_places(tab, ".dls .bones")
-  for entry in ["", "0", "-40", "1001"] { enter(tab, "Hip segment length", entry) }
-  for entry in ["181", "2.5"] { enter(tab, "Hip maximum", entry) }
-  enter(tab, "Tolerance", "0")
-  expect tab.is_visible("Tolerance has to be from 0.1 to 50.0 mm.")
-  enter(tab, "Damping λ", "0")
-  tab.focus("Forward")
-  expect rounded_places(tab, ".dls .bones") == before
-  expect tab.value("Hip segment length") == "90.0" and tab.value("Damping λ") == "30"
-  expect tab.is_visible("Damping λ has to be a whole number from 1 to 1000.")
+  enter(tab, "Knee maximum", "100")
+  enter(tab, "Knee minimum", "10")
+  expect limits_and_start(tab, "Knee") == "10 100 10" and refusal(tab, fields_of("Knee")) == ""
+  expect ending(tab, ".ccd") == "Landed in 96 steps at 16, 43, -21"
+  expect ending(tab, ".dls") == "Landed in 4 steps at 19, 20, 33"
 }
 
 test "a leg can have up to four joints" {

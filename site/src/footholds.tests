@@ -1,3 +1,4 @@
+// Adding, removing and selecting a stride's footholds, and what each one starts from.
 import test_tabs { BrowserTab, css, open_tab }
 import ./helpers/fields { enter, foothold_fields, select, selected, sliders }
 import ./helpers/opening { bend_second_knee, both_straight, open_stride }

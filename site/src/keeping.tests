@@ -1,12 +1,121 @@
-// Makes legs at random from so few lengths that they keep matching each other, and compares the
-// kept ones with a plain model, which tells legs apart by when they were begun.
+// The legs that are kept under "My leg" and "Earlier legs".
 import json
 import random
 import test_tabs { BrowserTab, open_tab, role }
-import ./helpers/fields { enter }
+import ./helpers/copies { copy_from }
+import ./helpers/fields { enter, enter_zeros, kept_legs, leg_in_fields, settings }
+import ./helpers/opening { open_mounted }
+import ./rules/examples { Example }
 import ./rules/shelf { Shelf }
 
 with test_tabs
+
+test "playing with an example doesn't lose the leg that was entered" {
+  tab = open_tab("/")
+  expect tab.is_disabled("My leg")
+  enter(tab, "Knee segment length", "82.5")
+  tab.click("Twitching")
+  enter(tab, "Forward", "40")
+  tab.reload()
+  tab.click("My leg")
+  expect tab.value("Knee segment length") == "82.5" and tab.value("Forward") == "130.0"
+}
+
+test "loosening an example's limit doesn't lose the leg that was entered" {
+  tab = open_tab("/")
+  enter(tab, "Knee segment length", "82.5")
+  entered = leg_in_fields(tab)
+  tab.click("Against the limits")
+  enter(tab, "Knee maximum", "60")
+  tab.reload()
+  expect kept_legs(tab).has(entered)
+}
+
+test "every leg that's made and left for an example can be brought back, and no half-made one is" {
+  set_time_limit(120s)
+  var source = random.new(each(0..4)), left = List<Text>()
+  tabs = [open_tab("/"), open_tab("/")]
+  for round in 0..4 {
+    tab = tabs[source.below(2)]
+    tab.click(Example.all[source.below(Example.all.size)].title)
+    match source.below(4) {
+      0 => tab.click("Add a joint")
+      1 => tab.click("Remove the ankle")
+      2 => enter(tab, "Knee minimum", "-100")
+      else => enter(tab, "Knee segment length", "70")
+    }
+
+    enter(tab, "Hip segment length", "{100 + round}")
+    if source.below(2) == 0 {
+      enter(tab, "Hip maximum", "45")
+      tab.click("Undo")
+    }
+
+    left.push(leg_in_fields(tab))
+    if source.below(2) == 0 { tab.reload() }
+  }
+
+  tabs[0].click("Twitching")
+  tabs[0].reload()
+  expect kept_legs(tabs[0]) == left.reversed()
+}
+
+test "a leg stays kept when the next one is the same for a while" {
+  tab = open_tab("/")
+  enter(tab, "Hip segment length", "100")
+  tab.click("An easy step")
+  enter(tab, "Hip segment length", "100")
+  enter(tab, "Knee segment length", "70")
+  expect kept_legs(tab)
+    == ["100.0 -60 90 70.0 -140 0 45.0 -45 75", "100.0 -60 90 90.0 -140 0 45.0 -45 75"]
+}
+
+test "setting up a right leg keeps the left one" {
+  tab = open_mounted()
+  tab.click("An easy step")
+  enter_zeros(tab, [90, 160, 90])
+  for box in ["Ankle reversed", "Hip reversed"] { tab.click(box) }
+  tab.reload()
+  tab.click("My leg")
+  expect copy_from(tab, ".dls") == "36, 120, 53"
+  tab.click("Earlier legs")
+  tab.click(role(:menuitem))
+  expect copy_from(tab, ".dls") == "144, 120, 53"
+}
+
+test "going from one kept leg to another, and undoing that, keeps both" {
+  tab = open_tab("/")
+  tab.click("Remove the ankle")
+  tab.click("Twitching")
+  enter(tab, "Hip segment length", "70")
+  both = kept_legs(tab)
+  tab.click("Undo")
+  expect both.size == 2 and kept_legs(tab) == both
+
+  tab.click("Earlier legs")
+  expect tab.texts(role(:menuitem))
+    == ["70.0 mm (-30° to 90°), 90.0 mm (-140° to 40°), 45.0 mm (-45° to 45°)"]
+}
+
+test "kept legs that differ only in their servos can be told apart" {
+  tab = open_mounted()
+  for zero in ["80", "70"] {
+    tab.click("An easy step")
+    enter(tab, "Hip servo zero", zero)
+  }
+
+  tab.click("Earlier legs")
+  offered = tab.texts(role(:menuitem))
+  expect offered == [
+    "90.0 mm (-60° to 90°, zero 80), 90.0 mm (-140° to 0°), 45.0 mm (-45° to 75°)",
+    "90.0 mm (-60° to 90°, zero 90), 90.0 mm (-140° to 0°, zero 160), 45.0 mm (-45° to 75°, zero 90, reversed)",
+  ]
+  tab.click(offered[1])
+  expect settings(tab) == "90, 160, 90 reversed"
+}
+
+// The rest make legs at random from so few lengths that they keep matching each other, and compare
+// the kept ones with a plain model, which tells legs apart by when they were begun.
 
 type Act = hip | knee | example | my_leg | earlier_leg | undo | redo | reload
 

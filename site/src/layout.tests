@@ -1,3 +1,4 @@
+// What's in sight, and what holds still, in windows of each size.
 import test_tabs { BrowserTab, css, open_tab, wait }
 import ./helpers/fields { enter, enter_every_limit, joints, select }
 import ./helpers/opening { open_for, open_with }

@@ -1,3 +1,4 @@
+// What the page says and draws of the search.
 import test_tabs { css, open_tab }
 import ./helpers/fields { enter, enter_every_limit }
 import ./helpers/pointers { hold }

@@ -68,13 +68,6 @@ test "reversing does nothing while the zero is blank" {
   expect copy_from(tab, ".dls") == "54, 60, 37"
 }
 
-test "Undo after refused zeros takes back the change before them" {
-  tab = open_mounted()
-  for entry in ["181", "-1", "90.5"] { enter(tab, "Hip servo zero", entry) }
-  tab.click("Undo")
-  expect copy_from(tab, ".dls") == "144, 120, 127"
-}
-
 test "the numbers outlast a reload and an example" {
   tab = open_mounted()
   tab.reload()

@@ -1,3 +1,4 @@
+// Rewinding, stepping and playing, and the chart.
 import test_tabs { BrowserTab, css, open_tab, wait }
 import ./helpers/reading { attribute, number, pairs, places, rounded_places, text }
 

@@ -1,5 +1,5 @@
 // Makes random changes to a stride, and compares the table with a plain model that's written from
-// the ticket's words. The model takes only a single attempt from the rules.
+// README.md's rules for a stride. The model takes only a single attempt from the code.
 import random
 import test_tabs { BrowserTab, css }
 import ./helpers/auditing { audit, miss_of, numbers_out_of_range }

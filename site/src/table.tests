@@ -1,3 +1,4 @@
+// The table of a stride.
 import test_tabs { css, open_tab }
 import ./helpers/fields { enter, select, selected }
 import ./helpers/opening { bend_second_knee, enter_overhead_stride, open_stride }

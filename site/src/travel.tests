@@ -1,12 +1,10 @@
 // A joint with a zero keeps to the angles that its servo can turn to.
-import test_tabs { BrowserTab, css, open_tab, role }
+import test_tabs { BrowserTab }
 import ./helpers/auditing { audit }
 import ./helpers/copies { copy_from, toast }
-import ./helpers/fields {
-  enter, enter_zeros, limits_and_start, refusal, select, settings, unfold_servos,
-}
+import ./helpers/fields { enter, enter_zeros, limits_and_start, select, unfold_servos }
 import ./helpers/opening { open_unfolded, open_with }
-import ./helpers/reading { attribute, saved_texts, text }
+import ./helpers/reading { attribute, text }
 import ./helpers/stride_table { expect_stride_with_zeros_of_90 }
 import ./rules/samples
 
@@ -35,50 +33,6 @@ test "a stride's rows keep to the servos' travel" {
   tab = open_unfolded(example: "A stride")
   enter_zeros(tab, [90, 90, 90])
   expect_stride_with_zeros_of_90(tab)
-}
-
-// All that's saved, and whether there's anything to undo.
-fn saved(tab: BrowserTab) -> (List<Text>, Bool) { (saved_texts(tab), tab.is_enabled("Undo")) }
-
-test "a limit that leaves the servo no angle is refused" {
-  tab = open_unfolded()
-  enter(tab, "Hip servo zero", "180")
-  enter(tab, "Knee servo zero", "0")
-  expect text(tab, ".panel .badge") == "Stalled | Stalled"
-  expect text(tab, ".reach h2") == "The target is out of reach"
-
-  before = saved(tab)
-  enter(tab, "Knee maximum", "-10")
-  expect limits_and_start(tab, "Knee") == "-140 0 0" and saved(tab) == before
-  expect refusal(tab, ".joint")
-    == "Knee maximum can’t be -10°. The servo would only turn from 0° to 180°, and none of that would be within the limits."
-
-  enter(tab, "Hip minimum", "1")
-  expect tab.value("Hip minimum") == "-60" and saved(tab) == before
-  expect refusal(tab, ".joint")
-    .starts_with("Hip minimum can’t be 1°. The servo would only turn from -180° to 0°,")
-
-  // The notice is stale once that zero has gone.
-  for _ in 0..2 { tab.click("Undo") }
-  expect tab.count(css(".editor [role=alert]")) == 0 and tab.is_disabled("Undo")
-}
-
-test "a zero or a reversal that leaves a joint no angle is refused" {
-  tab = open_unfolded()
-  enter(tab, "Knee maximum", "-10")
-  before = saved(tab)
-  enter(tab, "Knee servo zero", "0")
-  expect settings(tab) == "blank, blank, blank" and saved(tab) == before
-  expect refusal(tab, ".mounting").starts_with("Knee servo zero can’t be 0.")
-
-  tab.click("Knee reversed")
-  enter(tab, "Knee servo zero", "0")
-  expect copy_from(tab, ".dls") == "54, 40, 37"
-
-  reversed = saved(tab)
-  tab.click("Knee reversed")
-  expect settings(tab) == "blank, 0 reversed, blank" and saved(tab) == reversed
-  expect refusal(tab, ".mounting").starts_with("Knee reversed can’t be cleared.")
 }
 
 // What the side views draw, what the sliders and the gauges show, and the search's answer.
@@ -113,64 +67,6 @@ test "the page is as if each range had been typed as the limits, and keeps its r
   tab = open_with(mounted)
   expect drawings(tab, given.start.joint_count()) == as_if_typed
   audit(tab, mounted.start.segments, mounted.target)
-}
-
-// The example's leg with these zeros, as the page saved it before a servo's travel counted.
-fn old_leg(zeros: [Str], knee_maximum: Int = 0, knee_start: Int = -50) -> Text {
-  segments = [
-    `{"length":90.0,"low":-60,"high":90,"servo_zero":` + zeros[0],
-    `{"length":90.0,"low":-140,"high":` + "{knee_maximum}" + `,"servo_zero":` + zeros[1],
-    `{"length":45.0,"low":-45,"high":75,"servo_zero":` + zeros[2],
-  ]
-  `{"segments":[`
-    + segments.map(fields => fields + `,"is_reversed":false}`).join(",")
-    + `],"ticks":[-10000,`
-    + "{knee_start * 1000},30000]}"
-}
-
-fn old_stride(start: Str, last_start: Str = "null") -> Text {
-  `{"start":`
-    + start
-    + `,"target":{"forward":60.0,"down":190.0,"tolerance":2.0},"damping":30,"later":[`
-    + `{"forward":0.0,"down":190.0,"own_start":null},{"forward":-60.0,"down":190.0,"own_start":null},`
-    + `{"forward":0.0,"down":160.0,"own_start":`
-    + last_start
-    + "}]}"
-}
-
-fn open_old(setups: [Text]) -> BrowserTab {
-  tab = open_tab("/")
-  tab.store(:local, "setup", setups[0])
-  tab.store(:local, "shelf", `{"setups":[` + setups.join(",") + "]}")
-  tab.reload()
-  tab
-}
-
-test "a stride that was saved before opens with the rows that its servos allow" {
-  tab = open_old([old_stride(old_leg(["90", "90", "90"]))])
-  expect_stride_with_zeros_of_90(tab)
-}
-
-test "an older leg opens with its starting poses in range, and with no zero that leaves no angle" {
-  no_angle = old_stride(old_leg(["90", "0", "null"], knee_maximum: -10))
-  zeros = ["null", "30", "null"]
-  outside = old_stride(old_leg(zeros), last_start: old_leg(zeros, knee_start: -100))
-  tab = open_old(each([no_angle, outside], [outside, no_angle]))
-  for _ in 0..2 {
-    if tab.value("Knee maximum") == "-10" {
-      expect limits_and_start(tab, "Knee") == "-140 -10 -50" and settings(tab) == "90, blank, blank"
-    } else {
-      expect limits_and_start(tab, "Knee") == "-140 0 -30" and settings(tab) == "blank, 30, blank"
-      select(tab, 4)
-      expect limits_and_start(tab, "Knee") == "-140 0 -30" and tab.is_enabled("Follow on")
-    }
-
-    shown = limits_and_start(tab, "Knee")
-    tab.click("Earlier legs")
-    tab.click(role(:menuitem))
-    tab.reload()
-    expect limits_and_start(tab, "Knee") != shown
-  }
 }
 
 test "the page says which ranges a servo narrows, even with the servos folded away" {

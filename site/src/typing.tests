@@ -1,5 +1,5 @@
 // Any press that follows a number which was typed without Enter.
-import test_tabs { BoundingBox, BrowserTab, css, open_tab, wait }
+import test_tabs { BrowserTab, css, open_tab, wait }
 import ./drawing/camera
 import ./helpers/copies { copy_from }
 import ./helpers/fields {
@@ -78,26 +78,6 @@ test "a press that slides off its button is no click, but still enters the numbe
   tab.point_at(css("h1"), 10.0, 10.0)
   tab.pointer_up()
   expect tab.is_visible("The target is out of reach") and tab.count(css(".joint")) == 3
-}
-
-test "a press on a refusal's notice puts it away, and works no control that it hides" {
-  set_time_limit(120s)
-  pointer = each(Pointer.all)
-  tab = open_for(pointer, 960, 2400)
-  unfold_servos(tab)
-  before = tab.screen()
-  for (field, hidden) in [
-    ("Hip servo zero", css(".mounting:nth-of-type(2) .reversed")),
-    ("Knee maximum", "Knee starts at"),
-    ("Tolerance", "Add a foothold"),
-  ] {
-    enter(tab, field, "999")
-    (refused, control) = (tab.bounding_box(css(".editor [role=alert]")), tab.bounding_box(hidden))
-    (x, y) = (control.x + 8.0, max(control.y, refused.y) + 4.0)
-    expect refused.overlaps(BoundingBox { x, y, width: 1.0, height: 1.0 })
-    press(tab, pointer, css(".page"), at: Point { x, y })
-    expect tab.screen() == before
-  }
 }
 
 // Controls of every kind, in orders that leave each one enabled when its turn comes.

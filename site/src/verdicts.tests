@@ -1,3 +1,4 @@
+// What each panel says of a landing or a stall.
 import test_tabs { css, open_tab }
 import ./helpers/auditing { miss_of }
 import ./helpers/copies { clipboard, copy_from, numbers_in }

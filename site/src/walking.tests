@@ -1,3 +1,4 @@
+// Walking a stride.
 import test_tabs { BrowserTab, css, open_tab, wait }
 import ./helpers/auditing { audit_legs, drawn_joints }
 import ./helpers/copies { copy_stride }

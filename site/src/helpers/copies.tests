@@ -33,3 +33,8 @@ pub data RefusingCopier {}
 pub RefusingCopier is Copier {
   fn write(self, _text: Str) -> Copier.write { :refused }
 }
+
+// A panel's headline and its copy, as in "Landed in 9 steps at 54, -40, 37".
+pub fn ending(tab: BrowserTab, panel: Str) -> Text {
+  "{text(tab, "{panel} .remark h3")} at {copy_from(tab, panel)}"
+}

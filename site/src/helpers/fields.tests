@@ -1,5 +1,5 @@
 // Fills in the fields, and reads them back.
-import test_tabs { BrowserTab, css }
+import test_tabs { BrowserTab, css, role }
 import ./reading { number, text }
 
 pub const joint_titles: List<Text> = ["Hip", "Knee", "Ankle", "Toe"]
@@ -88,4 +88,33 @@ pub fn moved_footholds(tab: BrowserTab, before: [Text]) -> List<Int> {
   }
 
   found
+}
+
+// The length and the limits of each joint, as the fields have them.
+pub fn leg_in_fields(tab: BrowserTab) -> Text {
+  joints(tab)
+    .flat_map(
+      joint => ["{joint} segment length", "{joint} minimum", "{joint} maximum"].map(
+        field => tab.value(field)
+      )
+    )
+    .join(" ")
+}
+
+// Brings back each leg that the page has kept.
+pub fn kept_legs(tab: BrowserTab) -> List<Text> {
+  tab.click("My leg")
+  var legs: List<Text> = [leg_in_fields(tab)]
+  if tab.is_disabled("Earlier legs") { return legs }
+
+  tab.click("Earlier legs")
+  offered = tab.texts(role(:menuitem))
+  tab.press("escape")
+  for item in offered {
+    tab.click("Earlier legs")
+    tab.click(item)
+    legs.push(leg_in_fields(tab))
+  }
+
+  legs
 }
