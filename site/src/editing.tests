@@ -81,3 +81,18 @@ test "the tolerance in force is the most tenths of a millimeter that are within 
     expect tab.value("Tolerance") == "{hundredths / 100}.{hundredths / 10 % 10}"
   }
 }
+
+test "a length and a place go to the nearest tenth, and a tolerance goes down to one" {
+  tab = open_tab("/")
+  for (field, entry, shown) in [
+    ("Hip segment length", "82.56", "82.6"),
+    ("Forward", "100.04", "100.0"),
+    ("Tolerance", "1.99", "1.9"),
+  ] {
+    enter(tab, field, entry)
+    expect tab.value(field) == shown
+  }
+
+  expect ending(tab, ".ccd") == "Landed in 9 steps at 19, 0, 64"
+  expect ending(tab, ".dls") == "Landed in 8 steps at 55, -55, 45"
+}

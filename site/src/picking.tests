@@ -8,7 +8,7 @@ import ./helpers/fields {
   enter, foothold_fields, is_target_near, moved_footholds, select, selected,
 }
 import ./helpers/opening { open_for, open_stride, open_stride_for, open_with }
-import ./helpers/pointers { Pointer, middle, number_of, point_at_place, press }
+import ./helpers/pointers { Pointer, middle, number_of, pixel, point_at_place, press, stage }
 import ./helpers/reading { text }
 import ./helpers/stride_table { table_places }
 import ./rules/examples { Example }
@@ -120,4 +120,10 @@ test "all of a number is its foothold's, whatever lies under it" {
   press(tab, pointer, tag, rightward: -20.0)
   for at, place in table_places(tab) { expect (place != before[at]) == (at == crowd.covering) }
   expect tab.texts(css(".stride .origin")) == origins
+}
+
+test "a finger on bare paper takes nothing, since it may be scrolling" {
+  tab = open_for(:finger, 390, 800)
+  press(tab, :finger, stage, at: pixel(tab, 60.0, 60.0))
+  expect foothold_fields(tab) == ["130.0 170.0"] and tab.is_disabled("Undo")
 }

@@ -1,5 +1,5 @@
 // Entries that are refused, and their notices.
-import test_tabs { BoundingBox, BrowserTab, css, open_tab, role }
+import test_tabs { BoundingBox, BrowserTab, css, open_tab, role, wait }
 import ./helpers/copies { copy_from, ending }
 import ./helpers/fields {
   enter, fields_of, joint_titles, limits_and_start, refusal, settings, unfold_servos,
@@ -212,4 +212,13 @@ test "a press on a refusal's notice puts it away, and works no control that it h
     press(tab, pointer, css(".page"), at: Point { x, y })
     expect tab.screen() == before
   }
+}
+
+test "a notice goes by itself after six seconds" {
+  tab = open_tab("/")
+  enter(tab, "Knee minimum", "140")
+  wait(5s)
+  expect refusal(tab, fields_of("Knee")).starts_with("Knee minimum can’t be")
+  wait(2s)
+  expect refusal(tab, fields_of("Knee")) == "" and tab.is_disabled("Undo")
 }

@@ -1,8 +1,10 @@
 // Reloads, other tabs, Undo and Redo. What earlier versions saved is in older_saves.tests.
 import json
 import test_tabs { open_tab }
-import ./helpers/fields { enter, kept_legs }
+import ./helpers/fields { enter, foothold_fields, kept_legs }
+import ./helpers/opening { open_stride_with_offered_start }
 import ./helpers/reading { text }
+import ./helpers/stride_table { expect_stride_with_knee_zero_of_70 }
 import ./rules/examples { Example }
 import ./rules/shelf { Shelf }
 
@@ -52,4 +54,27 @@ test "the page still works when nothing can be saved" {
   tab.set_storage_full(true)
   tab.click("Straight knee")
   expect text(tab, ".panel .badge") == "Stalled | Stalled"
+}
+
+// The very text that the page saves for `open_stride_with_offered_start` with a knee zero of 70.
+const saved_setup = `{"start":{"stet_version":2,"segments":[{"length":90.0,"low":-60,"high":90,"servo_zero":90,"is_reversed":false},{"length":90.0,"low":-140,"high":0,"servo_zero":70,"is_reversed":false},{"length":45.0,"low":-45,"high":75,"servo_zero":90,"is_reversed":false}],"ticks":[-10000,-50000,30000]},"target":{"forward":60.0,"down":190.0,"tolerance":2.0},"damping":30,"later":[{"forward":0.0,"down":190.0},{"forward":-60.0,"down":190.0},{"forward":0.0,"down":160.0,"own_start":{"stet_version":2,"segments":[{"length":90.0,"low":-60,"high":90,"servo_zero":90,"is_reversed":false},{"length":90.0,"low":-140,"high":0,"servo_zero":70,"is_reversed":false},{"length":45.0,"low":-45,"high":75,"servo_zero":90,"is_reversed":false}],"ticks":[53000,-70000,-40000]}}]}`
+const saved_shelf = `{"setups":[` + saved_setup + "]}"
+
+test "a stride and the kept legs are saved as just this text" {
+  tab = open_stride_with_offered_start()
+  enter(tab, "Knee servo zero", "70")
+  expect tab.stored(:local, "setup") == saved_setup and tab.stored(:local, "shelf") == saved_shelf
+}
+
+test "a saved stride opens with its rows and its starting poses, and is kept" {
+  tab = open_tab("/")
+  tab.store(:local, "setup", saved_setup)
+  tab.store(:local, "shelf", saved_shelf)
+  tab.reload()
+  expect_stride_with_knee_zero_of_70(tab)
+
+  tab.click("An easy step")
+  expect foothold_fields(tab) == ["130.0 170.0"]
+  tab.click("My leg")
+  expect_stride_with_knee_zero_of_70(tab)
 }

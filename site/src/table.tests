@@ -86,3 +86,12 @@ test "a verdict is never left over from another leg, tolerance or place" {
   hold(tab, :mouse, css(".dls .stage"), at: Point { x: 5.0, y: 5.0 })
   expect verdicts(tab) == "Not searched yet | Within reach | Out of reach | Within reach"
 }
+
+test "the damping changes only least squares' rows, and doesn't make the leg my own" {
+  tab = open_stride()
+  enter(tab, "Damping λ", "80")
+  expect column(tab, ".by-ccd .angles") == "5, 0, 72 | 33, -41, -45 | 17, -62, 17 | 41, -96, 75"
+  expect column(tab, ".by-dls .angles") == "42, -58, 49 | 32, -70, 48 | 12, -63, 41 | 48, -99, 56"
+  expect column(tab, ".summary.dls p") == "Lands 4 of 4. Largest turn 41°."
+  expect tab.is_disabled("My leg")
+}

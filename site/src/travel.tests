@@ -1,11 +1,11 @@
 // A joint with a zero keeps to the angles that its servo can turn to.
-import test_tabs { BrowserTab }
+import test_tabs { BrowserTab, css }
 import ./helpers/auditing { audit }
-import ./helpers/copies { copy_from, toast }
+import ./helpers/copies { copy_from, copy_stride, ending, toast }
 import ./helpers/fields { enter, enter_zeros, limits_and_start, select, unfold_servos }
-import ./helpers/opening { open_unfolded, open_with }
+import ./helpers/opening { open_stride_with_offered_start, open_unfolded, open_with }
 import ./helpers/reading { attribute, text }
-import ./helpers/stride_table { expect_stride_with_zeros_of_90 }
+import ./helpers/stride_table { expect_stride_with_knee_zero_of_70, expect_stride_with_zeros_of_90 }
 import ./rules/samples
 
 with test_tabs
@@ -104,4 +104,41 @@ test "a step, a stall and the search blame a servo only where it's the servo tha
     tab.type("Step shown", "1")
     expect text(tab, ".ccd .detail").ends_with("but {stop} at 0°.")
   }
+}
+
+test "a zero that narrows a range moves a later foothold's own starting pose inside it" {
+  tab = open_stride_with_offered_start()
+  expect tab.texts(css(".summary p")).count(summary => summary.starts_with("Lands 4 of 4.")) == 2
+  expect copy_stride(tab, "dls").ends_with("\n143, 16, 50")
+
+  enter(tab, "Knee servo zero", "70")
+  expect tab.value("Knee starts at") == "-70"
+  expect_stride_with_knee_zero_of_70(tab)
+}
+
+test "a limit inside the servo's travel holds the joint, and the servo does again once it's eased" {
+  tab = open_unfolded()
+  enter(tab, "Knee servo zero", "30")
+  enter(tab, "Knee minimum", "-20")
+  expect text(tab, ".narrowed") == "" and tab.value("Knee starts at") == "-20"
+  expect ending(tab, ".dls") == "Landed in 6 steps at 34, 19, 53"
+
+  enter(tab, "Knee minimum", "-100")
+  expect text(tab, ".narrowed") == "The knee’s servo holds it to -30° to 0°."
+  expect tab.value("Knee starts at") == "-20"
+  expect ending(tab, ".dls") == "Landed in 8 steps at 38, 13, 51"
+}
+
+test "a new joint keeps to its servo's travel, which reversing turns round" {
+  tab = open_unfolded()
+  tab.click("Add a joint")
+  enter(tab, "Toe servo zero", "20")
+  expect text(tab, ".narrowed") == "The toe’s servo holds it to -20° to 60°."
+  expect (copy_from(tab, ".ccd"), copy_from(tab, ".dls")) == ("14, 0, 75, 29", "67, -82, 63, 37")
+  expect text(tab, ".panel .badge") == "Landed | Landed"
+
+  tab.click("Toe reversed")
+  expect text(tab, ".narrowed") == "The toe’s servo holds it to -60° to 20°."
+  expect (copy_from(tab, ".ccd"), copy_from(tab, ".dls")) == ("14, 0, 75, 12", "68, -83, 64, 8")
+  expect text(tab, ".panel .badge") == "Landed | Landed"
 }

@@ -3,7 +3,7 @@ import test_tabs { BrowserTab, css, open_tab, wait }
 import ./helpers/auditing { audit_legs, drawn_joints }
 import ./helpers/copies { copy_stride }
 import ./helpers/fields { enter, select }
-import ./helpers/opening { enter_overhead_stride, open_stride, open_with }
+import ./helpers/opening { enter_overhead_stride, open_for, open_stride, open_with }
 import ./helpers/pointers { press }
 import ./helpers/reading { attribute, gauges, number, pairs, panels, places, text }
 import ./rules/point { Point }
@@ -152,4 +152,18 @@ test "a random stride's walk keeps its lengths and limits, and the gauges follow
       }
     }
   }
+}
+
+test "Enter stops a walk that a finger started, and starts it again" {
+  tab = open_for(:finger, 390, 800)
+  for button in ["A stride", "Walk"] { tab.tap(button) }
+  tab.press_in("Stop", "enter")
+  expect tab.is_focused("Walk") and tab.count(css(".path")) == 0
+  tab.press("enter")
+  expect tab.is_visible("Stop") and tab.count(css(".path")) == 2
+
+  // The last press was on "Stop", which doesn't hold a key back.
+  tab.tap("Stop")
+  tab.press_in("Walk", "enter")
+  expect tab.is_visible("Stop")
 }

@@ -2,7 +2,7 @@
 import json
 import test_tabs { BrowserTab, open_blank_tab, open_tab }
 import ../rules/setup { Setup }
-import ./fields { enter, enter_zeros, unfold_servos }
+import ./fields { enter, enter_zeros, select, unfold_servos }
 import ./pointers { Pointer }
 import ./reading { headlines }
 
@@ -74,4 +74,13 @@ pub fn enter_overhead_stride(tab: BrowserTab) {
   tab.click("Add a foothold")
   enter(tab, "Forward", "-31.3")
   tab.type("Hip starts at", "-170")
+}
+
+// "A stride" with zeros of 90, whose last foothold is selected and starts from the search's pose.
+pub fn open_stride_with_offered_start() -> BrowserTab {
+  tab = open_stride()
+  enter_zeros(tab, [90, 90, 90])
+  select(tab, 4)
+  tab.click("Start from this pose")
+  tab
 }

@@ -46,3 +46,13 @@ pub fn expect_stride_with_zeros_of_90(tab: BrowserTab) {
   expect copy_stride(tab, "dls") == "136, 27, 135\n125, 17, 134\n103, 26, 128\n130, 0, 165"
   expect toast(tab) == "warning: Copied 4 rows. They miss foothold 4. ×"
 }
+
+// The stride of `open_stride_with_offered_start`, once its knee has a zero of 70.
+pub fn expect_stride_with_knee_zero_of_70(tab: BrowserTab) {
+  expect column(tab, ".origin") == "Its own | Follows on | Follows on | Its own"
+  expect column(tab, ".by-ccd .angles") == "5, 0, 72 | 33, -41, -45 | 17, -62, 17 | 51, -70, -45"
+  expect column(tab, ".by-dls .angles") == "45, -62, 45 | 32, -70, 49 | 11, -62, 42 | 52, -70, -45"
+  expect column(tab, ".summary.dls p") == "Lands 3 of 4. Largest turn 90°."
+  expect copy_stride(tab, "dls") == "135, 8, 135\n122, 0, 139\n101, 8, 132\n142, 0, 45"
+  expect toast(tab) == "warning: Copied 4 rows. They miss foothold 4. ×"
+}
