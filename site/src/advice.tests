@@ -57,7 +57,7 @@ fn aimed(
   tolerance: Tolerance,
   damping: Damping,
 ) -> Setup {
-  Setup { ..example.setup(), target: Target { forward, down, tolerance }, damping }
+  Setup(example.setup().first_start(), Target { forward, down, tolerance }, damping)
 }
 
 // A way to fail and its advice, with one setup that's within reach and one that isn't.

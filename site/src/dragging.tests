@@ -108,30 +108,30 @@ test "what's drawn, declared and copied in the middle of a drag is for where the
   set_time_limit(120s)
   given = random_setup(each(9..15))
   tab = open_tall(given)
-  (home, foot) = (given.target.point(), given.start.foot())
+  (home, foot) = (given.target_at(0).point(), given.first_start().foot())
   point_at_place(tab, home.x, home.y)
   tab.pointer_down()
   for place in [(home + foot) / 2.0, Point {}, foot] {
     point_at_place(tab, place.x, place.y)
     held = Target {
-      ..given.target,
+      ..given.target_at(0),
       forward: leg.to_mm(number(tab.value("Forward"))),
       down: leg.to_mm(number(tab.value("Down"))),
     }
 
     expect (held.point() - place).length() * units_per_mm(tab) < 3.0
-    audit(tab, given.start.segments, held)
+    audit(tab, given.segments, held)
   }
 
   tab.press("escape")
-  audit(tab, given.start.segments, given.target)
+  audit(tab, given.segments, given.target_at(0))
 }
 
 test "a starting pose that's dragged right round the hip keeps the rules all the way" {
   set_time_limit(120s)
   given = random_setup(each(9..15))
   tab = open_tall(given)
-  knee = given.start.points()[1]
+  knee = given.first_start().points()[1]
   point_at_place(tab, knee.x, knee.y)
   tab.pointer_down()
   var hip_angles = Set<Text>()
@@ -140,7 +140,7 @@ test "a starting pose that's dragged right round the hip keeps the rules all the
     point_at_place(tab, place.x, place.y)
     hip_angles.add(tab.value("Hip starts at"))
     expect gauges(tab, ".dls")[0] == number(tab.value("Hip starts at"))
-    audit(tab, given.start.segments, given.target)
+    audit(tab, given.segments, given.target_at(0))
   }
 
   expect hip_angles.size > 1

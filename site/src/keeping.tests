@@ -203,8 +203,8 @@ fn kept_lengths(tab: BrowserTab) -> Set<Lengths> {
   saved = tab.stored(:local, "shelf") else return Set<Lengths>()
   shelf = json.try_decode<Shelf>(saved) else panic("the shelf can't be read")
   Set.of(shelf.setups.map(kept => Lengths {
-    hip: kept.start.segments[0].length.units / 10,
-    knee: kept.start.segments[1].length.units / 10,
+    hip: kept.segments[0].length.units / 10,
+    knee: kept.segments[1].length.units / 10,
   }))
 }
 

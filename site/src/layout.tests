@@ -66,11 +66,11 @@ test "any leg of up to three joints has its answer in sight, and its side views 
   stages = tab.bounding_boxes(css(".stage"))
 
   // The words change with the step and with the verdict, and a drag can't have the picture move.
-  for down in ["{given.target.down}", "-5000"] {
+  for down in ["{given.target_at(0).down}", "-5000"] {
     enter(tab, "Down", down)
     for step in first_and_last_steps(tab) {
       tab.type("Step shown", step)
-      expect_answer_in_sight(tab, given.start.joint_count())
+      expect_answer_in_sight(tab, given.joint_count())
       expect tab.bounding_boxes(css(".stage")) == stages
     }
   }
@@ -141,13 +141,13 @@ test "the answer at any foothold is in sight, and selecting or walking doesn't m
   stages = tab.bounding_boxes(css(".stage"))
   for number in 1..=given.foothold_count() {
     select(tab, number)
-    expect_answer_in_sight(tab, given.start.joint_count())
+    expect_answer_in_sight(tab, given.joint_count())
     expect tab.bounding_boxes(css(".stage")) == stages
   }
 
   tab.click("Walk")
   expect tab.bounding_boxes(css(".stage")) == stages
-  expect_in_sight(tab, ".gauge", 2 * given.start.joint_count())
+  expect_in_sight(tab, ".gauge", 2 * given.joint_count())
 }
 
 test "the examples and the playback controls each keep to one line on a small laptop" {

@@ -91,7 +91,7 @@ fn random_crowd(seed: Int) -> Crowd {
 
     (chosen, method) = (source.below(4), Method.all[source.below(2)])
     spots = given.targets().map(aim => aim.point())
-    framing = Camera(given.start.segments, spots)
+    framing = Camera(given.segments, spots)
     squares = Stride(given, method).attempts[chosen].start
       .points()[1..]
       .map(place => framing.to_picture(place))

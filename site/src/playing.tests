@@ -17,7 +17,7 @@ fn step_and_last(tab: BrowserTab) -> (Int, Int) {
   (numbers[0], numbers[1])
 }
 
-fn audit_setup(tab: BrowserTab, given: Setup) { audit(tab, given.start.segments, given.target) }
+fn audit_setup(tab: BrowserTab, given: Setup) { audit(tab, given.segments, given.target_at(0)) }
 
 // Scrubs to the steps on either side of a frame. Their gauges may be half a degree off.
 fn expect_between_steps(tab: BrowserTab, frame: Frame) {
@@ -39,7 +39,7 @@ fn watch(tab: BrowserTab, given: Setup) {
   tab.press("r")
   audit_setup(tab, given)
   for panel in panels {
-    expect gauges(tab, panel) == given.start.ticks.map(ticks => F64(ticks) / 1000.0)
+    expect gauges(tab, panel) == given.first_start().ticks.map(ticks => F64(ticks) / 1000.0)
   }
 
   if tab.is_disabled("Play") {

@@ -96,7 +96,7 @@ test "any limit that crosses the other changes nothing, and the notice names the
   tab.press_in("Close-up", "r")
   before = snapshot(tab)
 
-  for at, segment in given.start.segments {
+  for at, segment in given.segments {
     title = joint_titles[at]
     for (field, entry, obstacle) in [
       ("minimum", segment.high + 1, "maximum of {segment.high}°"),
@@ -116,7 +116,7 @@ test "any limit that crosses the other changes nothing, and the notice names the
   tab.click("Redo")
   expect tab.value("Hip segment length") == "72.0"
   for _ in 0..2 { tab.click("Undo") }
-  expect tab.value("Hip segment length") == "{given.start.segments[0].length}"
+  expect tab.value("Hip segment length") == "{given.segments[0].length}"
   expect tab.is_disabled("Undo")
 }
 

@@ -20,7 +20,7 @@ type Foothold { forward: Int, down: Int, own: List<Int>? = none }
 
 // It starts as the example's stride.
 type Plan {
-  segments: List<Segment> = Example.stride.setup().start.segments,
+  segments: List<Segment> = Example.stride.setup().segments,
   footholds: List<Foothold> = [
     Foothold { forward: 60, down: 190, own: [-10, -50, 30] },
     Foothold { forward: 0, down: 190 },

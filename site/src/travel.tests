@@ -61,12 +61,11 @@ test "the page is as if each range had been typed as the limits, and keeps its r
   seed = each(0..6)
   given = samples.random_stride(seed)
   mounted = samples.with_random_servos(given, seed)
-  as_if_typed =
-    drawings(open_with(samples.with_ranges_typed(given, mounted)), given.start.joint_count())
+  as_if_typed = drawings(open_with(samples.with_ranges_typed(given, mounted)), given.joint_count())
 
   tab = open_with(mounted)
-  expect drawings(tab, given.start.joint_count()) == as_if_typed
-  audit(tab, mounted.start.segments, mounted.target)
+  expect drawings(tab, given.joint_count()) == as_if_typed
+  audit(tab, mounted.segments, mounted.target_at(0))
 }
 
 test "the page says which ranges a servo narrows, even with the servos folded away" {

@@ -145,7 +145,7 @@ test "a random stride's walk keeps its lengths and limits, and the gauges follow
   for _ in 0..6 {
     wait(850ms)
     for panel in panels {
-      audit_legs(tab, panel, given.start.segments)
+      audit_legs(tab, panel, given.segments)
       shown = gauges(tab, panel)
       for joint, drawn in drawn_joints(tab, "{panel} .bones") {
         expect drawn.is_within(shown[joint] - 0.5, shown[joint] + 0.5)

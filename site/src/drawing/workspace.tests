@@ -9,7 +9,7 @@ fn is_reachable(segments: [Segment], place: Point, tolerance: Tolerance) -> Bool
 }
 
 test "the shading agrees with the search" {
-  segments = each(Example.easy_step, Example.against_limits).setup().start.segments
+  segments = each(Example.easy_step, Example.against_limits).setup().segments
   region = Workspace(segments)
   for ring in 0..ring_count by 8 {
     radius = (F64(ring) + 0.5) * region.ring_width

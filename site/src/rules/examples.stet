@@ -1,7 +1,7 @@
 // Setups that each show one thing that can happen to a leg.
 import ./leg { Leg, Segment }
 import ./methods { Damping }
-import ./setup { LaterFoothold, Setup }
+import ./setup { Foothold, Setup }
 import ./target { Offset, Target, Tolerance }
 
 pub table Example  | title: Str {
@@ -34,18 +34,25 @@ pub fn Example.setup(self) -> Setup {
     :lost_in_rounding => reaching(walker, [-10, -50, 30], 120.0, 160.0, tolerance: 0.3)
     :twitching => reaching(loose_kneed, [30, -60, 20], 170.0, 190.0, damping: 5)
     :stride => Setup {
-      ..reaching(walker, [-10, -50, 30], 60.0, 190.0),
-      later: [
-        LaterFoothold { forward: 0.0, down: 190.0 },
-        LaterFoothold { forward: -60.0, down: 190.0 },
-        LaterFoothold { forward: 0.0, down: 160.0 },
+      segments: walker,
+      footholds: [
+        Foothold {
+          forward: 60.0,
+          down: 190.0,
+          own_start: Leg.from_degrees(walker, [-10, -50, 30]),
+        },
+        Foothold { forward: 0.0, down: 190.0 },
+        Foothold { forward: -60.0, down: 190.0 },
+        Foothold { forward: 0.0, down: 160.0 },
       ],
+      tolerance: 2.0,
+      damping: 30,
     }
   }
 }
 
 pub fn has_example_leg(given: Setup) -> Bool {
-  Example.all.any(example => example.setup().start.segments == given.start.segments)
+  Example.all.any(example => example.setup().segments == given.segments)
 }
 
 fn reaching(
@@ -56,9 +63,5 @@ fn reaching(
   tolerance: Tolerance = 2.0,
   damping: Damping = 30,
 ) -> Setup {
-  Setup {
-    start: Leg.from_degrees(segments, angles),
-    target: Target { forward, down, tolerance },
-    damping,
-  }
+  Setup(Leg.from_degrees(segments, angles), Target { forward, down, tolerance }, damping)
 }

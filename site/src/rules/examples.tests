@@ -17,6 +17,6 @@ test "each example ends as its title says" {
 
 test "only the twitching leg's target is really out of reach" (example: Example) {
   given = example.setup()
-  finding = search.find_pose(given.start.segments, given.target)
+  finding = search.find_pose(given.segments, given.target_at(0))
   expect if example == :twitching { finding == :unreachable } else { finding is :reachable(_) }
 }

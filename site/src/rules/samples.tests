@@ -1,7 +1,7 @@
 // Legs and setups for the tests.
 import random
 import ./leg { Leg, Mm, Segment }
-import ./setup { LaterFoothold, Setup }
+import ./setup { Foothold, Setup }
 import ./target { Target }
 
 pub const thigh = Segment { length: 100.0, low: -90, high: 90 }
@@ -58,30 +58,30 @@ pub fn random_setup(seed: Int) -> Setup {
 
   foot = random_pose(edit source, segments).foot()
   tolerance = Mm.units(draw(edit source, 1, 100))
-  Setup {
-    start: random_pose(edit source, segments),
-    target: Target { forward: leg.to_mm(foot.x), down: leg.to_mm(foot.y), tolerance },
-    damping: draw(edit source, 1, 1000),
-  }
+  Setup(
+    random_pose(edit source, segments),
+    Target { forward: leg.to_mm(foot.x), down: leg.to_mm(foot.y), tolerance },
+    draw(edit source, 1, 1000),
+  )
 }
 
 // The same, with one to eleven more footholds. Some are beyond the leg's reach, and some have their
 // own starting pose.
 pub fn random_stride(seed: Int) -> Setup {
   first = random_setup(seed)
-  var source = random.new(seed + 1000), later = List<LaterFoothold>()
+  var source = random.new(seed + 1000), footholds = first.footholds
   for _ in 0..draw(edit source, 1, 11) {
     stretch = if source.below(4) == 0 { 1.2 } else { 1.0 }
-    place = random_pose(edit source, first.start.segments).foot() * stretch
-    pose = random_pose(edit source, first.start.segments)
-    later.push(LaterFoothold {
+    place = random_pose(edit source, first.segments).foot() * stretch
+    pose = random_pose(edit source, first.segments)
+    footholds.push(Foothold {
       forward: leg.to_mm(place.x),
       down: leg.to_mm(place.y),
       own_start: if source.below(4) == 0 { pose } else { none },
     })
   }
 
-  Setup { ..first, later }
+  Setup { ..first, footholds }
 }
 
 // The angles within a joint's limits whose servo numbers are from 0 to 180, found one by one.
@@ -99,7 +99,7 @@ pub fn usable_angles(low: Int, high: Int, zero: leg.ServoNumber?, is_reversed: B
 // Gives each joint random servo settings, apart from those that are refused.
 pub fn with_random_servos(given: Setup, seed: Int) -> Setup {
   var source = random.new(seed + 2000), mounted = given
-  for joint in 0..given.start.joint_count() {
+  for joint in 0..given.joint_count() {
     mounted = mounted.with_reversed(joint, source.below(2) == 0) else mounted
     mounted = mounted.with_servo_zero(joint, draw(edit source, 0, 180)) else mounted
   }
@@ -110,7 +110,7 @@ pub fn with_random_servos(given: Setup, seed: Int) -> Setup {
 // Types the ranges of `mounted` as the limits of a setup that has no servo settings.
 pub fn with_ranges_typed(given: Setup, mounted: Setup) -> Setup {
   var typed = given
-  for joint, segment in mounted.start.segments {
+  for joint, segment in mounted.segments {
     angles = usable_angles(segment.low, segment.high, segment.servo_zero, segment.is_reversed)
     typed = typed.with_low_limit(joint, angles[0])?.with_high_limit(joint, angles[angles.size - 1])
       else panic("a range is within its limits")

@@ -4,41 +4,60 @@ import json { Json }
 import ./leg { Degrees, Leg, Length, Segment, ServoNumber, stopping_place, travel }
 import ./methods { Damping }
 import ./point { Point }
+import ./saved_setup { SavedSetup }
 import ./target { Offset, Target, Tolerance }
 
 pub const most_footholds = 12
 
-// A foothold after the first. Without a starting pose of its own, it follows on from the one
-// before.
-pub data LaterFoothold { forward: Offset, down: Offset, own_start: Leg? = none }
-pub LaterFoothold is Json
+// A place for the foot. Without a starting pose of its own, it follows on from the one before.
+pub data Foothold { forward: Offset, down: Offset, own_start: Leg? = none }
+pub Foothold is Json
 
-fn LaterFoothold.fits(self, first: Leg) -> Bool {
-  if @own_start is some(pose) { pose.segments == first.segments } else { true }
+pub fn Foothold.fits(self, segments: [Segment]) -> Bool {
+  if @own_start is some(pose) { pose.segments == segments } else { true }
 }
 
-// `start` and `target` are the first foothold's, and the later ones share its leg and tolerance.
-pub data Setup { start: Leg, target: Target, damping: Damping, later: List<LaterFoothold> = [] }
-  where later.size < most_footholds and later.all(foothold => foothold.fits(start))
+// `segments` is the leg. The first foothold has none to follow on from, so it has its own pose.
+pub data Setup {
+  segments: List<Segment>,
+  footholds: List<Foothold>,
+  tolerance: Tolerance,
+  damping: Damping,
+}
+  where 1 <= footholds.size <= most_footholds
+    and footholds[0].own_start is not none
+    and footholds.all(foothold => foothold.fits(segments))
 
-pub Setup is Json { is_saved = true }
+pub Setup is StandIn {
+  fn stand_in(self) -> SavedSetup { SavedSetup(self) }
+  fn from_stand_in(take value: SavedSetup) -> Setup? { value.opened() }
+}
 
 const new_segment = Segment { length: 40.0, low: -60, high: 60 }
 
-pub fn Setup.foothold_count(self) -> Size { @later.size + 1 }
+// A setup with one foothold.
+pub fn Setup.new(start: Leg, target: Target, damping: Damping) -> Setup {
+  only = Foothold { forward: target.forward, down: target.down, own_start: start }
+  Setup { segments: start.segments, footholds: [only], tolerance: target.tolerance, damping }
+}
+
+pub fn Setup.joint_count(self) -> Int { @segments.size }
+pub fn Setup.foothold_count(self) -> Size { @footholds.size }
 
 pub fn Setup.target_at(self, foothold: Size) -> Target {
-  if foothold == 0 { return @target }
-  Target { ..@target, forward: @later[foothold - 1].forward, down: @later[foothold - 1].down }
+  Foothold { forward, down, .. } = @footholds[foothold]
+  Target { forward, down, tolerance: @tolerance }
 }
 
 pub fn Setup.targets(self) -> List<Target> {
   List.filled_by(@foothold_count(), foothold => @target_at(foothold))
 }
 
-// Returns none for a foothold that follows on, which the first never does.
-pub fn Setup.own_start(self, foothold: Size) -> Leg? {
-  if foothold == 0 { @start } else { @later[foothold - 1].own_start }
+// Returns none for a foothold that follows on.
+pub fn Setup.own_start(self, foothold: Size) -> Leg? { @footholds[foothold].own_start }
+
+pub fn Setup.first_start(self) -> Leg {
+  @own_start(0) else panic("the first foothold has its own starting pose")
 }
 
 pub fn Setup.with_tolerance(self, tolerance: Tolerance) -> Setup {
@@ -48,7 +67,7 @@ pub fn Setup.with_tolerance(self, tolerance: Tolerance) -> Setup {
       and result.own_start(foothold) == @own_start(foothold)
   }
 
-  Setup { ..self, target: Target { ..@target, tolerance } }
+  Setup { ..self, tolerance }
 }
 
 // Changes to the leg
@@ -74,24 +93,31 @@ spec fn keeps_angles(was: Leg, now: Leg) -> Bool {
   }
 }
 
+// Whether a joint has the same angle in each starting pose of two setups.
+spec fn starts_alike(joint: Int, one: Setup, other: Setup) -> Bool {
+  every foothold in 0..one.foothold_count() {
+    if one.own_start(foothold) is some(pose) {
+      other.own_start(foothold) is some(others) and others.ticks[joint] == pose.ticks[joint]
+    }
+  }
+}
+
 // Whether two setups are the same, apart from one joint's segment and starting angles.
 spec fn differ_only_at(joint: Int, one: Setup, other: Setup) -> Bool {
   is_refitted(one, other)
-    and one.target == other.target
-    and one.start.joint_count() == other.start.joint_count()
-    and every kept in 0..one.start.joint_count() {
+    and one.joint_count() == other.joint_count()
+    and every kept in 0..one.joint_count() {
       kept == joint
-        or (one.start.segments[kept] == other.start.segments[kept]
-          and one.start.ticks[kept] == other.start.ticks[kept])
+        or (one.segments[kept] == other.segments[kept] and starts_alike(kept, one, other))
     }
 }
 
 pub fn Setup.with_length(self, joint: Int, length: Length) -> Setup {
   claim differ_only_at(joint, self, result)
-  claim result.start.segments[joint] == Segment { ..@start.segments[joint], length }
-  claim result.start.ticks == @start.ticks
+  claim result.segments[joint] == Segment { ..@segments[joint], length }
+  claim starts_alike(joint, self, result)
 
-  @with_segment(joint, Segment { ..@start.segments[joint], length })
+  @with_segment(joint, Segment { ..@segments[joint], length })
 }
 
 // Whether these settings leave a joint any angle: one within its limits that a number turns it to.
@@ -103,102 +129,99 @@ spec fn leaves_an_angle(low: Int, high: Int, servo_zero: ServoNumber?, is_revers
 
 // Each of these four returns none for an entry that would leave the joint no angle.
 pub fn Setup.with_low_limit(self, joint: Int, low: Degrees) -> Setup? {
-  spec was = @start.segments[joint]
+  spec was = @segments[joint]
   claim (result is not none) == leaves_an_angle(low, was.high, was.servo_zero, was.is_reversed)
   claim if result is some(next) { differ_only_at(joint, self, next) }
-  claim if result is some(next) { next.start.segments[joint].high == was.high }
+  claim if result is some(next) { next.segments[joint].high == was.high }
   claim if result is some(next) {
-    now = next.start.segments[joint]
+    now = next.segments[joint]
     now == Segment { ..was, low }
-      and next.start.ticks[joint] == stopping_place(now, @start.ticks[joint])
+      and next.first_start().ticks[joint] == stopping_place(now, @first_start().ticks[joint])
   }
 
-  segment = @start.segments[joint]
+  segment = @segments[joint]
   if low > segment.highest() { return none }
   @with_segment(joint, Segment { ..segment, low })
 }
 
 pub fn Setup.with_high_limit(self, joint: Int, high: Degrees) -> Setup? {
-  spec was = @start.segments[joint]
+  spec was = @segments[joint]
   claim (result is not none) == leaves_an_angle(was.low, high, was.servo_zero, was.is_reversed)
   claim if result is some(next) { differ_only_at(joint, self, next) }
-  claim if result is some(next) { next.start.segments[joint].low == was.low }
+  claim if result is some(next) { next.segments[joint].low == was.low }
   claim if result is some(next) {
-    now = next.start.segments[joint]
+    now = next.segments[joint]
     now == Segment { ..was, high }
-      and next.start.ticks[joint] == stopping_place(now, @start.ticks[joint])
+      and next.first_start().ticks[joint] == stopping_place(now, @first_start().ticks[joint])
   }
 
-  segment = @start.segments[joint]
+  segment = @segments[joint]
   if high < segment.lowest() { return none }
   @with_segment(joint, Segment { ..segment, high })
 }
 
 pub fn Setup.with_servo_zero(self, joint: Int, servo_zero: ServoNumber?) -> Setup? {
-  spec was = @start.segments[joint]
+  spec was = @segments[joint]
   claim (result is not none) == leaves_an_angle(was.low, was.high, servo_zero, was.is_reversed)
   claim if result is some(next) { differ_only_at(joint, self, next) }
-  claim if result is some(next) { next.start.segments[joint] == Segment { ..was, servo_zero } }
+  claim if result is some(next) { next.segments[joint] == Segment { ..was, servo_zero } }
 
-  segment = @start.segments[joint]
+  segment = @segments[joint]
   if not travel(servo_zero, segment.is_reversed).meets(segment.low, segment.high) { return none }
   @with_segment(joint, Segment { ..segment, servo_zero })
 }
 
 pub fn Setup.with_reversed(self, joint: Int, is_reversed: Bool) -> Setup? {
-  spec was = @start.segments[joint]
+  spec was = @segments[joint]
   claim (result is not none) == leaves_an_angle(was.low, was.high, was.servo_zero, is_reversed)
   claim if result is some(next) { differ_only_at(joint, self, next) }
-  claim if result is some(next) { next.start.segments[joint] == Segment { ..was, is_reversed } }
+  claim if result is some(next) { next.segments[joint] == Segment { ..was, is_reversed } }
 
-  segment = @start.segments[joint]
+  segment = @segments[joint]
   if not travel(segment.servo_zero, is_reversed).meets(segment.low, segment.high) { return none }
   @with_segment(joint, Segment { ..segment, is_reversed })
 }
 
 fn Setup.with_segment(self, joint: Int, segment: Segment) -> Setup {
-  var segments = copy @start.segments
+  var segments = copy @segments
   segments[joint] = segment
   @with_segments(segments)
 }
 
 fn Setup.with_segments(self, segments: [Segment]) -> Setup {
-  claim result.start.segments == segments and is_refitted(self, result)
+  claim result.segments == segments and is_refitted(self, result)
 
-  later = @later.map(foothold => LaterFoothold {
+  footholds = @footholds.map(foothold => Foothold {
     ..foothold,
     own_start: foothold.own_start.map(pose => refitted(pose, segments)),
   })
 
-  Setup { ..self, start: refitted(@start, segments), later }
+  Setup { ..self, segments, footholds }
 }
 
 fn refitted(pose: Leg, segments: [Segment]) -> Leg {
   Leg(segments, List.filled_by(segments.size, joint => pose.ticks.get(joint) else 0))
 }
 
-// Whether two setups are the same, apart from a joint at the end of the longer one's leg.
+// Whether the longer setup's leg is the shorter one's, in the same poses, with a joint at its end.
 spec fn has_one_more_joint(longer: Setup, shorter: Setup) -> Bool {
-  count = shorter.start.joint_count()
-  longer.target == shorter.target
-    and longer.damping == shorter.damping
-    and longer.start.joint_count() == count + 1
-    and longer.start.segments[..count] == shorter.start.segments
-    and longer.start.ticks[..count] == shorter.start.ticks
+  count = shorter.joint_count()
+  longer.joint_count() == count + 1
+    and longer.segments[..count] == shorter.segments
+    and every joint in 0..count { starts_alike(joint, shorter, longer) }
 }
 
 pub fn Setup.with_extra_segment(self) -> Setup {
   claim has_one_more_joint(result, self) and is_refitted(self, result)
-  claim result.start.segments[@start.joint_count()]
-    is Segment { servo_zero: none, is_reversed: false, .. }
+  claim result.segments[@joint_count()] is Segment { servo_zero: none, is_reversed: false, .. }
 
-  @with_segments(@start.segments + [new_segment])
+  @with_segments(@segments + [new_segment])
 }
 
 pub fn Setup.without_last_segment(self) -> Setup {
   claim has_one_more_joint(self, result) and is_refitted(self, result)
 
-  @with_segments(@start.segments[..@start.joint_count() - 1])
+  @with_segments(@segments[..@joint_count() - 1])
 }
 
 // Changes to a foothold
@@ -210,13 +233,13 @@ pub spec fn is_same_foothold(one: Setup, in_one: Size, other: Setup, in_other: S
 }
 
 spec fn share_leg_and_damping(one: Setup, other: Setup) -> Bool {
-  one.start.segments == other.start.segments and one.damping == other.damping
+  one.segments == other.segments and one.damping == other.damping
 }
 
 // Whether two setups are the same, apart from one foothold's place and starting pose.
 pub spec fn differ_only_at_foothold(foothold: Size, one: Setup, other: Setup) -> Bool {
   share_leg_and_damping(one, other)
-    and one.target.tolerance == other.target.tolerance
+    and one.tolerance == other.tolerance
     and one.foothold_count() == other.foothold_count()
     and every kept in 0..one.foothold_count() {
       kept == foothold or is_same_foothold(one, kept, other, kept)
@@ -225,31 +248,26 @@ pub spec fn differ_only_at_foothold(foothold: Size, one: Setup, other: Setup) ->
 
 pub fn Setup.with_place(self, foothold: Size, forward: Offset, down: Offset) -> Setup {
   claim differ_only_at_foothold(foothold, self, result)
-  claim result.target_at(foothold) == Target { forward, down, tolerance: @target.tolerance }
+  claim result.target_at(foothold) == Target { forward, down, tolerance: @tolerance }
   claim result.own_start(foothold) == @own_start(foothold)
 
-  if foothold == 0 {
-    return Setup { ..self, target: Target { ..@target, forward, down } }
-  }
-
-  @with_later(foothold, LaterFoothold { ..@later[foothold - 1], forward, down })
+  @with_foothold(foothold, Foothold { ..@footholds[foothold], forward, down })
 }
 
 pub fn Setup.with_target_at(self, foothold: Size, place: Point) -> Setup {
   claim differ_only_at_foothold(foothold, self, result)
   claim result.own_start(foothold) == @own_start(foothold)
 
-  moved = @target.moved_to(place)
+  moved = @target_at(foothold).moved_to(place)
   @with_place(foothold, moved.forward, moved.down)
 }
 
 pub fn Setup.with_start(self, foothold: Size, pose: Leg) -> Setup {
-  require pose.segments == @start.segments
+  require pose.segments == @segments
   claim differ_only_at_foothold(foothold, self, result)
   claim result.target_at(foothold) == @target_at(foothold) and result.own_start(foothold) == pose
 
-  if foothold == 0 { return Setup { ..self, start: pose } }
-  @with_later(foothold, LaterFoothold { ..@later[foothold - 1], own_start: pose })
+  @with_foothold(foothold, Foothold { ..@footholds[foothold], own_start: pose })
 }
 
 pub fn Setup.following_on(self, foothold: Size) -> Setup {
@@ -257,13 +275,13 @@ pub fn Setup.following_on(self, foothold: Size) -> Setup {
   claim differ_only_at_foothold(foothold, self, result)
   claim result.target_at(foothold) == @target_at(foothold) and result.own_start(foothold) is none
 
-  @with_later(foothold, LaterFoothold { ..@later[foothold - 1], own_start: none })
+  @with_foothold(foothold, Foothold { ..@footholds[foothold], own_start: none })
 }
 
-fn Setup.with_later(self, foothold: Size, changed: LaterFoothold) -> Setup {
-  var later = copy @later
-  later[foothold - 1] = changed
-  Setup { ..self, later }
+fn Setup.with_foothold(self, foothold: Size, changed: Foothold) -> Setup {
+  var footholds = copy @footholds
+  footholds[foothold] = changed
+  Setup { ..self, footholds }
 }
 
 // The new foothold is in the same place, and follows on.
@@ -276,10 +294,9 @@ pub fn Setup.with_foothold_after(self, foothold: Size) -> Setup {
     is_same_foothold(self, kept, result, if kept <= foothold { kept } else { kept + 1 })
   }
 
-  place = @target_at(foothold)
-  var later = copy @later
-  later.insert(foothold, LaterFoothold { forward: place.forward, down: place.down })
-  Setup { ..self, later }
+  var footholds = copy @footholds
+  footholds.insert(foothold + 1, Foothold { ..@footholds[foothold], own_start: none })
+  Setup { ..self, footholds }
 }
 
 // If it's the first, the next inherits its starting pose, unless that has its own.
@@ -288,20 +305,15 @@ pub fn Setup.without_foothold(self, foothold: Size) -> Setup {
   claim share_leg_and_damping(self, result) and result.foothold_count() == @foothold_count() - 1
   claim every kept in 0..result.foothold_count() {
     if foothold == 0 and kept == 0 {
-      result.target == @target_at(1) and result.start == (@own_start(1) else @start)
+      result.target_at(0) == @target_at(1)
+        and result.first_start() == (@own_start(1) else @first_start())
     } else {
       is_same_foothold(self, if kept < foothold { kept } else { kept + 1 }, result, kept)
     }
   }
 
-  if foothold == 0 {
-    return Setup {
-      ..self,
-      start: @own_start(1) else @start,
-      target: @target_at(1),
-      later: @later[1..],
-    }
-  }
-
-  Setup { ..self, later: @later[..foothold - 1] + @later[foothold..] }
+  var footholds = copy @footholds
+  removed = footholds.remove(foothold)
+  if footholds[0].own_start is none { footholds[0].own_start = removed.own_start }
+  Setup { ..self, footholds }
 }

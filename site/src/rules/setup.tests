@@ -1,45 +1,44 @@
 import json
 import ./samples { simple_leg }
 
-const sample = Setup {
-  start: simple_leg(90, -40),
-  target: Target { forward: 0.0, down: 150.0, tolerance: 2.0 },
-  damping: 20,
-}
+const sample = Setup(simple_leg(90, -40), Target { forward: 0.0, down: 150.0, tolerance: 2.0 }, 20)
 
 test "a limit pushes the starting angle ahead of it, as far as the other limit and no further" {
-  raised = sample.with_low_limit(1, 0)?.start else panic("equal limits were refused")
+  raised = sample.with_low_limit(1, 0)?.first_start() else panic("equal limits were refused")
   expect (raised.segments[1].low, raised.segments[1].high, raised.ticks[1]) == (0, 0, 0)
 
-  lowered = sample.with_high_limit(1, -150)?.start else panic("equal limits were refused")
+  lowered = sample.with_high_limit(1, -150)?.first_start() else panic("equal limits were refused")
   expect (lowered.segments[1].low, lowered.ticks[1]) == (-150, -150_000)
 
   expect sample.with_low_limit(1, 1) is none and sample.with_high_limit(1, -151) is none
 }
 
 test "adding a segment and removing it changes nothing" {
-  expect sample.with_extra_segment().start.ticks == [90_000, -40_000, 0]
+  expect sample.with_extra_segment().first_start().ticks == [90_000, -40_000, 0]
   expect sample.with_extra_segment().without_last_segment() == sample
 }
 
 test "a segment is aimed from its own joint, and stops at the nearer limit" {
   // The knee is at (100, 0).
-  expect sample.start.with_segment_aimed(1, Point { x: 100.0, y: 500.0 }) == simple_leg(90, -90)
-  expect sample.start.with_segment_aimed(1, Point { x: 150.0, y: -10.0 }) == simple_leg(90, 0)
-  expect sample.start.with_segment_aimed(1, Point { x: 50.0, y: -10.0 }) == simple_leg(90, -150)
+  expect sample.first_start().with_segment_aimed(1, Point { x: 100.0, y: 500.0 })
+    == simple_leg(90, -90)
+  expect sample.first_start().with_segment_aimed(1, Point { x: 150.0, y: -10.0 })
+    == simple_leg(90, 0)
+  expect sample.first_start().with_segment_aimed(1, Point { x: 50.0, y: -10.0 })
+    == simple_leg(90, -150)
 }
 
 test "a target goes to the nearest tenth of a millimeter, and no further than can be typed" {
   moved = sample.with_target_at(0, Point { x: -12.36, y: 9000.0 })
-  expect moved.target == Target { forward: -12.4, down: 5000.0, tolerance: 2.0 }
+  expect moved.target_at(0) == Target { forward: -12.4, down: 5000.0, tolerance: 2.0 }
 }
 
 // The second foothold follows on, and the third has its own starting pose.
 const three = Setup {
   ..sample,
-  later: [
-    LaterFoothold { forward: 10.0, down: 140.0 },
-    LaterFoothold { forward: 20.0, down: 130.0, own_start: simple_leg(5, -100) },
+  footholds: sample.footholds + [
+    Foothold { forward: 10.0, down: 140.0 },
+    Foothold { forward: 20.0, down: 130.0, own_start: simple_leg(5, -100) },
   ],
 }
 
@@ -54,13 +53,13 @@ test "a foothold is added after another, in the same place, and follows on" {
 
 test "a foothold that becomes the first inherits the starting pose, unless it has its own" {
   two = three.without_foothold(0)
-  expect forwards(two) == [10.0, 20.0] and two.start == sample.start
-  expect two.without_foothold(0).start == simple_leg(5, -100)
+  expect forwards(two) == [10.0, 20.0] and two.first_start() == sample.first_start()
+  expect two.without_foothold(0).first_start() == simple_leg(5, -100)
 }
 
 test "a change to the leg applies to every starting pose" {
   raised = three.with_low_limit(1, -60) else panic("the limit was refused")
-  expect raised.start.ticks == [90_000, -40_000] and raised.own_start(1) is none
+  expect raised.first_start().ticks == [90_000, -40_000] and raised.own_start(1) is none
   expect raised.own_start(2)?.ticks == [5000, -60_000]
   expect three.with_extra_segment().own_start(2)?.ticks == [5000, -100_000, 0]
   expect three.with_extra_segment().without_last_segment() == three
@@ -84,8 +83,8 @@ test "a servo's settings reach every starting pose, and outlast a change to its 
     else panic("it was refused")
   limited = mounted.with_low_limit(1, -120)?.with_high_limit(1, -5) else panic("it was refused")
   knee = Segment { length: 70.0, low: -120, high: -5, servo_zero: 160, is_reversed: true }
-  expect limited.start.segments == [samples.thigh, knee]
-  expect limited.own_start(2)?.segments == limited.start.segments
+  expect limited.segments == [samples.thigh, knee]
+  expect limited.own_start(2)?.segments == limited.segments
 }
 
 test "a saved zero of 0 isn't blank, and one that no servo has is refused" {

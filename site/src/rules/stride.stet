@@ -20,7 +20,7 @@ pub fn Stride.new(given: Setup, method: Method) -> Stride {
     run.method == method
       and run.target == given.target_at(foothold)
       and run.damping == given.damping
-      and run.start.segments == given.start.segments
+      and run.start.segments == given.segments
   }
 
   claim every run in result.attempts { run == Attempt(method, run.start, run.target, run.damping) }
@@ -35,7 +35,7 @@ pub fn Stride.new(given: Setup, method: Method) -> Stride {
 
   var attempts = List<Attempt>()
   for foothold in 0..given.foothold_count() {
-    invariant every run in attempts { run.start.segments == given.start.segments }
+    invariant every run in attempts { run.start.segments == given.segments }
 
     start = given.own_start(foothold) else servos.rounded(attempts[foothold - 1].end)
     attempts.push(Attempt(method, start, given.target_at(foothold), given.damping))

@@ -44,9 +44,8 @@ test "a stride is what solving its footholds singly gives, with each row pasted 
   (given, method) = (random_stride(each(0..24)), each(Method.all))
   var pasted = List<List<Int>>()
   for foothold, aim in given.targets() {
-    start =
-      given.own_start(foothold) else Leg.from_degrees(given.start.segments, pasted[foothold - 1])
-    single = Stride(Setup { start, target: aim, damping: given.damping }, method)
+    start = given.own_start(foothold) else Leg.from_degrees(given.segments, pasted[foothold - 1])
+    single = Stride(Setup(start, aim, given.damping), method)
     pasted.push(single.row(0))
   }
 

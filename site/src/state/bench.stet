@@ -42,7 +42,7 @@ pub live strides = stride.for_each_method(@current)
 
 // Selecting isn't an edit, so it's neither saved nor undone. Undo may take away the one chosen.
 var chosen: Size = 0
-pub live selected: Size = min(@chosen, @current.later.size)
+pub live selected: Size = min(@chosen, @current.foothold_count() - 1)
 
 pub live target = @current.target_at(@selected)
 pub live attempts = @strides.map(plan => plan.attempts[@selected])
@@ -56,7 +56,7 @@ pub var is_close_up = false
 pub live framing = if @is_close_up {
   Camera.close_up(stride.for_each_method(@settled).flat_map(places_visited))
 } else {
-  Camera(@settled.start.segments, @settled.targets().map(aim => aim.point()))
+  Camera(@settled.segments, @settled.targets().map(aim => aim.point()))
 }
 
 fn places_visited(plan: Stride) -> List<Point> {

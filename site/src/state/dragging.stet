@@ -36,7 +36,7 @@ pub fn position(part: Part) -> Point {
 // place, it's the target, and then a square.
 fn nearest_part(method: Method, pointer: Point) -> Part {
   var handles = List<(Part, Point)>()
-  for joint in 0..bench.current.start.joint_count() {
+  for joint in 0..bench.current.joint_count() {
     handles.push((:segment(method, joint), position(:segment(method, joint))))
   }
 

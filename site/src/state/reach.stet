@@ -6,7 +6,7 @@ import ../rules/target { Target }
 import ./bench
 
 // A search can take too long to repeat at every move of a drag, so it waits for the drop.
-live segments = bench.settled.start.segments
+live segments = bench.settled.segments
 live targets = bench.settled.targets()
 live target = @targets[bench.selected]
 
@@ -45,8 +45,7 @@ task search_the_rest {
 }
 
 // It's none while the page shows something other than what was searched.
-pub live finding: Finding? = if bench.current.start.segments == @segments
-    and bench.target == @target {
+pub live finding: Finding? = if bench.current.segments == @segments and bench.target == @target {
   @searched
 } else {
   none
@@ -54,7 +53,7 @@ pub live finding: Finding? = if bench.current.start.segments == @segments
 
 pub fn finding_at(foothold: Size) -> Finding? {
   if foothold == bench.selected { return @finding }
-  recall(bench.current.start.segments, bench.current.target_at(foothold))
+  recall(bench.current.segments, bench.current.target_at(foothold))
 }
 
 pub live solution: Leg? = if @finding is some(:reachable(angles)) {

@@ -23,14 +23,14 @@ pub view Editor() {
 }
 
 view LegFields() {
-  live count = bench.current.start.joint_count()
+  live count = bench.current.joint_count()
 
   <section>
     <h2>"Leg"</h2>
     <p>
       "At 0° the hip points straight down, and any other joint is straight. Positive is counterclockwise."
     </p>
-    for joint, segment in bench.current.start.segments key joint {
+    for joint, segment in bench.current.segments key joint {
       <JointFields
         joint={joint}
         segment={segment}
@@ -247,13 +247,13 @@ view ServoFields() {
       <p>
         "A zero is the number that puts its joint at 0°. Copies add the angle to it, or subtract that if the servo is reversed. Leave it blank to copy just the angle."
       </p>
-      for joint, segment in bench.current.start.segments key joint {
+      for joint, segment in bench.current.segments key joint {
         <Mounting joint={joint} segment={segment}/>
       }
     </details>
     // Folding the fields away enters what was typed in one, which may be refused.
     <div class="when-folded">
-      for joint in 0..bench.current.start.joint_count() {
+      for joint in 0..bench.current.joint_count() {
         <number_field.Notice name={zero_field(joint)}/>
       }
     </div>

@@ -29,7 +29,7 @@ pub view Handles(method: Method, children: view()) {
         on.pointerdown={@hit = :handle(:foothold(foothold))}
       />
     }
-    for joint in 0..bench.current.start.joint_count() {
+    for joint in 0..bench.current.joint_count() {
       <Handle
         at={dragging.position(:segment(method, joint))}
         class="bend bend-{joint}"

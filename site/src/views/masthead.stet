@@ -48,7 +48,7 @@ view EarlierLegs() {
     for place, kept in bench.own key place {
       if place == 0 { continue }
       <menus.MenuItem on.click={bench.open(kept)}>
-        <span class="dimensions">{words.dimensions(kept.start.segments)}</span>
+        <span class="dimensions">{words.dimensions(kept.segments)}</span>
       </menus.MenuItem>
     }
   </menus.Menu>

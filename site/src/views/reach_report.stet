@@ -1,7 +1,7 @@
 // Says whether the target can be reached at all.
 import icons { Icon }
 import ../drawing/words
-import ../rules/leg { Leg }
+import ../rules/leg { Leg, Segment }
 import ../rules/servos
 import ../rules/stretch
 import ../rules/target { Target }
@@ -25,7 +25,7 @@ pub view ReachReport() {
       some(:reachable(_)) => if reach.solution is some(pose) {
         <Reachable pose={pose} aim={bench.target}/>
       }
-      some(:unreachable) => <Unreachable start={bench.current.start} aim={bench.target}/>
+      some(:unreachable) => <Unreachable segments={bench.current.segments} aim={bench.target}/>
       some(:undecided) => <Verdict headline="Reach is undecided">
         "The search stopped before it had covered every pose, so there may still be one that lands."
       </Verdict>
@@ -47,15 +47,15 @@ view Reachable(pose: Leg, aim: Target) {
   </div>
 }
 
-view Unreachable(start: Leg, aim: Target) {
-  live length = start.segments.sum(segment => leg.to_float(segment.length))
+view Unreachable(segments: List<Segment>, aim: Target) {
+  live length = segments.sum(segment => leg.to_float(segment.length))
   live distance = aim.point().length()
 
   <Verdict headline="The target is out of reach" class="no">
     "A separate search ruled out every whole-degree pose within the limits"
-    if start.segments.any(segment => segment.is_narrowed()) { " and the servos’ travel" }
+    if segments.any(segment => segment.is_narrowed()) { " and the servos’ travel" }
     ". "
-    if stretch.is_too_far(start.segments, aim) {
+    if stretch.is_too_far(segments, aim) {
       "The leg is {words.distance(@length)} long, and the target is {words.distance(@distance)} from the hip."
     } else {
       "None of those poses comes within {aim.tolerance} mm of it."
