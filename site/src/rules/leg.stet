@@ -3,6 +3,7 @@
 // A positive angle turns counterclockwise, which swings a hanging leg forward.
 import json { Json }
 import ./point { Point, shortest_turn }
+import ./saved_leg { LegV1 }
 
 pub const fewest_segments = 2
 pub const most_segments = 4
@@ -80,36 +81,7 @@ pub type Leg { pub readonly segments: List<Segment>, pub readonly ticks: List<In
 
 pub Leg is Json {
   version = 2
-  fn upgrade(take old: LegV1) -> Leg { Leg(old.segments.map(upgraded), old.ticks) }
-}
-
-// A leg as it was saved while only the typed limits held its joints.
-type LegV1 { segments: List<SegmentV1>, ticks: List<Int> }
-  claim fewest_segments <= @segments.size <= most_segments
-  claim @ticks.size == @segments.size
-  claim every joint in 0..@segments.size { @segments[joint].allows(@ticks[joint]) }
-
-pub LegV1 is Json
-
-data SegmentV1 {
-  length: Length,
-  low: Degrees,
-  high: Degrees,
-  servo_zero: ServoNumber? = none,
-  is_reversed: Bool = false,
-} where low <= high
-
-pub SegmentV1 is Json
-
-fn SegmentV1.allows(self, ticks: Int) -> Bool {
-  @low * ticks_per_degree <= ticks <= @high * ticks_per_degree
-}
-
-// A zero that would leave its joint no angle opens blank.
-fn upgraded(saved: SegmentV1) -> Segment {
-  SegmentV1 { length, low, high, servo_zero, is_reversed } = saved
-  has_angle = travel(servo_zero, is_reversed).meets(low, high)
-  Segment { length, low, high, servo_zero: if has_angle { servo_zero } else { none }, is_reversed }
+  fn upgrade(take old: LegV1) -> Leg { old.opened() }
 }
 
 // A joint that's asked to go past an end of its range stops there.
