@@ -1,5 +1,6 @@
 // How the page writes names and numbers.
 import ../rules/leg { Mm, Segment }
+import ../rules/range_entry { RangeEntry, Refusal }
 import ../rules/target { Target }
 
 const joint_titles: List<Text> = ["Hip", "Knee", "Ankle", "Toe"]
@@ -35,6 +36,25 @@ pub fn dimensions(segments: [Segment]) -> Text {
 fn mounting(segment: Segment) -> Text {
   zero = if segment.servo_zero is some(number) { ", zero {number}" } else { "" }
   if segment.is_reversed { "{zero}, reversed" } else { zero }
+}
+
+// It carries on from the name of the entry's field, to make a sentence.
+pub fn refusal(joint: Int, entry: RangeEntry, why: Refusal) -> Text {
+  match why {
+    :above_maximum(high) =>
+      "can’t be above the {joint_name(joint)}’s maximum of {high}°. Change that one first."
+    :below_minimum(low) =>
+      "can’t be below the {joint_name(joint)}’s minimum of {low}°. Change that one first."
+    :outside_travel(travel) => "can’t be {entered(entry)}. The servo would only turn from {travel.lowest}° to {travel.highest}°, and none of that would be within the limits."
+  }
+}
+
+fn entered(entry: RangeEntry) -> Text {
+  match entry {
+    :minimum(angle) | :maximum(angle) => "{angle}°"
+    :servo_zero(zero) => "{zero else panic("a blank zero is never refused")}"
+    :reversed(is_ticked) => if is_ticked { "ticked" } else { "cleared" }
+  }
 }
 
 pub fn listed(items: [Text]) -> Text {

@@ -100,8 +100,8 @@ pub fn usable_angles(low: Int, high: Int, zero: leg.ServoNumber?, is_reversed: B
 pub fn with_random_servos(given: Setup, seed: Int) -> Setup {
   var source = random.new(seed + 2000), mounted = given
   for joint in 0..given.joint_count() {
-    mounted = mounted.with_reversed(joint, source.below(2) == 0) else mounted
-    mounted = mounted.with_servo_zero(joint, draw(edit source, 0, 180)) else mounted
+    mounted = mounted.with_entry(joint, :reversed(source.below(2) == 0)) catch _ { mounted }
+    mounted = mounted.with_entry(joint, :servo_zero(draw(edit source, 0, 180))) catch _ { mounted }
   }
 
   mounted
@@ -112,8 +112,8 @@ pub fn with_ranges_typed(given: Setup, mounted: Setup) -> Setup {
   var typed = given
   for joint, segment in mounted.segments {
     angles = usable_angles(segment.low, segment.high, segment.servo_zero, segment.is_reversed)
-    typed = typed.with_low_limit(joint, angles[0])?.with_high_limit(joint, angles[angles.size - 1])
-      else panic("a range is within its limits")
+    typed = typed.with_entry(joint, :minimum(angles[0]))
+    typed = typed.with_entry(joint, :maximum(angles[angles.size - 1]))
   }
 
   typed

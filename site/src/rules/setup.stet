@@ -1,9 +1,10 @@
 // All that a person enters, and the ways to change it. Footholds are counted from 0 in the code,
 // and from 1 on the page.
 import json { Json }
-import ./leg { Degrees, Leg, Length, Segment, ServoNumber, stopping_place, travel }
+import ./leg { Leg, Length, Segment, ServoNumber, stopping_place }
 import ./methods { Damping }
 import ./point { Point }
+import ./range_entry { RangeEntry, Refusal }
 import ./saved_setup { SavedSetup }
 import ./target { Offset, Target, Tolerance }
 
@@ -127,59 +128,28 @@ spec fn leaves_an_angle(low: Int, high: Int, servo_zero: ServoNumber?, is_revers
   max(first, 0) <= min(last, 180)
 }
 
-// Each of these four returns none for an entry that would leave the joint no angle.
-pub fn Setup.with_low_limit(self, joint: Int, low: Degrees) -> Setup? {
+pub fn Setup.with_entry(self, joint: Int, entry: RangeEntry) -> Setup fails Refusal {
   spec was = @segments[joint]
-  claim (result is not none) == leaves_an_angle(low, was.high, was.servo_zero, was.is_reversed)
-  claim if result is some(next) { differ_only_at(joint, self, next) }
-  claim if result is some(next) { next.segments[joint].high == was.high }
-  claim if result is some(next) {
-    now = next.segments[joint]
-    now == Segment { ..was, low }
-      and next.first_start().ticks[joint] == stopping_place(now, @first_start().ticks[joint])
+  claim succeeds == match entry {
+    :minimum(low) => leaves_an_angle(low, was.high, was.servo_zero, was.is_reversed)
+    :maximum(high) => leaves_an_angle(was.low, high, was.servo_zero, was.is_reversed)
+    :servo_zero(servo_zero) => leaves_an_angle(was.low, was.high, servo_zero, was.is_reversed)
+    :reversed(is_reversed) => leaves_an_angle(was.low, was.high, was.servo_zero, is_reversed)
   }
 
-  segment = @segments[joint]
-  if low > segment.highest() { return none }
-  @with_segment(joint, Segment { ..segment, low })
-}
-
-pub fn Setup.with_high_limit(self, joint: Int, high: Degrees) -> Setup? {
-  spec was = @segments[joint]
-  claim (result is not none) == leaves_an_angle(was.low, high, was.servo_zero, was.is_reversed)
-  claim if result is some(next) { differ_only_at(joint, self, next) }
-  claim if result is some(next) { next.segments[joint].low == was.low }
-  claim if result is some(next) {
-    now = next.segments[joint]
-    now == Segment { ..was, high }
-      and next.first_start().ticks[joint] == stopping_place(now, @first_start().ticks[joint])
+  claim if succeeds { differ_only_at(joint, self, result) }
+  claim if succeeds {
+    now = result.segments[joint]
+    result.first_start().ticks[joint] == stopping_place(now, @first_start().ticks[joint])
+      and match entry {
+        :minimum(low) => now == Segment { ..was, low }
+        :maximum(high) => now == Segment { ..was, high }
+        :servo_zero(servo_zero) => now == Segment { ..was, servo_zero }
+        :reversed(is_reversed) => now == Segment { ..was, is_reversed }
+      }
   }
 
-  segment = @segments[joint]
-  if high < segment.lowest() { return none }
-  @with_segment(joint, Segment { ..segment, high })
-}
-
-pub fn Setup.with_servo_zero(self, joint: Int, servo_zero: ServoNumber?) -> Setup? {
-  spec was = @segments[joint]
-  claim (result is not none) == leaves_an_angle(was.low, was.high, servo_zero, was.is_reversed)
-  claim if result is some(next) { differ_only_at(joint, self, next) }
-  claim if result is some(next) { next.segments[joint] == Segment { ..was, servo_zero } }
-
-  segment = @segments[joint]
-  if not travel(servo_zero, segment.is_reversed).meets(segment.low, segment.high) { return none }
-  @with_segment(joint, Segment { ..segment, servo_zero })
-}
-
-pub fn Setup.with_reversed(self, joint: Int, is_reversed: Bool) -> Setup? {
-  spec was = @segments[joint]
-  claim (result is not none) == leaves_an_angle(was.low, was.high, was.servo_zero, is_reversed)
-  claim if result is some(next) { differ_only_at(joint, self, next) }
-  claim if result is some(next) { next.segments[joint] == Segment { ..was, is_reversed } }
-
-  segment = @segments[joint]
-  if not travel(segment.servo_zero, is_reversed).meets(segment.low, segment.high) { return none }
-  @with_segment(joint, Segment { ..segment, is_reversed })
+  @with_segment(joint, entry.applied_to(@segments[joint]))
 }
 
 fn Setup.with_segment(self, joint: Int, segment: Segment) -> Setup {

@@ -4,13 +4,14 @@ import ./samples { simple_leg }
 const sample = Setup(simple_leg(90, -40), Target { forward: 0.0, down: 150.0, tolerance: 2.0 }, 20)
 
 test "a limit pushes the starting angle ahead of it, as far as the other limit and no further" {
-  raised = sample.with_low_limit(1, 0)?.first_start() else panic("equal limits were refused")
+  raised = sample.with_entry(1, :minimum(0)).first_start()
   expect (raised.segments[1].low, raised.segments[1].high, raised.ticks[1]) == (0, 0, 0)
 
-  lowered = sample.with_high_limit(1, -150)?.first_start() else panic("equal limits were refused")
+  lowered = sample.with_entry(1, :maximum(-150)).first_start()
   expect (lowered.segments[1].low, lowered.ticks[1]) == (-150, -150_000)
 
-  expect sample.with_low_limit(1, 1) is none and sample.with_high_limit(1, -151) is none
+  expect sample.with_entry(1, :minimum(1)) fails Refusal.above_maximum(0)
+  expect sample.with_entry(1, :maximum(-151)) fails Refusal.below_minimum(-150)
 }
 
 test "adding a segment and removing it changes nothing" {
@@ -58,7 +59,7 @@ test "a foothold that becomes the first inherits the starting pose, unless it ha
 }
 
 test "a change to the leg applies to every starting pose" {
-  raised = three.with_low_limit(1, -60) else panic("the limit was refused")
+  raised = three.with_entry(1, :minimum(-60))
   expect raised.first_start().ticks == [90_000, -40_000] and raised.own_start(1) is none
   expect raised.own_start(2)?.ticks == [5000, -60_000]
   expect three.with_extra_segment().own_start(2)?.ticks == [5000, -100_000, 0]
@@ -79,19 +80,33 @@ test "a saved stride is refused if it has too many footholds, or a pose of anoth
 }
 
 test "a servo's settings reach every starting pose, and outlast a change to its joint" {
-  mounted = three.with_servo_zero(1, 160)?.with_reversed(1, true)?.with_length(1, 70.0)
-    else panic("it was refused")
-  limited = mounted.with_low_limit(1, -120)?.with_high_limit(1, -5) else panic("it was refused")
+  mounted =
+    three.with_entry(1, :servo_zero(160)).with_entry(1, :reversed(true)).with_length(1, 70.0)
+  limited = mounted.with_entry(1, :minimum(-120)).with_entry(1, :maximum(-5))
   knee = Segment { length: 70.0, low: -120, high: -5, servo_zero: 160, is_reversed: true }
   expect limited.segments == [samples.thigh, knee]
   expect limited.own_start(2)?.segments == limited.segments
 }
 
 test "a saved zero of 0 isn't blank, and one that no servo has is refused" {
-  given = sample.with_servo_zero(0, 0)?.with_reversed(1, true) else panic("it was refused")
+  given = sample.with_entry(0, :servo_zero(0)).with_entry(1, :reversed(true))
   saved = json.encode(given)
-  expect json.try_decode<Setup>(saved) == given and given.with_servo_zero(0, none) != given
+  expect json.try_decode<Setup>(saved) == given and given.with_entry(0, :servo_zero(none)) != given
   for zero in ["-1", "181", "90.5"] {
     expect json.try_decode<Setup>(saved.replace(`"servo_zero":0`, `"servo_zero":` + zero)) is none
   }
+}
+
+test "an entry that leaves the servo no angle is refused with the travel that it would have" {
+  bent = sample.with_entry(1, :maximum(-10))
+  expect bent.with_entry(1, :servo_zero(0)) fails Refusal.outside_travel(leg.Travel {
+    lowest: 0,
+    highest: 180,
+  })
+
+  mounted = sample.with_entry(0, :minimum(10)).with_entry(0, :servo_zero(0))
+  expect mounted.with_entry(0, :reversed(true)) fails Refusal.outside_travel(leg.Travel {
+    lowest: -180,
+    highest: 0,
+  })
 }

@@ -68,7 +68,9 @@ test "every attempt is as if the servos' ranges had been typed as the limits" {
 }
 
 test "servos that narrow no range change no attempt" (method: Method) {
-  mounted = a_stride.with_servo_zero(0, 90)?.with_reversed(0, true)?.with_servo_zero(1, 140)
-    else panic("it was refused")
+  mounted = a_stride
+    .with_entry(0, :servo_zero(90))
+    .with_entry(0, :reversed(true))
+    .with_entry(1, :servo_zero(140))
   expect history(Stride(mounted, method)) == history(Stride(a_stride, method))
 }

@@ -1,12 +1,13 @@
 // The fields for the leg, the target, the damping and the servos.
 import icons { Icon }
 import ../drawing/words
-import ../rules/leg { Degrees, Segment, ServoNumber, Travel }
+import ../rules/leg { Segment }
 import ../rules/methods
 import ../rules/servos
 import ../rules/setup { Setup }
 import ../rules/target { Offset, Target }
 import ../state/bench
+import ../state/entries { Field }
 import ../state/typing
 import ./number_field { MmField, WholeField, WholeOrBlankField }
 
@@ -59,30 +60,6 @@ view LegFields() {
 view JointFields(joint: Int, segment: Segment, angle: Int) {
   live title = words.joint_title(joint)
 
-  fn enter_minimum(low: Degrees) {
-    match bench.current.with_low_limit(joint, low) {
-      some(next) => bench.apply(next)
-      none if low <= segment.high =>
-        refuse_for_no_angle("{@title} minimum", "can’t be {low}°", segment.travel())
-      none => number_field.refuse(
-        "{@title} minimum",
-        "can’t be above the {words.joint_name(joint)}’s maximum of {segment.high}°. Change that one first.",
-      )
-    }
-  }
-
-  fn enter_maximum(high: Degrees) {
-    match bench.current.with_high_limit(joint, high) {
-      some(next) => bench.apply(next)
-      none if high >= segment.low =>
-        refuse_for_no_angle("{@title} maximum", "can’t be {high}°", segment.travel())
-      none => number_field.refuse(
-        "{@title} maximum",
-        "can’t be below the {words.joint_name(joint)}’s minimum of {segment.low}°. Change that one first.",
-      )
-    }
-  }
-
   fn bend_to(degrees: Int) {
     pose = bench.starting_pose(:dls)
     bench.preview_bend(pose, pose.with_angle(joint, degrees))
@@ -92,7 +69,8 @@ view JointFields(joint: Int, segment: Segment, angle: Int) {
   task withdraw_stale_notice {
     restart on segment.low, segment.high, segment.servo_zero
 
-    for limit in ["minimum", "maximum"] { number_field.withdraw_notice("{@title} {limit}") }
+    entries.withdraw_notice(:minimum(joint))
+    entries.withdraw_notice(:maximum(joint))
   }
 
   <div class="joint" role="group" aria-label={@title}>
@@ -104,24 +82,24 @@ view JointFields(joint: Int, segment: Segment, angle: Int) {
     }
     <MmField
       label="Length, mm"
-      name="{@title} segment length"
+      field={:length(joint)}
       shown={segment.length}
       bounds={(leg.shortest, leg.longest)}
       on.enter={bench.apply(bench.current.with_length(joint, value))}
     />
     <WholeField
       label="Min °"
-      name="{@title} minimum"
+      field={:minimum(joint)}
       shown={segment.low}
       bounds={any_angle}
-      on.enter={enter_minimum(value)}
+      on.enter={entries.enter(joint, :minimum(value))}
     />
     <WholeField
       label="Max °"
-      name="{@title} maximum"
+      field={:maximum(joint)}
       shown={segment.high}
       bounds={any_angle}
-      on.enter={enter_maximum(value)}
+      on.enter={entries.enter(joint, :maximum(value))}
     />
     <label class="start-angle">
       "Starts at"
@@ -143,14 +121,6 @@ view JointFields(joint: Int, segment: Segment, angle: Int) {
   </div>
 }
 
-// `travel` is what the joint's servo would have if the entry were taken.
-fn refuse_for_no_angle(field: Text, refusal: Str, travel: Travel) {
-  number_field.refuse(
-    field,
-    "{refusal}. The servo would only turn from {travel.lowest}° to {travel.highest}°, and none of that would be within the limits.",
-  )
-}
-
 view TargetFields(aim: Target) {
   <section>
     <h2>
@@ -160,12 +130,14 @@ view TargetFields(aim: Target) {
     <div class="three">
       <MmField
         label="Forward"
+        field={:forward}
         shown={aim.forward}
         bounds={any_offset}
         on.enter={set_place(value, aim.down)}
       />
       <MmField
         label="Down"
+        field={:down}
         shown={aim.down}
         bounds={any_offset}
         on.enter={set_place(aim.forward, value)}
@@ -173,6 +145,7 @@ view TargetFields(aim: Target) {
       // Rounding this up would declare a landing that's outside the tolerance that was typed.
       <MmField
         label="Tolerance"
+        field={:tolerance}
         shown={aim.tolerance}
         bounds={(target.tightest, target.loosest)}
         rounding={:down}
@@ -231,7 +204,7 @@ view DampingField() {
       </p>
       <WholeField
         label="λ, mm"
-        name="Damping λ"
+        field={:damping}
         shown={bench.current.damping}
         bounds={(methods.least_damping, methods.most_damping)}
         on.enter={bench.apply(Setup { ..bench.current, damping: value })}
@@ -254,57 +227,33 @@ view ServoFields() {
     // Folding the fields away enters what was typed in one, which may be refused.
     <div class="when-folded">
       for joint in 0..bench.current.joint_count() {
-        <number_field.Notice name={zero_field(joint)}/>
+        <number_field.Notice field={:servo_zero(joint)}/>
       }
     </div>
   </div>
 }
 
-fn zero_field(joint: Int) -> Text { "{words.joint_title(joint)} servo zero" }
-
 view Mounting(joint: Int, segment: Segment) {
   live title = words.joint_title(joint)
-
-  fn enter_zero(zero: ServoNumber?) {
-    match bench.current.with_servo_zero(joint, zero) {
-      some(next) => bench.apply(next)
-      none => refuse_for_no_angle(
-        zero_field(joint),
-        "can’t be {zero else panic("a blank zero is never refused")}",
-        leg.travel(zero, segment.is_reversed),
-      )
-    }
-  }
-
-  fn set_reversed(is_reversed: Bool) {
-    match bench.current.with_reversed(joint, is_reversed) {
-      some(next) => bench.apply(next)
-      none => refuse_for_no_angle(
-        "{@title} reversed",
-        if is_reversed { "can’t be ticked" } else { "can’t be cleared" },
-        leg.travel(segment.servo_zero, is_reversed),
-      )
-    }
-  }
 
   <div class="mounting" role="group" aria-label="{@title} servo">
     <h3>{@title}</h3>
     <WholeOrBlankField
       label="Servo zero"
-      name={zero_field(joint)}
+      field={:servo_zero(joint)}
       shown={segment.servo_zero}
       bounds={(0, leg.highest_servo_number)}
-      on.enter={enter_zero(value)}
+      on.enter={entries.enter(joint, :servo_zero(value))}
     />
     <label class="reversed">
       <input
         type="checkbox"
-        aria-label="{@title} reversed"
+        aria-label={Field.reversed(joint).title()}
         checked={segment.is_reversed}
-        on.change={set_reversed(checked)}
+        on.change={entries.enter(joint, :reversed(checked))}
       />
       "Reversed"
     </label>
-    <number_field.Notice name="{@title} reversed"/>
+    <number_field.Notice field={:reversed(joint)}/>
   </div>
 }
