@@ -16,7 +16,8 @@ input {
 }
 input::-webkit-inner-spin-button { display: none; }
 
-/* It floats under the field's row, so that it doesn't move whatever is being clicked next. */
+/* It floats under the field's row, so that it doesn't move whatever is being clicked next. That row
+   has to have `position: relative`. */
 [role="alert"] {
   position: absolute;
   inset: 3.6rem 0 auto;
