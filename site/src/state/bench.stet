@@ -1,44 +1,28 @@
-// The setup that's on the bench, and what follows from it.
-import storage
-import extra/undo { History }
+// The setup that the page shows, each method's stride through it, and the ways to replace it.
 import ../drawing/camera { Camera }
 import ../drawing/tags
-import ../rules/examples { Example, has_example_leg }
 import ../rules/leg { Leg }
 import ../rules/methods { Method }
 import ../rules/point { Point }
 import ../rules/setup { Setup }
-import ../rules/shelf { Shelf }
 import ../rules/stride { Stride }
 import ../rules/walk
+import ./history
 import ./playback
-
-const first_setup = Example.easy_step.setup()
-
-live saved = storage.slot("setup", first_setup, on.outside_change: follow_other_tab())
-pub live settled = @saved.value
-
-// Opening an example or a kept leg begins a visit. Two legs may match, so it's only by their visits
-// that Undo can tell taking back an edit from going back to another leg.
-pub type Version { setup: Setup, visit: Int }
-var visit = 0
-live version = Version { setup: @settled, visit: @visit }
-pub var history = History<Version>.new()
-
-// A browser that has no shelf yet may have one setup from an earlier version of the page.
-live saved_own = storage.slot("own-setup", first_setup)
-live first_shelf = Shelf { setups: if @saved_own.found is some(only) { [only] } else { [] } }
-live saved_shelf = storage.slot("shelf", @first_shelf)
-pub live own = @saved_shelf.value.listed()
+import ./saving
 
 // The setup in the middle of a drag, which may yet be called off.
 var draft: Setup? = none
 
-pub live current = @draft else @settled
+pub live current = @draft else saving.settled
 pub live has_several = @current.foothold_count() > 1
 pub live has_draft = @draft is not none
 
 pub live strides = stride.for_each_method(@current)
+
+pub fn stride_of(method: Method) -> Stride {
+  @strides.first_where(plan => plan.method == method) else panic("each method has a stride")
+}
 
 // Selecting isn't an edit, so it's neither saved nor undone. Undo may take away the one chosen.
 var chosen: Size = 0
@@ -48,15 +32,15 @@ pub live target = @current.target_at(@selected)
 pub live attempts = @strides.map(plan => plan.attempts[@selected])
 
 // At a foothold that follows on, each method has a different one.
-pub fn starting_pose(method: Method) -> Leg { @attempts[Int(method)].start }
+pub fn starting_pose(method: Method) -> Leg { stride_of(method).attempts[@selected].start }
 
 pub var is_close_up = false
 
 // The view doesn't follow a draft or the selection, or it would shift under the pointer.
 pub live framing = if @is_close_up {
-  Camera.close_up(stride.for_each_method(@settled).flat_map(places_visited))
+  Camera.close_up(stride.for_each_method(saving.settled).flat_map(places_visited))
 } else {
-  Camera(@settled.segments, @settled.targets().map(aim => aim.point()))
+  Camera(saving.settled.segments, saving.settled.targets().map(aim => aim.point()))
 }
 
 fn places_visited(plan: Stride) -> List<Point> {
@@ -91,12 +75,16 @@ pub fn preview_bend(from: Leg, to: Leg) {
 
 pub fn keep_draft() {
   next = @draft.take() else return
-  if next == @settled { return }
-  @history.record(@version)
-  save_change(next)
+  if next != saving.settled { history.record_change(next) }
 }
 
 pub fn drop_draft() { @draft = none }
+
+// Lets go of the old setup, for one that comes from Undo, Redo or another tab.
+pub fn make_way() {
+  drop_draft()
+  playback.follow_new_setup()
+}
 
 pub fn apply(next: Setup) {
   preview(next)
@@ -105,10 +93,9 @@ pub fn apply(next: Setup) {
 
 // Puts an example or a kept leg on the bench.
 pub fn open(next: Setup) {
-  if next != @settled {
+  if next != saving.settled {
     playback.follow_new_setup()
-    @history.record(@version)
-    save_opening(Version { setup: next, visit: @visit + 1 })
+    history.record_opening(next)
   }
 
   select(0)
@@ -124,44 +111,4 @@ pub fn add_foothold() {
 pub fn remove_foothold() {
   apply(@current.without_foothold(@selected))
   select(@selected)
-}
-
-pub fn undo_change() {
-  var restored = copy @version
-  if @history.undo(edit restored) { restore(restored) }
-}
-
-pub fn redo_change() {
-  var restored = copy @version
-  if @history.redo(edit restored) { restore(restored) }
-}
-
-fn restore(restored: Version) {
-  drop_draft()
-  playback.follow_new_setup()
-
-  // A leg that's changed into an example's stays kept, so coming back to it begins no new one.
-  if restored.visit == @visit and not has_example_leg(@settled) {
-    save_change(restored.setup)
-  } else {
-    save_opening(restored)
-  }
-}
-
-fn save_change(next: Setup) {
-  previous = @settled
-  @saved_shelf.change(it => it = it.after_change(previous, next))
-  @saved.set(next)
-}
-
-fn save_opening(next: Version) {
-  @saved_shelf.change(it => it = it.after_opening(next.setup))
-  @saved.set(next.setup)
-  @visit = next.visit
-}
-
-fn follow_other_tab() {
-  drop_draft()
-  playback.follow_new_setup()
-  @history.clear()
 }

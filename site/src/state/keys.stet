@@ -1,7 +1,7 @@
 // The keyboard's shortcuts. The arrows and the space bar are left to whichever control has the
 // focus.
 import widgets/shortcuts { Command }
-import ./bench
+import ./history
 import ./playback
 
 pub type Shortcut = play | step | step_back | rewind | undo | redo
@@ -24,7 +24,7 @@ pub fn press(event: KeyEvent) {
     :step => playback.step_forward()
     :step_back => playback.step_back()
     :rewind => playback.rewind()
-    :undo => bench.undo_change()
-    :redo => bench.redo_change()
+    :undo => history.undo_change()
+    :redo => history.redo_change()
   }
 }

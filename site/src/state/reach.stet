@@ -4,10 +4,11 @@ import ../rules/leg { Leg, Segment }
 import ../rules/search { Finding }
 import ../rules/target { Target }
 import ./bench
+import ./saving
 
 // A search can take too long to repeat at every move of a drag, so it waits for the drop.
-live segments = bench.settled.segments
-live targets = bench.settled.targets()
+live segments = saving.settled.segments
+live targets = saving.settled.targets()
 live target = @targets[bench.selected]
 
 // An answer is kept with its whole question, so that it can't be given for another.

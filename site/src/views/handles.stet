@@ -10,7 +10,7 @@ import ../state/dragging { Hit }
 pub view Handles(method: Method, children: view()) {
   // A handle hears a press first, but only the stage knows where that is in the picture.
   var hit: Hit? = none
-  live misses = bench.strides[Int(method)].misses()
+  live misses = bench.stride_of(method).misses()
 
   <div
     class="stage"

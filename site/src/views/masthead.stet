@@ -5,6 +5,8 @@ import ../drawing/words
 import ../rules/examples { Example }
 import ../rules/setup { Setup }
 import ../state/bench
+import ../state/history
+import ../state/saving
 
 pub view Masthead() {
   <header>
@@ -16,7 +18,7 @@ pub view Masthead() {
       for example in Example.all {
         <Choice title={example.title} offered={example.setup()}/>
       }
-      <Choice title="My leg" offered={bench.own.first()}/>
+      <Choice title="My leg" offered={saving.kept_legs.first()}/>
       <EarlierLegs/>
     </div>
     <div>
@@ -24,8 +26,8 @@ pub view Masthead() {
         class="ghost icon"
         aria-label="Undo"
         data-tip="Undo"
-        disabled={not bench.history.can_undo()}
-        on.click={bench.undo_change()}
+        disabled={not history.can_undo}
+        on.click={history.undo_change()}
       >
         <Icon name={icons.undo_2}/>
       </button>
@@ -33,8 +35,8 @@ pub view Masthead() {
         class="ghost icon"
         aria-label="Redo"
         data-tip="Redo"
-        disabled={not bench.history.can_redo()}
-        on.click={bench.redo_change()}
+        disabled={not history.can_redo}
+        on.click={history.redo_change()}
       >
         <Icon name={icons.redo_2}/>
       </button>
@@ -43,9 +45,9 @@ pub view Masthead() {
 }
 
 view EarlierLegs() {
-  <menus.Menu class="small" disabled={bench.own.size < 2}>
+  <menus.Menu class="small" disabled={saving.kept_legs.size < 2}>
     view label() { "Earlier legs" }
-    for place, kept in bench.own key place {
+    for place, kept in saving.kept_legs key place {
       if place == 0 { continue }
       <menus.MenuItem on.click={bench.open(kept)}>
         <span class="dimensions">{words.dimensions(kept.segments)}</span>

@@ -52,7 +52,7 @@ view AttemptReport(run: Attempt) {
 
 // No pose of a walk is judged, or offered for copying.
 view WalkReport(method: Method, pace: Pace) {
-  live plan = bench.strides[Int(method)]
+  live plan = bench.stride_of(method)
   live ends = pace.ends(@plan)
 
   <div class="remark">

@@ -44,7 +44,7 @@ view Reaching(run: Attempt, step: Size, progress: leg.Fraction, camera: Camera) 
 }
 
 view Walking(method: Method, pace: Pace, camera: Camera) {
-  live plan = bench.strides[Int(method)]
+  live plan = bench.stride_of(method)
   live path = camera.trace(walk.poses(@plan).map(pose => pose.foot()))
 
   <robot.PosedLeg pose={walk.pose_at(@plan, pace)} camera={camera}/>
@@ -87,7 +87,7 @@ view Foothold(target: Target, camera: Camera) {
 
 // Every foothold of a stride, with a line to its number, and a cross if the method misses it.
 view Marks(method: Method) {
-  live misses = bench.strides[Int(method)].misses()
+  live misses = bench.stride_of(method).misses()
 
   for foothold, drawn in bench.drawn_footholds key foothold {
     <g class="mark" class.missed={@misses.has(foothold)}>
