@@ -4,6 +4,7 @@ import ./state/bench
 import ./state/copier { BrowserCopier, Copier }
 import ./state/dragging
 import ./state/keys
+import ./state/selection
 import ./state/typing
 import ./views/chart { Chart }
 import ./views/editor { Editor }
@@ -33,7 +34,7 @@ view Page() {
     <main>
       <Transport/>
       <div class="panels">
-        for run in bench.attempts key run.method { <Panel run={run}/> }
+        for run in selection.attempts key run.method { <Panel run={run}/> }
       </div>
       <ReachReport/>
     </main>

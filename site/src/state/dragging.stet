@@ -5,7 +5,9 @@ import ../drawing/camera
 import ../rules/methods { Method }
 import ../rules/point { Point }
 import ./bench
+import ./framing
 import ./playback
+import ./selection
 import ./typing
 
 pub type Part = foothold(Size) | segment(Method, Int)
@@ -26,9 +28,9 @@ var grip: Grip? = none
 // Where a part's handle is in the picture. A segment's is at its lower end.
 pub fn position(part: Part) -> Point {
   match part {
-    :foothold(foothold) => bench.drawn_footholds[foothold]
+    :foothold(foothold) => framing.drawn_footholds[foothold]
     :segment(method, joint) =>
-      bench.framing.to_picture(bench.starting_pose(method).points()[joint + 1])
+      framing.camera.to_picture(selection.starting_pose(method).points()[joint + 1])
   }
 }
 
@@ -40,12 +42,12 @@ fn nearest_part(method: Method, pointer: Point) -> Part {
     handles.push((:segment(method, joint), position(:segment(method, joint))))
   }
 
-  for foothold, drawn in bench.drawn_footholds {
+  for foothold, drawn in framing.drawn_footholds {
     handles.push((:foothold(foothold), drawn))
-    handles.push((:foothold(foothold), bench.drawn_tags[foothold]))
+    handles.push((:foothold(foothold), framing.drawn_tags[foothold]))
   }
 
-  var nearest = Part.foothold(bench.selected)
+  var nearest = Part.foothold(selection.foothold)
   var least = (position(nearest) - pointer).length()
   for (part, drawn) in handles {
     distance = (drawn - pointer).length()
@@ -58,11 +60,11 @@ fn nearest_part(method: Method, pointer: Point) -> Part {
 // A pose that follows on has its last square on the foothold before, which a click still selects.
 fn other_foothold_under(part: Part) -> Size? {
   if part is :foothold(foothold) {
-    return if foothold == bench.selected { none } else { foothold }
+    return if foothold == selection.foothold { none } else { foothold }
   }
 
-  under = bench.drawn_footholds.map(drawn => (drawn - position(part)).length() <= foothold_radius)
-  if under[bench.selected] { none } else { under.find(true) }
+  under = framing.drawn_footholds.map(drawn => (drawn - position(part)).length() <= foothold_radius)
+  if under[selection.foothold] { none } else { under.find(true) }
 }
 
 // A press that's on no handle brings the target there, unless it's a finger, which may be
@@ -77,13 +79,13 @@ pub action press(method: Method, hit: Hit, event: PointerEvent) {
   // what was pressed is settled first, and is then held by wherever it has gone.
   pointer = in_picture(event)
   part = match hit {
-    :paper => Part.foothold(bench.selected)
+    :paper => Part.foothold(selection.foothold)
     :number(foothold) => :foothold(foothold)
     :handle(_) if bench.has_several => nearest_part(method, pointer)
     :handle(pressed) => pressed
   }
 
-  (selects, seen) = (other_foothold_under(part), bench.framing)
+  (selects, seen) = (other_foothold_under(part), framing.camera)
   typing.finish()
   playback.stop_walking()
 
@@ -91,7 +93,7 @@ pub action press(method: Method, hit: Hit, event: PointerEvent) {
   await next_draw()
   await next_draw()
 
-  taken = if hit is :paper { seen.carry(pointer, bench.framing) } else { position(part) }
+  taken = if hit is :paper { seen.carry(pointer, framing.camera) } else { position(part) }
   @grip = Grip { part, pointer: event.id, offset: taken - in_picture_now(method, event), selects }
   bench.preview(bench.current)
   if hit is :paper { drag(part, taken) }
@@ -107,19 +109,19 @@ pub fn move(event: PointerEvent) {
   if held.selects is not none {
     if (drawn - position(held.part)).length() < slip { return }
     @grip = Grip { ..held, selects: none }
-    if held.part is :foothold(foothold) { bench.select(foothold) }
+    if held.part is :foothold(foothold) { selection.select(foothold) }
   }
 
   drag(held.part, drawn)
 }
 
 fn drag(part: Part, drawn: Point) {
-  place = bench.framing.to_place(drawn)
+  place = framing.camera.to_place(drawn)
   match part {
     :foothold(foothold) => bench.preview(bench.current.with_target_at(foothold, place))
     :segment(method, joint) => {
-      pose = bench.starting_pose(method)
-      bench.preview_bend(pose, pose.with_segment_aimed(joint, place))
+      pose = selection.starting_pose(method)
+      selection.preview_bend(pose, pose.with_segment_aimed(joint, place))
     }
   }
 }
@@ -129,7 +131,7 @@ pub fn release(event: PointerEvent) {
   if held.pointer != event.id { return }
   @grip = none
   if held.selects is some(foothold) and bench.has_draft {
-    bench.select(foothold)
+    selection.select(foothold)
   } else {
     bench.keep_draft()
   }

@@ -2,7 +2,7 @@
 // else both walk their strides.
 import ../rules/leg { Fraction }
 import ../rules/walk { Pace }
-import ./bench
+import ./selection
 
 // The end is a place of its own, so that the legs can stay there as the target is dragged about.
 type Playhead = at(Size) | end
@@ -19,7 +19,7 @@ pub live is_walking = @pace is not none
 
 const pace_milliseconds = 1200.0
 
-pub live last_step: Size = bench.attempts.map(run => run.step_count()).max() else 0
+pub live last_step: Size = selection.attempts.map(run => run.step_count()).max() else 0
 pub live step: Size = if @playhead is :at(chosen) { min(chosen, @last_step) } else { @last_step }
 
 pub fn go_to(chosen: Size) {

@@ -5,11 +5,12 @@ import ../rules/search { Finding }
 import ../rules/target { Target }
 import ./bench
 import ./saving
+import ./selection
 
 // A search can take too long to repeat at every move of a drag, so it waits for the drop.
 live segments = saving.settled.segments
 live targets = saving.settled.targets()
-live target = @targets[bench.selected]
+live target = @targets[selection.foothold]
 
 // An answer is kept with its whole question, so that it can't be given for another.
 type Answer { segments: List<Segment>, target: Target, finding: Finding }
@@ -46,14 +47,15 @@ task search_the_rest {
 }
 
 // It's none while the page shows something other than what was searched.
-pub live finding: Finding? = if bench.current.segments == @segments and bench.target == @target {
+pub live finding: Finding? = if bench.current.segments == @segments
+    and selection.target == @target {
   @searched
 } else {
   none
 }
 
 pub fn finding_at(foothold: Size) -> Finding? {
-  if foothold == bench.selected { return @finding }
+  if foothold == selection.foothold { return @finding }
   recall(bench.current.segments, bench.current.target_at(foothold))
 }
 

@@ -4,12 +4,12 @@ import ../drawing/plot { Plot }
 import ../rules/leg
 import ../rules/methods { Method }
 import ../rules/point { Point }
-import ../state/bench
 import ../state/playback
+import ../state/selection
 
 pub view Chart() {
-  live series = bench.attempts.map(plot.errors)
-  live tolerance = leg.to_float(bench.target.tolerance)
+  live series = selection.attempts.map(plot.errors)
+  live tolerance = leg.to_float(selection.target.tolerance)
   live largest = @series.filter_map(errors => errors.max()).max() else 0.0
   live axes = Plot(playback.last_step, max(@largest, @tolerance))
 
@@ -33,7 +33,7 @@ pub view Chart() {
           height={100.0 - @axes.y(@tolerance)}
         />
         <path class="playhead" d="M{@axes.x(playback.step)} 0 V100"/>
-        for index, run in bench.attempts key index {
+        for index, run in selection.attempts key index {
           <Line method={run.method} points={@axes.line(@series[index])}/>
         }
       </svg>

@@ -1,5 +1,5 @@
 // The sidebar, with all of the setup's fields.
-import ../state/bench
+import ../state/selection
 import ./damping_field { DampingField }
 import ./foothold_fields { FootholdFields }
 import ./leg_fields { LegFields }
@@ -8,7 +8,7 @@ import ./servo_fields { ServoFields }
 pub view Editor() {
   <aside class="editor tile" aria-label="Setup">
     <LegFields/>
-    <FootholdFields aim={bench.target}/>
+    <FootholdFields aim={selection.target}/>
     <DampingField/>
     <ServoFields/>
   </aside>

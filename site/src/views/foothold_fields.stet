@@ -2,13 +2,18 @@
 import ../rules/setup
 import ../rules/target { Offset, Target }
 import ../state/bench
+import ../state/selection
 import ./editor_parts { Hint, Section }
 import ./number_field { MmField }
 
 const any_offset = (-target.farthest, target.farthest)
 
 pub view FootholdFields(aim: Target) {
-  live title = if bench.has_several { "Target: foothold {bench.selected + 1}" } else { "Target" }
+  live title = if bench.has_several {
+    "Target: foothold {selection.foothold + 1}"
+  } else {
+    "Target"
+  }
 
   <Section title={@title}>
     <Hint>"In millimeters, measured from the hip."</Hint>
@@ -42,21 +47,25 @@ pub view FootholdFields(aim: Target) {
 }
 
 fn set_place(forward: Offset, down: Offset) {
-  bench.apply(bench.current.with_place(bench.selected, forward, down))
+  bench.apply(bench.current.with_place(selection.foothold, forward, down))
 }
 
 view FootholdButtons() {
-  live has_own_start = bench.current.own_start(bench.selected) is not none
+  live has_own_start = bench.current.own_start(selection.foothold) is not none
 
   <div class="row footholds">
     <button
       class="small"
       disabled={bench.current.foothold_count() == setup.most_footholds}
-      on.click={bench.add_foothold()}
+      on.click={selection.add_foothold()}
     >
       "Add a foothold"
     </button>
-    <button class="small ghost" disabled={not bench.has_several} on.click={bench.remove_foothold()}>
+    <button
+      class="small ghost"
+      disabled={not bench.has_several}
+      on.click={selection.remove_foothold()}
+    >
       "Remove this foothold"
     </button>
   </div>
@@ -71,8 +80,8 @@ view FootholdButtons() {
       </Hint>
       <button
         class="small"
-        disabled={bench.selected == 0 or not @has_own_start}
-        on.click={bench.apply(bench.current.following_on(bench.selected))}
+        disabled={selection.foothold == 0 or not @has_own_start}
+        on.click={bench.apply(bench.current.following_on(selection.foothold))}
       >
         "Follow on"
       </button>

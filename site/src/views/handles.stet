@@ -6,6 +6,8 @@ import ../rules/methods { Method }
 import ../rules/point { Point }
 import ../state/bench
 import ../state/dragging { Hit }
+import ../state/framing
+import ../state/selection
 
 pub view Handles(method: Method, children: view()) {
   // A handle hears a press first, but only the stage knows where that is in the picture.
@@ -20,8 +22,8 @@ pub view Handles(method: Method, children: view()) {
     on.pointercancel={dragging.interrupt(event)}
   >
     children()
-    for foothold, drawn in bench.drawn_footholds key foothold {
-      if foothold == bench.selected { continue }
+    for foothold, drawn in framing.drawn_footholds key foothold {
+      if foothold == selection.foothold { continue }
       <Handle
         at={drawn}
         class="other"
@@ -38,20 +40,20 @@ pub view Handles(method: Method, children: view()) {
       />
     }
     <Handle
-      at={dragging.position(:foothold(bench.selected))}
+      at={dragging.position(:foothold(selection.foothold))}
       class="aim"
       role="application"
       tabindex="0"
       aria-label="Target. The arrow keys move it."
-      on.pointerdown={@hit = :handle(:foothold(bench.selected))}
+      on.pointerdown={@hit = :handle(:foothold(selection.foothold))}
       on.keydown={nudge(event)}
     />
     if bench.has_several {
-      for foothold, drawn in bench.drawn_tags key foothold {
+      for foothold, drawn in framing.drawn_tags key foothold {
         <Handle
           at={drawn}
           class="tag"
-          class.selected={foothold == bench.selected}
+          class.selected={foothold == selection.foothold}
           class.missed={@misses.has(foothold)}
           title="Foothold {foothold + 1}{if @misses.has(foothold) { ", missed" } else { "" }}"
           on.pointerdown={@hit = :number(foothold)}
@@ -86,6 +88,9 @@ fn nudge(event: KeyEvent) {
   event.prevent_default()
   distance = if event.shift { 10.0 } else { 1.0 }
   bench.apply(
-    bench.current.with_target_at(bench.selected, bench.target.point() + direction * distance)
+    bench.current.with_target_at(
+      selection.foothold,
+      selection.target.point() + direction * distance,
+    )
   )
 }

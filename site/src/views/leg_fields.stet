@@ -5,6 +5,7 @@ import ../rules/leg { Segment }
 import ../rules/servos
 import ../state/bench
 import ../state/entries
+import ../state/selection
 import ../state/typing
 import ./editor_parts { Hint, JointRow, Section }
 import ./number_field { MmField, WholeField }
@@ -22,7 +23,7 @@ pub view LegFields() {
       <JointFields
         joint={joint}
         segment={segment}
-        angle={servos.angles_for(bench.starting_pose(:dls))[joint]}
+        angle={servos.angles_for(selection.starting_pose(:dls))[joint]}
       />
     }
     <div class="row">
@@ -48,8 +49,8 @@ view JointFields(joint: Int, segment: Segment, angle: Int) {
   live title = words.joint_title(joint)
 
   fn bend_to(degrees: Int) {
-    pose = bench.starting_pose(:dls)
-    bench.preview_bend(pose, pose.with_angle(joint, degrees))
+    pose = selection.starting_pose(:dls)
+    selection.preview_bend(pose, pose.with_angle(joint, degrees))
   }
 
   // A notice quotes a limit or a zero's travel, which Undo or an example may replace.

@@ -4,6 +4,7 @@ import ../rules/attempt { Attempt, Outcome }
 import ../rules/methods { Method }
 import ../rules/walk { Pace }
 import ../state/bench
+import ../state/framing
 import ../state/playback
 import ../state/reach
 import ./handles { Handles }
@@ -23,7 +24,7 @@ pub view Panel(run: Attempt) {
     <div class="picture">
       <p class="hint">"Drag the green target, or a square to bend the starting pose."</p>
       <Handles method={run.method}>
-        <Scene run={run} step={playback.step} progress={playback.progress} camera={bench.framing}/>
+        <Scene run={run} step={playback.step} progress={playback.progress} camera={framing.camera}/>
       </Handles>
     </div>
     if playback.pace is some(pace) {

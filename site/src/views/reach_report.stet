@@ -8,6 +8,7 @@ import ../rules/target { Target }
 import ../state/bench
 import ../state/playback
 import ../state/reach
+import ../state/selection
 import ./readout { CopyButton }
 
 pub view ReachReport() {
@@ -23,9 +24,9 @@ pub view ReachReport() {
         "Stop the walk to see the pose that the search found."
       </Verdict>
       some(:reachable(_)) => if reach.solution is some(pose) {
-        <Reachable pose={pose} aim={bench.target}/>
+        <Reachable pose={pose} aim={selection.target}/>
       }
-      some(:unreachable) => <Unreachable segments={bench.current.segments} aim={bench.target}/>
+      some(:unreachable) => <Unreachable segments={bench.current.segments} aim={selection.target}/>
       some(:undecided) => <Verdict headline="Reach is undecided">
         "The search stopped before it had covered every pose, so there may still be one that lands."
       </Verdict>
@@ -40,7 +41,10 @@ view Reachable(pose: Leg, aim: Target) {
     ", which lands {words.distance(servos.miss(pose, aim))} from it. Where a method fails, that pose is drawn in green."
   </Verdict>
   <div class="row">
-    <button class="small" on.click={bench.apply(bench.current.with_start(bench.selected, pose))}>
+    <button
+      class="small"
+      on.click={bench.apply(bench.current.with_start(selection.foothold, pose))}
+    >
       "Start from this pose"
     </button>
     <CopyButton pose={pose} target={aim}/>

@@ -7,6 +7,7 @@ import ../rules/methods { Method }
 import ../rules/target { Target }
 import ../rules/walk { Pace }
 import ../state/bench
+import ../state/framing
 import ../state/playback
 import ../state/reach
 import ./intent
@@ -89,9 +90,9 @@ view Foothold(target: Target, camera: Camera) {
 view Marks(method: Method) {
   live misses = bench.stride_of(method).misses()
 
-  for foothold, drawn in bench.drawn_footholds key foothold {
+  for foothold, drawn in framing.drawn_footholds key foothold {
     <g class="mark" class.missed={@misses.has(foothold)}>
-      <polyline class="leader" points={polyline([drawn, bench.drawn_tags[foothold]])}/>
+      <polyline class="leader" points={polyline([drawn, framing.drawn_tags[foothold]])}/>
       <g class="spot" transform={placement(drawn)}>
         if @misses.has(foothold) { <path d="M-6 -6 L6 6 M-6 6 L6 -6"/> } else { <circle r="7"/> }
       </g>

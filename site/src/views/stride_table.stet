@@ -10,6 +10,7 @@ import ../rules/stride { Stride }
 import ../state/bench
 import ../state/copier { Copier }
 import ../state/reach
+import ../state/selection
 import ./panel { Badge }
 
 // The cells read the rest from the bench, so that a drag only redraws those that change.
@@ -108,8 +109,8 @@ action copy_stride(plan: Stride) {
 view Place(foothold: Size) {
   <button
     class="plain place row-link"
-    aria-current={foothold == bench.selected}
-    on.click={bench.select(foothold)}
+    aria-current={foothold == selection.foothold}
+    on.click={selection.select(foothold)}
   >
     <b>"{foothold + 1}"</b>
     " {words.place(bench.current.target_at(foothold))}"

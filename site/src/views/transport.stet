@@ -1,7 +1,9 @@
 // The controls that select a foothold, step, play and rewind its attempts, and walk the stride.
 import icons { Icon }
 import ../state/bench
+import ../state/framing
 import ../state/playback
+import ../state/selection
 import ../state/typing
 
 pub view Transport() {
@@ -59,8 +61,8 @@ pub view Transport() {
       <input
         type="checkbox"
         role="switch"
-        checked={bench.is_close_up}
-        on.change={bench.toggle_close_up()}
+        checked={framing.is_close_up}
+        on.change={framing.toggle_close_up()}
       />
       "Close-up"
     </label>
@@ -68,7 +70,11 @@ pub view Transport() {
 }
 
 view FootholdList() {
-  <select aria-label="Selected foothold" value={bench.selected} on.change={bench.select(value)}>
+  <select
+    aria-label="Selected foothold"
+    value={selection.foothold}
+    on.change={selection.select(value)}
+  >
     for foothold in 0..bench.current.foothold_count() {
       <option value={foothold}>"Foothold {foothold + 1}"</option>
     }
