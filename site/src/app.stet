@@ -1,11 +1,11 @@
 import widgets/toasts
 import widgets/tooltips
+import ./pressing/dragging
+import ./pressing/typing
 import ./state/bench
 import ./state/copier { BrowserCopier, Copier }
-import ./state/dragging
 import ./state/keys
 import ./state/selection
-import ./state/typing
 import ./views/chart { Chart }
 import ./views/editor { Editor }
 import ./views/guide { Guide }
@@ -23,12 +23,10 @@ claim never uses Copier except [readout.copy_angles, stride_table.copy_stride]
 claim never uses Clipboard except [Copier.write]
 
 view Page() {
-  <div
+  <typing.Surface
     class="page"
     on.keydown={keys.press(event)}
     on.keydown.escape={dragging.call_off()}
-    on.mousedown={typing.begin_click(event)}
-    on.mouseup={typing.end_click()}
   >
     <Masthead/>
     <main>
@@ -46,5 +44,5 @@ view Page() {
     </div>
     <toasts.ToastList/>
     <tooltips.Tooltips/>
-  </div>
+  </typing.Surface>
 }

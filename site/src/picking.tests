@@ -5,11 +5,11 @@ import test_tabs { BrowserTab, css }
 import ./drawing/camera { Camera }
 import ./drawing/tags
 import ./helpers/fields {
-  enter, foothold_fields, is_target_near, moved_footholds, select, selected,
+  enter, foothold_fields, is_target_near, moved_footholds, select, selected, sliders,
 }
-import ./helpers/opening { open_for, open_stride, open_stride_for, open_with }
+import ./helpers/opening { open_example, open_for, open_stride, open_stride_for, open_with }
 import ./helpers/pointers { Pointer, middle, number_of, pixel, point_at_place, press, stage }
-import ./helpers/reading { text }
+import ./helpers/reading { number, text }
 import ./helpers/stride_table { table_places }
 import ./rules/examples { Example }
 import ./rules/methods { Method }
@@ -126,4 +126,13 @@ test "a finger on bare paper takes nothing, since it may be scrolling" {
   tab = open_for(:finger, 390, 800)
   press(tab, :finger, stage, at: pixel(tab, 60.0, 60.0))
   expect foothold_fields(tab) == ["130.0 170.0"] and tab.is_disabled("Undo")
+}
+
+test "with one foothold, the target's handle is on top, even where a square is nearer" {
+  tab = open_example("Straight knee")
+  enter(tab, "Down", "215")
+
+  // The straight leg's last square is 225 mm down.
+  press(tab, :mouse, stage, at: pixel(tab, 0.0, 225.0), rightward: 40.0)
+  expect number(tab.value("Forward")) > 20.0 and sliders(tab) == [0, 0, 0]
 }

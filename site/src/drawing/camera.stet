@@ -44,13 +44,11 @@ pub fn Camera.trace(self, places: [Point]) -> Text {
   paths.polyline(places.map(place => @to_picture(place)))
 }
 
-// The place that's drawn at a point, or the nearest one that's in view.
-pub fn Camera.to_place(self, drawn: Point) -> Point { (inside(drawn, edge) - @hip) / @scale }
+// The place that's drawn at a point.
+pub fn Camera.place_under(self, drawn: Point) -> Point { (drawn - @hip) / @scale }
 
-// Where another camera draws the place that this one draws at a point.
-pub fn Camera.carry(self, drawn: Point, other: Camera) -> Point {
-  other.to_picture((drawn - @hip) / @scale)
-}
+// The same, or the nearest one that's in view.
+pub fn Camera.to_place(self, drawn: Point) -> Point { @place_under(inside(drawn, edge)) }
 
 // A round number of millimeters for the squares of the grid.
 pub fn Camera.grid_step(self) -> Int {

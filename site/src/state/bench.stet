@@ -20,6 +20,9 @@ pub fn stride_of(method: Method) -> Stride {
   @strides.first_where(plan => plan.method == method) else panic("each method has a stride")
 }
 
+// A drag has a draft before it moves anything, since it only goes on while there is one.
+pub fn begin_draft() { @draft = @current }
+
 pub fn preview(next: Setup) {
   if next != @current { playback.follow_new_setup() }
   @draft = next

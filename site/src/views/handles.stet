@@ -2,10 +2,11 @@
 // however small the picture gets.
 import ../drawing/camera
 import ../drawing/words
+import ../pressing/dragging
+import ../pressing/picking { Hit }
 import ../rules/methods { Method }
 import ../rules/point { Point }
 import ../state/bench
-import ../state/dragging { Hit }
 import ../state/framing
 import ../state/selection
 
@@ -28,24 +29,24 @@ pub view Handles(method: Method, children: view()) {
         at={drawn}
         class="other"
         title="Foothold {foothold + 1}"
-        on.pointerdown={@hit = :handle(:foothold(foothold))}
+        on.pointerdown={@hit = picking.hit_on_handle(:foothold(foothold))}
       />
     }
     for joint in 0..bench.current.joint_count() {
       <Handle
-        at={dragging.position(:segment(method, joint))}
+        at={picking.position(:segment(method, joint))}
         class="bend bend-{joint}"
         title="Drag to bend the starting pose’s {words.joint_name(joint)}"
-        on.pointerdown={@hit = :handle(:segment(method, joint))}
+        on.pointerdown={@hit = picking.hit_on_handle(:segment(method, joint))}
       />
     }
     <Handle
-      at={dragging.position(:foothold(selection.foothold))}
+      at={picking.position(:foothold(selection.foothold))}
       class="aim"
       role="application"
       tabindex="0"
       aria-label="Target. The arrow keys move it."
-      on.pointerdown={@hit = :handle(:foothold(selection.foothold))}
+      on.pointerdown={@hit = picking.hit_on_handle(:foothold(selection.foothold))}
       on.keydown={nudge(event)}
     />
     if bench.has_several {
@@ -56,7 +57,7 @@ pub view Handles(method: Method, children: view()) {
           class.selected={foothold == selection.foothold}
           class.missed={@misses.has(foothold)}
           title="Foothold {foothold + 1}{if @misses.has(foothold) { ", missed" } else { "" }}"
-          on.pointerdown={@hit = :number(foothold)}
+          on.pointerdown={@hit = picking.hit_on_number(foothold)}
         >
           "{foothold + 1}"
         </Handle>

@@ -6,7 +6,6 @@ import ../rules/servos
 import ../state/bench
 import ../state/entries
 import ../state/selection
-import ../state/typing
 import ./editor_parts { Hint, JointRow, Section }
 import ./number_field { MmField, WholeField }
 
@@ -96,7 +95,6 @@ view JointFields(joint: Int, segment: Segment, angle: Int) {
         min={segment.lowest()}
         max={segment.highest()}
         value={angle}
-        on.pointerdown={typing.finish()}
         on.input={bend_to(value)}
         on.change={bench.keep_draft()}
         // A thumb that comes back to where it began fires no change, but has still bent the pose.

@@ -1,10 +1,10 @@
 // The controls that select a foothold, step, play and rewind its attempts, and walk the stride.
 import icons { Icon }
+import ../pressing/typing { StartOrStop }
 import ../state/bench
 import ../state/framing
 import ../state/playback
 import ../state/selection
-import ../state/typing
 
 pub view Transport() {
   live is_at_start = playback.step == 0 and not playback.is_playing
@@ -53,7 +53,6 @@ pub view Transport() {
       min="0"
       max={playback.last_step}
       value={playback.step}
-      on.pointerdown={typing.finish()}
       on.input={playback.go_to(value)}
     />
     <p class="count number">"Step {playback.step} of {playback.last_step}"</p>
@@ -91,21 +90,4 @@ view WalkButton() {
     <Icon name={if playback.is_walking { icons.square } else { icons.footprints }}/>
     if playback.is_walking { "Stop" } else { "Walk" }
   </StartOrStop>
-}
-
-// A press may enter a number, which itself stops a play or a walk. If the button said to stop, that
-// press mustn't start it again.
-view StartOrStop(is_running: Bool, children: view(), on.toggle, ...button) {
-  var was_running = false
-
-  <button
-    on.pointerdown={@was_running = is_running}
-    on.click={
-      is_by_keyboard = event.click_count == 0
-      if is_running or is_by_keyboard or not @was_running { on.toggle() }
-    }
-    ...
-  >
-    children()
-  </button>
 }
