@@ -11,7 +11,7 @@ test "an example's leg, target and error are drawn to scale" {
   expect rounded_places(tab, ".dls .bones") == [(0, 0), (0, 90), (0, 180), (0, 225)]
   expect rounded_places(tab, ".dls .error") == [(0, 225), (0, 200)]
   expect rounded_places(tab, ".dls .foothold", name: "transform") == [(0, 200)]
-  expect tab.count(css(".dls .servo.at-limit")) == 1
+  expect tab.count(css(".dls .servo.at-range-end")) == 1
 }
 
 test "the close-up draws the same leg larger" {

@@ -2,7 +2,7 @@
 // README.md's rules for a stride. The model takes only a single attempt from the code.
 import random
 import test_tabs { BrowserTab, css }
-import ./helpers/auditing { audit, miss_of, numbers_out_of_range }
+import ./helpers/auditing { audit, miss_of, numbers_no_servo_takes }
 import ./helpers/fields { enter, joint_titles, select, selected, unfold_servos }
 import ./helpers/opening { open_stride }
 import ./rules/attempt { Attempt }
@@ -157,7 +157,7 @@ fn Plan.expect_in_table(self, tab: BrowserTab) {
     tab.click(css(".summary.{method.name} button"))
     sent = lines_for(@segments, rows)
     expect tab.copied() == sent.join("\n")
-    expect sent.all(line => numbers_out_of_range(@segments, line).is_empty())
+    expect sent.all(line => numbers_no_servo_takes(@segments, line).is_empty())
     expect tab.texts(css(".toast"))[0].contains("They all land.") == do_all_land
   }
 }

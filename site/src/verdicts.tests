@@ -65,7 +65,7 @@ test "each stall gives its cause, and says that it proves nothing about reach" {
   tab.click("Against the limits")
   expect text(tab, ".ccd .detail")
     .starts_with("It’s pushing against the knee’s 40° and the ankle’s -45°,")
-  expect text(tab, ".ccd .gauge.at-limit b") == "40° | -45°" and tab.count(css(".caveat")) == 2
+  expect text(tab, ".ccd .gauge.at-range-end b") == "40° | -45°" and tab.count(css(".caveat")) == 2
 
   tab.click("Twitching")
   expect text(tab, ".dls .remark h3") == "Stalled in a twitch" and tab.count(css(".caveat")) == 2
@@ -108,7 +108,7 @@ test "a leg that's doubled back isn't called straight" {
   expect text(tab, ".miss") == "20.0 mm | 20.0 mm"
 }
 
-test "each gauge's needle shows where its angle is between the limits" {
+test "each gauge's needle shows where its angle is in its range" {
   tab = open_tab("/")
   tab.click("Rewind")
   for joint, percent in [33, 64, 62] {

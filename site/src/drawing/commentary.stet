@@ -63,22 +63,7 @@ fn on_stall(run: Attempt, cause: Cause) -> Remark {
       },
       detail: "The leg lies along the line to the target, so every joint can only swing the foot sideways.",
     }
-    :at_limits(joints) if joints.any(joint => is_held_by_servo(run, joint)) => Remark {
-      headline: if joints.all(joint => is_held_by_servo(run, joint)) {
-        "Stalled by a servo’s travel"
-      } else {
-        "Stalled by a servo’s travel and a joint limit"
-      },
-      detail: "It’s pushing against {limits(run, joints)}, and never backs off.",
-    }
-    :at_limits(joints) => Remark {
-      headline: if joints.size == 1 {
-        "Stalled by a joint limit"
-      } else {
-        "Stalled by joint limits"
-      },
-      detail: "It’s pushing against {limits(run, joints)}, and never backs off to find another way.",
-    }
+    :at_range_ends(joints) => on_range_ends(run, joints)
     :rounding => Remark {
       headline: "Stalled by rounding",
       detail: "Its exact angles are within tolerance, but the servos take whole degrees, and those miss by {miss(run)}.",
@@ -91,6 +76,24 @@ fn on_stall(run: Attempt, cause: Cause) -> Remark {
       headline: "Stalled as its moves faded",
       detail: "Its turns have shrunk until they get it almost nowhere.",
     }
+  }
+}
+
+fn on_range_ends(run: Attempt, joints: [Int]) -> Remark {
+  held_by_servos = joints.count(joint => is_held_by_servo(run, joint))
+  culprit = if held_by_servos == 0 {
+    if joints.size == 1 { "a joint limit" } else { "joint limits" }
+  } else if held_by_servos == joints.size {
+    "a servo’s travel"
+  } else {
+    "a servo’s travel and a joint limit"
+  }
+
+  // Naming a servo takes room, and a laptop has only so many lines for this.
+  ending = if held_by_servos == 0 { " to find another way" } else { "" }
+  Remark {
+    headline: "Stalled by {culprit}",
+    detail: "It’s pushing against {range_ends(run, joints)}, and never backs off{ending}.",
   }
 }
 
@@ -119,7 +122,7 @@ fn is_held_by_servo(run: Attempt, joint: Int) -> Bool {
   run.last_round().any(move => move.is_blocked_by_servo(joint))
 }
 
-fn limits(run: Attempt, joints: [Int]) -> Text {
+fn range_ends(run: Attempt, joints: [Int]) -> Text {
   words.listed(joints.map(joint => {
     servo = if is_held_by_servo(run, joint) { " servo" } else { "" }
     "the {joint_name(joint)}{servo}’s {angle(run.end, joint)}"

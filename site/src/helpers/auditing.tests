@@ -100,7 +100,7 @@ fn zeroed_numbers(segments: [Segment], line: Str) -> List<Text> {
   found
 }
 
-pub fn numbers_out_of_range(segments: [Segment], line: Str) -> List<Text> {
+pub fn numbers_no_servo_takes(segments: [Segment], line: Str) -> List<Text> {
   zeroed_numbers(segments, line).filter(piece => number(piece) < 0.0 or number(piece) > 180.0)
 }
 

@@ -146,7 +146,7 @@ pub fn Attempt.outcome_at(self, step: Size) -> Outcome? {
   if step < @moves.size { none } else { @outcome }
 }
 
-// Whatever a robot reads from the text of a step can't drive a joint past its limit. If a landing
+// Whatever a robot reads from the text of a step can't drive a joint out of its range. If a landing
 // was declared there, and only then, it puts the foot of the leg that was entered on the target.
 pub proof fn copied_text_does_as_declared(run: Attempt, step: Size, sent: [Int], angles: [Int]) {
   require servos.reads_as(servos.export_text(servos.numbers_for(run.pose_at(step))), sent)

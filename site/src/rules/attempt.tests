@@ -32,10 +32,10 @@ test "coordinate descent straightens a knee that's on the line to the target" {
 
 test "the joints that push against their limits are the ones that are named" (method: Method) {
   too_close = Attempt(method, simple_leg(20, -40), target_at(0.0, 30.0), 60)
-  expect too_close.outcome == :stalled(:at_limits([1]))
+  expect too_close.outcome == :stalled(:at_range_ends([1]))
 
   too_high = Attempt(method, simple_leg(80, -5), target_at(200.0, -60.0), 60)
-  expect too_high.outcome == :stalled(:at_limits([0, 1]))
+  expect too_high.outcome == :stalled(:at_range_ends([0, 1]))
 }
 
 test "converging isn't landing, if the rounded angles miss" (method: Method) {

@@ -42,9 +42,9 @@ pub fn joint_to_cut(segments: [Segment], box: [Span]) -> Int? {
 }
 
 // The furthest that the foot can be, along either axis, from where the box's middle pose puts it.
-pub fn most_travel(segments: [Segment], box: [Span]) -> Int {
+pub fn most_drift(segments: [Segment], box: [Span]) -> Int {
   require box.size == segments.size
-  claim result == travel(segments, box, 0, 0)
+  claim result == drift(segments, box, 0, 0)
 
   var spread = 0, total = 0
   for joint, segment in segments {
@@ -56,17 +56,17 @@ pub fn most_travel(segments: [Segment], box: [Span]) -> Int {
 }
 
 // The same for the segments from `joint` on, if the one above may be `spread` degrees off.
-spec fn travel(segments: [Segment], box: [Span], joint: Int, spread: Int) -> Int {
+spec fn drift(segments: [Segment], box: [Span], joint: Int, spread: Int) -> Int {
   if joint < 0 or joint >= segments.size or joint >= box.size { return 0 }
   wider = spread + box[joint].radius()
-  segments[joint].length.units * (sines.steepest * wider) + travel(segments, box, joint + 1, wider)
+  segments[joint].length.units * (sines.steepest * wider) + drift(segments, box, joint + 1, wider)
 }
 
 spec fn is_middle(box: [Span], angles: [Int]) -> Bool {
   angles.size == box.size and every joint in 0..box.size { angles[joint] == box[joint].middle() }
 }
 
-// No pose in a box carries the foot further than `travel` from where the middle pose does.
+// No pose in a box carries the foot further than `drift` from where the middle pose does.
 proof fn stays_near_middle(
   segments: [Segment],
   box: [Span],
@@ -82,7 +82,7 @@ proof fn stays_near_middle(
 
   spec moved =
     carry(segments, angles, joint, bearing) - carry(segments, middle, joint, middle_bearing)
-  claim -travel(segments, box, joint, spread) <= moved <= travel(segments, box, joint, spread)
+  claim -drift(segments, box, joint, spread) <= moved <= drift(segments, box, joint, spread)
 
   if joint < box.size {
     (from, to) = (middle_bearing + middle[joint], bearing + angles[joint])
@@ -100,7 +100,7 @@ pub proof fn far_box_misses(
   middle: [Int],
   angles: [Int],
 ) {
-  spec margin = servos.tolerance_grains(target) + travel(segments, box, 0, 0)
+  spec margin = servos.tolerance_grains(target) + drift(segments, box, 0, 0)
   spec across = gap(segments, middle, target, forward_axis)
   spec down = gap(segments, middle, target, down_axis)
 

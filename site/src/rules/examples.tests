@@ -10,7 +10,7 @@ test "each example ends as its title says" {
   expect outcomes(:easy_step) == [:landed, :landed]
   expect outcomes(:straight_knee) == [:stalled(:in_line), :stalled(:in_line)]
   expect outcomes(:against_limits)
-    == [:stalled(:at_limits([1, 2])), :stalled(:at_limits([0, 1, 2]))]
+    == [:stalled(:at_range_ends([1, 2])), :stalled(:at_range_ends([0, 1, 2]))]
   expect outcomes(:lost_in_rounding) == [:stalled(:rounding), :stalled(:rounding)]
   expect outcomes(:twitching) == [:stalled(:in_line), :stalled(:twitching)]
 }

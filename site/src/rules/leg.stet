@@ -1,6 +1,9 @@
 // A leg is a chain of segments that hangs from the hip, each turned by the joint at its top. An
 // angle of 0 points the first segment straight down, and lines any other up with the one above it.
 // A positive angle turns counterclockwise, which swings a hanging leg forward.
+//
+// A joint's limits are the minimum and the maximum that were typed. Its servo's travel is the
+// angles whose servo numbers are from 0 to 180. Its range is what both allow, and poses go by that.
 import json { Json }
 import ./point { Point, shortest_turn }
 import ./saved_leg { LegV1 }
@@ -12,7 +15,7 @@ pub const longest: Mm = 1000.0
 pub const half_turn = 180
 pub const highest_servo_number = 180
 
-// Angles are counted in ticks, so that a joint is exactly at its limit or exactly inside it.
+// Angles are counted in ticks, so that a joint is exactly at its range's end or exactly inside.
 pub const ticks_per_degree = 1000
 
 pub type Mm = Decimal(1)
@@ -23,7 +26,6 @@ pub type Fraction = F64 where 0.0 <= it <= 1.0
 
 // `low` and `high` are the limits that were typed for the segment's joint. `servo_zero` is the
 // number that puts that joint at 0°, and `is_reversed` says that its servo is mounted backward.
-// Poses go by the joint's range, which is the part of its limits that its servo can turn to.
 pub data Segment {
   length: Length,
   low: Degrees,
@@ -110,7 +112,7 @@ pub fn Leg.joint_count(self) -> Int { @segments.size }
 
 pub fn Leg.degrees(self, joint: Int) -> F64 { to_degrees(@ticks[joint]) }
 
-pub fn Leg.is_at_limit(self, joint: Int) -> Bool {
+pub fn Leg.is_at_range_end(self, joint: Int) -> Bool {
   segment = @segments[joint]
   not segment.allows(@ticks[joint] - 1) or not segment.allows(@ticks[joint] + 1)
 }

@@ -1,5 +1,5 @@
 // One step of each method. They only say how they'd like to turn the joints, and the leg applies
-// the limits, as in most hobby firmware. So nothing here can stretch a segment or pass a stop.
+// the ranges, as in most hobby firmware. So nothing here can stretch a segment or pass a stop.
 import ./leg { Leg, to_ticks }
 import ./point { Point, shortest_turn }
 
@@ -20,7 +20,7 @@ const largest_dls_turn = 20.0
 // A distance in millimeters that's too short to have a direction.
 const negligible = 1e-6
 
-// How many ticks the method would turn each joint at this step, if there were no limits.
+// How many ticks the method would turn each joint at this step, whatever its range.
 pub fn Method.propose(self, pose: Leg, goal: Point, damping: Damping, step: Int) -> List<Int> {
   claim result.size == pose.joint_count()
   claim if self == :ccd {

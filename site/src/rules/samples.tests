@@ -30,7 +30,7 @@ pub fn AnyLeg.build(self) -> Leg {
   Leg.from_degrees(segments, joints.map(joint => Int(joint.angle)))
 }
 
-// A quarter of these are at one end of the range or the other.
+// A quarter of these are the least or the most.
 fn draw(edit source: random.Rng, least: Int, most: Int) -> Int {
   match source.below(8) {
     0 => least

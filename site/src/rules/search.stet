@@ -59,7 +59,7 @@ fn search(segments: [Segment], target: Target, box: [Span], edit budget: Int) ->
   (across, down) = servos.gaps(segments, middle, target)
   if servos.is_small_gap(across, down, target) { return :reachable(middle) }
 
-  margin = servos.tolerance_grains(target) + boxes.most_travel(segments, box)
+  margin = servos.tolerance_grains(target) + boxes.most_drift(segments, box)
   if across.abs() > margin or down.abs() > margin {
     prove every angles: List<Int> {
       not (is_in_box(box, angles) and is_within_tolerance(segments, angles, target))

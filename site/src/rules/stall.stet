@@ -7,10 +7,10 @@ pub type Cause =
   | rounding   // The foot is within tolerance until the angles are rounded.
   | twitching  // The leg keeps moving, but only goes round the same poses.
   | in_line    // The segments and the target lie along one line.
-  | at_limits(joints: List<Int>)
+  | at_range_ends(joints: List<Int>)
   | faded  // None of those, but the moves have shrunk to almost nothing.
 
-// A step of a method. `wanted` has the turns that it asked for, which a limit may have cut short.
+// A step of a method. `wanted` has the turns that it asked for, which a range may have cut short.
 pub data Move { from: Leg, wanted: List<Int>, to: Leg }
 
 // Poses that differ by no more than this many ticks at any joint count as the same.
@@ -20,12 +20,12 @@ const in_line_degrees = 3.0
 
 pub fn Move.made(self, joint: Int) -> Int { @to.ticks[joint] - @from.ticks[joint] }
 
-// Whether a joint's limit took away enough of its turn to notice.
+// Whether the end of a joint's range took away enough of its turn to notice.
 pub fn Move.is_blocked(self, joint: Int) -> Bool {
   (@wanted[joint] - @made(joint)).abs() > same_pose_ticks
 }
 
-// Whether that limit was the end of the servo's travel, short of the one that was typed.
+// Whether that end was set by the servo's travel, short of the limit.
 pub fn Move.is_blocked_by_servo(self, joint: Int) -> Bool {
   segment = @from.segments[joint]
   if not @is_blocked(joint) { return false }
@@ -70,7 +70,7 @@ pub fn find_cause(pose: Leg, last_round: [Move], target: Target) -> Cause {
 
   if is_in_line(pose, target) { return :in_line }
   joints = blocked_joints(pose, last_round)
-  if joints.is_empty() { :faded } else { :at_limits(joints) }
+  if joints.is_empty() { :faded } else { :at_range_ends(joints) }
 }
 
 fn largest_difference(one: Leg, other: Leg) -> Int {

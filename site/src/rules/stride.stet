@@ -101,7 +101,7 @@ pub fn Stride.misses(self) -> List<Int> {
   missed
 }
 
-pub spec fn row_is_in_range(stride: Stride, foothold: Size) -> Bool {
+pub spec fn servos_can_take_row(stride: Stride, foothold: Size) -> Bool {
   servos.can_take_all(stride.attempts[foothold].start.segments, stride.servo_row(foothold))
 }
 

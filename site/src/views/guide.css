@@ -12,11 +12,11 @@ li { display: grid; grid-template-columns: 1.6rem 1fr; align-items: center; gap:
 .swatch-path { height: 10px; border: 1.5px solid var(--ink); border-radius: 50%; }
 .swatch-region { height: 14px; border-radius: 4px; background: var(--goal); opacity: 0.15; }
 
-.swatch-limit, .swatch-exact, .swatch-rounded {
+.swatch-range_end, .swatch-exact, .swatch-rounded {
   justify-self: center;
   aspect-ratio: 1;
   border-radius: 50%;
 }
-.swatch-limit { width: 16px; border: 3px solid var(--blocked); }
+.swatch-range_end { width: 16px; border: 3px solid var(--blocked); }
 .swatch-exact { width: 12px; border: 1px solid var(--ink); }
 .swatch-rounded { width: 8px; background: var(--both-methods); }

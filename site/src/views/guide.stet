@@ -2,19 +2,19 @@
 import widgets/shortcuts
 import ../state/keys
 
-table Mark | meaning: Str {
-  start    | "The starting pose"
-  next     | "The pose after the next step"
-  solution | "A pose that lands, found by the search"
-  made     | "Where one joint’s turn swings the foot"
-  blocked  | "The part of a turn that a limit refuses"
-  limit    | "A joint that’s at its limit"
-  error    | "The error that remains"
-  missed   | "A foothold that this method misses"
-  path     | "The foot’s whole path in Walk"
-  region   | "Roughly where the foot can go"
-  exact    | "Magnified: the foot before rounding"
-  rounded  | "Magnified: the foot at whole degrees"
+table Mark  | meaning: Str {
+  start     | "The starting pose"
+  next      | "The pose after the next step"
+  solution  | "A pose that lands, found by the search"
+  made      | "Where one joint’s turn swings the foot"
+  blocked   | "The part of a turn that a limit refuses"
+  range_end | "A joint that’s at its limit"
+  error     | "The error that remains"
+  missed    | "A foothold that this method misses"
+  path      | "The foot’s whole path in Walk"
+  region    | "Roughly where the foot can go"
+  exact     | "Magnified: the foot before rounding"
+  rounded   | "Magnified: the foot at whole degrees"
 }
 
 pub view Guide() {

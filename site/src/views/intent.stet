@@ -1,5 +1,5 @@
 // Draws what a method means to do. A turn is shown as the arc that it alone would swing the foot
-// through. The part that a limit refuses is only ever an arc, and is never drawn as a pose.
+// through. The part that a range refuses is only ever an arc, and is never drawn as a pose.
 import ../drawing/camera { Camera }
 import ../drawing/paths
 import ../rules/attempt { Attempt }
@@ -21,7 +21,7 @@ pub view NextMove(run: Attempt, step: Size, camera: Camera) {
 
 pub view Obstacle(run: Attempt, cause: Cause, camera: Camera) {
   if cause is :in_line { <Leeway pose={run.end} camera={camera}/> }
-  if cause is :at_limits(_) | :twitching {
+  if cause is :at_range_ends(_) | :twitching {
     for index, move in run.last_round() key index {
       if cause is :twitching {
         <polyline class="next-pose" points={camera.trace(move.from.points())}/>

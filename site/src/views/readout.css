@@ -32,7 +32,7 @@ dd { margin: 0; font-weight: 600; white-space: nowrap; }
 .gauge b { text-align: end; }
 .servos:has(.servo-number) .gauge { grid-template-columns: 2.6rem 1fr 2.6rem 2.3rem; gap: 0.3rem; }
 .servo-number { border-radius: 0.3rem; background: var(--casing); color: var(--ink); text-align: center; }
-.gauge.at-limit { --method: var(--blocked); color: var(--blocked); }
+.gauge.at-range-end { --method: var(--blocked); color: var(--blocked); }
 .track { position: relative; height: 4px; border-radius: 2px; background: var(--casing); }
 .needle {
   position: absolute;

@@ -47,7 +47,7 @@ view Gauges(pose: Leg) {
   live numbers = servos.numbers_for(pose)
 
   for joint, angle in servos.angles_for(pose) key joint {
-    <div class="gauge" class.at-limit={pose.is_at_limit(joint)}>
+    <div class="gauge" class.at-range-end={pose.is_at_range_end(joint)}>
       <span>{words.joint_title(joint)}</span>
       <span class="track">
         <span class="needle" style.left="{percent_of_range(pose.segments[joint], angle)}%"></span>

@@ -28,7 +28,7 @@ pub view PosedLeg(pose: Leg, camera: Camera) {
       above = pose.bearing(joint) - pose.degrees(joint)
       <path
         class="range"
-        class.at-limit={pose.is_at_limit(joint)}
+        class.at-range-end={pose.is_at_range_end(joint)}
         d={paths.wedge(
           @points[joint],
           range_radius,
@@ -42,7 +42,7 @@ pub view PosedLeg(pose: Leg, camera: Camera) {
     for joint in 0..pose.joint_count() {
       <g
         class="servo"
-        class.at-limit={pose.is_at_limit(joint)}
+        class.at-range-end={pose.is_at_range_end(joint)}
         transform={placement(@points[joint], bearing: pose.bearing(joint))}
       >
         <circle r="9"/>

@@ -77,7 +77,7 @@ action copy_stride(plan: Stride) {
 
   claim before Copier.write(copied) { stride.reads_as_rows(copied, plan) }
   claim before Copier.write(_) {
-    every foothold in 0..plan.attempts.size { stride.row_is_in_range(plan, foothold) }
+    every foothold in 0..plan.attempts.size { stride.servos_can_take_row(plan, foothold) }
   }
 
   claim before toasts.show(_, kind: kind) { kind == :error or (kind == :success) == do_all_land }
