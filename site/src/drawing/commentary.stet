@@ -1,9 +1,9 @@
 // What the page says about an attempt at each step.
 import ../rules/attempt { Attempt, Outcome }
+import ../rules/landing
 import ../rules/leg { Leg }
 import ../rules/methods { Method }
 import ../rules/search { Finding }
-import ../rules/servos
 import ../rules/stall { Cause, Move }
 import ./words { joint_name }
 
@@ -129,5 +129,5 @@ fn range_ends(run: Attempt, joints: [Int]) -> Text {
   }))
 }
 
-fn angle(pose: Leg, joint: Int) -> Text { "{servos.angles_for(pose)[joint]}°" }
-fn miss(run: Attempt) -> Text { words.distance(servos.miss(run.end, run.target)) }
+fn angle(pose: Leg, joint: Int) -> Text { "{landing.angles_for(pose)[joint]}°" }
+fn miss(run: Attempt) -> Text { words.distance(landing.miss(run.end, run.target)) }

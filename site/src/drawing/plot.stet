@@ -1,8 +1,8 @@
 // The scales of the error chart. Its picture is 100 units each way, and each power of ten gets the
 // same height.
 import ../rules/attempt { Attempt }
+import ../rules/landing
 import ../rules/point { Point }
-import ../rules/servos
 
 // The chart's floor is a hundredth of a millimeter, which is below any tolerance.
 const lowest_power = -2
@@ -38,5 +38,5 @@ pub fn Plot.levels(self) -> List<(Text, F64)> {
 
 // The whole-degree error at the start, and after each step.
 pub fn errors(run: Attempt) -> List<F64> {
-  List.filled_by(run.step_count() + 1, step => servos.miss(run.pose_at(step), run.target))
+  List.filled_by(run.step_count() + 1, step => landing.miss(run.pose_at(step), run.target))
 }

@@ -21,6 +21,9 @@ pub fn turn(ticks: Int) -> Text {
   "{sign}{leg.to_degrees(ticks).to_fixed(if ticks.abs() < 100 { 3 } else { 1 })}°"
 }
 
+// A pose's own angles, hip first, as in "54, -40, 37".
+pub fn angles(degrees: [Int]) -> Text { degrees.map(angle => "{angle}").join(", ") }
+
 // Forward and then down, as in "(60, 190.5)".
 pub fn place(aim: Target) -> Text { "({briefly(aim.forward)}, {briefly(aim.down)})" }
 

@@ -1,5 +1,6 @@
 // A method's whole run at a target, which is worked out at once so that it can be played and
 // rewound.
+import ./landing
 import ./leg { Fraction, Leg }
 import ./methods { Damping, Method }
 import ./point { Point }
@@ -54,7 +55,7 @@ spec fn keeps_segments(move: Move, start: Leg) -> Bool {
 }
 
 spec fn exports_land(pose: Leg, target: Target) -> Bool {
-  servos.is_within_tolerance(pose.segments, servos.angles_for(pose), target)
+  landing.is_within_tolerance(pose.segments, landing.angles_for(pose), target)
 }
 
 pub fn Attempt.new(method: Method, start: Leg, target: Target, damping: Damping) -> Attempt {
@@ -76,7 +77,7 @@ pub fn Attempt.new(method: Method, start: Leg, target: Target, damping: Damping)
 
 // Returns none if the attempt should go on.
 fn judge(pose: Leg, moves: [Move], method: Method, target: Target) -> Outcome? {
-  if servos.lands(pose.segments, servos.angles_for(pose), target) { return :landed }
+  if landing.lands(pose.segments, landing.angles_for(pose), target) { return :landed }
 
   round = method.steps_per_round(pose)
   if stall.has_stalled(moves, round) {
@@ -152,9 +153,9 @@ pub proof fn copied_text_does_as_declared(run: Attempt, step: Size, sent: [Int],
   require servos.reads_as(servos.export_text(servos.numbers_for(run.pose_at(step))), sent)
   require servos.turns_joints_to(run.start.segments, sent, angles)
 
-  claim servos.are_in_range(run.start.segments, angles)
+  claim landing.are_in_range(run.start.segments, angles)
   claim (run.outcome_at(step) is some(:landed))
-    == servos.is_within_tolerance(run.start.segments, angles, run.target)
+    == landing.is_within_tolerance(run.start.segments, angles, run.target)
 }
 
 pub fn Attempt.has_failed_at(self, step: Size) -> Bool {

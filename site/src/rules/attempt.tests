@@ -68,7 +68,7 @@ test "any attempt is an unbroken chain, and lands just when trigonometry says so
   run = Attempt(method, start, aim, damping)
   for step, move in run.moves { expect move.to == run.pose_at(step + 1) }
 
-  miss = aim.error(Leg.from_degrees(start.segments, servos.angles_for(run.end)))
+  miss = aim.error(Leg.from_degrees(start.segments, landing.angles_for(run.end)))
   spare = leg.to_float(tolerance) - miss
   expect if run.outcome == :landed { spare > -3e-6 } else { spare < 3e-6 }
 }

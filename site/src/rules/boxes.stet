@@ -1,6 +1,6 @@
 // A box is a set of whole-degree poses, given by a span of angles for each joint.
+import ./landing { carry, down_axis, forward_axis, gap, is_within_tolerance }
 import ./leg { Degrees, Segment }
-import ./servos { carry, down_axis, forward_axis, gap, is_within_tolerance }
 import ./sines
 import ./target { Target }
 
@@ -100,7 +100,7 @@ pub proof fn far_box_misses(
   middle: [Int],
   angles: [Int],
 ) {
-  spec margin = servos.tolerance_grains(target) + drift(segments, box, 0, 0)
+  spec margin = landing.tolerance_grains(target) + drift(segments, box, 0, 0)
   spec across = gap(segments, middle, target, forward_axis)
   spec down = gap(segments, middle, target, down_axis)
 
@@ -112,10 +112,10 @@ pub proof fn far_box_misses(
   if is_in_box(box, angles) {
     stays_near_middle(segments, box, middle, angles, 0, forward_axis, forward_axis, 0)
     stays_near_middle(segments, box, middle, angles, 0, down_axis, down_axis, 0)
-    servos.circle_fits_in_square(
+    landing.circle_fits_in_square(
       gap(segments, angles, target, forward_axis),
       gap(segments, angles, target, down_axis),
-      servos.tolerance_grains(target),
+      landing.tolerance_grains(target),
     )
   }
 }

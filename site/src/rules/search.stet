@@ -5,8 +5,8 @@
 // box misses by more than the foot could move within that box, then every pose in it misses.
 // Otherwise the box is cut in two.
 import ./boxes { Span, is_in_box, with_span }
+import ./landing { are_in_range, is_within_tolerance }
 import ./leg { Segment }
-import ./servos { are_in_range, is_within_tolerance }
 import ./stretch
 import ./target { Target }
 
@@ -33,7 +33,7 @@ pub fn find_pose(segments: [Segment], target: Target, most_boxes: Int = 500_000)
 
   // The first pose to turn up tends to be on the tolerance's edge, so look for a surer one.
   surer = search(segments, target.tightened(), box, edit budget)
-  if surer is :reachable(angles) and servos.lands(segments, angles, target) {
+  if surer is :reachable(angles) and landing.lands(segments, angles, target) {
     surer
   } else {
     finding
@@ -56,10 +56,10 @@ fn search(segments: [Segment], target: Target, box: [Span], edit budget: Int) ->
   budget -= 1
 
   middle = box.map(span => span.middle())
-  (across, down) = servos.gaps(segments, middle, target)
-  if servos.is_small_gap(across, down, target) { return :reachable(middle) }
+  (across, down) = landing.gaps(segments, middle, target)
+  if landing.is_small_gap(across, down, target) { return :reachable(middle) }
 
-  margin = servos.tolerance_grains(target) + boxes.most_drift(segments, box)
+  margin = landing.tolerance_grains(target) + boxes.most_drift(segments, box)
   if across.abs() > margin or down.abs() > margin {
     prove every angles: List<Int> {
       not (is_in_box(box, angles) and is_within_tolerance(segments, angles, target))

@@ -56,7 +56,7 @@ test "it agrees with trying every pose of a stiff leg" (sample: AnyLeg, forward:
     tolerance: 0.7,
   }
 
-  can_land = all_poses(segments).any(angles => servos.lands(segments, angles, target))
+  can_land = all_poses(segments).any(angles => landing.lands(segments, angles, target))
   found = find_pose(segments, target)
   expect if can_land { found is :reachable(_) } else { found == :unreachable }
 }

@@ -1,7 +1,7 @@
 // No pose takes the foot further from the hip than the leg is long. That settles a distant target
 // at once, where a search could take millions of boxes.
+import ./landing { carry, down_axis, forward_axis, gap, is_in_circle, is_within_tolerance }
 import ./leg { Segment }
-import ./servos { carry, down_axis, forward_axis, gap, is_in_circle, is_within_tolerance }
 import ./sines { generous_one, sine }
 import ./target { Target }
 
@@ -12,7 +12,7 @@ pub fn is_too_far(segments: [Segment], target: Target) -> Bool {
 
   x = i128(target.forward.units * sines.one)
   y = i128(target.down.units * sines.one)
-  radius = i128(length_from(segments, 0) * generous_one + servos.tolerance_grains(target))
+  radius = i128(length_from(segments, 0) * generous_one + landing.tolerance_grains(target))
   prove every angles: List<Int> {
     if is_within_tolerance(segments, angles, target) { is_within_stretch(segments, target) }
   } by {
@@ -28,7 +28,7 @@ fn length_from(segments: [Segment], joint: Size) -> Int {
 }
 
 spec fn is_within_stretch(segments: [Segment], target: Target) -> Bool {
-  radius = length_from(segments, 0) * generous_one + servos.tolerance_grains(target)
+  radius = length_from(segments, 0) * generous_one + landing.tolerance_grains(target)
   is_in_circle(target.forward.units * sines.one, target.down.units * sines.one, radius)
 }
 
@@ -43,7 +43,7 @@ proof fn landing_is_within_stretch(segments: [Segment], angles: [Int], target: T
       length_from(segments, 0) * generous_one,
       -gap(segments, angles, target, forward_axis),
       -gap(segments, angles, target, down_axis),
-      servos.tolerance_grains(target),
+      landing.tolerance_grains(target),
     )
   }
 }
@@ -89,7 +89,7 @@ proof fn triangle_inequality(x: Int, y: Int, r: Int, u: Int, v: Int, s: Int) {
   // Lagrange's identity shows that the dot product is at most r * s.
   prove dot * dot + cross * cross == (x * x + y * y) * (u * u + v * v)
   products_keep_order(x * x + y * y, r * r, u * u + v * v, s * s)
-  servos.circle_fits_in_square(dot, cross, r * s)
+  landing.circle_fits_in_square(dot, cross, r * s)
 }
 
 proof fn products_keep_order(a: Int, larger_a: Int, b: Int, larger_b: Int) {

@@ -1,6 +1,7 @@
 // A method's attempts at all the footholds, in order. Each ends in a row, which is its last
 // whole-degree angles, whether or not they land.
 import ./attempt { Attempt }
+import ./landing
 import ./leg { Leg }
 import ./methods { Method }
 import ./point { Point }
@@ -37,7 +38,7 @@ pub fn Stride.new(given: Setup, method: Method) -> Stride {
   for foothold in 0..given.foothold_count() {
     invariant every run in attempts { run.start.segments == given.segments }
 
-    start = given.own_start(foothold) else servos.rounded(attempts[foothold - 1].end)
+    start = given.own_start(foothold) else landing.rounded(attempts[foothold - 1].end)
     attempts.push(Attempt(method, start, given.target_at(foothold), given.damping))
   }
 
@@ -75,7 +76,7 @@ pub fn for_each_method(given: Setup) -> List<Stride> {
   Method.all.map(method => Stride(given, method))
 }
 
-pub fn Stride.row(self, foothold: Size) -> List<Int> { servos.angles_for(@attempts[foothold].end) }
+pub fn Stride.row(self, foothold: Size) -> List<Int> { landing.angles_for(@attempts[foothold].end) }
 
 pub fn Stride.servo_row(self, foothold: Size) -> List<Int> {
   claim servos.turns_joints_to(@attempts[0].start.segments, result, @row(foothold))
@@ -86,7 +87,7 @@ pub fn Stride.servo_row(self, foothold: Size) -> List<Int> {
 // Whether a row puts the foot on its own foothold.
 pub spec fn row_lands(stride: Stride, foothold: Size) -> Bool {
   run = stride.attempts[foothold]
-  servos.is_within_tolerance(run.start.segments, stride.row(foothold), run.target)
+  landing.is_within_tolerance(run.start.segments, stride.row(foothold), run.target)
 }
 
 // The footholds that it misses, in order.

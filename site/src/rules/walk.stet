@@ -1,6 +1,6 @@
 // A leg going round a stride's rows, with every joint turning evenly from each to the next.
+import ./landing
 import ./leg { Fraction, Leg }
-import ./servos
 import ./stride { Stride }
 
 // A moment of a walk: how many paces it has finished, and how much of the next.
@@ -30,8 +30,8 @@ pub fn pose_at(plan: Stride, pace: Pace) -> Leg {
   }
 
   (from, to) = pace.ends(plan)
-  servos.rounded(plan.attempts[from].end)
-    .toward(servos.rounded(plan.attempts[to].end), pace.fraction)
+  landing.rounded(plan.attempts[from].end)
+    .toward(landing.rounded(plan.attempts[to].end), pace.fraction)
 }
 
 // Poses from once round, in order. No joint turns more than a degree from one to the next.

@@ -1,8 +1,8 @@
 // Each joint's length, limits and starting angle.
 import icons { Icon }
 import ../drawing/words
+import ../rules/landing
 import ../rules/leg { Segment }
-import ../rules/servos
 import ../state/bench
 import ../state/entries
 import ../state/selection
@@ -22,7 +22,7 @@ pub view LegFields() {
       <JointFields
         joint={joint}
         segment={segment}
-        angle={servos.angles_for(selection.starting_pose(:dls))[joint]}
+        angle={landing.angles_for(selection.starting_pose(:dls))[joint]}
       />
     }
     <div class="row">

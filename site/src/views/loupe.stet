@@ -1,8 +1,8 @@
 // A magnified view of the target, since a tolerance is only a pixel or two in the side view.
 import ../drawing/paths
+import ../rules/landing
 import ../rules/leg { Leg }
 import ../rules/point { Point }
-import ../rules/servos
 import ../rules/target { Target }
 
 const tolerance_radius = 16.0
@@ -10,7 +10,7 @@ const view_radius = 42.0
 
 pub view Loupe(pose: Leg, target: Target) {
   live exact = magnified(pose, target)
-  live rounded = magnified(servos.rounded(pose), target)
+  live rounded = magnified(landing.rounded(pose), target)
 
   <svg
     class="loupe"

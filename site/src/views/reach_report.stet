@@ -1,8 +1,8 @@
 // Says whether the target can be reached at all.
 import icons { Icon }
 import ../drawing/words
+import ../rules/landing
 import ../rules/leg { Leg, Segment }
-import ../rules/servos
 import ../rules/stretch
 import ../rules/target { Target }
 import ../state/bench
@@ -37,8 +37,8 @@ pub view ReachReport() {
 view Reachable(pose: Leg, aim: Target) {
   <Verdict headline="The target is within reach" class="yes">
     "A separate search found "
-    <b>{servos.export_text(servos.angles_for(pose))}</b>
-    ", which lands {words.distance(servos.miss(pose, aim))} from it. Where a method fails, that pose is drawn in green."
+    <b>{words.angles(landing.angles_for(pose))}</b>
+    ", which lands {words.distance(landing.miss(pose, aim))} from it. Where a method fails, that pose is drawn in green."
   </Verdict>
   <div class="row">
     <button

@@ -2,6 +2,7 @@
 import icons { Icon }
 import widgets/toasts
 import ../drawing/words
+import ../rules/landing
 import ../rules/leg { Leg, Segment }
 import ../rules/servos
 import ../rules/target { Target }
@@ -13,7 +14,7 @@ pub view Readout(pose: Leg, target: Target) {
     <Loupe pose={pose} target={target}/>
     <dl class="errors">
       <dt>"Whole-degree error"</dt>
-      <dd class="miss">{words.distance(servos.miss(pose, target))}</dd>
+      <dd class="miss">{words.distance(landing.miss(pose, target))}</dd>
       <dt>"Before rounding"</dt>
       <dd class="exact">{words.distance(target.error(pose))}</dd>
     </dl>
@@ -46,7 +47,7 @@ pub view WalkReadout(pose: Leg) {
 view Gauges(pose: Leg) {
   live numbers = servos.numbers_for(pose)
 
-  for joint, angle in servos.angles_for(pose) key joint {
+  for joint, angle in landing.angles_for(pose) key joint {
     <div class="gauge" class.at-range-end={pose.is_at_range_end(joint)}>
       <span>{words.joint_title(joint)}</span>
       <span class="track">
@@ -76,7 +77,7 @@ action copy_angles(pose: Leg, target: Target) {
   queue if running
 
   spec exported = servos.numbers_for(pose)
-  spec does_land = servos.is_within_tolerance(pose.segments, servos.angles_for(pose), target)
+  spec does_land = landing.is_within_tolerance(pose.segments, landing.angles_for(pose), target)
   claim before Copier.write(copied) { servos.reads_as(copied, exported) }
   claim before Copier.write(_) { servos.can_take_all(pose.segments, exported) }
   claim before toasts.show(_, kind: kind) { kind == :error or (kind == :success) == does_land }
@@ -95,8 +96,8 @@ action copy_angles(pose: Leg, target: Target) {
       kind: :error,
       duration: 0s,
     )
-  } else if not servos.lands(pose.segments, servos.angles_for(pose), target) {
-    miss = words.distance(servos.miss(pose, target))
+  } else if not landing.lands(pose.segments, landing.angles_for(pose), target) {
+    miss = words.distance(landing.miss(pose, target))
     toasts.show("Copied {text}. These angles miss by {miss}.", kind: :warning)
   } else {
     toasts.show("Copied {text}. These angles land.", kind: :success)

@@ -5,7 +5,6 @@ import extra/data_table
 import widgets/toasts
 import ../drawing/words
 import ../rules/search { Finding }
-import ../rules/servos
 import ../rules/stride { Stride }
 import ../state/bench
 import ../state/copier { Copier }
@@ -129,7 +128,7 @@ view Ending(plan: Stride, foothold: Size) {
 
   <span class="ending by-{plan.method.name}">
     <span class="outcome"><Badge outcome={plan.attempts[foothold].outcome}/></span>
-    <b class="angles">{servos.export_text(plan.row(foothold))}</b>
+    <b class="angles">{words.angles(plan.row(foothold))}</b>
     <span class="turn">
       <span class="muted">"Turn: "</span>"{words.joint_name(@turn.joint)} {@turn.degrees}°"
     </span>
