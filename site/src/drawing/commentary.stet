@@ -89,7 +89,6 @@ fn on_range_ends(run: Attempt, joints: [Int]) -> Remark {
     "a servo’s travel and a joint limit"
   }
 
-  // Naming a servo takes room, and a laptop has only so many lines for this.
   ending = if held_by_servos == 0 { " to find another way" } else { "" }
   Remark {
     headline: "Stalled by {culprit}",
