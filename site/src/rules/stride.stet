@@ -76,6 +76,11 @@ pub fn for_each_method(given: Setup) -> List<Stride> {
   Method.all.map(method => Stride(given, method))
 }
 
+// It's borrowed, since a stride has every move of every attempt, and a drag asks at each frame.
+pub fn of_method(strides: [Stride], method: Method) -> read Stride {
+  strides.first_where(plan => plan.method == method) else panic("each method has a stride")
+}
+
 pub fn Stride.row(self, foothold: Size) -> List<Int> { landing.angles_for(@attempts[foothold].end) }
 
 pub fn Stride.servo_row(self, foothold: Size) -> List<Int> {

@@ -1,7 +1,6 @@
 // The setup that the page shows, each method's stride through it, and the ways to replace it.
-import ../rules/methods { Method }
 import ../rules/setup { Setup }
-import ../rules/stride { Stride }
+import ../rules/stride
 import ./history
 import ./playback
 import ./saving
@@ -15,10 +14,6 @@ pub live has_several = @current.foothold_count() > 1
 pub live has_draft = @draft is not none
 
 pub live strides = stride.for_each_method(@current)
-
-pub fn stride_of(method: Method) -> Stride {
-  @strides.first_where(plan => plan.method == method) else panic("each method has a stride")
-}
 
 // A drag has a draft before it moves anything, since it only goes on while there is one.
 pub fn begin_draft() { @draft = @current }

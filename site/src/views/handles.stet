@@ -6,6 +6,7 @@ import ../pressing/dragging
 import ../pressing/picking { Hit }
 import ../rules/methods { Method }
 import ../rules/point { Point }
+import ../rules/stride
 import ../state/bench
 import ../state/framing
 import ../state/selection
@@ -13,7 +14,7 @@ import ../state/selection
 pub view Handles(method: Method, children: view()) {
   // A handle hears a press first, but only the stage knows where that is in the picture.
   var hit: Hit? = none
-  live misses = bench.stride_of(method).misses()
+  live misses = stride.of_method(bench.strides, method).misses()
 
   <div
     class="stage"

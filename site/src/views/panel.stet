@@ -2,6 +2,7 @@
 import ../drawing/commentary
 import ../rules/attempt { Attempt, Outcome }
 import ../rules/methods { Method }
+import ../rules/stride
 import ../rules/walk { Pace }
 import ../state/bench
 import ../state/framing
@@ -53,7 +54,7 @@ view AttemptReport(run: Attempt) {
 
 // No pose of a walk is judged, or offered for copying.
 view WalkReport(method: Method, pace: Pace) {
-  live plan = bench.stride_of(method)
+  live plan = stride.of_method(bench.strides, method)
   live ends = pace.ends(@plan)
 
   <div class="remark">

@@ -4,6 +4,7 @@ import ../drawing/paths { placement, polyline }
 import ../rules/attempt { Attempt }
 import ../rules/leg
 import ../rules/methods { Method }
+import ../rules/stride
 import ../rules/target { Target }
 import ../rules/walk { Pace }
 import ../state/bench
@@ -45,7 +46,7 @@ view Reaching(run: Attempt, step: Size, progress: leg.Fraction, camera: Camera) 
 }
 
 view Walking(method: Method, pace: Pace, camera: Camera) {
-  live plan = bench.stride_of(method)
+  live plan = stride.of_method(bench.strides, method)
   live path = camera.trace(walk.poses(@plan).map(pose => pose.foot()))
 
   <robot.PosedLeg pose={walk.pose_at(@plan, pace)} camera={camera}/>
@@ -88,7 +89,7 @@ view Foothold(target: Target, camera: Camera) {
 
 // Every foothold of a stride, with a line to its number, and a cross if the method misses it.
 view Marks(method: Method) {
-  live misses = bench.stride_of(method).misses()
+  live misses = stride.of_method(bench.strides, method).misses()
 
   for foothold, drawn in framing.drawn_footholds key foothold {
     <g class="mark" class.missed={@misses.has(foothold)}>

@@ -44,8 +44,8 @@ pub view StrideTable() {
           "start" => <span class="origin">
             if bench.current.own_start(row.foothold) is none { "Follows on" } else { "Its own" }
           </span>
-          "ccd" => <Ending plan={bench.stride_of(:ccd)} foothold={row.foothold}/>
-          else => <Ending plan={bench.stride_of(:dls)} foothold={row.foothold}/>
+          "ccd" => <Ending plan={stride.of_method(bench.strides, :ccd)} foothold={row.foothold}/>
+          else => <Ending plan={stride.of_method(bench.strides, :dls)} foothold={row.foothold}/>
         }
       }
     </data_table.Table>
