@@ -1,5 +1,7 @@
 // The page as a whole: its scale, its shortcuts, its widths, and random use.
 import test_tabs { css, open_tab }
+import ./helpers/copies { copy_from }
+import ./helpers/fields { enter, enter_zeros, joint_titles }
 import ./helpers/reading { rounded_places, text, units_per_mm }
 
 with test_tabs
@@ -53,4 +55,21 @@ test "nothing that's clicked or typed at random breaks a stride that's walking" 
   tab = open_tab("/")
   for button in ["A stride", "Walk"] { tab.click(button) }
   tab.run_random_steps(60)
+}
+
+test "README.md's example works as it's shown" {
+  tab = open_tab("/")
+  for joint, length in [80, 100, 50] {
+    enter(tab, "{joint_titles[joint]} segment length", "{length}")
+  }
+
+  for (field, entry) in [("Knee minimum", "-120"), ("Forward", "100"), ("Down", "180")] {
+    enter(tab, field, entry)
+  }
+
+  expect text(tab, ".panel .badge") == "Landed | Landed"
+  enter_zeros(tab, [90, 160, 90])
+  tab.click("Ankle reversed")
+  expect text(tab, ".dls .gauge b") == "56° | -58° | 48°"
+    and copy_from(tab, ".dls") == "146, 102, 42"
 }
