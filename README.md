@@ -11,7 +11,7 @@ The page is written in Stet, whose pages are experimental, and it has only been 
 It opens on "An easy step", which has a hip, a knee and an ankle. Press Enter after each number below.
 
 1. **Enter your leg.** Under "Leg", give the hip a length of 80, the knee 100 and the ankle 50, and give the knee a minimum of -120.
-2. **Place the foot.** Under "Target", enter 100 for Forward and 180 for Down. Both methods now say "Landed". You can also drag the green target in either side view.
+2. **Place the foot.** Under "Target", enter 100 for Forward and 180 for Down. Both methods now say "Landed". You can also drag the green target in either side view, and both legs follow.
 3. **Describe your servos.** Unfold "Servos", and enter zeros of 90, 160 and 90. A zero is the number that puts its joint at 0°. This ankle's servo is mounted backward, so tick its "Reversed".
 4. **Press "Copy angles" under "Damped least squares".** Its joints are at 56°, -58° and 48°, so you get `146, 102, 42`, hip first. That's 90 + 56, 160 - 58 and 90 - 48.
 
@@ -62,7 +62,7 @@ The page tests read the drawings back, press each Copy button, and judge what th
 - An attempt stalls when every joint is back within 0.005° of where it was one to four rounds earlier.
 - A step or a stall that's stopped at a range's end blames the servo's travel if that ends short of the limit, and otherwise blames the limit.
 - Any step can be copied, and the page says whether it lands. During play you get the angles on the gauges, which are those of the last step that was reached.
-- An edit, or selecting another foothold, rewinds the attempts unless they were at their end.
+- An edit, or selecting another foothold, rewinds the attempts unless they were at their end. A bend always rewinds them.
 - "Out of reach" comes only from the search, and never from a stall. The search says "undecided" if its budget runs out. A leg with four joints can use that up near the edge of its reach, or well inside it if the tolerance is tiny beside the leg.
 - The search takes the selected foothold at once, and the others one to a frame, pausing for a drag. Until then the table says "Not searched yet".
 
@@ -72,7 +72,7 @@ The page tests read the drawings back, press each Copy button, and judge what th
 - The fields, dragging, playback, chart, verdict and "Copy angles" concern the selected foothold. Select one in the list beside the playback controls, in a side view or in the table. That isn't an edit, and isn't saved or undone. A reload, an example or a kept leg selects the first.
 - Each method follows on from its own row at the foothold before, landed or not. A bend, or "Start from this pose", gives a foothold its own starting pose for both methods, and "Follow on" takes that away. A bend begins from the pose in the view that you drag, and the sliders show least squares'. One that turns nothing leaves a foothold following on.
 - "Add a foothold" puts one after the selected one, in the same place. Removing one selects the one that takes its number, or else the last. If you remove the first, the next inherits its starting pose, unless it has its own.
-- A row's turn is the largest plain difference of any joint from the row before, and the first row's is from the last. A tie goes to the joint nearest the hip.
+- The table has a line for each foothold. A row's turn is the largest plain difference of any joint from the row before, and the first row's is from the last. A tie goes to the joint nearest the hip.
 - "Copy stride" copies a method's rows whichever step is showing, and its notice names any footholds that they miss.
 - Walk loops both legs through their rows from the first, taking 1.2 seconds from each to the next, and traces the foot's whole path. It ends when you stop it, edit, select, use playback or make any press that could start a drag. Meanwhile no single pose is called landed or offered, not even the search's, but the table and "Copy stride" stay. Close-up frames the whole stride, with its walk.
 

@@ -14,7 +14,8 @@
 // A new control of the first three kinds has nothing to do, since Surface sees to it, unless it's a
 // button that stops a play or a walk. That has to be a StartOrStop. Anything else that's dragged
 // has to work out what was pressed, await `enter_and_redraw`, and then measure again, as
-// dragging.press does.
+// dragging.press does. A slider that changes the setup also has to keep or drop its draft, as
+// "Starts at" does.
 import browser
 
 const focused_field = "input:is([type=number], [inputmode=numeric]):focus"
